@@ -1,0 +1,91 @@
+// Works out who the guests are and what each is invited to, from all that the lists say of them.
+
+// An event's position among the wedding's events.
+pub type Event = Size
+
+// What one row says about one person's events.
+pub data Terms {
+  invited: List<Event> = [],
+  ruled_out: List<Event> = [],  // "Dinner only" rules out the others, but a plain "dinner" doesn't.
+  is_stated: Bool = true,       // False if the row is silent, and `invited` is just the default.
+}
+
+// One appearance of a person in a row. Mentions of the same person have the same `person`.
+pub data Mention { person: Size, household: Size, is_named: Bool, terms: Terms }
+
+// A distinct person, or a place for someone whom no row names.
+pub data Guest { person: Size, household: Size, is_named: Bool, events: List<Event> }
+
+// Some row of the person's gives them the event, and none rules it out. A default only counts for
+// someone whose events no row states.
+pub spec fn is_due(mentions: [Mention], event: Event) -> Bool {
+  is_any_stated = any mention in mentions { mention.terms.is_stated }
+  is_given = any mention in mentions {
+    mention.terms.invited.has(event) and (mention.terms.is_stated or not is_any_stated)
+  }
+
+  is_given and every mention in mentions { not mention.terms.ruled_out.has(event) }
+}
+
+// Returns the events in the wedding's order, so that equal invitations are equal lists.
+fn events_for(mentions: [Mention], event_count: Size) -> List<Event> {
+  claim every event in 0..event_count { result.has(event) == is_due(mentions, event) }
+
+  is_any_stated = mentions.any(mention => mention.terms.is_stated)
+  var events = List<Event>()
+  for event in 0..event_count {
+    is_given = mentions.any(mention => {
+      mention.terms.invited.has(event) and mention.terms.is_stated == is_any_stated
+    })
+
+    if is_given and not mentions.any(mention => mention.terms.ruled_out.has(event)) {
+      events.push(event)
+    }
+  }
+
+  events
+}
+
+pub spec fn mentions_of(mentions: [Mention], person: Size) -> [Mention] {
+  mentions.filter(mention => mention.person == person)
+}
+
+// Returns one guest for each person, in the order in which they're first mentioned.
+pub fn gather(mentions: [Mention], event_count: Size) -> List<Guest> {
+  // Everyone who is mentioned is a guest, just once, and nobody else is.
+  claim every mention in mentions {
+    any guest in result { guest.person == mention.person }
+  }
+
+  claim every guest in result {
+    any mention in mentions { guest.person == mention.person }
+  }
+
+  claim every i in 0..result.size {
+    every j in 0..i { result[i].person != result[j].person }
+  }
+
+  // A guest's events come from their own rows, whoever else is in those rows or their household.
+  claim every guest in result {
+    every event in 0..event_count {
+      guest.events.has(event) == is_due(mentions_of(mentions, guest.person), event)
+    }
+  }
+
+  // A place stops being unnamed once any row names the person.
+  claim every guest in result {
+    guest.is_named == mentions_of(mentions, guest.person).any(mention => mention.is_named)
+  }
+
+  var guests = List<Guest>()
+  for person, own in mentions.group_by(mention => mention.person) {
+    guests.push(Guest {
+      person,
+      household: own[0].household,
+      is_named: own.any(mention => mention.is_named),
+      events: events_for(own, event_count),
+    })
+  }
+
+  guests
+}
