@@ -45,7 +45,7 @@ const remarks: List<Text> = [
   "of", "from", "for", "etc", "et", "co", "other", "others", "family", "families", "household",
   "friend", "friends", "colleagues", "neighbours", "neighbors", "cousins", "parents",
   "grandparents", "relatives", "total", "subtotal", "side", "list", "name", "names", "his", "her",
-  "their", "my", "our", "deceased", "late", "day", "evening", "couple",
+  "their", "my", "our", "deceased", "late", "evening", "couple",
 ]
 
 pub fn is_suffix(word: Word) -> Bool { suffixes.has(word.key) }
@@ -56,12 +56,16 @@ fn is_title(word: Word) -> Bool { formal_titles.has(word.key) or familiar_titles
 pub fn read(phrase: [Word], has_capitals: Bool) -> Name {
   title_size = phrase.find_where(word => not is_title(word)) else phrase.size
   if not phrase[title_size..].all(word => could_be_in_name(word, has_capitals)) {
-    fail Unclear {
-      why: "{words.quote(phrase)} doesn't read as a name. If it is one, put it in square brackets.",
-    }
+    fail not_a_name(phrase)
   }
 
   from_words(phrase)
+}
+
+pub fn not_a_name(phrase: [Word]) -> Unclear {
+  Unclear {
+    why: "{words.quote(phrase)} doesn't read as a name. If it is one, put it in square brackets.",
+  }
 }
 
 fn could_be_in_name(word: Word, has_capitals: Bool) -> Bool {
@@ -114,3 +118,43 @@ fn surname_start(phrase: [Word], is_formal: Bool) -> Size {
 }
 
 fn typed(phrase: [Word]) -> Text { phrase.map(word => word.text).join(" ") }
+
+// Gives surnames to names that are written together, as "Sam and Jo Lee" are. `column` is the
+// surname that the row has in a column of its own, if any.
+pub fn complete(edit run: [Name], column: Str) {
+  for at in 1..run.size {
+    if run[at - 1].is_only_title() and run[at].title.lower_ascii().starts_with("mrs") {
+      if run[at].given.is_empty() and run.get(at + 1) is some(next) and next.title.is_empty() {
+        // This may be "Mr and Mrs Sam and Jo Lee", who are two, or "Mr and Mrs Ray and Jo Lee".
+        fail Unclear { why: "How many guests are there? Write each one's title with their name." }
+      }
+
+      // In "Mr and Mrs John Lee", John is the husband.
+      run[at - 1].given = replace(edit run[at].given, "")
+    }
+  }
+
+  is_alone = run.size == 1
+  for at in reverse 0..run.size {
+    if not column.is_empty() {
+      run[at].take_surname(column, is_alone)
+    } else if run[at].surname.is_empty() and at + 1 < run.size {
+      run[at].surname = run[at + 1].surname
+    }
+
+    if run[at].is_only_title() { fail Unclear { why: "“{run[at].title}” has no name." } }
+  }
+}
+
+fn Name.is_only_title(self) -> Bool { @given.is_empty() and @surname.is_empty() }
+
+// Beside a column of surnames, "Mary Ann" and "Dr Sam" are first names. But "Sam and Jo Ray" may
+// well have two surnames.
+fn Name.take_surname(edit self, column: Str, is_alone: Bool) {
+  written = join_parts([@given, @surname])
+  is_repeated = " {words.key_of(written)}".ends_with(" {words.key_of(column)}")
+  if @surname.is_empty() or (not is_repeated and (is_alone or @given.is_empty())) {
+    @given = written
+    @surname = column
+  }
+}

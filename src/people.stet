@@ -1,0 +1,246 @@
+// Reads a phrase such as "Sam and Jo plus two children" as named guests and unnamed places.
+import ./events { Events }
+import ./invitation { Terms }
+import ./names { Name }
+import ./words { Count, Unclear, Word }
+
+pub table Kind | one: Str | many: Str {
+  guest        | "guest"  | "guests"
+  child        | "child"  | "children"
+}
+
+// A member without a name is an unnamed place. `terms` is set if the member has their own events.
+pub data Member { name: Name?, kind: Kind = :guest, terms: Terms? = none }
+
+pub data People {
+  members: List<Member> = [],
+  uncounted: List<Kind> = [],  // Companions who have no number, as in "and kids".
+}
+
+pub data Context {
+  events: read Events,
+  has_capitals: Bool,
+  surname: Str = "",  // From a column of its own.
+}
+
+// The words between two joiners, such as "two children (ceremony only)".
+data Item { joiner: Joiner, phrase: List<Word> = [], brackets: List<List<Word>> = [] }
+
+// Where joiners meet, as in ", and", the later case counts.
+type Joiner = comma | conjunction | plus
+
+table joiner_for(key: Str) -> Joiner? {
+  ","                     => :comma
+  "and" or "&"            => :conjunction
+  "plus" or "+" or "with" => :plus
+  else                    => none
+}
+
+pub fn read(phrase: [Word], context: Context) -> People {
+  items = split_items(phrase)
+  var people = People {}, start = 0
+  while start < items.size {
+    end = run_end(items, start)
+    run = items[start..end]
+    if read_companions(run[0]) is some(companions) {
+      people.add_companions(companions, run, context)
+    } else {
+      people.members.extend(
+        read_names(run, :guest, if start == 0 { context.surname } else { "" }, context)
+      )
+    }
+
+    start = end
+  }
+
+  people
+}
+
+fn split_items(phrase: [Word]) -> List<Item> {
+  var items = List<Item>(), item = Item { joiner: :comma }, at = 0
+  while at < phrase.size {
+    word = phrase[at]
+    at += 1
+    if word.key == "," and phrase.get(at) is some(next) and names.is_suffix(next) { continue }
+    if word.key == "(" {
+      size = phrase[at..].find_where(inner => inner.key == ")")
+        else fail Unclear { why: "A bracket isn't closed." }
+      item.brackets.push(phrase[at..at + size])
+      at += size + 1
+    } else if joiner_for(word.key) is some(joiner) {
+      if item.phrase.is_empty() and item.brackets.is_empty() {
+        if Int(joiner) > Int(item.joiner) { item.joiner = joiner }
+      } else {
+        items.push(replace(edit item, Item { joiner }))
+      }
+    } else {
+      item.phrase.push(word)
+    }
+  }
+
+  if not item.phrase.is_empty() or not item.brackets.is_empty() or item.joiner is not :comma {
+    items.push(item)
+  }
+
+  if items.any(each_item => each_item.phrase.is_empty()) {
+    fail Unclear { why: "Someone seems to be missing from {words.quote(phrase)}." }
+  }
+
+  items
+}
+
+// A run is some names that belong together, which may begin with what they are, as in "children
+// Max and Ella". Companions who aren't named are a run by themselves.
+fn run_end(items: [Item], start: Size) -> Size {
+  var end = start + 1
+  while end < items.size
+      and items[end].joiner is not :plus
+      and read_companions(items[end]) is none {
+    end += 1
+  }
+
+  companions = read_companions(items[start]) else return end
+  if not companions.first_name.is_empty() { return end }
+  if end > start + 1 and items[start + 1].joiner is :comma {
+    fail Unclear {
+      why: "{words.quote(items[start + 1].phrase)} may be one of {words.quote(items[start].phrase)}"
+        + " or someone else. Write names in brackets, as in “two children (Max and Ella)”.",
+    }
+  }
+
+  start + 1
+}
+
+// `size` is how many people the noun means by itself.
+pub data Noun { kind: Kind, size: Count? }
+
+pub fn noun_for(key: Str) -> Noun? {
+  match key {
+    "child" | "kid" | "baby" | "toddler" | "infant" | "son" | "daughter" => Noun {
+      kind: :child,
+      size: 1,
+    }
+    "children" | "kids" | "babies" | "sons" | "daughters" | "boys" | "girls" => Noun {
+      kind: :child,
+      size: none,
+    }
+    "twins" => Noun { kind: :child, size: 2 }
+    "guest" | "plus-one" | "partner" | "spouse" | "wife" | "husband" | "fiance" | "fiancee"
+      | "girlfriend" | "boyfriend" | "gf" | "bf" | "date" | "friend" | "adult" => Noun {
+        kind: :guest,
+        size: 1,
+      }
+    "guests" | "adults" | "friends" | "others" | "family" => Noun { kind: :guest, size: none }
+    else => none
+  }
+}
+
+// `first_name` is the words that follow the noun, as in "son Max".
+data Companions { kind: Kind, count: Count?, first_name: List<Word> }
+
+fn read_companions(item: Item) -> Companions? {
+  var rest = item.phrase[..]
+  if rest[0].key is "a" | "an" | "the" | "his" | "her" | "their" { rest = rest[1..] }
+  count = (try rest.first()).count()
+  if count is not none { rest = rest[1..] }
+
+  var noun = Noun { kind: :guest, size: none }
+  if rest.first() is some(word) and noun_for(word.key) is some(found) {
+    noun = found
+    rest = rest[1..]
+  } else if count is none or item.joiner is not :plus {
+    return none
+  }
+
+  if rest.size > 1 and rest[0].key is ":" | "-" { rest = rest[1..] }
+  Companions { kind: noun.kind, count: count else noun.size, first_name: rest }
+}
+
+fn People.add_companions(edit self, companions: Companions, run: [Item], context: Context) {
+  head = run[0]
+  var name_items = List<Item>(), terms: Terms? = none
+  if companions.first_name.is_empty() {
+    terms = head.brackets.filter_map(bracket => context.events.read(bracket)).first()
+    others = head.brackets.filter(bracket => context.events.read(bracket) is none)
+    if others.size > 1 or head.brackets.size > others.size + 1 { fail unclear_brackets(head) }
+    for bracket in others { name_items = split_items(bracket) }
+  } else {
+    name_items = [Item { ..head, phrase: companions.first_name }] + run[1..]
+  }
+
+  surname = if companions.kind is :child { context.surname } else { "" }
+  named = read_names(name_items, companions.kind, surname, context)
+  for member in named {
+    @members.push(Member { ..member, terms: member.terms else terms })
+  }
+
+  if companions.count is some(count) {
+    if named.size > count {
+      fail Unclear { why: "There are more names than people in {words.quote(head.phrase)}." }
+    }
+
+    for _ in named.size..count {
+      @members.push(Member { name: none, kind: companions.kind, terms })
+    }
+  } else if named.is_empty() {
+    if terms is not none {
+      fail Unclear { why: "{words.quote(head.phrase)} doesn't say how many people it means." }
+    }
+
+    @uncounted.push(companions.kind)
+  }
+}
+
+fn unclear_brackets(item: Item) -> Unclear {
+  quoted = words.listed(item.brackets.map(bracket => words.quote(bracket)))
+  Unclear { why: "What does {quoted} mean after {words.quote(item.phrase)}?" }
+}
+
+fn read_names(run: [Item], kind: Kind, surname: Str, context: Context) -> List<Member> {
+  var found = run.map(item => read_name(item.phrase, context))
+  if surname.is_empty() { check_not_inverted(run, found) }
+  names.complete(edit found, surname)
+
+  var members = List<Member>()
+  for at, item in run {
+    terms: Terms? = match item.brackets {
+      [] => none
+      [bracket] => context.events.read(bracket) else fail unclear_brackets(item)
+      else => fail unclear_brackets(item)
+    }
+
+    members.push(Member { name: found[at], kind, terms })
+  }
+
+  members
+}
+
+fn read_name(phrase: [Word], context: Context) -> Name {
+  if phrase is [word] and word.text.strip_prefix("[")?.strip_suffix("]") is some(literal) {
+    parts = literal.words().map(part => Word { text: part, key: words.key_of(part) })
+    if not parts.is_empty() { return names.from_words(parts) }
+  }
+
+  if context.events.is_mentioned_in(phrase) or phrase.any(word => noun_for(word.key) is not none) {
+    fail names.not_a_name(phrase)
+  }
+
+  names.read(phrase, context.has_capitals)
+}
+
+// "Lee, Sam" is likelier to be one guest than two, and "Lee, Sam and Jo" two than three.
+fn check_not_inverted(run: [Item], found: [Name]) {
+  if run.size < 2 or run[1].joiner is not :comma { return }
+  is_doubtful = if run.size == 2 {
+    found.any(name => name.surname.is_empty())
+  } else {
+    run[2].joiner is not :comma and found.all(name => name.surname.is_empty())
+  }
+
+  if is_doubtful {
+    fail Unclear {
+      why: "Are “{found[0].full()}” and “{found[1].full()}” one guest or two?"
+        + " Put first names first, and “and” between guests.",
+    }
+  }
+}
