@@ -1,0 +1,47 @@
+// Reads a row's mailing address, and says when two are the same.
+import ./sheet { Line }
+import ./words { Word }
+
+// `key` is the same for two spellings of an address. It's none unless the text looks like one
+// particular home, since rows that both say "London" or "ask Mum" aren't one household.
+pub data Address { text: Text, key: Text? }
+
+pub fn read(line: Line) -> Address? {
+  town = filled([line.cell(:city), line.cell(:region), line.cell(:postcode)]).join(" ")
+  text = filled([line.cell(:street), line.cell(:street_2), town, line.cell(:country)]).join("\n")
+  if text.is_empty() { return none }
+
+  phrase = words.split(text)
+  is_home = not line.cell(:street).is_empty() and looks_like_a_home(phrase)
+  key = phrase.filter(word => not is_comma(word)).map(word => spelled_out(word.key)).join(" ")
+  Address { text: text.replace("\r\n", "\n"), key: if is_home { key } else { none } }
+}
+
+fn filled(parts: [Str]) -> List<Str> { parts.filter(part => not part.is_empty()) }
+
+fn is_comma(word: Word) -> Bool { word.key is "," | ";" }
+
+fn has_digit(word: Word) -> Bool { word.key.bytes.any(byte => byte.is_digit()) }
+
+// It needs a number in its first line, or else three lines and a number, as a named house has.
+fn looks_like_a_home(phrase: [Word]) -> Bool {
+  lines = phrase.split_where(word => is_comma(word))
+  is_numbered = lines.first() is some(first) and first.any(word => has_digit(word))
+  phrase.count(word => not is_comma(word)) >= 3
+    and not phrase.any(word => word.key is "?" | "@" | "tbc" | "tbd" | "same" | "see" | "ask")
+    and (is_numbered or (lines.size >= 3 and phrase.any(word => has_digit(word))))
+}
+
+table spelled_out(key: Str) -> Text {
+  "st"                   => "street"
+  "rd"                   => "road"
+  "ave" or "av"          => "avenue"
+  "ln"                   => "lane"
+  "dr"                   => "drive"
+  "ct"                   => "court"
+  "pl"                   => "place"
+  "sq"                   => "square"
+  "blvd"                 => "boulevard"
+  "apt" or "flat" or "#" => "apartment"
+  else                   => key
+}

@@ -1,0 +1,14 @@
+fn key_for(text: Str, column: sheet.Column = :street) -> Text? {
+  var line = Line { number: 1, text }
+  line.cells[column] = text
+  (try read(line)).key
+}
+
+expect key_for("12 Elm St., Leeds") == "12 elm street leeds"
+expect key_for("12 ELM STREET\nLeeds") == "12 elm street leeds"
+expect key_for("Rose Cottage, Little Snoring, NR21 0AA") is not none
+
+test "a place that many could share isn't a home" {
+  expect key_for(each("", "London", "Springfield, IL 62701", "same as row 5", "12 Elm St?")) is none
+  expect key_for("Springfield IL 62701", :city) is none
+}

@@ -1,0 +1,185 @@
+// Turns a family's file into lines of cells, and works out what its columns are for.
+import csv
+import unicode
+import ./events { Events }
+import ./invitation { Event }
+import ./words { Unclear }
+
+pub table Column | headings: Str {
+  guests         | "name|names|guest name|guest names|full name|first name|first names|first|who"
+  surname        | "surname|last name|last|family name"
+  companion      | "plus one|plus-one|plus 1|+ 1|partner|spouse|guest 2|name 2"
+  children       | "children|kids|child"
+  total          | "total|count|headcount|number of guests|no of guests|party size|seats|how many"
+  events         | "events|event|invited|invited to|invitation|invite"
+  reply          | "reply|replies|replied|rsvp|rsvps|response|attending|coming"
+  notes          | "notes|note|comments|comment|remarks"
+  street         | "address|mailing address|postal address|street|street address|address 1|address line 1"
+  street_2       | "address 2|address line 2|apt|apartment"
+  city           | "city|town"
+  region         | "state|county|province"
+  postcode       | "zip|zip code|postcode|post code|postal code"
+  country        | "country"
+  irrelevant     | "#|id|email|e-mail|phone|mobile|side|relation|relationship|table|diet|dietary"
+}
+
+// These head the guests' column only if nothing else does. Beside "Name", they may be numbers.
+const weak_guest_headings: List<Text> = [
+  "guests", "guest", "guest 1", "invitee", "invitees", "people", "household", "family",
+]
+
+type Purpose = known(Column) | ticks(List<Event>) | unknown
+
+// A cell in a column that's headed by an event.
+pub data Tick { events: List<Event>, text: Text }
+
+pub data Line {
+  number: Size,  // As a spreadsheet shows it.
+  text: Text,    // All of it, to quote.
+  cells: Map<Column, Text> = Map(),
+  ticks: List<Tick> = [],
+  overflows: Bool = false,  // It has more cells than there are headings.
+}
+
+pub fn Line.cell(self, column: Column) -> Str {
+  if @cells.get(column) is some(text) { text } else { "" }
+}
+
+pub data Sheet {
+  name: Text,
+  lines: List<Line> = [],
+  preamble: List<Line> = [],  // What's above the headings.
+  unread_columns: List<Text> = [],
+}
+
+// A .txt file without tabs has a row on each line. Anything else is a table with headings.
+pub fn read(name: Str, bytes: [u8], events: Events) -> Sheet {
+  text = decode(bytes)
+  if not name.lower_ascii().ends_with(".txt") or text.contains("\t") {
+    return read_table(name, text, events)
+  }
+
+  var sheet = Sheet { name }
+  for at, line in text.replace("\r\n", "\n").replace("\r", "\n").lines() {
+    row = unicode.trim(line)
+    if row.is_empty() { continue }
+    var plain = Line { number: at + 1, text: row }
+    plain.cells[:guests] = row
+    sheet.lines.push(plain)
+  }
+
+  sheet
+}
+
+pub fn decode(bytes: [u8]) -> Str {
+  if bytes.utf8() is some(text) and not bytes.has(0) { return text.trim_prefix("\u{feff}") }
+  fail Unclear { why: "It isn't UTF-8 text. Save it from the spreadsheet as “CSV UTF-8”." }
+}
+
+pub data Record { number: Size, cells: List<Text> }
+
+// Returns the rows that aren't blank, with their cells trimmed.
+pub fn records(text: Str, separator: csv.Separator) -> List<Record> {
+  leniency = csv.Leniency { quotes: :allow_bare, trim_around_quotes: true, allow_lone_cr: true }
+  repaired = csv.repair(text, separator, leniency)
+  var reader = csv.reader(repaired, separator), found = List<Record>()
+  while reader.next() catch e {
+    fail Unclear { why: "On line {e.line}, {e.kind.message()}." }
+  } {
+    cells = reader.row.map(cell => copy unicode.trim(cell))
+    if cells.any(cell => not cell.is_empty()) {
+      found.push(Record { number: reader.row_number, cells })
+    }
+  }
+
+  found
+}
+
+fn read_table(name: Str, text: Str, events: Events) -> Sheet {
+  separator = csv.guess_separator(text)
+  rows = records(text, separator)
+  top = rows.find_where(row => purposes_of(row.cells, events).has(:known(:guests)))
+    else fail Unclear {
+      why: "It needs a row of headings, such as “Guests, Events, Address, Reply”."
+        + " A list without headings has to be a .txt file.",
+    }
+
+  headings = rows[top].cells
+  purposes = purposes_of(headings, events)
+  body = rows[top + 1..]
+  var sheet = Sheet { name, preamble: rows[..top].map(row => bare_line(row)) }
+  for row in body {
+    // With one column, a separator can only be part of the text.
+    cells: List<Text> = if purposes.size == 1 {
+      [row.cells.join("{Char(separator)} ")]
+    } else {
+      row.cells
+    }
+
+    sheet.lines.push(line_for(Record { number: row.number, cells }, purposes))
+  }
+
+  for at, purpose in purposes {
+    is_used = body.any(row => row.cells.get(at) is some(cell) and not cell.is_empty())
+    if purpose is :unknown and is_used {
+      sheet.unread_columns.push(
+        if headings[at].is_empty() { "number {at + 1}" } else { "“{headings[at]}”" }
+      )
+    }
+  }
+
+  sheet
+}
+
+// If two columns have the same purpose, the second is unknown, so that it's asked about.
+fn purposes_of(headings: [Text], events: Events) -> List<Purpose> {
+  var purposes = List<Purpose>()
+  for heading in headings {
+    purpose = purpose_of(heading, events)
+    is_repeat = purpose is not :known(:irrelevant) and purposes.has(purpose)
+    purposes.push(if is_repeat { :unknown } else { purpose })
+  }
+
+  if purposes.has(:known(:guests)) { return purposes }
+  for weak in weak_guest_headings {
+    if headings.find_where(heading => heading_key(heading) == weak) is some(at) {
+      purposes[at] = :known(:guests)
+      break
+    }
+  }
+
+  purposes
+}
+
+fn purpose_of(heading: Str, events: Events) -> Purpose {
+  key = heading_key(heading)
+  if events.named(words.split(key)) is some(named) { return :ticks(named) }
+  column = Column.all.first_where(each_column => each_column.headings.split('|').has(key))
+    else return :unknown
+  :known(column)
+}
+
+fn heading_key(heading: Str) -> Text {
+  plain = heading.replace("(s)", "s").replace("_", " ")
+  words.phrase(words.split(plain).filter(word => word.key is not "?" | ":"))
+}
+
+fn bare_line(row: Record) -> Line {
+  Line { number: row.number, text: row.cells.filter(cell => not cell.is_empty()).join(" | ") }
+}
+
+fn line_for(row: Record, purposes: [Purpose]) -> Line {
+  var line = bare_line(row)
+  for at, purpose in purposes {
+    text = if at < row.cells.size { row.cells[at][..] } else { "" }
+    match purpose {
+      :known(column) => line.cells[column] = text
+      :ticks(events) => line.ticks.push(Tick { events, text })
+      :unknown => {}
+    }
+  }
+
+  line.overflows =
+    row.cells.size > purposes.size and row.cells[purposes.size..].any(cell => not cell.is_empty())
+  line
+}

@@ -1,0 +1,34 @@
+fn sheet(text: [u8], name: Str = "a.csv") -> Sheet { read(name, text, Events("ceremony, dinner")) }
+
+test "columns are found by their headings, below any title" {
+  found =
+    sheet("\u{feff}Our side;;;\r\nName(s);RSVP?;Dinner;Gift;Email\r\n\r\nSam; yes ;x;vase;s@x\r\n")
+  [line] = found.lines else panic("one row")
+  expect (line.number, line.cell(:guests), line.cell(:reply)) == (4, "Sam", "yes")
+  expect line.ticks == [Tick { events: [1], text: "x" }]
+  expect found.preamble.map(above => above.text) == ["Our side"]
+  expect found.unread_columns == ["“Gift”"]
+}
+
+test "“Guests” gives way to “Name”, and is asked about" {
+  found = sheet("Guests,Name,\n2,Sam,x\n")
+  expect found.lines[0].cell(:guests) == "Sam"
+  expect found.unread_columns == ["“Guests”", "number 3"]
+}
+
+test "a comma without quotes belongs to the only column" {
+  expect sheet("Guests\nSam, dinner only\n").lines[0].cell(:guests) == "Sam, dinner only"
+  expect sheet("Guests,Events\nSam, Jo,dinner\n").lines[0].overflows
+}
+
+test "a .txt file has a row on each line" {
+  lines = sheet("Sam, dinner\r\n\r\nJo\n", "a.txt").lines
+  expect lines.map(line => "{line.number} {line.cell(:guests)}") == ["1 Sam, dinner", "3 Jo"]
+}
+
+test "a file that can't be read as a list is refused" {
+  expect sheet("Sam,dinner\n") fails Unclear { .. }
+  expect sheet("") fails Unclear { .. }
+  expect sheet([0x50, 0x4b, 3, 4, 0, 0xff]) fails Unclear { .. }
+  expect sheet("Name\n\"Sam\nJo\n") fails Unclear { why: "On line 2, a quote isn't closed." }
+}
