@@ -12,6 +12,11 @@ pub table Kind | one: Str | many: Str {
 // A member without a name is an unnamed place. `terms` is set if the member has their own events.
 pub data Member { name: Name?, kind: Kind = :guest, terms: Terms? = none }
 
+// A named adult is a guest in their own right, but a child is a companion even when named.
+pub fn Member.is_companion(self, kind: Kind) -> Bool {
+  @kind == kind and (kind is :child or @name is none)
+}
+
 pub data People {
   members: List<Member> = [],
   uncounted: List<Kind> = [],  // Companions who have no number, as in "and kids".

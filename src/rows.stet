@@ -1,0 +1,224 @@
+// Reads a whole row: who is in it, and what it invites each of them to. A row that can't be read
+// without guessing fails as a whole.
+import ./address { Address }
+import ./events { Events }
+import ./invitation { Terms }
+import ./people { Context, Kind, Member }
+import ./sheet { Line }
+import ./who
+import ./words { Unclear, Word }
+
+pub data Row {
+  members: List<Member> = [],
+  terms: Terms? = none,        // For the members who have none of their own.
+  uncounted: List<Kind> = [],  // As in "and kids".
+  excluded: List<Kind> = [],   // As in "no kids".
+  address: Address? = none,
+  doubts: List<Text> = [],  // Readings that are likely, but that the couple should check.
+}
+
+pub fn read(line: Line, events: Events) -> Row {
+  if line.overflows {
+    fail Unclear { why: "It has more cells than there are headings. Is a comma out of place?" }
+  }
+
+  guests = words.split(line.cell(:guests))
+  context = Context {
+    events,
+    has_capitals: guests.any(word => word.has_capital()),
+    surname: line.cell(:surname),
+  }
+
+  var row = Row { address: address.read(line) }
+  guest_phrase = row.take_exclusions(guests)
+  groups = row.read_guests(guest_phrase, context)
+  if row.members.all(member => member.name is none) {
+    fail Unclear { why: "It names nobody. Give at least one guest's name." }
+  }
+
+  event_phrase = row.take_exclusions(words.split(line.cell(:events)))
+  bracketed = copy row.members
+  row.read_events(event_phrase, events)
+  for group in groups { row.settle_brackets(group, bracketed, events) }
+  row.check_consistent()
+  row
+}
+
+// Notes remarks such as "no children", and returns the phrase without them.
+fn Row.take_exclusions(edit self, phrase: [Word]) -> List<Word> {
+  var rest = List<Word>(), at = 0
+  while at < phrase.size {
+    (kind, size) = exclusion_at_start(phrase[at..]) else {
+      rest.push(phrase[at])
+      at += 1
+      continue
+    }
+
+    @excluded.push(kind)
+    at += size
+    if rest.last()?.key == "(" and phrase.get(at)?.key == ")" {
+      _ = rest.pop()
+      at += 1
+    }
+
+    while rest.last() is some(word) and word.key is "," | "-" | "and" | "but" { _ = rest.pop() }
+  }
+
+  rest
+}
+
+// Returns who is excluded, and how many words say so.
+fn exclusion_at_start(phrase: [Word]) -> (Kind, Size)? {
+  [first, second, ..] = phrase else return none
+  if first.key == "adults" and second.key == "only" { return (:child, 2) }
+  if first.key is not "no" | "without" { return none }
+  if second.key is "+" | "plus" and phrase.get(2)?.count() == 1 { return (:guest, 3) }
+  ((try people.noun_for(second.key)).kind, 2)
+}
+
+// The positions of the members who are written between two semicolons.
+data Group { start: Size, end: Size }
+
+// Semicolons separate groups, each of which may end with its own events. It returns the other
+// groups, in which a bracket may be meant for more than one guest.
+fn Row.read_guests(edit self, phrase: [Word], context: Context) -> List<Group> {
+  var open_groups = List<Group>()
+  groups = phrase.split_where(word => word.key == ";").filter(group => not group.is_empty())
+  for group in groups {
+    if context.events.read(group) is some(terms) {
+      @state(terms)
+      continue
+    }
+
+    (guests, terms) = cut_events(group, context.events)
+    found = people.read(guests, context)
+    @uncounted.extend(found.uncounted)
+    start = @members.size
+    @members.extend(found.members)
+    if terms is none {
+      open_groups.push(Group { start, end: @members.size })
+    } else if groups.size == 1 and terms is some(for_all) {
+      @state(for_all)
+    } else {
+      for edit member in @members[start..] { member.terms = member.terms else terms }
+    }
+  }
+
+  open_groups
+}
+
+// In "Sam and Jo (dinner only)", the bracket is for Jo alone if the row gives Sam other events, and
+// otherwise for both. `written` is the members as the guests' cell alone describes them.
+fn Row.settle_brackets(edit self, group: Group, written: [Member], events: Events) {
+  var bracket: Terms? = none
+  for at in reverse group.start..group.end {
+    if written[at].terms is some(own) { bracket = own }
+    terms = bracket else continue
+    if @members[at].terms is not none { continue }
+
+    quoted = "“{events.describe(terms.invited)}”"
+    if @terms is none {
+      @members[at].terms = terms
+      @doubts.push_unique("{quoted} was taken to cover all the guests before it. Is that right?")
+    } else if written[at + 1].terms is not none
+        and written[at + 1].name is not none
+        and at > group.start {
+      @doubts.push_unique("{quoted} was taken to cover only the guest before it. Is that right?")
+    }
+  }
+}
+
+// Events after a comma, a dash or a colon are for the whole group. With nothing before them, as in
+// "Sam plus one dinner only", they may be for the last guest alone, so they're put in brackets.
+fn cut_events(group: [Word], events: Events) -> (List<Word>, Terms?) {
+  for at in 1..group.size {
+    word = group[at]
+    if word.key is "," | "-" | ":" {
+      if events.read(group[at + 1..]) is some(terms) { return (group[..at], terms) }
+    } else if word.key is not "and" | "&" | "+" | "plus"
+        and (word.is_lower_case() or group[group.size - 1].key == "only")
+        and events.read(group[at..]) is not none {
+      return (group[..at] + words.split("(") + group[at..] + words.split(")"), none)
+    }
+  }
+
+  (group, none)
+}
+
+// Sets the row's events. A row may give them twice, if it agrees with itself.
+fn Row.state(edit self, terms: Terms) {
+  earlier = @terms else Terms { invited: terms.invited }
+  if earlier.invited != terms.invited { fail contradiction() }
+  @terms = Terms { invited: terms.invited, ruled_out: earlier.ruled_out + terms.ruled_out }
+}
+
+fn contradiction() -> Unclear { Unclear { why: "It gives two different sets of events." } }
+
+// The cell may have clauses for particular members, as in "all; children ceremony only".
+fn Row.read_events(edit self, phrase: [Word], events: Events) {
+  for clause in clauses(phrase, events) {
+    unclear = Unclear {
+      why: "Which events does {words.quote(clause)} mean, and for whom?"
+        + " The events are {events.describe(events.all())}.",
+    }
+
+    (subject, terms) = cut_subject(clause, events) else fail unclear
+    if subject.is_empty() {
+      @state(terms)
+      continue
+    }
+
+    for at in who.select(subject, @members) else fail unclear {
+      if @members[at].terms is some(own) and own.invited != terms.invited { fail contradiction() }
+      @members[at].terms = terms
+    }
+  }
+}
+
+// A comma only ends a clause if the clause is whole, and a new subject follows.
+fn clauses(phrase: [Word], events: Events) -> List<List<Word>> {
+  if phrase.is_empty() { return [] }
+  if events.read(phrase) is not none { return [phrase] }
+
+  var found = List<List<Word>>()
+  for part in phrase.split_where(word => word.key is ";" | "(" | ")") {
+    var start = 0
+    for at, word in part {
+      if word.key != "," or cut_subject(part[start..at], events) is none { continue }
+      next = part[at + 1..]
+      next_size = next.find_where(later => later.key == ",") else next.size
+      if cut_subject(next[..next_size], events) is some((subject, _)) and not subject.is_empty() {
+        found.push(part[start..at])
+        start = at + 1
+      }
+    }
+
+    if start < part.size { found.push(part[start..]) }
+  }
+
+  found
+}
+
+// Divides "Jo: dinner only" into whom it's about, which may be empty, and their events.
+fn cut_subject(clause: [Word], events: Events) -> (List<Word>, Terms)? {
+  for at in 0..clause.size {
+    terms = events.read(clause[at..]) else continue
+    end = if at > 0 and clause[at - 1].key is ":" | "-" { at - 1 } else { at }
+    return (clause[..end], terms)
+  }
+
+  none
+}
+
+fn Row.check_consistent(self) {
+  for kind in @excluded {
+    if @uncounted.has(kind) or @members.any(member => member.is_companion(kind)) {
+      fail Unclear { why: "It both invites {kind.many} and rules them out." }
+    }
+  }
+
+  if @terms is some(terms)
+      and @members.all(member => member.terms is some(own) and own.invited != terms.invited) {
+    fail contradiction()
+  }
+}
