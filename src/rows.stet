@@ -1,10 +1,12 @@
 // Reads a whole row: who is in it, and what it invites each of them to. A row that can't be read
 // without guessing fails as a whole.
+part row_columns
+
 import ./address { Address }
 import ./events { Events }
 import ./invitation { Terms }
 import ./people { Context, Kind, Member }
-import ./sheet { Line }
+import ./sheet { Line, Tick }
 import ./who
 import ./words { Unclear, Word }
 
@@ -26,12 +28,15 @@ pub fn read(line: Line, events: Events) -> Row {
   context = Context {
     events,
     has_capitals: guests.any(word => word.has_capital()),
-    surname: line.cell(:surname),
+    surname: read_surname(line.cell(:surname)),
   }
 
   var row = Row { address: address.read(line) }
   guest_phrase = row.take_exclusions(guests)
   groups = row.read_guests(guest_phrase, context)
+  row.read_companion_column(line.cell(:companion), :guest, context)
+  row.read_companion_column(line.cell(:children), :child, context)
+  row.read_total(line.cell(:total))
   if row.members.all(member => member.name is none) {
     fail Unclear { why: "It names nobody. Give at least one guest's name." }
   }
@@ -39,8 +44,10 @@ pub fn read(line: Line, events: Events) -> Row {
   event_phrase = row.take_exclusions(words.split(line.cell(:events)))
   bracketed = copy row.members
   row.read_events(event_phrase, events)
+  row.read_ticks(line.ticks, events)
   for group in groups { row.settle_brackets(group, bracketed, events) }
   row.check_consistent()
+  row.check_notes(line.cell(:notes), events)
   row
 }
 

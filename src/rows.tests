@@ -78,3 +78,36 @@ test "a row that's unclear or contradicts itself isn't read" {
 
   expect row(cells) fails Unclear { .. }
 }
+
+test "a column for each event" {
+  headings = "Name|Ceremony|Dinner|Party"
+  expect row("Sam and Jo|x|2|", headings).terms == Terms { invited: [0, 1] }
+  expect row("Sam|no|Yes|-", headings).terms == Terms { invited: [1], ruled_out: [0] }
+  expect row("Sam|||", headings).terms is none
+  expect row(each("Sam and Jo|x|1|", "Sam|?||", "Sam, dinner|x||"), headings) fails Unclear { .. }
+}
+
+test "columns of surnames and companions" {
+  headings = "First name|Last name|Plus one?|Kids"
+  expect shown(row("Sam|Lee|yes|2", headings)) == "Sam Lee , (guest) , (child) , (child) "
+  expect shown(row("Sam|Lee|Jo|Max & Ella", headings)) == "Sam Lee , Jo , Max Lee , Ella Lee "
+  expect shown(row("Sam + 1|Lee|1|0", headings)) == "Sam Lee , (guest) "
+  expect shown(row("Sam and kids|Lee||1", headings)) == "Sam Lee , (child) "
+  expect row("Sam|Lee||yes", headings).uncounted == [:child]
+
+  cells = each("Sam and Jo|Lee|yes|", "Sam + baby|Lee||2", "Sam + 1|Lee|no|", "Sam|Lee / Ray||")
+  expect row(cells, headings) fails Unclear { .. }
+}
+
+test "a total counts those who aren't named" {
+  family = row("Sam and family|3", "Name|Total")
+  expect shown(family) == "Sam , (guest) , (guest) "
+  expect family.uncounted.is_empty() and family.doubts.is_empty()
+  expect row("Sam|2", "Name|Total").doubts.size == 1
+  expect row(each("Sam and Jo|1", "Sam|2-3", "Sam and kids|1"), "Name|Total") fails Unclear { .. }
+}
+
+test "a note is asked about if it may change the invitation" {
+  expect row("Sam|vegetarian, school friend", "Name|Notes").doubts.is_empty()
+  expect row(each("Sam|dinner at most", "Sam|may bring her son"), "Name|Notes").doubts.size == 1
+}

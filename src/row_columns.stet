@@ -1,0 +1,117 @@
+// Reads the columns that some lists have beside their guests and events.
+part of rows
+
+fn read_surname(cell: Str) -> Str {
+  if not words.split(cell).all(word => word.is_alphabetic() and word.key is not "and" | "or") {
+    fail Unclear { why: "“{cell}” isn't one surname. Write each guest's name in full instead." }
+  }
+
+  cell
+}
+
+table yes_or_no(key: Str) -> Bool? {
+  "yes" or "y" or "x" or "true" or "✓" or "✔" => true
+  "no" or "n" or "false" or "none" or "0"     => false
+  else                                        => none
+}
+
+fn is_blank(key: Str) -> Bool { key is "" | "-" | "n / a" }
+
+// The cell of a "Plus one" or "Children" column may say yes or no, how many, or who.
+fn Row.read_companion_column(edit self, cell: Str, kind: Kind, context: Context) {
+  phrase = words.split(cell)
+  key = words.phrase(phrase)
+  if is_blank(key) { return }
+  if yes_or_no(key) == false {
+    @excluded.push(kind)
+    return
+  }
+
+  found = if yes_or_no(key) == true {
+    people.read(words.split(if kind is :child { "children" } else { "guest" }), context)
+  } else {
+    // A partner needn't have the row's surname, but children are taken to.
+    own = Context {
+      ..context,
+      has_capitals: phrase.any(word => word.has_capital()),
+      surname: if kind is :child { context.surname } else { "" },
+    }
+
+    people.read(words.split("+") + phrase, own)
+  }
+
+  members =
+    found.members.map(member => if kind is :child { Member { ..member, kind } } else { member })
+  already = @members.filter(member => member.is_companion(kind))
+  if already == members and not members.is_empty() { return }  // The row says the same thing twice.
+
+  // Beyond one guest, or one couple, the names may already include those whom the column counts.
+  named = @members.count(member => member.name is not none)
+  may_repeat = members.any(member => member.name is none)
+    and named > if kind is :child { 2 } else { 1 }
+  if not already.is_empty() or may_repeat {
+    fail Unclear { why: "Does “{cell}” add {kind.many}, or count some who are listed already?" }
+  }
+
+  @members.extend(members)
+  @uncounted.retain(other => other != kind)
+  @uncounted.extend(found.uncounted)
+}
+
+// A total beyond those who are listed gives unnamed places, as for "Sam Lee and family".
+fn Row.read_total(edit self, cell: Str) {
+  phrase = words.split(cell)
+  if is_blank(words.phrase(phrase)) { return }
+  total = (if phrase is [word] { word.count() } else { none })
+    else fail Unclear { why: "Its total, “{cell}”, isn't a number of people." }
+  if total < @members.size or (total == @members.size and not @uncounted.is_empty()) {
+    fail Unclear { why: "It lists more people than its total of {total}." }
+  }
+
+  extra = total - @members.size
+  if extra > 0 and @uncounted.is_empty() {
+    @doubts.push(
+      "Its total was taken to add {extra.with_noun("unnamed place", "unnamed places")}. Is that right?"
+    )
+  }
+
+  kind: Kind = if @uncounted == [:child] { :child } else { :guest }
+  for _ in 0..extra { @members.push(Member { name: none, kind }) }
+  @uncounted.clear()
+}
+
+// Under an event's heading, a number only counts as a tick if it's the whole row's.
+fn Row.read_ticks(edit self, ticks: [Tick], events: Events) {
+  var ticked = List<Size>(), crossed = List<Size>()
+  for tick in ticks {
+    phrase = words.split(tick.text)
+    key = words.phrase(phrase)
+    if is_blank(key) { continue }
+    is_everyone = phrase is [word] and word.count() == @members.size
+    is_ticked = (if is_everyone { true } else { yes_or_no(key) })
+      else fail Unclear { why: "Whom does “{tick.text}” invite to {events.describe(tick.events)}?" }
+    if is_ticked { ticked.extend(tick.events) } else { crossed.extend(tick.events) }
+  }
+
+  if ticked.is_empty() and crossed.is_empty() { return }
+  @state(Terms {
+    invited: events.all().filter(event => ticked.has(event)),
+    ruled_out: crossed.filter(event => not ticked.has(event)),
+  })
+}
+
+// Notes are never acted on, so the couple hears of one that may change an invitation.
+fn Row.check_notes(edit self, cell: Str, events: Events) {
+  phrase = words.split(cell)
+  may_matter = events.is_mentioned_in(phrase) or phrase.any(word => {
+    word.count() is not none
+      or (people.noun_for(word.key) is not none and word.key is not "friend" | "friends" | "family")
+      or word.key is "?" | "+" | "only" | "no" | "not" | "maybe" | "if" | "can't" | "cannot"
+        | "won't" | "don't" | "invite" | "invited" | "bring" | "bringing" | "coming" | "declined"
+        | "rsvp"
+  })
+
+  if may_matter {
+    @doubts.push("The note “{cell}” wasn't acted on. Does it change the invitation?")
+  }
+}
