@@ -1,0 +1,134 @@
+// Puts the rows of all the lists together, and asks about those that can't be read.
+import ./address { Address }
+import ./events { Events }
+import ./invitation { Terms }
+import ./names { Name }
+import ./people { Member }
+import ./questions { Questions, Source }
+import ./rows { Row }
+import ./sheet { Line, Sheet }
+import ./words
+
+// A row that could be read. Its members are the seats from `first_seat` on.
+pub data Entry { source: Source, row: Row, reply: Text, first_seat: Size }
+
+pub fn Entry.seats(self) -> List<Size> { List.filled_by(@row.members.size, at => @first_seat + at) }
+
+// One member of one row. A person who is on two lists has two seats.
+pub data Seat { entry: Size, name: Name?, kind: people.Kind, terms: Terms }
+
+pub data Roll {
+  entries: List<Entry> = [],
+  seats: List<Seat> = [],
+  held_addresses: Set<Text> = Set(),  // The keys of the addresses in rows that couldn't be read.
+}
+
+type Outcome = read(Row) | held(why: Text)
+
+data Reading { list: Text, line: Line, outcome: Outcome, may_use_default: Bool }
+
+pub fn collect(sheets: [Sheet], events: Events, edit questions: Questions) -> Roll {
+  for list in sheets { ask_about_unread_parts(list, edit questions) }
+  readings = sheets.flat_map(list => read_lines(list, events))
+  sources = sources_for(readings)
+
+  var roll = Roll {}
+  for at, reading in readings {
+    match reading.outcome {
+      :read(row) => {
+        silent = Terms {
+          invited: if reading.may_use_default { events.usual } else { [] },
+          is_stated: false,
+        }
+
+        roll.add(sources[at], row, reading.line.cell(:reply), silent)
+        for doubt in row.doubts {
+          questions.raise(:reading, [sources[at]], doubt, "Imported as the question says.")
+        }
+      }
+      :held(why) => {
+        if address.read(reading.line)?.key is some(key) { roll.held_addresses.add(key) }
+        questions.raise(:held_row, [sources[at]], why, "Nothing in this row is imported.")
+      }
+    }
+  }
+
+  roll
+}
+
+fn Roll.add(edit self, source: Source, row: Row, reply: Str, silent: Terms) {
+  entry = @entries.size
+  @entries.push(Entry { source, row, reply, first_seat: @seats.size })
+  for member in row.members {
+    terms = member.terms else row.terms else silent
+    @seats.push(Seat { entry, name: member.name, kind: member.kind, terms })
+  }
+}
+
+// The default would widen a row with no ticks, or one below a heading such as "Dinner only".
+fn read_lines(list: Sheet, events: Events) -> List<Reading> {
+  var readings = List<Reading>()
+  var is_below_heading = list.preamble.any(line => events.is_mentioned_in(words.split(line.text)))
+  for line in list.lines {
+    outcome = Outcome.read(rows.read(line, events)) catch e { Outcome.held(e.why) }
+    may_use_default = not is_below_heading and line.ticks.is_empty()
+    readings.push(Reading { list: list.name, line, outcome, may_use_default })
+    if outcome is :held(_) and is_section_heading(line, events) { is_below_heading = true }
+  }
+
+  readings
+}
+
+fn is_section_heading(line: Line, events: Events) -> Bool {
+  rest = words.split(line.text).filter(word => {
+    word.key is not "guests" | "list" | ":" | "-" | "--" | "---" | "*" | "#" | "|" | "(" | ")"
+  })
+
+  events.read(rest) is not none
+}
+
+// Rows that look alike are told apart by their order, but only while their number stays the same.
+fn sources_for(readings: [Reading]) -> List<Source> {
+  looks = readings.map(reading => look_of(reading))
+  var totals = Map<Text, Int>(), seen = Map<Text, Int>(), sources = List<Source>()
+  for look in looks { totals.increment(look) }
+  for at, reading in readings {
+    look = looks[at]
+    seen.increment(look)
+    sources.push(Source {
+      place: "{reading.list} row {reading.line.number}",
+      text: reading.line.text,
+      identity: "{look}\n{seen[look]} of {totals[look]}",
+    })
+  }
+
+  sources
+}
+
+// A row is still about the same people after its events or its reply have been filled in.
+fn look_of(reading: Reading) -> Text {
+  :read(row) = reading.outcome else return "{file_name(reading.list)}\n{reading.line.text}"
+  members = row.members.map(member => member.name?.full() else member.kind.one)
+  "{file_name(reading.list)}\n{members.join(", ")}\n{row.address?.text else ""}"
+}
+
+fn file_name(path: Str) -> Str { path.cut_last('/').1 else path }
+
+fn ask_about_unread_parts(list: Sheet, edit questions: Questions) {
+  identity = file_name(list.name)
+  for line in list.preamble {
+    source = Source { place: "{list.name} row {line.number}", text: line.text, identity }
+    questions.raise(
+      :list,
+      [source],
+      "This row is above the headings. Is it just a title?",
+      "It isn't read.",
+    )
+  }
+
+  for column in list.unread_columns {
+    source = Source { place: list.name, text: "column {column}", identity }
+    text = "The column {column} isn't understood. Does it say who is invited, or to what?"
+    questions.raise(:list, [source], text, "It isn't read.")
+  }
+}

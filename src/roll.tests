@@ -1,0 +1,30 @@
+fn collected(name: Str, text: Str) -> (Roll, Questions) {
+  events = Events("ceremony, dinner", [], "all")
+  var questions = Questions.none_answered()
+  roll = collect([sheet.read(name, text, events)], events, edit questions)
+  (roll, questions)
+}
+
+fn invited(name: Str, text: Str) -> List<List<Size>> {
+  collected(name, text).0.seats.map(seat => seat.terms.invited)
+}
+
+test "a row that can't be read becomes a question, and the rest carry on" {
+  (roll, questions) = collected("a.txt", "Sam or Jo\nMax + 1\n")
+  expect roll.seats.map(seat => seat.name?.full()) == ["Max", none]
+  expect questions.asked.values().map(asked => asked.rows) == ["a.txt row 1: Sam or Jo"]
+}
+
+test "the default is only for a row that really says nothing" {
+  expect invited("a.txt", "Sam\nJo, dinner\nDinner guests:\nMax\n") == [[0, 1], [1], []]
+  expect invited("a.csv", "Dinner only\nName\nSam\n") == [[]]
+  expect invited("a.csv", "Name,Dinner\nSam,\n") == [[]]
+}
+
+test "a title and an unknown column are asked about" {
+  expect collected("a.csv", "Mum's list,\nName,Extras\nSam,2\n").1.open_count([:list]) == 2
+}
+
+test "identical rows have their own questions" {
+  expect collected("a.txt", "Sam?\nSam?\n").1.open_count() == 2
+}
