@@ -37,7 +37,7 @@ pub fn collect(sheets: [Sheet], events: Events, edit questions: Questions) -> Ro
     match reading.outcome {
       :read(row) => {
         silent = Terms {
-          invited: if reading.may_use_default { events.usual } else { [] },
+          invited: if reading.may_use_default { copy events.usual } else { [] },
           is_stated: false,
         }
 

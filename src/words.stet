@@ -92,3 +92,7 @@ pub fn listed(items: [Text]) -> Text {
 
 // The failure for words that can't be read without guessing. `why` is a sentence for the couple.
 pub data Unclear { why: Text }
+
+pub Unclear is Shown {
+  fn text(self) -> Text { @why }
+}

@@ -1,0 +1,71 @@
+// Makes a household's mailing label.
+import ./names { Name }
+import ./people { Kind, Member }
+import ./questions { Questions }
+import ./roll { Entry }
+import ./words
+
+pub data Label { household: Size, addressee: Text, address: Text, is_address_doubtful: Bool }
+
+// `invited` is the household's members who have an event, and `entries` is its rows.
+pub fn make(
+  household: Size,
+  invited: [Member],
+  entries: [Entry],
+  edit questions: Questions,
+) -> Label {
+  addresses = entries.filter_map(entry => entry.row.address)
+  best = addresses.min_by(address => (address.key is none, -address.text.size))
+  homes = Set.of(addresses.filter_map(address => address.key))
+  name = addressee(invited)
+  sources = entries.map(entry => entry.source)
+  if best is none {
+    questions.raise(
+      :address,
+      sources,
+      "What is the address for {name}?",
+      "The label has no address.",
+    )
+  } else if homes.size != 1 {
+    text = if homes.is_empty() { "Is this the whole address" } else { "Which address is right" }
+    meanwhile = "The label has “{best?.text else ""}”."
+    questions.raise(:address, sources, "{text} for {name}?", meanwhile)
+  }
+
+  Label {
+    household,
+    addressee: name,
+    address: best?.text else "",
+    is_address_doubtful: homes.size != 1,
+  }
+}
+
+fn addressee(invited: [Member]) -> Text {
+  named = invited.filter_map(member => member.name)
+  var parts = List<Text>(), sharing = List<Text>()
+  for at, name in named {
+    if named.get(at + 1) is some(next) and can_share_surname(name, next) {
+      sharing.push(name.without_surname())
+    } else {
+      sharing.push(name.full())
+      parts.push(words.listed(sharing))
+      sharing.clear()
+    }
+  }
+
+  for kind in Kind.all {
+    count = invited.count(member => member.name is none and member.kind == kind)
+    if count > 0 {
+      parts.push(if count == 1 { copy kind.one } else { "{count} {kind.many}" })
+    }
+  }
+
+  words.listed(parts)
+}
+
+fn can_share_surname(name: Name, next: Name) -> Bool {
+  name.surname == next.surname
+    and name.suffix.is_empty()
+    and next.suffix.is_empty()
+    and name.given.is_empty() == next.given.is_empty()
+}

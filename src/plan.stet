@@ -1,0 +1,132 @@
+// Turns the lists into parties and mailing labels, and asks about what they leave open.
+import ./events { Events }
+import ./invitation { Guest, Mention, is_due, mentions_of }
+import ./labels { Label }
+import ./names { Name }
+import ./parties { Party }
+import ./people { Kind }
+import ./questions { Questions, Source }
+import ./roll { Entry, Roll }
+import ./sheet { Sheet }
+
+// What the rows say about one guest, apart from their events.
+pub data Person {
+  name: Name?,
+  kind: Kind,
+  host: Text,  // The first guest whom their row names.
+  sources: List<Source>,
+}
+
+pub data Plan { parties: List<Party>, people: Map<Size, Person>, labels: List<Label> }
+
+pub fn make(sheets: [Sheet], events: Events, edit questions: Questions) -> Plan {
+  listed = roll.collect(sheets, events, edit questions)
+  mentions = List.filled_by(listed.seats.size, at => {
+    seat = listed.seats[at]
+    Mention {
+      person: at,
+      household: seat.entry,
+      is_named: seat.name is not none,
+      terms: seat.terms,
+    }
+  })
+
+  (guests, unsorted) = arrange(mentions, events.names.size)
+  all_parties = unsorted.sorted_by(party => party.household)
+  seats_of = listed.entries.flat_map(entry => entry.seats()).group_by(at => mentions[at].person)
+  var persons = Map<Size, Person>()
+  for guest in guests {
+    person = describe(seats_of[guest.person], listed)
+    ask_about_guest(guest, person, edit questions)
+    persons[guest.person] = person
+  }
+
+  for entry in listed.entries { ask_about_uncounted(entry, edit questions) }
+  for party in all_parties { ask_about_nameless(party, persons, events, edit questions) }
+
+  entries_of = listed.entries.group_by(entry => mentions[entry.first_seat].household)
+  parties_of = all_parties.group_by(party => party.household)
+  all_labels = parties.households(all_parties).map(household => {
+    invited =
+      parties_of[household].flat_map(party => party.members).sorted_by(guest => guest.person)
+    members = invited.map(guest => {
+      people.Member { name: persons[guest.person].name, kind: persons[guest.person].kind }
+    })
+
+    labels.make(household, members, entries_of[household], edit questions)
+  })
+
+  Plan { parties: all_parties, people: persons, labels: all_labels }
+}
+
+fn arrange(mentions: [Mention], event_count: Size) -> (List<Guest>, List<Party>) {
+  // However people are grouped, each is in a party for just the events that their own rows give.
+  claim every party in result.1 {
+    every member in party.members {
+      every event in 0..event_count {
+        party.events.has(event) == is_due(mentions_of(mentions, member.person), event)
+      }
+    }
+  }
+
+  // Everyone who is due an invitation is in a party.
+  claim every mention in mentions {
+    every event in 0..event_count {
+      if is_due(mentions_of(mentions, mention.person), event) {
+        any party in result.1 {
+          any member in party.members { member.person == mention.person }
+        }
+      }
+    }
+  }
+
+  guests = invitation.gather(mentions, event_count)
+  (guests, parties.divide(guests))
+}
+
+// Where rows spell a person's name differently, the fullest spelling is used.
+fn describe(own_seats: [Size], listed: Roll) -> Person {
+  seats = own_seats.map(at => listed.seats[at])
+  first_row = listed.entries[seats[0].entry].row
+  Person {
+    name: seats.filter_map(seat => seat.name).min_by(name => {
+      (not name.is_complete(), name.surname.is_empty(), -name.full().size)
+    }),
+    kind: if seats.any(seat => seat.kind is :child) { :child } else { :guest },
+    host: first_row.members.filter_map(member => member.name)[0].full(),
+    sources: seats.map(seat => listed.entries[seat.entry].source),
+  }
+}
+
+fn Person.text(self) -> Text { @name?.full() else "{@host}'s unnamed {@kind.one}" }
+
+fn ask_about_guest(guest: Guest, person: Person, edit questions: Questions) {
+  if guest.events.is_empty() {
+    text = "{person.text()} isn't invited to anything. Which events are meant?"
+    questions.raise(:events, person.sources, text, "Left out of the import.")
+  } else if person.name is some(name) and not name.is_complete() {
+    text = "What is the full name of “{name.full()}”?"
+    questions.raise(:name, person.sources, text, "Imported as it's written.")
+  }
+}
+
+fn ask_about_uncounted(entry: Entry, edit questions: Questions) {
+  for kind in entry.row.uncounted {
+    text = "How many {kind.many} come with those who are named?"
+    questions.raise(:companions, [entry.source], text, "No places are kept for them.")
+  }
+}
+
+// Guests find their party on the site by name.
+fn ask_about_nameless(
+  party: Party,
+  persons: Map<Size, Person>,
+  events: Events,
+  edit questions: Questions,
+) {
+  if party.members.any(member => member.is_named) { return }
+  person = persons[party.members[0].person]
+  text = "Nobody is named in the party that has {person.text()} ({events.describe(party.events)})."
+    + " Can you name one of them, so that the site can find it?"
+  questions.raise(:companions, person.sources, text, "Imported as unnamed places.")
+}
