@@ -27,9 +27,14 @@ pub fn make(
       "The label has no address.",
     )
   } else if homes.size != 1 {
-    text = if homes.is_empty() { "Is this the whole address" } else { "Which address is right" }
+    text = if homes.is_empty() {
+      "Is this the whole address for {name}?"
+    } else {
+      "Which address is right for {name}? If these are two households, list each guest in only one."
+    }
+
     meanwhile = "The label has “{best?.text else ""}”."
-    questions.raise(:address, sources, "{text} for {name}?", meanwhile)
+    questions.raise(:address, sources, text, meanwhile)
   }
 
   Label {

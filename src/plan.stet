@@ -1,8 +1,9 @@
 // Turns the lists into parties and mailing labels, and asks about what they leave open.
 import ./events { Events }
-import ./invitation { Guest, Mention, is_due, mentions_of }
+import ./invitation { Event, Guest, Mention, is_due, mentions_of }
 import ./labels { Label }
 import ./names { Name }
+import ./overlap
 import ./parties { Party }
 import ./people { Kind }
 import ./questions { Questions, Source }
@@ -15,17 +16,19 @@ pub data Person {
   kind: Kind,
   host: Text,  // The first guest whom their row names.
   sources: List<Source>,
+  offers: List<List<Event>>,  // The events that each row gives, for the rows that give any.
 }
 
 pub data Plan { parties: List<Party>, people: Map<Size, Person>, labels: List<Label> }
 
 pub fn make(sheets: [Sheet], events: Events, edit questions: Questions) -> Plan {
   listed = roll.collect(sheets, events, edit questions)
+  same = overlap.find(listed, edit questions)
   mentions = List.filled_by(listed.seats.size, at => {
     seat = listed.seats[at]
     Mention {
-      person: at,
-      household: seat.entry,
+      person: same.person_of[at],
+      household: same.household_of[seat.entry],
       is_named: seat.name is not none,
       terms: seat.terms,
     }
@@ -37,7 +40,7 @@ pub fn make(sheets: [Sheet], events: Events, edit questions: Questions) -> Plan 
   var persons = Map<Size, Person>()
   for guest in guests {
     person = describe(seats_of[guest.person], listed)
-    ask_about_guest(guest, person, edit questions)
+    ask_about_guest(guest, person, events, edit questions)
     persons[guest.person] = person
   }
 
@@ -95,16 +98,31 @@ fn describe(own_seats: [Size], listed: Roll) -> Person {
     kind: if seats.any(seat => seat.kind is :child) { :child } else { :guest },
     host: first_row.members.filter_map(member => member.name)[0].full(),
     sources: seats.map(seat => listed.entries[seat.entry].source),
+    offers: seats
+      .filter(seat => seat.terms.is_stated or not seat.terms.invited.is_empty())
+      .map(seat => seat.terms.invited),
   }
 }
 
 fn Person.text(self) -> Text { @name?.full() else "{@host}'s unnamed {@kind.one}" }
 
-fn ask_about_guest(guest: Guest, person: Person, edit questions: Questions) {
-  if guest.events.is_empty() {
-    text = "{person.text()} isn't invited to anything. Which events are meant?"
-    questions.raise(:events, person.sources, text, "Left out of the import.")
-  } else if person.name is some(name) and not name.is_complete() {
+fn ask_about_guest(guest: Guest, person: Person, events: Events, edit questions: Questions) {
+  outcome = if guest.events.is_empty() {
+    "Left out of the import."
+  } else {
+    "Invited to {events.describe(guest.events)}."
+  }
+
+  if person.offers.any(offer => offer != guest.events) {
+    offers = person.offers.map(offer => events.describe(offer)).sorted().join("; ")
+    text = "The rows give {person.text()} different events ({offers}). Which are meant?"
+    questions.raise(:events, person.sources, text, outcome)
+  } else if guest.events.is_empty() {
+    text = "{person.text()} has no events. Which are meant?"
+    questions.raise(:events, person.sources, text, outcome)
+  }
+
+  if person.name is some(name) and not name.is_complete() and not guest.events.is_empty() {
     text = "What is the full name of “{name.full()}”?"
     questions.raise(:name, person.sources, text, "Imported as it's written.")
   }

@@ -91,6 +91,34 @@ pub fn Questions.raise(edit self, topic: Topic, sources: [Source], text: Str, me
   }
 }
 
+// A question of whether two things are the same. Each of `subjects` says which part of its source
+// is meant.
+pub data Comparison { topic: Topic, text: Text, sources: List<Source>, subjects: List<Text> }
+
+fn Comparison.id(self) -> Text {
+  id_for(@topic, List.filled_by(@sources.size, at => "{@sources[at].identity}\n{@subjects[at]}"))
+}
+
+pub fn Questions.answer_to(self, comparison: Comparison) -> Bool? {
+  match @answer_key(comparison.id()) {
+    "yes" | "y" | "same" => true
+    "no" | "n" | "different" => false
+    else => none
+  }
+}
+
+pub fn Questions.compare(edit self, comparison: Comparison, status: Status, meanwhile: Str) {
+  id = comparison.id()
+  @asked[id] = Question {
+    id,
+    topic: comparison.topic,
+    status,
+    text: "{comparison.text} [Answer yes or no.]",
+    meanwhile,
+    rows: quote(comparison.sources),
+  }
+}
+
 fn Questions.answer_key(self, id: Str) -> Text {
   if @answers.get(id) is some(answered) { words.key_of(answered.answer) } else { "" }
 }

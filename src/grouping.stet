@@ -1,0 +1,44 @@
+// Joins numbered items into groups, without ever joining two that are known to differ.
+
+pub data Pair { a: Size, b: Size }
+
+// A group is known by one of its items.
+pub type Grouping { pub readonly group_of: List<Size>, pub readonly apart: List<Pair> = [] }
+  // No chain of joins brings together two items that are to be kept apart.
+  claim every pair in @apart {
+    pair.a < @group_of.size and pair.b < @group_of.size and @group_of[pair.a] != @group_of[pair.b]
+  }
+
+// Each item starts in a group of its own.
+pub fn Grouping.new(size: Size) -> Grouping {
+  Grouping { group_of: List.filled_by(size, item => item) }
+}
+
+pub fn Grouping.is_together(self, pair: Pair) -> Bool { @group_of[pair.a] == @group_of[pair.b] }
+
+// This does nothing if the two are together already.
+pub fn Grouping.keep_apart(edit self, pair: Pair) {
+  claim @apart == if @is_together(pair) { old @apart } else { old @apart + [pair] }
+
+  if not @is_together(pair) { @apart.push(pair) }
+}
+
+pub fn Grouping.can_join(self, pair: Pair) -> Bool {
+  first = @group_of[pair.a]
+  second = @group_of[pair.b]
+  not @apart.any(other => {
+    (@group_of[other.a] == first and @group_of[other.b] == second)
+      or (@group_of[other.a] == second and @group_of[other.b] == first)
+  })
+}
+
+// Moves b's group into a's, if it can.
+pub fn Grouping.join(edit self, pair: Pair) {
+  claim @is_together(pair) == (old self).can_join(pair)
+  claim @apart == old @apart
+
+  if not @can_join(pair) { return }
+  kept = @group_of[pair.a]
+  dropped = @group_of[pair.b]
+  @group_of = @group_of.map(group => if group == dropped { kept } else { group })
+}

@@ -1,0 +1,77 @@
+// Settles which possible matches are real, from the couple's answers and the evidence. Whatever
+// neither settles is kept apart and asked about, since a wrong merge would change an invitation.
+import ./grouping { Grouping, Pair }
+import ./questions { Comparison, Questions }
+
+// If it's real, as many of `pairs` are joined as can be.
+pub data Match {
+  pairs: List<Pair>,
+  is_likely: Bool,  // It's assumed unless the couple says no.
+  comparison: Comparison,
+}
+
+// Two groups are never joined if both are known by items in `distinct`. It returns the matches that
+// are still open.
+pub fn settle(
+  edit groups: Grouping,
+  matches: [Match],
+  distinct: Set<Size>,
+  edit questions: Questions,
+) -> List<Match> {
+  answers = matches.map(each_match => questions.answer_to(each_match.comparison))
+  for at, denied in matches {
+    if answers[at] != false { continue }
+    for pair in denied.pairs { groups.keep_apart(pair) }
+    questions.compare(denied.comparison, :answered, "Kept separate.")
+  }
+
+  for at, confirmed in matches {
+    if answers[at] != true { continue }
+    if join(edit groups, confirmed.pairs, distinct) {
+      questions.compare(confirmed.comparison, :answered, "Counted once.")
+    } else {
+      clash = "Kept separate, because a yes doesn't fit with the other answers."
+      questions.compare(confirmed.comparison, :open, clash)
+    }
+  }
+
+  for at, likely in matches {
+    if answers[at] is none and likely.is_likely and is_undecided(groups, likely.pairs, distinct) {
+      _ = join(edit groups, likely.pairs, distinct)
+      questions.compare(likely.comparison, :assumed, "Counted once.")
+    }
+  }
+
+  // One question is enough for two groups, however many rows each is in.
+  var open = List<Match>(), asked = Set<List<Size>>()
+  for at, doubtful in matches {
+    if answers[at] is not none or not is_undecided(groups, doubtful.pairs, distinct) { continue }
+    involved = doubtful.pairs.flat_map(pair => [groups.group_of[pair.a], groups.group_of[pair.b]])
+    if asked.add(involved.sorted()) {
+      questions.compare(doubtful.comparison, :open, "Counted separately, so perhaps twice.")
+      open.push(doubtful)
+    }
+  }
+
+  open
+}
+
+fn is_undecided(groups: Grouping, pairs: [Pair], distinct: Set<Size>) -> Bool {
+  pairs.any(pair => not groups.is_together(pair) and may_join(groups, pair, distinct))
+}
+
+fn may_join(groups: Grouping, pair: Pair, distinct: Set<Size>) -> Bool {
+  not (distinct.has(groups.group_of[pair.a]) and distinct.has(groups.group_of[pair.b]))
+    and groups.can_join(pair)
+}
+
+// Returns whether any of the pairs ends up together. A group stays known by its `distinct` item.
+fn join(edit groups: Grouping, pairs: [Pair], distinct: Set<Size>) -> Bool {
+  for pair in pairs {
+    if not may_join(groups, pair, distinct) { continue }
+    is_b_kept = distinct.has(groups.group_of[pair.b])
+    groups.join(if is_b_kept { Pair { a: pair.b, b: pair.a } } else { pair })
+  }
+
+  pairs.any(pair => groups.is_together(pair))
+}

@@ -1,0 +1,112 @@
+import ./questions { Topic }
+
+data Outcome { plan: Plan, questions: Questions }
+
+fn wedding() -> Events { Events("ceremony, dinner", [], "all") }
+
+// Each row is "guests|events|address|reply", and is in a list of its own. Each of `answers` is some
+// words from a question, and what the couple types beside it before they run the command again.
+fn planned(rows: [Str], answers: [(Str, Str)] = []) -> Outcome {
+  sheets = List.filled_by(rows.size, at => {
+    sheet.read("{at}.csv", "Guests|Events|Address|Reply\n{rows[at]}".replace("|", "\t"), wedding())
+  })
+
+  var first = Questions.none_answered(), file = "Id,Answer\n"
+  _ = make(sheets, wedding(), edit first)
+  for (fragment, answer) in answers {
+    [question] = first.asked.values().filter(asked => asked.text.contains(fragment))
+      else panic("one question should have: {fragment}")
+    file += "{question.id},{answer}\n"
+  }
+
+  var second = Questions.with_answers(file)
+  Outcome { plan: make(sheets, wedding(), edit second), questions: second }
+}
+
+// Shows each party's members and events.
+fn Outcome.parties(self) -> List<Text> {
+  @plan.parties.map(party => {
+    members = party.members.map(member => {
+      person = @plan.people[member.person]
+      person.name?.full() else "({person.kind.one})"
+    })
+
+    "{members.join(", ")}: {wedding().describe(party.events)}"
+  })
+}
+
+fn Outcome.open(self, topic: Topic) -> Int { @questions.open_count([topic]) }
+
+test "a name at the same address is one guest, and can be answered otherwise" {
+  rows = ["Sam Lee|dinner|12 Elm St, Leeds", "sam lee|dinner|12 Elm Street Leeds"]
+  expect planned(rows).parties() == ["Sam Lee: dinner"]
+  expect planned(rows).questions.open_count() == 0
+  expect planned(rows, [("same person", "no")]).parties() == ["Sam Lee, sam lee: dinner"]
+}
+
+test "a couple on both lists is counted once" {
+  outcome = planned(["Sam and Jo Lee|dinner|12 Elm St", "Jo Lee and Sam Lee|dinner"])
+  expect outcome.parties() == ["Sam Lee, Jo Lee: dinner"]
+  expect outcome.plan.labels.map(label => label.address) == ["12 Elm St"]
+}
+
+test "namesakes keep their own events until the couple says that they're one" {
+  rows = ["Bob Lee|ceremony", each("Robert Lee|dinner", "Robert Lee|dinner|3 Oak Rd")]
+  expect planned(rows).parties() == ["Bob Lee: ceremony", "Robert Lee: dinner"]
+  expect planned(rows).open(:same_person) == 1
+  expect planned(rows, [("same person", "no")]).open(:same_person) == 0
+
+  merged = planned(rows, [("same person", "Yes")])
+  expect merged.parties() == ["Robert Lee: ceremony and dinner"] and merged.open(:events) == 1
+}
+
+test "a name alone, or one at two addresses, isn't merged" {
+  expect planned(["Sam Lee", "Sam Lee"]).parties().size == 2
+  couple = "Sam and Jo Lee|all"
+  expect planned(["{couple}|12 Elm St", couple, "{couple}|3 Oak Rd"]).parties().size == 3
+}
+
+test "a father and son in one row stay two people" {
+  outcome = planned(["Sam Lee and Sam Lee|all|12 Elm St", "Sam Lee|dinner|12 Elm St"])
+  expect outcome.parties() == ["Sam Lee, Sam Lee: ceremony and dinner", "Sam Lee: dinner"]
+  expect outcome.open(:same_person) == 2
+}
+
+test "a first name is asked about only if something else connects the rows" {
+  expect planned(["Jo Lee", "Jo Ray"]).open(:same_person) == 0
+  expect planned(["Sam and Jo Lee", "Sam Lee and Jo Ray"]).open(:same_person) == 2
+  expect planned(["Jo||12 Elm St", "Jo Ray||3 Oak Rd"]).open(:same_person) == 0
+  expect planned(["Jo", "Jo Ray||3 Oak Rd"]).open(:same_person) == 1
+}
+
+test "an overlap doesn't spread one member's events to the others" {
+  outcome = planned(["Sam and Jo Lee|dinner|12 Elm St", "Sam and Max Lee|ceremony|12 Elm St"])
+  expect outcome.parties()
+    == ["Sam Lee: ceremony and dinner", "Jo Lee: dinner", "Max Lee: ceremony"]
+  expect outcome.plan.labels.map(label => label.addressee) == ["Sam, Jo and Max Lee"]
+}
+
+test "“dinner only” isn't widened by the other list" {
+  outcome = planned(["Sam Lee|dinner only|12 Elm St", "Sam Lee|{each("all", "")}|12 Elm St"])
+  expect outcome.parties() == ["Sam Lee: dinner"] and outcome.open(:events) == 1
+}
+
+test "rows at one address share a label, unless the couple says not" {
+  rows = ["Sam Lee|all|12 Elm St", "Jo Ray|dinner|12 Elm St"]
+  expect planned(rows).plan.labels.size == 1
+  expect planned(rows, [("one household", "no")]).plan.labels.size == 2
+  expect planned(["Sam Lee|all|London", "Jo Ray|all|London"]).plan.labels.size == 2
+}
+
+test "a household with two addresses has one label, which is marked" {
+  outcome = planned(["Sam Lee||12 Elm St", "Sam Lee||3 Oak Rd"], [("same person", "yes")])
+  expect outcome.plan.labels.map(label => label.is_address_doubtful) == [true]
+  expect outcome.open(:address) == 1
+}
+
+test "answers that can't both be right leave a question open" {
+  outcome =
+    planned(["Sam and Jo Lee", "Mx Lee"], [("“Sam Lee” and", "yes"), ("“Jo Lee” and", "yes")])
+  expect outcome.parties() == ["Sam Lee, Jo Lee: ceremony and dinner"]
+  expect outcome.open(:same_person) == 1
+}
