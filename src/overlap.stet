@@ -2,6 +2,7 @@
 import ./grouping { Grouping, Pair }
 import ./likeness { Likeness }
 import ./matches { Match }
+import ./places
 import ./questions { Comparison, Questions }
 import ./roll { Roll }
 
@@ -17,7 +18,7 @@ pub fn find(roll: Roll, edit questions: Questions) -> Overlap {
     for pair in pairs_among(entry.seats()) { persons.keep_apart(pair) }
   }
 
-  open = matches.settle(edit persons, name_matches(roll), Set(), edit questions)
+  var open = matches.settle(edit persons, name_matches(roll), Set(), edit questions)
 
   var households = Grouping(roll.entries.size)
   for at, seat in roll.seats {
@@ -26,6 +27,20 @@ pub fn find(roll: Roll, edit questions: Questions) -> Overlap {
   }
 
   _ = matches.settle(edit households, address_matches(roll, households), Set(), edit questions)
+
+  // A place may turn out to be a named guest, but it never makes two named guests into one.
+  named = Set.of(persons.group_of.filter(person => roll.seats[person].name is not none))
+  var entries_of = Map<Size, List<Size>>(), place_matches = List<Match>()
+  for entry, household in households.group_of {
+    entries_of.get_or_insert(household, []).push(entry)
+  }
+
+  for _, entries in entries_of {
+    place_matches.append(places.matches_in(roll, entries, persons.group_of, edit questions))
+    places.ask_about_exclusions(roll, entries, persons.group_of, edit questions)
+  }
+
+  open.append(matches.settle(edit persons, place_matches, named, edit questions))
 
   unsure_seats = open.flat_map(doubtful => doubtful.pairs).flat_map(pair => [pair.a, pair.b])
   Overlap {
@@ -83,7 +98,7 @@ fn name_matches(roll: Roll) -> List<Match> {
         topic: :same_person,
         text: "Are “{a.text}” and “{b.text}” in these rows the same person?",
         sources: [a, b].map(one => roll.entries[one.entry].source),
-        subjects: [a, b].map(one => "{one.seat - roll.entries[one.entry].first_seat}"),
+        subjects: [a, b].map(one => roll.position_in_row(one.seat)),
       },
     })
   }

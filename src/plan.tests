@@ -110,3 +110,44 @@ test "answers that can't both be right leave a question open" {
   expect outcome.parties() == ["Sam Lee, Jo Lee: ceremony and dinner"]
   expect outcome.open(:same_person) == 1
 }
+
+test "the same children on both lists are counted once" {
+  outcome = planned(["Sam and Jo Lee plus two children|dinner", "Jo and Sam Lee + 2 kids|dinner"])
+  expect outcome.parties() == ["Sam Lee, Jo Lee, (child), (child): dinner"]
+  expect outcome.open(:same_places) + outcome.open(:companions) == 0
+}
+
+test "different numbers of children don't add up, and are asked about" {
+  outcome = planned(["Sam Lee + baby|dinner|12 Elm St", "Sam Lee + 2 kids|dinner|12 Elm St"])
+  expect outcome.parties() == ["Sam Lee, (child), (child): dinner"]
+  expect outcome.open(:companions) == 1
+}
+
+test "a place only becomes a named guest when the couple says so" {
+  rows = ["Sam Lee + 2 kids|dinner|12 Elm St", "Sam, Jo and Max Lee|dinner|12 Elm St"]
+  expect planned(rows).parties() == ["Sam Lee, (child), (child), Jo Lee, Max Lee: dinner"]
+  expect planned(rows).open(:same_places) == 2
+
+  answered = planned(rows, [("Is Max Lee", "yes"), ("Is Jo Lee", "no")])
+  expect answered.parties() == ["Sam Lee, Max Lee, (child), Jo Lee: dinner"]
+  expect answered.questions.open_count() == 0
+}
+
+test "two named guests can't fill one place" {
+  rows = ["Sam Lee + 1|dinner|12 Elm St", "Jo Ray|dinner|12 Elm St", "Pat Fox|dinner|12 Elm St"]
+  outcome = planned(rows, [("Is Jo Ray", "yes"), ("Is Pat Fox", "yes")])
+  expect outcome.parties() == ["Sam Lee, Jo Ray, Pat Fox: dinner"]
+  expect outcome.open(:same_places) == 1
+}
+
+test "housemates keep their own companions" {
+  outcome = planned(["Sam Lee + 1|dinner|12 Elm St", "Jo Ray + 1|dinner|12 Elm St"])
+  expect outcome.parties() == ["Sam Lee, (guest), Jo Ray, (guest): dinner"]
+}
+
+test "companions who are uncounted, ruled out elsewhere or in a party alone are asked about" {
+  expect planned(["Sam Lee and kids"]).open(:companions) == 1
+  expect planned(["Sam Lee + baby||12 Elm St", "Sam Lee, no kids||12 Elm St"]).open(:companions)
+    == 1
+  expect planned(["Sam Lee + baby|all; baby ceremony only"]).open(:companions) == 1
+}

@@ -23,6 +23,11 @@ pub data Roll {
   held_addresses: Set<Text> = Set(),  // The keys of the addresses in rows that couldn't be read.
 }
 
+// Tells a seat from the others in its row, in a way that doesn't depend on the rows around it.
+pub fn Roll.position_in_row(self, seat: Size) -> Text {
+  "{seat - @entries[@seats[seat].entry].first_seat}"
+}
+
 type Outcome = read(Row) | held(why: Text)
 
 data Reading { list: Text, line: Line, outcome: Outcome, may_use_default: Bool }
