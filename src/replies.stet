@@ -1,0 +1,137 @@
+// Reads an existing reply, and decides whom it can be recorded for without guessing.
+import ./people { Member }
+import ./who
+import ./words { Word }
+
+// `member` is a position in the row.
+pub data Answer { member: Size, attends: Bool }
+
+pub type Reply =
+  | awaited
+  | declined
+  | accepted  // A plain "yes", which doesn't say how many.
+  | everyone
+  | count(Int)
+  | by_name(List<Answer>)
+  | unclear
+
+// `household_size` is none if the lists leave it in doubt.
+pub data Senders { row_size: Size, has_unnamed: Bool, household_size: Size? }
+
+// Returns none if the couple has to be asked who is meant.
+pub fn assign(reply: Reply, senders: Senders) -> List<Answer>? {
+  // A number is recorded just when it's the whole household, and they're all in this row.
+  claim if reply is :count(coming) {
+    (result is not none)
+      == (senders.household_size == senders.row_size and coming == senders.row_size)
+  }
+
+  // So it never singles anyone out, or brings more or fewer people than it says.
+  claim if reply is :count(coming) and result is some(answers) {
+    senders.household_size is some(size)
+      and size == coming
+      and answers.size == coming
+      and every at in 0..answers.size { answers[at].member == at and answers[at].attends }
+  }
+
+  // Only a reply that names people can tell two members of a row apart.
+  claim if reply is not :by_name(_) and result is some(answers) and answers.size > 0 {
+    answers.size == senders.row_size
+      and every answer in answers { answer.attends == answers[0].attends }
+  }
+
+  match reply {
+    :awaited => some([])
+    :declined => for_all(senders.row_size, false)
+    :accepted if not senders.has_unnamed => for_all(senders.row_size, true)
+    :everyone => for_all(senders.row_size, true)
+    :count(coming) if coming == senders.row_size and senders.household_size == senders.row_size =>
+      for_all(senders.row_size, true)
+    :by_name(answers) => answers
+    :accepted | :count(_) | :unclear => none
+  }
+}
+
+fn for_all(size: Size, attends: Bool) -> List<Answer> {
+  List.filled_by(size, member => Answer { member, attends })
+}
+
+pub fn read(text: Str, members: [Member]) -> Reply {
+  phrase = words.split(text).filter(word => word.key != "!")
+  key = words.phrase(phrase)
+  if key is "" | "-" | "?" | "pending" | "awaiting" | "not yet" | "no reply" | "no response"
+      | "tbc" {
+    return :awaited
+  }
+
+  if verdict_for(key) is some(attends) {
+    return if attends { :accepted } else { :declined }
+  }
+
+  if phrase.filter(word => not is_filler(word)) is [word] {
+    if word.key is "all" | "everyone" { return :everyone }
+    if word.key == "both" { return :count(2) }
+    if word.count() is some(coming) {
+      return if coming == 0 { :declined } else { :count(coming) }
+    }
+  }
+
+  :by_name(read_names(phrase, members) else return :unclear)
+}
+
+// A cross may be a tick or a refusal, so it's neither.
+fn verdict_for(key: Str) -> Bool? {
+  match key {
+    "yes" | "y" | "true" | "✓" | "✔" | "accepted" | "accepts" | "attending" | "coming"
+      | "confirmed" => true
+    "no" | "n" | "false" | "declined" | "declines" | "regrets" | "not attending" | "not coming"
+      | "can't come" => false
+    else => none
+  }
+}
+
+// The words around the number in "yes, for two".
+fn is_filler(word: Word) -> Bool {
+  verdict_for(word.key) == true
+    or word.key is "," | "-" | ":" | "(" | ")" | "for" | "only" | "just" | "people" | "reply"
+      | "replied"
+}
+
+// Reads "Sam and Jo yes, others no" or "Sam only".
+fn read_names(phrase: [Word], members: [Member]) -> List<Answer>? {
+  if phrase.last()?.key == "only" {
+    coming = try who.select(phrase[..phrase.size - 1], members)
+    return List.filled_by(members.size, member => Answer { member, attends: coming.has(member) })
+  }
+
+  var answers = List<Answer>(), start = 0
+  for end in 1..=phrase.size {
+    if end < phrase.size and phrase[end].key is not "," | ";" { continue }
+    (subject, attends) = cut_verdict(phrase[start..end]) else continue
+    unanswered =
+      who.positions(members, _ => true).filter(at => not answers.any(answer => answer.member == at))
+    chosen = if words.phrase(subject).trim_prefix("the ") is "others" | "rest"
+        and not answers.is_empty() {
+      copy unanswered
+    } else {
+      try who.select(subject, members)
+    }
+
+    if not chosen.all(at => unanswered.has(at)) { return none }
+    answers.extend(chosen.map(member => Answer { member, attends }))
+    start = end + 1
+  }
+
+  if start >= phrase.size { answers } else { none }
+}
+
+// The longest verdict wins, so that "not coming" isn't read as "coming".
+fn cut_verdict(clause: [Word]) -> (List<Word>, Bool)? {
+  for at in 1..clause.size {
+    attends = verdict_for(words.phrase(clause[at..])) else continue
+    end = if clause[at - 1].key is ":" | "-" | "is" | "are" { at - 1 } else { at }
+    return (clause[..end], attends)
+  }
+
+  none
+}

@@ -1,0 +1,55 @@
+import ./names { Name }
+
+// Shows what's recorded for Sam, Jo and two children, as y, n or -.
+fn recorded(text: Str) -> Text {
+  members = [
+    Member { name: Name { given: "Sam", surname: "Lee" } },
+    Member { name: Name { given: "Jo", surname: "Lee" } },
+    Member { name: none, kind: :child },
+    Member { name: none, kind: :child },
+  ]
+
+  senders = Senders { row_size: 4, has_unnamed: true, household_size: 4 }
+  answers = assign(read(text, members), senders) else return "ask"
+  [0, 1, 2, 3]
+    .map(at => match answers.first_where(answer => answer.member == at)?.attends {
+      some(true) => "y"
+      some(false) => "n"
+      none => "-"
+    })
+    .join("")
+}
+
+test "a reply for two from a household of four is assigned to nobody" {
+  text = each("2", "two", "yes, for 2", "Yes (2)", "both", "2 of 4", "2 adults", "2 no", "yes + 1")
+  expect recorded(text) == "ask"
+}
+
+test "a reply for the whole row is recorded" {
+  expect recorded(each("4", "Yes - four people!", "all coming")) == "yyyy"
+  expect recorded(each("No", "0", "not coming", "regrets")) == "nnnn"
+  expect recorded(each("", "no reply", "pending")) == "----"
+}
+
+test "a reply that names people is recorded for them" {
+  expect recorded(each("Sam and Jo only", "Sam, Jo: yes; others no", "adults yes, kids no"))
+    == "yynn"
+  expect recorded("Sam Lee is coming; Jo not coming") == "yn--"
+}
+
+test "anything else is asked about" {
+  text = each(
+    "yes",
+    "5",
+    "x",
+    "maybe",
+    "Sam",
+    "Max yes",
+    "Sam yes, Sam no",
+    "Sam yes, Jo",
+    "yes to dinner",
+    "child yes",
+    ", ,",
+  )
+  expect recorded(text) == "ask"
+}
