@@ -14,6 +14,8 @@ pub fn make(
   entries: [Entry],
   edit questions: Questions,
 ) -> Label {
+  claim result.household == household
+
   addresses = entries.filter_map(entry => entry.row.address)
   best = addresses.min_by(address => (address.key is none, -address.text.size))
   homes = Set.of(addresses.filter_map(address => address.key))

@@ -2,9 +2,9 @@
 import server/scenarios { CommandResult, check_concurrent, read_file, run_command, write_file }
 
 const list = """
-  Guests,Events,Address
+  Guests,Events,Address,Reply
   Sam and Jo Lee plus two children,dinner only,"12 Elm St, Leeds"
-  Ann Ray (all) and Tom Fox (dinner),,"3 Oak Rd, York"
+  Ann Ray (all) and Tom Fox (dinner),,"3 Oak Rd, York","Ann yes, Tom no"
   """
 
 const command = "--events ceremony,dinner -o out a.csv"
@@ -34,13 +34,13 @@ test "a list becomes an import, labels and headcounts" with scenarios {
     }
 
     expect output("import.csv") == """
-      Party,Household,Title,First name,Last name,Suffix,Type,Guest of,ceremony,dinner,Listed in
-      1,1,,Sam,Lee,,guest,,no,yes,a.csv row 2
-      1,1,,Jo,Lee,,guest,,no,yes,a.csv row 2
-      1,1,,,,,unnamed child,Sam Lee,no,yes,a.csv row 2
-      1,1,,,,,unnamed child,Sam Lee,no,yes,a.csv row 2
-      2,2,,Ann,Ray,,guest,,yes,yes,a.csv row 3
-      3,2,,Tom,Fox,,guest,,no,yes,a.csv row 3
+      Party,Household,Title,First name,Last name,Suffix,Type,Guest of,ceremony,dinner,Reply,Listed in
+      1,1,,Sam,Lee,,guest,,no,yes,,a.csv row 2
+      1,1,,Jo,Lee,,guest,,no,yes,,a.csv row 2
+      1,1,,,,,unnamed child,Sam Lee,no,yes,,a.csv row 2
+      1,1,,,,,unnamed child,Sam Lee,no,yes,,a.csv row 2
+      2,2,,Ann,Ray,,guest,,yes,yes,attending,a.csv row 3
+      3,2,,Tom,Fox,,guest,,no,yes,declined,a.csv row 3
       """
 
     expect output("labels.csv") == """

@@ -1,4 +1,5 @@
 // Turns the lists into parties and mailing labels, and asks about what they leave open.
+import ./attendance
 import ./events { Events }
 import ./invitation { Event, Guest, Mention, is_due, mentions_of }
 import ./labels { Label }
@@ -19,7 +20,12 @@ pub data Person {
   offers: List<List<Event>>,  // The events that each row gives, for the rows that give any.
 }
 
-pub data Plan { parties: List<Party>, people: Map<Size, Person>, labels: List<Label> }
+pub data Plan {
+  parties: List<Party>,
+  people: Map<Size, Person>,
+  attends: Map<Size, Bool>,
+  labels: List<Label>,
+}
 
 pub fn make(sheets: [Sheet], events: Events, edit questions: Questions) -> Plan {
   listed = roll.collect(sheets, events, edit questions)
@@ -48,18 +54,45 @@ pub fn make(sheets: [Sheet], events: Events, edit questions: Questions) -> Plan 
   for party in all_parties { ask_about_nameless(party, persons, events, edit questions) }
 
   entries_of = listed.entries.group_by(entry => mentions[entry.first_seat].household)
+  Plan {
+    attends: attendance.record(listed, same, guests, edit questions),
+    labels: make_labels(all_parties, persons, entries_of, edit questions),
+    parties: all_parties,
+    people: persons,
+  }
+}
+
+fn make_labels(
+  all_parties: [Party],
+  persons: Map<Size, Person>,
+  entries_of: Map<Size, List<Entry>>,
+  edit questions: Questions,
+) -> List<Label> {
+  // Each household that's invited to anything has just one label, and no other household has any.
+  claim every party in all_parties {
+    result.count(label => label.household == party.household) == 1
+  }
+
+  claim every label in result {
+    any party in all_parties { party.household == label.household }
+  }
+
   parties_of = all_parties.group_by(party => party.household)
-  all_labels = parties.households(all_parties).map(household => {
+  var made = List<Label>()
+  households = parties.households(all_parties)
+  for at, household in households {
+    invariant made.map(label => label.household) == households[..at]
+
     invited =
       parties_of[household].flat_map(party => party.members).sorted_by(guest => guest.person)
     members = invited.map(guest => {
       people.Member { name: persons[guest.person].name, kind: persons[guest.person].kind }
     })
 
-    labels.make(household, members, entries_of[household], edit questions)
-  })
+    made.push(labels.make(household, members, entries_of[household], edit questions))
+  }
 
-  Plan { parties: all_parties, people: persons, labels: all_labels }
+  made
 }
 
 fn arrange(mentions: [Mention], event_count: Size) -> (List<Guest>, List<Party>) {

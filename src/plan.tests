@@ -151,3 +151,49 @@ test "companions who are uncounted, ruled out elsewhere or in a party alone are 
     == 1
   expect planned(["Sam Lee + baby|all; baby ceremony only"]).open(:companions) == 1
 }
+
+// Shows each guest's recorded reply as y, n or -.
+fn Outcome.replies(self) -> Text {
+  @plan.people.keys()
+    .map(person => match @plan.attends.get(person) {
+      some(true) => "y"
+      some(false) => "n"
+      none => "-"
+    })
+    .join("")
+}
+
+test "a reply for two is recorded for a household of two" {
+  outcome = planned(["Sam and Jo Lee|||2", "Sam and Jo Lee"])
+  expect outcome.replies() == "yy" and outcome.open(:reply) == 0
+}
+
+test "a reply for two isn't recorded if the household is, or may be, four" {
+  other = each(
+    "Sam and Jo Lee plus two children",
+    "Sam and Jo Lee and kids",
+    "Sam and Jo Lee + 2 kids?",
+    "Sam and Jo plus two children",
+    "Max and Ella Lee||12 Elm St",
+    "The Lee children||12 Elm St",
+    "Sam, Jo, Max and Ella Lee|||yes",
+  )
+
+  outcome = planned(["Sam and Jo Lee||12 Elm St|2", other])
+  expect outcome.plan.attends.is_empty() and outcome.open(:reply) > 0
+}
+
+test "a plain yes is for the people in its own row" {
+  expect planned(["Sam and Jo Lee|||yes", "Sam and Jo Lee + baby"]).replies() == "yy-"
+  expect planned(["Sam Lee + 1|||yes"]).replies() == "--"
+}
+
+test "replies that disagree are asked about" {
+  outcome = planned(["Sam and Jo Lee|||yes", "Sam and Jo Lee|||Sam only"])
+  expect outcome.replies() == "y-" and outcome.open(:reply) == 1
+}
+
+test "a reply to dinner isn't taken for a reply to the ceremony" {
+  outcome = planned(["Sam Lee|dinner|12 Elm St|no", "Sam Lee|all|12 Elm St"])
+  expect outcome.replies() == "-" and outcome.open(:reply) == 1
+}

@@ -93,8 +93,7 @@ fn verdict_for(key: Str) -> Bool? {
 // The words around the number in "yes, for two".
 fn is_filler(word: Word) -> Bool {
   verdict_for(word.key) == true
-    or word.key is "," | "-" | ":" | "(" | ")" | "for" | "only" | "just" | "people" | "reply"
-      | "replied"
+    or word.key is "," | "-" | ":" | "(" | ")" | "for" | "only" | "just" | "people"
 }
 
 // Reads "Sam and Jo yes, others no" or "Sam only".

@@ -19,7 +19,7 @@ pub fn import_file(plan: Plan, events: Events) -> Text {
   headings: List<Text> = [
     "Party", "Household", "Title", "First name", "Last name", "Suffix", "Type", "Guest of",
   ]
-  out.write_row(headings + events.names + ["Listed in"])
+  out.write_row(headings + events.names + ["Reply", "Listed in"])
 
   numbers = household_numbers(plan)
   for at, party in plan.parties {
@@ -38,11 +38,20 @@ pub fn import_file(plan: Plan, events: Events) -> Text {
         if member.is_named { "" } else { person.host },
       ]
 
-      out.write_row(cells + copy ticks + [person.sources.map(source => source.place).join("; ")])
+      places = person.sources.map(source => source.place).join("; ")
+      out.write_row(cells + copy ticks + [reply_text(plan.attends.get(member.person)), places])
     }
   }
 
   out.take_text()
+}
+
+fn reply_text(attends: Bool?) -> Text {
+  match attends {
+    some(true) => "attending"
+    some(false) => "declined"
+    none => ""
+  }
 }
 
 pub fn labels_file(plan: Plan) -> Text {

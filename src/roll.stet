@@ -17,15 +17,26 @@ pub fn Entry.seats(self) -> List<Size> { List.filled_by(@row.members.size, at =>
 // One member of one row. A person who is on two lists has two seats.
 pub data Seat { entry: Size, name: Name?, kind: people.Kind, terms: Terms }
 
-pub data Roll {
-  entries: List<Entry> = [],
-  seats: List<Seat> = [],
-  held_addresses: Set<Text> = Set(),  // The keys of the addresses in rows that couldn't be read.
-}
+// What can still be told about a row that couldn't be read: its address's key, and its words' keys.
+pub data Held { home: Text?, keys: Set<Text> }
+
+pub data Roll { entries: List<Entry> = [], seats: List<Seat> = [], held: List<Held> = [] }
 
 // Tells a seat from the others in its row, in a way that doesn't depend on the rows around it.
 pub fn Roll.position_in_row(self, seat: Size) -> Text {
   "{seat - @entries[@seats[seat].entry].first_seat}"
+}
+
+// Whether a row that was held back has this entry's address, or the name of one of its members.
+pub fn Roll.may_have_held_row(self, entry: Entry) -> Bool {
+  home = entry.row.address?.key
+  member_keys = entry.row.members
+    .filter_map(member => member.name)
+    .map(name => words.keys(words.split("{name.given} {name.surname}")))
+  @held.any(held => {
+    (home is not none and held.home == home)
+      or member_keys.any(keys => keys.all(key => held.keys.has(key)))
+  })
 }
 
 type Outcome = read(Row) | held(why: Text)
@@ -52,7 +63,8 @@ pub fn collect(sheets: [Sheet], events: Events, edit questions: Questions) -> Ro
         }
       }
       :held(why) => {
-        if address.read(reading.line)?.key is some(key) { roll.held_addresses.add(key) }
+        keys = Set.of(words.keys(words.split(reading.line.text)))
+        roll.held.push(Held { home: address.read(reading.line)?.key, keys })
         questions.raise(:held_row, [sources[at]], why, "Nothing in this row is imported.")
       }
     }

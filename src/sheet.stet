@@ -12,7 +12,7 @@ pub table Column | headings: Str {
   children       | "children|kids|child"
   total          | "total|count|headcount|number of guests|no of guests|party size|seats|how many"
   events         | "events|event|invited|invited to|invitation|invite"
-  reply          | "reply|replies|replied|rsvp|rsvps|response|attending|coming"
+  reply          | "reply|replies|rsvp|rsvps|response|attending|coming"
   notes          | "notes|note|comments|comment|remarks"
   street         | "address|mailing address|postal address|street|street address|address 1|address line 1"
   street_2       | "address 2|address line 2|apt|apartment"
