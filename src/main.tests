@@ -1,5 +1,7 @@
 // These tests run the real main on a simulated machine.
-import server/scenarios { CommandResult, check_concurrent, read_file, run_command, write_file }
+import server/scenarios {
+  CommandResult, check_all_or_nothing, check_concurrent, read_file, run_command, write_file,
+}
 
 const list = """
   Guests,Events,Address,Reply
@@ -87,4 +89,12 @@ test "a folder that can't be made gives exit code 3" with scenarios {
 
 test "two runs at once act as if one ran after the other" with scenarios {
   with_tool(() => check_concurrent(command, "{command} b.txt"))
+}
+
+test "a kill, a power loss or a failing disk never loses the answers" with scenarios {
+  with_tool(() => {
+    _ = run_command("{command} b.txt")
+    write_file("out/questions.csv", output("questions.csv").replace("ok.]\",,", "ok.]\",ok,"))
+    check_all_or_nothing(command, ignored_files: ["out/labels.csv", "out/import.csv"])
+  })
 }

@@ -1,0 +1,177 @@
+// These tests compare the finished files with what generated lists were written to mean.
+import ./sheet
+
+type Family = lee | ray
+type Adult = sam | jo | pat
+
+table Offer    | phrase: Str           | gives: Str | bars: Str {
+  everything   | "all"                 | "cdp"      | ""
+  ceremony     | "ceremony"            | "c"        | ""
+  late         | "dinner & party"      | "dp"       | ""
+  dinner_only  | "dinner only"         | "d"        | "cp"
+  not_ceremony | "all except ceremony" | "dp"       | "c"
+}
+
+type Heads = Int where 1 <= it <= 5
+
+// The first adult always has the row's events. The others, and two children, may have their own.
+data TrueRow {
+  is_on_second_list: Bool,
+  family: Family,
+  first: Adult,
+  offer: Offer,
+  others: [(Adult, Offer?)?; 2],
+  children: (Bool, Offer?),
+  reply: Heads?,
+}
+
+type TrueRows = List<TrueRow> where it.size <= 8
+
+fn capitalized(word: Str) -> Text { word[..1].upper_ascii() + word[1..] }
+
+// Everyone in the row, with what it offers them.
+fn TrueRow.members(self) -> List<(Text, Offer)> {
+  var members: List<(Text, Offer)> = [(capitalized(@first.name), @offer)]
+  for other in @others {
+    (adult, own) = other else continue
+    name = capitalized(adult.name)
+    if members.all(member => member.0 != name) { members.push((name, own else @offer)) }
+  }
+
+  if @children.0 {
+    for child in ["child 1", "child 2"] { members.push((child, @children.1 else @offer)) }
+  }
+
+  members
+}
+
+fn TrueRow.written(self) -> Text {
+  adults = @members().filter(member => not member.0.starts_with("child"))
+  var guests = adults.map(adult => adult.0).join(" and ") + " " + capitalized(@family.name)
+  var offers = copy @offer.phrase
+  for (name, offer) in adults {
+    if offer != @offer { offers += "; {name}: {offer.phrase}" }
+  }
+
+  if @children.0 {
+    guests += " plus two children"
+    if @children.1 is some(offer) { offers += " (kids {offer.phrase})" }
+  }
+
+  "{guests},{offers},1 {@family.name} Road,{@reply.map(heads => "{heads}") else ""}\n"
+}
+
+// Runs the lists again and again, for a couple who answer truthfully about their unnamed children.
+fn settled(rows: [TrueRow], events: Events) -> Plan {
+  sheets = [false, true].map(is_second => {
+    lines = rows.filter(row => row.is_on_second_list == is_second).map(row => row.written())
+    sheet.read("{is_second}.csv", "Guests,Events,Address,Reply\n{lines.join("")}", events)
+  })
+
+  var answers = "Id,Answer\n"
+  loop {
+    var questions = Questions.with_answers(answers)
+    made = plan.make(sheets, events, edit questions)
+    open = questions.asked.values()
+      .filter(asked => asked.status is :open and asked.topic is :same_places)
+    if open.is_empty() { return made }
+    for asked in open {
+      expect not answers.contains(asked.id)
+      answers += "{asked.id},{if asked.text.starts_with("Is ") { "no" } else { "yes" }}\n"
+    }
+  }
+}
+
+// Returns "name, events, reply" for each member of a family who is invited to anything.
+fn expected_lines(rows: [TrueRow]) -> List<Text> {
+  mentions = rows.flat_map(row => row.members())
+  everyone = Set.of(mentions.map(mention => mention.0)).keys()
+  full_replies =
+    rows.filter(row => row.reply == everyone.size and row.members().size == everyone.size)
+  everyone.filter_map(name => {
+    offers = mentions.filter(mention => mention.0 == name).map(mention => mention.1)
+    due = ["c", "d", "p"].filter(event => {
+      offers.any(offer => offer.gives.contains(event))
+        and not offers.any(offer => offer.bars.contains(event))
+    })
+
+    replied_to = full_replies.flat_map(row => row.members()).filter(member => member.0 == name)
+    attends = due.all(event => replied_to.any(member => member.1.gives.contains(event)))
+    shown = if name.starts_with("child") { "" } else { name[..] }
+    if due.is_empty() {
+      none
+    } else {
+      "{shown} {due.join("")} {if attends { "attending" } else { "" }}"
+    }
+  })
+}
+
+fn ticks_in(line: [Text]) -> Text {
+  [0, 1, 2].filter(at => line[8 + at] == "yes").map(at => ["c", "d", "p"][at]).join("")
+}
+
+test "the files say what the lists meant" (rows: TrueRows) {
+  events = Events("ceremony, dinner, party")
+  made = settled(rows, events)
+  lines = copy csv.rows(import_file(made, events), ',')[1..]
+  labels = copy csv.rows(labels_file(made), ',')[1..]
+
+  var everyone = List<Text>(), household_count = 0
+  for family in Family.all {
+    expected = expected_lines(rows.filter(row => row.family == family))
+    everyone.extend(expected)
+    if expected.is_empty() { continue }
+    household_count += 1
+    [label] = labels.filter(label => label[2] == "1 {family.name} Road") else panic("one label")
+    found =
+      lines.filter(line => line[1] == label[0]).map(line => "{line[3]} {ticks_in(line)} {line[11]}")
+    expect found.sorted() == expected.sorted()
+  }
+
+  expect labels.size == household_count and lines.size == everyone.size
+  for a in lines {
+    for b in lines {
+      expect (a[0] == b[0]) == (a[1] == b[1] and ticks_in(a) == ticks_in(b))
+    }
+  }
+
+  printed = summary(made, events, Questions.none_answered())
+    .lines()
+    .map(line => line.words().map(word => copy word))
+  for at, event in ["c", "d", "p"] {
+    invited = everyone.filter(line => line.split(' ').get(1)?.contains(event) == true)
+    unnamed = invited.count(line => line.starts_with(" "))
+    expect printed[3 + at][1..] == ["{invited.size - unnamed}", "{unnamed}", "{invited.size}"]
+  }
+}
+
+const scraps: List<Text> = [
+  "Sam", "Jo", "Lee", "Mr", "Mrs", "Jr", "van", "and", "plus", "+", "1", "2", "0", "children",
+  "baby", "guest", "the", "no", "yes", "only", "all", "except", "dinner", "ceremony", "others", ",",
+  ";", ":", "-", "(", ")", "[", "]", "?", ".", "=", "é", "12 Elm St",
+]
+
+type Scraps = List<u8> where it.size <= 6
+type Jumble = List<[Scraps; 5]> where it.size <= 5
+
+test "no row vanishes, whatever is in it" (jumble: Jumble, starts_with_name: Bool) {
+  var text = "Guests\tEvents\tKids\tAddress\tReply\n"
+  for cells in jumble {
+    if starts_with_name { text += "Sam Lee " }
+    text += cells.map(cell => cell.map(at => scraps[Int(at) % scraps.size]).join(" ")).join("\t")
+      + "\n"
+  }
+
+  events = Events("ceremony, dinner", [], "all")
+  list = sheet.read("a.tsv", text, events)
+  var questions = Questions.none_answered()
+  imported = csv.rows(import_file(plan.make([list], events, edit questions), events), ',')
+  for at, line in text.lines() {
+    if at == 0 or line.is_blank() { continue }
+    place = "a.tsv row {at + 1}"
+    expect imported.any(cells => cells[cells.size - 1].contains(place))
+      or questions.asked.any(
+        (_, asked) => asked.topic is :held_row | :events and asked.rows.contains(place)
+      )
+  }
+}
