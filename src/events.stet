@@ -64,9 +64,17 @@ pub fn Events.named(self, phrase: [Word]) -> List<Event>? {
   if meaning.keys.size == phrase.size { meaning.events } else { none }
 }
 
+// A list may use these even if the couple hasn't said what they mean.
+const common_event_words: List<Text> = [
+  "breakfast", "brunch", "ceremony", "dancing", "dinner", "drinks", "evening", "lunch", "party",
+  "reception", "rehearsal",
+]
+
 pub fn Events.is_mentioned_in(self, phrase: [Word]) -> Bool {
-  for at in 0..phrase.size {
-    if @meaning_at_start(phrase[at..]) is not none { return true }
+  for at, word in phrase {
+    if common_event_words.has(word.key) or @meaning_at_start(phrase[at..]) is not none {
+      return true
+    }
   }
 
   false

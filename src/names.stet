@@ -45,7 +45,8 @@ const remarks: List<Text> = [
   "of", "from", "for", "etc", "et", "co", "other", "others", "family", "families", "household",
   "friend", "friends", "colleagues", "neighbours", "neighbors", "cousins", "parents",
   "grandparents", "relatives", "total", "subtotal", "side", "list", "name", "names", "his", "her",
-  "their", "my", "our", "deceased", "late", "evening", "couple",
+  "their", "my", "our", "deceased", "cancelled", "canceled", "declined", "confirmed", "attending",
+  "pending", "reserve", "moved", "late", "couple",
 ]
 
 pub fn is_suffix(word: Word) -> Bool { suffixes.has(word.key) }

@@ -42,7 +42,8 @@ table joiner_for(key: Str) -> Joiner? {
 }
 
 pub fn read(phrase: [Word], context: Context) -> People {
-  items = split_items(phrase)
+  items = split_items(unbracket_companions(phrase))
+  check_no_descriptions(items)
   var people = People {}, start = 0
   while start < items.size {
     end = run_end(items, start)
@@ -59,6 +60,34 @@ pub fn read(phrase: [Word], context: Context) -> People {
   }
 
   people
+}
+
+// "Sam (+1)" means the same as "Sam +1".
+fn unbracket_companions(phrase: [Word]) -> List<Word> {
+  var rest = List<Word>(), is_inside = false
+  for at, word in phrase {
+    if word.key == "(" and phrase.get(at + 1) is some(next) and joiner_for(next.key) == :plus {
+      is_inside = true
+    } else if word.key == ")" and is_inside {
+      is_inside = false
+    } else {
+      rest.push(word)
+    }
+  }
+
+  rest
+}
+
+// "Sam Lee, friend" may say who Sam is, whereas "Sam Lee, wife and baby" can only be a list.
+fn check_no_descriptions(items: [Item]) {
+  for at in 1..items.size {
+    [word] = items[at].phrase else continue
+    is_list =
+      items[at].joiner is not :comma or items[at + 1..].any(later => later.joiner is not :comma)
+    if not is_list and noun_for(word.key)?.size == 1 and word.key != "plus-one" {
+      fail Unclear { why: "Is “{word.text}” another guest, or who the one before is?" }
+    }
+  }
 }
 
 fn split_items(phrase: [Word]) -> List<Item> {

@@ -25,6 +25,8 @@ expect shown("Sam Lee + 3 kids (Max and Ella Lee)") == "Sam Lee | Max Lee* | Ell
 expect shown("Sam Lee, children: Max and Ella") == "Sam Lee | Max* | Ella*"
 expect shown("Sam Lee plus one (Jo Ray)") == "Sam Lee | Jo Ray"
 expect shown("Sam Lee (dinner) + baby (ceremony only)") == "Sam Lee: dinner | (child): ceremony"
+expect shown("Sam Lee (+1)") == "Sam Lee | (guest)"
+expect shown("Sam Lee, wife and baby") == "Sam Lee | (guest) | (child)"
 expect shown("[Julia Child] and guest") == "Julia Child | (guest)"
 
 expect shown("Sam and Jo Ray and son Max", "Lee") == "Sam Lee | Jo Ray | Max Lee*"
@@ -52,6 +54,9 @@ test "a phrase isn't read if it could mean different numbers of people" {
     "Sam Lee and Party",
     "[]",
     "Sam Lee Guest",
+    "Sam Lee, friend",
+    "Sam and Jo Lee, Reception",
+    "Sam Lee Cancelled",
   )
 
   expect shown(text) fails Unclear { .. }

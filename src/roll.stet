@@ -102,6 +102,8 @@ fn is_section_heading(line: Line, events: Events) -> Bool {
   })
 
   events.read(rest) is not none
+    or (not rest.is_empty()
+      and rest.all(word => word.key is "only" | "day" or events.is_mentioned_in([word])))
 }
 
 // Rows that look alike are told apart by their order, but only while their number stays the same.

@@ -17,6 +17,7 @@ test "a row that can't be read becomes a question, and the rest carry on" {
 
 test "the default is only for a row that really says nothing" {
   expect invited("a.txt", "Sam\nJo, dinner\nDinner guests:\nMax\n") == [[0, 1], [1], []]
+  expect invited("a.txt", "Evening only\nSam\n") == [[]]
   expect invited("a.csv", "Dinner only\nName\nSam\n") == [[]]
   expect invited("a.csv", "Name,Dinner\nSam,\n") == [[]]
 }
