@@ -36,7 +36,7 @@ test "a list becomes an import, labels and headcounts" with scenarios {
     }
 
     expect output("import.csv") == """
-      Party,Household,Title,First name,Last name,Suffix,Type,Guest of,ceremony,dinner,Reply,Listed in
+      Party ID,Household ID,Title,First name,Last name,Suffix,Type,Guest of,ceremony,dinner,Reply,Listed in
       1,1,,Sam,Lee,,guest,,no,yes,,a.csv row 2
       1,1,,Jo,Lee,,guest,,no,yes,,a.csv row 2
       1,1,,,,,unnamed child,Sam Lee,no,yes,,a.csv row 2
@@ -46,7 +46,7 @@ test "a list becomes an import, labels and headcounts" with scenarios {
       """
 
     expect output("labels.csv") == """
-      Household,Addressee,Address,Check address
+      Household ID,Addressee,Address,Check address
       1,Sam and Jo Lee and 2 children,"12 Elm St, Leeds",
       2,Ann Ray and Tom Fox,"3 Oak Rd, York",
       """

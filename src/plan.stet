@@ -151,7 +151,13 @@ fn ask_about_guest(guest: Guest, person: Person, events: Events, edit questions:
     text = "The rows give {person.text()} different events ({offers}). Which are meant?"
     questions.raise(:events, person.sources, text, outcome)
   } else if guest.events.is_empty() {
-    text = "{person.text()} has no events. Which are meant?"
+    hint = if events.usual.is_empty() {
+      " Rows that give none can be covered by --default."
+    } else {
+      ""
+    }
+
+    text = "{person.text()} has no events. Which are meant?{hint}"
     questions.raise(:events, person.sources, text, outcome)
   }
 

@@ -17,7 +17,7 @@ fn household_numbers(plan: Plan) -> Map<Size, Int> {
 pub fn import_file(plan: Plan, events: Events) -> Text {
   var out = csv.Writer.for_people(',')
   headings: List<Text> = [
-    "Party", "Household", "Title", "First name", "Last name", "Suffix", "Type", "Guest of",
+    "Party ID", "Household ID", "Title", "First name", "Last name", "Suffix", "Type", "Guest of",
   ]
   out.write_row(headings + events.names + ["Reply", "Listed in"])
 
@@ -38,7 +38,7 @@ pub fn import_file(plan: Plan, events: Events) -> Text {
         if member.is_named { "" } else { person.host },
       ]
 
-      places = person.sources.map(source => source.place).join("; ")
+      places = person.sources.map(source => source.place).join(" and ")
       out.write_row(cells + copy ticks + [reply_text(plan.attends.get(member.person)), places])
     }
   }
@@ -56,7 +56,7 @@ fn reply_text(attends: Bool?) -> Text {
 
 pub fn labels_file(plan: Plan) -> Text {
   var out = csv.Writer.for_people(',')
-  out.write_row(["Household", "Addressee", "Address", "Check address"])
+  out.write_row(["Household ID", "Addressee", "Address", "Check address"])
   for at, label in plan.labels {
     check = if label.is_address_doubtful { "yes" } else { "" }
     out.write_row(["{at + 1}", label.addressee, label.address, check])
@@ -78,7 +78,7 @@ pub fn summary(plan: Plan, events: Events, questions: Questions) -> Text {
 
   open = questions.open_count()
   if open == 0 { return "{text}\nNo questions are open.\n" }
-  text += "\n{open.with_noun("question is", "questions are")} open in questions.csv:\n"
+  text += "\n{open.with_noun("question is", "questions are")} open in questions.csv, so these numbers may change:\n"
   for topic in Topic.all {
     count = questions.open_count([topic])
     if count > 0 { text += "  {count} {topic.label}\n" }
