@@ -5,7 +5,7 @@ import ./invitation { Event, Guest, Mention, is_due, mentions_of }
 import ./labels { Label }
 import ./names { Name }
 import ./overlap
-import ./parties { Party }
+import ./parties { Party, heads, invited_count }
 import ./people { Kind }
 import ./questions { Questions, Source }
 import ./roll { Entry, Roll }
@@ -40,8 +40,7 @@ pub fn make(sheets: [Sheet], events: Events, edit questions: Questions) -> Plan 
     }
   })
 
-  (guests, unsorted) = arrange(mentions, events.names.size)
-  all_parties = unsorted.sorted_by(party => party.household)
+  (guests, all_parties) = arrange(mentions, events.names.size)
   seats_of = listed.entries.flat_map(entry => entry.seats()).group_by(at => mentions[at].person)
   var persons = Map<Size, Person>()
   for guest in guests {
@@ -116,8 +115,18 @@ fn arrange(mentions: [Mention], event_count: Size) -> (List<Guest>, List<Party>)
     }
   }
 
+  // The parties' heads are the distinct named guests and the unnamed places.
+  claim every i in 0..result.0.size {
+    every j in 0..i { result.0[i].person != result.0[j].person }
+  }
+
+  claim every event in 0..event_count {
+    heads(result.1, event, true) == invited_count(result.0, event, true)
+      and heads(result.1, event, false) == invited_count(result.0, event, false)
+  }
+
   guests = invitation.gather(mentions, event_count)
-  (guests, parties.divide(guests))
+  (guests, parties.divide(guests).sorted_by(party => party.household))
 }
 
 // Where rows spell a person's name differently, the fullest spelling is used.
