@@ -146,6 +146,10 @@ fn is_plain_list(pieces: [Piece]) -> Bool {
     if pieces[at - 1] is :events(_) and pieces[at] is :events(_) { return false }
   }
 
+  // In "all, dinner only", the second is meant to narrow the first, but for whom?
+  sets = pieces.filter_map(piece => if piece is :events(events) { Set.of(events) } else { none })
+  if sets.any(set => sets.count(other => other.has_all(set)) > 1) { return false }
+
   only = pieces.find(:only) else return true
   not has_events(pieces[..only]) or not has_events(pieces[only..])
 }

@@ -28,6 +28,7 @@ test "a phrase that could mean two things isn't read" {
     "all day",
     "both",
     "all evening",
+    "all, dinner only",
     "dinner party",
     "all except",
     "dinner but only party",
