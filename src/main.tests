@@ -36,7 +36,7 @@ test "a list becomes an import, labels and headcounts" with scenarios {
     }
 
     expect output("import.csv") == """
-      Party ID,Household ID,Title,First name,Last name,Suffix,Type,Guest of,ceremony,dinner,Reply,Listed in
+      Party ID,Household ID,Title,First name,Last name,Suffix,Type,Listed with,ceremony,dinner,Reply,Listed in
       1,1,,Sam,Lee,,guest,,no,yes,,a.csv row 2
       1,1,,Jo,Lee,,guest,,no,yes,,a.csv row 2
       1,1,,,,,unnamed child,Sam Lee,no,yes,,a.csv row 2

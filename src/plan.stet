@@ -44,7 +44,10 @@ pub fn make(sheets: [Sheet], events: Events, edit questions: Questions) -> Plan 
   seats_of = listed.entries.flat_map(entry => entry.seats()).group_by(at => mentions[at].person)
   var persons = Map<Size, Person>()
   for guest in guests {
-    person = describe(seats_of[guest.person], listed)
+    own_seats = seats_of[guest.person]
+    host = same.person_of[first_named_in_row(own_seats[0], listed)]
+    host_name = fullest_name(seats_of[host], listed) else panic("the host's seat has a name")
+    person = describe(own_seats, host_name.full(), listed)
     ask_about_guest(guest, person, events, edit questions)
     persons[guest.person] = person
   }
@@ -129,16 +132,25 @@ fn arrange(mentions: [Mention], event_count: Size) -> (List<Guest>, List<Party>)
   (guests, parties.divide(guests).sorted_by(party => party.household))
 }
 
-// Where rows spell a person's name differently, the fullest spelling is used.
-fn describe(own_seats: [Size], listed: Roll) -> Person {
+fn first_named_in_row(seat: Size, listed: Roll) -> Size {
+  listed.entries[listed.seats[seat].entry].seats()
+      .first_where(at => listed.seats[at].name is not none)
+    else panic("a row that names nobody is held back")
+}
+
+// Rows may spell one person's name differently.
+fn fullest_name(own_seats: [Size], listed: Roll) -> Name? {
+  own_seats.filter_map(at => listed.seats[at].name).min_by(name => {
+    (not name.is_complete(), name.surname.is_empty(), -name.full().size)
+  })
+}
+
+fn describe(own_seats: [Size], host: Str, listed: Roll) -> Person {
   seats = own_seats.map(at => listed.seats[at])
-  first_row = listed.entries[seats[0].entry].row
   Person {
-    name: seats.filter_map(seat => seat.name).min_by(name => {
-      (not name.is_complete(), name.surname.is_empty(), -name.full().size)
-    }),
+    name: fullest_name(own_seats, listed),
     kind: if seats.any(seat => seat.kind is :child) { :child } else { :guest },
-    host: first_row.members.filter_map(member => member.name)[0].full(),
+    host,
     sources: seats.map(seat => listed.entries[seat.entry].source),
     offers: seats
       .filter(seat => seat.terms.is_stated or not seat.terms.invited.is_empty())

@@ -197,3 +197,8 @@ test "a reply to dinner isn't taken for a reply to the ceremony" {
   outcome = planned(["Sam Lee|dinner|12 Elm St|no", "Sam Lee|all|12 Elm St"])
   expect outcome.replies() == "-" and outcome.open(:reply) == 1
 }
+
+test "a place is listed with its host's name as that's imported" {
+  outcome = planned(["Bob Fox + 1", "Robert Fox"], [("same person", "yes")])
+  expect outcome.plan.people.values().map(person => person.host) == ["Robert Fox", "Robert Fox"]
+}

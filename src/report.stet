@@ -17,7 +17,7 @@ fn household_numbers(plan: Plan) -> Map<Size, Int> {
 pub fn import_file(plan: Plan, events: Events) -> Text {
   var out = csv.Writer.for_people(',')
   headings: List<Text> = [
-    "Party ID", "Household ID", "Title", "First name", "Last name", "Suffix", "Type", "Guest of",
+    "Party ID", "Household ID", "Title", "First name", "Last name", "Suffix", "Type", "Listed with",
   ]
   out.write_row(headings + events.names + ["Reply", "Listed in"])
 
