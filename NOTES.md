@@ -14,3 +14,33 @@
 5. Each invited household gets one mailing label, however many parties it's divided into.
 6. No row vanishes: its guests are in the import, or a question says why not.
 7. The lists are never changed, and an answer that the couple has typed is never lost.
+
+## Other rules
+Reading rows
+- A first name takes the surname of the next name that's joined to it by "and" or a comma, but not across "plus" or "with". In "Mr and Mrs John Lee", John is the husband.
+- A guest with only part of a name is imported as written, and asked about. A row that names nobody, such as "The Lees", is held back.
+- "And family" or "and kids" keeps no places until a number is given. A Total beyond those listed adds unnamed places.
+- A number of people has at most two digits. A row with a longer one is held back, since it's likelier to be a phone number.
+- Events after a comma are for everyone since the last semicolon. Events in brackets are for the guest before them, or, if the row gives no others, for all the guests before them, with a question.
+- "All day" and "evening" mean nothing until `--means` says, since they differ between weddings.
+- Under an event's heading, "no" rules the event out, and a blank just doesn't invite.
+- `--default` doesn't apply in a list that has a column for an event, or below a title or a heading row such as "Evening only". It never adds to events that another row states for the same person.
+- Notes, unknown columns and rows above the headings are never acted on. Unknown columns and such rows are asked about, and so is a note that may change an invitation.
+
+Overlap
+- Identical names are assumed to be one person if they're at one address, or if two full names appear together in both rows and aren't seen at two addresses. Case, accents and titles don't count.
+- Nicknames, initials, slips of one letter, partial names and a changed surname are only asked about.
+- Two members of one row are never one person.
+- Rows are one household if they share a person, and are assumed to be if they share an address. Only an address that looks like one home counts, so "London" doesn't.
+- Two rows that name the same people are assumed to mean the same unnamed children or guests, and the larger number is kept. Any other place that may be counted twice in a household is asked about.
+- If one row says "no children" and another invites them, they stay invited, with a question.
+- A household with two addresses gets the longer on its label, which is marked to be checked.
+
+Replies
+- A reply is recorded for all of a guest's events, or not at all. It isn't if two rows disagree, or if another row gives more events than the reply was for.
+- "No", "0" and "all" are for everyone in the row. So is a plain "yes", unless the row has unnamed places, or it has several guests and another of the household's replies is in question.
+- A number isn't recorded while the household may be larger than it looks, because of an open match, uncounted companions or a row that's held back.
+
+Answers
+- An answer survives sorting a list or adding rows. A yes or no lapses if the row's guests, its address or its file's name change, and an ok if anything in the row does. A lapsed answer stays in the file as "no longer asked".
+- Party and household numbers may change between runs.
