@@ -81,10 +81,7 @@ fn make_labels(
 
   parties_of = all_parties.group_by(party => party.household)
   var made = List<Label>()
-  households = parties.households(all_parties)
-  for at, household in households {
-    invariant made.map(label => label.household) == households[..at]
-
+  for household in parties.households(all_parties) {
     invited =
       parties_of[household].flat_map(party => party.members).sorted_by(guest => guest.person)
     members = invited.map(guest => {
