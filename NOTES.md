@@ -1,10 +1,7 @@
 # Notes
 
 ## Open questions about the spec
-- **Which wedding site?** None is named, so import.csv is a general sheet: a line for each guest, with a party number and a yes/no column for each event.
-- **What if two lists give one person different events?** They get each event that a row invites them to, unless another row rules it out (as "dinner only" does), and the couple is asked. An invitation can be added later, but not taken back.
-- **What does a row without events mean?** Nothing, unless `--default` says. Its guests wait outside the import, with a question.
-- **Is the same name on two lists one person?** Only with more evidence, or the couple's answer. Until then both are imported, each with their own row's events, so a headcount may be too high.
+None.
 
 ## Rules that must always hold
 1. Nobody gains or loses an event because of how they were grouped. Everyone in a party has exactly the party's events.
@@ -16,6 +13,9 @@
 7. The lists are never changed, and an answer that the couple has typed is never lost.
 
 ## Other rules
+The import
+- import.csv is a general sheet, for no particular site: a line for each guest, with a party number and a yes/no column for each event.
+
 Reading rows
 - A first name takes the surname of the next name that's joined to it by "and" or a comma, but not across "plus" or "with". In "Mr and Mrs John Lee", John is the husband.
 - A guest with only part of a name is imported as written, and asked about. A row that names nobody, such as "The Lees", is held back.
@@ -24,12 +24,15 @@ Reading rows
 - Events after a comma are for everyone since the last semicolon. Events in brackets are for the guest before them, or, if the row gives no others, for all the guests before them, with a question.
 - "All day" and "evening" mean nothing until `--means` says, since they differ between weddings.
 - Under an event's heading, "no" rules the event out, and a blank just doesn't invite.
+- A row without events gives none, unless `--default` says. Its guests wait outside the import, with a question.
 - `--default` doesn't apply in a list that has a column for an event, or below a title or a heading row such as "Evening only". It never adds to events that another row states for the same person.
 - Notes, unknown columns and rows above the headings are never acted on. Unknown columns and such rows are asked about, and so is a note that may change an invitation.
 
 Overlap
+- The same name on two lists is one person only with more evidence, or the couple's answer. Until then both are imported, each with their own row's events, so a headcount may be too high.
 - Identical names are assumed to be one person if they're at one address, or if two full names appear together in both rows and aren't seen at two addresses. Case, accents and titles don't count.
 - Nicknames, initials, slips of one letter, partial names and a changed surname are only asked about.
+- If two lists give one person different events, they get each event that a row invites them to, unless another row rules it out (as "dinner only" does), and the couple is asked.
 - Two members of one row are never one person.
 - Rows are one household if they share a person, and are assumed to be if they share an address. Only an address that looks like one home counts, so "London" doesn't.
 - Two rows that name the same people are assumed to mean the same unnamed children or guests, and the larger number is kept. Any other place that may be counted twice in a household is asked about.
