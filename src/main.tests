@@ -1,4 +1,5 @@
 // These tests run the real main on a simulated machine.
+import csv
 import server/scenarios {
   CommandResult, check_all_or_nothing, check_concurrent, read_file, run_command, write_file,
 }
@@ -96,5 +97,58 @@ test "a kill, a power loss or a failing disk never loses the answers" with scena
     _ = run_command("{command} b.txt")
     write_file("out/questions.csv", output("questions.csv").replace("ok.]\",,", "ok.]\",ok,"))
     check_all_or_nothing(command, ignored_files: ["out/labels.csv", "out/import.csv"])
+  })
+}
+
+// Runs one list. Returns each household's imported replies as y, n or -, and the open questions.
+fn replies_to(headings: Str, rows: [Text]) -> (Text, Text) {
+  write_file("list.csv", "Guests,Events,Address,{headings}\n{rows.join("\n")}\n")
+  ran = run_command("--events ceremony,dinner -o out list.csv")
+  open = ran.stdout.cut_text("may change:\n").1 else ""
+  expect ran.exit_code == if open.is_empty() { 0 } else { 1 }
+
+  households = csv.rows(output("import.csv"), ',')[1..]
+    .group_by(line => line[1])
+    .map((_, lines) => { lines.map(line => mark_for(line[10])).join("") })
+
+  (households.join(" "), open.lines().map(line => line.trim()).join(", "))
+}
+
+table mark_for(reply: Str) -> Str {
+  "attending" => "y"
+  "declined"  => "n"
+  ""          => "-"
+  else        => "?"
+}
+
+const lees = "\"Sam, Jo, Max and Ella Lee\",dinner only,12 Elm St"
+const foxes = "Bob and Kim Fox,dinner only,4 Mill Lane"
+const ann = "Ann Wu,dinner only,9 Hill Rd"
+const patels = "Priya and Dev Patel plus two children,dinner only,27 Quay St"
+
+test "a yes beside a number is a reply for that many" with scenarios {
+  with_tool(() => {
+    heading = "{each("Number ", "No. ", "# ", "")}{each("attending", "coming")}"
+    expect replies_to("RSVP,{heading}", ["{lees},yes,2"]) == ("----", "1 reply")
+    expect output("questions.csv").contains("Whom is the reply “yes” and “2” for")
+    expect replies_to("{heading},RSVP", ["{lees},2,yes", "{foxes},2,yes"]) == ("---- yy", "1 reply")
+  })
+}
+
+test "two reply cells are recorded only if they agree" with scenarios {
+  with_tool(() => {
+    expect replies_to("RSVP,# coming", [
+      "{lees},yes,4",
+      "{foxes},no,0",
+      "{ann},,0",
+      "{patels},yes,4",
+    ]) == ("yyyy nn - yyyy", "")
+    expect replies_to("RSVP,No. attending", ["{lees},all,3", "{foxes},no,2", "{ann},yes,0"])
+      == ("---- -- -", "3 reply")
+    expect replies_to("RSVP,Number coming", [
+      "{lees},\"Sam and Jo yes, others no\",2",
+      "{foxes},Bob only,2",
+      "{patels},,4",
+    ]) == ("yynn -- yyyy", "1 reply")
   })
 }
