@@ -11,6 +11,7 @@ None.
 5. Each invited household gets one mailing label, however many parties it's divided into.
 6. No row vanishes: its guests are in the import, or a question says why not.
 7. The lists are never changed, and an answer that the couple has typed is never lost.
+8. A row's reply never marks more people as attending than its reply columns say are coming.
 
 ## Other rules
 The import
@@ -42,6 +43,9 @@ Overlap
 Replies
 - A reply is recorded for all of a guest's events, or not at all. It isn't if two rows disagree, or if another row gives more events than the reply was for.
 - "No", "0" and "all" are for everyone in the row. So is a plain "yes", unless the row has unnamed places, or it has several guests and another of the household's replies is in question.
+- Of two reply cells, only one with nothing in it is empty. "Pending" or "-" brings nobody, so it agrees with 0, but not with "yes", "no" or 2.
+- Two cells in words agree if they say the same of each person, as "yes" and "all" do. Two equal numbers count as that number alone.
+- Three or more reply columns are one reply too, and all their cells have to agree.
 - A number isn't recorded while the household may be larger than it looks, because of an open match, uncounted companions or a row that's held back.
 
 Answers

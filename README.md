@@ -45,12 +45,23 @@ Save each spreadsheet as CSV in UTF-8, with a row of headings. Only the guests' 
 | Events or Invited to | `dinner only`, `ceremony and dinner`, `all except party`, `all; children ceremony only`, `dinner, no children` |
 | An event's name | `x`, `yes` or `no` |
 | Reply or RSVP | `yes`, `no`, `all`, `2`, `Sam only`, `Sam and Jo yes, others no` |
+| Number attending, No. attending, # attending, or the same with coming | a reply too, usually a number |
 | Plus one, Children | `yes`, `no`, a number or names |
 | Last name, Total, Notes, Address, City, State, Postcode, Country | what you'd expect |
 
 A row that could mean two things, such as `Lee, Sam` or `Tom Ray (maybe)`, is held back whole and
 asked about. If a real name is mistaken for a remark, put it in square brackets: `[Julia Child]`.
 Lists have to be in English. NOTES.md has the finer rules.
+
+### Replies in two columns
+
+A row's two reply cells are one reply, in either order.
+
+- A plain `yes` with a number above zero counts as that number alone. So `yes` and `2` from a
+  household of four marks nobody, and you're asked whom it's for.
+- Any other two cells are recorded only if they agree. A number agrees with a reply that brings
+  exactly that many people, so `no` agrees with `0`. Otherwise one question quotes both.
+- A cell beside an empty one is read by itself, except that a `0` there means no reply yet.
 
 ## What's proved, and what's tested
 

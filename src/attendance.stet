@@ -4,6 +4,7 @@ import ./overlap { Overlap }
 import ./questions { Questions }
 import ./replies { Answer, Reply, Senders }
 import ./roll { Entry, Roll }
+import ./words
 
 // One row's word on whether a person is coming.
 data Vote { person: Size, seat: Size, attends: Bool }
@@ -54,7 +55,7 @@ fn votes(roll: Roll, same: Overlap, guests: [Guest], edit questions: Questions) 
   var readings = List<(Reply, List<Answer>?)>(), in_question = Set<Size>()
   for at, entry in roll.entries {
     household = same.household_of[at]
-    reply = replies.read(entry.reply, entry.row.members)
+    reply = replies.read_cells(entry.replies, entry.row.members)
     answers = replies.assign(reply, Senders {
       row_size: entry.row.members.size,
       has_unnamed: entry.row.members.any(member => member.name is none),
@@ -87,8 +88,10 @@ fn votes(roll: Roll, same: Overlap, guests: [Guest], edit questions: Questions) 
 
 fn ask_who(entry: Entry, size: Int, is_unsure: Bool, edit questions: Questions) {
   household = if is_unsure { "whose size is in question" } else { "of {size}" }
-  text = "Whom is the reply “{entry.reply}” for, in a household {household}?"
+  quoted = entry.replies.filter(cell => not cell.is_empty()).map(cell => "“{cell}”")
+  text = "Whom is the reply {words.listed(quoted)} for, in a household {household}?"
     + " Write “all”, or names, as in “Sam and Jo yes, others no”."
+    + if quoted.size > 1 { " The reply columns have to agree." } else { "" }
   questions.raise(:reply, [entry.source], text, unrecorded)
 }
 

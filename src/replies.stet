@@ -11,6 +11,7 @@ pub type Reply =
   | declined
   | accepted  // A plain "yes", which doesn't say how many.
   | everyone
+  | zero  // It declines, unless it's only what a column of numbers holds until there's a reply.
   | count(Int)
   | by_name(List<Answer>)
   | unclear
@@ -42,7 +43,7 @@ pub fn assign(reply: Reply, senders: Senders) -> List<Answer>? {
 
   match reply {
     :awaited => some([])
-    :declined => for_all(senders.row_size, false)
+    :declined | :zero => for_all(senders.row_size, false)
     :accepted if not senders.has_unnamed => for_all(senders.row_size, true)
     :everyone => for_all(senders.row_size, true)
     :count(coming) if coming == senders.row_size and senders.household_size == senders.row_size =>
@@ -56,7 +57,53 @@ fn for_all(size: Size, attends: Bool) -> List<Answer> {
   List.filled_by(size, member => Answer { member, attends })
 }
 
-pub fn read(text: Str, members: [Member]) -> Reply {
+// Reads a row's cells, one from each reply column, as one reply.
+pub fn read_cells(cells: [Text], members: [Member]) -> Reply {
+  filled = cells.filter(cell => not cell.is_empty()).map(cell => read(cell, members))
+  if filled.size < cells.size and filled.all(reply => reply is :zero) { return :awaited }
+  combine(filled, members.size)
+}
+
+// Returns the part that says most about who is coming, if the others agree with it. A plain "yes"
+// gives way to a number above zero.
+fn combine(parts: [Reply], row_size: Size) -> Reply {
+  has_count = parts.any(part => part is :count(_))
+  telling = parts.filter(part => not (has_count and part is :accepted))
+  fullest = telling.max_by(part => detail(part)) else return :awaited
+  if telling.all(part => agrees(part, fullest, row_size)) { fullest } else { :unclear }
+}
+
+table detail(reply: Reply) -> Int {
+  :zero or :count(_) => 0
+  :accepted          => 1
+  else               => 2
+}
+
+fn agrees(part: Reply, fullest: Reply, row_size: Size) -> Bool {
+  match part {
+    :unclear => false
+    :zero | :count(_) => part.heads(row_size) == fullest.heads(row_size)
+    else => part.verdicts(row_size) == fullest.verdicts(row_size)
+  }
+}
+
+// How many people it brings.
+fn Reply.heads(self, row_size: Size) -> Int {
+  if self is :count(coming) { return coming }
+  @verdicts(row_size).count(attends => attends == true)
+}
+
+// Whether each member is coming, where the reply says so in words.
+fn Reply.verdicts(self, row_size: Size) -> List<Bool?> {
+  List.filled_by(row_size, member => match self {
+    :declined => some(false)
+    :accepted | :everyone => some(true)
+    :by_name(answers) => answers.first_where(answer => answer.member == member)?.attends
+    :awaited | :zero | :count(_) | :unclear => none
+  })
+}
+
+fn read(text: Str, members: [Member]) -> Reply {
   phrase = words.split(text).filter(word => word.key != "!")
   key = words.phrase(phrase)
   if key is "" | "-" | "?" | "pending" | "awaiting" | "not yet" | "no reply" | "no response"
@@ -72,7 +119,7 @@ pub fn read(text: Str, members: [Member]) -> Reply {
     if word.key is "all" | "everyone" { return :everyone }
     if word.key == "both" { return :count(2) }
     if word.count() is some(coming) {
-      return if coming == 0 { :declined } else { :count(coming) }
+      return if coming == 0 { :zero } else { :count(coming) }
     }
   }
 

@@ -53,3 +53,27 @@ test "anything else is asked about" {
   )
   expect recorded(text) == "ask"
 }
+
+fn together(cells: [Text]) -> Reply {
+  read_cells(cells, ["Sam", "Jo"].map(given => Member { name: Name { given, surname: "Lee" } }))
+}
+
+test "a 0 declines, unless it's beside an empty cell" {
+  expect together(["0"]) == :zero and together(["0", "0"]) == :zero
+  expect together(["0", ""]) == :awaited and together(["", "0"]) == :awaited
+}
+
+test "cells in words agree if they say the same of each person" {
+  expect together(["Jo no, Sam yes", "Sam only"]) is :by_name(_)
+  expect together(["Jo only", "Sam only"]) == :unclear
+  expect together(["yes", "all"]) == :everyone and together(["yes", "coming"]) == :accepted
+}
+
+test "someone who is named twice is one person" {
+  expect together(["Sam and Sam Lee yes", "2"]) == :unclear
+}
+
+test "a third reply column has to agree too" {
+  expect together(["yes", "yes", "1"]) == :count(1) and together(["yes", "2", "all"]) == :everyone
+  expect together(["all", "2", each("1", "no", "Sam only")]) == :unclear
+}

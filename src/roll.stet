@@ -10,7 +10,7 @@ import ./sheet { Line, Sheet }
 import ./words
 
 // A row that could be read. Its members are the seats from `first_seat` on.
-pub data Entry { source: Source, row: Row, reply: Text, first_seat: Size }
+pub data Entry { source: Source, row: Row, replies: List<Text>, first_seat: Size }
 
 pub fn Entry.seats(self) -> List<Size> { List.filled_by(@row.members.size, at => @first_seat + at) }
 
@@ -57,7 +57,7 @@ pub fn collect(sheets: [Sheet], events: Events, edit questions: Questions) -> Ro
           is_stated: false,
         }
 
-        roll.add(sources[at], row, reading.line.cell(:reply), silent)
+        roll.add(sources[at], row, reading.line.replies, silent)
         for doubt in row.doubts {
           questions.raise(:reading, [sources[at]], doubt, "Imported as the question says.")
         }
@@ -73,9 +73,9 @@ pub fn collect(sheets: [Sheet], events: Events, edit questions: Questions) -> Ro
   roll
 }
 
-fn Roll.add(edit self, source: Source, row: Row, reply: Str, silent: Terms) {
+fn Roll.add(edit self, source: Source, row: Row, replies: [Text], silent: Terms) {
   entry = @entries.size
-  @entries.push(Entry { source, row, reply, first_seat: @seats.size })
+  @entries.push(Entry { source, row, replies, first_seat: @seats.size })
   for member in row.members {
     terms = member.terms else row.terms else silent
     @seats.push(Seat { entry, name: member.name, kind: member.kind, terms })

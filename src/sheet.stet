@@ -12,7 +12,7 @@ pub table Column | headings: Str {
   children       | "children|kids|child"
   total          | "total|count|headcount|number of guests|no of guests|party size|seats|how many"
   events         | "events|event|invited|invited to|invitation|invite"
-  reply          | "reply|replies|rsvp|rsvps|response|attending|coming"
+  reply          | "reply|replies|rsvp|rsvps|response|attending|coming|number attending|no attending|# attending|number coming|no coming|# coming"
   notes          | "notes|note|comments|comment|remarks"
   street         | "address|mailing address|postal address|street|street address|address 1|address line 1"
   street_2       | "address 2|address line 2|apt|apartment"
@@ -37,6 +37,7 @@ pub data Line {
   number: Size,  // As a spreadsheet shows it.
   text: Text,    // All of it, to quote.
   cells: Map<Column, Text> = Map(),
+  replies: List<Text> = [],  // A cell for each reply column. These aren't in `cells`.
   ticks: List<Tick> = [],
   overflows: Bool = false,  // It has more cells than there are headings.
 }
@@ -131,12 +132,13 @@ fn read_table(name: Str, text: Str, events: Events) -> Sheet {
   sheet
 }
 
-// If two columns have the same purpose, the second is unknown, so that it's asked about.
+// If two columns have the same purpose, the second is unknown, so that it's asked about. A reply
+// may be spread over several, though.
 fn purposes_of(headings: [Text], events: Events) -> List<Purpose> {
   var purposes = List<Purpose>()
   for heading in headings {
     purpose = purpose_of(heading, events)
-    is_repeat = purpose is not :known(:irrelevant) and purposes.has(purpose)
+    is_repeat = purpose is not :known(:irrelevant | :reply) and purposes.has(purpose)
     purposes.push(if is_repeat { :unknown } else { purpose })
   }
 
@@ -173,6 +175,7 @@ fn line_for(row: Record, purposes: [Purpose]) -> Line {
   for at, purpose in purposes {
     text = if at < row.cells.size { row.cells[at][..] } else { "" }
     match purpose {
+      :known(:reply) => line.replies.push(text)
       :known(column) => line.cells[column] = text
       :ticks(events) => line.ticks.push(Tick { events, text })
       :unknown => {}

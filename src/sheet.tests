@@ -4,7 +4,7 @@ test "columns are found by their headings, below any title" {
   found =
     sheet("\u{feff}Our side;;;\r\nName(s);RSVP?;Dinner;Gift;Email\r\n\r\nSam; yes ;x;vase;s@x\r\n")
   [line] = found.lines else panic("one row")
-  expect (line.number, line.cell(:guests), line.cell(:reply)) == (4, "Sam", "yes")
+  expect (line.number, line.cell(:guests), line.replies) == (4, "Sam", ["yes"])
   expect line.ticks == [Tick { events: [1], text: "x" }]
   expect found.preamble.map(above => above.text) == ["Our side"]
   expect found.unread_columns == ["“Gift”"]
