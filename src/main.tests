@@ -152,3 +152,17 @@ test "two reply cells are recorded only if they agree" with scenarios {
     ]) == ("yynn -- yyyy", "1 reply")
   })
 }
+
+test "a plain yes isn't recorded beside a note that's asked about" with scenarios {
+  with_tool(() => {
+    expect replies_to("RSVP,Notes", ["{lees},yes,only 2 coming", "{foxes},yes,vegetarian"])
+      == ("---- yy", "1 wording, 1 reply")
+  })
+}
+
+test "a plain yes isn't recorded beside a smaller number that isn't understood" with scenarios {
+  with_tool(() => {
+    expect replies_to("RSVP,Meals ordered", ["{lees},yes,2", "{foxes},yes,2", "{patels},all,3"])
+      == ("---- yy yyyy", "1 list, 1 reply")
+  })
+}
