@@ -156,3 +156,43 @@ test "two reply cells are one reply" (family: Family, cells: [(Heading, Cell); 2
     }
   }
 }
+
+// Something else in the row. "Table" is a column that's understood, and "Meals" isn't.
+type Aside = asked_note | quiet_note | seating(Heads) | meals(Heads) | gift | untitled(Heads)
+
+fn Aside.column(self) -> (Text, Text) {
+  match self {
+    :asked_note => ("Notes", "Jo can't make it")
+    :quiet_note => ("Notes", "vegetarian")
+    :seating(number) => ("Table", "{number}")
+    :meals(heads) => ("Meals", "{heads}")
+    :gift => ("Gift", "vase")
+    :untitled(heads) => ("", "{heads}")
+  }
+}
+
+fn Aside.may_mean_fewer(self, family: Family) -> Bool {
+  match self {
+    :asked_note => true
+    :meals(heads) | :untitled(heads) => heads < family.size()
+    :quiet_note | :seating(_) | :gift => false
+  }
+}
+
+test "the rest of a row holds back a plain yes for several people, and nothing else" (
+  family: Family,
+  cell: Cell,
+  aside: Aside,
+) {
+  layouts: List<List<Cell>> = [[cell], [cell, cell], [:yes], [:yes, cell], [cell, :yes]]
+  for cells in layouts {
+    columns = columns_for(family, cells.map(one => (Heading.rsvp, one)))
+    found = recorded(family, columns + [aside.column(), ("Seat", "window")])
+    is_plain_yes = cells.has(:yes) and cells.all(one => one is :yes | :empty)
+    if is_plain_yes and family.size() > 1 and aside.may_mean_fewer(family) {
+      expect found.marks == "-".repeat(family.size()) and found.questions.size == 1
+    } else {
+      expect found == recorded(family, columns)
+    }
+  }
+}
