@@ -27,7 +27,7 @@ Reading rows
 - Under an event's heading, "no" rules the event out, and a blank just doesn't invite.
 - A row without events gives none, unless `--default` says. Its guests wait outside the import, with a question.
 - `--default` doesn't apply in a list that has a column for an event, or below a title or a heading row such as "Evening only". It never adds to events that another row states for the same person.
-- Notes, unknown columns and rows above the headings are never acted on. Unknown columns and such rows are asked about, and so is a note that may change an invitation.
+- Notes, unknown columns and rows above the headings never change an invitation, though a note or a column can hold back a plain "yes". Unknown columns and such rows are asked about, and so is a note that may change an invitation.
 
 Overlap
 - The same name on two lists is one person only with more evidence, or the couple's answer. Until then both are imported, each with their own row's events, so a headcount may be too high.
@@ -42,7 +42,8 @@ Overlap
 
 Replies
 - A reply is recorded for all of a guest's events, or not at all. It isn't if two rows disagree, or if another row gives more events than the reply was for.
-- "No", "0" and "all" are for everyone in the row. So is a plain "yes", unless the row has unnamed places, or it has several guests and another of the household's replies is in question.
+- "No", "0" and "all" are for everyone in the row. So is a plain "yes", unless the row has unnamed places, or it has several guests and either another of the household's replies is in question, or a note or an unknown column holds it back, as README.md says.
+- A number in an unknown column holds back a "yes" only if it's the whole cell, as "2" or "two" is. Answering ok about the note or the column doesn't release the "yes".
 - Of two reply cells, only one with nothing in it is empty. "Pending" or "-" brings nobody, so it agrees with 0, but not with "yes", "no" or 2.
 - Two cells in words agree if they say the same of each person, as "yes" and "all" do. Two equal numbers count as that number alone.
 - Three or more reply columns are one reply too, and all their cells have to agree.

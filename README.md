@@ -63,6 +63,15 @@ A row's two reply cells are one reply, in either order.
   exactly that many people, so `no` agrees with `0`. Otherwise one question quotes both.
 - A cell beside an empty one is read by itself, except that a `0` there means no reply yet.
 
+### A plain yes that may be for fewer
+
+A plain `yes` for a row of several people isn't recorded, and you're asked whom it's for, if the row
+has a note that's asked about, such as `only 2 coming`, or if a column that isn't understood holds a
+whole number smaller than the row's number of people. The note or the column keeps its own question.
+Write `all` to record everyone.
+
+This can't catch every wording. A note like `Jo is away` goes unnoticed, so Jo is marked as attending.
+
 ## What's proved, and what's tested
 
 These are proved, given what the rows were read to say and which of them are the same person:

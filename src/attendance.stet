@@ -59,6 +59,7 @@ fn votes(roll: Roll, same: Overlap, guests: [Guest], edit questions: Questions) 
     answers = replies.assign(reply, Senders {
       row_size: entry.row.members.size,
       has_unnamed: entry.row.members.any(member => member.name is none),
+      may_be_fewer: entry.row.may_be_fewer,
       household_size: if unsure.has(household) { none } else { Size(sizes[household]) },
     })
 

@@ -202,3 +202,12 @@ test "a place is listed with its host's name as that's imported" {
   outcome = planned(["Bob Fox + 1", "Robert Fox"], [("same person", "yes")])
   expect outcome.plan.people.values().map(person => person.host) == ["Robert Fox", "Robert Fox"]
 }
+
+test "a yes that a note holds back isn't recorded from the other list's plain yes" {
+  sheets = [("a.csv", "only Sam coming"), ("b.csv", "")].map(((name, note)) => {
+    sheet.read(name, "Guests,Reply,Notes\nSam and Jo Lee,yes,{note}", wedding())
+  })
+
+  var asked = Questions.none_answered()
+  expect make(sheets, wedding(), edit asked).attends.is_empty() and asked.open_count([:reply]) == 2
+}

@@ -17,7 +17,12 @@ pub type Reply =
   | unclear
 
 // `household_size` is none if the lists leave it in doubt.
-pub data Senders { row_size: Size, has_unnamed: Bool, household_size: Size? }
+pub data Senders { row_size: Size, has_unnamed: Bool, may_be_fewer: Bool, household_size: Size? }
+
+// Whether a plain "yes" can be taken for everyone in the row.
+fn Senders.is_yes_enough(self) -> Bool {
+  not @has_unnamed and not (@may_be_fewer and @row_size > 1)
+}
 
 // Returns none if the couple has to be asked who is meant.
 pub fn assign(reply: Reply, senders: Senders) -> List<Answer>? {
@@ -44,7 +49,7 @@ pub fn assign(reply: Reply, senders: Senders) -> List<Answer>? {
   match reply {
     :awaited => some([])
     :declined | :zero => for_all(senders.row_size, false)
-    :accepted if not senders.has_unnamed => for_all(senders.row_size, true)
+    :accepted if senders.is_yes_enough() => for_all(senders.row_size, true)
     :everyone => for_all(senders.row_size, true)
     :count(coming) if coming == senders.row_size and senders.household_size == senders.row_size =>
       for_all(senders.row_size, true)

@@ -9,7 +9,7 @@ fn recorded(text: Str) -> Text {
     Member { name: none, kind: :child },
   ]
 
-  senders = Senders { row_size: 4, has_unnamed: true, household_size: 4 }
+  senders = Senders { row_size: 4, has_unnamed: true, may_be_fewer: false, household_size: 4 }
   answers = assign(read(text, members), senders) else return "ask"
   [0, 1, 2, 3]
     .map(at => match answers.first_where(answer => answer.member == at)?.attends {

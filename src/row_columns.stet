@@ -100,7 +100,7 @@ fn Row.read_ticks(edit self, ticks: [Tick], events: Events) {
   })
 }
 
-// Notes are never acted on, so the couple hears of one that may change an invitation.
+// A note never changes an invitation, so the couple hears of one that may be meant to.
 fn Row.check_notes(edit self, cell: Str, events: Events) {
   phrase = words.split(cell)
   may_matter = events.is_mentioned_in(phrase) or phrase.any(word => {
@@ -113,5 +113,15 @@ fn Row.check_notes(edit self, cell: Str, events: Events) {
 
   if may_matter {
     @doubts.push("The note “{cell}” wasn't acted on. Does it change the invitation?")
+    @may_be_fewer = true
+  }
+}
+
+// A number under a heading such as "Meals ordered" may be how many are coming.
+fn Row.check_unread(edit self, cells: [Text]) {
+  for cell in cells {
+    if words.split(cell) is [word] and word.count() is some(number) and number < @members.size {
+      @may_be_fewer = true
+    }
   }
 }

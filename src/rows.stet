@@ -16,7 +16,8 @@ pub data Row {
   uncounted: List<Kind> = [],  // As in "and kids".
   excluded: List<Kind> = [],   // As in "no kids".
   address: Address? = none,
-  doubts: List<Text> = [],  // Readings that are likely, but that the couple should check.
+  doubts: List<Text> = [],     // Readings that are likely, but that the couple should check.
+  may_be_fewer: Bool = false,  // A note or an unread cell may say that not everyone is coming.
 }
 
 pub fn read(line: Line, events: Events) -> Row {
@@ -48,6 +49,7 @@ pub fn read(line: Line, events: Events) -> Row {
   for group in groups { row.settle_brackets(group, bracketed, events) }
   row.check_consistent()
   row.check_notes(line.cell(:notes), events)
+  row.check_unread(line.unread)
   row
 }
 

@@ -39,6 +39,7 @@ pub data Line {
   cells: Map<Column, Text> = Map(),
   replies: List<Text> = [],  // A cell for each reply column. These aren't in `cells`.
   ticks: List<Tick> = [],
+  unread: List<Text> = [],  // The cells in columns that aren't understood.
   overflows: Bool = false,  // It has more cells than there are headings.
 }
 
@@ -178,7 +179,7 @@ fn line_for(row: Record, purposes: [Purpose]) -> Line {
       :known(:reply) => line.replies.push(text)
       :known(column) => line.cells[column] = text
       :ticks(events) => line.ticks.push(Tick { events, text })
-      :unknown => {}
+      :unknown => line.unread.push(text)
     }
   }
 
