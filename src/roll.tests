@@ -29,3 +29,12 @@ test "a title and an unknown column are asked about" {
 test "identical rows have their own questions" {
   expect collected("a.txt", "Sam?\nSam?\n").1.open_count() == 2
 }
+
+test "a reply neither hides a heading row nor makes one" {
+  expect invited("a.csv", "Name,RSVP,# coming\nDinner only,,0\nSam,,\n") == [[]]
+  expect invited("a.csv", "Name,RSVP\n,all\nSam,\n") == [[0, 1]]
+}
+
+test "a heading row counts even if it's typed in a reply column" {
+  expect invited("a.csv", "RSVP,Name\nDinner only,\n,Sam\n") == [[]]
+}
