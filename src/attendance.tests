@@ -1,5 +1,7 @@
 // These tests compare what's recorded for a generated row with what its cells were written to mean.
 import ./events { Events }
+import ./labels
+import ./parties
 import ./plan
 import ./sheet
 
@@ -195,4 +197,36 @@ test "the rest of a row holds back a plain yes for several people, and nothing e
       expect found == recorded(family, columns)
     }
   }
+}
+
+// Rows of every kind, which overlap with each other.
+table Listed | cells: Str {
+  couple     | "Sam and Jo Lee,,12 Elm St"
+  family     | "Sam and Jo Lee plus a child,all; child ceremony only,12 Elm St"
+  single     | "Max Lee,dinner only,12 Elm St"
+  namesake   | "Sam Lee,,"
+  neighbor   | "Ann Wu and kids,,9 Hill Rd"
+  held       | "Tom Ray (maybe),all,"
+  heading    | "Dinner only,,"
+  blank      | ",,"
+}
+
+type Replied = List<(Listed, [Cell; 2])> where it.size <= 6
+
+// The plan for a list, apart from its replies and the rows that it quotes.
+fn invitations(lines: [Text]) -> (List<parties.Party>, List<Text?>, List<labels.Label>) {
+  events = Events("ceremony, dinner", [], "all")
+  text = "Guests,Events,Address,RSVP,Number attending\n{lines.join("\n")}"
+  var asked = Questions.none_answered()
+  made = plan.make([sheet.read("a.csv", text, events)], events, edit asked)
+  (made.parties, made.people.values().map(person => person.name?.full()), made.labels)
+}
+
+test "replies never change anyone's events, party or label" (rows: Replied) {
+  family = Family { adults: 2, has_child: false }
+  with_replies = rows.map(((row, cells)) => {
+    "{row.cells},{cells[0].written(family)},{cells[1].written(family)}"
+  })
+
+  expect invitations(with_replies) == invitations(rows.map(((row, _)) => "{row.cells},,"))
 }
