@@ -12,6 +12,7 @@ None.
 6. No row vanishes: its guests are in the import, or a question says why not.
 7. The lists are never changed, and an answer that the couple has typed is never lost.
 8. A row's reply never marks more people as attending than its reply columns say are coming.
+9. A reply never changes anyone's events, party or label, or a headcount.
 
 ## Other rules
 The import

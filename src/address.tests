@@ -1,5 +1,5 @@
 fn key_for(text: Str, column: sheet.Column = :street) -> Text? {
-  var line = Line { number: 1, text }
+  var line = Line { number: 1, text, text_without_replies: text }
   line.cells[column] = text
   (try read(line)).key
 }

@@ -108,7 +108,7 @@ fn Reply.verdicts(self, row_size: Size) -> List<Bool?> {
   })
 }
 
-fn read(text: Str, members: [Member]) -> Reply {
+pub fn read(text: Str, members: [Member]) -> Reply {
   phrase = words.split(text).filter(word => word.key != "!")
   key = words.phrase(phrase)
   if key is "" | "-" | "?" | "pending" | "awaiting" | "not yet" | "no reply" | "no response"

@@ -5,6 +5,7 @@ import ./invitation { Terms }
 import ./names { Name }
 import ./people { Member }
 import ./questions { Questions, Source }
+import ./replies
 import ./rows { Row }
 import ./sheet { Line, Sheet }
 import ./words
@@ -73,9 +74,9 @@ pub fn collect(sheets: [Sheet], events: Events, edit questions: Questions) -> Ro
   roll
 }
 
-fn Roll.add(edit self, source: Source, row: Row, replies: [Text], silent: Terms) {
+fn Roll.add(edit self, source: Source, row: Row, reply_cells: [Text], silent: Terms) {
   entry = @entries.size
-  @entries.push(Entry { source, row, replies, first_seat: @seats.size })
+  @entries.push(Entry { source, row, replies: reply_cells, first_seat: @seats.size })
   for member in row.members {
     terms = member.terms else row.terms else silent
     @seats.push(Seat { entry, name: member.name, kind: member.kind, terms })
@@ -96,8 +97,17 @@ fn read_lines(list: Sheet, events: Events) -> List<Reading> {
   readings
 }
 
+// A reply can't hide a heading or make one, but a heading may be typed in a reply column.
 fn is_section_heading(line: Line, events: Events) -> Bool {
-  rest = words.split(line.text).filter(word => {
+  if not line.text_without_replies.is_empty() {
+    return is_heading(line.text_without_replies, events)
+  }
+
+  line.replies.any(cell => replies.read(cell, []) is :unclear and is_heading(cell, events))
+}
+
+fn is_heading(text: Str, events: Events) -> Bool {
+  rest = words.split(text).filter(word => {
     word.key is not "guests" | "list" | ":" | "-" | "--" | "---" | "*" | "#" | "|" | "(" | ")"
   })
 

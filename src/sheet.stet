@@ -36,6 +36,7 @@ pub data Tick { events: List<Event>, text: Text }
 pub data Line {
   number: Size,  // As a spreadsheet shows it.
   text: Text,    // All of it, to quote.
+  text_without_replies: Text,
   cells: Map<Column, Text> = Map(),
   replies: List<Text> = [],  // A cell for each reply column. These aren't in `cells`.
   ticks: List<Tick> = [],
@@ -65,7 +66,7 @@ pub fn read(name: Str, bytes: [u8], events: Events) -> Sheet {
   for at, line in text.replace("\r\n", "\n").replace("\r", "\n").lines() {
     row = unicode.trim(line)
     if row.is_empty() { continue }
-    var plain = Line { number: at + 1, text: row }
+    var plain = Line { number: at + 1, text: row, text_without_replies: row }
     plain.cells[:guests] = row
     sheet.lines.push(plain)
   }
@@ -168,8 +169,11 @@ fn heading_key(heading: Str) -> Text {
 }
 
 fn bare_line(row: Record) -> Line {
-  Line { number: row.number, text: row.cells.filter(cell => not cell.is_empty()).join(" | ") }
+  text = joined(row.cells)
+  Line { number: row.number, text, text_without_replies: text }
 }
+
+fn joined(cells: [Text]) -> Text { cells.filter(cell => not cell.is_empty()).join(" | ") }
 
 fn line_for(row: Record, purposes: [Purpose]) -> Line {
   var line = bare_line(row)
@@ -183,6 +187,12 @@ fn line_for(row: Record, purposes: [Purpose]) -> Line {
     }
   }
 
+  var others = List<Text>()
+  for at, cell in row.cells {
+    if purposes.get(at) is not some(:known(:reply)) { others.push(cell) }
+  }
+
+  line.text_without_replies = joined(others)
   line.overflows =
     row.cells.size > purposes.size and row.cells[purposes.size..].any(cell => not cell.is_empty())
   line
