@@ -81,11 +81,17 @@ These are proved, given what the rows were read to say and which of them are the
 - A household is divided only where its members' events differ, and no party mixes households.
 - Each event's headcount equals its distinct named guests plus its unnamed places.
 - Each invited household has exactly one label.
-- A reply that's a number above zero is assigned only if that's the whole household, all in the one
-  row. Working out the household's size, and recording the reply, are only tested.
+- A reply that's a number above zero, with no names or `all` beside it, is assigned only if that's
+  the whole household, all in the one row.
+- A row's reply is never assigned to more people than any of its reply cells says are coming, or to
+  someone whom a cell that gives names doesn't bring.
+- A plain `yes` isn't assigned in a row of several people once a note or a column has put it in doubt.
+  Noticing that note or column is only tested. So are, for all replies, working out the household's
+  size, and recording what was assigned.
 - No chain of matches joins two people who have been marked as different. Marking them is only tested.
 
 Reading the lists, recognizing overlap, the questions and writing the files are only tested: by
-examples, against a model on generated lists, and on jumbled rows. A test also checks that a crash
-loses no answers. Each file is replaced whole, but a crash can leave some from the run before, so
-run it again. Two lists of 2,000 households take about a second, and time grows with the square of that.
+examples, against a model on generated lists, and on jumbled rows. Tests also check that replies
+change nobody's events, party or label, and that a crash loses no answers. Each file is replaced
+whole, but a crash can leave some from the run before, so run it again. Two lists of 2,000
+households take about a second, and time grows with the square of that.

@@ -46,6 +46,11 @@ pub fn assign(reply: Reply, senders: Senders) -> List<Answer>? {
       and every answer in answers { answer.attends == answers[0].attends }
   }
 
+  // A plain "yes" is recorded just when nothing in its row suggests that it's for fewer.
+  claim if reply is :accepted {
+    (result is none) == (senders.has_unnamed or (senders.may_be_fewer and senders.row_size > 1))
+  }
+
   match reply {
     :awaited => some([])
     :declined | :zero => for_all(senders.row_size, false)
@@ -72,6 +77,10 @@ pub fn read_cells(cells: [Text], members: [Member]) -> Reply {
 // Returns the part that says most about who is coming, if the others agree with it. A plain "yes"
 // gives way to a number above zero.
 fn combine(parts: [Reply], row_size: Size) -> Reply {
+  claim result is :unclear or every part in parts {
+    part is :accepted or (agrees(part, result, row_size) and detail(part) <= detail(result))
+  }
+
   has_count = parts.any(part => part is :count(_))
   telling = parts.filter(part => not (has_count and part is :accepted))
   fullest = telling.max_by(part => detail(part)) else return :awaited
@@ -103,8 +112,9 @@ fn Reply.verdicts(self, row_size: Size) -> List<Bool?> {
   List.filled_by(row_size, member => match self {
     :declined => some(false)
     :accepted | :everyone => some(true)
-    :by_name(answers) => answers.first_where(answer => answer.member == member)?.attends
-    :awaited | :zero | :count(_) | :unclear => none
+    :by_name(answers) if answers.has(Answer { member, attends: true }) => some(true)
+    :by_name(answers) if answers.has(Answer { member, attends: false }) => some(false)
+    :by_name(_) | :awaited | :zero | :count(_) | :unclear => none
   })
 }
 
@@ -185,4 +195,46 @@ fn cut_verdict(clause: [Word]) -> (List<Word>, Bool)? {
   }
 
   none
+}
+
+// However a row's reply cells are combined, nobody is marked beyond what any one of them allows.
+pub proof fn never_marks_too_many(parts: [Reply], senders: Senders) {
+  claim if assign(combine(parts, senders.row_size), senders) is some(answers) {
+    every part in parts { allows(part, answers, senders.row_size) }
+  }
+
+  whole = combine(parts, senders.row_size)
+  answers = assign(whole, senders) else return
+  prove every part in parts { allows(part, answers, senders.row_size) } by {
+    if part is not :accepted { agreement_allows(part, whole, senders, answers) }
+  }
+}
+
+proof fn agreement_allows(part: Reply, whole: Reply, senders: Senders, answers: [Answer]) {
+  require assign(whole, senders) is some(assigned) and assigned == answers
+  require agrees(part, whole, senders.row_size) and detail(part) <= detail(whole)
+
+  claim allows(part, answers, senders.row_size)
+
+  size = senders.row_size
+  if whole is :count(_) { return }
+  verdicts = whole.verdicts(size)
+  prove every member in 0..size { is_marked(answers, member) == (verdicts[member] == true) }
+  prove range_list(0, size).count(member => is_marked(answers, member)) == whole.heads(size)
+}
+
+spec fn allows(part: Reply, answers: [Answer], row_size: Size) -> Bool {
+  marked = range_list(0, row_size).count(member => is_marked(answers, member))
+  match part {
+    :awaited | :declined | :zero | :unclear => marked == 0
+    :count(coming) => marked <= coming
+    :by_name(named) => every member in 0..row_size {
+      if is_marked(answers, member) { is_marked(named, member) }
+    }
+    :accepted | :everyone => true
+  }
+}
+
+spec fn is_marked(answers: [Answer], member: Int) -> Bool {
+  any answer in answers { answer.member == member and answer.attends }
 }
