@@ -81,6 +81,10 @@ fn combine(parts: [Reply], row_size: Size) -> Reply {
     part is :accepted or (agrees(part, result, row_size) and detail(part) <= detail(result))
   }
 
+  // It never makes up a reply, or takes a plain "yes" over a number.
+  claim parts.is_empty() or result is :unclear or parts.has(result)
+  claim if parts.any(part => part is :count(_)) { result is not :accepted }
+
   has_count = parts.any(part => part is :count(_))
   telling = parts.filter(part => not (has_count and part is :accepted))
   fullest = telling.max_by(part => detail(part)) else return :awaited
