@@ -43,7 +43,7 @@ Overlap
 
 Replies
 - A reply is recorded for all of a guest's events, or not at all. It isn't if two rows disagree, or if another row gives more events than the reply was for.
-- "No", "0" and "all" are for everyone in the row. So is a plain "yes", unless the row has unnamed places, or it has several guests and either another of the household's replies is in question, or a note or an unknown column holds it back, as README.md says.
+- "No", "all" and a "0" that isn't beside an empty reply cell are for everyone in the row. So is a plain "yes", unless the row has unnamed places, or it has several guests and either another of the household's replies is in question, or a note or an unknown column holds it back, as README.md says.
 - A number in an unknown column holds back a "yes" only if it's the whole cell, as "2" or "two" is. Answering ok about the note or the column doesn't release the "yes".
 - Of two reply cells, only one with nothing in it is empty. "Pending" or "-" brings nobody, so it agrees with 0, but not with "yes", "no" or 2.
 - Two cells in words agree if they say the same of each person, as "yes" and "all" do. Two equal numbers count as that number alone.
