@@ -47,9 +47,9 @@ pub fn Questions.none_answered() -> Questions { Questions {} }
 
 pub fn Questions.with_answers(file: [u8]) -> Questions {
   text = sheet.decode(file)
-  records = sheet.records(text, csv.guess_separator(text))
+  records = sheet.records(text, sheet.separator_for(text, cells => are_headings(cells)))
   headings = records.first()?.cells else []
-  if not headings.has("Id") or not headings.has("Answer") {
+  if not are_headings(headings) {
     fail Unclear { why: "It needs its “Id” and “Answer” columns. Restore them, or move it away." }
   }
 
@@ -71,6 +71,8 @@ pub fn Questions.with_answers(file: [u8]) -> Questions {
 
   questions
 }
+
+fn are_headings(cells: [Text]) -> Bool { cells.has("Id") and cells.has("Answer") }
 
 fn cell(record: Record, headings: [Text], heading: Str) -> Text {
   at = headings.find_where(each_heading => each_heading == heading) else return ""

@@ -98,14 +98,30 @@ pub fn records(text: Str, separator: csv.Separator) -> List<Record> {
   found
 }
 
+// A spreadsheet only quotes a cell for its own separator, so cells of several lines with commas or
+// semicolons in them can mislead the guess. It's overruled if it doesn't find the headings.
+pub fn separator_for(text: Str, are_headings: fn([Text]) -> Bool) -> csv.Separator {
+  guess = csv.guess_separator(text)
+  candidates: List<csv.Separator> = [guess, ',', ';', '\t']
+  for separator in candidates {
+    rows = records(text, separator) catch _ { continue }
+    if rows.any(row => are_headings(row.cells)) { return separator }
+  }
+
+  guess
+}
+
+fn are_list_headings(cells: [Text], events: Events) -> Bool {
+  purposes_of(cells, events).has(:known(:guests))
+}
+
 fn read_table(name: Str, text: Str, events: Events) -> Sheet {
-  separator = csv.guess_separator(text)
+  separator = separator_for(text, cells => are_list_headings(cells, events))
   rows = records(text, separator)
-  top = rows.find_where(row => purposes_of(row.cells, events).has(:known(:guests)))
-    else fail Unclear {
-      why: "It needs a row of headings, such as “Guests, Events, Address, Reply”."
-        + " A list without headings has to be a .txt file.",
-    }
+  top = rows.find_where(row => are_list_headings(row.cells, events)) else fail Unclear {
+    why: "It needs a row of headings, such as “Guests, Events, Address, Reply”."
+      + " A list without headings has to be a .txt file.",
+  }
 
   headings = rows[top].cells
   purposes = purposes_of(headings, events)

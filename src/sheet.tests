@@ -21,6 +21,13 @@ test "a comma without quotes belongs to the only column" {
   expect sheet("Guests,Events\nSam, Jo,dinner\n").lines[0].overflows
 }
 
+test "addresses of several lines don't hide the separator" {
+  separator = each(";", "\t")
+  row = "Sam and Jo{separator}ceremony, dinner{separator}\"Flat 2, 3 Oak Rd,\nYork, YO1 7HH\"\n"
+  found = sheet("Guests{separator}Events{separator}Address\n{row}{row}")
+  expect found.lines.map(line => copy line.cell(:guests)) == ["Sam and Jo", "Sam and Jo"]
+}
+
 test "a .txt file has a row on each line" {
   lines = sheet("Sam, dinner\r\n\r\nJo\n", "a.txt").lines
   expect lines.map(line => "{line.number} {line.cell(:guests)}") == ["1 Sam, dinner", "3 Jo"]
