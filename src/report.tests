@@ -45,6 +45,12 @@ fn TrueRow.members(self) -> List<(Text, Offer)> {
   members
 }
 
+// A member's own events don't replace the row's if they only repeat them.
+fn TrueRow.mentions(self) -> List<(Text, Offer)> {
+  repeating = @members().filter(member => member.1.gives == @offer.gives)
+  @members() + repeating.map(member => (member.0, @offer))
+}
+
 fn TrueRow.written(self) -> Text {
   adults = @members().filter(member => not member.0.starts_with("child"))
   var guests = adults.map(adult => adult.0).join(" and ") + " " + capitalized(@family.name)
@@ -84,7 +90,7 @@ fn settled(rows: [TrueRow], events: Events) -> Plan {
 
 // Returns "name, events, reply" for each member of a family who is invited to anything.
 fn expected_lines(rows: [TrueRow]) -> List<Text> {
-  mentions = rows.flat_map(row => row.members())
+  mentions = rows.flat_map(row => row.mentions())
   everyone = Set.of(mentions.map(mention => mention.0)).keys()
   full_replies =
     rows.filter(row => row.reply == everyone.size and row.members().size == everyone.size)

@@ -80,9 +80,10 @@ fn Row.read_total(edit self, cell: Str) {
   @uncounted.clear()
 }
 
-// Under an event's heading, a number only counts as a tick if it's the whole row's.
-fn Row.read_ticks(edit self, ticks: [Tick], events: Events) {
-  var ticked = List<Size>(), crossed = List<Size>()
+// Under an event's heading, a number only counts as a tick if it's the whole row's. It returns the
+// events that the columns rule out.
+fn Row.read_ticks(edit self, ticks: [Tick], events: Events) -> List<Size> {
+  var ticked = List<Size>(), refusals = List<List<Size>>()
   for tick in ticks {
     phrase = words.split(tick.text)
     key = words.phrase(phrase)
@@ -90,14 +91,22 @@ fn Row.read_ticks(edit self, ticks: [Tick], events: Events) {
     is_everyone = phrase is [word] and word.count() == @members.size
     is_ticked = (if is_everyone { true } else { yes_or_no(key) })
       else fail Unclear { why: "Whom does “{tick.text}” invite to {events.describe(tick.events)}?" }
-    if is_ticked { ticked.extend(tick.events) } else { crossed.extend(tick.events) }
+    if is_ticked { ticked.extend(tick.events) } else { refusals.push(tick.events) }
   }
 
-  if ticked.is_empty() and crossed.is_empty() { return }
-  @state(Terms {
-    invited: events.all().filter(event => ticked.has(event)),
-    ruled_out: crossed.filter(event => not ticked.has(event)),
-  })
+  // A no under "All day" can go with a tick under "Evening", but not the other way round.
+  for refused in refusals {
+    if not refused.is_empty() and refused.all(event => ticked.has(event)) {
+      fail Unclear { why: "Its columns say both yes and no to {events.describe(refused)}." }
+    }
+  }
+
+  crossed = refusals.flat_map(refused => refused.filter(event => not ticked.has(event)))
+  if not ticked.is_empty() or not crossed.is_empty() {
+    @state(Terms { invited: events.all().filter(event => ticked.has(event)), ruled_out: crossed })
+  }
+
+  crossed
 }
 
 // A note never changes an invitation, so the couple hears of one that may be meant to.

@@ -45,8 +45,9 @@ pub fn read(line: Line, events: Events) -> Row {
   event_phrase = row.take_exclusions(words.split(line.cell(:events)))
   bracketed = copy row.members
   row.read_events(event_phrase, events)
-  row.read_ticks(line.ticks, events)
+  crossed = row.read_ticks(line.ticks, events)
   for group in groups { row.settle_brackets(group, bracketed, events) }
+  row.share_rulings(crossed)
   row.check_consistent()
   row.check_notes(line.cell(:notes), events)
   row.check_unread(line.unread)
@@ -109,7 +110,7 @@ fn Row.read_guests(edit self, phrase: [Word], context: Context) -> List<Group> {
     } else if groups.size == 1 and terms is some(for_all) {
       @state(for_all)
     } else {
-      for edit member in @members[start..] { member.terms = member.terms else terms }
+      for edit member in @members[start..] { member.terms = own_or_shared(member.terms, terms) }
     }
   }
 
@@ -161,6 +162,27 @@ fn Row.state(edit self, terms: Terms) {
   @terms = Terms { invited: terms.invited, ruled_out: earlier.ruled_out + terms.ruled_out }
 }
 
+// A guest's own events replace those that they'd share with others. If they only repeat them, as in
+// "Sam (dinner), dinner only", what either rules out stays ruled out.
+fn own_or_shared(take own: Terms?, shared: Terms?) -> Terms? {
+  var terms = own else return shared
+  if shared is some(repeated) and repeated.invited == terms.invited {
+    terms.ruled_out.extend(repeated.ruled_out)
+  }
+
+  terms
+}
+
+// Gives the members who have their own events what the row rules out for them. `crossed` is what
+// its columns say no to, which is for everyone whose own events don't include it.
+fn Row.share_rulings(edit self, crossed: [Size]) {
+  for edit member in @members {
+    own = member.terms else continue
+    ruled_out = own.ruled_out + crossed.filter(event => not own.invited.has(event))
+    member.terms = own_or_shared(Terms { ..own, ruled_out }, @terms)
+  }
+}
+
 fn contradiction() -> Unclear { Unclear { why: "It gives two different sets of events." } }
 
 // The cell may have clauses for particular members, as in "all; children ceremony only".
@@ -178,8 +200,9 @@ fn Row.read_events(edit self, phrase: [Word], events: Events) {
     }
 
     for at in who.select(subject, @members) else fail unclear {
-      if @members[at].terms is some(own) and own.invited != terms.invited { fail contradiction() }
-      @members[at].terms = terms
+      edit member = @members[at]
+      if member.terms is some(own) and own.invited != terms.invited { fail contradiction() }
+      member.terms = own_or_shared(member.terms.take(), terms)
     }
   }
 }
