@@ -44,7 +44,8 @@ Overlap
 - A household with two addresses gets the longer on its label, which is marked to be checked.
 
 Replies
-- A reply is recorded for all of a guest's events, or not at all. It isn't if two rows disagree, or if another row gives more events than the reply was for.
+- A reply is recorded for all of a guest's events, or not at all. It isn't if two rows disagree, or if another row gives more events than the reply was for. A reply in a row without events is for whatever events the guest has.
+- A reply that's in question doesn't count as disagreeing. So "all" on one list is recorded while "2" from the same four people on the other is asked about.
 - "No", "all" and a "0" that isn't beside an empty reply cell are for everyone in the row. So is a plain "yes", unless the row has unnamed places, or it has several guests and either another of the household's replies is in question, or a note or an unknown column holds it back, as README.md says.
 - A number in an unknown column holds back a "yes" only if it's the whole cell, as "2" or "two" is. Answering ok about the note or the column doesn't release the "yes".
 - Of two reply cells, only one with nothing in it is empty. "Pending" or "-" brings nobody, so it agrees with 0, but not with "yes", "no" or 2.

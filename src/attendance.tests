@@ -1,4 +1,5 @@
-// These tests compare what's recorded for a generated row with what its cells were written to mean.
+// These tests compare what's recorded for generated rows with what their cells were written to
+// mean.
 import ./events { Events }
 import ./labels
 import ./parties
@@ -8,7 +9,7 @@ import ./sheet
 type Heads = Int where 0 <= it <= 4
 type Adults = Int where 1 <= it <= 3
 
-// `names` has a word on each adult. Sam always has one, and may be named twice.
+// `names` has a word on each adult. The first always has one, and may be named twice.
 type Cell =
   | empty
   | pending
@@ -17,7 +18,7 @@ type Cell =
   | yes
   | all
   | number(Heads)
-  | names(sam: Bool, is_sam_repeated: Bool, others: [Bool?; 2])
+  | names(first: Bool, is_repeated: Bool, others: [Bool?; 2])
 
 table Heading      | text: Str {
   rsvp             | "RSVP"
@@ -30,16 +31,22 @@ table Heading      | text: Str {
   hash_coming      | "# coming"
 }
 
-data Family { adults: Adults, has_child: Bool }
+type Adult = Int where 0 <= it <= 2
+
+data Family { first: Adult = 0, adults: Adults, has_child: Bool = false }
 
 const first_names: List<Text> = ["Sam", "Jo", "Max"]
+
+fn Family.names(self) -> List<Text> {
+  List.filled_by(@adults, at => first_names[(@first + at) % 3])
+}
 
 fn Family.size(self) -> Int {
   @adults + if @has_child { 1 } else { 0 }
 }
 
 fn Family.written(self) -> Text {
-  "{first_names[..@adults].join(" and ")} Lee{if @has_child { " plus a child" } else { "" }}"
+  "{@names().join(" and ")} Lee{if @has_child { " plus a child" } else { "" }}"
 }
 
 fn mark_for(attends: Bool?) -> Text {
@@ -56,8 +63,8 @@ fn Cell.marks(self, family: Family) -> Text? {
     :empty | :pending => "-".repeat(family.size())
     :no => "n".repeat(family.size())
     :yes | :all => "y".repeat(family.size())
-    :names(sam, _, others) => {
-      adults = mark_for(sam) + others[..family.adults - 1].map(other => mark_for(other)).join("")
+    :names(first, _, others) => {
+      adults = mark_for(first) + others[..family.adults - 1].map(other => mark_for(other)).join("")
       adults.pad_end(family.size(), '-')
     }
     :maybe | :number(_) => none
@@ -73,12 +80,13 @@ fn Cell.written(self, family: Family) -> Text {
     :yes => "yes"
     :all => "all"
     :number(heads) => "{heads}"
-    :names(_, is_sam_repeated, _) => {
+    :names(_, is_repeated, _) => {
       var clauses = List<Text>()
       for at, mark in (@marks(family) else panic("names are words")).bytes {
         if mark == '-' { continue }
-        name = if at == 0 and is_sam_repeated { "Sam and Sam Lee" } else { first_names[at][..] }
-        clauses.push("{name} {if mark == 'y' { "yes" } else { "no" }}")
+        name = family.names()[at]
+        subject = if at == 0 and is_repeated { "{name} and {name} Lee" } else { name }
+        clauses.push("{subject} {if mark == 'y' { "yes" } else { "no" }}")
       }
 
       clauses.join("; ")
@@ -223,10 +231,146 @@ fn invitations(lines: [Text]) -> (List<parties.Party>, List<Text?>, List<labels.
 }
 
 test "replies never change anyone's events, party or label" (rows: Replied) {
-  family = Family { adults: 2, has_child: false }
+  family = Family { adults: 2 }
   with_replies = rows.map(((row, cells)) => {
     "{row.cells},{cells[0].written(family)},{cells[1].written(family)}"
   })
 
   expect invitations(with_replies) == invitations(rows.map(((row, _)) => "{row.cells},,"))
+}
+
+table Offer | phrase: Str | gives: Str {
+  silent    | ""          | ""
+  both      | "all"       | "cd"
+  ceremony  | "ceremony"  | "c"
+  dinner    | "dinner"    | "d"
+}
+
+// Some of the Lees, who have one child and one address.
+data LeeRow { is_on_second_list: Bool, family: Family, offer: Offer, cell: Cell }
+
+fn LeeRow.members(self) -> List<Text> {
+  @family.names() + if @family.has_child { ["child"] } else { [] }
+}
+
+// One more row, which may be about more of the Lees.
+table Extra | cells: Str                            | leaves_size_in_doubt: Bool {
+  neighbors | "Ann and Bob Wu,all,9 Hill Rd,1"      | false
+  held_away | "Tom Ray (maybe),all,4 Mill Lane,yes" | false
+  held      | "The Lee children,all,12 Elm St,"     | true
+  namesake  | "Mx Lee,all,,"                        | true
+}
+
+// Returns the Lees' recorded replies and how many questions there are about their replies, once the
+// couple has said truthfully who the child is.
+fn recorded_for_lees(rows: [LeeRow], extra: Extra) -> (Map<Text, Text>, Int) {
+  events = Events("ceremony, dinner", [], "all")
+  sheets = [false, true].map(is_second => {
+    lines = rows.filter(row => row.is_on_second_list == is_second).map(row => {
+      "{row.family.written()},{row.offer.phrase},12 Elm St,{row.cell.written(row.family)}\n"
+    })
+
+    last = if is_second { extra.cells } else { "" }
+    sheet.read("{is_second}.csv", "Guests,Events,Address,RSVP\n{lines.join("")}{last}", events)
+  })
+
+  var answers = "Id,Answer\n"
+  loop {
+    var asked = Questions.with_answers(answers)
+    made = plan.make(sheets, events, edit asked)
+    open = asked.asked.values().filter(one => one.status is :open)
+    about_child = open.filter(one => one.topic is :same_places)
+    for one in about_child {
+      answers += "{one.id},{if one.text.starts_with("Is ") { "no" } else { "yes" }}\n"
+    }
+
+    if not about_child.is_empty() { continue }
+    marks = made.people.map((number, person) => {
+      (copy (person.name?.given else "child"), mark_for(made.attends.get(number)))
+    })
+
+    return (
+      Map.of_pairs(marks.filter(pair => pair.1 != "-")),
+      open.count(one => one.topic is :reply and one.rows.contains("Lee")),
+    )
+  }
+}
+
+// The Replies section of NOTES.md, for one household. It also says whether anything is asked.
+fn expected_for_lees(rows: [LeeRow], extra: Extra) -> (Map<Text, Text>, Bool) {
+  everyone = Set.of(rows.flat_map(row => row.members())).keys()
+  clear = rows.filter(row => {
+    is_whole_household = row.family.size() == everyone.size and not extra.leaves_size_in_doubt
+    expected_alone(row.family, row.cell) is not none
+      and (row.cell is not :number(1..=4) or is_whole_household)
+  })
+
+  standing = clear.filter(row => row.cell is not :yes or row.family.size() == 1 or clear == rows)
+  var marks = Map<Text, Text>(), is_asked = standing != rows
+  for name in everyone {
+    var said = Set<Text>(), covered = ""
+    for row in standing {
+      at = row.members().find(name) else continue
+      mark = (expected_alone(row.family, row.cell) else panic("it's clear"))[at..at + 1]
+      if mark == "-" { continue }
+      said.add(mark)
+      covered += if row.offer is :silent { "cd" } else { row.offer.gives }
+    }
+
+    given = rows.filter(row => row.members().has(name)).map(row => row.offer.gives).join("")
+    if said.size == 1 and given.bytes.all(event => covered.bytes.has(event)) {
+      marks[name] = said.keys()[0]
+    } else if not said.is_empty() {
+      is_asked = true
+    }
+  }
+
+  (marks, is_asked)
+}
+
+fn expect_replies_as_meant(rows: [LeeRow], extra: Extra) {
+  (marks, question_count) = recorded_for_lees(rows, extra)
+  expect (marks, question_count > 0) == expected_for_lees(rows, extra)
+}
+
+type LeeRows = List<LeeRow> where it.size <= 4
+
+test "replies on two lists are recorded where they fit together" (rows: LeeRows, extra: Extra) {
+  expect_replies_as_meant(rows, extra)
+}
+
+fn each_cell() -> Cell {
+  each(
+    Cell.empty,
+    :maybe,
+    :no,
+    :yes,
+    :all,
+    :number(0),
+    :number(1),
+    :number(2),
+    :number(3),
+    :names(true, false, [false, none]),
+    :names(false, false, [none, none]),
+  )
+}
+
+test "a couple's reply meets every other kind" {
+  couple = Family { adults: 2 }
+  other = each(
+    couple,
+    Family { adults: 1 },
+    Family { adults: 3 },
+    Family { first: 1, adults: 2 },
+    Family { first: 2, adults: 1 },
+    Family { adults: 2, has_child: true },
+  )
+
+  first = LeeRow { is_on_second_list: false, family: couple, offer: :dinner, cell: each_cell() }
+  second = LeeRow { is_on_second_list: true, family: other, offer: :dinner, cell: each_cell() }
+  for offer in Offer.all {
+    expect_replies_as_meant([first, LeeRow { ..second, offer }], :neighbors)
+  }
+
+  for extra in Extra.all { expect_replies_as_meant([first, second], extra) }
 }
