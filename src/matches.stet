@@ -10,6 +10,12 @@ pub data Match {
   comparison: Comparison,
 }
 
+pub spec fn have_one_color(matches: [Match], colors: [Size]) -> Bool {
+  every each_match in matches {
+    every pair in each_match.pairs { pair.has_one_color(colors) }
+  }
+}
+
 // Two groups are never joined if both are known by items in `distinct`. It returns the matches that
 // are still open.
 pub fn settle(
@@ -18,6 +24,13 @@ pub fn settle(
   distinct: Set<Size>,
   edit questions: Questions,
 ) -> List<Match> {
+  claim groups.follows(old groups)
+
+  // Nothing is joined except by a match.
+  claim every colors: List<Size> {
+    if (old groups).respects(colors) and have_one_color(matches, colors) { groups.respects(colors) }
+  }
+
   answers = matches.map(each_match => questions.answer_to(each_match.comparison))
   for at, denied in matches {
     if answers[at] != false { continue }
@@ -67,6 +80,13 @@ fn may_join(groups: Grouping, pair: Pair, distinct: Set<Size>) -> Bool {
 
 // Returns whether any of the pairs ends up together. A group stays known by its `distinct` item.
 fn join(edit groups: Grouping, pairs: [Pair], distinct: Set<Size>) -> Bool {
+  claim groups.follows(old groups)
+  claim every colors: List<Size> {
+    if (old groups).respects(colors) and every pair in pairs { pair.has_one_color(colors) } {
+      groups.respects(colors)
+    }
+  }
+
   for pair in pairs {
     if not may_join(groups, pair, distinct) { continue }
     is_b_kept = distinct.has(groups.group_of[pair.b])

@@ -12,35 +12,47 @@ pub data Overlap {
   unsure: Set<Size>,         // The households that an open question may add people to.
 }
 
+pub spec fn Overlap.fits(self, roll: Roll) -> Bool {
+  @person_of.size == roll.seats.size and @household_of.size == roll.entries.size
+}
+
+// All of a person's rows are in one household.
+pub spec fn Overlap.has_one_home_each(self, roll: Roll) -> Bool {
+  @fits(roll) and every a in 0..roll.seats.size {
+    every b in 0..roll.seats.size {
+      if @person_of[a] == @person_of[b] {
+        @household_of[roll.seats[a].entry] == @household_of[roll.seats[b].entry]
+      }
+    }
+  }
+}
+
+// Two members of one row are never one person.
+pub spec fn Overlap.keeps_members_apart(self, roll: Roll) -> Bool {
+  @fits(roll) and every b in 0..roll.seats.size {
+    every a in 0..b {
+      if roll.seats[a].entry == roll.seats[b].entry { @person_of[a] != @person_of[b] }
+    }
+  }
+}
+
 pub fn find(roll: Roll, edit questions: Questions) -> Overlap {
-  var persons = Grouping(roll.seats.size)
-  for entry in roll.entries {
-    for pair in pairs_among(entry.seats()) { persons.keep_apart(pair) }
-  }
+  claim result.has_one_home_each(roll)
+  claim result.keeps_members_apart(roll)
 
+  var persons = seats_apart(roll)
+  spec at_first = persons
   var open = matches.settle(edit persons, name_matches(roll), Set(), edit questions)
-
-  var households = Grouping(roll.entries.size)
-  for at, seat in roll.seats {
-    owner = roll.seats[persons.group_of[at]].entry
-    if owner != seat.entry { households.join(Pair { a: owner, b: seat.entry }) }
-  }
-
-  _ = matches.settle(edit households, address_matches(roll, households), Set(), edit questions)
+  households = find_households(roll, persons, edit questions)
 
   // A place may turn out to be a named guest, but it never makes two named guests into one.
   named = Set.of(persons.group_of.filter(person => roll.seats[person].name is not none))
-  var entries_of = Map<Size, List<Size>>(), place_matches = List<Match>()
-  for entry, household in households.group_of {
-    entries_of.get_or_insert(household, []).push(entry)
-  }
-
-  for _, entries in entries_of {
-    place_matches.append(places.matches_in(roll, entries, persons.group_of, edit questions))
-    places.ask_about_exclusions(roll, entries, persons.group_of, edit questions)
-  }
-
+  place_matches = match_places(roll, persons, households, edit questions)
+  spec homes = homes_of(roll, households)
+  prove persons.respects(homes)
   open.append(matches.settle(edit persons, place_matches, named, edit questions))
+  prove persons.respects(homes)
+  prove persons.follows(at_first)
 
   unsure_seats = open.flat_map(doubtful => doubtful.pairs).flat_map(pair => [pair.a, pair.b])
   Overlap {
@@ -50,7 +62,79 @@ pub fn find(roll: Roll, edit questions: Questions) -> Overlap {
   }
 }
 
+// Each seat's household.
+spec fn homes_of(roll: Roll, households: Grouping) -> [Size] {
+  roll.seats.map(seat => households.group_of.get(seat.entry) else 0)
+}
+
+fn seats_apart(roll: Roll) -> Grouping {
+  claim result.group_of.size == roll.seats.size
+  claim every b in 0..roll.seats.size {
+    every a in 0..b {
+      if roll.seats[a].entry == roll.seats[b].entry { result.apart.has(Pair { a, b }) }
+    }
+  }
+
+  var persons = Grouping(roll.seats.size)
+  for b, seat in roll.seats {
+    for a in roll.entries[seat.entry].first_seat..b { persons.keep_apart(Pair { a, b }) }
+  }
+
+  persons
+}
+
+fn find_households(roll: Roll, persons: Grouping, edit questions: Questions) -> Grouping {
+  proved require persons.group_of.size == roll.seats.size
+
+  claim result.group_of.size == roll.entries.size
+  claim persons.respects(homes_of(roll, result))
+
+  var households = Grouping(roll.entries.size)
+  for at, seat in roll.seats {
+    invariant households.apart.is_empty() and households.group_of.size == roll.entries.size
+    invariant every done in 0..at {
+      households.group_of[roll.seats[done].entry]
+        == households.group_of[roll.seats[persons.group_of[done]].entry]
+    }
+
+    owner = roll.seats[persons.group_of[at]].entry
+    if owner != seat.entry { households.join(Pair { a: owner, b: seat.entry }) }
+  }
+
+  _ = matches.settle(edit households, address_matches(roll, households), Set(), edit questions)
+  households
+}
+
+fn match_places(
+  roll: Roll,
+  persons: Grouping,
+  households: Grouping,
+  edit questions: Questions,
+) -> List<Match> {
+  claim matches.have_one_color(result, homes_of(roll, households))
+
+  var entries_of = Map<Size, List<Size>>(), found = List<Match>()
+  for entry, household in households.group_of {
+    invariant every home, entries in entries_of {
+      every at in entries { households.group_of.get(at) == home }
+    }
+
+    entries_of.get_or_insert(household, []).push(entry)
+  }
+
+  for _, entries in entries_of {
+    invariant matches.have_one_color(found, homes_of(roll, households))
+
+    found.append(places.matches_in(roll, entries, persons.group_of, edit questions))
+    places.ask_about_exclusions(roll, entries, persons.group_of, edit questions)
+  }
+
+  found
+}
+
 fn pairs_among(items: [Size]) -> List<Pair> {
+  claim every pair in result { items.has(pair.a) and items.has(pair.b) }
+
   var pairs = List<Pair>()
   for at, b in items {
     for a in items[..at] { pairs.push(Pair { a, b }) }

@@ -10,6 +10,10 @@ import ./roll { Roll }
 data Batch { entry: Size, kind: Kind, seats: List<Size>, is_only_one_of_kind: Bool }
 
 fn batches_in(roll: Roll, entry: Size) -> List<Batch> {
+  claim every batch in result {
+    every seat in batch.seats { is_in(roll, [entry], seat) }
+  }
+
   unnamed = roll.entries[entry].seats().filter(at => roll.seats[at].name is none)
   groups = unnamed.group_by(at => (roll.seats[at].kind, roll.seats[at].terms.invited))
   groups.map((key, seats) => {
@@ -22,6 +26,18 @@ fn Batch.text(self) -> Text {
   "{@seats.size} unnamed {if @seats.size == 1 { @kind.one } else { @kind.many }}"
 }
 
+pub spec fn is_in(roll: Roll, entries: [Size], seat: Size) -> Bool {
+  seat < roll.seats.size and entries.has(roll.seats[seat].entry)
+}
+
+pub spec fn are_within(roll: Roll, entries: [Size], found: [Match]) -> Bool {
+  every each_match in found {
+    every pair in each_match.pairs {
+      is_in(roll, entries, pair.a) and is_in(roll, entries, pair.b)
+    }
+  }
+}
+
 // `entries` is one household's rows, and `person_of` says which named seats are the same person.
 pub fn matches_in(
   roll: Roll,
@@ -29,10 +45,20 @@ pub fn matches_in(
   person_of: [Size],
   edit questions: Questions,
 ) -> List<Match> {
+  claim are_within(roll, entries, result)
+
   var found = List<Match>()
   batches = entries.flat_map(entry => batches_in(roll, entry))
+  prove every batch in batches {
+    every seat in batch.seats { is_in(roll, entries, seat) }
+  }
+
   for at, batch in batches {
+    invariant are_within(roll, entries, found)
+
     for earlier in batches[..at] {
+      invariant are_within(roll, entries, found)
+
       if earlier.entry == batch.entry { continue }
       is_likely = named_in(roll, earlier.entry, person_of) == named_in(roll, batch.entry, person_of)
         and earlier.kind == batch.kind
@@ -53,6 +79,9 @@ pub fn matches_in(
 
     own = named_in(roll, batch.entry, person_of)
     for seat in entries.flat_map(entry => roll.entries[entry].seats()) {
+      invariant are_within(roll, entries, found)
+
+      prove is_in(roll, entries, seat)
       if roll.seats[seat].name is some(name) and not own.has(person_of[seat]) {
         found.push(match_name(roll, batch, seat, name.full()))
       }
@@ -69,6 +98,8 @@ fn named_in(roll: Roll, entry: Size, person_of: [Size]) -> Set<Size> {
 
 // Seats in one row are never joined, so trying every pair matches the places one to one.
 fn match_batches(roll: Roll, first: Batch, second: Batch, is_likely: Bool) -> Match {
+  claim every pair in result.pairs { first.seats.has(pair.a) and second.seats.has(pair.b) }
+
   Match {
     pairs: first.seats.flat_map(a => second.seats.map(b => Pair { a, b })),
     is_likely,

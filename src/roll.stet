@@ -15,13 +15,30 @@ pub data Entry { source: Source, row: Row, replies: List<Text>, first_seat: Size
 
 pub fn Entry.seats(self) -> List<Size> { List.filled_by(@row.members.size, at => @first_seat + at) }
 
+pub spec fn Entry.has_seat(self, seat: Int) -> Bool {
+  @first_seat <= seat < @first_seat + @row.members.size
+}
+
 // One member of one row. A person who is on two lists has two seats.
 pub data Seat { entry: Size, name: Name?, kind: people.Kind, terms: Terms }
 
 // What can still be told about a row that couldn't be read: its address's key, and its words' keys.
 pub data Held { home: Text?, keys: Set<Text> }
 
-pub data Roll { entries: List<Entry> = [], seats: List<Seat> = [], held: List<Held> = [] }
+pub type Roll {
+  pub readonly entries: List<Entry> = [],
+  pub readonly seats: List<Seat> = [],
+  held: List<Held> = [],
+}
+  // A seat and its row agree that it's in that row.
+  claim every at, seat in @seats {
+    seat.entry < @entries.size and @entries[seat.entry].has_seat(at)
+  }
+  claim every at, entry in @entries {
+    every seat in entry.first_seat..entry.first_seat + entry.row.members.size {
+      seat < @seats.size and @seats[seat].entry == at
+    }
+  }
 
 // Tells a seat from the others in its row, in a way that doesn't depend on the rows around it.
 pub fn Roll.position_in_row(self, seat: Size) -> Text {
