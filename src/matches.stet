@@ -16,6 +16,10 @@ pub spec fn have_one_color(matches: [Match], colors: [Size]) -> Bool {
   }
 }
 
+spec fn are_kept_apart(pairs: [Pair], before: Grouping, after: Grouping) -> Bool {
+  every pair in pairs { pair.has_one_color(before.group_of) or after.apart.has(pair) }
+}
+
 // Two groups are never joined if both are known by items in `distinct`. It returns the matches that
 // are still open.
 pub fn settle(
@@ -26,6 +30,13 @@ pub fn settle(
 ) -> List<Match> {
   claim groups.follows(old groups)
 
+  // After the couple's no, two things that weren't together already never end up together.
+  claim every denied in matches {
+    if (old questions).answer_to(denied.comparison) == false {
+      are_kept_apart(denied.pairs, old groups, groups)
+    }
+  }
+
   // Nothing is joined except by a match.
   claim every colors: List<Size> {
     if (old groups).respects(colors) and have_one_color(matches, colors) { groups.respects(colors) }
@@ -33,12 +44,20 @@ pub fn settle(
 
   answers = matches.map(each_match => questions.answer_to(each_match.comparison))
   for at, denied in matches {
+    invariant groups.group_of == (old groups).group_of and groups.follows(old groups)
+    invariant every done in 0..at {
+      if answers[done] == false { are_kept_apart(matches[done].pairs, old groups, groups) }
+    }
+
     if answers[at] != false { continue }
-    for pair in denied.pairs { groups.keep_apart(pair) }
+    keep_apart(edit groups, denied.pairs)
     questions.compare(denied.comparison, :answered, "Kept separate.")
   }
 
+  spec marked = groups
   for at, confirmed in matches {
+    invariant groups.follows(marked)
+
     if answers[at] != true { continue }
     if join(edit groups, confirmed.pairs, distinct) {
       questions.compare(confirmed.comparison, :answered, "Counted once.")
@@ -49,6 +68,8 @@ pub fn settle(
   }
 
   for at, likely in matches {
+    invariant groups.follows(marked)
+
     if answers[at] is none and likely.is_likely and is_undecided(groups, likely.pairs, distinct) {
       _ = join(edit groups, likely.pairs, distinct)
       questions.compare(likely.comparison, :assumed, "Counted once.")
@@ -67,6 +88,13 @@ pub fn settle(
   }
 
   open
+}
+
+fn keep_apart(edit groups: Grouping, pairs: [Pair]) {
+  claim groups.group_of == (old groups).group_of and groups.follows(old groups)
+  claim are_kept_apart(pairs, old groups, groups)
+
+  for pair in pairs { groups.keep_apart(pair) }
 }
 
 fn is_undecided(groups: Grouping, pairs: [Pair], distinct: Set<Size>) -> Bool {

@@ -36,9 +36,46 @@ pub spec fn Overlap.keeps_members_apart(self, roll: Roll) -> Bool {
   }
 }
 
+// Whether rows that share a person or an address all have the same color.
+spec fn links_have_one_color(roll: Roll, person_of: [Size], colors: [Size]) -> Bool {
+  person_of.size == roll.seats.size
+    and addresses_have_one_color(roll, colors)
+    and every a in 0..roll.seats.size {
+      every b in 0..roll.seats.size {
+        if person_of[a] == person_of[b] {
+          colors[roll.seats[a].entry] == colors[roll.seats[b].entry]
+        }
+      }
+    }
+}
+
+spec fn addresses_have_one_color(roll: Roll, colors: [Size]) -> Bool {
+  colors.size == roll.entries.size and every pair: Pair {
+    if share_address(roll, pair) { pair.has_one_color(colors) }
+  }
+}
+
+spec fn share_address(roll: Roll, pair: Pair) -> Bool {
+  pair.a < roll.entries.size
+    and pair.b < roll.entries.size
+    and roll.entries[pair.a].row.address?.key is some(home)
+    and roll.entries[pair.b].row.address?.key == home
+}
+
 pub fn find(roll: Roll, edit questions: Questions) -> Overlap {
   claim result.has_one_home_each(roll)
   claim result.keeps_members_apart(roll)
+
+  // Rows are only one household if a chain of shared people or addresses links them.
+  claim every colors: List<Size> {
+    if links_have_one_color(roll, result.person_of, colors) {
+      every a in 0..roll.entries.size {
+        every b in 0..roll.entries.size {
+          if result.household_of[a] == result.household_of[b] { colors[a] == colors[b] }
+        }
+      }
+    }
+  }
 
   var persons = seats_apart(roll)
   spec at_first = persons
@@ -48,11 +85,17 @@ pub fn find(roll: Roll, edit questions: Questions) -> Overlap {
   // A place may turn out to be a named guest, but it never makes two named guests into one.
   named = Set.of(persons.group_of.filter(person => roll.seats[person].name is not none))
   place_matches = match_places(roll, persons, households, edit questions)
+  spec by_name = persons
   spec homes = homes_of(roll, households)
   prove persons.respects(homes)
   open.append(matches.settle(edit persons, place_matches, named, edit questions))
   prove persons.respects(homes)
   prove persons.follows(at_first)
+  prove every colors: List<Size> {
+    if links_have_one_color(roll, persons.group_of, colors) {
+      links_have_one_color(roll, by_name.group_of, colors)
+    }
+  }
 
   unsure_seats = open.flat_map(doubtful => doubtful.pairs).flat_map(pair => [pair.a, pair.b])
   Overlap {
@@ -88,6 +131,9 @@ fn find_households(roll: Roll, persons: Grouping, edit questions: Questions) -> 
 
   claim result.group_of.size == roll.entries.size
   claim persons.respects(homes_of(roll, result))
+  claim every colors: List<Size> {
+    if links_have_one_color(roll, persons.group_of, colors) { result.respects(colors) }
+  }
 
   var households = Grouping(roll.entries.size)
   for at, seat in roll.seats {
@@ -95,6 +141,10 @@ fn find_households(roll: Roll, persons: Grouping, edit questions: Questions) -> 
     invariant every done in 0..at {
       households.group_of[roll.seats[done].entry]
         == households.group_of[roll.seats[persons.group_of[done]].entry]
+    }
+
+    invariant every colors: List<Size> {
+      if links_have_one_color(roll, persons.group_of, colors) { households.respects(colors) }
     }
 
     owner = roll.seats[persons.group_of[at]].entry
@@ -254,15 +304,36 @@ fn Evidence.is_worth_asking(self, a: Named, b: Named, alike: Likeness) -> Bool {
   }
 }
 
+spec fn are_by_address(roll: Roll, found: [Match]) -> Bool {
+  every each_match in found {
+    every pair in each_match.pairs { share_address(roll, pair) }
+  }
+}
+
 // Rows at one address are taken to be one household, even if they have nobody in common.
 fn address_matches(roll: Roll, households: Grouping) -> List<Match> {
+  claim every colors: List<Size> {
+    if addresses_have_one_color(roll, colors) { matches.have_one_color(result, colors) }
+  }
+
   var found = List<Match>(), entries_at = Map<Text, List<Size>>()
   for at, entry in roll.entries {
     if entry.row.address?.key is some(home) { entries_at.get_or_insert(home, []).push(at) }
   }
 
+  prove every home, entries in entries_at {
+    every at in entries {
+      at < roll.entries.size and roll.entries[at].row.address?.key == home
+    }
+  }
+
   for _, entries in entries_at {
+    invariant are_by_address(roll, found)
+
     for pair in pairs_among(entries) {
+      invariant are_by_address(roll, found)
+
+      prove share_address(roll, pair)
       if households.is_together(pair) { continue }
       comparison = Comparison {
         topic: :same_household,
