@@ -27,13 +27,22 @@ pub spec fn is_due(mentions: [Mention], event: Event) -> Bool {
   is_given and every mention in mentions { not mention.terms.ruled_out.has(event) }
 }
 
+pub spec fn due_events(mentions: [Mention], event_count: Size) -> [Event] {
+  if event_count == 0 { return [] }
+  last: Event = event_count - 1
+  due_events(mentions, last) + if is_due(mentions, last) { [last] } else { [] }
+}
+
 // Returns the events in the wedding's order, so that equal invitations are equal lists.
 fn events_for(mentions: [Mention], event_count: Size) -> List<Event> {
   claim every event in 0..event_count { result.has(event) == is_due(mentions, event) }
+  claim result == due_events(mentions, event_count)
 
   is_any_stated = mentions.any(mention => mention.terms.is_stated)
   var events = List<Event>()
   for event in 0..event_count {
+    invariant events == due_events(mentions, event)
+
     is_given = mentions.any(mention => {
       mention.terms.invited.has(event) and mention.terms.is_stated == is_any_stated
     })
@@ -52,13 +61,15 @@ pub spec fn mentions_of(mentions: [Mention], person: Size) -> [Mention] {
 
 // Returns one guest for each person, in the order in which they're first mentioned.
 pub fn gather(mentions: [Mention], event_count: Size) -> List<Guest> {
-  // Everyone who is mentioned is a guest, just once, and nobody else is.
+  // Everyone who is mentioned is a guest, just once and in their own household. Nobody else is.
   claim every mention in mentions {
     any guest in result { guest.person == mention.person }
   }
 
   claim every guest in result {
-    any mention in mentions { guest.person == mention.person }
+    any mention in mentions {
+      guest.person == mention.person and guest.household == mention.household
+    }
   }
 
   claim every i in 0..result.size {
@@ -70,6 +81,10 @@ pub fn gather(mentions: [Mention], event_count: Size) -> List<Guest> {
     every event in 0..event_count {
       guest.events.has(event) == is_due(mentions_of(mentions, guest.person), event)
     }
+  }
+
+  claim every guest in result {
+    guest.events == due_events(mentions_of(mentions, guest.person), event_count)
   }
 
   // A place stops being unnamed once any row names the person.
@@ -88,4 +103,10 @@ pub fn gather(mentions: [Mention], event_count: Size) -> List<Guest> {
   }
 
   guests
+}
+
+pub proof fn differ_somewhere(first: [Mention], second: [Mention], event_count: Size) {
+  claim if due_events(first, event_count) != due_events(second, event_count) {
+    any event in 0..event_count { is_due(first, event) != is_due(second, event) }
+  }
 }

@@ -22,6 +22,14 @@ pub fn divide(guests: [Guest]) -> List<Party> {
     }
   }
 
+  claim every party in result { party.members.size > 0 and party.events.size > 0 }
+
+  // Nobody is repeated, in one party or in two.
+  claim every person: Size {
+    times_listed(result, person)
+      == guests.count(guest => guest.person == person and guest.events.size > 0)
+  }
+
   // A household is only divided where its members' events differ.
   claim every i in 0..result.size {
     every j in 0..i {
@@ -50,6 +58,10 @@ pub fn divide(guests: [Guest]) -> List<Party> {
   }
 
   parties
+}
+
+pub spec fn times_listed(parties: [Party], person: Size) -> Int {
+  parties.sum(party => party.members.count(member => member.person == person))
 }
 
 pub spec fn invited_count(guests: [Guest], event: Event, is_named: Bool) -> Int {

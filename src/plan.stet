@@ -5,7 +5,7 @@ import ./invitation { Event, Guest, Mention, is_due, mentions_of }
 import ./labels { Label }
 import ./names { Name }
 import ./overlap
-import ./parties { Party, heads, invited_count }
+import ./parties { Party, heads, invited_count, times_listed }
 import ./people { Kind }
 import ./questions { Questions, Source }
 import ./roll { Entry, Roll }
@@ -115,6 +115,27 @@ fn arrange(mentions: [Mention], event_count: Size) -> (List<Guest>, List<Party>)
     }
   }
 
+  // Nobody is in two parties, or in one party twice.
+  claim every person: Size { times_listed(result.1, person) <= 1 }
+
+  // A party's household is the one that its members' own rows are in.
+  claim every party in result.1 {
+    every member in party.members {
+      any mention in mentions {
+        mention.person == member.person and mention.household == party.household
+      }
+    }
+  }
+
+  // Two parties in one household differ in one of the wedding's events.
+  claim every i, first in result.1 {
+    every j, second in result.1 {
+      if i != j and first.household == second.household {
+        any event in 0..event_count { first.events.has(event) != second.events.has(event) }
+      }
+    }
+  }
+
   // The parties' heads are the distinct named guests and the unnamed places.
   claim every i in 0..result.0.size {
     every j in 0..i { result.0[i].person != result.0[j].person }
@@ -126,7 +147,37 @@ fn arrange(mentions: [Mention], event_count: Size) -> (List<Guest>, List<Party>)
   }
 
   guests = invitation.gather(mentions, event_count)
-  (guests, parties.divide(guests).sorted_by(party => party.household))
+  divided = parties.divide(guests)
+  spec unsorted = divided
+  sorted = divided.sorted_by(party => party.household)
+  prove every person: Size { times_listed(sorted, person) <= 1 } by {
+    prove times_listed(sorted, person) == times_listed(unsorted, person)
+    listed_once(guests, person)
+  }
+
+  proof permutation_distinct(sorted, unsorted, party => (party.household, party.events))
+  prove every i, first in sorted {
+    every j, second in sorted {
+      if i != j and first.household == second.household {
+        any event in 0..event_count { first.events.has(event) != second.events.has(event) }
+      }
+    }
+  } by {
+    prove first.events != second.events
+    invitation.differ_somewhere(
+      mentions_of(mentions, first.members[0].person),
+      mentions_of(mentions, second.members[0].person),
+      event_count,
+    )
+  }
+
+  (guests, sorted)
+}
+
+proof fn listed_once(guests: [Guest], person: Size) {
+  require guests.all_distinct(guest => guest.person)
+
+  claim guests.count(guest => guest.person == person and guest.events.size > 0) <= 1
 }
 
 fn first_named_in_row(seat: Size, listed: Roll) -> Size {
