@@ -7,6 +7,10 @@ import ./words
 
 pub data Label { household: Size, addressee: Text, address: Text, is_address_doubtful: Bool }
 
+pub spec fn Label.is_addressed_from(self, entries: [Entry]) -> Bool {
+  @address.is_empty() or any entry in entries { entry.row.address?.text == @address }
+}
+
 // `invited` is the household's members who have an event, and `entries` is its rows.
 pub fn make(
   household: Size,
@@ -15,6 +19,7 @@ pub fn make(
   edit questions: Questions,
 ) -> Label {
   claim result.household == household
+  claim result.is_addressed_from(entries)
 
   addresses = entries.filter_map(entry => entry.row.address)
   best = addresses.min_by(address => (address.key is none, -address.text.size))

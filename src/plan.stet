@@ -4,7 +4,7 @@ import ./events { Events }
 import ./invitation { Event, Guest, Mention, is_due, mentions_of }
 import ./labels { Label }
 import ./names { Name }
-import ./overlap
+import ./overlap { Overlap }
 import ./parties { Party, heads, invited_count, times_listed }
 import ./people { Kind }
 import ./questions { Questions, Source }
@@ -30,17 +30,65 @@ pub data Plan {
 pub fn make(sheets: [Sheet], events: Events, edit questions: Questions) -> Plan {
   listed = roll.collect(sheets, events, edit questions)
   same = overlap.find(listed, edit questions)
-  mentions = List.filled_by(listed.seats.size, at => {
-    seat = listed.seats[at]
-    Mention {
-      person: same.person_of[at],
-      household: same.household_of[seat.entry],
-      is_named: seat.name is not none,
-      terms: seat.terms,
-    }
-  })
+  build(listed, same, events, edit questions)
+}
 
+// `listed` is what the rows were read to say, and `same` is which of them are the same people.
+fn build(listed: Roll, same: Overlap, events: Events, edit questions: Questions) -> Plan {
+  proved require same.has_one_home_each(listed)
+
+  // Everyone in a party is in some row, and all their rows are in the party's household.
+  claim every party in result.parties {
+    every member in party.members {
+      same.person_of.has(member.person) and every at, seat in listed.seats {
+        if same.person_of[at] == member.person { same.household_of[seat.entry] == party.household }
+      }
+    }
+  }
+
+  // Nobody is invited to an event that no row gives them, or that a row of theirs rules out.
+  claim every party in result.parties {
+    every member in party.members {
+      every event in 0..events.names.size {
+        if party.events.has(event) { is_allowed(listed, same, member.person, event) }
+      }
+    }
+  }
+
+  // Whoever is due an event is listed just once, in a party that has it.
+  claim every person in same.person_of {
+    every event in 0..events.names.size {
+      if is_due(mentions_of(mentions_in(listed, same), person), event) {
+        times_listed(result.parties, person) == 1 and any party in result.parties {
+          party.events.has(event) and any member in party.members { member.person == person }
+        }
+      }
+    }
+  }
+
+  claim every party in result.parties {
+    result.labels.count(label => label.household == party.household) == 1
+  }
+
+  // An invitation is never addressed to another household's home.
+  claim every label in result.labels {
+    label.address.is_empty() or any at, entry in listed.entries {
+      same.household_of[at] == label.household and entry.row.address?.text == label.address
+    }
+  }
+
+  mentions = mentions_in(listed, same)
   (guests, all_parties) = arrange(mentions, events.names.size)
+  prove every party in all_parties {
+    every member in party.members {
+      every event in 0..events.names.size {
+        if party.events.has(event) { is_allowed(listed, same, member.person, event) }
+      }
+    }
+  } by {
+    due_is_allowed(listed, same, mentions, member.person, event)
+  }
+
   seats_of = listed.entries.flat_map(entry => entry.seats()).group_by(at => mentions[at].person)
   var persons = Map<Size, Person>()
   for guest in guests {
@@ -55,13 +103,80 @@ pub fn make(sheets: [Sheet], events: Events, edit questions: Questions) -> Plan 
   for entry in listed.entries { ask_about_uncounted(entry, edit questions) }
   for party in all_parties { ask_about_nameless(party, persons, events, edit questions) }
 
-  entries_of = listed.entries.group_by(entry => mentions[entry.first_seat].household)
+  entries_of = entries_by_household(listed, same)
   Plan {
     attends: attendance.record(listed, same, guests, edit questions),
     labels: make_labels(all_parties, persons, entries_of, edit questions),
     parties: all_parties,
     people: persons,
   }
+}
+
+spec fn is_allowed(listed: Roll, same: Overlap, person: Size, event: Event) -> Bool {
+  is_given = any at, seat in listed.seats {
+    same.person_of.get(at) == person and seat.terms.invited.has(event)
+  }
+
+  is_given and every at, seat in listed.seats {
+    not (same.person_of.get(at) == person and seat.terms.ruled_out.has(event))
+  }
+}
+
+proof fn due_is_allowed(
+  listed: Roll,
+  same: Overlap,
+  mentions: [Mention],
+  person: Size,
+  event: Event,
+) {
+  require are_mentions_in(listed, same, mentions), is_due(mentions_of(mentions, person), event)
+
+  claim is_allowed(listed, same, person, event)
+
+  prove any mention in mentions {
+    mention.person == person and mention.terms.invited.has(event)
+  }
+}
+
+spec fn are_mentions_in(listed: Roll, same: Overlap, mentions: [Mention]) -> Bool {
+  same.fits(listed) and mentions.size == listed.seats.size and every at, mention in mentions {
+    mention.person == same.person_of[at]
+      and mention.household == same.household_of[listed.seats[at].entry]
+      and mention.is_named == (listed.seats[at].name is not none)
+      and mention.terms == listed.seats[at].terms
+  }
+}
+
+fn mentions_in(listed: Roll, same: Overlap) -> List<Mention> {
+  proved require same.fits(listed)
+
+  claim are_mentions_in(listed, same, result)
+
+  List.filled_by(listed.seats.size, at => {
+    seat = listed.seats[at]
+    Mention {
+      person: same.person_of[at],
+      household: same.household_of[seat.entry],
+      is_named: seat.name is not none,
+      terms: seat.terms,
+    }
+  })
+}
+
+fn entries_by_household(listed: Roll, same: Overlap) -> Map<Size, List<Entry>> {
+  proved require same.fits(listed)
+
+  claim every household, entries in result {
+    every entry in entries {
+      any at in 0..listed.entries.size {
+        same.household_of[at] == household and identical(listed.entries[at], entry)
+      }
+    }
+  }
+
+  var found = Map<Size, List<Entry>>()
+  for at, entry in listed.entries { found.get_or_insert(same.household_of[at], []).push(entry) }
+  found
 }
 
 fn make_labels(
@@ -77,6 +192,10 @@ fn make_labels(
 
   claim every label in result {
     any party in all_parties { party.household == label.household }
+  }
+
+  claim every label in result {
+    entries_of.get(label.household) is some(entries) and label.is_addressed_from(entries)
   }
 
   parties_of = all_parties.group_by(party => party.household)
