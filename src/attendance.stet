@@ -2,7 +2,7 @@
 import ./invitation { Guest }
 import ./overlap { Overlap }
 import ./questions { Questions }
-import ./replies { Answer, Reply, Senders }
+import ./replies { Answer, Senders }
 import ./roll { Entry, Roll }
 import ./words
 
@@ -50,37 +50,36 @@ const unrecorded = "This reply isn't imported."
 fn votes(roll: Roll, same: Overlap, guests: [Guest], edit questions: Questions) -> List<Vote> {
   var sizes = Map<Size, Int>()
   for guest in guests { sizes.increment(guest.household) }
-  unsure = unsure_households(roll, same)
 
-  var readings = List<(Reply, List<Answer>?)>(), in_question = Set<Size>()
+  var readings = List<List<Answer>?>(), in_question = Set<Size>()
   for at, entry in roll.entries {
     household = same.household_of[at]
-    reply = replies.read_cells(entry.replies, entry.row.members)
-    answers = replies.assign(reply, Senders {
+    answers = replies.assign(entry.reply, Senders {
       row_size: entry.row.members.size,
       has_unnamed: entry.row.members.any(member => member.name is none),
       may_be_fewer: entry.row.may_be_fewer,
-      household_size: if unsure.has(household) { none } else { Size(sizes[household]) },
+      household_size: if same.unsure.has(household) { none } else { Size(sizes[household]) },
     })
 
     if answers is none { in_question.add(household) }
-    readings.push((reply, answers))
+    readings.push(answers)
   }
 
   var found = List<Vote>()
-  for at, (reply, answers) in readings {
+  for at, answers in readings {
     entry = roll.entries[at]
     household = same.household_of[at]
 
     // One list's plain "yes" may be the very reply that another has as "yes, for two".
-    is_suspect = reply is :accepted and entry.row.members.size > 1 and in_question.has(household)
+    is_suspect =
+      entry.reply is :accepted and entry.row.members.size > 1 and in_question.has(household)
     if answers is some(clear) and not is_suspect {
       for answer in clear {
         seat = entry.first_seat + answer.member
         found.push(Vote { person: same.person_of[seat], seat, attends: answer.attends })
       }
     } else {
-      ask_who(entry, sizes[household], unsure.has(household), edit questions)
+      ask_who(entry, sizes[household], same.unsure.has(household), edit questions)
     }
   }
 
@@ -89,22 +88,9 @@ fn votes(roll: Roll, same: Overlap, guests: [Guest], edit questions: Questions) 
 
 fn ask_who(entry: Entry, size: Int, is_unsure: Bool, edit questions: Questions) {
   household = if is_unsure { "whose size is in question" } else { "of {size}" }
-  quoted = entry.replies.filter(cell => not cell.is_empty()).map(cell => "“{cell}”")
+  quoted = entry.reply_cells.filter(cell => not cell.is_empty()).map(cell => "“{cell}”")
   text = "Whom is the reply {words.listed(quoted)} for, in a household {household}?"
     + " Write “all”, or names, as in “Sam and Jo yes, others no”."
     + if quoted.size > 1 { " The reply columns have to agree." } else { "" }
   questions.raise(:reply, [entry.source], text, unrecorded)
-}
-
-// A household may be larger than it looks, if it has an open match, companions who aren't counted,
-// or what may be a row of its own among those that were held back.
-fn unsure_households(roll: Roll, same: Overlap) -> Set<Size> {
-  var unsure = copy same.unsure
-  for at, entry in roll.entries {
-    if not entry.row.uncounted.is_empty() or roll.may_have_held_row(entry) {
-      unsure.add(same.household_of[at])
-    }
-  }
-
-  unsure
 }

@@ -9,7 +9,7 @@ import ./roll { Roll }
 pub data Overlap {
   person_of: List<Size>,     // For each seat.
   household_of: List<Size>,  // For each entry.
-  unsure: Set<Size>,         // The households that an open question may add people to.
+  unsure: Set<Size>,         // The households that may be larger than they look.
 }
 
 pub spec fn Overlap.fits(self, roll: Roll) -> Bool {
@@ -77,6 +77,11 @@ pub fn find(roll: Roll, edit questions: Questions) -> Overlap {
     }
   }
 
+  // "And kids" leaves the household's size in doubt.
+  claim every at, entry in roll.entries {
+    if entry.row.uncounted.size > 0 { result.unsure.has(result.household_of[at]) }
+  }
+
   var persons = seats_apart(roll)
   spec at_first = persons
   var open = matches.settle(edit persons, name_matches(roll), Set(), edit questions)
@@ -97,12 +102,28 @@ pub fn find(roll: Roll, edit questions: Questions) -> Overlap {
     }
   }
 
-  unsure_seats = open.flat_map(doubtful => doubtful.pairs).flat_map(pair => [pair.a, pair.b])
-  Overlap {
-    person_of: persons.group_of,
-    household_of: households.group_of,
-    unsure: Set.of(unsure_seats.map(at => households.group_of[roll.seats[at].entry])),
+  unsure = unsure_households(roll, households.group_of, open)
+  Overlap { person_of: persons.group_of, household_of: households.group_of, unsure }
+}
+
+// A household may be larger than it looks, if it has an open match, companions who aren't counted,
+// or what may be a row of its own among those that were held back.
+fn unsure_households(roll: Roll, household_of: [Size], open: [Match]) -> Set<Size> {
+  proved require household_of.size == roll.entries.size
+
+  claim every at, entry in roll.entries {
+    if entry.row.uncounted.size > 0 { result.has(household_of[at]) }
   }
+
+  unsure_seats = open.flat_map(doubtful => doubtful.pairs).flat_map(pair => [pair.a, pair.b])
+  var unsure = Set.of(unsure_seats.map(at => household_of[roll.seats[at].entry]))
+  for at, entry in roll.entries {
+    if not entry.row.uncounted.is_empty() or roll.may_have_held_row(entry) {
+      unsure.add(household_of[at])
+    }
+  }
+
+  unsure
 }
 
 // Each seat's household.

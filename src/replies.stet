@@ -16,6 +16,15 @@ pub type Reply =
   | by_name(List<Answer>)
   | unclear
 
+// Whether all the people whom it names are in a row of this size.
+pub spec fn Reply.fits(self, row_size: Int) -> Bool {
+  if self is :by_name(answers) {
+    every answer in answers { answer.member < row_size }
+  } else {
+    true
+  }
+}
+
 // `household_size` is none if the lists leave it in doubt.
 pub data Senders { row_size: Size, has_unnamed: Bool, may_be_fewer: Bool, household_size: Size? }
 
@@ -69,6 +78,8 @@ fn for_all(size: Size, attends: Bool) -> List<Answer> {
 
 // Reads a row's cells, one from each reply column, as one reply.
 pub fn read_cells(cells: [Text], members: [Member]) -> Reply {
+  claim result.fits(members.size)
+
   filled = cells.filter(cell => not cell.is_empty()).map(cell => read(cell, members))
   if filled.size < cells.size and filled.all(reply => reply is :zero) { return :awaited }
   combine(filled, members.size)
@@ -123,6 +134,8 @@ fn Reply.verdicts(self, row_size: Size) -> List<Bool?> {
 }
 
 pub fn read(text: Str, members: [Member]) -> Reply {
+  claim result.fits(members.size)
+
   phrase = words.split(text).filter(word => word.key != "!")
   key = words.phrase(phrase)
   if key is "" | "-" | "?" | "pending" | "awaiting" | "not yet" | "no reply" | "no response"
@@ -164,6 +177,10 @@ fn is_filler(word: Word) -> Bool {
 
 // Reads "Sam and Jo yes, others no" or "Sam only".
 fn read_names(phrase: [Word], members: [Member]) -> List<Answer>? {
+  claim if result is some(found) {
+    every answer in found { answer.member < members.size }
+  }
+
   if phrase.last()?.key == "only" {
     coming = try who.select(phrase[..phrase.size - 1], members)
     return List.filled_by(members.size, member => Answer { member, attends: coming.has(member) })

@@ -5,13 +5,13 @@ import ./invitation { Terms }
 import ./names { Name }
 import ./people { Member }
 import ./questions { Questions, Source }
-import ./replies
+import ./replies { Reply }
 import ./rows { Row }
 import ./sheet { Line, Sheet }
 import ./words
 
 // A row that could be read. Its members are the seats from `first_seat` on.
-pub data Entry { source: Source, row: Row, replies: List<Text>, first_seat: Size }
+pub data Entry { source: Source, row: Row, reply_cells: List<Text>, reply: Reply, first_seat: Size }
 
 pub fn Entry.seats(self) -> List<Size> { List.filled_by(@row.members.size, at => @first_seat + at) }
 
@@ -39,6 +39,9 @@ pub type Roll {
       seat < @seats.size and @seats[seat].entry == at
     }
   }
+
+  // A reply only names people in its own row.
+  claim every entry in @entries { entry.reply.fits(entry.row.members.size) }
 
 // Tells a seat from the others in its row, in a way that doesn't depend on the rows around it.
 pub fn Roll.position_in_row(self, seat: Size) -> Text {
@@ -93,7 +96,8 @@ pub fn collect(sheets: [Sheet], events: Events, edit questions: Questions) -> Ro
 
 fn Roll.add(edit self, source: Source, row: Row, reply_cells: [Text], silent: Terms) {
   entry = @entries.size
-  @entries.push(Entry { source, row, replies: reply_cells, first_seat: @seats.size })
+  reply = replies.read_cells(reply_cells, row.members)
+  @entries.push(Entry { source, row, reply_cells, reply, first_seat: @seats.size })
   for member in row.members {
     terms = member.terms else row.terms else silent
     @seats.push(Seat { entry, name: member.name, kind: member.kind, terms })

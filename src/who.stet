@@ -5,6 +5,10 @@ import ./words { Word }
 
 // Returns their positions, or none unless each name in the phrase fits exactly one member.
 pub fn select(phrase: [Word], members: [Member]) -> List<Size>? {
+  claim if result is some(found) {
+    every at in found { at < members.size }
+  }
+
   var chosen = List<Size>()
   for part in phrase.split_where(word => word.key is "," | "and" | "&") {
     if not part.is_empty() { chosen.extend(try select_one(part, members)) }
@@ -14,6 +18,10 @@ pub fn select(phrase: [Word], members: [Member]) -> List<Size>? {
 }
 
 fn select_one(part: [Word], members: [Member]) -> List<Size>? {
+  claim if result is some(found) {
+    every at in found { at < members.size }
+  }
+
   key = words.phrase(part).trim_prefix("the ").replace("[", "").replace("]", "")
   by_name = positions(members, member => member.name is some(name) and answers_to(name, key))
   if not by_name.is_empty() {
@@ -43,6 +51,8 @@ fn answers_to(name: Name, key: Str) -> Bool {
 }
 
 pub fn positions(members: [Member], is_chosen: fn(Member) -> Bool) -> List<Size> {
+  claim every at in result { at < members.size }
+
   var found = List<Size>()
   for at, member in members {
     if is_chosen(member) { found.push(at) }
