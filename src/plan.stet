@@ -35,7 +35,7 @@ pub fn make(sheets: [Sheet], events: Events, edit questions: Questions) -> Plan 
 
 // `listed` is what the rows were read to say, and `same` is which of them are the same people.
 fn build(listed: Roll, same: Overlap, events: Events, edit questions: Questions) -> Plan {
-  proved require same.has_one_home_each(listed)
+  proved require same.has_one_home_each(listed) and same.keeps_members_apart(listed)
 
   // Everyone in a party is in some row, and all their rows are in the party's household.
   claim every party in result.parties {
@@ -89,6 +89,7 @@ fn build(listed: Roll, same: Overlap, events: Events, edit questions: Questions)
     due_is_allowed(listed, same, mentions, member.person, event)
   }
 
+  prove attendance.are_everyone(guests, listed, same)
   seats_of = listed.entries.flat_map(entry => entry.seats()).group_by(at => mentions[at].person)
   var persons = Map<Size, Person>()
   for guest in guests {
@@ -252,6 +253,16 @@ fn arrange(mentions: [Mention], event_count: Size) -> (List<Guest>, List<Party>)
       if i != j and first.household == second.household {
         any event in 0..event_count { first.events.has(event) != second.events.has(event) }
       }
+    }
+  }
+
+  claim every mention in mentions {
+    any guest in result.0 { guest.person == mention.person }
+  }
+
+  claim every guest in result.0 {
+    any mention in mentions {
+      guest.person == mention.person and guest.household == mention.household
     }
   }
 

@@ -25,6 +25,33 @@ pub spec fn Reply.fits(self, row_size: Int) -> Bool {
   }
 }
 
+// Whether it says that a member is coming, or isn't, supposing that it's clear whom it's for.
+pub spec fn Reply.says(self, member: Int, attends: Bool) -> Bool {
+  match self {
+    :declined | :zero => not attends
+    :accepted | :everyone | :count(_) => attends
+    :by_name(answers) => any answer in answers {
+      answer.member == member and answer.attends == attends
+    }
+    :awaited | :unclear => false
+  }
+}
+
+// Whether `answers` is all that it says of a row's members, and nothing else.
+pub spec fn Reply.gives(self, answers: [Answer], row_size: Int) -> Bool {
+  is_sound = every answer in answers {
+    answer.member < row_size and @says(answer.member, answer.attends)
+  }
+
+  is_sound and every member in 0..row_size {
+    every attends: Bool {
+      if @says(member, attends) {
+        any answer in answers { answer.member == member and answer.attends == attends }
+      }
+    }
+  }
+}
+
 // `household_size` is none if the lists leave it in doubt.
 pub data Senders { row_size: Size, has_unnamed: Bool, may_be_fewer: Bool, household_size: Size? }
 
@@ -58,6 +85,10 @@ pub fn assign(reply: Reply, senders: Senders) -> List<Answer>? {
   // A plain "yes" is recorded just when nothing in its row suggests that it's for fewer.
   claim if reply is :accepted {
     (result is none) == (senders.has_unnamed or (senders.may_be_fewer and senders.row_size > 1))
+  }
+
+  claim if reply.fits(senders.row_size) and result is some(answers) {
+    reply.gives(answers, senders.row_size)
   }
 
   match reply {
