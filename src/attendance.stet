@@ -59,6 +59,46 @@ spec fn is_clear(roll: Roll, same: Overlap, at: Size) -> Bool {
   }
 }
 
+spec fn is_in_question(roll: Roll, same: Overlap, household: Size) -> Bool {
+  any at in 0..roll.entries.size {
+    same.household_of.get(at) == household and not is_clear(roll, same, at)
+  }
+}
+
+// Whether a row's reply is taken at its word.
+spec fn stands(roll: Roll, same: Overlap, at: Size) -> Bool {
+  entry = roll.entries.get(at) else return false
+  household = same.household_of.get(at) else return false
+  is_yes_for_several = entry.reply is :accepted and entry.row.members.size > 1
+  is_clear(roll, same, at) and not (is_yes_for_several and is_in_question(roll, same, household))
+}
+
+// Whether the reply in a seat's own row stands, and says this of the seat.
+spec fn is_vote(roll: Roll, same: Overlap, at: Size, attends: Bool) -> Bool {
+  seat = roll.seats.get(at) else return false
+  entry = roll.entries[seat.entry]
+  stands(roll, same, seat.entry) and entry.reply.says(at - entry.first_seat, attends)
+}
+
+// One of the guest's rows says so, none says otherwise, and the replies cover all their events.
+pub spec fn is_settled(roll: Roll, same: Overlap, guest: Guest, attends: Bool) -> Bool {
+  is_said = any at in 0..roll.seats.size {
+    same.person_of.get(at) == guest.person and is_vote(roll, same, at, attends)
+  }
+
+  is_denied = any at in 0..roll.seats.size {
+    same.person_of.get(at) == guest.person and is_vote(roll, same, at, not attends)
+  }
+
+  is_said and not is_denied and every event in guest.events {
+    any at, seat in roll.seats {
+      same.person_of.get(at) == guest.person
+        and is_vote(roll, same, at, attends)
+        and (not seat.terms.is_stated or seat.terms.invited.has(event))
+    }
+  }
+}
+
 // Returns whether each person who has clearly replied is coming.
 pub fn record(
   roll: Roll,
@@ -68,33 +108,77 @@ pub fn record(
 ) -> Map<Size, Bool> {
   proved require are_everyone(guests, roll, same)
 
-  guest_for = Map.of(guests, guest => (guest.person, guest))
-  var attendance = Map<Size, Bool>()
-  for person, own in votes(roll, same, guests, edit questions).group_by(vote => vote.person) {
-    seats = own.map(vote => roll.seats[vote.seat])
-    sources = seats.map(seat => roll.entries[seat.entry].source)
-    name = seats.filter_map(seat => seat.name).first()?.full() else "an unnamed guest"
-    is_covered = guest_for[person].events.all(event => {
-      seats.any(seat => not seat.terms.is_stated or seat.terms.invited.has(event))
-    })
+  claim every guest in guests {
+    every attends: Bool {
+      (result.get(guest.person) == attends) == is_settled(roll, same, guest, attends)
+    }
+  }
 
-    if own.any(vote => vote.attends != own[0].attends) {
-      questions.raise(
-        :reply,
-        sources,
-        "The replies for {name} disagree. Which is right?",
-        unrecorded,
-      )
-    } else if not is_covered {
-      text =
-        "Another row gives {name} more events than this reply was for. Does it cover those too?"
-      questions.raise(:reply, sources, text, unrecorded)
-    } else {
-      attendance[person] = own[0].attends
+  guest_for = Map.of(guests, guest => (guest.person, guest))
+  all_votes = votes(roll, same, guests, edit questions)
+  votes_for = all_votes.group_by(vote => vote.person)
+  prove every guest in guests { guest_for.get(guest.person) == guest }
+  var attendance = Map<Size, Bool>()
+  for person, own in votes_for {
+    invariant every guest in guests {
+      if _rest.has(guest.person) or not votes_for.has(guest.person) {
+        not attendance.has(guest.person)
+      } else {
+        every attends: Bool {
+          (attendance.get(guest.person) == attends) == is_settled(roll, same, guest, attends)
+        }
+      }
+    }
+
+    prove any guest in guests { guest.person == person } by {
+      prove same.person_of.get(own[0].seat) == person
+    }
+
+    prove guest_for.get(person) is some(guest) and guest.person == person and guests.has(guest)
+    prove own == all_votes.filter(vote => vote.person == person)
+    proof own_votes(person, all_votes, roll, same)
+    if agreed_reply(guest_for[person], own, roll, same, edit questions) is some(attends) {
+      attendance[person] = attends
     }
   }
 
   attendance
+}
+
+// `own` is all the votes about the guest. It returns none, and asks, unless they settle it.
+fn agreed_reply(
+  guest: Guest,
+  own: [Vote],
+  roll: Roll,
+  same: Overlap,
+  edit questions: Questions,
+) -> Bool? {
+  proved require own.size > 0 and are_votes_about(guest.person, own, roll, same)
+
+  claim every attends: Bool {
+    (result == attends) == is_settled(roll, same, guest, attends)
+  }
+
+  seats = own.map(vote => roll.seats[vote.seat])
+  sources = seats.map(seat => roll.entries[seat.entry].source)
+  name = seats.filter_map(seat => seat.name).first()?.full() else "an unnamed guest"
+  if own.any(vote => vote.attends != own[0].attends) {
+    text = "The replies for {name} disagree. Which is right?"
+    questions.raise(:reply, sources, text, unrecorded)
+    return none
+  }
+
+  is_covered = guest.events.all(event => {
+    seats.any(seat => not seat.terms.is_stated or seat.terms.invited.has(event))
+  })
+
+  if not is_covered {
+    text = "Another row gives {name} more events than this reply was for. Does it cover those too?"
+    questions.raise(:reply, sources, text, unrecorded)
+    return none
+  }
+
+  own[0].attends
 }
 
 const unrecorded = "This reply isn't imported."
@@ -102,9 +186,27 @@ const unrecorded = "This reply isn't imported."
 fn votes(roll: Roll, same: Overlap, guests: [Guest], edit questions: Questions) -> List<Vote> {
   proved require are_everyone(guests, roll, same)
 
+  claim are_real(result, roll, same)
+  claim every at in 0..roll.seats.size { has_votes_of(at, result, roll, same) }
+
   sizes = household_sizes(guests)
   var readings = List<List<Answer>?>(), in_question = Set<Size>()
   for at in 0..roll.entries.size {
+    invariant readings.size == at and every done, answers in readings {
+      (answers is not none) == is_clear(roll, same, done)
+        and if answers is some(clear) {
+          roll.entries[done].reply.gives(clear, roll.entries[done].row.members.size)
+        } else {
+          true
+        }
+    }
+
+    invariant every household: Size {
+      in_question.has(household) == any done in 0..at {
+        same.household_of[done] == household and not is_clear(roll, same, done)
+      }
+    }
+
     answers = answers_in(roll, same, at, guests, sizes)
     if answers is none { in_question.add(same.household_of[at]) }
     readings.push(answers)
@@ -112,17 +214,20 @@ fn votes(roll: Roll, same: Overlap, guests: [Guest], edit questions: Questions) 
 
   var found = List<Vote>()
   for at, answers in readings {
+    invariant are_real(found, roll, same)
+    invariant every done, seat in roll.seats {
+      if seat.entry < at { has_votes_of(done, found, roll, same) }
+    }
+
     entry = roll.entries[at]
     household = same.household_of[at]
 
     // One list's plain "yes" may be the very reply that another has as "yes, for two".
     is_suspect =
       entry.reply is :accepted and entry.row.members.size > 1 and in_question.has(household)
+    prove (answers is not none and not is_suspect) == stands(roll, same, at)
     if answers is some(clear) and not is_suspect {
-      for answer in clear {
-        seat = entry.first_seat + answer.member
-        found.push(Vote { person: same.person_of[seat], seat, attends: answer.attends })
-      }
+      found.append(votes_in(roll, same, at, clear))
     } else {
       ask_who(entry, sizes[household], same.unsure.has(household), edit questions)
     }
@@ -131,10 +236,19 @@ fn votes(roll: Roll, same: Overlap, guests: [Guest], edit questions: Questions) 
   found
 }
 
-spec fn are_sizes_of(guests: [Guest], sizes: Map<Size, Int>) -> Bool {
-  every household: Size {
-    (sizes.get(household) else 0) == guests.count(guest => guest.household == household)
+fn votes_in(roll: Roll, same: Overlap, at: Size, answers: [Answer]) -> List<Vote> {
+  proved require same.fits(roll) and stands(roll, same, at)
+  proved require roll.entries[at].reply.gives(answers, roll.entries[at].row.members.size)
+
+  claim are_real(result, roll, same)
+  claim every seat_at, seat in roll.seats {
+    if seat.entry == at { has_votes_of(seat_at, result, roll, same) }
   }
+
+  answers.map(answer => {
+    seat = roll.entries[at].first_seat + answer.member
+    Vote { person: same.person_of[seat], seat, attends: answer.attends }
+  })
 }
 
 fn household_sizes(guests: [Guest]) -> Map<Size, Int> {

@@ -1,5 +1,37 @@
-// The lemmas for attendance.stet's claims.
+// The lemmas for attendance.stet's claims, and the terms that only its helpers' claims use.
 part of attendance
+
+spec fn are_sizes_of(guests: [Guest], sizes: Map<Size, Int>) -> Bool {
+  every household: Size {
+    (sizes.get(household) else 0) == guests.count(guest => guest.household == household)
+  }
+}
+
+// Each is the word of its seat's row.
+spec fn are_real(found: [Vote], roll: Roll, same: Overlap) -> Bool {
+  every vote in found {
+    same.person_of.get(vote.seat) == vote.person and is_vote(roll, same, vote.seat, vote.attends)
+  }
+}
+
+// Whatever the seat's row says of it is among `found`.
+spec fn has_votes_of(at: Size, found: [Vote], roll: Roll, same: Overlap) -> Bool {
+  every attends: Bool {
+    if is_vote(roll, same, at, attends) {
+      any vote in found { vote.seat == at and vote.attends == attends }
+    }
+  }
+}
+
+spec fn are_votes_about(person: Size, own: [Vote], roll: Roll, same: Overlap) -> Bool {
+  is_sound = every vote in own {
+    same.person_of.get(vote.seat) == person and is_vote(roll, same, vote.seat, vote.attends)
+  }
+
+  is_sound and every at in 0..roll.seats.size {
+    if same.person_of.get(at) == person { has_votes_of(at, own, roll, same) }
+  }
+}
 
 // A row's members are different people, and all in its household. So the two are the same size just
 // when nobody in the household is missing from the row.
@@ -45,4 +77,11 @@ spec fn persons_in(roll: Roll, same: Overlap, at: Size) -> [Size] {
   entry = roll.entries[at]
   if entry.row.members.is_empty() { return [] }
   same.person_of[entry.first_seat..entry.first_seat + entry.row.members.size]
+}
+
+proof fn own_votes(person: Size, all_votes: [Vote], roll: Roll, same: Overlap) {
+  require are_real(all_votes, roll, same)
+  require every at in 0..roll.seats.size { has_votes_of(at, all_votes, roll, same) }
+
+  claim are_votes_about(person, all_votes.filter(vote => vote.person == person), roll, same)
 }
