@@ -99,6 +99,26 @@ pub spec fn is_settled(roll: Roll, same: Overlap, guest: Guest, attends: Bool) -
   }
 }
 
+// A row of the person's own says so. If it only gives a number, that number is everyone in the
+// household, so there was nobody to choose between.
+pub spec fn is_no_guess(roll: Roll, same: Overlap, person: Size, attends: Bool) -> Bool {
+  any at, seat in roll.seats {
+    entry = roll.entries[seat.entry]
+    is_choice = entry.reply is :count(coming)
+      and (coming != entry.row.members.size or not has_whole_household(roll, same, seat.entry))
+    same.person_of.get(at) == person
+      and entry.reply.says(at - entry.first_seat, attends)
+      and not is_choice
+  }
+}
+
+pub spec fn has_declined(roll: Roll, same: Overlap, person: Size) -> Bool {
+  any at, seat in roll.seats {
+    entry = roll.entries[seat.entry]
+    same.person_of.get(at) == person and entry.reply.says(at - entry.first_seat, false)
+  }
+}
+
 // Returns whether each person who has clearly replied is coming.
 pub fn record(
   roll: Roll,

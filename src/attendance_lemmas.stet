@@ -85,3 +85,12 @@ proof fn own_votes(person: Size, all_votes: [Vote], roll: Roll, same: Overlap) {
 
   claim are_votes_about(person, all_votes.filter(vote => vote.person == person), roll, same)
 }
+
+pub proof fn settled_is_safe(roll: Roll, same: Overlap, guest: Guest, attends: Bool) {
+  about is_settled(roll, same, guest, attends)
+
+  claim if is_settled(roll, same, guest, attends) { is_no_guess(roll, same, guest.person, attends) }
+  claim if same.fits(roll) and attends and is_settled(roll, same, guest, attends) {
+    not has_declined(roll, same, guest.person)
+  }
+}

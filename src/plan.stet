@@ -66,6 +66,26 @@ fn build(listed: Roll, same: Overlap, events: Events, edit questions: Questions)
     }
   }
 
+  // A guest's reply is recorded just when their rows' replies settle it, for the party's events.
+  claim every party in result.parties {
+    every member in party.members {
+      member.events == party.events and every attends: Bool {
+        (result.attends.get(member.person) == attends)
+          == attendance.is_settled(listed, same, member, attends)
+      }
+    }
+  }
+
+  // Nobody's reply is guessed, and nobody is expected who has declined in any of their rows.
+  claim every party in result.parties {
+    every member in party.members {
+      if result.attends.get(member.person) is some(attends) {
+        attendance.is_no_guess(listed, same, member.person, attends)
+          and not (attends and attendance.has_declined(listed, same, member.person))
+      }
+    }
+  }
+
   claim every party in result.parties {
     result.labels.count(label => label.household == party.household) == 1
   }
@@ -233,6 +253,10 @@ fn arrange(mentions: [Mention], event_count: Size) -> (List<Guest>, List<Party>)
         }
       }
     }
+  }
+
+  claim every party in result.1 {
+    every member in party.members { result.0.has(member) and member.events == party.events }
   }
 
   // Nobody is in two parties, or in one party twice.
