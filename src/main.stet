@@ -32,6 +32,10 @@ Options is cli.Cli {
 
 const output_names: List<Text> = ["questions.csv", "labels.csv", "import.csv"]
 
+// No file is replaced until the lists have passed their checks and the answers have been read.
+claim before io.save(_, _) { read_lists returned _ and read_answers returned _ }
+claim never uses files except [files.read, io.make_folders, io.lock, io.save]
+
 // Each holds the message for the user.
 type Failure = bad_input(Text) | write_failed(Text)
 

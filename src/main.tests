@@ -84,6 +84,17 @@ test "nothing is written if an input can't be used" with scenarios {
   })
 }
 
+test "a list is never overwritten, whichever output it's named after" with scenarios {
+  with_tool(() => {
+    name = each("import.csv", "labels.csv", "questions.csv")
+    guests = "Id,Answer,Guests\n1,,Sam Lee\n"
+    write_file(name, guests)
+    expect run_command("--events dinner -o . a.csv ./{name}")
+      == refusal("./{name}: It would be overwritten. Choose another --out.")
+    expect read_file(name) == guests and read_file("a.csv") == list
+  })
+}
+
 test "a folder that can't be made gives exit code 3" with scenarios {
   with_tool(() => expect run_command("--events dinner -o b.txt a.csv").exit_code == 3)
 }
