@@ -46,6 +46,24 @@ fn build(listed: Roll, same: Overlap, events: Events, edit questions: Questions)
     }
   }
 
+  // A guest counts as named just when one of their rows names them.
+  claim every party in result.parties {
+    every member in party.members {
+      member.is_named
+        == mentions_of(mentions_in(listed, same), member.person).any(mention => mention.is_named)
+    }
+  }
+
+  // Everyone has just the events that they're due.
+  claim every party in result.parties {
+    every member in party.members {
+      every event in 0..events.names.size {
+        party.events.has(event)
+          == is_due(mentions_of(mentions_in(listed, same), member.person), event)
+      }
+    }
+  }
+
   // Nobody is invited to an event that no row gives them, or that a row of theirs rules out.
   claim every party in result.parties {
     every member in party.members {
@@ -86,8 +104,13 @@ fn build(listed: Roll, same: Overlap, events: Events, edit questions: Questions)
     }
   }
 
+  // Each invited household has just one label, and no other household has any.
   claim every party in result.parties {
     result.labels.count(label => label.household == party.household) == 1
+  }
+
+  claim every label in result.labels {
+    any party in result.parties { party.household == label.household }
   }
 
   // An invitation is never addressed to another household's home.
@@ -280,6 +303,7 @@ fn arrange(mentions: [Mention], event_count: Size) -> (List<Guest>, List<Party>)
     }
   }
 
+  // The guests are the people who are mentioned.
   claim every mention in mentions {
     any guest in result.0 { guest.person == mention.person }
   }
@@ -288,6 +312,10 @@ fn arrange(mentions: [Mention], event_count: Size) -> (List<Guest>, List<Party>)
     any mention in mentions {
       guest.person == mention.person and guest.household == mention.household
     }
+  }
+
+  claim every guest in result.0 {
+    guest.is_named == mentions_of(mentions, guest.person).any(mention => mention.is_named)
   }
 
   // The parties' heads are the distinct named guests and the unnamed places.
