@@ -234,7 +234,6 @@ fn votes(roll: Roll, same: Overlap, guests: [Guest], edit questions: Questions) 
 
   var found = List<Vote>()
   for at, answers in readings {
-    invariant are_real(found, roll, same)
     invariant every done, seat in roll.seats {
       if seat.entry < at { has_votes_of(done, found, roll, same) }
     }

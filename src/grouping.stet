@@ -11,7 +11,9 @@ pub type Grouping { pub readonly group_of: List<Size>, pub readonly apart: List<
 
   claim every group in @group_of { group < @group_of.size and @group_of[group] == group }
 
-// Whether the items in each group all have the same color.
+// Whether the items in each group all have the same color. Claims use this to say what isn't
+// joined: if the groups respect every coloring that some pairs do, only chains of those pairs
+// joined them.
 pub spec fn Grouping.respects(self, colors: [Size]) -> Bool {
   colors.size == @group_of.size and every a in 0..colors.size {
     every b in 0..colors.size {

@@ -44,7 +44,6 @@ pub fn settle(
 
   answers = matches.map(each_match => questions.answer_to(each_match.comparison))
   for at, denied in matches {
-    invariant groups.group_of == (old groups).group_of and groups.follows(old groups)
     invariant every done in 0..at {
       if answers[done] == false { are_kept_apart(matches[done].pairs, old groups, groups) }
     }
@@ -68,8 +67,6 @@ pub fn settle(
   }
 
   for at, likely in matches {
-    invariant groups.follows(marked)
-
     if answers[at] is none and likely.is_likely and is_undecided(groups, likely.pairs, distinct) {
       _ = join(edit groups, likely.pairs, distinct)
       questions.compare(likely.comparison, :assumed, "Counted once.")

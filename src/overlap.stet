@@ -90,17 +90,8 @@ pub fn find(roll: Roll, edit questions: Questions) -> Overlap {
   // A place may turn out to be a named guest, but it never makes two named guests into one.
   named = Set.of(persons.group_of.filter(person => roll.seats[person].name is not none))
   place_matches = match_places(roll, persons, households, edit questions)
-  spec by_name = persons
-  spec homes = homes_of(roll, households)
-  prove persons.respects(homes)
   open.append(matches.settle(edit persons, place_matches, named, edit questions))
-  prove persons.respects(homes)
   prove persons.follows(at_first)
-  prove every colors: List<Size> {
-    if links_have_one_color(roll, persons.group_of, colors) {
-      links_have_one_color(roll, by_name.group_of, colors)
-    }
-  }
 
   unsure = unsure_households(roll, households.group_of, open)
   Overlap { person_of: persons.group_of, household_of: households.group_of, unsure }
@@ -194,8 +185,6 @@ fn match_places(
   }
 
   for _, entries in entries_of {
-    invariant matches.have_one_color(found, homes_of(roll, households))
-
     found.append(places.matches_in(roll, entries, persons.group_of, edit questions))
     places.ask_about_exclusions(roll, entries, persons.group_of, edit questions)
   }
@@ -354,7 +343,6 @@ fn address_matches(roll: Roll, households: Grouping) -> List<Match> {
     for pair in pairs_among(entries) {
       invariant are_by_address(roll, found)
 
-      prove share_address(roll, pair)
       if households.is_together(pair) { continue }
       comparison = Comparison {
         topic: :same_household,

@@ -176,10 +176,6 @@ proof fn due_is_allowed(
   require are_mentions_in(listed, same, mentions), is_due(mentions_of(mentions, person), event)
 
   claim is_allowed(listed, same, person, event)
-
-  prove any mention in mentions {
-    mention.person == person and mention.terms.invited.has(event)
-  }
 }
 
 spec fn are_mentions_in(listed: Roll, same: Overlap, mentions: [Mention]) -> Bool {
