@@ -74,24 +74,51 @@ This can't catch every wording. A note like `Jo is away` goes unnoticed, so Jo i
 
 ## What's proved, and what's tested
 
-These are proved, given what the rows were read to say and which of them are the same person:
+The proofs start from what each row and each reply cell was read to say, and from which names were
+taken for one person. They stop at the plan that the files are written from.
 
-- Everyone is in a party with exactly the events that their own rows give and don't rule out, and
-  nobody who is due an invitation is left out.
+Households and invitations:
+
+- Everyone who is due an invitation is in one party, once. It has exactly the events that their own
+  rows give and don't rule out.
+- A guest's party is in the household that all their own rows are in. Two members of one row are
+  never one person.
+- Rows are one household only if a chain of shared people or addresses links them.
 - A household is divided only where its members' events differ, and no party mixes households.
 - Each event's headcount equals its distinct named guests plus its unnamed places.
-- Each invited household has exactly one label.
-- A reply that's a number above zero, with no names or `all` beside it, is assigned only if that's
-  the whole household, all in the one row.
-- A row's reply is never assigned to more people than any of its reply cells says are coming, or to
-  someone whom a cell that gives names doesn't bring.
-- A plain `yes` isn't assigned in a row of several people once a note or a column has put it in doubt.
-  Noticing that note or column is only tested. So are, for all replies, working out the household's
-  size, and recording what was assigned.
-- No chain of matches joins two people who have been marked as different. Marking them is only tested.
+- Each invited household has exactly one label, and any address on it is from the household's own
+  rows. Choosing that address, and the names on the label, are only tested.
+- No chain of matches joins two people or households once a no has kept them apart. Finding the
+  question that an answer belongs to is only tested.
 
-Reading the lists, recognizing overlap, the questions and writing the files are only tested: by
-examples, against a model on generated lists, and on jumbled rows. Tests also check that replies
-change nobody's events, party or label, and that a crash loses no answers. Each file is replaced
-whole, but a crash can leave some from the run before, so run it again. Two lists of 2,000
-households take about a second, and time grows with the square of that.
+Replies:
+
+- A guest's reply is recorded just when one of their own rows clearly gives it, no other clear reply
+  disagrees, and those replies cover all the guest's events.
+- Nobody is marked as attending if the reply in any of their rows declines for them.
+- A reply that's a number above zero, with no names or `all` beside it, counts only if it's the
+  number of people in its row, nobody in the household is missing from that row, and the household's
+  size isn't in doubt. "And kids" always leaves it in doubt. That an open match or a row that's held
+  back does too is only tested.
+- A row's reply is never assigned to more people than any of its reply cells says are coming, to
+  someone whom a cell that gives names doesn't bring, or to someone outside the row.
+- A plain `yes` doesn't count in a row with unnamed places. Nor does it in a row of several people
+  if another of the household's replies is unclear, or once a note or a column has put it in doubt.
+  Noticing that note or column is only tested.
+
+It's also proved that no file is saved until the lists and the answers have been read without an
+error. That the program changes nothing outside `--out` is checked as it runs, and that it refuses
+to overwrite a list there is only tested.
+
+These are only tested:
+
+- Reading the lists: by examples, on jumbled rows, and against a model of generated lists that use
+  brackets, columns of events, heading rows, `--means` and `--default`.
+- Recognizing overlap, the questions, each guest's name and writing the files: by examples, and
+  against models of generated lists, which include replies on two lists that meet.
+- That replies change nobody's events, party or label.
+- That no answer is lost in a crash, or when a spreadsheet saves questions.csv with commas or
+  semicolons, sorted, or with its columns moved.
+
+Each file is replaced whole, but a crash can leave some from the run before, so run it again. Two
+lists of 2,000 households take about a second, and time grows with the square of that.
