@@ -93,8 +93,8 @@ Households and invitations:
 
 Replies:
 
-- A guest's reply is recorded just when one of their own rows clearly gives it, no other clear reply
-  disagrees, and those replies cover all the guest's events.
+- A guest's reply is recorded just when a reply that counts, in one of their own rows, gives it, no
+  other that counts disagrees, and those replies cover all the guest's events.
 - Nobody is marked as attending if the reply in any of their rows declines for them.
 - A reply that's a number above zero, with no names or `all` beside it, counts only if it's the
   number of people in its row, nobody in the household is missing from that row, and the household's
