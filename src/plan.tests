@@ -211,3 +211,8 @@ test "a yes that a note holds back isn't recorded from the other list's plain ye
   var asked = Questions.none_answered()
   expect make(sheets, wedding(), edit asked).attends.is_empty() and asked.open_count([:reply]) == 2
 }
+
+test "a reply for “the girls” isn't recorded for all three children" {
+  outcome = planned(["Sam and Jo Lee + 3 kids|||Sam, Jo and the girls only"])
+  expect outcome.replies() == "-----" and outcome.open(:reply) == 1
+}

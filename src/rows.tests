@@ -111,3 +111,10 @@ test "a note is asked about if it may change the invitation" {
   expect row("Sam|vegetarian, school friend", "Name|Notes").doubts.is_empty()
   expect row(each("Sam|dinner at most", "Sam|may bring her son"), "Name|Notes").doubts.size == 1
 }
+
+test "“the boys” aren't all the children, and “friend” isn't the wife" {
+  expect shown(row("Sam + 2 boys + 2 girls|all; boys ceremony only"))
+    == "Sam cdp, (child) c, (child) c, (child) cdp, (child) cdp"
+  expect shown(row("Sam + wife + friend Pat|all; friend party only"))
+    == "Sam cdp, (guest) cdp, Pat p"
+}
