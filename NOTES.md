@@ -25,6 +25,7 @@ Reading rows
 - A number of people has at most two digits. A row with a longer one is held back, since it's likelier to be a phone number.
 - Events after a comma are for everyone since the last semicolon. Events in brackets are for the guest before them, or, if the row gives no others, for all the guests before them, with a question.
 - "All day" and "evening" mean nothing until `--means` says, since they differ between weddings.
+- In events and replies, "the boys", "baby", "wife" or "friend" means only those whom the row calls so, and is asked about if it calls nobody so. "Kids" means all the row's children.
 - A guest's own events replace the row's. If they only repeat the row's, as in "Sam (dinner), dinner only", what either rules out stays ruled out.
 - Under an event's heading, "no" rules the event out for everyone in the row whose own events don't include it, and a blank just doesn't invite.
 - Under a `--means` word, "no" rules out those of its events that no other column ticks. A row is held back if its ticks cover all that a "no" is for, as a tick under "Evening" does a "no" under "Party".

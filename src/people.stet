@@ -9,8 +9,11 @@ pub table Kind | one: Str | many: Str {
   child        | "child"  | "children"
 }
 
+// What a row may call a companion, beyond their kind.
+pub type Role = son | daughter | baby | twin | partner | friend | other
+
 // A member without a name is an unnamed place. `terms` is set if the member has their own events.
-pub data Member { name: Name?, kind: Kind = :guest, terms: Terms? = none }
+pub data Member { name: Name?, kind: Kind = :guest, role: Role? = none, terms: Terms? = none }
 
 // A named adult is a guest in their own right, but a child is a companion even when named.
 pub fn Member.is_companion(self, kind: Kind) -> Bool {
@@ -146,31 +149,32 @@ fn run_end(items: [Item], start: Size) -> Size {
 }
 
 // `size` is how many people the noun means by itself.
-pub data Noun { kind: Kind, size: Count? }
+pub data Noun { kind: Kind, size: Count? = none, role: Role? = none }
 
 pub fn noun_for(key: Str) -> Noun? {
   match key {
-    "child" | "kid" | "baby" | "toddler" | "infant" | "son" | "daughter" => Noun {
-      kind: :child,
-      size: 1,
-    }
-    "children" | "kids" | "babies" | "sons" | "daughters" | "boys" | "girls" => Noun {
-      kind: :child,
-      size: none,
-    }
-    "twins" => Noun { kind: :child, size: 2 }
-    "guest" | "plus-one" | "partner" | "spouse" | "wife" | "husband" | "fiance" | "fiancee"
-      | "girlfriend" | "boyfriend" | "gf" | "bf" | "date" | "friend" | "adult" => Noun {
-        kind: :guest,
-        size: 1,
-      }
-    "guests" | "adults" | "friends" | "others" | "family" => Noun { kind: :guest, size: none }
+    "child" | "kid" => Noun { kind: :child, size: 1 }
+    "children" | "kids" => Noun { kind: :child }
+    "son" => Noun { kind: :child, size: 1, role: :son }
+    "sons" | "boys" => Noun { kind: :child, role: :son }
+    "daughter" => Noun { kind: :child, size: 1, role: :daughter }
+    "daughters" | "girls" => Noun { kind: :child, role: :daughter }
+    "baby" | "toddler" | "infant" => Noun { kind: :child, size: 1, role: :baby }
+    "babies" => Noun { kind: :child, role: :baby }
+    "twins" => Noun { kind: :child, size: 2, role: :twin }
+    "guest" | "plus-one" | "adult" => Noun { kind: :guest, size: 1 }
+    "guests" | "adults" | "family" => Noun { kind: :guest }
+    "partner" | "spouse" | "wife" | "husband" | "fiance" | "fiancee" | "girlfriend" | "boyfriend"
+      | "gf" | "bf" | "date" => Noun { kind: :guest, size: 1, role: :partner }
+    "friend" => Noun { kind: :guest, size: 1, role: :friend }
+    "friends" => Noun { kind: :guest, role: :friend }
+    "others" => Noun { kind: :guest, role: :other }
     else => none
   }
 }
 
 // `first_name` is the words that follow the noun, as in "son Max".
-data Companions { kind: Kind, count: Count?, first_name: List<Word> }
+data Companions { kind: Kind, role: Role?, count: Count?, first_name: List<Word> }
 
 fn read_companions(item: Item) -> Companions? {
   var rest = item.phrase[..]
@@ -178,7 +182,7 @@ fn read_companions(item: Item) -> Companions? {
   count = (try rest.first()).count()
   if count is not none { rest = rest[1..] }
 
-  var noun = Noun { kind: :guest, size: none }
+  var noun = Noun { kind: :guest }
   if rest.first() is some(word) and noun_for(word.key) is some(found) {
     noun = found
     rest = rest[1..]
@@ -187,7 +191,7 @@ fn read_companions(item: Item) -> Companions? {
   }
 
   if rest.size > 1 and rest[0].key is ":" | "-" { rest = rest[1..] }
-  Companions { kind: noun.kind, count: count else noun.size, first_name: rest }
+  Companions { kind: noun.kind, role: noun.role, count: count else noun.size, first_name: rest }
 }
 
 fn People.add_companions(edit self, companions: Companions, run: [Item], context: Context) {
@@ -205,7 +209,7 @@ fn People.add_companions(edit self, companions: Companions, run: [Item], context
   surname = if companions.kind is :child { context.surname } else { "" }
   named = read_names(name_items, companions.kind, surname, context)
   for member in named {
-    @members.push(Member { ..member, terms: member.terms else terms })
+    @members.push(Member { ..member, role: companions.role, terms: member.terms else terms })
   }
 
   if companions.count is some(count) {
@@ -214,7 +218,7 @@ fn People.add_companions(edit self, companions: Companions, run: [Item], context
     }
 
     for _ in named.size..count {
-      @members.push(Member { name: none, kind: companions.kind, terms })
+      @members.push(Member { name: none, kind: companions.kind, role: companions.role, terms })
     }
   } else if named.is_empty() {
     if terms is not none {

@@ -43,7 +43,9 @@ fn Row.read_companion_column(edit self, cell: Str, kind: Kind, context: Context)
   members =
     found.members.map(member => if kind is :child { Member { ..member, kind } } else { member })
   already = @members.filter(member => member.is_companion(kind))
-  if already == members and not members.is_empty() { return }  // The row says the same thing twice.
+  if without_roles(already) == without_roles(members) and not members.is_empty() {
+    return  // The row says the same thing twice.
+  }
 
   // Beyond one guest, or one couple, the names may already include those whom the column counts.
   named = @members.count(member => member.name is not none)
@@ -56,6 +58,10 @@ fn Row.read_companion_column(edit self, cell: Str, kind: Kind, context: Context)
   @members.extend(members)
   @uncounted.retain(other => other != kind)
   @uncounted.extend(found.uncounted)
+}
+
+fn without_roles(members: [Member]) -> List<Member> {
+  members.map(member => Member { ..member, role: none })
 }
 
 // A total beyond those who are listed gives unnamed places, as for "Sam Lee and family".

@@ -35,7 +35,18 @@ fn select_one(part: [Word], members: [Member]) -> List<Size>? {
   }
 
   noun = try people.noun_for(if key is "+ 1" | "plus one" { "guest" } else { key })
-  found = positions(members, member => member.is_companion(noun.kind))
+
+  // "The boys" are only those whom the row calls so, and "the guests" may not mean a wife.
+  if noun.role is none and noun.kind is :guest {
+    if members.any(member => member.is_companion(:guest) and member.role is not none) {
+      return none
+    }
+  }
+
+  found = positions(members, member => {
+    if noun.role is none { member.is_companion(noun.kind) } else { member.role == noun.role }
+  })
+
   is_unambiguous = noun.size is none or noun.size == found.size
   if is_unambiguous and not found.is_empty() and key != "family" { found } else { none }
 }
