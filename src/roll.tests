@@ -38,3 +38,7 @@ test "a reply neither hides a heading row nor makes one" {
 test "a heading row counts even if it's typed in a reply column" {
   expect invited("a.csv", "RSVP,Name\nDinner only,\n,Sam\n") == [[]]
 }
+
+test "the default isn't for the companion of a guest who has dinner only" {
+  expect invited("a.csv", "Name,Plus one\nSam Lee (dinner only),Jo Ray\n") == [[1], []]
+}
