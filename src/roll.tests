@@ -42,3 +42,30 @@ test "a heading row counts even if it's typed in a reply column" {
 test "the default isn't for the companion of a guest who has dinner only" {
   expect invited("a.csv", "Name,Plus one\nSam Lee (dinner only),Jo Ray\n") == [[1], []]
 }
+
+test "the default never gives companions more than the guest whom they come with" {
+  before = each("", "Ann Wu; ")
+  (host, events) = each(
+    ("Sam Lee (dinner only)", ""),
+    ("Sam and Jo Lee (dinner)", ""),
+    ("Sam Lee", "Sam: dinner only"),
+  )
+
+  (written, columns) = each(
+    (" + 1", ",,"),
+    (" plus two children", ",,"),
+    (" and son Max", ",,"),
+    ("", "Pat Ray,,"),
+    ("", ",2,"),
+    (" and family", ",,5"),
+  )
+
+  seats = collected(
+    "a.csv",
+    "Name,Events,Plus one,Children,Total\n{before}{host}{written},{events},{columns}\n",
+  ).0.seats
+
+  at = seats.find_where(seat => seat.name?.given == "Sam") else panic("the row is read")
+  expect seats[at].terms.invited == [1] and at + 1 < seats.size
+  expect seats[at..].all(seat => not seat.terms.invited.has(0))
+}
