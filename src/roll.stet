@@ -98,8 +98,12 @@ fn Roll.add(edit self, source: Source, row: Row, reply_cells: [Text], silent: Te
   entry = @entries.size
   reply = replies.read_cells(reply_cells, row.members)
   @entries.push(Entry { source, row, reply_cells, reply, first_seat: @seats.size })
+
+  // The default could give a companion more than the guest before them has.
+  var fallback = silent
   for member in row.members {
-    terms = member.terms else row.terms else silent
+    if member.terms is not none { fallback = Terms { is_stated: false } }
+    terms = member.terms else row.terms else fallback
     @seats.push(Seat { entry, name: member.name, kind: member.kind, terms })
   }
 }
