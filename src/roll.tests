@@ -75,3 +75,7 @@ test "the default never gives companions more than the guest whom they come with
   expect seats[at].terms.invited == [1] and at + 1 < seats.size
   expect seats[at..].all(seat => not seat.terms.invited.has(0))
 }
+
+test "the default isn't for those below “Evening invitations”" {
+  expect invited("a.txt", "Ann Wu\nEvening invitations\nSam Lee\n") == [[0, 1], []]
+}
