@@ -79,3 +79,30 @@ test "the default never gives companions more than the guest whom they come with
 test "the default isn't for those below “Evening invitations”" {
   expect invited("a.txt", "Ann Wu\nEvening invitations\nSam Lee\n") == [[0, 1], []]
 }
+
+test "a heading that limits the events stops the default, however it's worded" {
+  before = each("", "Invited to ", "Uni friends - ", "Bride's side: ", "*** ", "2. ", "FOR THE ")
+  limit = each("dinner", "Evening", "RECEPTION ONLY", "(church only)")
+  after = each("", " invitations", " from here on", " - Groom", " (40 people)")
+  heading = "{before}{limit}{after}"
+  (name, text) = each(
+    ("a.txt", "{heading}\nSam Lee\n"),
+    ("a.csv", "{heading}\nName,Address\nSam Lee,\n"),
+    ("a.csv", "Name,Address\n{heading},\nSam Lee,\n"),
+    ("a.csv", "Name,Notes\n,{heading}\nSam Lee,\n"),
+  )
+
+  sam = collected(name, text).0.seats.last() else panic("Sam's row is read")
+  expect sam.terms.invited.is_empty()
+}
+
+test "a guest's row that's held back isn't taken for a heading" {
+  held = each(
+    "Tom Ray (maybe),dinner only",
+    "\"Ray, Tom\",dinner only",
+    "Tom and Kim Ray dinner only?,",
+    "Work colleagues,",
+  )
+
+  expect invited("a.csv", "Name,Events\n{held}\nSam Lee,\n") == [[0, 1]]
+}
