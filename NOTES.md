@@ -31,6 +31,7 @@ Reading rows
 - Under a `--means` word, "no" rules out those of its events that no other column ticks. A row is held back if its ticks cover all that a "no" is for, as a tick under "Evening" does a "no" under "Party".
 - A row without events gives none, unless `--default` says. Its guests wait outside the import, with a question.
 - `--default` doesn't apply in a list that has a column for an event, or below a title or a heading row such as "Evening only". It never adds to events that another row states for the same person, and isn't for anyone who comes after a guest with events of their own, as in "Sam (dinner only) + 1".
+- A row that's held back is taken for such a heading if its first cell has an event or "only", with no full name before it. So "The Lees, dinner only" in a .txt file is too, and its question says so.
 - Notes, unknown columns and rows above the headings never change an invitation, though a note or a column can hold back a plain "yes". Unknown columns and such rows are asked about, and so is a note that may change an invitation.
 
 Overlap

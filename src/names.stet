@@ -69,7 +69,7 @@ pub fn not_a_name(phrase: [Word]) -> Unclear {
   }
 }
 
-fn could_be_in_name(word: Word, has_capitals: Bool) -> Bool {
+pub fn could_be_in_name(word: Word, has_capitals: Bool) -> Bool {
   is_possessive = word.key.ends_with("'s") or word.key.ends_with("s'")
   is_oddly_lower = has_capitals and word.is_lower_case() and not particles.has(word.key)
   word.is_alphabetic()

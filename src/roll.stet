@@ -8,7 +8,7 @@ import ./questions { Questions, Source }
 import ./replies { Reply }
 import ./rows { Row }
 import ./sheet { Line, Sheet }
-import ./words
+import ./words { Word }
 
 // A row that could be read. Its members are the seats from `first_seat` on.
 pub data Entry { source: Source, row: Row, reply_cells: List<Text>, reply: Reply, first_seat: Size }
@@ -86,7 +86,12 @@ pub fn collect(sheets: [Sheet], events: Events, edit questions: Questions) -> Ro
       :held(why) => {
         keys = Set.of(words.keys(words.split(reading.line.text)))
         roll.held.push(Held { home: address.read(reading.line)?.key, keys })
-        questions.raise(:held_row, [sources[at]], why, "Nothing in this row is imported.")
+        var meanwhile = "Nothing in this row is imported."
+        if not events.usual.is_empty() and is_section_heading(reading.line, events) {
+          meanwhile += " It may be a heading, so --default isn't used below it."
+        }
+
+        questions.raise(:held_row, [sources[at]], why, meanwhile)
       }
     }
   }
@@ -111,7 +116,7 @@ fn Roll.add(edit self, source: Source, row: Row, reply_cells: [Text], silent: Te
 // The default would widen a row with no ticks, or one below a heading such as "Dinner only".
 fn read_lines(list: Sheet, events: Events) -> List<Reading> {
   var readings = List<Reading>()
-  var is_below_heading = list.preamble.any(line => events.is_mentioned_in(words.split(line.text)))
+  var is_below_heading = list.preamble.any(line => may_limit(words.split(line.text), events))
   for line in list.lines {
     outcome = Outcome.read(rows.read(line, events)) catch e { Outcome.held(e.why) }
     may_use_default = not is_below_heading and line.ticks.is_empty()
@@ -125,13 +130,29 @@ fn read_lines(list: Sheet, events: Events) -> List<Reading> {
 // A reply can't hide a heading or make one, but a heading may be typed in a reply column.
 fn is_section_heading(line: Line, events: Events) -> Bool {
   if not line.text_without_replies.is_empty() {
-    return is_heading(line.text_without_replies, events)
+    return is_only_events(line.text_without_replies, events) or is_heading(line.first_cell, events)
   }
 
-  line.replies.any(cell => replies.read(cell, []) is :unclear and is_heading(cell, events))
+  line.replies.any(cell => replies.read(cell, []) is :unclear and is_only_events(cell, events))
 }
 
+fn may_limit(phrase: [Word], events: Events) -> Bool {
+  events.is_mentioned_in(phrase) or phrase.any(word => word.key == "only")
+}
+
+// It may limit the events, as "Uni friends - evening" does, and no full name comes before that.
 fn is_heading(text: Str, events: Events) -> Bool {
+  phrase = words.split(text)
+  for at in 1..phrase.size {
+    if phrase[at - 1..at + 1].all(word => names.could_be_in_name(word, true)) {
+      return may_limit(phrase[..at + 1], events)
+    }
+  }
+
+  may_limit(phrase, events)
+}
+
+fn is_only_events(text: Str, events: Events) -> Bool {
   rest = words.split(text).filter(word => {
     word.key is not "guests" | "list" | ":" | "-" | "--" | "---" | "*" | "#" | "|" | "(" | ")"
   })

@@ -37,6 +37,7 @@ pub data Line {
   number: Size,  // As a spreadsheet shows it.
   text: Text,    // All of it, to quote.
   text_without_replies: Text,
+  first_cell: Text = "",  // The first that's filled, other than a reply.
   cells: Map<Column, Text> = Map(),
   replies: List<Text> = [],  // A cell for each reply column. These aren't in `cells`.
   ticks: List<Tick> = [],
@@ -66,7 +67,7 @@ pub fn read(name: Str, bytes: [u8], events: Events) -> Sheet {
   for at, line in text.replace("\r\n", "\n").replace("\r", "\n").lines() {
     row = unicode.trim(line)
     if row.is_empty() { continue }
-    var plain = Line { number: at + 1, text: row, text_without_replies: row }
+    var plain = Line { number: at + 1, text: row, text_without_replies: row, first_cell: row }
     plain.cells[:guests] = row
     sheet.lines.push(plain)
   }
@@ -209,6 +210,7 @@ fn line_for(row: Record, purposes: [Purpose]) -> Line {
   }
 
   line.text_without_replies = joined(others)
+  line.first_cell = others.first_where(cell => not cell.is_empty()) else ""
   line.overflows =
     row.cells.size > purposes.size and row.cells[purposes.size..].any(cell => not cell.is_empty())
   line
