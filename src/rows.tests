@@ -118,3 +118,7 @@ test "“the boys” aren't all the children, and “friend” isn't the wife" {
   expect shown(row("Sam + wife + friend Pat|all; friend party only"))
     == "Sam cdp, (guest) cdp, Pat p"
 }
+
+test "a partner who is in the Name and in the Plus one column is asked about" {
+  expect row("Sam Lee and Jo Ray|Jo Ray", "Name|Plus one").doubts.size == 1
+}
