@@ -122,3 +122,24 @@ test "“the boys” aren't all the children, and “friend” isn't the wife" {
 test "a partner who is in the Name and in the Plus one column is asked about" {
   expect row("Sam Lee and Jo Ray|Jo Ray", "Name|Plus one").doubts.size == 1
 }
+
+test "a row is asked about just when it may name someone twice, wherever it does" {
+  first = each("Sam and Robert Lee", "Robert and Sam Lee", "Sam Lee and son Robert")
+  (again, is_same_word, is_alike) = each(
+    ("Robert Lee", true, true),
+    ("robert", true, true),
+    ("Bob Lee", false, true),
+    ("Robert Lee Jr", false, false),
+    ("Max Lee", false, false),
+  )
+
+  headings = "Name|Plus one|Children"
+  for cells in ["{first}|{again}|", "{first}|Jo Ray|{again}"] {
+    if first.contains("son") and not cells.ends_with("|") { continue }  // It has children twice.
+    expect row(cells, headings).doubts.size == if is_alike { 1 } else { 0 }
+  }
+
+  // Within one cell, a nickname is likelier to be a relative.
+  written = "{first}, all; {again[..1].upper_ascii()}{again[1..]}, dinner only||"
+  expect row(written, headings).doubts.size == if is_same_word { 1 } else { 0 }
+}
