@@ -39,7 +39,7 @@ Overlap
 - Identical names are assumed to be one person if they're at one address, or if two full names appear together in both rows and aren't seen at two addresses. Case, accents and titles don't count.
 - Nicknames, initials, slips of one letter, partial names and a changed surname are only asked about.
 - If two lists give one person different events, they get each event that a row invites them to, unless another row rules it out (as "dinner only" does), and the couple is asked.
-- Two members of one row are never one person.
+- Two members of one row are never one person, but a name that's in a row twice is asked about.
 - Rows are one household if they share a person, and are assumed to be if they share an address. Only an address that looks like one home counts, so "London" doesn't.
 - Two rows that name the same people are assumed to mean the same unnamed children or guests, and the larger number is kept. Any other place that may be counted twice in a household is asked about.
 - If one row says "no children" and another invites them, they stay invited, with a question.

@@ -85,6 +85,15 @@ pub fn compare(a: Key, b: Key) -> Likeness {
   if lacks_given { :unlike } else { :first_name_only }
 }
 
+// Whether two names in one row may be one person. There, a "Jr" on one of them tells them apart.
+pub fn may_be_repeat(a: Name, b: Name) -> Bool {
+  (first, second) = (Key(a), Key(b))
+  not first.given.is_empty()
+    and not second.given.is_empty()
+    and first.generation == second.generation
+    and compare(first, second) is :identical | :similar | :partial
+}
+
 fn are_first_names_alike(a: Key, b: Key) -> Bool {
   a.first.starts_with(b.first)
     or b.first.starts_with(a.first)

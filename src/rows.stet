@@ -5,6 +5,7 @@ part row_columns
 import ./address { Address }
 import ./events { Events }
 import ./invitation { Terms }
+import ./likeness
 import ./people { Context, Kind, Member }
 import ./sheet { Line, Tick }
 import ./who
@@ -35,6 +36,7 @@ pub fn read(line: Line, events: Events) -> Row {
   var row = Row { address: address.read(line) }
   guest_phrase = row.take_exclusions(guests)
   groups = row.read_guests(guest_phrase, context)
+  written_size = row.members.size
   row.read_companion_column(line.cell(:companion), :guest, context)
   row.read_companion_column(line.cell(:children), :child, context)
   row.read_total(line.cell(:total))
@@ -49,6 +51,7 @@ pub fn read(line: Line, events: Events) -> Row {
   for group in groups { row.settle_brackets(group, bracketed, events) }
   row.share_rulings(crossed)
   row.check_consistent()
+  row.check_repeats(written_size)
   row.check_notes(line.cell(:notes), events)
   row.check_unread(line.unread)
   row
@@ -240,6 +243,23 @@ fn cut_subject(clause: [Word], events: Events) -> (List<Word>, Terms)? {
   }
 
   none
+}
+
+// Two members of a row are never merged, so the couple hears of two that may be one person. Those
+// from `written_size` on are from other columns, where a nickname may be a repeat too.
+fn Row.check_repeats(edit self, written_size: Size) {
+  for second in 0..@members.size {
+    b = @members[second].name else continue
+    for first in 0..second {
+      a = @members[first].name else continue
+      is_suspect = first < written_size <= second or words.key_of(a.given) == words.key_of(b.given)
+      if is_suspect and likeness.may_be_repeat(a, b) {
+        @doubts.push_unique(
+          "“{a.full()}” and “{b.full()}” were taken for two people. Is that right?"
+        )
+      }
+    }
+  }
 }
 
 fn Row.check_consistent(self) {
