@@ -143,3 +143,7 @@ test "a row is asked about just when it may name someone twice, wherever it does
   written = "{first}, all; {again[..1].upper_ascii()}{again[1..]}, dinner only||"
   expect row(written, headings).doubts.size == if is_same_word { 1 } else { 0 }
 }
+
+test "“2 adults” after a couple's names isn't two more guests" {
+  expect row("Sam and Jo Lee, 2 adults and 2 children|all") fails Unclear { .. }
+}
