@@ -147,3 +147,33 @@ test "a row is asked about just when it may name someone twice, wherever it does
 test "“2 adults” after a couple's names isn't two more guests" {
   expect row("Sam and Jo Lee, 2 adults and 2 children|all") fails Unclear { .. }
 }
+
+test "words that may describe the guests before them only add places after a joiner" {
+  (words_after, size) = each(
+    ("friend", 1),
+    ("a friend", 1),
+    ("the baby", 1),
+    ("twins", 2),
+    ("2 adults", 2),
+    ("two guests", 2),
+    ("2 adults and 2 children", 4),
+  )
+
+  events = each("", ", dinner only")
+  for joiner in [" and ", " + ", ", plus "] {
+    expect row("Sam and Jo Lee{joiner}{words_after}{events}|").members.size == 2 + size
+  }
+
+  expect row("Sam and Jo Lee, {words_after}{events}|") fails Unclear { .. }
+  expect row("Sam and Jo Lee; {words_after}|") fails Unclear { .. }
+
+  // After a semicolon, they may be the same companions again, with their events.
+  again = "Sam and Jo Lee + {words_after}, all; {words_after}, ceremony only|"
+  expect row(again) fails Unclear { .. }
+}
+
+test "companions who can't be the guests before them need no joiner" {
+  guests = each("Sam, his wife", "Sam, 1 child", "Sam; 1 child", "Sam, all; guest (dinner)")
+  expect row("{guests}|").members.size == 2
+  expect shown(row("Sam, twins (Max and Ella)|")) == "Sam , Max , Ella "
+}
