@@ -44,9 +44,16 @@ table joiner_for(key: Str) -> Joiner? {
   else                    => none
 }
 
-pub fn read(phrase: [Word], context: Context) -> People {
+// If it `may_describe` guests who come before the phrase, its first words are checked too.
+pub fn read(phrase: [Word], context: Context, may_describe: Bool = false) -> People {
   items = split_items(unbracket_companions(phrase))
-  check_no_descriptions(items)
+  for at in 0..items.size {
+    if (at > 0 or may_describe) and may_be_description(items[at], items[at + 1..]) {
+      quoted = words.quote(items[at].phrase)
+      fail Unclear { why: "Does {quoted} add to the guests before it, or say who they are?" }
+    }
+  }
+
   var people = People {}, start = 0
   while start < items.size {
     end = run_end(items, start)
@@ -81,15 +88,19 @@ fn unbracket_companions(phrase: [Word]) -> List<Word> {
   rest
 }
 
-// "Sam Lee, friend" may say who Sam is, whereas "Sam Lee, wife and baby" can only be a list.
-fn check_no_descriptions(items: [Item]) {
-  for at in 1..items.size {
-    [word] = items[at].phrase else continue
-    is_list =
-      items[at].joiner is not :comma or items[at + 1..].any(later => later.joiner is not :comma)
-    if not is_list and noun_for(word.key)?.size == 1 and word.key != "plus-one" {
-      fail Unclear { why: "Is “{word.text}” another guest, or who the one before is?" }
+// "Sam Lee, friend" may say who Sam is, and "Sam and Jo, 2 adults" how many they are, whereas "Sam
+// Lee, wife and baby" can only be a list.
+fn may_be_description(item: Item, later: [Item]) -> Bool {
+  if item.joiner is not :comma { return false }
+  phrase = if item.phrase[0].key is "a" | "an" | "the" { item.phrase[1..] } else { item.phrase[..] }
+  match phrase {
+    [number, word] => number.count() is not none and noun_for(word.key)?.kind == :guest
+    [word] => {
+      size = noun_for(word.key)?.size else return false
+      may_be_named = size > 1 and not item.brackets.is_empty()
+      word.key != "plus-one" and not may_be_named and later.all(next => next.joiner is :comma)
     }
+    else => false
   }
 }
 

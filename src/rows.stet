@@ -104,9 +104,16 @@ fn Row.read_guests(edit self, phrase: [Word], context: Context) -> List<Group> {
     }
 
     (guests, terms) = cut_events(group, context.events)
-    found = people.read(guests, context)
-    @uncounted.extend(found.uncounted)
     start = @members.size
+    has_own_events = terms is not none or guests.any(word => word.key == "(")
+    found = people.read(guests, context, may_describe: start > 0 and not has_own_events)
+    if @may_have_listed(found) {
+      fail Unclear {
+        why: "Does {words.quote(guests)} add to the guests before it, or mean some of them again?",
+      }
+    }
+
+    @uncounted.extend(found.uncounted)
     @members.extend(found.members)
     if terms is none {
       open_groups.push(Group { start, end: @members.size })
@@ -118,6 +125,13 @@ fn Row.read_guests(edit self, phrase: [Word], context: Context) -> List<Group> {
   }
 
   open_groups
+}
+
+// Whether a group names nobody, and has a kind of companion that an earlier group has too.
+fn Row.may_have_listed(self, group: people.People) -> Bool {
+  kinds = group.members.map(member => member.kind) + group.uncounted
+  group.members.all(member => member.name is none)
+    and kinds.any(kind => @members.any(member => member.is_companion(kind)))
 }
 
 // In "Sam and Jo (dinner only)", the bracket is for Jo alone if the row gives Sam other events, and
