@@ -177,3 +177,12 @@ test "companions who can't be the guests before them need no joiner" {
   expect row("{guests}|").members.size == 2
   expect shown(row("Sam, twins (Max and Ella)|")) == "Sam , Max , Ella "
 }
+
+test "children who are counted in a column don't lose their “ceremony only”" {
+  cells = "Sam and Jo Lee; kids, ceremony only|all|2"
+  expect row(cells, "Name|Events|Children") fails Unclear { .. }
+}
+
+test "a partner's name doesn't count the rest of “and family”" {
+  expect row("Sam Lee and family|Jo Lee", "Name|Partner").uncounted == [:guest]
+}
