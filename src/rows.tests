@@ -186,3 +186,30 @@ test "children who are counted in a column don't lose their “ceremony only”"
 test "a partner's name doesn't count the rest of “and family”" {
   expect row("Sam Lee and family|Jo Lee", "Name|Partner").uncounted == [:guest]
 }
+
+// The cells under Plus one, Children and Total.
+fn each_companion_columns() -> (Str, Str, Str) {
+  (each("", "yes", "Jo Lee"), each("", "yes", "2", "Max"), each("", "6"))
+}
+
+const companion_headings = "Name|Events|Plus one|Children|Total"
+
+test "companions stay uncounted until a column counts them all" {
+  (noun, kind) = each(("family", Kind.guest), ("friends", :guest), ("kids", :child))
+  (partner, children, total) = each_companion_columns()
+  found = row("Sam Lee and {noun}|all|{partner}|{children}|{total}", companion_headings)
+  is_counted = total != "" or (kind is :child and children is "2" | "Max")
+  expect found.uncounted.has(kind) == not is_counted
+}
+
+test "a total that the columns fill settles “and family”" {
+  expect row("Sam Lee and family|all|Jo Lee|2|4", companion_headings).uncounted.is_empty()
+}
+
+test "no column gives uncounted companions more events than they're written with" {
+  guests =
+    each("Sam Lee; kids, dinner only", "Sam Lee + kids (dinner)", "Pat; Sam and family, dinner")
+  (partner, children, total) = each_companion_columns()
+  cells = "{guests}|all|{partner}|{children}|{total}"
+  expect row(cells, companion_headings) fails Unclear { .. }
+}
