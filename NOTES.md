@@ -21,7 +21,7 @@ The import
 Reading rows
 - A first name takes the surname of the next name that's joined to it by "and" or a comma, but not across "plus" or "with". In "Mr and Mrs John Lee", John is the husband.
 - A guest with only part of a name is imported as written, and asked about. A row that names nobody, such as "The Lees", is held back.
-- "And family" or "and kids" keeps no places until a number is given. A Total beyond those listed adds unnamed places.
+- "And family" or "and kids" keeps no places until a number is given. A Children column counts "and kids", but only a Total counts "and family". If they have events of their own, the row is held back until the number is written beside them. A Total beyond those listed adds unnamed places.
 - After only a comma or a semicolon, "a friend", "twins" or "2 adults" may describe the guests before it, so the row is held back. So is one that may list the same companions twice. "2 children" there adds two places.
 - A number of people has at most two digits. A row with a longer one is held back, since it's likelier to be a phone number.
 - Events after a comma are for everyone since the last semicolon. Events in brackets are for the guest before them, or, if the row gives no others, for all the guests before them, with a question.

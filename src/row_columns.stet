@@ -56,7 +56,9 @@ fn Row.read_companion_column(edit self, cell: Str, kind: Kind, context: Context)
   }
 
   @members.extend(members)
-  @uncounted.retain(other => other != kind)
+
+  // A Children column has all of "and kids", but a partner needn't be all of "and family".
+  if kind is :child { @uncounted.retain(other => other != kind) }
   @uncounted.extend(found.uncounted)
 }
 
@@ -64,13 +66,15 @@ fn without_roles(members: [Member]) -> List<Member> {
   members.map(member => Member { ..member, role: none })
 }
 
-// A total beyond those who are listed gives unnamed places, as for "Sam Lee and family".
-fn Row.read_total(edit self, cell: Str) {
+// A total beyond those who are listed gives unnamed places, as for "Sam Lee and family". The
+// members from `written_size` on are from other columns, and may be that family.
+fn Row.read_total(edit self, cell: Str, written_size: Size) {
   phrase = words.split(cell)
   if is_blank(words.phrase(phrase)) { return }
   total = (if phrase is [word] { word.count() } else { none })
     else fail Unclear { why: "Its total, “{cell}”, isn't a number of people." }
-  if total < @members.size or (total == @members.size and not @uncounted.is_empty()) {
+  needs_places = @uncounted.any(kind => kind is :child or @members.size == written_size)
+  if total < @members.size or (total == @members.size and needs_places) {
     fail Unclear { why: "It lists more people than its total of {total}." }
   }
 

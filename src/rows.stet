@@ -39,7 +39,7 @@ pub fn read(line: Line, events: Events) -> Row {
   written_size = row.members.size
   row.read_companion_column(line.cell(:companion), :guest, context)
   row.read_companion_column(line.cell(:children), :child, context)
-  row.read_total(line.cell(:total))
+  row.read_total(line.cell(:total), written_size)
   if row.members.all(member => member.name is none) {
     fail Unclear { why: "It names nobody. Give at least one guest's name." }
   }
@@ -119,6 +119,9 @@ fn Row.read_guests(edit self, phrase: [Word], context: Context) -> List<Group> {
       open_groups.push(Group { start, end: @members.size })
     } else if groups.size == 1 and terms is some(for_all) {
       @state(for_all)
+    } else if not found.uncounted.is_empty() {
+      // If a column counted them, they'd have the row's events in place of the group's.
+      fail Unclear { why: "{words.quote(guests)} doesn't say how many people it means." }
     } else {
       for edit member in @members[start..] { member.terms = own_or_shared(member.terms, terms) }
     }
