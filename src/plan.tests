@@ -216,3 +216,8 @@ test "a reply for “the girls” isn't recorded for all three children" {
   outcome = planned(["Sam and Jo Lee + 3 kids|||Sam, Jo and the girls only"])
   expect outcome.replies() == "-----" and outcome.open(:reply) == 1
 }
+
+test "Mrs Lee and Miss Lee at one address aren't taken for one person" {
+  outcome = planned(["Mr and Mrs Lee|all|12 Elm St", "Miss Lee|dinner only|12 Elm St"])
+  expect outcome.parties() == ["Mr Lee, Mrs Lee: ceremony and dinner", "Miss Lee: dinner"]
+}
