@@ -32,3 +32,12 @@ test "different people" {
   expect likeness("Tom Lee Jr", each("Tim Lee", "Tom Lee Sr", "Mr Ray")) == :unlike
   expect likeness("Mr Lee", each("Mrs Lee", "Sam")) == :unlike
 }
+
+fn each_title() -> Str {
+  each("Mr", "Mrs", "Miss", "Ms", "Dr", "Grandma", "Grandpa", "Aunt")
+}
+
+test "a title and one name are identical to another just when the titles are too" {
+  (first, second) = (each_title(), each_title())
+  expect (likeness("{first} Lee", "{second} Lee") == :identical) == (first == second)
+}
