@@ -37,7 +37,7 @@ Reading rows
 
 Overlap
 - The same name on two lists is one person only with more evidence, or the couple's answer. Until then both are imported, each with their own row's events, so a headcount may be too high.
-- Identical names are assumed to be one person if they're at one address, or if two full names appear together in both rows and aren't seen at two addresses. Case, accents and titles don't count.
+- Identical names are assumed to be one person if they're at one address, or if two full names appear together in both rows and aren't seen at two addresses. Case and accents don't count, and nor do titles on full names, apart from Mr against Mrs. "Mrs Lee" and "Miss Lee" are only asked about.
 - Nicknames, initials, slips of one letter, partial names and a changed surname are only asked about.
 - If two lists give one person different events, they get each event that a row invites them to, unless another row rules it out (as "dinner only" does), and the couple is asked.
 - Two members of one row are never one person, but a name that's in a row twice is asked about.

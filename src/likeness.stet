@@ -17,6 +17,7 @@ pub type Key {
   surname: Text,
   surname_parts: List<Text>,
   generation: Text,
+  title: Text,
   honorific: Honorific?,
 }
 
@@ -38,6 +39,7 @@ pub fn Key.new(name: Name) -> Key {
     surname: surname_parts.join(""),
     surname_parts,
     generation: generation_for(words.key_of(name.suffix)),
+    title: words.key_of(name.title),
     honorific: honorific_for(words.key_of(name.title)),
   }
 }
@@ -67,10 +69,14 @@ pub fn compare(a: Key, b: Key) -> Likeness {
   generations_clash =
     not a.generation.is_empty() and not b.generation.is_empty() and a.generation != b.generation
   if generations_clash or (lacks_given and titles_clash) { return :unlike }
+
+  // A title may be all that tells two half names apart, as with Mrs Lee and Miss Lee.
+  titles_differ = a.title != b.title and not a.title.is_empty() and not b.title.is_empty()
   if a.given == b.given
       and a.surname == b.surname
       and a.generation == b.generation
-      and not titles_clash {
+      and not titles_clash
+      and not (titles_differ and (lacks_given or a.surname.is_empty())) {
     return :identical
   }
 
