@@ -221,3 +221,8 @@ test "Mrs Lee and Miss Lee at one address aren't taken for one person" {
   outcome = planned(["Mr and Mrs Lee|all|12 Elm St", "Miss Lee|dinner only|12 Elm St"])
   expect outcome.parties() == ["Mr Lee, Mrs Lee: ceremony and dinner", "Miss Lee: dinner"]
 }
+
+test "two families in one town aren't one household" {
+  rows = ["Sam Lee|all|Springfield, IL, 62701", "Jo Ray|all|Springfield, IL, 62701"]
+  expect planned(rows).plan.labels.size == 2 and planned(rows).open(:address) == 2
+}
