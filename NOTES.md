@@ -41,7 +41,7 @@ Overlap
 - Nicknames, initials, slips of one letter, partial names and a changed surname are only asked about.
 - If two lists give one person different events, they get each event that a row invites them to, unless another row rules it out (as "dinner only" does), and the couple is asked.
 - Two members of one row are never one person, but a name that's in a row twice is asked about.
-- Rows are one household if they share a person, and are assumed to be if they share an address. Only an address that looks like one home counts, so "London" doesn't.
+- Rows are one household if they share a person, and are assumed to be if they share an address. Only an address with a house number, or a word such as Cottage or Farm, counts, so "London" and "Springfield, IL, 62701" don't.
 - Two rows that name the same people are assumed to mean the same unnamed children or guests, and the larger number is kept. Any other place that may be counted twice in a household is asked about.
 - If one row says "no children" and another invites them, they stay invited, with a question.
 - A household with two addresses gets the longer on its label, which is marked to be checked.

@@ -23,12 +23,28 @@ fn is_comma(word: Word) -> Bool { word.key is "," | ";" }
 
 fn has_digit(word: Word) -> Bool { word.key.bytes.any(byte => byte.is_digit()) }
 
-// It needs a number in its first line, or else three lines and a number, as a named house has.
+// A postcode has digits too, so a number has to be short, or to come before a street's name.
+fn has_house(line: [Word]) -> Bool {
+  starts_with_number = line.size > 1 and line[0].key.bytes.first()?.is_digit() == true
+  starts_with_number or line.any(word => {
+    digits = word.key.bytes.count(byte => byte.is_digit())
+    is_short_number = 1 <= digits <= 3 and word.key.bytes[..digits].all(byte => byte.is_digit())
+    (is_short_number and word.key.size <= digits + 1) or house_words.has(spelled_out(word.key))
+  })
+}
+
+const house_words: List<Text> = [
+  "apartment", "barn", "box", "bungalow", "cottage", "farm", "farmhouse", "hall", "house", "lodge",
+  "manor", "mill", "rectory", "unit", "vicarage", "villa",
+]
+
+// It needs a house, with a number in its first line or else three lines and a number.
 fn looks_like_a_home(phrase: [Word]) -> Bool {
   lines = phrase.split_where(word => is_comma(word))
   is_numbered = lines.first() is some(first) and first.any(word => has_digit(word))
   phrase.count(word => not is_comma(word)) >= 3
     and not phrase.any(word => word.key is "?" | "@" | "tbc" | "tbd" | "same" | "see" | "ask")
+    and lines.any(line => has_house(line))
     and (is_numbered or (lines.size >= 3 and phrase.any(word => has_digit(word))))
 }
 
