@@ -226,3 +226,9 @@ test "two families in one town aren't one household" {
   rows = ["Sam Lee|all|Springfield, IL, 62701", "Jo Ray|all|Springfield, IL, 62701"]
   expect planned(rows).plan.labels.size == 2 and planned(rows).open(:address) == 2
 }
+
+test "a second address isn't dropped because it has no number" {
+  outcome = planned(["Sam and Jo Lee||12 Elm St, Leeds", "Sam and Jo Lee||Rose Cottage, Otley"])
+  expect outcome.plan.labels.map(label => label.is_address_doubtful) == [true]
+  expect outcome.open(:address) == 1
+}
