@@ -232,3 +232,23 @@ test "a second address isn't dropped because it has no number" {
   expect outcome.plan.labels.map(label => label.is_address_doubtful) == [true]
   expect outcome.open(:address) == 1
 }
+
+test "a label is marked just when it leaves out something that a row's address says" {
+  (other, is_on_label) = each(
+    ("", true),
+    ("Leeds", true),
+    ("12 ELM STREET Leeds", true),
+    ("Elm Street, Leeds", true),
+    ("York", false),
+    ("3 Oak Rd, Leeds", false),
+    ("Dunroamin, Otley, LS21 1AA", false),
+    ("moved, ask Mum", false),
+  )
+
+  (first, second) = ("Sam and Jo Lee||12 Elm St, Leeds", "Sam and Jo Lee||{other}")
+  rows: List<Str> = if each(true, false) { [first, second] } else { [second, first] }
+  is_two_homes = other.starts_with("3")
+  outcome = if is_two_homes { planned(rows, [("“Sam Lee” and", "yes")]) } else { planned(rows) }
+  expect outcome.plan.labels.map(label => label.is_address_doubtful) == [not is_on_label]
+  expect outcome.open(:address) == if is_on_label { 0 } else { 1 }
+}
