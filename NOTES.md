@@ -44,7 +44,7 @@ Overlap
 - Rows are one household if they share a person, and are assumed to be if they share an address. Only an address with a house number, or a word such as Cottage or Farm, counts, so "London" and "Springfield, IL, 62701" don't.
 - Two rows that name the same people are assumed to mean the same unnamed children or guests, and the larger number is kept. Any other place that may be counted twice in a household is asked about.
 - If one row says "no children" and another invites them, they stay invited, with a question.
-- A household with two addresses gets the longer on its label, which is marked to be checked.
+- A household with two addresses gets the longer on its label, preferring one that looks like a home. It's marked to be checked, unless the other is only a vaguer part of it, such as the town.
 
 Replies
 - A reply is recorded for all of a guest's events, or not at all. It isn't if two rows disagree, or if another row gives more events than the reply was for. A reply in a row without events is for whatever events the guest has.

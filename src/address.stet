@@ -13,8 +13,17 @@ pub fn read(line: Line) -> Address? {
 
   phrase = words.split(text)
   is_home = not line.cell(:street).is_empty() and looks_like_a_home(phrase)
-  key = phrase.filter(word => not is_comma(word)).map(word => spelled_out(word.key)).join(" ")
+  key = plain_words(text).join(" ")
   Address { text: text.replace("\r\n", "\n"), key: if is_home { key } else { none } }
+}
+
+// Whether `other` has all its words, as "12 Elm St, Leeds" has those of "Leeds".
+pub fn Address.is_part_of(self, other: Address) -> Bool {
+  Set.of(plain_words(other.text)).has_all(Set.of(plain_words(@text)))
+}
+
+fn plain_words(text: Str) -> List<Text> {
+  words.split(text).filter(word => not is_comma(word)).map(word => spelled_out(word.key))
 }
 
 fn filled(parts: [Str]) -> List<Str> { parts.filter(part => not part.is_empty()) }

@@ -24,6 +24,8 @@ pub fn make(
   addresses = entries.filter_map(entry => entry.row.address)
   best = addresses.min_by(address => (address.key is none, -address.text.size))
   homes = Set.of(addresses.filter_map(address => address.key))
+  is_doubtful = homes.size != 1
+    or (best is some(chosen) and addresses.any(other => not other.is_part_of(chosen)))
   name = addressee(invited)
   sources = entries.map(entry => entry.source)
   if best is none {
@@ -33,7 +35,7 @@ pub fn make(
       "What is the address for {name}?",
       "The label has no address.",
     )
-  } else if homes.size != 1 {
+  } else if is_doubtful {
     text = if homes.is_empty() {
       "Is this the whole address for {name}?"
     } else {
@@ -48,7 +50,7 @@ pub fn make(
     household,
     addressee: name,
     address: best?.text else "",
-    is_address_doubtful: homes.size != 1,
+    is_address_doubtful: is_doubtful,
   }
 }
 
