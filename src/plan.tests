@@ -252,3 +252,8 @@ test "a label is marked just when it leaves out something that a row's address s
   expect outcome.plan.labels.map(label => label.is_address_doubtful) == [not is_on_label]
   expect outcome.open(:address) == if is_on_label { 0 } else { 1 }
 }
+
+test "a postcode on one list doesn't hide that a couple may be on both" {
+  rows = ["Mr and Mrs Lee||12 Elm St, Leeds", "Sam and Jo Lee||12 Elm St, Leeds LS1 4AB"]
+  expect planned(rows).open(:same_person) == 4
+}
