@@ -257,3 +257,12 @@ test "a postcode on one list doesn't hide that a couple may be on both" {
   rows = ["Mr and Mrs Lee||12 Elm St, Leeds", "Sam and Jo Lee||12 Elm St, Leeds LS1 4AB"]
   expect planned(rows).open(:same_person) == 4
 }
+
+fn each_spelling() -> Str {
+  each("", "Leeds", "12 Elm St", "12 Elm Street, Leeds", "Flat 2, 12 Elm St, Leeds LS1 4AB")
+}
+
+test "a half name is asked about however much of one address each row gives" {
+  rows = ["{each("Mx Lee", "Sam")}||{each_spelling()}", "Sam Lee||{each_spelling()}"]
+  expect planned(rows).open(:same_person) == 1
+}
