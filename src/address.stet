@@ -22,6 +22,11 @@ pub fn Address.is_part_of(self, other: Address) -> Bool {
   Set.of(plain_words(other.text)).has_all(Set.of(plain_words(@text)))
 }
 
+// Takes two addresses' keys. One may only lack the other's postcode, say.
+pub fn may_be_one_home(first: Str, second: Str) -> Bool {
+  " {first} ".contains(" {second} ") or " {second} ".contains(" {first} ")
+}
+
 fn plain_words(text: Str) -> List<Text> {
   words.split(text).filter(word => not is_comma(word)).map(word => spelled_out(word.key))
 }

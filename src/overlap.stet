@@ -1,4 +1,5 @@
 // Recognizes the people and households that appear in more than one row.
+import ./address
 import ./grouping { Grouping, Pair }
 import ./likeness { Likeness }
 import ./matches { Match }
@@ -303,7 +304,8 @@ fn Evidence.confirms(self, a: Named, b: Named) -> Bool {
 
 // The weaker the likeness, the more the rows have to have in common.
 fn Evidence.is_worth_asking(self, a: Named, b: Named, alike: Likeness) -> Bool {
-  has_two_homes = a.home is not none and b.home is not none and a.home != b.home
+  has_two_homes =
+    a.home is some(first) and b.home is some(second) and not address.may_be_one_home(first, second)
   is_related =
     (a.home is not none and a.home == b.home) or @related.has(Pair { a: a.entry, b: b.entry })
   match alike {
