@@ -266,3 +266,8 @@ test "a half name is asked about however much of one address each row gives" {
   rows = ["{each("Mx Lee", "Sam")}||{each_spelling()}", "Sam Lee||{each_spelling()}"]
   expect planned(rows).open(:same_person) == 1
 }
+
+test "a no with a reason after it isn't passed over" {
+  rows = ["Sam Lee|all|12 Elm St", "Jo Ray|all|12 Elm St"]
+  expect planned(rows, [("one household", "No - separate flats")]).open(:same_household) == 1
+}
