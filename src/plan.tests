@@ -271,3 +271,19 @@ test "a no with a reason after it isn't passed over" {
   rows = ["Sam Lee|all|12 Elm St", "Jo Ray|all|12 Elm St"]
   expect planned(rows, [("one household", "No - separate flats")]).open(:same_household) == 1
 }
+
+test "an assumed match is open just when its answer isn't understood" {
+  (rows, fragment, topic) = each<(List<Str>, Str, Topic)>(
+    (["Sam Lee||12 Elm St", "Sam Lee||12 Elm St"], "same person", :same_person),
+    (["Sam Lee||12 Elm St", "Jo Ray||12 Elm St"], "one household", :same_household),
+    (["Sam Lee + 1||12 Elm St", "Sam Lee + 1||12 Elm St"], "same people", :same_places),
+  )
+
+  for answer in ["", "OK", "Yes", "no.", "different"] {
+    expect planned(rows, [(fragment, answer)]).open(topic) == 0
+  }
+
+  for answer in ["nope", "No!", "not the same", "ask Mum", "?", "...", "x"] {
+    expect planned(rows, [(fragment, answer)]).open(topic) == 1
+  }
+}
