@@ -30,6 +30,7 @@ command again. Your answers are kept.
 - **yes** or **no** says whether two people, places or households are the same. Matches that the
   lists make plain are listed as `assumed`, and a no undoes one.
 - **ok** closes any other question, and accepts what its Meanwhile column says.
+- Any other answer is kept but not acted on, and its question is open.
 
 In the example, answering yes about Bob and Robert Fox takes the dinner from 12 to 11.
 

@@ -109,12 +109,14 @@ pub fn Questions.answer_to(self, comparison: Comparison) -> Bool? {
   }
 }
 
+// An assumption that has any answer but "ok" is open, since the answer may be meant to undo it.
 pub fn Questions.compare(edit self, comparison: Comparison, status: Status, meanwhile: Str) {
   id = comparison.id()
+  is_disputed = status is :assumed and @answers.has(id) and @answer_key(id) != "ok"
   @asked[id] = Question {
     id,
     topic: comparison.topic,
-    status,
+    status: if is_disputed { :open } else { status },
     text: "{comparison.text} [Answer yes or no.]",
     meanwhile,
     rows: quote(comparison.sources),
