@@ -287,3 +287,23 @@ test "an assumed match is open just when its answer isn't understood" {
     expect planned(rows, [(fragment, answer)]).open(topic) == 1
   }
 }
+
+// Returns each question and the rows that it quotes, by its id.
+fn asked_of(lists: [(Str, Str)]) -> Map<Text, Text> {
+  var asked = Questions.none_answered()
+  _ = make(lists.map(((name, text)) => sheet.read(name, text, wedding())), wedding(), edit asked)
+  Map.of_pairs(asked.asked.map((id, question) => {
+    (copy id, question.rows.lines().map(line => copy (line.cut(':').1 else "")).sorted().join(""))
+  }))
+}
+
+test "sorting a list doesn't give one John Smith's answer to the other" {
+  other = ("b.txt", "John Smith, all")
+  expect asked_of([("a.txt", "John Smith, ceremony\nJohn Smith, dinner"), other])
+    == asked_of([("a.txt", "John Smith, dinner\nJohn Smith, ceremony"), other])
+}
+
+test "two lists with one file name each have their own questions" {
+  list = "Name,Extras\nSam Lee or Jo,2"
+  expect asked_of([("bride/guests.csv", list), ("groom/guests.csv", list)]).size == 4
+}
