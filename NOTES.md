@@ -58,4 +58,5 @@ Replies
 
 Answers
 - An answer survives sorting a list or adding rows. A yes or no lapses if the row's guests, its address or its file's name change, and an ok if anything in the row does. A lapsed answer stays in the file as "no longer asked".
+- Rows of one list that have the same guests and address are told apart by their other cells. So their answers lapse when those cells change, or when another such row is added.
 - Party and household numbers may change between runs.

@@ -65,7 +65,8 @@ type Outcome = read(Row) | held(why: Text)
 data Reading { list: Text, line: Line, outcome: Outcome, may_use_default: Bool }
 
 pub fn collect(sheets: [Sheet], events: Events, edit questions: Questions) -> Roll {
-  for list in sheets { ask_about_unread_parts(list, edit questions) }
+  files = told_apart(sheets.map(list => copy file_name(list.name)), sheets.map(list => list.name))
+  for at, list in sheets { ask_about_unread_parts(list, files[at], edit questions) }
   readings = sheets.flat_map(list => read_lines(list, events))
   sources = sources_for(readings)
 
@@ -162,9 +163,23 @@ fn is_only_events(text: Str, events: Events) -> Bool {
       and rest.all(word => word.key is "only" | "day" or events.is_mentioned_in([word])))
 }
 
-// Rows that look alike are told apart by their order, but only while their number stays the same.
+// Adds each look's detail to it, where that differs from the detail of another that's alike.
+fn told_apart(looks: [Text], details: [Text]) -> List<Text> {
+  var details_of = Map<Text, Set<Text>>()
+  for at, look in looks { details_of.get_or_insert(look, Set()).add(details[at]) }
+  List.filled_by(looks.size, at => {
+    if details_of[looks[at]].size > 1 { "{looks[at]}\n{details[at]}" } else { looks[at] }
+  })
+}
+
+// Rows that look alike are told apart by their list and their other cells. Only those that are the
+// same in everything go by their order, and only while their number stays the same.
 fn sources_for(readings: [Reading]) -> List<Source> {
-  looks = readings.map(reading => look_of(reading))
+  var looks = readings.map(reading => look_of(reading))
+  looks = told_apart(looks, readings.map(reading => reading.list))
+  looks = told_apart(looks, readings.map(reading => reading.line.text_without_replies))
+  looks = told_apart(looks, readings.map(reading => reading.line.text))
+
   var totals = Map<Text, Int>(), seen = Map<Text, Int>(), sources = List<Source>()
   for look in looks { totals.increment(look) }
   for at, reading in readings {
@@ -189,8 +204,7 @@ fn look_of(reading: Reading) -> Text {
 
 fn file_name(path: Str) -> Str { path.cut_last('/').1 else path }
 
-fn ask_about_unread_parts(list: Sheet, edit questions: Questions) {
-  identity = file_name(list.name)
+fn ask_about_unread_parts(list: Sheet, identity: Str, edit questions: Questions) {
   for line in list.preamble {
     source = Source { place: "{list.name} row {line.number}", text: line.text, identity }
     questions.raise(
