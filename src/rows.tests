@@ -213,3 +213,7 @@ test "no column gives uncounted companions more events than they're written with
   cells = "{guests}|all|{partner}|{children}|{total}"
   expect row(cells, companion_headings) fails Unclear { .. }
 }
+
+test "“plus one” in the Last name column isn't part of the surname" {
+  expect row("Sam|Lee plus one", "First name|Last name") fails Unclear { .. }
+}
