@@ -217,3 +217,31 @@ test "no column gives uncounted companions more events than they're written with
 test "“plus one” in the Last name column isn't part of the surname" {
   expect row("Sam|Lee plus one", "First name|Last name") fails Unclear { .. }
 }
+
+test "what follows a surname is never taken for part of it in a column of its own" {
+  remark = each(
+    "plus one",
+    "with Jo",
+    "and family",
+    "family",
+    "Kids",
+    "dinner",
+    "ceremony only",
+    "maybe",
+    "CANCELLED",
+    "no children",
+    "TBC",
+  )
+
+  expect row("Sam|{each("Lee", "van der Berg")} {remark}", "First name|Last name") fails Unclear {
+    ..,
+  }
+}
+
+test "a surname in its own column may be any one word but a placeholder" {
+  for surname in ["Child", "Her", "Party", "van der Berg", "García y López", "Lloyd Webber"] {
+    expect shown(row("Sam|{surname}", "First name|Last name")) == "Sam {surname} "
+  }
+
+  expect row("Sam|{each("TBC", "unknown", "Family")}", "First name|Last name") fails Unclear { .. }
+}
