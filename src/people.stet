@@ -270,11 +270,13 @@ fn read_name(phrase: [Word], context: Context) -> Name {
     if not parts.is_empty() { return names.from_words(parts) }
   }
 
-  if context.events.is_mentioned_in(phrase) or phrase.any(word => noun_for(word.key) is not none) {
-    fail names.not_a_name(phrase)
-  }
-
+  if mentions_more_than_a_name(phrase, context.events) { fail names.not_a_name(phrase) }
   names.read(phrase, context.has_capitals)
+}
+
+pub fn mentions_more_than_a_name(phrase: [Word], events: Events) -> Bool {
+  events.is_mentioned_in(phrase)
+    or phrase.any(word => noun_for(word.key) is not none or joiner_for(word.key) is not none)
 }
 
 // "Lee, Sam" is likelier to be one guest than two, and "Lee, Sam and Jo" two than three.

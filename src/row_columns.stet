@@ -1,8 +1,18 @@
 // Reads the columns that some lists have beside their guests and events.
 part of rows
 
-fn read_surname(cell: Str) -> Str {
-  if not words.split(cell).all(word => word.is_alphabetic() and word.key is not "and" | "or") {
+// By itself, even Child or Party is a surname.
+fn read_surname(cell: Str, events: Events) -> Str {
+  phrase = words.split(cell)
+  is_surname = if phrase is [word] {
+    word.is_alphabetic()
+      and word.key is not "and" | "or" | "tbc" | "tbd" | "tba" | "unknown" | "family"
+  } else {
+    not people.mentions_more_than_a_name(phrase, events)
+      and phrase.all(word => names.could_be_in_name(word, false))
+  }
+
+  if not is_surname {
     fail Unclear { why: "“{cell}” isn't one surname. Write each guest's name in full instead." }
   }
 

@@ -6,6 +6,7 @@ import ./address { Address }
 import ./events { Events }
 import ./invitation { Terms }
 import ./likeness
+import ./names
 import ./people { Context, Kind, Member }
 import ./sheet { Line, Tick }
 import ./who
@@ -30,7 +31,7 @@ pub fn read(line: Line, events: Events) -> Row {
   context = Context {
     events,
     has_capitals: guests.any(word => word.has_capital()),
-    surname: read_surname(line.cell(:surname)),
+    surname: read_surname(line.cell(:surname), events),
   }
 
   var row = Row { address: address.read(line) }
