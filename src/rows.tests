@@ -245,3 +245,11 @@ test "a surname in its own column may be any one word but a placeholder" {
 
   expect row("Sam|{each("TBC", "unknown", "Family")}", "First name|Last name") fails Unclear { .. }
 }
+
+test "“Jo + dinner” doesn't take the row's other events from Jo" {
+  expect row("Sam and Jo|ceremony; Jo + dinner") fails Unclear { .. }
+}
+
+test "“Sam only, ceremony” isn't “Sam, ceremony only”" {
+  expect row("Sam and Jo|Sam only, ceremony") fails Unclear { .. }
+}
