@@ -43,3 +43,8 @@ test "mistakes in the options are refused" {
   expect Events("dinner", ["meal"]) fails Unclear { .. }
   expect Events("dinner", [], "lunch") fails Unclear { why: "“lunch” isn't among the events." }
 }
+
+test "a phrase that goes on from the words before it isn't read by itself" {
+  start = each("+", "plus", "and", "&", ", and", "only,", "just;", "only and")
+  expect read("{start} {each("dinner", "the party", "evening", "all except dinner")}") is none
+}
