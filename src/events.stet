@@ -123,7 +123,7 @@ pub fn Events.read(self, phrase: [Word]) -> Terms? {
   turn = pieces.find_where(piece => piece is :except | :negation) else pieces.size
   given = pieces[..turn]
   withheld = pieces[turn..]
-  if not is_plain_list(given) or not is_plain_exception(withheld) { return none }
+  if goes_on(given) or not is_plain_list(given) or not is_plain_exception(withheld) { return none }
 
   invited = @all().filter(event => includes(given, event) and not includes(withheld, event))
   if invited.is_empty() { return none }
@@ -133,6 +133,12 @@ pub fn Events.read(self, phrase: [Word]) -> Terms? {
   })
 
   Terms { invited, ruled_out }
+}
+
+// "Plus dinner" adds to some other events, and in "Sam only, dinner" the "only" is about Sam.
+fn goes_on(pieces: [Piece]) -> Bool {
+  lead = pieces[..pieces.find_where(piece => piece is :events(_)) else pieces.size]
+  lead.has(:joiner) or (lead.find(:only) is some(only) and lead[only..].has(:comma))
 }
 
 fn includes(pieces: [Piece], event: Event) -> Bool {
