@@ -77,3 +77,5 @@ test "a third reply column has to agree too" {
   expect together(["yes", "yes", "1"]) == :count(1) and together(["yes", "2", "all"]) == :everyone
   expect together(["all", "2", each("1", "no", "Sam only")]) == :unclear
 }
+
+test "“yes, 0” doesn't decline" { expect recorded("yes, 0") == "ask" }
