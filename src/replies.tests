@@ -79,3 +79,11 @@ test "a third reply column has to agree too" {
 }
 
 test "“yes, 0” doesn't decline" { expect recorded("yes, 0") == "ask" }
+
+test "a yes and a number mean the same in one cell as in two" {
+  (yes, number) = (each("yes", "Y", "accepted", "confirmed", "✓"), each("0", "zero", "1", "2"))
+  cell = each("{yes}, {number}", "{yes} ({number})", "{number} - {yes}")
+  expect together([cell]) == together([yes, number])
+}
+
+expect ["0 coming", "0 attending", "0 people"].all(cell => together([cell]) == :zero)
