@@ -182,7 +182,14 @@ pub fn read(text: Str, members: [Member]) -> Reply {
     if word.key is "all" | "everyone" { return :everyone }
     if word.key == "both" { return :count(2) }
     if word.count() is some(coming) {
-      return if coming == 0 { :zero } else { :count(coming) }
+      if coming > 0 { return :count(coming) }
+
+      // "0 coming" declines, but "yes, 0" may be a guest who brings nobody.
+      has_yes = phrase.any(other => {
+        verdict_for(other.key) == true and other.key is not "coming" | "attending"
+      })
+
+      return if has_yes { :unclear } else { :zero }
     }
   }
 
