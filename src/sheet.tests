@@ -39,3 +39,12 @@ test "a file that can't be read as a list is refused" {
   expect sheet([0x50, 0x4b, 3, 4, 0, 0xff]) fails Unclear { .. }
   expect sheet("Name\n\"Sam\nJo\n") fails Unclear { why: "On line 2, a quote isn't closed." }
 }
+
+test "a title of “Guests” isn't taken for the headings below it" {
+  found = sheet("Guests,\nName,Events\nSam Lee,dinner only\n")
+  expect found.lines.map(line => copy line.cell(:events)) == ["dinner only"]
+}
+
+test "a stray tab doesn't make a .txt file into a table" {
+  expect sheet("Sam Lee, dinner\t\nJo Ray\n", "a.txt").lines.size == 2
+}
