@@ -48,3 +48,21 @@ test "a title of “Guests” isn't taken for the headings below it" {
 test "a stray tab doesn't make a .txt file into a table" {
   expect sheet("Sam Lee, dinner\t\nJo Ray\n", "a.txt").lines.size == 2
 }
+
+fn guests_and_events(found: Sheet) -> List<Text> {
+  found.lines.map(line => "{line.cell(:guests)}|{line.cell(:events)}")
+}
+
+test "no title changes how the table below it is read" {
+  title = each(weak_guest_headings + ["Names", "Who", "Our side"])
+  (name, separator) = each(("a.csv", ","), ("a.csv", ";"), ("a.txt", "\t"))
+  text = "{title}{each("", ",")}\n{each("Name", "Guests")},Events\nSam Lee,dinner\n"
+  found = sheet(text.replace(",", separator), name)
+  expect guests_and_events(found) == ["Sam Lee|dinner"] and found.preamble.size == 1
+}
+
+test "no blanks around its lines change how a .txt file is read" {
+  (before, after) = (each("", " ", "\t"), each("", " ", "\t\t"))
+  text = ["Sam Lee", "", "Family", "Jo Ray"].map(line => "{before}{line}{after}\r\n").join("")
+  expect guests_and_events(sheet(text, "a.txt")) == ["Sam Lee|", "Family|", "Jo Ray|"]
+}
