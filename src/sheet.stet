@@ -56,15 +56,16 @@ pub data Sheet {
   unread_columns: List<Text> = [],
 }
 
-// A .txt file without tabs has a row on each line. Anything else is a table with headings.
+// A .txt file with no tabs between words has a row on each line. Anything else is a table with
+// headings.
 pub fn read(name: Str, bytes: [u8], events: Events) -> Sheet {
   text = decode(bytes)
-  if not name.lower_ascii().ends_with(".txt") or text.contains("\t") {
-    return read_table(name, text, events)
-  }
+  written = text.replace("\r\n", "\n").replace("\r", "\n")
+  has_cells = written.lines().any(line => unicode.trim(line).contains("\t"))
+  if not name.lower_ascii().ends_with(".txt") or has_cells { return read_table(name, text, events) }
 
   var sheet = Sheet { name }
-  for at, line in text.replace("\r\n", "\n").replace("\r", "\n").lines() {
+  for at, line in written.lines() {
     row = unicode.trim(line)
     if row.is_empty() { continue }
     var plain = Line { number: at + 1, text: row, text_without_replies: row, first_cell: row }
@@ -116,12 +117,24 @@ fn are_list_headings(cells: [Text], events: Events) -> Bool {
   purposes_of(cells, events).has(:known(:guests))
 }
 
+// A title such as "Guests" looks like a heading, but has fuller headings just below it.
+fn find_headings(rows: [Record], events: Events) -> Size? {
+  first = try rows.find_where(row => are_list_headings(row.cells, events))
+  is_title = rows[first].filled_count() == 1
+    and rows.get(first + 1) is some(next)
+    and next.filled_count() > 1
+    and are_list_headings(next.cells, events)
+  if is_title { first + 1 } else { first }
+}
+
+fn Record.filled_count(self) -> Int { @cells.count(cell => not cell.is_empty()) }
+
 fn read_table(name: Str, text: Str, events: Events) -> Sheet {
   separator = separator_for(text, cells => are_list_headings(cells, events))
   rows = records(text, separator)
-  top = rows.find_where(row => are_list_headings(row.cells, events)) else fail Unclear {
+  top = find_headings(rows, events) else fail Unclear {
     why: "It needs a row of headings, such as “Guests, Events, Address, Reply”."
-      + " A list without headings has to be a .txt file.",
+      + " A list without headings has to be a .txt file, with no tabs between its words.",
   }
 
   headings = rows[top].cells
