@@ -1,7 +1,17 @@
 # Notes
 
 ## Open questions about the spec
-None.
+Each says what the program does today, and then the alternative.
+1. Should a reply that's in question hold back another list's? Today "all" on one list marks four people as attending, while "2" from the same four on the other is asked about. They could all be left unmarked until that's settled.
+2. Should a row that's held back hold its guests back on other lists? Today "Sam Lee (tbc), dinner only" is asked about, while another list's "Sam Lee, all" is imported with its reply. Sam could wait outside the import.
+3. Should a note that names a guest hold back a plain "yes"? Today "Jo is away" goes unnoticed, and Jo is marked as attending. Asking would also catch "Jo is vegetarian".
+4. Should a plain "yes" count for "Ann and kids"? Today Ann is marked as attending, and the number of children is asked. It could be held back, as it is for "Ann + 2 kids".
+5. Does FALSE under RSVP decline? Today it does, though it's also what a checkbox that nobody has ticked is saved as. It could mean no reply yet.
+6. Should a no about two households hold once a third row has people from both? Today they become one household, and the no is listed as "no longer asked". A question could be opened.
+7. Should different guests at "12 Elm St, Leeds" and "12 Elm St, Leeds LS1 4AB" be asked about? Today they get two labels and no question.
+8. Is a column headed "#" ever a number of guests? Today it's ignored without a question, as row numbers. It could be asked about.
+9. Should an unknown column that mentions an event, such as "Evening only", stop `--default`? Today the column is asked about, and its guests get the default meanwhile. Stopping it would also stop it for "Dinner choice".
+10. Should "All day: yes, Evening: no" be read as all day? Today the row is held back, so a family that uses those columns as categories has to blank each "no".
 
 ## Rules that must always hold
 1. Nobody gains or loses an event because of how they were grouped. Everyone in a party has exactly the party's events.

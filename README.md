@@ -9,7 +9,8 @@ invitations, without widening or shrinking anyone's invitation. What it can't be
 
 - `--events` names the wedding's events.
 - `--means` explains a word that a list uses for one event or several. Give it once for each word.
-- `--default` gives the events for rows that have none. Without it, those guests are asked about.
+- `--default` gives the events for rows that have none. Without it, those guests are asked about. So
+  are those below a heading such as `Evening only`, and the guest in `Sam Lee (dinner only) + 1`.
 
 It prints each event's headcount, which counts everyone invited, whatever they've replied. It writes:
 
@@ -76,7 +77,9 @@ This can't catch every wording. A note like `Jo is away` goes unnoticed, so Jo i
 ## What's proved, and what's tested
 
 The proofs start from what each row and each reply cell was read to say, and from which names were
-taken for one person. They stop at the plan that the files are written from.
+taken for one person. They stop at the plan that the files are written from. So a row that's held
+back rules nothing out, and a reply that can't be read, such as `no` beside `2`, declines for nobody.
+Both are asked about, but another list's events and reply for those guests are imported meanwhile.
 
 Households and invitations:
 
@@ -89,8 +92,9 @@ Households and invitations:
 - Each event's headcount equals its distinct named guests plus its unnamed places.
 - Each invited household has exactly one label, and any address on it is from the household's own
   rows. Choosing that address, and the names on the label, are only tested.
-- No chain of matches joins two people or households once a no has kept them apart. Finding the
-  question that an answer belongs to is only tested.
+- No chain of matching names joins two people after a no, and no chain of matching addresses joins
+  two households. Rows that turn out to share people are one household even so. Finding the question
+  that an answer belongs to is only tested.
 
 Replies:
 
@@ -99,8 +103,8 @@ Replies:
 - Nobody is marked as attending if the reply in any of their rows declines for them.
 - A reply that's a number above zero, with no names or `all` beside it, counts only if it's the
   number of people in its row, nobody in the household is missing from that row, and the household's
-  size isn't in doubt. "And kids" always leaves it in doubt. That an open match or a row that's held
-  back does too is only tested.
+  size isn't in doubt. "And kids" leaves it in doubt until they're counted. That an open match or a
+  row that's held back does too is only tested.
 - A row's reply is never assigned to more people than any of its reply cells says are coming, to
   someone whom a cell that gives names doesn't bring, or to someone outside the row.
 - A plain `yes` doesn't count in a row with unnamed places. Nor does it in a row of several people
@@ -122,4 +126,4 @@ These are only tested:
   semicolons, sorted, or with its columns moved.
 
 Each file is replaced whole, but a crash can leave some from the run before, so run it again. Two
-lists of 2,000 households take about a second, and time grows with the square of that.
+lists of 2,000 households take a second or two, and time grows with the square of that.

@@ -233,9 +233,8 @@ test "what follows a surname is never taken for part of it in a column of its ow
     "TBC",
   )
 
-  expect row("Sam|{each("Lee", "van der Berg")} {remark}", "First name|Last name") fails Unclear {
-    ..,
-  }
+  surname = each("Lee", "van der Berg")
+  expect row("Sam|{surname} {remark}", "First name|Last name") fails Unclear { .. }
 }
 
 test "a surname in its own column may be any one word but a placeholder" {
