@@ -177,3 +177,53 @@ test "a plain yes isn't recorded beside a smaller number that isn't understood" 
       == ("---- yy yyyy", "1 list, 1 reply")
   })
 }
+
+// Each list is a file's name and its lines.
+fn run_on(lists: [(Str, List<Text>)], options: Str = "") -> CommandResult {
+  for (name, lines) in lists { write_file(name, "{lines.join("\n")}\n") }
+  run_command("--events ceremony,dinner {options} -o out {lists.map(one => one.0).join(" ")}")
+}
+
+// Returns the Meanwhile of the one question that has these words.
+fn meanwhile_of(fragment: Str) -> Text {
+  [line] = csv.rows(output("questions.csv"), ',').filter(cells => cells[2].contains(fragment))
+    else panic("one question should have: {fragment}")
+  line[4]
+}
+
+fn answer_ok_to_all() {
+  write_file("out/questions.csv", output("questions.csv").replace("ok.]\",,", "ok.]\",ok,"))
+}
+
+test "--default doesn't override a column headed “Evening only”" with scenarios {
+  with_tool(() => {
+    lists: List<(Str, List<Text>)> = [
+      ("bride.csv", ["Guests,Evening only,Address", "Ann Wu,x,9 Hill Rd", "Tom Ray,,27 Quay St"]),
+      ("groom.csv", ["Guests,Gift,Address", "Bob and Kim Fox,toaster,4 Mill Lane"]),
+    ]
+
+    expect run_on(lists, "--default all") == CommandResult {
+      exit_code: 1,
+      stdout: """
+        1 household in 1 party
+
+        Event     Named  Unnamed  Headcount
+        ceremony      2        0          2
+        dinner        2        0          2
+
+        4 questions are open in questions.csv, so these numbers may change:
+          2 list
+          2 events
+
+        """,
+    }
+
+    expect meanwhile_of("“Gift”") == "It isn't read."
+    expect meanwhile_of("“Evening only”").contains("stops --default")
+    expect meanwhile_of("“Evening only”").contains("Renaming a heading such as “Dinner choice”")
+
+    imported = output("import.csv")
+    answer_ok_to_all()
+    expect run_on(lists, "--default all").exit_code == 0 and output("import.csv") == imported
+  })
+}
