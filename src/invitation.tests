@@ -85,13 +85,29 @@ type TrueRow = guests(GuestRow) | section_heading
 type TrueRows = List<TrueRow> where it.size <= 4
 type Headings = List<Heading> where it.size <= 3
 
-data TrueList { has_title: Bool, headings: Headings, rows: TrueRows }
+// A column that isn't understood. One with nothing in it isn't asked about.
+table Unread | heading: Str        | cell: Str | may_limit_events: Bool {
+  gift       | "Gift"              | "vase"    | false
+  untitled   | ""                  | "dinner"  | false
+  unused     | "Evening only"      | ""        | false
+  evening    | "Evening only"      | "x"       | true
+  menu       | "DINNER choice"     | "fish"    | true
+  means      | "Staying all day?"  | "no"      | true
+  common     | "Brunch"            | "x"       | true
+  church     | "Church only (y/n)" | "y"       | true
+}
+
+data TrueList { has_title: Bool, headings: Headings, rows: TrueRows, unread: Unread? = none }
 
 fn TrueList.columns(self) -> List<Heading> { Set.of(@headings).keys() }
 
 fn TrueList.written(self) -> Text {
   var text = if @has_title { "Evening guests\n" } else { "" }
-  text += "Guests,Events,Address{@columns().map(column => ",{column.text}").join("")}\n"
+  text += "Guests,Events,Address{@columns().map(column => ",{column.text}").join("")}"
+  text += if @unread is some(unread) { ",{unread.heading}\n" } else { "\n" }
+
+  // Only the first guests' row has anything in the unread column.
+  var unread_cell = @unread.map(unread => ",{unread.cell}")
   for true_row in @rows {
     :guests(row) = true_row else {
       text += "Evening only\n"
@@ -102,7 +118,8 @@ fn TrueList.written(self) -> Text {
     clause = row.clause.map(own => "{row.who.names.last() else ""}: {own.phrase}")
     offers = [row.offer.map(offer => copy offer.phrase), clause].filter_map(part => part)
     marks = @columns().map(column => ",{row.marks[Int(column)].text}").join("")
-    text += "{row.who.names.join(" and ")} Lee{bracket},{offers.join("; ")},12 Elm St{marks}\n"
+    text += "{row.who.names.join(" and ")} Lee{bracket},{offers.join("; ")},12 Elm St{marks}"
+    text += "{unread_cell.take() else ""}\n"
   }
 
   text
@@ -152,7 +169,7 @@ fn GuestRow.meaning(self, columns: [Heading]) -> List<(Text, List<Said>)>? {
 }
 
 fn expected_events(name: Str, lists: [TrueList], usual: Offer?) -> Text {
-  var said = List<Said>(), may_use_default = false
+  var said = List<Said>(), may_use_default = false, is_in_doubt = false
   for list in lists {
     for at, true_row in list.rows {
       :guests(row) = true_row else continue
@@ -161,11 +178,12 @@ fn expected_events(name: Str, lists: [TrueList], usual: Offer?) -> Text {
         said += parts
         is_below_heading = list.has_title or list.rows[..at].has(:section_heading)
         if list.headings.is_empty() and not is_below_heading { may_use_default = true }
+        if list.unread?.may_limit_events == true { is_in_doubt = true }
       }
     }
   }
 
-  if said.is_empty() and may_use_default { return usual?.gives else "" }
+  if said.is_empty() and may_use_default and not is_in_doubt { return usual?.gives else "" }
   events_where(event => {
     said.any(part => part.gives.contains(event)) and not said.any(part => part.bars.contains(event))
   })
@@ -241,6 +259,22 @@ test "every place that a row without events can be in" {
 
   second = TrueList { has_title: false, headings: [], rows: each<TrueRows>([], [sam]) }
   expect_as_meant([first, second], each_offer())
+}
+
+test "no default reaches a guest whose list has an unread column about events" {
+  sam = TrueRow.guests(GuestRow { who: :sam })
+  jo = TrueRow.guests(GuestRow { who: :jo, offer: each(none, some(Offer.dinner)) })
+  first = TrueList {
+    has_title: false,
+    headings: [],
+    rows: each<TrueRows>([sam], [sam, jo], [jo, sam]),
+    unread: each(Unread.all),
+  }
+
+  both = TrueRow.guests(GuestRow { who: :both, offer: each(none, some(Offer.evening)) })
+  second = TrueList { has_title: false, headings: [], rows: each<TrueRows>([], [jo], [both]) }
+  expect_as_meant([first, second], :all_day)
+  expect_as_meant([second, first], :all_day)
 }
 
 test "what a row rules out isn't lost when the row repeats the rest" {
