@@ -10,7 +10,6 @@ Each says what the program does today, and then the alternative.
 6. Should a no about two households hold once a third row has people from both? Today they become one household, and the no is listed as "no longer asked". A question could be opened.
 7. Should different guests at "12 Elm St, Leeds" and "12 Elm St, Leeds LS1 4AB" be asked about? Today they get two labels and no question.
 8. Is a column headed "#" ever a number of guests? Today it's ignored without a question, as row numbers. It could be asked about.
-9. Should an unknown column that mentions an event, such as "Evening only", stop `--default`? Today the column is asked about, and its guests get the default meanwhile. Stopping it would also stop it for "Dinner choice".
 10. Should "All day: yes, Evening: no" be read as all day? Today the row is held back, so a family that uses those columns as categories has to blank each "no".
 
 ## Rules that must always hold
@@ -23,6 +22,7 @@ Each says what the program does today, and then the alternative.
 7. The lists are never changed, and an answer that the couple has typed is never lost.
 8. A row's reply never marks more people as attending than its reply columns say are coming.
 9. A reply never changes anyone's events, party or label, or a headcount.
+10. `--default` invites nobody from a list that has an unread column about events.
 
 ## Other rules
 The import
@@ -42,8 +42,9 @@ Reading rows
 - Under a `--means` word, "no" rules out those of its events that no other column ticks. A row is held back if its ticks cover all that a "no" is for, as a tick under "Evening" does a "no" under "Party".
 - A row without events gives none, unless `--default` says. Its guests wait outside the import, with a question.
 - `--default` doesn't apply in a list that has a column for an event, or below a title or a heading row such as "Evening only". It never adds to events that another row states for the same person, and isn't for anyone who comes after a guest with events of their own, as in "Sam (dinner only) + 1".
-- A row that's held back is taken for such a heading if its first cell has an event or "only", with no full name before it. So "The Lees, dinner only" in a .txt file is too, and its question says so.
-- Notes, unknown columns and rows above the headings never change an invitation, though a note or a column can hold back a plain "yes". Unknown columns and such rows are asked about, and so is a note that may change an invitation.
+- A column that's asked about stops `--default` for its list's guests if its heading has an event or "only" in it, as a title would. That holds even if they're also in a row without events on another list. An empty column isn't asked about, so it stops nothing.
+- A row that's held back is taken for a heading if its first cell has an event or "only", with no full name before it. So "The Lees, dinner only" in a .txt file is too, and its question says so.
+- Notes, unknown columns and rows above the headings never change an invitation, except by stopping `--default`, though a note or a column can hold back a plain "yes". Unknown columns and such rows are asked about, and so is a note that may change an invitation.
 
 Overlap
 - The same name on two lists is one person only with more evidence, or the couple's answer. Until then both are imported, each with their own row's events, so a headcount may be too high.

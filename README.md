@@ -11,6 +11,8 @@ invitations, without widening or shrinking anyone's invitation. What it can't be
 - `--means` explains a word that a list uses for one event or several. Give it once for each word.
 - `--default` gives the events for rows that have none. Without it, those guests are asked about. So
   are those below a heading such as `Evening only`, and the guest in `Sam Lee (dinner only) + 1`.
+  So is a whole list, if the heading of a column that isn't understood mentions an event or `only`.
+  Renaming a heading such as `Dinner choice` lifts that, but answering ok doesn't.
 
 It prints each event's headcount, which counts everyone invited, whatever they've replied. It writes:
 

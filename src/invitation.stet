@@ -8,6 +8,7 @@ pub data Terms {
   invited: List<Event> = [],
   ruled_out: List<Event> = [],  // "Dinner only" rules out the others, but a plain "dinner" doesn't.
   is_stated: Bool = true,       // False if the row is silent, and `invited` is just the default.
+  stops_default: Bool = false,  // A column that wasn't read may give the person's events.
 }
 
 // One appearance of a person in a row. Mentions of the same person have the same `person`.
@@ -17,11 +18,14 @@ pub data Mention { person: Size, household: Size, is_named: Bool, terms: Terms }
 pub data Guest { person: Size, household: Size, is_named: Bool, events: List<Event> }
 
 // Some row of the person's gives them the event, and none rules it out. A default only counts for
-// someone whose events no row states.
+// someone whose events no row states, or may state in a column that wasn't read.
 pub spec fn is_due(mentions: [Mention], event: Event) -> Bool {
-  is_any_stated = any mention in mentions { mention.terms.is_stated }
+  is_default_off = any mention in mentions {
+    mention.terms.is_stated or mention.terms.stops_default
+  }
+
   is_given = any mention in mentions {
-    mention.terms.invited.has(event) and (mention.terms.is_stated or not is_any_stated)
+    mention.terms.invited.has(event) and (mention.terms.is_stated or not is_default_off)
   }
 
   is_given and every mention in mentions { not mention.terms.ruled_out.has(event) }
@@ -38,13 +42,14 @@ fn events_for(mentions: [Mention], event_count: Size) -> List<Event> {
   claim every event in 0..event_count { result.has(event) == is_due(mentions, event) }
   claim result == due_events(mentions, event_count)
 
-  is_any_stated = mentions.any(mention => mention.terms.is_stated)
+  may_use_default =
+    not mentions.any(mention => mention.terms.is_stated or mention.terms.stops_default)
   var events = List<Event>()
   for event in 0..event_count {
     invariant events == due_events(mentions, event)
 
     is_given = mentions.any(mention => {
-      mention.terms.invited.has(event) and mention.terms.is_stated == is_any_stated
+      mention.terms.invited.has(event) and (mention.terms.is_stated or may_use_default)
     })
 
     if is_given and not mentions.any(mention => mention.terms.ruled_out.has(event)) {

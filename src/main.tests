@@ -192,7 +192,8 @@ fn meanwhile_of(fragment: Str) -> Text {
 }
 
 fn answer_ok_to_all() {
-  write_file("out/questions.csv", output("questions.csv").replace("ok.]\",,", "ok.]\",ok,"))
+  answers = csv.rows(output("questions.csv"), ',')[1..].map(cells => "{cells[6]},ok\n")
+  write_file("out/questions.csv", "Id,Answer\n{answers.join("")}")
 }
 
 test "--default doesn't override a column headed “Evening only”" with scenarios {

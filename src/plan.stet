@@ -73,6 +73,15 @@ fn build(listed: Roll, same: Overlap, events: Events, edit questions: Questions)
     }
   }
 
+  // The default invites nobody whose events may be in a column that wasn't read.
+  claim every party in result.parties {
+    every member in party.members {
+      every event in 0..events.names.size {
+        if party.events.has(event) { overrides_no_column(listed, same, member.person, event) }
+      }
+    }
+  }
+
   // Whoever is due an event is listed just once, in a party that has it.
   claim every person in same.person_of {
     every event in 0..events.names.size {
@@ -125,7 +134,10 @@ fn build(listed: Roll, same: Overlap, events: Events, edit questions: Questions)
   prove every party in all_parties {
     every member in party.members {
       every event in 0..events.names.size {
-        if party.events.has(event) { is_allowed(listed, same, member.person, event) }
+        if party.events.has(event) {
+          is_allowed(listed, same, member.person, event)
+            and overrides_no_column(listed, same, member.person, event)
+        }
       }
     }
   } by {
@@ -166,6 +178,16 @@ spec fn is_allowed(listed: Roll, same: Overlap, person: Size, event: Event) -> B
   }
 }
 
+spec fn overrides_no_column(listed: Roll, same: Overlap, person: Size, event: Event) -> Bool {
+  has_unread_column = any at, seat in listed.seats {
+    same.person_of.get(at) == person and seat.terms.stops_default
+  }
+
+  not has_unread_column or any at, seat in listed.seats {
+    same.person_of.get(at) == person and seat.terms.is_stated and seat.terms.invited.has(event)
+  }
+}
+
 proof fn due_is_allowed(
   listed: Roll,
   same: Overlap,
@@ -176,6 +198,7 @@ proof fn due_is_allowed(
   require are_mentions_in(listed, same, mentions), is_due(mentions_of(mentions, person), event)
 
   claim is_allowed(listed, same, person, event)
+  claim overrides_no_column(listed, same, person, event)
 }
 
 spec fn are_mentions_in(listed: Roll, same: Overlap, mentions: [Mention]) -> Bool {
@@ -373,13 +396,16 @@ fn fullest_name(own_seats: [Size], listed: Roll) -> Name? {
 
 fn describe(own_seats: [Size], host: Str, listed: Roll) -> Person {
   seats = own_seats.map(at => listed.seats[at])
+  may_use_default = not seats.any(seat => seat.terms.stops_default)
   Person {
     name: fullest_name(own_seats, listed),
     kind: if seats.any(seat => seat.kind is :child) { :child } else { :guest },
     host,
     sources: seats.map(seat => listed.entries[seat.entry].source),
     offers: seats
-      .filter(seat => seat.terms.is_stated or not seat.terms.invited.is_empty())
+      .filter(
+        seat => seat.terms.is_stated or (may_use_default and not seat.terms.invited.is_empty())
+      )
       .map(seat => seat.terms.invited),
   }
 }

@@ -307,3 +307,15 @@ test "two lists with one file name each have their own questions" {
   list = "Name,Extras\nSam Lee or Jo,2"
   expect asked_of([("bride/guests.csv", list), ("groom/guests.csv", list)]).size == 4
 }
+
+test "a guest whose default is stopped is asked about as one who has no events" {
+  lists = [
+    ("a.csv", "Guests,Address,Evening only\nAnn Wu,9 Hill Rd,x"),
+    ("b.csv", "Guests,Address\nAnn Wu,9 Hill Rd"),
+  ]
+
+  var asked = Questions.none_answered()
+  made = make(lists.map(((name, text)) => sheet.read(name, text, wedding())), wedding(), edit asked)
+  [question] = asked.asked.values().filter(one => one.topic is :events) else panic("one question")
+  expect made.parties.is_empty() and question.text.starts_with("Ann Wu has no events.")
+}

@@ -7,7 +7,7 @@ import ./people { Member }
 import ./questions { Questions, Source }
 import ./replies { Reply }
 import ./rows { Row }
-import ./sheet { Line, Sheet }
+import ./sheet { Line, Sheet, UnreadColumn }
 import ./words { Word }
 
 // A row that could be read. Its members are the seats from `first_seat` on.
@@ -62,11 +62,15 @@ pub fn Roll.may_have_held_row(self, entry: Entry) -> Bool {
 
 type Outcome = read(Row) | held(why: Text)
 
-data Reading { list: Text, line: Line, outcome: Outcome, may_use_default: Bool }
+// `silent` is for the members to whom the row gives no events.
+data Reading { list: Text, line: Line, outcome: Outcome, silent: Terms }
 
 pub fn collect(sheets: [Sheet], events: Events, edit questions: Questions) -> Roll {
   files = told_apart(sheets.map(list => copy file_name(list.name)), sheets.map(list => list.name))
-  for at, list in sheets { ask_about_unread_parts(list, files[at], edit questions) }
+  for at, list in sheets {
+    ask_about_unread_parts(list, files[at], events, edit questions)
+  }
+
   readings = sheets.flat_map(list => read_lines(list, events))
   sources = sources_for(readings)
 
@@ -74,12 +78,7 @@ pub fn collect(sheets: [Sheet], events: Events, edit questions: Questions) -> Ro
   for at, reading in readings {
     match reading.outcome {
       :read(row) => {
-        silent = Terms {
-          invited: if reading.may_use_default { copy events.usual } else { [] },
-          is_stated: false,
-        }
-
-        roll.add(sources[at], row, reading.line.replies, silent)
+        roll.add(sources[at], row, reading.line.replies, reading.silent)
         for doubt in row.doubts {
           questions.raise(:reading, [sources[at]], doubt, "Imported as the question says.")
         }
@@ -108,7 +107,7 @@ fn Roll.add(edit self, source: Source, row: Row, reply_cells: [Text], silent: Te
   // The default could give a companion more than the guest before them has.
   var fallback = silent
   for member in row.members {
-    if member.terms is not none { fallback = Terms { is_stated: false } }
+    if member.terms is not none { fallback.invited = [] }
     terms = member.terms else row.terms else fallback
     @seats.push(Seat { entry, name: member.name, kind: member.kind, terms })
   }
@@ -118,10 +117,13 @@ fn Roll.add(edit self, source: Source, row: Row, reply_cells: [Text], silent: Te
 fn read_lines(list: Sheet, events: Events) -> List<Reading> {
   var readings = List<Reading>()
   var is_below_heading = list.preamble.any(line => may_limit(words.split(line.text), events))
+  stops_default = list.unread_columns.any(column => is_about_events(column, events))
   for line in list.lines {
     outcome = Outcome.read(rows.read(line, events)) catch e { Outcome.held(e.why) }
-    may_use_default = not is_below_heading and line.ticks.is_empty()
-    readings.push(Reading { list: list.name, line, outcome, may_use_default })
+    may_use_default = not stops_default and not is_below_heading and line.ticks.is_empty()
+    invited: List<Size> = if may_use_default { events.usual } else { [] }
+    silent = Terms { invited, is_stated: false, stops_default }
+    readings.push(Reading { list: list.name, line, outcome, silent })
     if outcome is :held(_) and is_section_heading(line, events) { is_below_heading = true }
   }
 
@@ -139,6 +141,10 @@ fn is_section_heading(line: Line, events: Events) -> Bool {
 
 fn may_limit(phrase: [Word], events: Events) -> Bool {
   events.is_mentioned_in(phrase) or phrase.any(word => word.key == "only")
+}
+
+fn is_about_events(column: UnreadColumn, events: Events) -> Bool {
+  may_limit(words.split(column.heading), events)
 }
 
 // It may limit the events, as "Uni friends - evening" does, and no full name comes before that.
@@ -204,7 +210,7 @@ fn look_of(reading: Reading) -> Text {
 
 fn file_name(path: Str) -> Str { path.cut_last('/').1 else path }
 
-fn ask_about_unread_parts(list: Sheet, identity: Str, edit questions: Questions) {
+fn ask_about_unread_parts(list: Sheet, identity: Str, events: Events, edit questions: Questions) {
   for line in list.preamble {
     source = Source { place: "{list.name} row {line.number}", text: line.text, identity }
     questions.raise(
@@ -216,8 +222,14 @@ fn ask_about_unread_parts(list: Sheet, identity: Str, edit questions: Questions)
   }
 
   for column in list.unread_columns {
-    source = Source { place: list.name, text: "column {column}", identity }
-    text = "The column {column} isn't understood. Does it say who is invited, or to what?"
-    questions.raise(:list, [source], text, "It isn't read.")
+    source = Source { place: list.name, text: "column {column.label()}", identity }
+    text = "The column {column.label()} isn't understood. Does it say who is invited, or to what?"
+    var meanwhile = "It isn't read."
+    if is_about_events(column, events) {
+      meanwhile += " It may be about events, so it stops --default for this list's guests."
+        + " Renaming a heading such as “Dinner choice” lifts this, but answering ok doesn't."
+    }
+
+    questions.raise(:list, [source], text, meanwhile)
   }
 }

@@ -49,11 +49,18 @@ pub fn Line.cell(self, column: Column) -> Str {
   if @cells.get(column) is some(text) { text } else { "" }
 }
 
+// A column that has something in it, but isn't understood. `number` counts from 1.
+pub data UnreadColumn { number: Size, heading: Text }
+
+pub fn UnreadColumn.label(self) -> Text {
+  if @heading.is_empty() { "number {@number}" } else { "“{@heading}”" }
+}
+
 pub data Sheet {
   name: Text,
   lines: List<Line> = [],
   preamble: List<Line> = [],  // What's above the headings.
-  unread_columns: List<Text> = [],
+  unread_columns: List<UnreadColumn> = [],
 }
 
 // A .txt file with no tabs between words has a row on each line. Anything else is a table with
@@ -155,9 +162,7 @@ fn read_table(name: Str, text: Str, events: Events) -> Sheet {
   for at, purpose in purposes {
     is_used = body.any(row => row.cells.get(at) is some(cell) and not cell.is_empty())
     if purpose is :unknown and is_used {
-      sheet.unread_columns.push(
-        if headings[at].is_empty() { "number {at + 1}" } else { "“{headings[at]}”" }
-      )
+      sheet.unread_columns.push(UnreadColumn { number: at + 1, heading: headings[at] })
     }
   }
 

@@ -7,13 +7,13 @@ test "columns are found by their headings, below any title" {
   expect (line.number, line.cell(:guests), line.replies) == (4, "Sam", ["yes"])
   expect line.ticks == [Tick { events: [1], text: "x" }]
   expect found.preamble.map(above => above.text) == ["Our side"]
-  expect found.unread_columns == ["“Gift”"]
+  expect found.unread_columns.map(column => column.label()) == ["“Gift”"]
 }
 
 test "“Guests” gives way to “Name”, and is asked about" {
   found = sheet("Guests,Name,\n2,Sam,x\n")
   expect found.lines[0].cell(:guests) == "Sam"
-  expect found.unread_columns == ["“Guests”", "number 3"]
+  expect found.unread_columns.map(column => column.label()) == ["“Guests”", "number 3"]
 }
 
 test "a comma without quotes belongs to the only column" {
