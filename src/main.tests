@@ -111,18 +111,21 @@ test "a kill, a power loss or a failing disk never loses the answers" with scena
   })
 }
 
-// Runs one list. Returns each household's imported replies as y, n or -, and the open questions.
+// Shows each household's imported replies as y, n or -.
+fn imported_replies() -> Text {
+  csv.rows(output("import.csv"), ',')[1..]
+    .group_by(line => line[1])
+    .map((_, lines) => { lines.map(line => mark_for(line[10])).join("") })
+    .join(" ")
+}
+
+// Runs one list. Returns its imported replies, and the open questions.
 fn replies_to(headings: Str, rows: [Text]) -> (Text, Text) {
   write_file("list.csv", "Guests,Events,Address,{headings}\n{rows.join("\n")}\n")
   ran = run_command("--events ceremony,dinner -o out list.csv")
   open = ran.stdout.cut_text("may change:\n").1 else ""
   expect ran.exit_code == if open.is_empty() { 0 } else { 1 }
-
-  households = csv.rows(output("import.csv"), ',')[1..]
-    .group_by(line => line[1])
-    .map((_, lines) => { lines.map(line => mark_for(line[10])).join("") })
-
-  (households.join(" "), open.lines().map(line => line.trim()).join(", "))
+  (imported_replies(), open.lines().map(line => line.trim()).join(", "))
 }
 
 table mark_for(reply: Str) -> Str {
@@ -226,5 +229,39 @@ test "--default doesn't override a column headed “Evening only”" with scenar
     imported = output("import.csv")
     answer_ok_to_all()
     expect run_on(lists, "--default all").exit_code == 0 and output("import.csv") == imported
+  })
+}
+
+test "an unticked checkbox under an event doesn't hold its row back" with scenarios {
+  with_tool(() => {
+    lines: List<Text> = [
+      "Guests,All day,Evening,Address,RSVP",
+      "Ann Wu,TRUE,FALSE,9 Hill Rd,FALSE",
+      "Bob Fox,FALSE,TRUE,4 Mill Lane,TRUE",
+    ]
+
+    meanings = "--means 'all day=ceremony, dinner' --means evening=dinner"
+    expect run_on([("list.csv", lines)], meanings) == CommandResult {
+      stdout: """
+        2 households in 2 parties
+
+        Event     Named  Unnamed  Headcount
+        ceremony      1        0          1
+        dinner        2        0          2
+
+        No questions are open.
+
+        """,
+    }
+
+    expect imported_replies() == "- y"
+  })
+}
+
+test "an unticked checkbox doesn't decline" with scenarios {
+  with_tool(() => {
+    tom = "Tom Ray,dinner only,27 Quay St"
+    expect replies_to("RSVP,Number attending", ["{ann},FALSE,0", "{foxes},false,2", "{tom},TRUE,1"])
+      == ("- yy y", "")
   })
 }
