@@ -181,3 +181,53 @@ test "no row vanishes, whatever is in it" (jumble: Jumble, starts_with_name: Boo
       )
   }
 }
+
+table Checkbox | saved: Str | typed: Str {
+  unticked     | "FALSE"    | ""
+  lower_case   | " false "  | ""
+  capitalized  | "False"    | ""
+  ticked       | "TRUE"     | "TRUE"
+  empty        | ""         | ""
+  no           | "no"       | "no"
+  zero         | "0"        | "0"
+  two          | "2"        | "2"
+}
+
+// "Supper" means the same as "Dinner", so with both, one isn't understood.
+table BoxHeading | text: Str {
+  rsvp           | "RSVP"
+  coming         | "# coming"
+  ceremony       | "Ceremony"
+  dinner         | "Dinner"
+  evening        | "Evening?"
+  supper         | "Supper"
+}
+
+// A column of checkboxes often runs on below the guests.
+table Boxed | cells: Str {
+  couple    | "Sam and Jo Lee,,12 Elm St"
+  single    | "Sam Lee,dinner,12 Elm St"
+  neighbor  | "Ann Wu,,9 Hill Rd"
+  heading   | "Dinner only,,"
+  blank     | ",,"
+}
+
+type BoxHeadings = List<BoxHeading> where it.size <= 3
+type BoxedRows = List<(Boxed, [Checkbox; 3])> where it.size <= 4
+
+fn outputs(headings: [BoxHeading], rows: BoxedRows, write: fn(Checkbox) -> Text) -> List<Text> {
+  var text = "Guests,Events,Address{headings.map(heading => ",{heading.text}").join("")}\n"
+  for (row, boxes) in rows {
+    text += "{row.cells}{boxes[..headings.size].map(box => ",{write(box)}").join("")}\n"
+  }
+
+  events = Events("ceremony, dinner, party", ["evening=dinner, party", "supper=dinner"], "all")
+  var questions = Questions.none_answered()
+  made = plan.make([sheet.read("a.csv", text, events)], events, edit questions)
+  asked = questions.asked.values().map(question => question.text)
+  [import_file(made, events), labels_file(made), summary(made, events, questions)] + asked
+}
+
+test "an unticked checkbox is an empty cell" (headings: BoxHeadings, rows: BoxedRows) {
+  expect outputs(headings, rows, box => box.saved) == outputs(headings, rows, box => box.typed)
+}
