@@ -6,7 +6,6 @@ Each says what the program does today, and then the alternative.
 2. Should a row that's held back hold its guests back on other lists? Today "Sam Lee (tbc), dinner only" is asked about, while another list's "Sam Lee, all" is imported with its reply. Sam could wait outside the import.
 3. Should a note that names a guest hold back a plain "yes"? Today "Jo is away" goes unnoticed, and Jo is marked as attending. Asking would also catch "Jo is vegetarian".
 4. Should a plain "yes" count for "Ann and kids"? Today Ann is marked as attending, and the number of children is asked. It could be held back, as it is for "Ann + 2 kids".
-5. Does FALSE under RSVP decline? Today it does, though it's also what a checkbox that nobody has ticked is saved as. It could mean no reply yet.
 6. Should a no about two households hold once a third row has people from both? Today they become one household, and the no is listed as "no longer asked". A question could be opened.
 7. Should different guests at "12 Elm St, Leeds" and "12 Elm St, Leeds LS1 4AB" be asked about? Today they get two labels and no question.
 8. Is a column headed "#" ever a number of guests? Today it's ignored without a question, as row numbers. It could be asked about.
@@ -40,6 +39,7 @@ Reading rows
 - A guest's own events replace the row's. If they only repeat the row's, as in "Sam (dinner), dinner only", what either rules out stays ruled out.
 - Under an event's heading, "no" rules the event out for everyone in the row whose own events don't include it, and a blank just doesn't invite.
 - Under a `--means` word, "no" rules out those of its events that no other column ticks. A row is held back if its ticks cover all that a "no" is for, as a tick under "Evening" does a "no" under "Party".
+- A row with nothing but unticked checkboxes under replies or events is a blank row. Under Plus one or Children, FALSE means no.
 - A row without events gives none, unless `--default` says. Its guests wait outside the import, with a question.
 - `--default` doesn't apply in a list that has a column for an event, or below a title or a heading row such as "Evening only". It never adds to events that another row states for the same person, and isn't for anyone who comes after a guest with events of their own, as in "Sam (dinner only) + 1".
 - A column that's asked about stops `--default` for its list's guests if its heading has an event or "only" in it, as a title would. That holds even if they're also in a row without events on another list. An empty column isn't asked about, so it stops nothing.
@@ -62,7 +62,7 @@ Replies
 - A reply that's in question doesn't count as disagreeing. So "all" on one list is recorded while "2" from the same four people on the other is asked about.
 - "No", "all" and a "0" that isn't beside an empty reply cell are for everyone in the row. So is a plain "yes", unless the row has unnamed places, or it has several guests and either another of the household's replies is in question, or a note or an unknown column holds it back, as README.md says.
 - A number in an unknown column holds back a "yes" only if it's the whole cell, as "2" or "two" is. Answering ok about the note or the column doesn't release the "yes".
-- Of two reply cells, only one with nothing in it is empty. "Pending" or "-" brings nobody, so it agrees with 0, but not with "yes", "no" or 2.
+- Of two reply cells, only one with nothing in it, or only FALSE, is empty. "Pending" or "-" brings nobody, so it agrees with 0, but not with "yes", "no" or 2.
 - Two cells in words agree if they say the same of each person, as "yes" and "all" do. Two equal numbers count as that number alone.
 - Three or more reply columns are one reply too, and all their cells have to agree.
 - A number isn't recorded while the household may be larger than it looks, because of an open match, uncounted companions or a row that's held back.

@@ -53,6 +53,9 @@ Save each spreadsheet as CSV in UTF-8, with a row of headings. Only the guests' 
 | Plus one, Children | `yes`, `no`, a number or names |
 | Last name, Total, Notes, Address, City, State, Postcode, Country | what you'd expect |
 
+A spreadsheet saves an unticked checkbox as `FALSE`. So a cell with only that in it, in capitals or
+not, is empty under a reply heading, an event's name or a `--means` word. Type `no` to mean no.
+
 A row that could mean two things, such as `Lee, Sam` or `Tom Ray (maybe)`, is held back whole and
 asked about. If a real name is mistaken for a remark, put it in square brackets: `[Julia Child]`.
 Lists have to be in English. NOTES.md has the finer rules.

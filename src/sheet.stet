@@ -146,27 +146,40 @@ fn read_table(name: Str, text: Str, events: Events) -> Sheet {
 
   headings = rows[top].cells
   purposes = purposes_of(headings, events)
-  body = rows[top + 1..]
+  has_checkboxes =
+    headings.map(heading => purpose_of(heading, events) is :known(:reply) | :ticks(_))
+  var body = List<List<Text>>()
   var sheet = Sheet { name, preamble: rows[..top].map(row => bare_line(row)) }
-  for row in body {
+  for row in rows[top + 1..] {
     // With one column, a separator can only be part of the text.
-    cells: List<Text> = if purposes.size == 1 {
+    written: List<Text> = if purposes.size == 1 {
       [row.cells.join("{Char(separator)} ")]
     } else {
       row.cells
     }
 
-    sheet.lines.push(line_for(Record { number: row.number, cells }, purposes))
+    cells = without_unticked(written, has_checkboxes)
+    if cells.all(cell => cell.is_empty()) { continue }
+    sheet.lines.push(line_for(Record { number: row.number, cells: written }, cells, purposes))
+    body.push(cells)
   }
 
   for at, purpose in purposes {
-    is_used = body.any(row => row.cells.get(at) is some(cell) and not cell.is_empty())
+    is_used = body.any(cells => cells.get(at) is some(cell) and not cell.is_empty())
     if purpose is :unknown and is_used {
       sheet.unread_columns.push(UnreadColumn { number: at + 1, heading: headings[at] })
     }
   }
 
   sheet
+}
+
+// A spreadsheet saves a checkbox that nobody has ticked as FALSE.
+fn without_unticked(cells: [Text], has_checkboxes: [Bool]) -> List<Text> {
+  List.filled_by(cells.size, at => {
+    is_unticked = has_checkboxes.get(at) == true and cells[at].equals_no_case_ascii("false")
+    if is_unticked { "" } else { cells[at] }
+  })
 }
 
 // If two columns have the same purpose, the second is unknown, so that it's asked about. A reply
@@ -210,10 +223,11 @@ fn bare_line(row: Record) -> Line {
 
 fn joined(cells: [Text]) -> Text { cells.filter(cell => not cell.is_empty()).join(" | ") }
 
-fn line_for(row: Record, purposes: [Purpose]) -> Line {
+// `cells` is what's read. The row is quoted, and known to its answers, as it's written.
+fn line_for(row: Record, cells: [Text], purposes: [Purpose]) -> Line {
   var line = bare_line(row)
   for at, purpose in purposes {
-    text = if at < row.cells.size { row.cells[at][..] } else { "" }
+    text = if at < cells.size { cells[at][..] } else { "" }
     match purpose {
       :known(:reply) => line.replies.push(text)
       :known(column) => line.cells[column] = text

@@ -66,3 +66,11 @@ test "no blanks around its lines change how a .txt file is read" {
   text = ["Sam Lee", "", "Family", "Jo Ray"].map(line => "{before}{line}{after}\r\n").join("")
   expect guests_and_events(sheet(text, "a.txt")) == ["Sam Lee|", "Family|", "Jo Ray|"]
 }
+
+test "FALSE stays as it is under other headings, and in the row that's quoted" {
+  [line] = sheet("Name,Plus one,Gift,Dinner,RSVP\nSam,FALSE,FALSE,FALSE,FALSE\n").lines
+    else panic("one row")
+  expect line.cell(:companion) == "FALSE" and line.unread == ["FALSE"]
+  expect line.ticks[0].text == "" and line.replies == [""]
+  expect line.text == "Sam | FALSE | FALSE | FALSE | FALSE"
+}
