@@ -265,3 +265,14 @@ test "an unticked checkbox doesn't decline" with scenarios {
       == ("- yy y", "")
   })
 }
+
+test "a plain yes isn't recorded beside a note that names a guest" with scenarios {
+  with_tool(() => {
+    expect replies_to("RSVP,Notes", [
+      "{lees},yes,just Sam and Jo",
+      "{foxes},yes,kim is away",
+      "{ann},yes,Ann is vegetarian",
+      "Priya and Dev Patel,dinner only,27 Quay St,yes,driving from Devon",
+    ]) == ("---- -- y yy", "2 reply")
+  })
+}
