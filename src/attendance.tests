@@ -168,12 +168,20 @@ test "two reply cells are one reply" (family: Family, cells: [(Heading, Cell); 2
 }
 
 // Something else in the row. "Table" is a column that's understood, and "Meals" isn't.
-type Aside = asked_note | quiet_note | seating(Heads) | meals(Heads) | gift | untitled(Heads)
+type Aside =
+  | asked_note
+  | quiet_note
+  | note_on(Adult)
+  | seating(Heads)
+  | meals(Heads)
+  | gift
+  | untitled(Heads)
 
 fn Aside.column(self) -> (Text, Text) {
   match self {
     :asked_note => ("Notes", "Jo can't make it")
     :quiet_note => ("Notes", "vegetarian")
+    :note_on(adult) => ("Notes", "{first_names[adult]} is away")
     :seating(number) => ("Table", "{number}")
     :meals(heads) => ("Meals", "{heads}")
     :gift => ("Gift", "vase")
@@ -184,6 +192,7 @@ fn Aside.column(self) -> (Text, Text) {
 fn Aside.may_mean_fewer(self, family: Family) -> Bool {
   match self {
     :asked_note => true
+    :note_on(adult) => family.names().has(first_names[adult])
     :meals(heads) | :untitled(heads) => heads < family.size()
     :quiet_note | :seating(_) | :gift => false
   }

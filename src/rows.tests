@@ -252,3 +252,28 @@ test "“Jo + dinner” doesn't take the row's other events from Jo" {
 test "“Sam only, ceremony” isn't “Sam, ceremony only”" {
   expect row("Sam and Jo|Sam only, ceremony") fails Unclear { .. }
 }
+
+test "a note puts a yes in doubt just when it has a guest's first name as a whole word" {
+  (guests, name) = each(
+    ("Sam and Jo Lee|", "Jo"),
+    ("Sam and Zoë Lee|", "Zoe"),
+    ("Sam Lee and son Max|", "Max"),
+    ("Sam Lee|Jo Ray", "Jo"),
+    ("Mr and Mrs John Lee|", "John"),
+    ("Sam and Mary-Jane Lee|", "Mary-Jane"),
+    ("Sam Lee and Mary Ann Lee|", "Mary"),
+    ("Sam Lee and A. Robert Lee|", "Robert"),
+    ("Sam Lee and [April Child]|", "April"),
+  )
+
+  headings = "Name|Plus one|Notes"
+  written = each(name.lower_ascii(), name.upper_ascii())
+  for note in ["@", "just @.", "Pat/@", "(@)", "[@ away]", "'@'", "ill...@- flu", "@’s away"] {
+    found = row("{guests}|{note.replace("@", written)}", headings)
+    expect found.may_be_fewer and found.doubts.is_empty()
+  }
+
+  for note in ["@ton", "de@", "@-Lou", "a vase from Mr Lee", "Pat is away"] {
+    expect not row("{guests}|{note.replace("@", written)}", headings).may_be_fewer
+  }
+}
