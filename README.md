@@ -72,12 +72,18 @@ A row's two reply cells are one reply, in either order.
 
 ### A plain yes that may be for fewer
 
-A plain `yes` for a row of several people isn't recorded, and you're asked whom it's for, if the row
-has a note that's asked about, such as `only 2 coming`, or if a column that isn't understood holds a
-whole number smaller than the row's number of people. The note or the column keeps its own question.
+A plain `yes` for a row of several people isn't recorded, and you're asked whom it's for, if:
+
+- The row has a note that's asked about, such as `only 2 coming`. The note keeps its own question.
+- Its note has the first name of one of its guests, as a whole word in any case, as in `just Sam and
+  Jo`. So `Jo is vegetarian` gets the reply asked about too.
+- A column that isn't understood holds a whole number smaller than the row's number of people. The
+  column keeps its own question.
+
 Write `all` to record everyone.
 
-This can't catch every wording. A note like `Jo is away` goes unnoticed, so Jo is marked as attending.
+This can't catch every wording. A note without a name, such as `she is away`, can still go unnoticed,
+and then everyone is marked as attending.
 
 ## What's proved, and what's tested
 

@@ -12,8 +12,15 @@ fn join_parts(parts: [Text]) -> Text { parts.filter(part => not part.is_empty())
 
 // An initial isn't enough for a guest to find their invitation by.
 pub fn Name.has_first_name(self) -> Bool {
-  words.split(@given.replace(".", " "))
-    .any(word => word.key.char_count() > 1 or not word.key.is_ascii())
+  words.split(@given.replace(".", " ")).any(word => not is_initial(word))
+}
+
+fn is_initial(word: Word) -> Bool { word.key.char_count() <= 1 and word.key.is_ascii() }
+
+// The key of the word that they go by, which is "mary" for Mary Ann, and "robert" for J. Robert.
+pub fn Name.first_name_key(self) -> Text? {
+  given = words.split(@given)
+  (given.first_where(word => not is_initial(word)) else given.first())?.key
 }
 
 pub fn Name.is_complete(self) -> Bool { @has_first_name() and not @surname.is_empty() }

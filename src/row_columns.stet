@@ -144,6 +144,12 @@ fn Row.check_notes(edit self, cell: Str, events: Events) {
     @doubts.push("The note “{cell}” wasn't acted on. Does it change the invitation?")
     @may_be_fewer = true
   }
+
+  // "Jo is away" leaves the invitation as it is, so only the reply is asked about.
+  keys = words.whole_keys(cell)
+  if @members.any(member => member.name?.first_name_key() is some(key) and keys.has(key)) {
+    @may_be_fewer = true
+  }
 }
 
 // A number under a heading such as "Meals ordered" may be how many are coming.

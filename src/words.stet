@@ -48,6 +48,20 @@ pub fn key_of(text: Str) -> Text { text_search.fold(text).replace("’", "'").re
 
 pub fn keys(words: [Word]) -> List<Text> { words.map(word => word.key) }
 
+// Returns the keys to look for a name among. "Jo" is in "[Jo]", "'Jo'", "ill...Jo" and "Jo's", but
+// not in "Joan" or "Jo-Ann".
+pub fn whole_keys(text: Str) -> Set<Text> {
+  opened = text.replace("[", " ")
+  var found = Set.of(keys(split(opened)))
+  for word in split(opened.replace(".", " ")) {
+    found.add(word.key.trim_chars(edge_marks).trim_suffix("'s"))
+  }
+
+  found
+}
+
+const edge_marks = ascii_set("-'")
+
 // Returns the keys with a space between each two, to compare with a fixed phrase.
 pub fn phrase(words: [Word]) -> Text { keys(words).join(" ") }
 
