@@ -276,3 +276,33 @@ test "a plain yes isn't recorded beside a note that names a guest" with scenario
     ]) == ("---- -- y yy", "2 reply")
   })
 }
+
+test "one list's “all” isn't recorded while another's “2” is asked about" with scenarios {
+  with_tool(() => {
+    lists: List<(Str, List<Text>)> = [
+      ("bride.csv", ["Guests,Events,Address,RSVP", "{lees},all", "{foxes},all", "{ann},yes"]),
+      (
+        "groom.csv",
+        ["Guests,Events,Address,RSVP,Number attending", "{lees},,2", "{foxes},no,2", "{ann},,"],
+      ),
+    ]
+
+    expect run_on(lists).stdout.ends_with("may change:\n  2 reply\n")
+    expect imported_replies() == "---- -- y"
+    expect meanwhile_of("reply “2”").contains("anyone in this row, even from another row")
+
+    answer_ok_to_all()
+    expect run_on(lists).exit_code == 0 and imported_replies() == "---- -- y"
+  })
+}
+
+test "a reply that's asked about only holds back the guests in its row" with scenarios {
+  with_tool(() => {
+    ran = run_on([
+      ("bride.csv", ["Guests,Events,Address,RSVP", "{lees},\"Sam and Jo yes, others no\""]),
+      ("groom.csv", ["Guests,Events,Address,RSVP", "Sam and Jo Lee,dinner only,12 Elm St,1"]),
+    ])
+
+    expect ran.stdout.ends_with("may change:\n  1 reply\n") and imported_replies() == "--nn"
+  })
+}
