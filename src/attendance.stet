@@ -112,6 +112,13 @@ pub spec fn is_no_guess(roll: Roll, same: Overlap, person: Size, attends: Bool) 
   }
 }
 
+// One of the person's rows has a reply that can't be assigned to its members.
+pub spec fn has_unassigned_reply(roll: Roll, same: Overlap, person: Size) -> Bool {
+  any at, seat in roll.seats {
+    same.person_of.get(at) == person and not stands(roll, same, seat.entry)
+  }
+}
+
 pub spec fn has_declined(roll: Roll, same: Overlap, person: Size) -> Bool {
   any at, seat in roll.seats {
     entry = roll.entries[seat.entry]

@@ -328,7 +328,8 @@ fn expected_for_lees(rows: [LeeRow], extra: Extra) -> (Map<Text, Text>, Bool) {
 
     given = rows.filter(row => row.members().has(name)).map(row => row.offer.gives).join("")
     if said.size == 1 and given.bytes.all(event => covered.bytes.has(event)) {
-      marks[name] = said.keys()[0]
+      is_in_doubt = rows.any(row => row.members().has(name) and not standing.has(row))
+      if not is_in_doubt { marks[name] = said.keys()[0] }
     } else if not said.is_empty() {
       is_asked = true
     }

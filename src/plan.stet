@@ -113,6 +113,15 @@ fn build(listed: Roll, same: Overlap, events: Events, edit questions: Questions)
     }
   }
 
+  // Nobody is marked as attending or declined while a reply in one of their rows is unassigned.
+  claim every party in result.parties {
+    every member in party.members {
+      if attendance.has_unassigned_reply(listed, same, member.person) {
+        not result.attends.has(member.person)
+      }
+    }
+  }
+
   // Each invited household has just one label, and no other household has any.
   claim every party in result.parties {
     result.labels.count(label => label.household == party.household) == 1

@@ -94,6 +94,9 @@ fn expected_lines(rows: [TrueRow]) -> List<Text> {
   everyone = Set.of(mentions.map(mention => mention.0)).keys()
   full_replies =
     rows.filter(row => row.reply == everyone.size and row.members().size == everyone.size)
+  in_doubt = rows
+    .filter(row => row.reply is not none and not full_replies.has(row))
+    .flat_map(row => row.members().map(member => member.0))
   everyone.filter_map(name => {
     offers = mentions.filter(mention => mention.0 == name).map(mention => mention.1)
     due = ["c", "d", "p"].filter(event => {
@@ -102,7 +105,8 @@ fn expected_lines(rows: [TrueRow]) -> List<Text> {
     })
 
     replied_to = full_replies.flat_map(row => row.members()).filter(member => member.0 == name)
-    attends = due.all(event => replied_to.any(member => member.1.gives.contains(event)))
+    attends = not in_doubt.has(name)
+      and due.all(event => replied_to.any(member => member.1.gives.contains(event)))
     shown = if name.starts_with("child") { "" } else { name[..] }
     if due.is_empty() {
       none
