@@ -2,7 +2,6 @@
 
 ## Open questions about the spec
 Each says what the program does today, and then the alternative.
-1. Should a reply that's in question hold back another list's? Today "all" on one list marks four people as attending, while "2" from the same four on the other is asked about. They could all be left unmarked until that's settled.
 2. Should a row that's held back hold its guests back on other lists? Today "Sam Lee (tbc), dinner only" is asked about, while another list's "Sam Lee, all" is imported with its reply. Sam could wait outside the import.
 4. Should a plain "yes" count for "Ann and kids"? Today Ann is marked as attending, and the number of children is asked. It could be held back, as it is for "Ann + 2 kids".
 6. Should a no about two households hold once a third row has people from both? Today they become one household, and the no is listed as "no longer asked". A question could be opened.
@@ -21,6 +20,7 @@ Each says what the program does today, and then the alternative.
 8. A row's reply never marks more people as attending than its reply columns say are coming.
 9. A reply never changes anyone's events, party or label, or a headcount.
 10. `--default` invites nobody from a list that has an unread column about events.
+11. Nobody is marked as attending or declined if any row of theirs has a reply that couldn't be assigned.
 
 ## Other rules
 The import
@@ -58,7 +58,7 @@ Overlap
 
 Replies
 - A reply is recorded for all of a guest's events, or not at all. It isn't if two rows disagree, or if another row gives more events than the reply was for. A reply in a row without events is for whatever events the guest has.
-- A reply that's in question doesn't count as disagreeing. So "all" on one list is recorded while "2" from the same four people on the other is asked about.
+- Guests whose replies wait on a "Whom is the reply for" are still asked about if two of their other rows disagree, or a reply is for too few of their events.
 - "No", "all" and a "0" that isn't beside an empty reply cell are for everyone in the row. So is a plain "yes", unless the row has unnamed places, or it has several guests and either another of the household's replies is in question, or a note or an unknown column holds it back, as README.md says.
 - A note has a guest's first name if it has the first word of it, apart from initials: "Mary" for Mary Ann Lee. Accents don't count. "Jo's" has Jo's name, but "Jo-Ann" and a nickname don't.
 - A number in an unknown column holds back a "yes" only if it's the whole cell, as "2" or "two" is. Answering ok about the note or the column doesn't release the "yes".

@@ -70,6 +70,12 @@ A row's two reply cells are one reply, in either order.
   exactly that many people, so `no` agrees with `0`. Otherwise one question quotes both.
 - A cell beside an empty one is read by itself, except that a `0` there means no reply yet.
 
+### A reply that's asked about
+
+If a row gets the question "Whom is the reply for", nobody in that row has a reply recorded, from any
+row. So `all` on one list waits while `2` on the other is asked about. Answering ok doesn't release
+them, so correct the reply.
+
 ### A plain yes that may be for fewer
 
 A plain `yes` for a row of several people isn't recorded, and you're asked whom it's for, if:
@@ -89,13 +95,15 @@ and then everyone is marked as attending.
 
 The proofs start from what each row and each reply cell was read to say, and from which names were
 taken for one person. They stop at the plan that the files are written from. So a row that's held
-back rules nothing out, and a reply that can't be read, such as `no` beside `2`, declines for nobody.
-Both are asked about, but another list's events and reply for those guests are imported meanwhile.
+back rules nothing out. It's asked about, but another list's events and reply for its guests are
+imported meanwhile.
 
 Households and invitations:
 
 - Everyone who is due an invitation is in one party, once. It has exactly the events that their own
   rows give and don't rule out.
+- Once a row is marked as being in a list with an unread column about events, a guest to whom it
+  gives no events gets only those that another row states. Marking those rows is only tested.
 - A guest's party is in the household that all their own rows are in. Two members of one row are
   never one person.
 - Rows are one household only if a chain of shared people or addresses links them.
@@ -110,7 +118,9 @@ Households and invitations:
 Replies:
 
 - A guest's reply is recorded just when a reply that counts, in one of their own rows, gives it, no
-  other that counts disagrees, and those replies cover all the guest's events.
+  other that counts disagrees, those replies cover all the guest's events, and none of their rows has
+  a reply that doesn't count.
+- Nobody is marked as attending or declined if any of their rows has a reply that can't be assigned.
 - Nobody is marked as attending if the reply in any of their rows declines for them.
 - A reply that's a number above zero, with no names or `all` beside it, counts only if it's the
   number of people in its row, nobody in the household is missing from that row, and the household's

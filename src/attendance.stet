@@ -80,8 +80,12 @@ spec fn is_vote(roll: Roll, same: Overlap, at: Size, attends: Bool) -> Bool {
   stands(roll, same, seat.entry) and entry.reply.says(at - entry.first_seat, attends)
 }
 
-// One of the guest's rows says so, none says otherwise, and the replies cover all their events.
 pub spec fn is_settled(roll: Roll, same: Overlap, guest: Guest, attends: Bool) -> Bool {
+  is_agreed(roll, same, guest, attends) and not has_unassigned_reply(roll, same, guest.person)
+}
+
+// One of the guest's rows says so, none says otherwise, and the replies cover all their events.
+spec fn is_agreed(roll: Roll, same: Overlap, guest: Guest, attends: Bool) -> Bool {
   is_said = any at in 0..roll.seats.size {
     same.person_of.get(at) == guest.person and is_vote(roll, same, at, attends)
   }
@@ -142,7 +146,8 @@ pub fn record(
   }
 
   guest_for = Map.of(guests, guest => (guest.person, guest))
-  all_votes = votes(roll, same, guests, edit questions)
+  (all_votes, unassigned) = votes(roll, same, guests, edit questions)
+  in_doubt = people_in(unassigned, roll, same)
   votes_for = all_votes.group_by(vote => vote.person)
   prove every guest in guests { guest_for.get(guest.person) == guest }
   var attendance = Map<Size, Bool>()
@@ -164,7 +169,8 @@ pub fn record(
     prove guest_for.get(person) is some(guest) and guest.person == person and guests.has(guest)
     prove own == all_votes.filter(vote => vote.person == person)
     proof own_votes(person, all_votes, roll, same)
-    if agreed_reply(guest_for[person], own, roll, same, edit questions) is some(attends) {
+    if agreed_reply(guest_for[person], own, roll, same, edit questions) is some(attends)
+        and not in_doubt.has(person) {
       attendance[person] = attends
     }
   }
@@ -172,7 +178,23 @@ pub fn record(
   attendance
 }
 
-// `own` is all the votes about the guest. It returns none, and asks, unless they settle it.
+fn people_in(entries: Set<Size>, roll: Roll, same: Overlap) -> Set<Size> {
+  proved require same.fits(roll)
+
+  claim every person: Size {
+    result.has(person)
+      == any at, seat in roll.seats { same.person_of[at] == person and entries.has(seat.entry) }
+  }
+
+  var found = Set<Size>()
+  for at, seat in roll.seats {
+    if entries.has(seat.entry) { found.add(same.person_of[at]) }
+  }
+
+  found
+}
+
+// `own` is all the votes about the guest. It returns none, and asks, unless they agree.
 fn agreed_reply(
   guest: Guest,
   own: [Vote],
@@ -182,9 +204,7 @@ fn agreed_reply(
 ) -> Bool? {
   proved require own.size > 0 and are_votes_about(guest.person, own, roll, same)
 
-  claim every attends: Bool {
-    (result == attends) == is_settled(roll, same, guest, attends)
-  }
+  claim every attends: Bool { (result == attends) == is_agreed(roll, same, guest, attends) }
 
   seats = own.map(vote => roll.seats[vote.seat])
   sources = seats.map(seat => roll.entries[seat.entry].source)
@@ -210,11 +230,18 @@ fn agreed_reply(
 
 const unrecorded = "This reply isn't imported."
 
-fn votes(roll: Roll, same: Overlap, guests: [Guest], edit questions: Questions) -> List<Vote> {
+// It also returns the rows whose replies can't be assigned, and asks whom those are for.
+fn votes(
+  roll: Roll,
+  same: Overlap,
+  guests: [Guest],
+  edit questions: Questions,
+) -> (List<Vote>, Set<Size>) {
   proved require are_everyone(guests, roll, same)
 
-  claim are_real(result, roll, same)
-  claim every at in 0..roll.seats.size { has_votes_of(at, result, roll, same) }
+  claim are_real(result.0, roll, same)
+  claim every at in 0..roll.seats.size { has_votes_of(at, result.0, roll, same) }
+  claim every at in 0..roll.entries.size { result.1.has(at) == not stands(roll, same, at) }
 
   sizes = household_sizes(guests)
   var readings = List<List<Answer>?>(), in_question = Set<Size>()
@@ -239,7 +266,7 @@ fn votes(roll: Roll, same: Overlap, guests: [Guest], edit questions: Questions) 
     readings.push(answers)
   }
 
-  var found = List<Vote>()
+  var found = List<Vote>(), unassigned = Set<Size>()
   for at, answers in readings {
     invariant every done, seat in roll.seats {
       if seat.entry < at { has_votes_of(done, found, roll, same) }
@@ -255,11 +282,12 @@ fn votes(roll: Roll, same: Overlap, guests: [Guest], edit questions: Questions) 
     if answers is some(clear) and not is_suspect {
       found.append(votes_in(roll, same, at, clear))
     } else {
+      unassigned.add(at)
       ask_who(entry, sizes[household], same.unsure.has(household), edit questions)
     }
   }
 
-  found
+  (found, unassigned)
 }
 
 fn votes_in(roll: Roll, same: Overlap, at: Size, answers: [Answer]) -> List<Vote> {
@@ -318,5 +346,7 @@ fn ask_who(entry: Entry, size: Int, is_unsure: Bool, edit questions: Questions) 
   text = "Whom is the reply {words.listed(quoted)} for, in a household {household}?"
     + " Write “all”, or names, as in “Sam and Jo yes, others no”."
     + if quoted.size > 1 { " The reply columns have to agree." } else { "" }
-  questions.raise(:reply, [entry.source], text, unrecorded)
+  meanwhile = "No reply is imported for anyone in this row, even from another row."
+    + " Answering ok doesn't change that."
+  questions.raise(:reply, [entry.source], text, meanwhile)
 }
