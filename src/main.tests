@@ -306,3 +306,30 @@ test "a reply that's asked about only holds back the guests in its row" with sce
     expect ran.stdout.ends_with("may change:\n  1 reply\n") and imported_replies() == "--nn"
   })
 }
+
+test "a “#” column that has a number twice is asked about" with scenarios {
+  with_tool(() => {
+    ran = run_on([
+      (
+        "bride.csv",
+        [
+          "Guests,#,Events,Address",
+          "Ann Wu,2,dinner only,9 Hill Rd",
+          "Bob and Kim Fox,2,dinner only,4 Mill Lane",
+        ],
+      ),
+      (
+        "groom.csv",
+        [
+          "#,Guests,Events,Address",
+          "2,Tom Ray,dinner only,27 Quay St",
+          "1,Priya Patel,dinner only,12 Elm St",
+        ],
+      ),
+    ])
+
+    expect ran.exit_code == 1 and ran.stdout.ends_with("may change:\n  1 list\n")
+    expect ran.stdout.contains("dinner        5        0          5")
+    expect output("questions.csv").contains("bride.csv: column “#”")
+  })
+}
