@@ -74,3 +74,32 @@ test "FALSE stays as it is under other headings, and in the row that's quoted" {
   expect line.ticks[0].text == "" and line.replies == [""]
   expect line.text == "Sam | FALSE | FALSE | FALSE | FALSE"
 }
+
+table Numbering | text: Str | number: Int? {
+  empty         | ""        | none
+  dash          | "-"       | none
+  remark        | "tbc"     | none
+  one           | "1"       | 1
+  two           | "2"       | 2
+  padded        | "02"      | 2
+  stop          | "2."      | 2
+  decimal       | "2.0"     | 2
+  word          | "Two"     | 2
+  doubtful      | "2?"      | 2
+  twenty        | "20"      | 20
+  large         | "150"     | 150
+}
+
+type Numberings = List<Numbering> where it.size <= 5
+
+test "a “#” column is ignored, unless a number is in it twice, and then it's like any unknown one" (
+  cells: Numberings,
+) {
+  rows = cells.map(cell => "{cell.text},Sam and Jo Lee,yes\n").join("")
+  found = sheet("#,Guests,RSVP\n{rows}")
+  numbers = cells.filter_map(cell => cell.number)
+  has_repeat = numbers.any(number => numbers.count(other => other == number) > 1)
+  expect found.lines
+    == sheet("{if has_repeat { "Extras" } else { "Id" }},Guests,RSVP\n{rows}").lines
+  expect found.unread_columns.map(column => column.heading) == if has_repeat { ["#"] } else { [] }
+}
