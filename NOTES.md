@@ -6,7 +6,6 @@ Each says what the program does today, and then the alternative.
 4. Should a plain "yes" count for "Ann and kids"? Today Ann is marked as attending, and the number of children is asked. It could be held back, as it is for "Ann + 2 kids".
 6. Should a no about two households hold once a third row has people from both? Today they become one household, and the no is listed as "no longer asked". A question could be opened.
 7. Should different guests at "12 Elm St, Leeds" and "12 Elm St, Leeds LS1 4AB" be asked about? Today they get two labels and no question.
-8. Is a column headed "#" ever a number of guests? Today it's ignored without a question, as row numbers. It could be asked about.
 10. Should "All day: yes, Evening: no" be read as all day? Today the row is held back, so a family that uses those columns as categories has to blank each "no".
 
 ## Rules that must always hold

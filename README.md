@@ -53,6 +53,10 @@ Save each spreadsheet as CSV in UTF-8, with a row of headings. Only the guests' 
 | Plus one, Children | `yes`, `no`, a number or names |
 | Last name, Total, Notes, Address, City, State, Postcode, Country | what you'd expect |
 
+A column headed `#` is ignored, as row numbers, unless a number is in it twice. Then it's asked about
+like any column that isn't understood. So numbers of guests under `#` go unnoticed if they all differ,
+as they may in a short list. Head that column `Total` to have it counted.
+
 A spreadsheet saves an unticked checkbox as `FALSE`. So a cell with only that in it, in capitals or
 not, is empty under a reply heading, an event's name or a `--means` word. Type `no` to mean no.
 

@@ -3,7 +3,7 @@ import csv
 import unicode
 import ./events { Events }
 import ./invitation { Event }
-import ./words { Unclear }
+import ./words { Unclear, Word }
 
 pub table Column | headings: Str {
   guests         | "name|names|guest name|guest names|full name|first name|first names|first|who"
@@ -145,7 +145,12 @@ fn read_table(name: Str, text: Str, events: Events) -> Sheet {
   }
 
   headings = rows[top].cells
-  purposes = purposes_of(headings, events)
+  var purposes = purposes_of(headings, events)
+  for at, heading in headings {
+    may_be_row_numbers = purposes[at] is :known(:irrelevant) and heading_key(heading) == "#"
+    if may_be_row_numbers and repeats_a_number(rows[top + 1..], at) { purposes[at] = :unknown }
+  }
+
   has_checkboxes =
     headings.map(heading => purpose_of(heading, events) is :known(:reply) | :ticks(_))
   var body = List<List<Text>>()
@@ -172,6 +177,23 @@ fn read_table(name: Str, text: Str, events: Events) -> Sheet {
   }
 
   sheet
+}
+
+// Row numbers never do, but numbers of guests nearly always will.
+fn repeats_a_number(rows: [Record], column: Size) -> Bool {
+  var seen = Set<List<Text>>()
+  for row in rows {
+    cell = row.cells.get(column) else continue
+    numbers = words.split(cell).filter_map(word => number_in(word))
+    if not numbers.is_empty() and not seen.add(numbers) { return true }
+  }
+
+  false
+}
+
+// "Two", "02" and "2.0" all give "2".
+fn number_in(word: Word) -> Text? {
+  if word.count() is some(count) { "{count}" } else { "{try word.text.to_float()}" }
 }
 
 // A spreadsheet saves a checkbox that nobody has ticked as FALSE.
