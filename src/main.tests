@@ -333,3 +333,43 @@ test "a “#” column that has a number twice is asked about" with scenarios {
     expect output("questions.csv").contains("bride.csv: column “#”")
   })
 }
+
+test "a held row's question names its guests whom another list has invited" with scenarios {
+  with_tool(() => {
+    lists: List<(Str, List<Text>)> = [
+      ("bride.csv", ["Guests,Events,Address", "Sam and Jo Lee (tbc),dinner only,12 Elm St"]),
+      (
+        "groom.csv",
+        [
+          "Guests,Events,Address",
+          "Sam and Jo Lee,all,12 Elm St",
+          "Sam Fox,dinner only,4 Mill Lane",
+        ],
+      ),
+    ]
+
+    expect run_on(lists) == CommandResult {
+      exit_code: 1,
+      stdout: """
+        2 households in 2 parties
+
+        Event     Named  Unnamed  Headcount
+        ceremony      2        0          2
+        dinner        3        0          3
+
+        1 question is open in questions.csv, so these numbers may change:
+          1 row held back
+
+        """,
+    }
+
+    expect meanwhile_of("“tbc”")
+      == "Nothing in this row is imported."
+        + " But Sam Lee is imported from groom.csv row 2, and invited to ceremony and dinner."
+        + " Jo Lee is imported from groom.csv row 2, and invited to ceremony and dinner."
+
+    imported = output("import.csv")
+    answer_ok_to_all()
+    expect run_on(lists).exit_code == 0 and output("import.csv") == imported
+  })
+}
