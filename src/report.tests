@@ -235,3 +235,39 @@ fn outputs(headings: [BoxHeading], rows: BoxedRows, write: fn(Checkbox) -> Text)
 test "an unticked checkbox is an empty cell" (headings: BoxHeadings, rows: BoxedRows) {
   expect outputs(headings, rows, box => box.saved) == outputs(headings, rows, box => box.typed)
 }
+
+// `words` are those that may be someone's first name or surname.
+table Doubtful | cells: Str                              | words: List<Text> {
+  single       | "Sam Lee (tbc),dinner only,"            | ["Sam", "Lee"]
+  couple       | "Sam and Jo Lee?,,1 lee Road"           | ["Sam", "Jo", "Lee"]
+  inverted     | "\"RAY, pat\",all,"                     | ["Pat", "Ray"]
+  either       | "Jo Lee or Pat Ray,,"                   | ["Jo", "Lee", "Pat", "Ray"]
+  bracketed    | "[Sam Ray] (maybe),,"                   | ["Sam", "Ray"]
+  possessive   | "Jo Ray's mother,,"                     | ["Jo", "Ray"]
+  longer       | "Samantha Lee and Jo Leeson (tbc),all," | ["Jo", "Lee"]
+  no_surname   | "Sam or Jo,,"                           | ["Sam", "Jo"]
+  nobody       | "The Lee children,,"                    | ["Lee"]
+}
+
+test "a held row's question says what the import has for each guest whom it may name" (
+  rows: TrueRows,
+  held: Doubtful,
+) {
+  events = Events("ceremony, dinner, party")
+  sheets = [("held.csv", copy held.cells), ("a.csv", rows.map(row => row.written()).join(""))].map(
+    ((name, lines)) => sheet.read(name, "Guests,Events,Address,Reply\n{lines}", events)
+  )
+  var questions = Questions.none_answered()
+  lines = copy csv.rows(import_file(plan.make(sheets, events, edit questions), events), ',')[1..]
+  [question] = questions.asked.values().filter(asked => asked.rows.contains("held.csv"))
+    else panic("the row has one question")
+
+  named = lines.filter(line => held.words.has(line[3]) and held.words.has(line[4]))
+  expect question.meanwhile.count("is imported from") == named.size
+  for line in named {
+    invited = events.describe(events.all().filter(event => line[8 + event] == "yes"))
+    expect question.meanwhile.contains(
+      "{line[3]} {line[4]} is imported from {line[12]}, and invited to {invited}."
+    )
+  }
+}
