@@ -2,7 +2,6 @@
 
 ## Open questions about the spec
 Each says what the program does today, and then the alternative.
-2. Should a row that's held back hold its guests back on other lists? Today "Sam Lee (tbc), dinner only" is asked about, while another list's "Sam Lee, all" is imported with its reply. Sam could wait outside the import.
 4. Should a plain "yes" count for "Ann and kids"? Today Ann is marked as attending, and the number of children is asked. It could be held back, as it is for "Ann + 2 kids".
 6. Should a no about two households hold once a third row has people from both? Today they become one household, and the no is listed as "no longer asked". A question could be opened.
 7. Should different guests at "12 Elm St, Leeds" and "12 Elm St, Leeds LS1 4AB" be asked about? Today they get two labels and no question.
@@ -45,6 +44,7 @@ Reading rows
 - Notes, unknown columns and rows above the headings never change an invitation, except by stopping `--default`, though a note or a column can hold back a plain "yes". Unknown columns and such rows are asked about, and so is a note that may change an invitation.
 
 Overlap
+- A held row's question finds imported guests by their name in any of their rows, in any of its cells. Words match as they do in notes, and the whole surname has to be there. An ok to it doesn't lapse when those guests change.
 - The same name on two lists is one person only with more evidence, or the couple's answer. Until then both are imported, each with their own row's events, so a headcount may be too high.
 - Identical names are assumed to be one person if they're at one address, or if two full names appear together in both rows and aren't seen at two addresses. Case and accents don't count, and nor do titles on full names, apart from Mr against Mrs. "Mrs Lee" and "Miss Lee" are only asked about.
 - Nicknames, initials, slips of one letter, partial names and a changed surname are only asked about.

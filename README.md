@@ -61,7 +61,10 @@ A spreadsheet saves an unticked checkbox as `FALSE`. So a cell with only that in
 not, is empty under a reply heading, an event's name or a `--means` word. Type `no` to mean no.
 
 A row that could mean two things, such as `Lee, Sam` or `Tom Ray (maybe)`, is held back whole and
-asked about. If a real name is mistaken for a remark, put it in square brackets: `[Julia Child]`.
+asked about. Other rows may still invite its guests, so its Meanwhile names each imported guest whose
+first name and surname are both in it, with their events and rows.
+
+If a real name is mistaken for a remark, put it in square brackets: `[Julia Child]`.
 Lists have to be in English. NOTES.md has the finer rules.
 
 ### Replies in two columns

@@ -1,6 +1,7 @@
 // Turns the lists into parties and mailing labels, and asks about what they leave open.
 import ./attendance
 import ./events { Events }
+import ./held { Imported }
 import ./invitation { Event, Guest, Mention, is_due, mentions_of }
 import ./labels { Label }
 import ./names { Name }
@@ -14,6 +15,7 @@ import ./sheet { Sheet }
 // What the rows say about one guest, apart from their events.
 pub data Person {
   name: Name?,
+  spellings: List<Name>,  // Their name in each row that gives it.
   kind: Kind,
   host: Text,  // The first guest whom their row names.
   sources: List<Source>,
@@ -30,7 +32,21 @@ pub data Plan {
 pub fn make(sheets: [Sheet], events: Events, edit questions: Questions) -> Plan {
   listed = roll.collect(sheets, events, edit questions)
   same = overlap.find(listed, edit questions)
-  build(listed, same, events, edit questions)
+  made = build(listed, same, events, edit questions)
+  held.ask(listed.held, made.named_guests(events), edit questions)
+  made
+}
+
+fn Plan.named_guests(self, events: Events) -> List<Imported> {
+  @parties.flat_map(party => party.members).filter_map(guest => {
+    person = @people[guest.person]
+    Imported {
+      name: (try person.name).full(),
+      spellings: person.spellings,
+      events: events.describe(guest.events),
+      places: person.places(),
+    }
+  })
 }
 
 // `listed` is what the rows were read to say, and `same` is which of them are the same people.
@@ -408,6 +424,7 @@ fn describe(own_seats: [Size], host: Str, listed: Roll) -> Person {
   may_use_default = not seats.any(seat => seat.terms.stops_default)
   Person {
     name: fullest_name(own_seats, listed),
+    spellings: seats.filter_map(seat => seat.name),
     kind: if seats.any(seat => seat.kind is :child) { :child } else { :guest },
     host,
     sources: seats.map(seat => listed.entries[seat.entry].source),
@@ -418,6 +435,8 @@ fn describe(own_seats: [Size], host: Str, listed: Roll) -> Person {
       .map(seat => seat.terms.invited),
   }
 }
+
+pub fn Person.places(self) -> Text { @sources.map(source => source.place).join(" and ") }
 
 fn Person.text(self) -> Text { @name?.full() else "{@host}'s unnamed {@kind.one}" }
 

@@ -319,3 +319,20 @@ test "a guest whose default is stopped is asked about as one who has no events" 
   [question] = asked.asked.values().filter(one => one.topic is :events) else panic("one question")
   expect made.parties.is_empty() and question.text.starts_with("Ann Wu has no events.")
 }
+
+fn Outcome.held_meanwhile(self) -> Text {
+  [question] = @questions.asked.values().filter(asked => asked.topic is :held_row)
+    else panic("one row is held back")
+  question.meanwhile
+}
+
+test "a held row's question finds a guest by any of their rows' spellings" {
+  outcome = planned(["Bob Fox (tbc)", "Bob Fox|dinner", "Robert Fox"], [("same person", "yes")])
+  expect outcome.held_meanwhile()
+    .ends_with("Robert Fox is imported from 1.csv row 2 and 2.csv row 2, and invited to dinner.")
+}
+
+test "a held row's question leaves out half names, and guests who aren't imported" {
+  other = each("Sam", "Mr Lee", "Sam Lee|not invited", "Sam van der Lee")
+  expect planned(["Mr Sam Lee (tbc)", other]).held_meanwhile() == "Nothing in this row is imported."
+}

@@ -38,8 +38,8 @@ pub fn import_file(plan: Plan, events: Events) -> Text {
         if member.is_named { "" } else { person.host },
       ]
 
-      places = person.sources.map(source => source.place).join(" and ")
-      out.write_row(cells + copy ticks + [reply_text(plan.attends.get(member.person)), places])
+      reply = reply_text(plan.attends.get(member.person))
+      out.write_row(cells + copy ticks + [reply, person.places()])
     }
   }
 

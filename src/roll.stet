@@ -1,4 +1,4 @@
-// Puts the rows of all the lists together, and asks about those that can't be read.
+// Puts the rows of all the lists together, and sets aside those that can't be read.
 import ./address { Address }
 import ./events { Events }
 import ./invitation { Terms }
@@ -22,13 +22,19 @@ pub spec fn Entry.has_seat(self, seat: Int) -> Bool {
 // One member of one row. A person who is on two lists has two seats.
 pub data Seat { entry: Size, name: Name?, kind: people.Kind, terms: Terms }
 
-// What can still be told about a row that couldn't be read: its address's key, and its words' keys.
-pub data Held { home: Text?, keys: Set<Text> }
+// A row that couldn't be read, and what can still be told about it.
+pub data Held {
+  source: Source,
+  why: Text,
+  home: Text?,          // Its address's key.
+  keys: Set<Text>,      // Its words' keys.
+  stops_default: Bool,  // It may be a heading for the rows below it.
+}
 
 pub type Roll {
   pub readonly entries: List<Entry> = [],
   pub readonly seats: List<Seat> = [],
-  held: List<Held> = [],
+  pub readonly held: List<Held> = [],
 }
   // A seat and its row agree that it's in that row.
   claim every at, seat in @seats {
@@ -83,16 +89,13 @@ pub fn collect(sheets: [Sheet], events: Events, edit questions: Questions) -> Ro
           questions.raise(:reading, [sources[at]], doubt, "Imported as the question says.")
         }
       }
-      :held(why) => {
-        keys = Set.of(words.keys(words.split(reading.line.text)))
-        roll.held.push(Held { home: address.read(reading.line)?.key, keys })
-        var meanwhile = "Nothing in this row is imported."
-        if not events.usual.is_empty() and is_section_heading(reading.line, events) {
-          meanwhile += " It may be a heading, so --default isn't used below it."
-        }
-
-        questions.raise(:held_row, [sources[at]], why, meanwhile)
-      }
+      :held(why) => roll.held.push(Held {
+        source: sources[at],
+        why,
+        home: address.read(reading.line)?.key,
+        keys: Set.of(words.keys(words.split(reading.line.text))),
+        stops_default: not events.usual.is_empty() and is_section_heading(reading.line, events),
+      })
     }
   }
 

@@ -1,7 +1,10 @@
+import ./held
+
 fn collected(name: Str, text: Str) -> (Roll, Questions) {
   events = Events("ceremony, dinner", [], "all")
   var questions = Questions.none_answered()
   roll = collect([sheet.read(name, text, events)], events, edit questions)
+  held.ask(roll.held, [], edit questions)
   (roll, questions)
 }
 
