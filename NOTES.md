@@ -2,10 +2,8 @@
 
 ## Open questions about the spec
 Each says what the program does today, and then the alternative.
-4. Should a plain "yes" count for "Ann and kids"? Today Ann is marked as attending, and the number of children is asked. It could be held back, as it is for "Ann + 2 kids".
-6. Should a no about two households hold once a third row has people from both? Today they become one household, and the no is listed as "no longer asked". A question could be opened.
-7. Should different guests at "12 Elm St, Leeds" and "12 Elm St, Leeds LS1 4AB" be asked about? Today they get two labels and no question.
-10. Should "All day: yes, Evening: no" be read as all day? Today the row is held back, so a family that uses those columns as categories has to blank each "no".
+1. Ann is on a list with an unread column about events, and in a row without events on another list. Should the other list's `--default` invite her? Today it doesn't, by rule 10 below. The column could stop it only for its own list's rows, as a heading row does.
+2. Should "Evening-only", with a hyphen, count as mentioning an event? Today it's one word that doesn't, in a title or a column's heading, so it's asked about but `--default` still applies. Hyphens could be read as spaces there.
 
 ## Rules that must always hold
 1. Nobody gains or loses an event because of how they were grouped. Everyone in a party has exactly the party's events.
@@ -35,7 +33,7 @@ Reading rows
 - In events and replies, "the boys", "baby", "wife" or "friend" means only those whom the row calls so, and is asked about if it calls nobody so. "Kids" means all the row's children.
 - A guest's own events replace the row's. If they only repeat the row's, as in "Sam (dinner), dinner only", what either rules out stays ruled out.
 - Under an event's heading, "no" rules the event out for everyone in the row whose own events don't include it, and a blank just doesn't invite.
-- Under a `--means` word, "no" rules out those of its events that no other column ticks. A row is held back if its ticks cover all that a "no" is for, as a tick under "Evening" does a "no" under "Party".
+- Under a `--means` word, "no" rules out those of its events that no other column ticks. A row is held back if its ticks cover all that a "no" is for, as a tick under "Evening" does a "no" under "Party", and "All day: yes" does "Evening: no".
 - A row with nothing but unticked checkboxes under replies or events is a blank row. Under Plus one or Children, FALSE means no.
 - A row without events gives none, unless `--default` says. Its guests wait outside the import, with a question.
 - `--default` doesn't apply in a list that has a column for an event, or below a title or a heading row such as "Evening only". It never adds to events that another row states for the same person, and isn't for anyone who comes after a guest with events of their own, as in "Sam (dinner only) + 1".
@@ -51,6 +49,8 @@ Overlap
 - If two lists give one person different events, they get each event that a row invites them to, unless another row rules it out (as "dinner only" does), and the couple is asked.
 - Two members of one row are never one person, but a name that's in a row twice is asked about.
 - Rows are one household if they share a person, and are assumed to be if they share an address. Only an address with a house number, or a word such as Cottage or Farm, counts, so "London" and "Springfield, IL, 62701" don't.
+- Different guests at "12 Elm St, Leeds" and "12 Elm St, Leeds LS1 4AB" get two labels, and no question.
+- Two households become one once a third row has people from both, even after a no, which is then listed as "no longer asked".
 - Two rows that name the same people are assumed to mean the same unnamed children or guests, and the larger number is kept. Any other place that may be counted twice in a household is asked about.
 - If one row says "no children" and another invites them, they stay invited, with a question.
 - A household with two addresses gets the longer on its label, preferring one that looks like a home. It's marked to be checked, unless the other is only a vaguer part of it, such as the town.
@@ -59,6 +59,7 @@ Replies
 - A reply is recorded for all of a guest's events, or not at all. It isn't if two rows disagree, or if another row gives more events than the reply was for. A reply in a row without events is for whatever events the guest has.
 - Guests whose replies wait on a "Whom is the reply for" are still asked about if two of their other rows disagree, or a reply is for too few of their events.
 - "No", "all" and a "0" that isn't beside an empty reply cell are for everyone in the row. So is a plain "yes", unless the row has unnamed places, or it has several guests and either another of the household's replies is in question, or a note or an unknown column holds it back, as README.md says.
+- A plain "yes" for "Ann and kids" marks Ann as attending, and the number of children is asked.
 - A note has a guest's first name if it has the first word of it, apart from initials: "Mary" for Mary Ann Lee. Accents don't count. "Jo's" has Jo's name, but "Jo-Ann" and a nickname don't.
 - A number in an unknown column holds back a "yes" only if it's the whole cell, as "2" or "two" is. Answering ok about the note or the column doesn't release the "yes".
 - Of two reply cells, only one with nothing in it, or only FALSE, is empty. "Pending" or "-" brings nobody, so it agrees with 0, but not with "yes", "no" or 2.

@@ -11,7 +11,7 @@ invitations, without widening or shrinking anyone's invitation. What it can't be
 - `--means` explains a word that a list uses for one event or several. Give it once for each word.
 - `--default` gives the events for rows that have none. Without it, those guests are asked about. So
   are those below a heading such as `Evening only`, and the guest in `Sam Lee (dinner only) + 1`.
-  So is a whole list, if the heading of a column that isn't understood mentions an event or `only`.
+  So are a whole list's, if a column that isn't understood has an event or `only` in its heading.
   Renaming a heading such as `Dinner choice` lifts that, but answering ok doesn't.
 
 It prints each event's headcount, which counts everyone invited, whatever they've replied. It writes:
@@ -109,8 +109,8 @@ Households and invitations:
 
 - Everyone who is due an invitation is in one party, once. It has exactly the events that their own
   rows give and don't rule out.
-- Once a row is marked as being in a list with an unread column about events, a guest to whom it
-  gives no events gets only those that another row states. Marking those rows is only tested.
+- Once a column has stopped `--default` for a guest, they get only events that a row of theirs states.
+  Noticing that column, and whose list it's in, is only tested.
 - A guest's party is in the household that all their own rows are in. Two members of one row are
   never one person.
 - Rows are one household only if a chain of shared people or addresses links them.
@@ -146,7 +146,7 @@ to overwrite a list there is only tested.
 These are only tested:
 
 - Reading the lists: by examples, on jumbled rows, and against a model of generated lists that use
-  brackets, columns of events, heading rows, `--means` and `--default`.
+  brackets, columns of events, unread columns, checkboxes, heading rows, `--means` and `--default`.
 - Recognizing overlap, the questions, each guest's name and writing the files: by examples, and
   against models of generated lists, which include replies on two lists that meet.
 - That replies change nobody's events, party or label.
