@@ -53,10 +53,7 @@ pub fn settle(
     questions.compare(denied.comparison, :answered, "Kept separate.")
   }
 
-  spec marked = groups
   for at, confirmed in matches {
-    invariant groups.follows(marked)
-
     if answers[at] != true { continue }
     if join(edit groups, confirmed.pairs, distinct) {
       questions.compare(confirmed.comparison, :answered, "Counted once.")

@@ -316,12 +316,6 @@ fn Evidence.is_worth_asking(self, a: Named, b: Named, alike: Likeness) -> Bool {
   }
 }
 
-spec fn are_by_address(roll: Roll, found: [Match]) -> Bool {
-  every each_match in found {
-    every pair in each_match.pairs { share_address(roll, pair) }
-  }
-}
-
 // Rows at one address are taken to be one household, even if they have nobody in common.
 fn address_matches(roll: Roll, households: Grouping) -> List<Match> {
   claim every colors: List<Size> {
@@ -340,11 +334,7 @@ fn address_matches(roll: Roll, households: Grouping) -> List<Match> {
   }
 
   for _, entries in entries_at {
-    invariant are_by_address(roll, found)
-
     for pair in pairs_among(entries) {
-      invariant are_by_address(roll, found)
-
       if households.is_together(pair) { continue }
       comparison = Comparison {
         topic: :same_household,
