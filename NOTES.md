@@ -3,20 +3,25 @@
 ## Open questions about the spec
 Each says what the program does today, and then the alternative.
 1. Ann is on a list with an unread column about events, and in a row without events on another list. Should the other list's `--default` invite her? Today it doesn't, by rule 10 below. The column could stop it only for its own list's rows, as a heading row does.
-2. Should "Evening-only", with a hyphen, count as mentioning an event? Today it's one word that doesn't, in a title or a column's heading, so it's asked about but `--default` still applies. Hyphens could be read as spaces there.
+2. Should a fact come back if its row changes and then changes back? Today it doesn't, by rule 12, so it has to be typed again. It could come back, as an ok does.
+3. "The Lees, dinner only" is held back in a .txt list, and answered "Sam and Jo Lee". What are their events? Today they're asked about, even with `--default`, since the answer replaces the whole line. They could keep "dinner only".
+4. Should "These rows give different numbers of children. How many are there?" take a number? Today it takes only ok, since it isn't "How many come with them".
+5. Should a column headed "All-day" or "Last-name" be read as "All day" or "Last name"? Today it's asked about, and its hyphen only counts towards stopping `--default`.
 
 ## Rules that must always hold
 1. Nobody gains or loses an event because of how they were grouped. Everyone in a party has exactly the party's events.
-2. Nobody is invited to an event that no row gives them, or that a row of theirs rules out.
+2. Nobody is invited to an event that no row gives them, or that a row of theirs rules out. Here and below, a row is as the couple's typed facts have corrected it.
 3. Each event's headcount equals its distinct named guests plus its unnamed places.
 4. A reply for two from a household of four is never assigned to particular people by guesswork.
 5. Each invited household gets one mailing label, however many parties it's divided into.
 6. No row vanishes: its guests are in the import, or a question says why not.
 7. The lists are never changed, and an answer that the couple has typed is never lost.
-8. A row's reply never marks more people as attending than its reply columns say are coming.
+8. A row's reply never marks more people as attending than its reply columns say are coming, unless the couple has typed a reply in their place.
 9. A reply never changes anyone's events, party or label, or a headcount.
 10. `--default` invites nobody from a list that has an unread column about events.
 11. Nobody is marked as attending or declined if any row of theirs has a reply that couldn't be assigned.
+12. A typed fact is never applied to a guest or a row that it wasn't typed for, or after it has lapsed.
+13. An answer that can't be used changes nothing in the import or the labels.
 
 ## Other rules
 The import
@@ -39,6 +44,7 @@ Reading rows
 - `--default` doesn't apply in a list that has a column for an event, or below a title or a heading row such as "Evening only". It never adds to events that another row states for the same person, and isn't for anyone who comes after a guest with events of their own, as in "Sam (dinner only) + 1".
 - A column that's asked about stops `--default` for its list's guests if its heading has an event or "only" in it, as a title would. That holds even if they're also in a row without events on another list. An empty column isn't asked about, so it stops nothing.
 - A row that's held back is taken for a heading if its first cell has an event or "only", with no full name before it. So "The Lees, dinner only" in a .txt file is too, and its question says so.
+- In titles, heading rows and columns' headings, a hyphen also separates words, so "Dinner-only" stops `--default`.
 - Notes, unknown columns and rows above the headings never change an invitation, except by stopping `--default`, though a note or a column can hold back a plain "yes". Unknown columns and such rows are asked about, and so is a note that may change an invitation.
 
 Overlap
@@ -70,4 +76,19 @@ Replies
 Answers
 - An answer survives sorting a list or adding rows. A yes or no lapses if the row's guests, its address or its file's name change, and an ok if anything in the row does. A lapsed answer stays in the file as "no longer asked".
 - Rows of one list that have the same guests and address are told apart by their other cells. So their answers lapse when those cells change, or when another such row is added.
+- Typing one answer never makes another lapse, except that changing a held row's answer lapses the answers that quote that row.
+- An ok stays with its question when that's reworded. Once any fact, yes or no is in use, it also closes the same question about more or fewer rows, if the Meanwhile is the same.
+- A yes or no about two people holds whatever names or addresses are typed for them.
+- If other answers leave a question with nothing to ask, its ok, yes or no stays as "answered". A fact that can't be used keeps it open until that's cleared.
 - Party and household numbers may change between runs.
+
+Typed facts
+- A fact survives sorting, new rows and changed reply cells. It lapses for good if any other cell changes in a row that its question quotes, and a typed reply does if any cell does. If a list is left out or renamed, its facts wait as "no longer asked" until it's back.
+- Rows of one list that differ only in their replies are told apart by those. So their facts lapse when those change, or when another such row is added.
+- An answer under an Id from before facts could be typed still counts, and gets a new Id. Until that run, it lapses if a reply cell changes too.
+- If two facts correct the same thing, the one whose question quotes more rows counts.
+- A typed name gives nobody else a surname. The row's other cells can go on using the listed name.
+- One question stands for all of a guest's unnamed places that are alike, and its events are for all of them. If it stands for two guests with one name, it takes only ok.
+- A number can't be used if its row would then be held back.
+- Rows that are given one typed address stay one household, even if it doesn't look like a home. If a row with another address joins them, the label keeps the typed one, but is marked and asked about.
+- `--default` isn't for a held row whose guests' cell had an event or "only" in it before it was replaced.
