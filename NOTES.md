@@ -44,7 +44,7 @@ Reading rows
 - `--default` doesn't apply in a list that has a column for an event, or below a title or a heading row such as "Evening only". It never adds to events that another row states for the same person, and isn't for anyone who comes after a guest with events of their own, as in "Sam (dinner only) + 1".
 - A column that's asked about stops `--default` for its list's guests if its heading has an event or "only" in it, as a title would. That holds even if they're also in a row without events on another list. An empty column isn't asked about, so it stops nothing.
 - A row that's held back is taken for a heading if its first cell has an event or "only", with no full name before it. So "The Lees, dinner only" in a .txt file is too, and its question says so.
-- In titles, heading rows and columns' headings, a hyphen also separates words, so "Dinner-only" stops `--default`.
+- In titles, heading rows and columns' headings, a hyphen also separates words, so "Dinner-only" stops `--default`. A row that says so is held back as a heading, but "Tom Ray-Party" is still a guest.
 - Notes, unknown columns and rows above the headings never change an invitation, except by stopping `--default`, though a note or a column can hold back a plain "yes". Unknown columns and such rows are asked about, and so is a note that may change an invitation.
 
 Overlap

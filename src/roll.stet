@@ -119,10 +119,10 @@ fn Roll.add(edit self, source: Source, row: Row, reply_cells: [Text], silent: Te
 // The default would widen a row with no ticks, or one below a heading such as "Dinner only".
 fn read_lines(list: Sheet, events: Events) -> List<Reading> {
   var readings = List<Reading>()
-  var is_below_heading = list.preamble.any(line => may_limit(words.split(line.text), events))
+  var is_below_heading = list.preamble.any(line => mentions_limit(line.text, events))
   stops_default = list.unread_columns.any(column => is_about_events(column, events))
   for line in list.lines {
-    outcome = Outcome.read(rows.read(line, events)) catch e { Outcome.held(e.why) }
+    outcome = outcome_of(line, events)
     may_use_default = not stops_default and not is_below_heading and line.ticks.is_empty()
     invited: List<Size> = if may_use_default { events.usual } else { [] }
     silent = Terms { invited, is_stated: false, stops_default }
@@ -133,13 +133,46 @@ fn read_lines(list: Sheet, events: Events) -> List<Reading> {
   readings
 }
 
+fn outcome_of(line: Line, events: Events) -> Outcome {
+  row = rows.read(line, events) catch e { return :held(e.why) }
+  if hyphenated_limit(line.cell(:guests), events) is some(word)
+      and is_section_heading(line, events) {
+    return :held(names.not_a_name([word]).why)
+  }
+
+  :read(row)
+}
+
+// Finds a word such as "Dinner-only", which would pass for a name. After a first name, one without
+// "only" is likelier to be a double surname.
+fn hyphenated_limit(cell: Str, events: Events) -> Word? {
+  for at, word in words.split(cell) {
+    if not word.text.contains("-") or may_limit([word], events) { continue }
+    if word.key.split('-').has("only") or (at == 0 and mentions_limit(word.text, events)) {
+      return word
+    }
+  }
+
+  none
+}
+
 // A reply can't hide a heading or make one, but a heading may be typed in a reply column.
 fn is_section_heading(line: Line, events: Events) -> Bool {
   if not line.text_without_replies.is_empty() {
-    return is_only_events(line.text_without_replies, events) or is_heading(line.first_cell, events)
+    return spellings(line.text_without_replies).any(text => is_only_events(text, events))
+      or spellings(line.first_cell).any(text => is_heading(text, events))
   }
 
-  line.replies.any(cell => replies.read(cell, []) is :unclear and is_only_events(cell, events))
+  line.replies.any(cell => {
+    replies.read(cell, []) is :unclear and spellings(cell).any(text => is_only_events(text, events))
+  })
+}
+
+// A heading's hyphen may separate words, as in "Dinner-only", or be part of an event's name.
+fn spellings(heading: Str) -> List<Text> { [heading, heading.replace("-", " ")] }
+
+fn mentions_limit(heading: Str, events: Events) -> Bool {
+  spellings(heading).any(text => may_limit(words.split(text), events))
 }
 
 fn may_limit(phrase: [Word], events: Events) -> Bool {
@@ -147,7 +180,7 @@ fn may_limit(phrase: [Word], events: Events) -> Bool {
 }
 
 fn is_about_events(column: UnreadColumn, events: Events) -> Bool {
-  may_limit(words.split(column.heading), events)
+  mentions_limit(column.heading, events)
 }
 
 // It may limit the events, as "Uni friends - evening" does, and no full name comes before that.

@@ -85,7 +85,7 @@ test "the default isn't for those below “Evening invitations”" {
 
 test "a heading that limits the events stops the default, however it's worded" {
   before = each("", "Invited to ", "Uni friends - ", "Bride's side: ", "*** ", "2. ", "FOR THE ")
-  limit = each("dinner", "Evening", "RECEPTION ONLY", "(church only)")
+  limit = each("dinner", "Evening", "RECEPTION ONLY", "(church only)", "Dinner-only", "day-only")
   after = each("", " invitations", " from here on", " - Groom", " (40 people)")
   heading = "{before}{limit}{after}"
   (name, text) = each(
@@ -105,6 +105,7 @@ test "a guest's row that's held back isn't taken for a heading" {
     "\"Ray, Tom\",dinner only",
     "Tom and Kim Ray dinner only?,",
     "Work colleagues,",
+    "Tom Ray-Party (maybe),",
   )
 
   expect invited("a.csv", "Name,Events\n{held}\nSam Lee,\n") == [[0, 1]]
@@ -147,4 +148,19 @@ test "an answer stays with its own row, in whatever order the rows and the lists
   name = if have_one_name { "groom/a.csv" } else { "b.csv" }
   expect identified([("bride/a.csv", first), (name, second)])
     == identified([(name, second.reversed()), ("bride/a.csv", first.sorted_by(row => Int(row)))])
+}
+
+test "a hyphen in a column's heading separates words, or is part of an event's name" {
+  events = Events("ceremony, boat-trip", [], "all")
+  (heading, stops_default) =
+    each(("Dinner-only", true), ("Boat-trip seat", true), ("Thank-you", false), ("E-mail", false))
+  var questions = Questions.none_answered()
+  list = sheet.read("a.csv", "Name,{heading}\nSam Lee,x", events)
+  expect collect([list], events, edit questions).seats[0].terms.invited.is_empty() == stops_default
+}
+
+test "a hyphenated heading row isn't taken for a guest, or a double name for a heading" {
+  expect invited("a.txt", "{each("Evening-Guests", "Church-only")}\nSam Lee\n") == [[]]
+  guest = each("Tom Ray-Party", "Mary-Jane", "[Dinner-only]")
+  expect invited("a.txt", "{guest}\nSam Lee\n") == [[0, 1], [0, 1]]
 }
