@@ -208,10 +208,11 @@ fn agreed_reply(
 
   seats = own.map(vote => roll.seats[vote.seat])
   sources = seats.map(seat => roll.entries[seat.entry].source)
+  tags = own.map(vote => roll.tag(vote.seat))
   name = seats.filter_map(seat => seat.name).first()?.full() else "an unnamed guest"
   if own.any(vote => vote.attends != own[0].attends) {
     text = "The replies for {name} disagree. Which is right?"
-    questions.raise(:reply, sources, text, unrecorded)
+    questions.raise(:reply, sources, text, unrecorded, :replies_disagree, tags)
     return none
   }
 
@@ -221,7 +222,7 @@ fn agreed_reply(
 
   if not is_covered {
     text = "Another row gives {name} more events than this reply was for. Does it cover those too?"
-    questions.raise(:reply, sources, text, unrecorded)
+    questions.raise(:reply, sources, text, unrecorded, :narrow_reply, tags)
     return none
   }
 
@@ -348,5 +349,5 @@ fn ask_who(entry: Entry, size: Int, is_unsure: Bool, edit questions: Questions) 
     + if quoted.size > 1 { " The reply columns have to agree." } else { "" }
   meanwhile = "No reply is imported for anyone in this row, even from another row."
     + " Answering ok doesn't change that."
-  questions.raise(:reply, [entry.source], text, meanwhile)
+  questions.raise(:reply, [entry.source], text, meanwhile, :whose_reply)
 }

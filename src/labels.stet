@@ -34,6 +34,7 @@ pub fn make(
       sources,
       "What is the address for {name}?",
       "The label has no address.",
+      :address,
     )
   } else if is_doubtful {
     text = if homes.is_empty() {
@@ -43,7 +44,7 @@ pub fn make(
     }
 
     meanwhile = "The label has “{best?.text else ""}”."
-    questions.raise(:address, sources, text, meanwhile)
+    questions.raise(:address, sources, text, meanwhile, :address)
   }
 
   Label {

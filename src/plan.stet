@@ -19,6 +19,7 @@ pub data Person {
   kind: Kind,
   host: Text,  // The first guest whom their row names.
   sources: List<Source>,
+  tags: List<Text>,           // Which member they are in each of those rows.
   offers: List<List<Event>>,  // The events that each row gives, for the rows that give any.
 }
 
@@ -30,6 +31,18 @@ pub data Plan {
 }
 
 pub fn make(sheets: [Sheet], events: Events, edit questions: Questions) -> Plan {
+  // An Id without an anchor only shows its rows when the question is asked just as it was then.
+  for earlier in questions.earlier_runs() {
+    if not questions.has_bare_ids() { break }
+    var replayed = copy earlier
+    _ = make_once(sheets, events, edit replayed)
+    questions.adopt_ids(replayed)
+  }
+
+  make_once(sheets, events, edit questions)
+}
+
+fn make_once(sheets: [Sheet], events: Events, edit questions: Questions) -> Plan {
   listed = roll.collect(sheets, events, edit questions)
   same = overlap.find(listed, edit questions)
   made = build(listed, same, events, edit questions)
@@ -428,6 +441,7 @@ fn describe(own_seats: [Size], host: Str, listed: Roll) -> Person {
     kind: if seats.any(seat => seat.kind is :child) { :child } else { :guest },
     host,
     sources: seats.map(seat => listed.entries[seat.entry].source),
+    tags: own_seats.map(at => listed.tag(at)),
     offers: seats
       .filter(
         seat => seat.terms.is_stated or (may_use_default and not seat.terms.invited.is_empty())
@@ -450,7 +464,7 @@ fn ask_about_guest(guest: Guest, person: Person, events: Events, edit questions:
   if person.offers.any(offer => offer != guest.events) {
     offers = person.offers.map(offer => events.describe(offer)).sorted().join("; ")
     text = "The rows give {person.text()} different events ({offers}). Which are meant?"
-    questions.raise(:events, person.sources, text, outcome)
+    questions.raise(:events, person.sources, text, outcome, :different_events, person.tags)
   } else if guest.events.is_empty() {
     hint = if events.usual.is_empty() {
       " Rows that give none can be covered by --default."
@@ -459,19 +473,21 @@ fn ask_about_guest(guest: Guest, person: Person, events: Events, edit questions:
     }
 
     text = "{person.text()} has no events. Which are meant?{hint}"
-    questions.raise(:events, person.sources, text, outcome)
+    questions.raise(:events, person.sources, text, outcome, :no_events, person.tags)
   }
 
   if person.name is some(name) and not name.is_complete() and not guest.events.is_empty() {
     text = "What is the full name of “{name.full()}”?"
-    questions.raise(:name, person.sources, text, "Imported as it's written.")
+    questions.raise(:name, person.sources, text, "Imported as it's written.", :name, person.tags)
   }
 }
 
 fn ask_about_uncounted(entry: Entry, edit questions: Questions) {
   for kind in entry.row.uncounted {
     text = "How many {kind.many} come with those who are named?"
-    questions.raise(:companions, [entry.source], text, "No places are kept for them.")
+    questions.raise(:companions, [entry.source], text, "No places are kept for them.", :count, [
+      kind.name,
+    ])
   }
 }
 
@@ -486,5 +502,12 @@ fn ask_about_nameless(
   person = persons[party.members[0].person]
   text = "Nobody is named in the party that has {person.text()} ({events.describe(party.events)})."
     + " Can you name one of them, so that the site can find it?"
-  questions.raise(:companions, person.sources, text, "Imported as unnamed places.")
+  questions.raise(
+    :companions,
+    person.sources,
+    text,
+    "Imported as unnamed places.",
+    :nameless_party,
+    person.tags,
+  )
 }

@@ -1,7 +1,8 @@
 // The questions for the couple, and the answers that they typed into the last run's file.
-import codec
+part bare_ids
+
 import csv
-import sha256
+import ./anchors { Anchor, Ask, Mark, Spot }
 import ./sheet { Record }
 import ./words { Unclear }
 
@@ -24,23 +25,28 @@ pub type Status = open | assumed | answered
 
 // The row that a question is about. `identity` has no row number in it, so that an answer stays
 // with its row when a list is sorted or added to.
-pub data Source { place: Text, text: Text, identity: Text }
+pub data Source { place: Text, text: Text, identity: Text, mark: Mark = Mark {} }
 
+// An Id is a digest of the question's wording and rows, and then its anchor.
 pub data Question {
   id: Text,
+  anchor: Anchor,
   topic: Topic,
   status: Status,
   text: Text,
   meanwhile: Text,
   rows: Text,
+  answer_id: Text?,  // The Id that its answer was saved under.
 }
 
 // A line of the last run's file that has something in its Answer column.
-data Answered { answer: Text, question: Text, rows: Text }
+data Answered { answer: Text, anchor: Anchor?, question: Text, rows: Text }
 
 pub type Questions {
-  pub readonly asked: Map<Text, Question> = Map(),
-  answers: Map<Text, Answered> = Map(),
+  pub readonly asked: Map<Text, Question> = Map(),  // By the digests in their Ids.
+  answers: Map<Text, Answered> = Map(),             // By Id.
+  answer_ids: Map<Text, Text> = Map(),              // By the digests in them.
+  saved_statuses: Map<Text, Text> = Map(),          // By Id.
 }
 
 pub fn Questions.none_answered() -> Questions { Questions {} }
@@ -62,14 +68,22 @@ pub fn Questions.with_answers(file: [u8]) -> Questions {
       fail Unclear { why: "Row {record.number} has a second answer to the same question." }
     }
 
-    questions.answers[id] = Answered {
+    questions.saved_statuses[id] = cell(record, headings, "Status")
+    questions.keep(id, Answered {
       answer,
+      anchor: anchors.read(id.cut('/').1 else ""),
       question: cell(record, headings, "Question"),
       rows: cell(record, headings, "Rows"),
-    }
+    })
   }
 
   questions
+}
+
+fn Questions.keep(edit self, id: Str, take answered: Answered) {
+  digest = id.cut('/').0
+  if answered.anchor is not none or not @answer_ids.has(digest) { @answer_ids[digest] = id }
+  @answers[id] = answered
 }
 
 fn are_headings(cells: [Text]) -> Bool { cells.has("Id") and cells.has("Answer") }
@@ -80,16 +94,35 @@ fn cell(record: Record, headings: [Text], heading: Str) -> Text {
 }
 
 // Asks something that's settled by changing a list, or by answering "ok" to `meanwhile`. An "ok"
-// lapses when any of the rows changes.
-pub fn Questions.raise(edit self, topic: Topic, sources: [Source], text: Str, meanwhile: Str) {
-  id = id_for(topic, sources.map(source => "{source.identity}\n{source.text}\n{text}"))
-  @asked[id] = Question {
-    id,
+// lapses when any of the rows changes. `tags` says which part of each row is meant, if not all.
+pub fn Questions.raise(
+  edit self,
+  topic: Topic,
+  sources: [Source],
+  text: Str,
+  meanwhile: Str,
+  ask: Ask = :other,
+  tags: [Text] = [],
+) {
+  digest = digest_of(topic, sources.map(source => "{source.identity}\n{source.text}\n{text}"))
+  gist = anchors.digest(if ask is :other | :held_row { text } else { meanwhile }, 3)
+
+  // Places that nothing tells apart share one question.
+  var anchor = Anchor { ask, gist, spots: [] }
+  if @asked.get(digest) is some(same) { anchor.include(same.anchor.spots) }
+  anchor.include(List.filled_by(sources.size, at => {
+    Spot { mark: sources[at].mark, seats: if tags.is_empty() { [] } else { [tags[at]] } }
+  }))
+
+  @asked[digest] = Question {
+    id: id_of(digest, anchor),
+    anchor,
     topic,
-    status: if @answer_key(id) == "ok" { :answered } else { :open },
+    status: if @answer_key(digest) == "ok" { :answered } else { :open },
     text: "{text} [Change the list, or answer ok.]",
     meanwhile,
     rows: quote(sources),
+    answer_id: @answer_ids.get(digest),
   }
 }
 
@@ -97,41 +130,63 @@ pub fn Questions.raise(edit self, topic: Topic, sources: [Source], text: Str, me
 // is meant.
 pub data Comparison { topic: Topic, text: Text, sources: List<Source>, subjects: List<Text> }
 
-fn Comparison.id(self) -> Text {
-  id_for(@topic, List.filled_by(@sources.size, at => "{@sources[at].identity}\n{@subjects[at]}"))
+fn Comparison.digest(self) -> Text {
+  digest_of(@topic, List.filled_by(@sources.size, at => "{@sources[at].identity}\n{@subjects[at]}"))
+}
+
+// A yes or no outlasts more changes to a row than its mark does, so this goes by its identity.
+fn compared_spot(source: Source, subject: Str) -> Spot {
+  mark = Mark { row: anchors.digest(source.identity, 6) }
+  Spot { mark, seats: if subject.is_empty() { [] } else { [subject] } }
+}
+
+fn Comparison.anchor(self) -> Anchor {
+  ask: Ask = if @topic is :same_person { :same_person } else { :same_other }
+  var anchor = Anchor { ask, gist: "", spots: [] }
+  anchor.include(List.filled_by(@sources.size, at => compared_spot(@sources[at], @subjects[at])))
+  anchor
 }
 
 pub fn Questions.answer_to(self, comparison: Comparison) -> Bool? {
-  match @answer_key(comparison.id()) {
-    "yes" | "y" | "same" => true
-    "no" | "n" | "different" => false
-    else => none
-  }
+  sameness(@answer_key(comparison.digest()))
+}
+
+table sameness(key: Str) -> Bool? {
+  "yes" or "y" or "same"     => true
+  "no" or "n" or "different" => false
+  else                       => none
 }
 
 // An assumption that has any answer but "ok" is open, since the answer may be meant to undo it.
 pub fn Questions.compare(edit self, comparison: Comparison, status: Status, meanwhile: Str) {
-  id = comparison.id()
-  is_disputed = status is :assumed and @answers.has(id) and @answer_key(id) != "ok"
-  @asked[id] = Question {
-    id,
+  digest = comparison.digest()
+  anchor = comparison.anchor()
+  is_disputed = status is :assumed and @answer_ids.has(digest) and @answer_key(digest) != "ok"
+  @asked[digest] = Question {
+    id: id_of(digest, anchor),
+    anchor,
     topic: comparison.topic,
     status: if is_disputed { :open } else { status },
     text: "{comparison.text} [Answer yes or no.]",
     meanwhile,
     rows: quote(comparison.sources),
+    answer_id: @answer_ids.get(digest),
   }
 }
 
-fn Questions.answer_key(self, id: Str) -> Text {
-  if @answers.get(id) is some(answered) { words.key_of(answered.answer) } else { "" }
+fn Questions.answer_key(self, digest: Str) -> Text {
+  id = @answer_ids.get(digest) else return ""
+  @answers[id].key()
 }
 
+fn Answered.key(self) -> Text { words.key_of(@answer) }
+
 // The order of the parts doesn't count, so neither does the order of the lists.
-fn id_for(topic: Topic, parts: [Text]) -> Text {
-  digest = sha256.sha256("{topic.name}\n{parts.sorted().join("\n")}")
-  "Q{codec.hex(digest[..8])}"
+fn digest_of(topic: Topic, parts: [Text]) -> Text {
+  "Q{anchors.digest("{topic.name}\n{parts.sorted().join("\n")}", 8)}"
 }
+
+fn id_of(digest: Str, anchor: Anchor) -> Text { "{digest}/{anchor.written()}" }
 
 fn quote(sources: [Source]) -> Text {
   sources.map(source => "{source.place}: {source.text}").join("\n")
@@ -139,6 +194,11 @@ fn quote(sources: [Source]) -> Text {
 
 pub fn Questions.open_count(self, topics: [Topic] = Topic.all) -> Int {
   @asked.count((_, question) => question.status is :open and topics.has(question.topic))
+}
+
+// The Ids of the answers that are beside a question.
+fn Questions.shown_answers(self) -> Set<Text> {
+  Set.of(@asked.filter_map((_, question) => question.answer_id))
 }
 
 // An answer is kept even if its question no longer arises, since a list may be left out by mistake.
@@ -150,15 +210,16 @@ pub fn Questions.file(self) -> Text {
       question.status.name,
       question.topic.label,
       question.text,
-      @answers.get(question.id)?.answer else "",
+      if question.answer_id is some(id) { @answers[id].answer } else { "" },
       question.meanwhile,
       question.rows,
       question.id,
     ])
   }
 
+  shown = @shown_answers()
   for id, answered in @answers {
-    if @asked.has(id) { continue }
+    if shown.has(id) { continue }
     out.write_row([
       "no longer asked",
       "",

@@ -125,3 +125,22 @@ test "a question's own commas and semicolons aren't taken for the separator" {
   file = ["Id", "Answer", "Rows\nQ1", "ok{other} ok", quoted].join(separator)
   expect Questions.with_answers(file).typed() == Map.of_pairs([("Q1", "ok{other} ok")])
 }
+
+// Returns each line's status and answer, and whether its Id has an anchor.
+fn after_old_file(file: Str) -> List<Text> {
+  events = Events("ceremony, dinner")
+  sheets = [("bride.csv", "Bob Fox,"), ("groom.csv", "Robert Fox,dinner only")].map(
+    ((name, row)) => {
+      sheet.read(name, "Guests,Events,Address\n{row},\"4 Mill Lane, Ripon\"", events)
+    }
+  )
+
+  var questions = Questions.with_answers(file)
+  _ = plan.make(sheets, events, edit questions)
+  csv.rows(questions.file(), ',')[1..].map(line => "{line[0]}: {line[3]} {line[6].contains("/")}")
+}
+
+test "an answer under an Id without an anchor still counts, and is given one" {
+  expect after_old_file("Id,Answer\nQ86a78f8505ce851e,ok\nQ18d64418106a4787,no\nQ1,ok")
+    == ["assumed:  true", "answered: no true", "answered: ok true", "no longer asked: ok false"]
+}

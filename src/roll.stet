@@ -1,5 +1,6 @@
 // Puts the rows of all the lists together, and sets aside those that can't be read.
 import ./address { Address }
+import ./anchors { Mark }
 import ./events { Events }
 import ./invitation { Terms }
 import ./names { Name }
@@ -54,6 +55,11 @@ pub fn Roll.position_in_row(self, seat: Size) -> Text {
   "{seat - @entries[@seats[seat].entry].first_seat}"
 }
 
+pub fn Roll.tag(self, seat: Size) -> Text {
+  entry = @entries[@seats[seat].entry]
+  entry.row.tag(seat - entry.first_seat)
+}
+
 // Whether a row that was held back has this entry's address, or the name of one of its members.
 pub fn Roll.may_have_held_row(self, entry: Entry) -> Bool {
   home = entry.row.address?.key
@@ -78,7 +84,8 @@ pub fn collect(sheets: [Sheet], events: Events, edit questions: Questions) -> Ro
   }
 
   readings = sheets.flat_map(list => read_lines(list, events))
-  sources = sources_for(readings)
+  file_of = Map.of_pairs(List.filled_by(sheets.size, at => (copy sheets[at].name, copy files[at])))
+  sources = sources_for(readings, file_of)
 
   var roll = Roll {}
   for at, reading in readings {
@@ -214,27 +221,45 @@ fn told_apart(looks: [Text], details: [Text]) -> List<Text> {
   })
 }
 
-// Rows that look alike are told apart by their list and their other cells. Only those that are the
-// same in everything go by their order, and only while their number stays the same.
-fn sources_for(readings: [Reading]) -> List<Source> {
+// Looks that are the same go by their order, and only while their number stays the same.
+fn numbered(looks: [Text]) -> List<Text> {
+  var totals = Map<Text, Int>(), seen = Map<Text, Int>(), found = List<Text>()
+  for look in looks { totals.increment(look) }
+  for look in looks {
+    seen.increment(look)
+    found.push("{look}\n{seen[look]} of {totals[look]}")
+  }
+
+  found
+}
+
+// Rows that look alike are told apart by their list and their other cells.
+fn sources_for(readings: [Reading], file_of: Map<Text, Text>) -> List<Source> {
   var looks = readings.map(reading => look_of(reading))
   looks = told_apart(looks, readings.map(reading => reading.list))
   looks = told_apart(looks, readings.map(reading => reading.line.text_without_replies))
   looks = told_apart(looks, readings.map(reading => reading.line.text))
 
-  var totals = Map<Text, Int>(), seen = Map<Text, Int>(), sources = List<Source>()
-  for look in looks { totals.increment(look) }
-  for at, reading in readings {
-    look = looks[at]
-    seen.increment(look)
-    sources.push(Source {
-      place: "{reading.list} row {reading.line.number}",
-      text: reading.line.text,
-      identity: "{look}\n{seen[look]} of {totals[look]}",
-    })
-  }
+  identities = numbered(looks)
+  marks = marks_for(readings, file_of)
+  List.filled_by(readings.size, at => Source {
+    place: "{readings[at].list} row {readings[at].line.number}",
+    text: readings[at].line.text,
+    identity: identities[at],
+    mark: marks[at],
+  })
+}
 
-  sources
+// A row's replies only count towards its mark if nothing else tells it from another row.
+fn marks_for(readings: [Reading], file_of: Map<Text, Text>) -> List<Mark> {
+  looks = readings.map(reading => "{file_of[reading.list]}\n{reading.line.placed_cells.join("\n")}")
+  replied = readings.map(reading => copy reading.line.replies.join("\n").trim_end())
+  keys = numbered(told_apart(looks, replied))
+  List.filled_by(readings.size, at => Mark {
+    list: anchors.digest(file_of[readings[at].list], 3),
+    row: anchors.digest(keys[at], 6),
+    replies: anchors.digest(replied[at], 4),
+  })
 }
 
 // A row is still about the same people after its events or its reply have been filled in.

@@ -3,6 +3,7 @@
 part row_columns
 
 import ./address { Address }
+import ./anchors
 import ./events { Events }
 import ./invitation { Terms }
 import ./likeness
@@ -20,6 +21,13 @@ pub data Row {
   address: Address? = none,
   doubts: List<Text> = [],     // Readings that are likely, but that the couple should check.
   may_be_fewer: Bool = false,  // A note or an unread cell may say that not everyone is coming.
+}
+
+// Tells a member from the others in the row. It has their name in it, in case other options make
+// the same cells read as other people.
+pub fn Row.tag(self, at: Size) -> Text {
+  name = @members[at].name else return "{at}"
+  "{at}_{anchors.digest(name.full(), 3)}"
 }
 
 pub fn read(line: Line, events: Events) -> Row {

@@ -37,7 +37,8 @@ pub data Line {
   number: Size,  // As a spreadsheet shows it.
   text: Text,    // All of it, to quote.
   text_without_replies: Text,
-  first_cell: Text = "",  // The first that's filled, other than a reply.
+  placed_cells: List<Text> = [],  // Each filled cell but the replies, with the column that it's in.
+  first_cell: Text = "",          // The first that's filled, other than a reply.
   cells: Map<Column, Text> = Map(),
   replies: List<Text> = [],  // A cell for each reply column. These aren't in `cells`.
   ticks: List<Tick> = [],
@@ -77,6 +78,7 @@ pub fn read(name: Str, bytes: [u8], events: Events) -> Sheet {
     if row.is_empty() { continue }
     var plain = Line { number: at + 1, text: row, text_without_replies: row, first_cell: row }
     plain.cells[:guests] = row
+    plain.placed_cells.push(row)
     sheet.lines.push(plain)
   }
 
@@ -165,7 +167,9 @@ fn read_table(name: Str, text: Str, events: Events) -> Sheet {
 
     cells = without_unticked(written, has_checkboxes)
     if cells.all(cell => cell.is_empty()) { continue }
-    sheet.lines.push(line_for(Record { number: row.number, cells: written }, cells, purposes))
+    var line = line_for(Record { number: row.number, cells: written }, cells, purposes)
+    line.placed_cells = placed(written, purposes)
+    sheet.lines.push(line)
     body.push(cells)
   }
 
@@ -177,6 +181,27 @@ fn read_table(name: Str, text: Str, events: Events) -> Sheet {
   }
 
   sheet
+}
+
+// A tick that moves to another column is a change. Renaming a column that isn't understood is not,
+// and nor is explaining it with --means, so all but the known columns go by their order.
+fn placed(cells: [Text], purposes: [Purpose]) -> List<Text> {
+  var found = List<Text>(), other_count = 0
+  for at, cell in cells {
+    purpose = if at < purposes.size { purposes[at] } else { Purpose.unknown }
+    column = match purpose {
+      :known(:reply) => continue
+      :known(:irrelevant) | :ticks(_) | :unknown => {
+        other_count += 1
+        "{other_count}"
+      }
+      :known(known) => copy known.name
+    }
+
+    if not cell.is_empty() { found.push("{column} {cell.size} {cell}") }
+  }
+
+  found.sorted()
 }
 
 // Row numbers never do, but numbers of guests nearly always will.

@@ -103,3 +103,10 @@ test "a “#” column is ignored, unless a number is in it twice, and then it's
     == sheet("{if has_repeat { "Extras" } else { "Id" }},Guests,RSVP\n{rows}").lines
   expect found.unread_columns.map(column => column.heading) == if has_repeat { ["#"] } else { [] }
 }
+
+test "a row's placed cells change when a tick moves, but not with its reply or the headings" {
+  before = sheet("Name,Ceremony,Dinner,RSVP,Gift\nSam,x,,yes,vase").lines[0].placed_cells
+  expect sheet("Name,Ceremony,Dinner,RSVP,Gift\nSam,,x,yes,vase").lines[0].placed_cells != before
+  expect sheet("RSVP,Church,Dinner,Present,Guests,Notes\nno,x,,vase,Sam,").lines[0].placed_cells
+    == before
+}

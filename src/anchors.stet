@@ -1,0 +1,66 @@
+// Says which rows and guests a question is about. That's written in the question's Id, so that its
+// answer can find them again when the question is worded differently, or no longer arises.
+import codec
+import sha256
+
+// What the couple can type to correct a row. `guests` is for a row that's held back.
+pub type Fact = guests | name | count | events | reply | address
+
+// What a question asks, and the fact that answers it. These names are saved in Ids.
+pub table Ask      | fact: Fact? {
+  held_row         | :guests
+  name             | :name
+  count            | :count
+  no_events        | :events
+  different_events | :events
+  whose_reply      | :reply
+  address          | :address
+  replies_disagree | none
+  narrow_reply     | none
+  nameless_party   | none
+  same_person      | none
+  same_other       | none
+  other            | none
+}
+
+// Digests of a row's list, of all that tells it from the other rows, and of its reply cells.
+pub data Mark { list: Text = "", row: Text = "", replies: Text = "" }
+
+// `seats` has the tags of the row's members who are meant. It's empty if the whole row is.
+pub data Spot { mark: Mark, seats: List<Text> }
+
+// `gist` is a digest of what an "ok" accepts.
+pub data Anchor { ask: Ask, gist: Text, spots: List<Spot> }
+
+pub fn digest(text: Str, byte_count: Size) -> Text { codec.hex(sha256.sha256(text)[..byte_count]) }
+
+// Makes it about these spots too. Their order doesn't count, so neither does that of the rows.
+pub fn Anchor.include(edit self, spots: [Spot]) {
+  merged = (@spots + spots).group_by(spot => copy spot.mark.row).map((_, same) => {
+    Spot { mark: same[0].mark, seats: Set.of(same.flat_map(spot => spot.seats)).keys().sorted() }
+  })
+
+  @spots = merged.sorted_by(spot => copy spot.mark.row)
+}
+
+pub fn Anchor.written(self) -> Text {
+  spots = @spots.map(spot => {
+    marks: List<Text> = [spot.mark.list, spot.mark.row, spot.mark.replies]
+    (marks + spot.seats).join(".")
+  })
+
+  "{@ask.name}/{@gist}/{spots.join("/")}"
+}
+
+pub fn read(text: Str) -> Anchor? {
+  parts = text.split('/').list()
+  [ask, gist, _, ..] = parts else return none
+  var spots = List<Spot>()
+  for part in parts[2..] {
+    pieces = part.split('.').map(piece => copy piece)
+    [list, row, replies, ..] = pieces else return none
+    spots.push(Spot { mark: Mark { list, row, replies }, seats: pieces[3..] })
+  }
+
+  Anchor { ask: try Ask.from_name(ask), gist, spots }
+}
