@@ -4,15 +4,19 @@ import ./words { Word }
 
 // `key` is the same for two spellings of an address. It's none unless the text looks like one
 // particular home, since rows that both say "London" or "ask Mum" aren't one household.
-pub data Address { text: Text, key: Text? }
+pub data Address { text: Text, key: Text?, is_typed: Bool = false }
 
 pub fn read(line: Line) -> Address? {
   town = filled([line.cell(:city), line.cell(:region), line.cell(:postcode)]).join(" ")
   text = filled([line.cell(:street), line.cell(:street_2), town, line.cell(:country)]).join("\n")
-  if text.is_empty() { return none }
+  if text.is_empty() { none } else { from_text(text, not line.cell(:street).is_empty()) }
+}
 
-  phrase = words.split(text)
-  is_home = not line.cell(:street).is_empty() and looks_like_a_home(phrase)
+// An address that the couple has typed as an answer.
+pub fn typed(text: Str) -> Address { Address { ..from_text(text, true), is_typed: true } }
+
+fn from_text(text: Str, has_street: Bool) -> Address {
+  is_home = has_street and looks_like_a_home(words.split(text))
   key = plain_words(text).join(" ")
   Address { text: text.replace("\r\n", "\n"), key: if is_home { key } else { none } }
 }

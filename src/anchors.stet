@@ -19,8 +19,16 @@ pub table Ask      | fact: Fact? {
   narrow_reply     | none
   nameless_party   | none
   same_person      | none
-  same_other       | none
-  other            | none
+  same_places      | none
+  same_household   | none
+  list             | none
+  wording          | none
+  companions_clash | none
+}
+
+// No answer rewords these, and only their words tell two about one row apart.
+pub fn Ask.has_fixed_wording(self) -> Bool {
+  self is :held_row | :list | :wording | :companions_clash
 }
 
 // Digests of a row's list, of all that tells it from the other rows, and of its reply cells.
@@ -41,6 +49,29 @@ pub fn Anchor.include(edit self, spots: [Spot]) {
   })
 
   @spots = merged.sorted_by(spot => copy spot.mark.row)
+}
+
+// Two questions are about the same guests, or the same whole rows, if these are equal.
+pub fn Anchor.subjects(self) -> List<Text> {
+  @spots.flat_map(spot => {
+    if spot.seats.is_empty() {
+      [spot.mark.row]
+    } else {
+      spot.seats.map(seat => "{spot.mark.row}.{seat}")
+    }
+  })
+}
+
+// Whether it stands for two named guests, because they're in one row and have one name.
+pub fn Anchor.is_about_namesakes(self) -> Bool {
+  @spots.any(spot => spot.seats.size > 1)
+    and @spots.any(spot => spot.seats.any(seat => seat.contains("_")))
+}
+
+// Tells a member from the others in their row. It has any name in it, in case other options make
+// the same cells read as other people.
+pub fn tag(position: Str, name: Text?) -> Text {
+  if name is some(listed) { "{position}_{digest(listed, 3)}" } else { position }
 }
 
 pub fn Anchor.written(self) -> Text {

@@ -212,7 +212,7 @@ fn agreed_reply(
   name = seats.filter_map(seat => seat.name).first()?.full() else "an unnamed guest"
   if own.any(vote => vote.attends != own[0].attends) {
     text = "The replies for {name} disagree. Which is right?"
-    questions.raise(:reply, sources, text, unrecorded, :replies_disagree, tags)
+    questions.raise(:replies_disagree, sources, text, unrecorded, tags)
     return none
   }
 
@@ -222,7 +222,7 @@ fn agreed_reply(
 
   if not is_covered {
     text = "Another row gives {name} more events than this reply was for. Does it cover those too?"
-    questions.raise(:reply, sources, text, unrecorded, :narrow_reply, tags)
+    questions.raise(:narrow_reply, sources, text, unrecorded, tags)
     return none
   }
 
@@ -349,5 +349,5 @@ fn ask_who(entry: Entry, size: Int, is_unsure: Bool, edit questions: Questions) 
     + if quoted.size > 1 { " The reply columns have to agree." } else { "" }
   meanwhile = "No reply is imported for anyone in this row, even from another row."
     + " Answering ok doesn't change that."
-  questions.raise(:reply, [entry.source], text, meanwhile, :whose_reply)
+  questions.raise(:whose_reply, [entry.source], text, meanwhile)
 }

@@ -28,7 +28,7 @@ pub fn ask(rows: [Held], imported: [Imported], edit questions: Questions) {
     }
 
     if not sentences.is_empty() { meanwhile += " But {sentences.join(" ")}" }
-    questions.raise(:held_row, [row.source], row.why, meanwhile, :held_row)
+    questions.raise(:held_row, [row.source], row.why, meanwhile)
   }
 }
 

@@ -22,9 +22,12 @@ pub fn make(
   claim result.is_addressed_from(entries)
 
   addresses = entries.filter_map(entry => entry.row.address)
-  best = addresses.min_by(address => (address.key is none, -address.text.size))
+  best =
+    addresses.min_by(address => (not address.is_typed, address.key is none, -address.text.size))
   homes = Set.of(addresses.filter_map(address => address.key))
-  is_doubtful = homes.size != 1
+  is_vague = homes.is_empty() and best?.is_typed != true
+  is_doubtful = is_vague
+    or homes.size > 1
     or (best is some(chosen) and addresses.any(other => not other.is_part_of(chosen)))
   name = addressee(invited)
   sources = entries.map(entry => entry.source)
@@ -34,17 +37,16 @@ pub fn make(
       sources,
       "What is the address for {name}?",
       "The label has no address.",
-      :address,
     )
   } else if is_doubtful {
-    text = if homes.is_empty() {
+    text = if is_vague {
       "Is this the whole address for {name}?"
     } else {
       "Which address is right for {name}? If these are two households, list each guest in only one."
     }
 
     meanwhile = "The label has “{best?.text else ""}”."
-    questions.raise(:address, sources, text, meanwhile, :address)
+    questions.raise(:address, sources, text, meanwhile)
   }
 
   Label {

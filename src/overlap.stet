@@ -240,7 +240,7 @@ fn name_matches(roll: Roll) -> List<Match> {
       pairs: [Pair { a: a.seat, b: b.seat }],
       is_likely: resemblance.likeness is :identical and evidence.confirms(a, b),
       comparison: Comparison {
-        topic: :same_person,
+        ask: :same_person,
         text: "Are “{a.text}” and “{b.text}” in these rows the same person?",
         sources: [a, b].map(one => roll.entries[one.entry].source),
         subjects: [a, b].map(one => roll.position_in_row(one.seat)),
@@ -337,7 +337,7 @@ fn address_matches(roll: Roll, households: Grouping) -> List<Match> {
     for pair in pairs_among(entries) {
       if households.is_together(pair) { continue }
       comparison = Comparison {
-        topic: :same_household,
+        ask: :same_household,
         text: "These rows have the same address. Are they one household, with one label?",
         sources: [roll.entries[pair.a].source, roll.entries[pair.b].source],
         subjects: ["", ""],

@@ -13,7 +13,19 @@ pub table Kind | one: Str | many: Str {
 pub type Role = son | daughter | baby | twin | partner | friend | other
 
 // A member without a name is an unnamed place. `terms` is set if the member has their own events.
-pub data Member { name: Name?, kind: Kind = :guest, role: Role? = none, terms: Terms? = none }
+pub data Member {
+  name: Name?,
+  kind: Kind = :guest,
+  role: Role? = none,
+  terms: Terms? = none,
+  replaced_name: Name? = none,  // What the row calls them, if the couple has typed another name.
+}
+
+pub fn Member.listed_name(self) -> Name? { @replaced_name else @name }
+
+pub fn Member.has_name(self, fits: fn(Name) -> Bool) -> Bool {
+  (@name is some(name) and fits(name)) or (@replaced_name is some(listed) and fits(listed))
+}
 
 // A named adult is a guest in their own right, but a child is a companion even when named.
 pub fn Member.is_companion(self, kind: Kind) -> Bool {

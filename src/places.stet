@@ -69,7 +69,7 @@ pub fn matches_in(
         sources = [roll.entries[earlier.entry].source, roll.entries[batch.entry].source]
         text = "These rows give different numbers of {batch.kind.many}. How many are there?"
         questions.raise(
-          :companions,
+          :companions_clash,
           sources,
           text,
           "If they're the same places, the larger number is kept.",
@@ -104,7 +104,7 @@ fn match_batches(roll: Roll, first: Batch, second: Batch, is_likely: Bool) -> Ma
     pairs: first.seats.flat_map(a => second.seats.map(b => Pair { a, b })),
     is_likely,
     comparison: Comparison {
-      topic: :same_places,
+      ask: :same_places,
       text: "One row has {first.text()}, and the other {second.text()}. Are they the same people?",
       sources: [first, second].map(batch => roll.entries[batch.entry].source),
       subjects: [first, second].map(batch => roll.position_in_row(batch.seats[0])),
@@ -118,7 +118,7 @@ fn match_name(roll: Roll, batch: Batch, seat: Size, name: Str) -> Match {
     pairs: batch.seats.map(place => Pair { a: seat, b: place }),
     is_likely: false,
     comparison: Comparison {
-      topic: :same_places,
+      ask: :same_places,
       text: "Is {name} {among} {batch.text()} in the other row?",
       sources: [seat, batch.seats[0]].map(at => roll.entries[roll.seats[at].entry].source),
       subjects: [seat, batch.seats[0]].map(at => roll.position_in_row(at)),
@@ -141,7 +141,7 @@ pub fn ask_about_exclusions(
             and named_in(roll, strict, person_of).has_any(named_in(roll, other, person_of)) {
           sources = [roll.entries[strict].source, roll.entries[other].source]
           text = "One row invites {kind.many}, and the other rules them out. Which is meant?"
-          questions.raise(:companions, sources, text, "They're invited.")
+          questions.raise(:companions_clash, sources, text, "They're invited.")
         }
       }
     }

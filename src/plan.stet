@@ -47,6 +47,7 @@ fn make_once(sheets: [Sheet], events: Events, edit questions: Questions) -> Plan
   same = overlap.find(listed, edit questions)
   made = build(listed, same, events, edit questions)
   held.ask(listed.held, made.named_guests(events), edit questions)
+  questions.list_facts()
   made
 }
 
@@ -464,7 +465,7 @@ fn ask_about_guest(guest: Guest, person: Person, events: Events, edit questions:
   if person.offers.any(offer => offer != guest.events) {
     offers = person.offers.map(offer => events.describe(offer)).sorted().join("; ")
     text = "The rows give {person.text()} different events ({offers}). Which are meant?"
-    questions.raise(:events, person.sources, text, outcome, :different_events, person.tags)
+    questions.raise(:different_events, person.sources, text, outcome, person.tags)
   } else if guest.events.is_empty() {
     hint = if events.usual.is_empty() {
       " Rows that give none can be covered by --default."
@@ -473,21 +474,19 @@ fn ask_about_guest(guest: Guest, person: Person, events: Events, edit questions:
     }
 
     text = "{person.text()} has no events. Which are meant?{hint}"
-    questions.raise(:events, person.sources, text, outcome, :no_events, person.tags)
+    questions.raise(:no_events, person.sources, text, outcome, person.tags)
   }
 
   if person.name is some(name) and not name.is_complete() and not guest.events.is_empty() {
     text = "What is the full name of “{name.full()}”?"
-    questions.raise(:name, person.sources, text, "Imported as it's written.", :name, person.tags)
+    questions.raise(:name, person.sources, text, "Imported as it's written.", person.tags)
   }
 }
 
 fn ask_about_uncounted(entry: Entry, edit questions: Questions) {
   for kind in entry.row.uncounted {
     text = "How many {kind.many} come with those who are named?"
-    questions.raise(:companions, [entry.source], text, "No places are kept for them.", :count, [
-      kind.name,
-    ])
+    questions.raise(:count, [entry.source], text, "No places are kept for them.", [kind.name])
   }
 }
 
@@ -502,12 +501,5 @@ fn ask_about_nameless(
   person = persons[party.members[0].person]
   text = "Nobody is named in the party that has {person.text()} ({events.describe(party.events)})."
     + " Can you name one of them, so that the site can find it?"
-  questions.raise(
-    :companions,
-    person.sources,
-    text,
-    "Imported as unnamed places.",
-    :nameless_party,
-    person.tags,
-  )
+  questions.raise(:nameless_party, person.sources, text, "Imported as unnamed places.", person.tags)
 }

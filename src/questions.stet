@@ -1,8 +1,8 @@
 // The questions for the couple, and the answers that they typed into the last run's file.
-part bare_ids
+part bare_ids, typed_answers
 
 import csv
-import ./anchors { Anchor, Ask, Mark, Spot }
+import ./anchors { Anchor, Ask, Fact, Mark, Spot }
 import ./sheet { Record }
 import ./words { Unclear }
 
@@ -19,6 +19,20 @@ pub table Topic  | label: Str {
   reply          | "reply"
   name           | "name"
   address        | "address"
+}
+
+table topic_of(ask: Ask) -> Topic {
+  :held_row                       => :held_row
+  :list                           => :list
+  :same_person                    => :same_person
+  :same_places                    => :same_places
+  :same_household                 => :same_household
+  :no_events or :different_events => :events
+  :wording                        => :reading
+  :count or :nameless_party or :companions_clash => :companions
+  :whose_reply or :replies_disagree or :narrow_reply => :reply
+  :name                           => :name
+  :address                        => :address
 }
 
 pub type Status = open | assumed | answered
@@ -46,7 +60,11 @@ pub type Questions {
   pub readonly asked: Map<Text, Question> = Map(),  // By the digests in their Ids.
   answers: Map<Text, Answered> = Map(),             // By Id.
   answer_ids: Map<Text, Text> = Map(),              // By the digests in them.
+  fact_ids: Map<Text, List<Text>> = Map(),          // By the marks of their rows.
   saved_statuses: Map<Text, Text> = Map(),          // By Id.
+  uses: Map<Text, Use> = Map(),                     // By Id.
+  rows: Map<Text, Source> = Map(),                  // This run's, by their marks.
+  lists: Set<Text> = Set(),                         // The marks of those rows' lists.
 }
 
 pub fn Questions.none_answered() -> Questions { Questions {} }
@@ -81,8 +99,13 @@ pub fn Questions.with_answers(file: [u8]) -> Questions {
 }
 
 fn Questions.keep(edit self, id: Str, take answered: Answered) {
-  digest = id.cut('/').0
-  if answered.anchor is not none or not @answer_ids.has(digest) { @answer_ids[digest] = id }
+  (digest, rest) = id.cut('/')
+  if answered.fact() is not none and answered.anchor is some(anchor) {
+    for spot in anchor.spots { @fact_ids.get_or_insert(spot.mark.row, []).push_unique(id) }
+  } else if answered.anchor is not none or (rest is none and not @answer_ids.has(digest)) {
+    @answer_ids[digest] = id
+  }
+
   @answers[id] = answered
 }
 
@@ -93,19 +116,20 @@ fn cell(record: Record, headings: [Text], heading: Str) -> Text {
   if record.cells.get(at) is some(text) { csv.unescape_formula(text) } else { "" }
 }
 
-// Asks something that's settled by changing a list, or by answering "ok" to `meanwhile`. An "ok"
-// lapses when any of the rows changes. `tags` says which part of each row is meant, if not all.
+// Asks something that's settled by a fact, by changing a list, or by answering "ok" to `meanwhile`.
+// An "ok" lapses when any of the rows changes. `tags` says which part of each row is meant, if not
+// all.
 pub fn Questions.raise(
   edit self,
-  topic: Topic,
+  ask: Ask,
   sources: [Source],
   text: Str,
   meanwhile: Str,
-  ask: Ask = :other,
   tags: [Text] = [],
 ) {
+  topic = topic_of(ask)
   digest = digest_of(topic, sources.map(source => "{source.identity}\n{source.text}\n{text}"))
-  gist = anchors.digest(if ask is :other | :held_row { text } else { meanwhile }, 3)
+  gist = anchors.digest(if ask.has_fixed_wording() { text } else { meanwhile }, 3)
 
   // Places that nothing tells apart share one question.
   var anchor = Anchor { ask, gist, spots: [] }
@@ -114,24 +138,43 @@ pub fn Questions.raise(
     Spot { mark: sources[at].mark, seats: if tags.is_empty() { [] } else { [tags[at]] } }
   }))
 
+  is_ok = @answer_key(digest) == "ok"
+  is_unusable = ask.fact is none and @answer_ids.has(digest) and not is_ok
   @asked[digest] = Question {
     id: id_of(digest, anchor),
     anchor,
     topic,
-    status: if @answer_key(digest) == "ok" { :answered } else { :open },
-    text: "{text} [Change the list, or answer ok.]",
-    meanwhile,
+    status: if is_ok { :answered } else { :open },
+    text: "{text} [{hint_for(if anchor.is_about_namesakes() { none } else { ask.fact })}]",
+    meanwhile: if is_unusable {
+      "{not_used("Only ok can be typed here.")} {meanwhile}"
+    } else {
+      meanwhile
+    },
     rows: quote(sources),
-    answer_id: @answer_ids.get(digest),
+    answer_id: if is_ok or is_unusable { @answer_ids.get(digest) } else { none },
   }
+}
+
+fn hint_for(fact: Fact?) -> Text {
+  wanted = match fact {
+    some(:name) => "their first name and surname"
+    some(:address) => "the address with its number or postcode"
+    else => return "Change the list, or answer ok."
+  }
+
+  "Type {wanted}, change the list, or answer ok."
 }
 
 // A question of whether two things are the same. Each of `subjects` says which part of its source
 // is meant.
-pub data Comparison { topic: Topic, text: Text, sources: List<Source>, subjects: List<Text> }
+pub data Comparison { ask: Ask, text: Text, sources: List<Source>, subjects: List<Text> }
 
 fn Comparison.digest(self) -> Text {
-  digest_of(@topic, List.filled_by(@sources.size, at => "{@sources[at].identity}\n{@subjects[at]}"))
+  digest_of(
+    topic_of(@ask),
+    List.filled_by(@sources.size, at => "{@sources[at].identity}\n{@subjects[at]}"),
+  )
 }
 
 // A yes or no outlasts more changes to a row than its mark does, so this goes by its identity.
@@ -141,8 +184,7 @@ fn compared_spot(source: Source, subject: Str) -> Spot {
 }
 
 fn Comparison.anchor(self) -> Anchor {
-  ask: Ask = if @topic is :same_person { :same_person } else { :same_other }
-  var anchor = Anchor { ask, gist: "", spots: [] }
+  var anchor = Anchor { ask: @ask, gist: "", spots: [] }
   anchor.include(List.filled_by(@sources.size, at => compared_spot(@sources[at], @subjects[at])))
   anchor
 }
@@ -162,13 +204,20 @@ pub fn Questions.compare(edit self, comparison: Comparison, status: Status, mean
   digest = comparison.digest()
   anchor = comparison.anchor()
   is_disputed = status is :assumed and @answer_ids.has(digest) and @answer_key(digest) != "ok"
+  is_unusable = @answer_ids.has(digest)
+    and sameness(@answer_key(digest)) is none
+    and (is_disputed or status is :open)
   @asked[digest] = Question {
     id: id_of(digest, anchor),
     anchor,
-    topic: comparison.topic,
+    topic: topic_of(comparison.ask),
     status: if is_disputed { :open } else { status },
     text: "{comparison.text} [Answer yes or no.]",
-    meanwhile,
+    meanwhile: if is_unusable {
+      "{not_used("It isn't yes or no.")} {meanwhile}"
+    } else {
+      meanwhile
+    },
     rows: quote(comparison.sources),
     answer_id: @answer_ids.get(digest),
   }
@@ -227,7 +276,7 @@ pub fn Questions.file(self) -> Text {
       answered.answer,
       "",
       answered.rows,
-      id,
+      if @has_lapsed(answered) { @lapsed_id(id) } else { id },
     ])
   }
 

@@ -2,6 +2,7 @@
 import ./address { Address }
 import ./anchors { Mark }
 import ./events { Events }
+import ./facts
 import ./invitation { Terms }
 import ./names { Name }
 import ./people { Member }
@@ -86,14 +87,16 @@ pub fn collect(sheets: [Sheet], events: Events, edit questions: Questions) -> Ro
   readings = sheets.flat_map(list => read_lines(list, events))
   file_of = Map.of_pairs(List.filled_by(sheets.size, at => (copy sheets[at].name, copy files[at])))
   sources = sources_for(readings, file_of)
+  for source in sources { questions.note_row(source) }
 
   var roll = Roll {}
   for at, reading in readings {
     match reading.outcome {
-      :read(row) => {
+      :read(listed) => {
+        row = facts.correct(reading.line, listed, sources[at], events, edit questions)
         roll.add(sources[at], row, reading.line.replies, reading.silent)
         for doubt in row.doubts {
-          questions.raise(:reading, [sources[at]], doubt, "Imported as the question says.")
+          questions.raise(:wording, [sources[at]], doubt, "Imported as the question says.")
         }
       }
       :held(why) => roll.held.push(Held {

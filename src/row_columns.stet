@@ -147,7 +147,9 @@ fn Row.check_notes(edit self, cell: Str, events: Events) {
 
   // "Jo is away" leaves the invitation as it is, so only the reply is asked about.
   keys = words.whole_keys(cell)
-  if @members.any(member => member.name?.first_name_key() is some(key) and keys.has(key)) {
+  if @members.any(
+    member => member.has_name(name => name.first_name_key() is some(key) and keys.has(key))
+  ) {
     @may_be_fewer = true
   }
 }

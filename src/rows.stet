@@ -7,7 +7,7 @@ import ./anchors
 import ./events { Events }
 import ./invitation { Terms }
 import ./likeness
-import ./names
+import ./names { Name }
 import ./people { Context, Kind, Member }
 import ./sheet { Line, Tick }
 import ./who
@@ -23,14 +23,13 @@ pub data Row {
   may_be_fewer: Bool = false,  // A note or an unread cell may say that not everyone is coming.
 }
 
-// Tells a member from the others in the row. It has their name in it, in case other options make
-// the same cells read as other people.
-pub fn Row.tag(self, at: Size) -> Text {
-  name = @members[at].name else return "{at}"
-  "{at}_{anchors.digest(name.full(), 3)}"
-}
+// Tells a member from the others in the row, whatever has been typed for any of them.
+pub fn Row.tag(self, at: Size) -> Text { anchors.tag("{at}", @members[at].listed_name()?.full()) }
 
-pub fn read(line: Line, events: Events) -> Row {
+// What the couple has typed about a row's members. `names` goes by their positions.
+pub data Corrections { names: Map<Size, Name> = Map() }
+
+pub fn read(line: Line, events: Events, corrections: Corrections = Corrections {}) -> Row {
   if line.overflows {
     fail Unclear { why: "It has more cells than there are headings. Is a comma out of place?" }
   }
@@ -60,6 +59,11 @@ pub fn read(line: Line, events: Events) -> Row {
   for group in groups { row.settle_brackets(group, bracketed, events) }
   row.share_rulings(crossed)
   row.check_consistent()
+  for at, name in corrections.names {
+    edit member = row.members[at]
+    member.replaced_name = replace(edit member.name, name)
+  }
+
   row.check_repeats(written_size)
   row.check_notes(line.cell(:notes), events)
   row.check_unread(line.unread)
@@ -280,8 +284,10 @@ fn Row.check_repeats(edit self, written_size: Size) {
       a = @members[first].name else continue
       is_suspect = first < written_size <= second or words.key_of(a.given) == words.key_of(b.given)
       if is_suspect and likeness.may_be_repeat(a, b) {
+        // Typing a name doesn't reword this, so it keeps its answer.
+        listed = [@members[first].replaced_name else a, @members[second].replaced_name else b]
         @doubts.push_unique(
-          "“{a.full()}” and “{b.full()}” were taken for two people. Is that right?"
+          "“{listed[0].full()}” and “{listed[1].full()}” were taken for two people. Is that right?"
         )
       }
     }

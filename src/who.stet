@@ -23,7 +23,7 @@ fn select_one(part: [Word], members: [Member]) -> List<Size>? {
   }
 
   key = words.phrase(part).trim_prefix("the ").replace("[", "").replace("]", "")
-  by_name = positions(members, member => member.name is some(name) and answers_to(name, key))
+  by_name = positions(members, member => member.has_name(name => answers_to(name, key)))
   if not by_name.is_empty() {
     return if by_name.size == 1 { by_name } else { none }
   }

@@ -1,0 +1,217 @@
+// These tests type answers into questions.csv, as the couple would, and run the lists again.
+import csv
+import ./plan
+import ./report
+import ./sheet
+
+// Each list is its rows, with bars between their cells.
+type Couple {
+  lists: List<List<Text>>,
+  headings: Text = "Guests|Events|Address|Reply",
+  usual: Text? = none,
+  grid: List<List<Text>> = [],  // The lines of questions.csv, below its headings.
+  imported: List<List<Text>> = [],
+  labels: List<Text> = [],
+}
+
+fn started(lists: [List<Text>], headings: Str = "Guests|Events|Address|Reply") -> Couple {
+  var couple = Couple { lists, headings }
+  couple.run()
+  couple
+}
+
+fn Couple.run(edit self) {
+  events = Events("ceremony, dinner", [], if @usual is some(text) { text[..] } else { none })
+  sheets = List.filled_by(@lists.size, at => {
+    sheet.read("{at}.csv", "{@headings}\n{@lists[at].join("\n")}".replace("|", "\t"), events)
+  })
+
+  var out = csv.Writer.for_people(',')
+  out.write_row(["Status", "About", "Question", "Answer", "Meanwhile", "Rows", "Id"])
+  for line in @grid { out.write_row(line) }
+  var asked = Questions.with_answers(out.take_text())
+  made = plan.make(sheets, events, edit asked)
+  @grid = csv.rows(asked.file(), ',')[1..]
+  @imported = csv.rows(report.import_file(made, events), ',')[1..]
+  @labels = csv.rows(report.labels_file(made), ',')[1..].map(line => line[1..].join("|"))
+}
+
+// Finds the one question that has these words, and is still asked.
+fn Couple.find(self, fragment: Str) -> Size {
+  [at] = List.filled_by(@grid.size, at => at).filter(at => {
+    @grid[at][0] != "no longer asked" and @grid[at][2].contains(fragment)
+  }) else panic("one question should have “{fragment}”: {@grid}")
+
+  at
+}
+
+// Types the answers together, and runs the command.
+fn Couple.answer(edit self, answers: [(Str, Str)]) {
+  for (fragment, answer) in answers {
+    at = @find(fragment)
+    @grid[at][3] = answer
+  }
+
+  @run()
+}
+
+fn Couple.change(edit self, lists: [List<Text>]) {
+  @lists = lists
+  @run()
+}
+
+fn Couple.status(self, fragment: Str) -> Text { @grid[@find(fragment)][0] }
+
+fn Couple.meanwhile(self, fragment: Str) -> Text { @grid[@find(fragment)][4] }
+
+fn Couple.open(self) -> List<Text> { @grid.filter(line => line[0] == "open").map(line => line[1]) }
+
+fn Couple.lapsed(self) -> List<Text> {
+  @grid.filter(line => line[0] == "no longer asked").map(line => line[3]).sorted()
+}
+
+// Shows each guest's name, the initials of their events, and any reply.
+fn Couple.guests(self) -> Text {
+  @imported
+    .map(line => {
+      name = if line[7].is_empty() { line[2..6].join(" ") } else { line[6] }
+      ticks = "{if line[8] == "yes" { "c" } else { "" }}{if line[9] == "yes" { "d" } else { "" }}"
+      "{name} {ticks} {line[10]}".words().map(word => copy word).join(" ")
+    })
+    .join(", ")
+}
+
+test "a typed name replaces one guest's whole name, until it's cleared" {
+  var couple = started([["Sam and Uncle Jo|all|12 Elm St"]])
+  couple.answer([("“Uncle Jo”", "Dr Joe Lee")])
+  expect couple.guests() == "Sam cd, Dr Joe Lee cd" and couple.open() == ["name"]
+  expect couple.status("“Uncle Jo”") == "answered"
+  expect couple.meanwhile("“Uncle Jo”") == "Their name is now “Dr Joe Lee”."
+
+  couple.answer([("“Uncle Jo”", "")])
+  expect couple.grid == started(couple.lists).grid and couple.guests() == "Sam cd, Uncle Jo cd"
+}
+
+test "the row's other cells can use a guest's listed name or their typed one" {
+  var couple = started([["Grandma plus Al Fox|all; Grandma dinner|1 Elm St|Grandma only"]])
+  couple.answer([("“Grandma”", "Edna Fox")])
+  expect couple.guests() == "Edna Fox d attending, Al Fox cd declined"
+
+  couple = started(
+    [["Grandma plus Al Fox|all|1 Elm St|yes|Edna is away"]],
+    "Name|Events|Address|RSVP|Notes",
+  )
+  expect couple.open() == ["name"]
+  couple.answer([("“Grandma”", "Edna Fox")])
+  expect couple.guests() == "Edna Fox cd, Al Fox cd" and couple.open() == ["reply"]
+}
+
+test "an answer that isn't one full name is kept, with the reason" {
+  var couple = started([["Grandma|all|12 Elm St"]])
+  typed = each(
+    "Edna",
+    "Mrs Moss",
+    "E. Moss",
+    "Edna and Jim Moss",
+    "Edna Moss + 1",
+    "ask Mum",
+    "no",
+    "Edna Moss (dinner)",
+    "Edna Moss and kids",
+    "daughter Edna Moss",
+    "...",
+  )
+  couple.answer([("“Grandma”", typed)])
+  expect couple.guests() == "Grandma cd" and couple.open() == ["name"]
+  expect couple.grid[0][3] == typed
+  expect couple.meanwhile("“Grandma”").starts_with("Your answer wasn't used. ")
+}
+
+test "one name isn't given to two guests who share a question" {
+  var couple = started([["Sam and Sam|all|12 Elm St"]])
+  couple.answer([("full name", "Sam Lee")])
+  expect couple.guests() == "Sam cd, Sam cd" and couple.status("full name") == "open"
+}
+
+test "a typed address is on the label as it is, even if it doesn't look like a home" {
+  var couple = started([["Sam Lee|all|{each("", "Leeds")}"]])
+  typed = each("12 Elm St, Leeds", "Dunroamin\nLS21 1AA")
+  couple.answer([("address for", typed)])
+  expect couple.labels == ["Sam Lee|{typed}|"] and couple.open() == []
+}
+
+test "rows that are given one address stay one household" {
+  var couple =
+    started([["Sam Lee|all|12 Elm St", "Jo Ray|all|12 Elm St"], ["Sam Lee|all|3 Oak Rd"]])
+  couple.answer([("same person", "yes")])
+  typed = each("3 Oak Rd", "Dunroamin, LS21")
+  couple.answer([("Which address", typed)])
+  expect couple.labels == ["Sam Lee and Jo Ray|{typed}|"] and couple.open() == []
+}
+
+test "a typed address that meets another is asked about, and the later answer counts" {
+  var couple = started([["Sam Lee|all"], ["Sam Lee|all|3 Oak Road, York"]])
+  couple.answer([("What is the address", "12 Elm St"), ("same person", "yes")])
+  expect couple.labels == ["Sam Lee|12 Elm St|yes"] and couple.open() == ["address"]
+
+  couple.answer([("Which address", "3 Oak Rd")])
+  expect couple.labels == ["Sam Lee|3 Oak Rd|"] and couple.open() == [] and couple.lapsed() == []
+  expect couple.meanwhile("What is the address").contains("replaced")
+}
+
+test "a fact survives sorting, new rows and a changed reply" {
+  var couple = started([["Grandma|all|1 Elm St", "Tom Ray|all"]])
+  couple.answer([("“Grandma”", "Edna Fox"), ("address for", "27 Quay St")])
+  couple.change([["Grandma|dinner|1 Elm St", "Tom Ray|all||no", "Grandma|all|1 Elm St|yes"]])
+  expect couple.guests() == "Grandma d, Edna Fox cd attending, Tom Ray cd declined"
+  expect couple.labels[1] == "Tom Ray|27 Quay St|" and couple.lapsed() == []
+}
+
+test "a fact lapses for good when another cell changes" {
+  headings = "Name|Ceremony|Dinner|Address|Phone"
+  listed: List<Text> = ["Grandma|x||1 Elm St|123"]
+  var couple = started([listed], headings)
+  for typed in ["Edna Fox", "Mary Fox", "Edna Fox"] {
+    couple.answer([("“Grandma”", typed)])
+    couple.change([
+      [each("Grandma||x|1 Elm St|123", "Grandma|x||1 Elm St|124", "Al Fox|x||1 Elm St|")],
+    ])
+    expect not couple.guests().contains(typed)
+    couple.change([listed])
+    expect couple.guests() == "Grandma c" and couple.open() == ["name"]
+  }
+
+  expect couple.lapsed() == ["Edna Fox", "Edna Fox", "Mary Fox"]
+}
+
+test "a fact about two rows lapses for both when one changes" {
+  var couple = started([["Sam|all|1 Elm St"], ["Sam|all|1 Elm St"]])
+  couple.answer([("full name", "Sam Lee")])
+  expect couple.guests() == "Sam Lee cd"
+  couple.change([["Sam|all|1 Elm St"], ["Sam|all|2 Elm St"]])
+  expect couple.guests() == "Sam cd, Sam cd" and couple.lapsed() == ["Sam Lee"]
+}
+
+test "a fact waits for a list that's left out" {
+  lists: List<List<Text>> = [["Al Fox|all|2 Elm St"], ["Grandma|all|1 Elm St"]]
+  var couple = started(lists)
+  couple.answer([("“Grandma”", "Edna Moss")])
+  couple.change(lists[..1])
+  expect couple.lapsed() == ["Edna Moss"]
+  couple.change(lists)
+  expect couple.guests() == "Al Fox cd, Edna Moss cd" and couple.open() == []
+}
+
+test "a fact doesn't pass to a row that's the same but for its reply" {
+  var couple = started([["Grandma|all||yes"]])
+  couple.answer([("“Grandma”", "Edna Fox")])
+  couple.change([["Grandma|all||yes", "Grandma|all||no"]])
+  expect not couple.guests().contains("Edna") and couple.lapsed() == ["Edna Fox"]
+}
+
+test "a question that takes no fact says why an answer wasn't used" {
+  var couple = started([["Sam Lee + baby|all; baby dinner|1 Elm St", "Sam Lee|all"]])
+  couple.answer([("Nobody is named", "Max Lee"), ("same person", "Sam Lee")])
+  expect couple.meanwhile("Nobody is named").starts_with("Your answer wasn't used. Only ok")
+  expect couple.meanwhile("same person").starts_with("Your answer wasn't used. It isn't yes or no")
+}

@@ -1,0 +1,149 @@
+// Finds the facts that the couple has typed for a row, and lists them with what became of them.
+part of questions
+
+// A fact, as it bears on one of its question's rows. `tags` says which part of the row it's for.
+pub data Typed { id: Text, text: Text, tags: List<Text>, row_count: Size, is_for_namesakes: Bool }
+
+// What became of a fact. It's `replaced` if another fact corrects the same thing in one of its
+// rows.
+data Use { done: Text? = none, refusal: Text? = none, is_replaced: Bool = false }
+
+fn Answered.fact(self) -> Fact? {
+  if @key() == "ok" { none } else { (try @anchor).ask.fact }
+}
+
+// Facts only count for rows that have been noted.
+pub fn Questions.note_row(edit self, source: Source) {
+  @rows[source.mark.row] = source
+  @lists.add(source.mark.list)
+}
+
+// A typed reply stands in for the reply cells, so it's the only fact that doesn't outlast them.
+fn Questions.is_current(self, spot: Spot, fact: Fact) -> Bool {
+  @rows.get(spot.mark.row) is some(source)
+    and (fact is not :reply or source.mark.replies == spot.mark.replies)
+}
+
+// Those whose questions quote more rows come first, since they were asked after the rows had met.
+pub fn Questions.facts_for(self, source: Source, fact: Fact) -> List<Typed> {
+  ids = @fact_ids.get(source.mark.row) else return []
+  found = ids.filter_map(id => @typed_for(id, source, fact))
+  found.sorted_by(typed => (-typed.row_count, copy typed.id))
+}
+
+fn Questions.typed_for(self, id: Str, source: Source, fact: Fact) -> Typed? {
+  answered = try @answers.get(id)
+  anchor = try answered.anchor
+  if answered.fact() != fact or not anchor.spots.all(spot => @is_current(spot, fact)) {
+    return none
+  }
+
+  own = try anchor.spots.first_where(spot => spot.mark.row == source.mark.row)
+  Typed {
+    id,
+    text: answered.answer,
+    tags: own.seats,
+    row_count: anchor.spots.size,
+    is_for_namesakes: anchor.is_about_namesakes(),
+  }
+}
+
+// Returns what the first usable fact says. `read` also returns a sentence on what was done.
+pub fn Questions.use_first<T>(
+  edit self,
+  facts: [Typed],
+  read: fn(Typed) -> (T, Text) fails Unclear,
+) -> T? {
+  var chosen: T? = none
+  for typed in facts {
+    edit use = @uses.get_or_insert(typed.id, Use {})
+    if typed.is_for_namesakes {
+      use.refusal = "Two guests here have that name, so change the list to tell them apart."
+      continue
+    }
+
+    (value, done) = read(typed) catch e {
+      use.refusal = e.why
+      continue
+    }
+
+    if chosen is none {
+      chosen = value
+      use.done = done
+    } else {
+      use.is_replaced = true
+    }
+  }
+
+  chosen
+}
+
+fn Use.meanwhile(self) -> Text {
+  if @refusal is some(why) { return not_used(why) }
+  done = @done else return "Another answer about these rows has replaced this one."
+  if @is_replaced {
+    "{done} But another answer has replaced this in some of these rows."
+  } else {
+    done
+  }
+}
+
+fn not_used(why: Str) -> Text { "Your answer wasn't used. {why}" }
+
+// A fact that's used usually stops its question from arising, so this puts the question back.
+pub fn Questions.list_facts(edit self) {
+  digests = Map.of_pairs(@asked.filter_map((digest, question) => {
+    ((try question.anchor.ask.fact, question.anchor.subjects()), copy digest)
+  }))
+
+  for id, answered in copy @answers {
+    fact = answered.fact() else continue
+    anchor = answered.anchor else continue
+    use = @uses.get(id) else continue
+    if digests.get((fact, anchor.subjects())) is some(digest) and @asked[digest].answer_id is none {
+      @asked[digest].take_fact(id, anchor, use)
+    } else if use.refusal is none {
+      @asked[id] = @restored(id, anchor, :answered, use.meanwhile())
+    }
+  }
+}
+
+fn Question.take_fact(edit self, id: Str, anchor: Anchor, use: Use) {
+  @answer_id = id
+  if anchor == @anchor { @id = id }
+  @meanwhile = "{use.meanwhile()} {@meanwhile}"
+
+  // A guest still has no events after "not invited", but that's what the couple meant.
+  if use.done is not none and not use.is_replaced { @status = :answered }
+}
+
+// An answer's question, for the rows as they are now.
+fn Questions.restored(self, id: Str, anchor: Anchor, status: Status, meanwhile: Str) -> Question {
+  sources = anchor.spots.map(spot => @rows[spot.mark.row])
+  spots = anchor.spots.map(spot => Spot { ..spot, mark: @rows[spot.mark.row].mark })
+  current = Anchor { ..anchor, spots }
+  Question {
+    id: id_of(id.cut('/').0, current),
+    anchor: current,
+    topic: topic_of(anchor.ask),
+    status,
+    text: @answers[id].question,
+    meanwhile,
+    rows: quote(sources.sorted_by(source => (source.place.size, copy source.place))),
+    answer_id: id,
+  }
+}
+
+// Whether a fact's row has changed or gone. A list that's missing may be left out by mistake.
+fn Questions.has_lapsed(self, answered: Answered) -> Bool {
+  fact = answered.fact() else return false
+  answered.anchor is some(anchor)
+    and anchor.spots.any(spot => @lists.has(spot.mark.list) and not @is_current(spot, fact))
+}
+
+// An Id that no question has, so the fact stays lapsed even if its row changes back.
+fn Questions.lapsed_id(self, id: Str) -> Text {
+  var lapsed = "{id}/lapsed"
+  while @answers.has(lapsed) { lapsed += "/again" }
+  lapsed
+}
