@@ -2,11 +2,12 @@
 import ./address { Address }
 import ./events { Events }
 import ./names { Name }
-import ./people { Context }
+import ./people { Context, Kind }
 import ./questions { Questions, Source, Typed }
+import ./replies
 import ./rows { Corrections, Row }
 import ./sheet { Line }
-import ./words { Unclear }
+import ./words { Count, Unclear }
 
 // `listed` is what the line says by itself.
 pub fn correct(
@@ -27,9 +28,19 @@ pub fn correct(
     }
   }
 
+  typed_counts = questions.facts_for(source, :count)
+  for kind in Kind.all.filter(kind => listed.uncounted.has(kind)) {
+    own = typed_counts.filter(typed => typed.tags.has(kind.name))
+    found =
+      questions.use_first(own, typed => read_count(typed.text, kind, line, events, corrections))
+    if found is some(count) { corrections.counts[kind] = count }
+  }
+
   var row = listed
-  if not corrections.names.is_empty() {
-    row = rows.read(line, events, corrections) catch _ { panic("a name can't hold a row back") }
+  if corrections != Corrections {} {
+    row = rows.read(line, events, corrections) catch _ {
+      panic("the numbers were tried, and a name can't hold a row back")
+    }
   }
 
   addresses = questions.facts_for(source, :address)
@@ -38,6 +49,43 @@ pub fn correct(
   }
 
   row
+}
+
+// `row` is the corrected row, so a reply can use the names and numbers that were typed with it.
+pub fn reply_cells(line: Line, row: Row, source: Source, edit questions: Questions) -> List<Text> {
+  facts = questions.facts_for(source, :reply)
+  typed_cell = questions.use_first(facts, typed => read_reply(typed.text, row))
+  if typed_cell is some(cell) { [cell] } else { line.replies }
+}
+
+fn read_reply(text: Str, row: Row) -> (Text, Text) {
+  match replies.read(text, row.members) {
+    :everyone | :declined | :by_name(_) => (text, "The row's reply is now “{text}”.")
+    :accepted | :count(_) | :zero => fail Unclear {
+      why: "A plain yes or a number doesn't say who is meant.",
+    }
+    :awaited | :unclear => fail Unclear {
+      why: "It has to be “all”, “no”, or names that each fit one guest in the row, with yes or no.",
+    }
+  }
+}
+
+fn read_count(
+  text: Str,
+  kind: Kind,
+  line: Line,
+  events: Events,
+  others: Corrections,
+) -> (Count, Text) {
+  count = (if words.split(text) is [word] { word.count() } else { none })
+    else fail Unclear { why: "“{text}” isn't a number from 0 to 99." }
+  var corrections = copy others
+  corrections.counts[kind] = count
+  _ = rows.read(line, events, corrections) catch e {
+    fail Unclear { why: "With that many, the row can't be read. {e.why}" }
+  }
+
+  (count, "The row now has places for {count.with_noun(kind.one, kind.many)}.")
 }
 
 fn read_name(text: Str, events: Events) -> (Name, Text) {

@@ -215,3 +215,62 @@ test "a question that takes no fact says why an answer wasn't used" {
   expect couple.meanwhile("Nobody is named").starts_with("Your answer wasn't used. Only ok")
   expect couple.meanwhile("same person").starts_with("Your answer wasn't used. It isn't yes or no")
 }
+
+test "a typed number adds that many places, with the events that the row gives them" {
+  var couple = started([["Ann Wu + baby and kids|all; kids dinner|9 Hill Rd"]])
+  (typed, count) = each(("0", 0), ("two", 2), ("99", 99))
+  couple.answer([("How many", typed)])
+  expect couple.guests() == "Ann Wu cd{", unnamed child d".repeat(count + 1)}"
+  expect couple.status("How many") == "answered"
+}
+
+test "each kind of companion has its own number" {
+  var couple = started([["Ann Wu and kids and friends|dinner|9 Hill Rd"]])
+  couple.answer([("How many children", "1")])
+  expect couple.guests() == "Ann Wu d, unnamed child d" and couple.open() == ["companions"]
+  couple.answer([("How many guests", "1")])
+  expect couple.guests() == "Ann Wu d, unnamed guest d, unnamed child d" and couple.open() == []
+}
+
+test "a number that can't be used adds nobody" {
+  var couple = started([["Ann Wu and kids|1|9 Hill Rd"]], "Name|Dinner|Address")
+
+  // The 1 under Dinner wouldn't say which of three it invites.
+  couple.answer([("How many", each("100", "-1", "1.5", "a few", "2 or 3", "yes", "2"))])
+  expect couple.guests() == "Ann Wu d" and couple.open() == ["companions"]
+  expect couple.meanwhile("How many").starts_with("Your answer wasn't used. ")
+}
+
+test "a typed reply replaces the row's, and can use the names and numbers typed with it" {
+  var couple =
+    started([["Grandma and kids|dinner|9 Hill Rd|no|1"]], "Name|Events|Address|RSVP|Coming")
+  (typed, adult, child) = each(
+    ("all", "attending", "attending"),
+    ("No", "declined", "declined"),
+    ("Grandma yes, others no", "attending", "declined"),
+    ("Edna Fox no, kids yes", "declined", "attending"),
+  )
+
+  couple.answer([("Whom is", typed), ("How many", "1"), ("full name", "Edna Fox")])
+  expect couple.guests() == "Edna Fox d {adult}, unnamed child d {child}" and couple.open() == []
+}
+
+test "a typed reply has to say who is meant" {
+  var couple = started([["Sam and Jo Lee|dinner|9 Hill Rd|1"]])
+  couple.answer([
+    ("Whom is", each("yes", "2", "0", "both", "yes, for two", "Max yes", "Sam", "tbc")),
+  ])
+  expect couple.guests() == "Sam Lee d, Jo Lee d" and couple.open() == ["reply"]
+  expect couple.meanwhile("Whom is").starts_with("Your answer wasn't used. ")
+}
+
+test "a typed reply survives sorting, but lapses for good when the row's reply changes" {
+  var couple = started([["Sam and Jo Lee|dinner|9 Hill Rd|1"]])
+  couple.answer([("Whom is", "Sam only")])
+  couple.change([["Al Fox|dinner|1 Elm St", "Sam and Jo Lee|dinner|9 Hill Rd|1"]])
+  expect couple.guests() == "Al Fox d, Sam Lee d attending, Jo Lee d declined"
+  for reply in ["", "1"] {
+    couple.change([["Sam and Jo Lee|dinner|9 Hill Rd|{reply}"]])
+    expect couple.guests() == "Sam Lee d, Jo Lee d" and couple.lapsed() == ["Sam only"]
+  }
+}

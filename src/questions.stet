@@ -159,6 +159,8 @@ pub fn Questions.raise(
 fn hint_for(fact: Fact?) -> Text {
   wanted = match fact {
     some(:name) => "their first name and surname"
+    some(:count) => "a number from 0 to 99"
+    some(:reply) => "“all”, “no” or names"
     some(:address) => "the address with its number or postcode"
     else => return "Change the list, or answer ok."
   }

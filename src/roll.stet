@@ -53,7 +53,8 @@ pub type Roll {
 
 // Tells a seat from the others in its row, in a way that doesn't depend on the rows around it.
 pub fn Roll.position_in_row(self, seat: Size) -> Text {
-  "{seat - @entries[@seats[seat].entry].first_seat}"
+  entry = @entries[@seats[seat].entry]
+  entry.row.position(seat - entry.first_seat)
 }
 
 pub fn Roll.tag(self, seat: Size) -> Text {
@@ -94,7 +95,8 @@ pub fn collect(sheets: [Sheet], events: Events, edit questions: Questions) -> Ro
     match reading.outcome {
       :read(listed) => {
         row = facts.correct(reading.line, listed, sources[at], events, edit questions)
-        roll.add(sources[at], row, reading.line.replies, reading.silent)
+        reply_cells = facts.reply_cells(reading.line, row, sources[at], edit questions)
+        roll.add(sources[at], row, reply_cells, reading.silent)
         for doubt in row.doubts {
           questions.raise(:wording, [sources[at]], doubt, "Imported as the question says.")
         }

@@ -11,7 +11,7 @@ import ./names { Name }
 import ./people { Context, Kind, Member }
 import ./sheet { Line, Tick }
 import ./who
-import ./words { Unclear, Word }
+import ./words { Count, Unclear, Word }
 
 pub data Row {
   members: List<Member> = [],
@@ -21,13 +21,24 @@ pub data Row {
   address: Address? = none,
   doubts: List<Text> = [],     // Readings that are likely, but that the couple should check.
   may_be_fewer: Bool = false,  // A note or an unread cell may say that not everyone is coming.
+  counted_size: Size = 0,      // The last so many members are places that a typed number added.
+}
+
+// Where a member is in the row, whatever numbers have been typed for other kinds of companion.
+pub fn Row.position(self, at: Size) -> Text {
+  start = @members.size - @counted_size
+  if at < start { return "{at}" }
+  kind = @members[at].kind
+  "{kind.name}{@members[start..at].count(member => member.kind == kind)}"
 }
 
 // Tells a member from the others in the row, whatever has been typed for any of them.
-pub fn Row.tag(self, at: Size) -> Text { anchors.tag("{at}", @members[at].listed_name()?.full()) }
+pub fn Row.tag(self, at: Size) -> Text {
+  anchors.tag(@position(at), @members[at].listed_name()?.full())
+}
 
 // What the couple has typed about a row's members. `names` goes by their positions.
-pub data Corrections { names: Map<Size, Name> = Map() }
+pub data Corrections { counts: Map<Kind, Count> = Map(), names: Map<Size, Name> = Map() }
 
 pub fn read(line: Line, events: Events, corrections: Corrections = Corrections {}) -> Row {
   if line.overflows {
@@ -48,6 +59,7 @@ pub fn read(line: Line, events: Events, corrections: Corrections = Corrections {
   row.read_companion_column(line.cell(:companion), :guest, context)
   row.read_companion_column(line.cell(:children), :child, context)
   row.read_total(line.cell(:total), written_size)
+  for kind, count in corrections.counts { row.add_counted(kind, count) }
   if row.members.all(member => member.name is none) {
     fail Unclear { why: "It names nobody. Give at least one guest's name." }
   }
@@ -68,6 +80,12 @@ pub fn read(line: Line, events: Events, corrections: Corrections = Corrections {
   row.check_notes(line.cell(:notes), events)
   row.check_unread(line.unread)
   row
+}
+
+fn Row.add_counted(edit self, kind: Kind, count: Count) {
+  @uncounted.retain(other => other != kind)
+  for _ in 0..count { @members.push(Member { name: none, kind }) }
+  @counted_size += count
 }
 
 // Notes remarks such as "no children", and returns the phrase without them.
