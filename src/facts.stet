@@ -1,6 +1,7 @@
 // Reads the facts that the couple has typed as answers, and corrects a row by them.
 import ./address { Address }
 import ./events { Events }
+import ./invitation { Terms }
 import ./names { Name }
 import ./people { Context, Kind }
 import ./questions { Questions, Source, Typed }
@@ -49,6 +50,38 @@ pub fn correct(
   }
 
   row
+}
+
+// `id` is the answer's, so it's the same in each of the guest's rows.
+pub data TypedEvents { terms: Terms, id: Text }
+
+// Returns the events that have been typed for each of the row's members, by their positions.
+pub fn events_in(
+  row: Row,
+  source: Source,
+  events: Events,
+  edit questions: Questions,
+) -> Map<Size, TypedEvents> {
+  var found = Map<Size, TypedEvents>()
+  facts = questions.facts_for(source, :events)
+  for at in 0..row.members.size {
+    own = facts.filter(typed => typed.tags.has(row.tag(at)))
+    if questions.use_first(own, typed => read_events(typed, events)) is some(chosen) {
+      found[at] = chosen
+    }
+  }
+
+  found
+}
+
+fn read_events(typed: Typed, events: Events) -> (TypedEvents, Text) {
+  terms = events.read(words.split(typed.text)) else fail Unclear {
+    why: "Which events does “{typed.text}” mean? The events are {events.describe(events.all())}.",
+  }
+
+  whom = if typed.tags.size > 1 { "each of these unnamed places" } else { "this guest" }
+  done = "These rows now invite {whom} to {events.describe(terms.invited)}."
+  (TypedEvents { terms, id: typed.id }, done)
 }
 
 // `row` is the corrected row, so a reply can use the names and numbers that were typed with it.

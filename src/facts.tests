@@ -274,3 +274,51 @@ test "a typed reply survives sorting, but lapses for good when the row's reply c
     expect couple.guests() == "Sam Lee d, Jo Lee d" and couple.lapsed() == ["Sam only"]
   }
 }
+
+test "typed events replace what the rows give or rule out, for that guest alone" {
+  var couple = started([["Sam and Jo Lee|all|1 Elm St"], ["Sam and Jo Lee|dinner only|1 Elm St"]])
+  (typed, shown) = each(("all", "Sam Lee cd, "), ("ceremony", "Sam Lee c, "), ("not invited", ""))
+  couple.answer([("give Sam Lee", typed)])
+  expect couple.guests() == "{shown}Jo Lee d" and couple.open() == ["events"]
+  expect couple.status("give Jo Lee") == "open"
+}
+
+test "typed events don't stop the default for the others in a row" {
+  var couple = Couple {
+    lists: [["Sam and Jo Lee||1 Elm St"], ["Sam Lee|dinner|1 Elm St"]],
+    usual: "all",
+  }
+
+  couple.run()
+  couple.answer([("give Sam Lee", "ceremony")])
+  expect couple.guests() == "Sam Lee c, Jo Lee cd" and couple.open() == []
+}
+
+test "events that can't be read invite nobody" {
+  var couple = started([["Bob Fox||1 Elm St"]])
+  couple.answer([("no events", each("brunch", "dinner maybe", "yes", "no", "dinner, not Bob"))])
+  expect couple.guests() == "" and couple.open() == ["events"]
+  expect couple.meanwhile("no events").ends_with("dinner. Left out of the import.")
+}
+
+test "events typed for the places that two rows share don't make them count twice" {
+  var couple =
+    started([["Sam Lee + 3 kids|dinner|1 Elm St"], ["Sam Lee + 2 kids|dinner; kids all|1 Elm St"]])
+  couple.answer([("give Sam Lee's unnamed child", "ceremony")])
+  expect couple.guests() == "Sam Lee d, unnamed child d, unnamed child c, unnamed child c"
+}
+
+test "events typed for counted places stay with them when another number is typed" {
+  var couple = started([["Ann Wu (dinner) and kids and friends||9 Hill Rd"]])
+  couple.answer([("How many children", "1")])
+  couple.answer([("unnamed child has no events", "dinner"), ("How many guests", "1")])
+  expect couple.guests() == "Ann Wu d, unnamed child d" and couple.open() == ["events"]
+}
+
+test "events typed for a guest who fills a place don't pass to another who does" {
+  var couple = started([["Sam Lee + 2 kids|all|1 Elm St", "Max and Ella Lee|dinner|1 Elm St"]])
+  couple.answer([("Is Ella Lee", "yes")])
+  couple.answer([("give Ella Lee", "ceremony"), ("Is Max Lee", "yes")])
+  expect couple.guests().contains("Ella Lee c") and not couple.guests().contains("Ella Lee cd")
+  expect couple.guests().contains("Max Lee cd") and couple.status("give Max Lee") == "open"
+}

@@ -15,7 +15,7 @@ fn batches_in(roll: Roll, entry: Size) -> List<Batch> {
   }
 
   unnamed = roll.entries[entry].seats().filter(at => roll.seats[at].name is none)
-  groups = unnamed.group_by(at => (roll.seats[at].kind, roll.seats[at].terms.invited))
+  groups = unnamed.group_by(at => (roll.seats[at].kind, roll.seats[at].listed_events))
   groups.map((key, seats) => {
     is_only_one_of_kind = groups.count((other, _) => other.0 == key.0) == 1
     Batch { entry, kind: key.0, seats, is_only_one_of_kind }
@@ -114,8 +114,11 @@ fn match_batches(roll: Roll, first: Batch, second: Batch, is_likely: Bool) -> Ma
 
 fn match_name(roll: Roll, batch: Batch, seat: Size, name: Str) -> Match {
   among = if batch.seats.size == 1 { "the" } else { "one of the" }
+
+  // Events that were typed for a guest are on the place that they had then, so they get it again.
+  places = batch.seats.sorted_by(place => roll.seats[place].events_id != roll.seats[seat].events_id)
   Match {
-    pairs: batch.seats.map(place => Pair { a: seat, b: place }),
+    pairs: places.map(place => Pair { a: seat, b: place }),
     is_likely: false,
     comparison: Comparison {
       ask: :same_places,

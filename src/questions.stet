@@ -160,6 +160,7 @@ fn hint_for(fact: Fact?) -> Text {
   wanted = match fact {
     some(:name) => "their first name and surname"
     some(:count) => "a number from 0 to 99"
+    some(:events) => "their events as a list would have them"
     some(:reply) => "“all”, “no” or names"
     some(:address) => "the address with its number or postcode"
     else => return "Change the list, or answer ok."

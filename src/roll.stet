@@ -2,8 +2,8 @@
 import ./address { Address }
 import ./anchors { Mark }
 import ./events { Events }
-import ./facts
-import ./invitation { Terms }
+import ./facts { TypedEvents }
+import ./invitation { Event, Terms }
 import ./names { Name }
 import ./people { Member }
 import ./questions { Questions, Source }
@@ -22,7 +22,14 @@ pub spec fn Entry.has_seat(self, seat: Int) -> Bool {
 }
 
 // One member of one row. A person who is on two lists has two seats.
-pub data Seat { entry: Size, name: Name?, kind: people.Kind, terms: Terms }
+pub data Seat {
+  entry: Size,
+  name: Name?,
+  kind: people.Kind,
+  terms: Terms,
+  listed_events: List<Event>,  // What the row gives them, before any events that were typed.
+  events_id: Text?,            // The Id of the answer that those were typed in.
+}
 
 // A row that couldn't be read, and what can still be told about it.
 pub data Held {
@@ -96,7 +103,8 @@ pub fn collect(sheets: [Sheet], events: Events, edit questions: Questions) -> Ro
       :read(listed) => {
         row = facts.correct(reading.line, listed, sources[at], events, edit questions)
         reply_cells = facts.reply_cells(reading.line, row, sources[at], edit questions)
-        roll.add(sources[at], row, reply_cells, reading.silent)
+        typed = facts.events_in(row, sources[at], events, edit questions)
+        roll.add(sources[at], row, reply_cells, reading.silent, typed)
         for doubt in row.doubts {
           questions.raise(:wording, [sources[at]], doubt, "Imported as the question says.")
         }
@@ -114,17 +122,31 @@ pub fn collect(sheets: [Sheet], events: Events, edit questions: Questions) -> Ro
   roll
 }
 
-fn Roll.add(edit self, source: Source, row: Row, reply_cells: [Text], silent: Terms) {
+fn Roll.add(
+  edit self,
+  source: Source,
+  row: Row,
+  reply_cells: [Text],
+  silent: Terms,
+  typed: Map<Size, TypedEvents>,
+) {
   entry = @entries.size
   reply = replies.read_cells(reply_cells, row.members)
   @entries.push(Entry { source, row, reply_cells, reply, first_seat: @seats.size })
 
   // The default could give a companion more than the guest before them has.
   var fallback = silent
-  for member in row.members {
+  for at, member in row.members {
     if member.terms is not none { fallback.invited = [] }
-    terms = member.terms else row.terms else fallback
-    @seats.push(Seat { entry, name: member.name, kind: member.kind, terms })
+    listed = member.terms else row.terms else fallback
+    @seats.push(Seat {
+      entry,
+      name: member.name,
+      kind: member.kind,
+      terms: typed.get(at)?.terms else listed,
+      listed_events: listed.invited,
+      events_id: typed.get(at)?.id,
+    })
   }
 }
 
