@@ -1,5 +1,6 @@
 // Reads the facts that the couple has typed as answers, and corrects a row by them.
 import ./address { Address }
+import ./anchors { Mark }
 import ./events { Events }
 import ./invitation { Terms }
 import ./names { Name }
@@ -7,8 +8,38 @@ import ./people { Context, Kind }
 import ./questions { Questions, Source, Typed }
 import ./replies
 import ./rows { Corrections, Row }
-import ./sheet { Line }
+import ./sheet { Column, Line }
 import ./words { Count, Unclear }
+
+// Returns a held row's line with the typed guests in place of its own.
+pub fn with_guests(line: Line, text: Str, events: Events) -> Line {
+  typed = rows.read(sheet.plain_line(line.number, text), events)
+  var corrected = line
+  corrected.cells[:guests] = text
+  for column in [Column.surname, :companion, :children, :total] { corrected.cells[column] = "" }
+  if typed.terms is not none or typed.members.any(member => member.terms is not none) {
+    corrected.cells[:events] = ""
+    for edit tick in corrected.ticks { tick.text = "" }
+  }
+
+  corrected
+}
+
+// With other guests typed for it, a held row is another row, so none of its answers carry over.
+pub fn source_with_guests(source: Source, text: Str) -> Source {
+  identity = "{source.mark.row}\n{text}"
+  Source { ..source, identity, mark: Mark { ..source.mark, row: anchors.digest(identity, 6) } }
+}
+
+pub fn describe_guests(row: Row) -> Text {
+  var guests = row.members.filter_map(member => member.name?.full())
+  places = row.members.size - guests.size
+  if places > 0 {
+    guests.push(places.with_noun("unnamed place", "unnamed places"))
+  }
+
+  "The row is now read as {words.listed(guests)}."
+}
 
 // `listed` is what the line says by itself.
 pub fn correct(

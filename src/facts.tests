@@ -322,3 +322,62 @@ test "events typed for a guest who fills a place don't pass to another who does"
   expect couple.guests().contains("Ella Lee c") and not couple.guests().contains("Ella Lee cd")
   expect couple.guests().contains("Max Lee cd") and couple.status("give Max Lee") == "open"
 }
+
+const wide_headings = "Name|Last name|Plus one|Kids|Total|Events|Dinner|Address|RSVP|Notes"
+
+test "a held row's answer replaces its guests, and its events only if it gives any" {
+  var couple = started([["The Lees|Lee|yes|2|9|dinner|x|1 Elm St|all|maybe"]], wide_headings)
+  (typed, shown) = each(
+    ("Sam Ray + 1", "Sam Ray d attending, unnamed guest d attending"),
+    ("Sam Ray, ceremony only", "Sam Ray c attending"),
+    ("Sam Ray, all; Jo Ray", "Sam Ray cd attending"),
+  )
+
+  couple.answer([("“The Lees”", typed)])
+  expect couple.guests() == shown and couple.labels[0].ends_with("|1 Elm St|")
+  expect couple.meanwhile("“The Lees”").starts_with("The row is now read as Sam Ray")
+  expect couple.status("The note “maybe”") == "open"
+}
+
+test "a row stays held back unless it can be read with its answer" {
+  (row, typed) = each(
+    ("The Lees|all", "The Lee family"),
+    ("The Lees|all", "dinner only"),
+    ("The Lees|all", "no"),
+    ("Sam Lee|TBC", "Sam Lee"),
+    ("Sam Lee|all|1 Elm St|yes|extra", "Sam Lee, all"),
+  )
+
+  var couple = started([[row]])
+  couple.answer([("", typed)])
+  expect couple.guests() == "" and couple.open() == ["row held back"]
+  expect couple.meanwhile("").starts_with("Your answer wasn't used. ")
+}
+
+test "a released row's questions can be answered, until its own answer changes" {
+  var couple = started([["The Lees|all", "Sam Ray|all|1 Elm St"]])
+  couple.answer([("“The Lees”", "Sam and kids")])
+  couple.answer([("full name", "Samuel Lee"), ("How many", "ok"), ("address for", "3 Oak Rd")])
+  couple.change([["Sam Ray|all|1 Elm St", "The Lees|all"]])
+  expect couple.guests() == "Sam Ray cd, Samuel Lee cd" and couple.open() == []
+
+  couple.answer([("“The Lees”", "Sam and children")])
+  expect couple.guests() == "Sam Ray cd, Sam cd"
+  expect couple.lapsed() == ["3 Oak Rd", "Samuel Lee", "ok"]
+}
+
+test "a released row's yes survives a changed reply" {
+  var couple = started([["The Lees|all"], ["Sam Lee|all|1 Elm St"]])
+  couple.answer([("“The Lees”", "Sam Lee")])
+  couple.answer([("same person", "yes")])
+  couple.change([["The Lees|all||no"], couple.lists[1]])
+  expect couple.guests() == "Sam Lee cd declined" and couple.open() == [] and couple.lapsed() == []
+}
+
+test "a released row is no heading, but the default doesn't widen the events that it had" {
+  var couple = Couple { lists: [["The Lees, dinner only", "Al Fox"]], usual: "all" }
+  couple.run()
+  expect couple.guests() == ""
+  couple.answer([("“The Lees”", "Sam Lee")])
+  expect couple.guests() == "Al Fox cd" and couple.status("Sam Lee has no events") == "open"
+}

@@ -158,12 +158,13 @@ pub fn Questions.raise(
 
 fn hint_for(fact: Fact?) -> Text {
   wanted = match fact {
+    some(:guests) => "its guests as in “Sam and Jo Lee + 1, all”"
     some(:name) => "their first name and surname"
     some(:count) => "a number from 0 to 99"
     some(:events) => "their events as a list would have them"
     some(:reply) => "“all”, “no” or names"
     some(:address) => "the address with its number or postcode"
-    else => return "Change the list, or answer ok."
+    none => return "Change the list, or answer ok."
   }
 
   "Type {wanted}, change the list, or answer ok."

@@ -10,7 +10,7 @@ import ./questions { Questions, Source }
 import ./replies { Reply }
 import ./rows { Row }
 import ./sheet { Line, Sheet, UnreadColumn }
-import ./words { Word }
+import ./words { Unclear, Word }
 
 // A row that could be read. Its members are the seats from `first_seat` on.
 pub data Entry { source: Source, row: Row, reply_cells: List<Text>, reply: Reply, first_seat: Size }
@@ -83,8 +83,8 @@ pub fn Roll.may_have_held_row(self, entry: Entry) -> Bool {
 
 type Outcome = read(Row) | held(why: Text)
 
-// `silent` is for the members to whom the row gives no events.
-data Reading { list: Text, line: Line, outcome: Outcome, silent: Terms }
+// It `had_limit` if typed guests have replaced a cell such as "The Lees, dinner only".
+data Reading { list: Text, line: Line, outcome: Outcome, had_limit: Bool = false }
 
 pub fn collect(sheets: [Sheet], events: Events, edit questions: Questions) -> Roll {
   files = told_apart(sheets.map(list => copy file_name(list.name)), sheets.map(list => list.name))
@@ -92,36 +92,97 @@ pub fn collect(sheets: [Sheet], events: Events, edit questions: Questions) -> Ro
     ask_about_unread_parts(list, files[at], events, edit questions)
   }
 
-  readings = sheets.flat_map(list => read_lines(list, events))
-  file_of = Map.of_pairs(List.filled_by(sheets.size, at => (copy sheets[at].name, copy files[at])))
-  sources = sources_for(readings, file_of)
-  for source in sources { questions.note_row(source) }
+  var readings = sheets.flat_map(list => {
+    list.lines.map(line => Reading { list: list.name, line, outcome: outcome_of(line, events) })
+  })
 
-  var roll = Roll {}
-  for at, reading in readings {
-    match reading.outcome {
-      :read(listed) => {
-        row = facts.correct(reading.line, listed, sources[at], events, edit questions)
-        reply_cells = facts.reply_cells(reading.line, row, sources[at], edit questions)
-        typed = facts.events_in(row, sources[at], events, edit questions)
-        roll.add(sources[at], row, reply_cells, reading.silent, typed)
-        for doubt in row.doubts {
-          questions.raise(:wording, [sources[at]], doubt, "Imported as the question says.")
-        }
-      }
-      :held(why) => roll.held.push(Held {
-        source: sources[at],
-        why,
-        home: address.read(reading.line)?.key,
-        keys: Set.of(words.keys(words.split(reading.line.text))),
-        stops_default: not events.usual.is_empty() and is_section_heading(reading.line, events),
-      })
-    }
+  file_of = Map.of_pairs(List.filled_by(sheets.size, at => (copy sheets[at].name, copy files[at])))
+  var sources = sources_for(readings, file_of)
+
+  // A fact may be about several rows, so they're all noted before any is corrected.
+  for at, edit reading in readings {
+    release(edit reading, edit sources[at], events, edit questions)
+  }
+
+  var roll = Roll {}, start = 0
+  for list in sheets {
+    end = start + list.lines.size
+    roll.add_list(list, readings[start..end], sources[start..end], events, edit questions)
+    start = end
   }
 
   roll
 }
 
+// Notes the row, and gives it the guests that were typed when it was held back, if it can be read
+// with them.
+fn release(edit reading: Reading, edit source: Source, events: Events, edit questions: Questions) {
+  questions.note_row(source)
+  typed_guests = questions.facts_for(source, :guests)
+
+  // Even if it can't be used with this run's options, the answers that depend on it haven't lapsed.
+  for typed in typed_guests {
+    questions.note_row(facts.source_with_guests(source, typed.text))
+  }
+
+  (line, row, text) = questions.use_first(typed_guests, typed => {
+    corrected = facts.with_guests(reading.line, typed.text, events)
+    match outcome_of(corrected, events) {
+      :read(found) => ((corrected, found, copy typed.text), facts.describe_guests(found))
+      :held(why) => fail Unclear { why }
+    }
+  }) else return
+
+  had_limit = mentions_limit(reading.line.cell(:guests), events)
+  reading = Reading { list: reading.list, line, outcome: :read(row), had_limit }
+  source = facts.source_with_guests(source, text)
+}
+
+fn Roll.add_list(
+  edit self,
+  list: Sheet,
+  readings: [Reading],
+  sources: [Source],
+  events: Events,
+  edit questions: Questions,
+) {
+  var is_below_heading = list.preamble.any(line => mentions_limit(line.text, events))
+  stops_default = list.unread_columns.any(column => is_about_events(column, events))
+  for at, reading in readings {
+    (line, source) = (reading.line, sources[at])
+    match reading.outcome {
+      :read(listed) => {
+        // The default would widen a row with no ticks, or one below a heading such as "Dinner
+        // only".
+        may_use_default =
+          not (stops_default or is_below_heading or reading.had_limit) and line.ticks.is_empty()
+        var silent = Terms { is_stated: false, stops_default }
+        if may_use_default { silent.invited = copy events.usual }
+
+        row = facts.correct(line, listed, source, events, edit questions)
+        reply_cells = facts.reply_cells(line, row, source, edit questions)
+        typed = facts.events_in(row, source, events, edit questions)
+        @add(source, row, reply_cells, silent, typed)
+        for doubt in row.doubts {
+          questions.raise(:wording, [source], doubt, "Imported as the question says.")
+        }
+      }
+      :held(why) => {
+        may_be_heading = is_section_heading(line, events)
+        if may_be_heading { is_below_heading = true }
+        @held.push(Held {
+          source,
+          why,
+          home: address.read(line)?.key,
+          keys: Set.of(words.keys(words.split(line.text))),
+          stops_default: not events.usual.is_empty() and may_be_heading,
+        })
+      }
+    }
+  }
+}
+
+// `silent` is for the members to whom the row gives no events.
 fn Roll.add(
   edit self,
   source: Source,
@@ -148,23 +209,6 @@ fn Roll.add(
       events_id: typed.get(at)?.id,
     })
   }
-}
-
-// The default would widen a row with no ticks, or one below a heading such as "Dinner only".
-fn read_lines(list: Sheet, events: Events) -> List<Reading> {
-  var readings = List<Reading>()
-  var is_below_heading = list.preamble.any(line => mentions_limit(line.text, events))
-  stops_default = list.unread_columns.any(column => is_about_events(column, events))
-  for line in list.lines {
-    outcome = outcome_of(line, events)
-    may_use_default = not stops_default and not is_below_heading and line.ticks.is_empty()
-    invited: List<Size> = if may_use_default { events.usual } else { [] }
-    silent = Terms { invited, is_stated: false, stops_default }
-    readings.push(Reading { list: list.name, line, outcome, silent })
-    if outcome is :held(_) and is_section_heading(line, events) { is_below_heading = true }
-  }
-
-  readings
 }
 
 fn outcome_of(line: Line, events: Events) -> Outcome {

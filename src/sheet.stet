@@ -76,13 +76,24 @@ pub fn read(name: Str, bytes: [u8], events: Events) -> Sheet {
   for at, line in written.lines() {
     row = unicode.trim(line)
     if row.is_empty() { continue }
-    var plain = Line { number: at + 1, text: row, text_without_replies: row, first_cell: row }
-    plain.cells[:guests] = row
-    plain.placed_cells.push(row)
-    sheet.lines.push(plain)
+    sheet.lines.push(plain_line(at + 1, row))
   }
 
   sheet
+}
+
+// A line of a .txt list.
+pub fn plain_line(number: Size, text: Str) -> Line {
+  var line = Line {
+    number,
+    text,
+    text_without_replies: text,
+    placed_cells: [text],
+    first_cell: text,
+  }
+
+  line.cells[:guests] = text
+  line
 }
 
 pub fn decode(bytes: [u8]) -> Str {
