@@ -26,6 +26,8 @@ pub table Ask      | fact: Fact? {
   companions_clash | none
 }
 
+pub fn Ask.compares(self) -> Bool { self is :same_person | :same_places | :same_household }
+
 // No answer rewords these, and only their words tell two about one row apart.
 pub fn Ask.has_fixed_wording(self) -> Bool {
   self is :held_row | :list | :wording | :companions_clash

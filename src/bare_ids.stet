@@ -16,7 +16,7 @@ fn Answered.is_verdict(self) -> Bool { @key() == "ok" or sameness(@key()) is not
 pub fn Questions.earlier_runs(self) -> List<Questions> {
   var counted = Questions {}, all = Questions {}
   for id, answered in @answers {
-    if sameness(answered.key()) is none { continue }
+    if sameness(answered.key()) is none or answered.fact() is not none { continue }
     all.keep(id, answered)
     if @saved_statuses.get(id) == "answered" { counted.keep(id, answered) }
   }

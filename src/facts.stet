@@ -28,7 +28,11 @@ pub fn with_guests(line: Line, text: Str, events: Events) -> Line {
 // With other guests typed for it, a held row is another row, so none of its answers carry over.
 pub fn source_with_guests(source: Source, text: Str) -> Source {
   identity = "{source.mark.row}\n{text}"
-  Source { ..source, identity, mark: Mark { ..source.mark, row: anchors.digest(identity, 6) } }
+  Source {
+    ..source,
+    identity,
+    mark: Mark { ..source.mark, row: anchors.digest("guests\n{identity}", 6) },
+  }
 }
 
 pub fn describe_guests(row: Row) -> Text {

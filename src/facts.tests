@@ -381,3 +381,82 @@ test "a released row is no heading, but the default doesn't widen the events tha
   couple.answer([("“The Lees”", "Sam Lee")])
   expect couple.guests() == "Al Fox cd" and couple.status("Sam Lee has no events") == "open"
 }
+
+test "an ok stays with a question that other answers reword, and when they're cleared" {
+  var couple = started([["Jim and kids|all||2"]])
+  couple.answer([
+    ("address", "ok"),
+    ("Whom is", "ok"),
+    ("full name", "Jim Moss"),
+    ("How many", "2"),
+  ])
+  expect couple.open() == [] and couple.lapsed() == [] and couple.grid.size == 4
+  expect couple.status("address for Jim Moss and 2 children") == "answered"
+
+  couple.answer([("full name", ""), ("How many", "")])
+  expect couple.open() == ["companions", "name"] and couple.lapsed() == []
+}
+
+test "an ok still lapses when a reply changes, though a fact beside it doesn't" {
+  var couple = started([["Jim|all"]])
+  couple.answer([("address", "ok"), ("full name", "Jim Moss")])
+  couple.change([["Jim|all||no"]])
+  expect couple.guests() == "Jim Moss cd declined"
+  expect couple.open() == ["address"] and couple.lapsed() == ["ok"]
+}
+
+test "a fact can be changed to ok, even after a reply has changed" {
+  var couple = started([["Jim|all|1 Elm St"]])
+  couple.answer([("full name", "Jim Moss")])
+  couple.change([["Jim|all|1 Elm St|no"]])
+  couple.answer([("full name", "ok")])
+  expect couple.guests() == "Jim cd declined" and couple.open() == [] and couple.lapsed() == []
+}
+
+test "an ok counts for rows that a yes joins or a no divides" {
+  var couple = started([["Bob Fox|all"], ["Robert Fox|all"]])
+  couple.answer([("address for Bob", "ok"), ("same person", "yes")])
+  expect couple.guests() == "Robert Fox cd" and couple.open() == [] and couple.lapsed() == []
+
+  couple = started([["Sam|all|1 Elm St"], ["Sam|all|1 Elm St"]])
+  couple.answer([("full name", "ok"), ("same person", "no")])
+  expect couple.guests() == "Sam cd, Sam cd" and couple.open() == [] and couple.lapsed() == []
+}
+
+test "an ok doesn't close a different question that other answers raise" {
+  var couple = started([["Bob Fox|not invited|1 Elm St"], ["Robert Fox|dinner|1 Elm St"]])
+  couple.answer([("no events", "ok"), ("same person", "yes")])
+  expect couple.status("different events") == "open" and couple.lapsed() == []
+}
+
+test "an ok lapses when a new row joins its own, if nothing else is answered" {
+  var couple = started([["Sam|all|1 Elm St"]])
+  couple.answer([("full name", "ok")])
+  couple.change([["Sam|all|1 Elm St"], ["Sam|all|1 Elm St"]])
+  expect couple.open() == ["name"] and couple.lapsed() == ["ok"]
+}
+
+test "a yes or no counts whatever name is typed with it" {
+  var couple = started([["Sam|all|1 Elm St"], ["Sam Lee|all|1 Elm St"]])
+  (typed, is_same) = (each("Sam Lee", "Theodora Quick"), each(true, false))
+  couple.answer([("full name", typed), ("same person", if is_same { "yes" } else { "no" })])
+  expect couple.guests() == if is_same { "{typed} cd" } else { "{typed} cd, Sam Lee cd" }
+  expect couple.open() == [] and couple.lapsed() == []
+}
+
+test "a yes that a typed name led to counts after another name is typed" {
+  var couple = started([["Grandma|all|1 Elm St"], ["Edna|all|1 Elm St"]])
+  couple.answer([("full name of “Grandma”", "Edna Fox")])
+  couple.answer([("same person", "yes"), ("full name of “Edna”", "Margaret Moss")])
+  expect couple.guests() == "Margaret Moss cd" and couple.open() == [] and couple.lapsed() == []
+}
+
+test "a fact counts even if other answers would have settled its question" {
+  var couple = started([["Ann Wu and kids|dinner|1 Elm St|2"]])
+  (typed, shown, open) =
+    each<(Str, Str, List<Text>)>(("Ann only", "declined", []), ("yes", "attending", ["reply"]))
+
+  couple.answer([("How many", "1"), ("Whom is", typed)])
+  expect couple.guests() == "Ann Wu d attending, unnamed child d {shown}"
+  expect couple.open() == open and couple.lapsed() == []
+}

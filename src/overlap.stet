@@ -1,5 +1,6 @@
 // Recognizes the people and households that appear in more than one row.
 import ./address
+import ./anchors { Spot }
 import ./grouping { Grouping, Pair }
 import ./likeness { Likeness }
 import ./matches { Match }
@@ -85,7 +86,8 @@ pub fn find(roll: Roll, edit questions: Questions) -> Overlap {
 
   var persons = seats_apart(roll)
   spec at_first = persons
-  var open = matches.settle(edit persons, name_matches(roll), Set(), edit questions)
+  alike = name_matches(roll, questions.compared_people())
+  var open = matches.settle(edit persons, alike, Set(), edit questions)
   households = find_households(roll, persons, edit questions)
 
   // A place may turn out to be a named guest, but it never makes two named guests into one.
@@ -216,7 +218,8 @@ data Named {
 // `pair` has positions among the named seats.
 data Resemblance { pair: Pair, likeness: Likeness }
 
-fn name_matches(roll: Roll) -> List<Match> {
+// `answered` is the pairs that the couple has said yes or no to.
+fn name_matches(roll: Roll, answered: [List<Spot>]) -> List<Match> {
   var named = List<Named>()
   for at, seat in roll.seats {
     name = seat.name else continue
@@ -236,19 +239,39 @@ fn name_matches(roll: Roll) -> List<Match> {
     a = named[resemblance.pair.a]
     b = named[resemblance.pair.b]
     if not evidence.is_worth_asking(a, b, resemblance.likeness) { continue }
-    found.push(Match {
-      pairs: [Pair { a: a.seat, b: b.seat }],
-      is_likely: resemblance.likeness is :identical and evidence.confirms(a, b),
-      comparison: Comparison {
-        ask: :same_person,
-        text: "Are “{a.text}” and “{b.text}” in these rows the same person?",
-        sources: [a, b].map(one => roll.entries[one.entry].source),
-        subjects: [a, b].map(one => roll.position_in_row(one.seat)),
-      },
-    })
+    is_likely = resemblance.likeness is :identical and evidence.confirms(a, b)
+    found.push(match_people(roll, a, b, is_likely))
+  }
+
+  if answered.is_empty() { return found }
+
+  // A typed name or address can hide a likeness, but the answer about it still counts.
+  var matched = Set.of(found.map(one => one.pairs[0]))
+  named_at = Map.of_pairs(List.filled_by(named.size, at => {
+    source = roll.entries[named[at].entry].source
+    (questions.compared_spot(source, roll.position_in_row(named[at].seat)), at)
+  }))
+
+  for spots in answered {
+    [first, second] = spots.filter_map(spot => named_at.get(spot)).sorted() else continue
+    (a, b) = (named[first], named[second])
+    if matched.add(Pair { a: a.seat, b: b.seat }) { found.push(match_people(roll, a, b, false)) }
   }
 
   found
+}
+
+fn match_people(roll: Roll, a: Named, b: Named, is_likely: Bool) -> Match {
+  Match {
+    pairs: [Pair { a: a.seat, b: b.seat }],
+    is_likely,
+    comparison: Comparison {
+      ask: :same_person,
+      text: "Are “{a.text}” and “{b.text}” in these rows the same person?",
+      sources: [a, b].map(one => roll.entries[one.entry].source),
+      subjects: [a, b].map(one => roll.position_in_row(one.seat)),
+    },
+  }
 }
 
 // What the lists say, beyond two names themselves, about whether they're one person. A Pair here

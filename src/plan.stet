@@ -48,6 +48,7 @@ fn make_once(sheets: [Sheet], events: Events, edit questions: Questions) -> Plan
   made = build(listed, same, events, edit questions)
   held.ask(listed.held, made.named_guests(events), edit questions)
   questions.list_facts()
+  questions.list_displaced()
   made
 }
 

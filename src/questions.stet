@@ -1,5 +1,5 @@
 // The questions for the couple, and the answers that they typed into the last run's file.
-part bare_ids, typed_answers
+part bare_ids, displaced_answers, typed_answers
 
 import csv
 import ./anchors { Anchor, Ask, Fact, Mark, Spot }
@@ -182,7 +182,7 @@ fn Comparison.digest(self) -> Text {
 }
 
 // A yes or no outlasts more changes to a row than its mark does, so this goes by its identity.
-fn compared_spot(source: Source, subject: Str) -> Spot {
+pub fn compared_spot(source: Source, subject: Str) -> Spot {
   mark = Mark { row: anchors.digest(source.identity, 6) }
   Spot { mark, seats: if subject.is_empty() { [] } else { [subject] } }
 }

@@ -15,6 +15,8 @@ fn Answered.fact(self) -> Fact? {
 // Facts only count for rows that have been noted.
 pub fn Questions.note_row(edit self, source: Source) {
   @rows[source.mark.row] = source
+  compared = compared_spot(source, "").mark
+  @rows[compared.row] = Source { ..source, mark: compared }
   @lists.add(source.mark.list)
 }
 
