@@ -373,3 +373,341 @@ test "a held row's question names its guests whom another list has invited" with
     expect run_on(lists).exit_code == 0 and output("import.csv") == imported
   })
 }
+
+// Each is an Id from before Ids had anchors, and its answer.
+fn save_old_answers(answers: [(Str, Str)]) {
+  lines = answers.map(((id, answer)) => "{id},\"{answer}\"\n")
+  write_file("out/questions.csv", "Id,Answer\n{lines.join("")}")
+}
+
+// Shows each named guest in the import, with a y or an n for each event.
+fn imported_names() -> List<Text> {
+  csv.rows(output("import.csv"), ',')[1..]
+    .filter(line => line[7].is_empty())
+    .map(line => "{line[2]} {line[3]} {line[4]}".trim() + " {line[8][..1]}{line[9][..1]}")
+}
+
+fn lapsed_answers() -> List<Text> {
+  csv.rows(output("questions.csv"), ',')
+    .filter(line => line[0] == "no longer asked")
+    .map(line => line[3])
+}
+
+test "names, numbers, replies and an address can be typed together" with scenarios {
+  with_tool(() => {
+    save_old_answers([
+      ("Q29c80d889667b187", "Sam Lee"),
+      ("Qe2728863174692cb", "Dr Jo Lee"),
+      ("Q449699d656419dc9", "12 Elm St, Leeds"),
+      ("Q9323ec2c1b7406b7", "Sam and Jo yes, others no"),
+      ("Q7287853650a29511", "2"),
+      ("Q69ecc8331b11780c", "all"),
+      ("Q55414dd72ca78bc4", "0"),
+    ])
+
+    expect run_on([
+      (
+        "list.csv",
+        [
+          "Guests,Events,Address,Reply",
+          "Sam and Jo plus two children,dinner only,,2",
+          "Ann Wu and kids,all,\"9 Hill Rd, York\",2",
+          "Bob Fox and family,all,\"4 Mill Lane, Ripon\",",
+        ],
+      ),
+    ])
+      == CommandResult {
+        stdout: """
+          3 households in 3 parties
+
+          Event     Named  Unnamed  Headcount
+          ceremony      2        2          4
+          dinner        4        4          8
+
+          No questions are open.
+
+          """,
+      }
+
+    expect imported_names() == ["Sam Lee ny", "Dr Jo Lee ny", "Ann Wu yy", "Bob Fox yy"]
+    expect imported_replies() == "yynn yyy -"
+    expect output("labels.csv").contains("2 children,\"12 Elm St, Leeds\",\n")
+  })
+}
+
+test "a typed name or address can reveal overlap" with scenarios {
+  with_tool(() => {
+    save_old_answers([
+      ("Qbbb88f0d192f169c", "Edna Fox"),
+      ("Qc96a974d137b7982", "4 Mill Lane, Ripon"),
+      ("Q6fba5330fcc4f723", "27 Quay St, Hull"),
+    ])
+
+    expect run_on([
+      ("bride.csv", ["Guests,Events,Address,Reply", "Grandma,all,,", "Tom Ray,dinner only,,"]),
+      (
+        "groom.csv",
+        [
+          "Guests,Events,Address,Reply",
+          "Edna Fox,all,\"4 Mill Lane, Ripon\",",
+          "Kim Ray,all,\"27 Quay St, Hull\",",
+        ],
+      ),
+    ])
+      == CommandResult {
+        stdout: """
+          2 households in 3 parties
+
+          Event     Named  Unnamed  Headcount
+          ceremony      2        0          2
+          dinner        3        0          3
+
+          No questions are open.
+
+          """,
+      }
+
+    expect imported_names() == ["Edna Fox yy", "Tom Ray ny", "Kim Ray yy"]
+    expect output("labels.csv").contains("Tom and Kim Ray")
+  })
+}
+
+test "typed events are for one guest" with scenarios {
+  with_tool(() => {
+    save_old_answers([
+      ("Qca636e5e48cdb1fd", "all"),
+      ("Q91bb1cce8f361404", "dinner only"),
+      ("Q8dbed337ce66a9e7", "ceremony"),
+    ])
+
+    expect run_on([
+      (
+        "bride.csv",
+        [
+          "Guests,Events,Address,Reply",
+          "Sam and Jo Lee,all,\"12 Elm St, Leeds\",",
+          "Bob and Kim Fox,,\"4 Mill Lane, Ripon\",",
+        ],
+      ),
+      (
+        "groom.csv",
+        ["Guests,Events,Address,Reply", "Sam and Jo Lee,dinner only,\"12 Elm St, Leeds\","],
+      ),
+    ])
+      == CommandResult {
+        exit_code: 1,
+        stdout: """
+          2 households in 3 parties
+
+          Event     Named  Unnamed  Headcount
+          ceremony      2        0          2
+          dinner        2        0          2
+
+          1 question is open in questions.csv, so these numbers may change:
+            1 events
+
+          """,
+      }
+
+    expect imported_names() == ["Sam Lee yy", "Jo Lee ny", "Bob Fox yn"]
+  })
+}
+
+test "held rows can be answered, and stay so in a new copy of the list" with scenarios {
+  with_tool(() => {
+    save_old_answers([
+      ("Q0e6df7a539597fad", "Raj and Mina Patel + 1"),
+      ("Qf5d3e73d2ba2f8ce", "Kofi Mbeki, dinner only"),
+      ("Q98883e757fd1472e", "Wendy Hoffman"),
+      ("Q6439fdf663fe81dc", "3"),
+    ])
+
+    expect run_on([
+      (
+        "list.csv",
+        [
+          "Guests,Events,Address,Reply",
+          "The Patels,all,\"7 Park Row, Leeds\",",
+          "Kofi Mbeki,TBC,\"19 Fen Rd, Ely\",yes",
+          "\"Hoffman, Wendy\",all,,no",
+          "Ann Wu and kids,dinner only,\"9 Hill Rd, York\",",
+        ],
+      ),
+    ])
+      == CommandResult {
+        exit_code: 1,
+        stdout: """
+          4 households in 4 parties
+
+          Event     Named  Unnamed  Headcount
+          ceremony      3        1          4
+          dinner        5        4          9
+
+          1 question is open in questions.csv, so these numbers may change:
+            1 address
+
+          """,
+      }
+
+    expect imported_replies() == "--- y n ----"
+
+    expect run_on([
+      (
+        "list.csv",
+        [
+          "Guests,Events,Address,Reply",
+          "Ann Wu and kids,dinner only,\"9 Hill Rd, York\",no",
+          "Tom Ray,all,\"27 Quay St, Hull\",",
+          "\"Hoffman, Wendy\",all,,yes",
+          "Kofi Mbeki,reserve,\"19 Fen Rd, Ely\",yes",
+          "The Patels,all,\"7 Park Row, Leeds\",all",
+        ],
+      ),
+    ])
+      == CommandResult {
+        exit_code: 1,
+        stdout: """
+          4 households in 4 parties
+
+          Event     Named  Unnamed  Headcount
+          ceremony      4        1          5
+          dinner        5        4          9
+
+          2 questions are open in questions.csv, so these numbers may change:
+            1 row held back
+            1 address
+
+          """,
+      }
+
+    expect imported_replies() == "nnnn - y yyy"
+    expect lapsed_answers() == ["Kofi Mbeki, dinner only"]
+  })
+}
+
+test "answers that can't be used leave their questions open" with scenarios {
+  with_tool(() => {
+    save_old_answers([
+      ("Qff4569ec7dc57b8b", "Edna and Jim Moss"),
+      ("Q3e3a54b5b6dbd49d", "ask Mum"),
+      ("Q1f6fb52ba1a0353c", "a few"),
+      ("Qc029c0063064ea30", "brunch"),
+      ("Qe508642baca0365e", "yes"),
+      ("Q0e6df7a539597fad", "The Patel family"),
+    ])
+
+    expect run_on([
+      (
+        "list.csv",
+        [
+          "Guests,Events,Address,Reply",
+          "Grandma,all,,",
+          "Ann Wu and kids,all,\"9 Hill Rd, York\",",
+          "Bob Fox,,\"4 Mill Lane, Ripon\",",
+          "Sam and Jo Lee,dinner only,\"12 Elm St, Leeds\",1",
+          "The Patels,all,\"7 Park Row, Leeds\",",
+        ],
+      ),
+    ])
+      == CommandResult {
+        exit_code: 1,
+        stdout: """
+          3 households in 3 parties
+
+          Event     Named  Unnamed  Headcount
+          ceremony      2        0          2
+          dinner        4        0          4
+
+          6 questions are open in questions.csv, so these numbers may change:
+            1 row held back
+            1 events
+            1 companions
+            1 reply
+            1 name
+            1 address
+
+          """,
+      }
+
+    expect output("questions.csv").count("Your answer wasn't used.") == 6
+  })
+}
+
+test "facts count together with a yes, a no and an ok" with scenarios {
+  with_tool(() => {
+    save_old_answers([
+      ("Qba15d9ce2b45e2e0", "no"),
+      ("Q7ac4ffd8540efa57", "Sam Lee"),
+      ("Q18d64418106a4787", "yes"),
+      ("Q86a78f8505ce851e", "all"),
+      ("Q2496abb7b74e79f1", "Jim Moss"),
+      ("Q180da7d6aa3e6633", "ok"),
+    ])
+
+    expect run_on([
+      (
+        "bride.csv",
+        [
+          "Guests,Events,Address,Reply",
+          "Sam,all,\"12 Elm St, Leeds\",",
+          "Bob Fox,,\"4 Mill Lane, Ripon\",",
+          "Uncle Jim,all,,",
+        ],
+      ),
+      (
+        "groom.csv",
+        [
+          "Guests,Events,Address,Reply",
+          "Sam Lee,dinner only,\"12 Elm St, Leeds\",",
+          "Robert Fox,dinner only,\"4 Mill Lane, Ripon\",",
+        ],
+      ),
+    ])
+      == CommandResult {
+        exit_code: 1,
+        stdout: """
+          3 households in 4 parties
+
+          Event     Named  Unnamed  Headcount
+          ceremony      2        0          2
+          dinner        4        0          4
+
+          1 question is open in questions.csv, so these numbers may change:
+            1 events
+
+          """,
+      }
+
+    expect imported_names() == ["Sam Lee yy", "Sam Lee ny", "Robert Fox ny", "Jim Moss yy"]
+    expect meanwhile_of("give Robert Fox") == "Invited to dinner." and lapsed_answers() == []
+  })
+}
+
+test "--default doesn't override a column headed “Dinner-only”" with scenarios {
+  with_tool(() => {
+    expect run_on(
+      [
+        ("bride.csv", ["Guests,Dinner-only,Address", "Ann Wu,x,\"9 Hill Rd, York\""]),
+        ("groom.csv", ["Guests,Address", "Bob Fox,\"4 Mill Lane, Ripon\""]),
+      ],
+      "--default all",
+    )
+      == CommandResult {
+        exit_code: 1,
+        stdout: """
+          1 household in 1 party
+
+          Event     Named  Unnamed  Headcount
+          ceremony      1        0          1
+          dinner        1        0          1
+
+          2 questions are open in questions.csv, so these numbers may change:
+            1 list
+            1 events
+
+          """,
+      }
+
+    expect imported_names() == ["Bob Fox yy"]
+  })
+}
