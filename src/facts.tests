@@ -9,6 +9,7 @@ type Couple {
   lists: List<List<Text>>,
   headings: Text = "Guests|Events|Address|Reply",
   usual: Text? = none,
+  file: Text = ".csv",          // What follows a list's number in its path.
   grid: List<List<Text>> = [],  // The lines of questions.csv, below its headings.
   imported: List<List<Text>> = [],
   labels: List<Text> = [],
@@ -23,7 +24,7 @@ fn started(lists: [List<Text>], headings: Str = "Guests|Events|Address|Reply") -
 fn Couple.run(edit self) {
   events = Events("ceremony, dinner", [], if @usual is some(text) { text[..] } else { none })
   sheets = List.filled_by(@lists.size, at => {
-    sheet.read("{at}.csv", "{@headings}\n{@lists[at].join("\n")}".replace("|", "\t"), events)
+    sheet.read("{at}{@file}", "{@headings}\n{@lists[at].join("\n")}".replace("|", "\t"), events)
   })
 
   var out = csv.Writer.for_people(',')
@@ -200,6 +201,16 @@ test "a fact waits for a list that's left out" {
   expect couple.lapsed() == ["Edna Moss"]
   couple.change(lists)
   expect couple.guests() == "Al Fox cd, Edna Moss cd" and couple.open() == []
+}
+
+test "a fact stays with its own list when another has the same file name" {
+  var couple = Couple { lists: [["Grandma|all|1 Elm St", "Al Fox|all|2 Elm St"]], file: "/a.csv" }
+  couple.run()
+  couple.answer([("“Grandma”", "Edna Moss")])
+  couple.change([couple.lists[0], ["Tom Ray|all|3 Elm St"]])
+  expect couple.guests() == "Edna Moss cd, Al Fox cd, Tom Ray cd"
+  couple.change([["Al Fox|all|2 Elm St"], ["Grandma|all|1 Elm St"]])
+  expect couple.guests() == "Al Fox cd, Grandma cd" and couple.lapsed() == ["Edna Moss"]
 }
 
 test "a fact doesn't pass to a row that's the same but for its reply" {

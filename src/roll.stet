@@ -323,7 +323,9 @@ fn sources_for(readings: [Reading], file_of: Map<Text, Text>) -> List<Source> {
 
 // A row's replies only count towards its mark if nothing else tells it from another row.
 fn marks_for(readings: [Reading], file_of: Map<Text, Text>) -> List<Mark> {
-  looks = readings.map(reading => "{file_of[reading.list]}\n{reading.line.placed_cells.join("\n")}")
+  var looks =
+    readings.map(reading => "{file_name(reading.list)}\n{reading.line.placed_cells.join("\n")}")
+  looks = told_apart(looks, readings.map(reading => reading.list))
   replied = readings.map(reading => copy reading.line.replies.join("\n").trim_end())
   keys = numbered(told_apart(looks, replied))
   List.filled_by(readings.size, at => Mark {

@@ -23,6 +23,8 @@ pub fn Questions.note_row(edit self, source: Source) {
 // A typed reply stands in for the reply cells, so it's the only fact that doesn't outlast them.
 fn Questions.is_current(self, spot: Spot, fact: Fact) -> Bool {
   @rows.get(spot.mark.row) is some(source)
+    // A list's mark changes when another with its file name is added or left out.
+    and (source.mark.list == spot.mark.list or not @lists.has(spot.mark.list))
     and (fact is not :reply or source.mark.replies == spot.mark.replies)
 }
 
