@@ -39,8 +39,9 @@ pub data Mark { list: Text = "", row: Text = "", replies: Text = "" }
 // `seats` has the tags of the row's members who are meant. It's empty if the whole row is.
 pub data Spot { mark: Mark, seats: List<Text> }
 
-// `gist` is a digest of what an "ok" accepts.
-pub data Anchor { ask: Ask, gist: Text, spots: List<Spot> }
+// `gist` is a digest of what an "ok" accepts. `round` is above that of any fact that had already
+// corrected the same thing when the question was asked, so that the later fact counts.
+pub data Anchor { ask: Ask, gist: Text, spots: List<Spot>, round: Int = 0 }
 
 pub fn digest(text: Str, byte_count: Size) -> Text { codec.hex(sha256.sha256(text)[..byte_count]) }
 
@@ -52,6 +53,9 @@ pub fn Anchor.include(edit self, spots: [Spot]) {
 
   @spots = merged.sorted_by(spot => copy spot.mark.row)
 }
+
+// Whether an "ok" to either would accept the same thing, for that one's guests.
+pub fn Anchor.is_alike(self, other: Anchor) -> Bool { @ask == other.ask and @gist == other.gist }
 
 // Two questions are about the same guests, or the same whole rows, if these are equal.
 pub fn Anchor.subjects(self) -> List<Text> {
@@ -82,18 +86,18 @@ pub fn Anchor.written(self) -> Text {
     (marks + spot.seats).join(".")
   })
 
-  "{@ask.name}/{@gist}/{spots.join("/")}"
+  "{@ask.name}/{@round}/{@gist}/{spots.join("/")}"
 }
 
 pub fn read(text: Str) -> Anchor? {
   parts = text.split('/').list()
-  [ask, gist, _, ..] = parts else return none
+  [ask, round, gist, _, ..] = parts else return none
   var spots = List<Spot>()
-  for part in parts[2..] {
+  for part in parts[3..] {
     pieces = part.split('.').map(piece => copy piece)
     [list, row, replies, ..] = pieces else return none
     spots.push(Spot { mark: Mark { list, row, replies }, seats: pieces[3..] })
   }
 
-  Anchor { ask: try Ask.from_name(ask), gist, spots }
+  Anchor { ask: try Ask.from_name(ask), gist, spots, round: Int(try u32.of(try round.to_int())) }
 }

@@ -17,12 +17,15 @@ pub fn Questions.list_displaced(edit self) {
     for subject in question.anchor.subjects() { digests_of.get_or_insert(subject, []).push(digest) }
   }
 
-  for id in displaced {
+  var rest = List<(Text, Anchor, List<Text>)>()
+  for id in displaced.sorted() {
     anchor = @answers[id].anchor else panic("it has rows")
-    related = anchor.subjects().flat_map(subject => digests_of.get(subject) else [])
-    if @follow_rewording(id, anchor, related) or not has_corrections { continue }
-    @list_answer(id, anchor, Set.of(related).keys())
+    related = Set.of(anchor.subjects().flat_map(subject => digests_of.get(subject) else [])).keys()
+    if not @follow_rewording(id, anchor, related) { rest.push((id, anchor, related)) }
   }
+
+  if not has_corrections { return }
+  for (id, anchor, related) in rest { @list_answer(id, anchor, related) }
 }
 
 // Whether nothing has changed in its rows that would have made it lapse.
@@ -42,7 +45,10 @@ fn Questions.is_ok(self, id: Str) -> Bool { @answers[id].key() == "ok" }
 fn Questions.follow_rewording(edit self, id: Str, anchor: Anchor, related: [Text]) -> Bool {
   if not @is_ok(id) or anchor.ask.compares() { return false }
   digest = related.first_where(digest => {
-    @asked[digest].anchor == anchor and @asked[digest].answer_id is none
+    question = @asked[digest]
+    question.answer_id is none
+      and question.anchor.is_alike(anchor)
+      and question.anchor.spots == anchor.spots
   }) else return false
 
   edit question = @asked[digest]
@@ -70,8 +76,7 @@ fn Questions.list_answer(edit self, id: Str, anchor: Anchor, related: [Text]) {
   if @is_ok(id) and not anchor.ask.compares() and not anchor.ask.has_fixed_wording() {
     for digest in related {
       edit question = @asked[digest]
-      is_alike = question.anchor.ask == anchor.ask and question.anchor.gist == anchor.gist
-      if not is_alike or question.answer_id is not none { continue }
+      if not question.anchor.is_alike(anchor) or question.answer_id is not none { continue }
       if question.status is :open { question.meanwhile += " An earlier ok accepts this." }
       question.status = :answered
       meanwhile = "It counts for the same question about the rows as they're now grouped."

@@ -305,6 +305,16 @@ test "typed events don't stop the default for the others in a row" {
   expect couple.guests() == "Sam Lee c, Jo Lee cd" and couple.open() == []
 }
 
+test "the later events count, when a guest's rows have been grouped another way" {
+  var couple =
+    started([["Grandma|dinner|1 Elm St", "Grandma|ceremony|1 Elm St", "Edna Fox|dinner|1 Elm St"]])
+  couple.answer([("give Grandma", "all"), ("same person", "no"), ("full name", "Edna Fox")])
+  (typed, shown) = each(("ceremony", "c"), ("dinner", "d"))
+  couple.answer([("give Edna Fox", typed)])
+  expect couple.guests().split(',').any(guest => guest.trim() == "Edna Fox {shown}")
+  expect couple.open() == [] and couple.meanwhile("give Grandma").contains("replaced")
+}
+
 test "events that can't be read invite nobody" {
   var couple = started([["Bob Fox||1 Elm St"]])
   couple.answer([("no events", each("brunch", "dinner maybe", "yes", "no", "dinner, not Bob"))])
@@ -462,6 +472,24 @@ test "a yes that a typed name led to counts after another name is typed" {
   expect couple.guests() == "Margaret Moss cd" and couple.open() == [] and couple.lapsed() == []
 }
 
+test "which of two clashing yeses counts doesn't depend on the order of the file" {
+  var couple = started([["Sam|all", "Sam|dinner", "Sam|ceremony"]])
+  for edit line in couple.grid {
+    is_about_last = line[5].contains("row 4")
+    if line[1] == "same person?" {
+      line[3] = if is_about_last { "yes" } else { "no" }
+    }
+
+    if line[1] == "name" and is_about_last { line[3] = "Edna Fox" }
+  }
+
+  var reversed = copy couple
+  reversed.grid.reverse()
+  couple.run()
+  reversed.run()
+  expect couple.guests() == "Edna Fox cd, Sam d" and reversed.guests() == couple.guests()
+}
+
 test "a fact counts even if other answers would have settled its question" {
   var couple = started([["Ann Wu and kids|dinner|1 Elm St|2"]])
   (typed, shown, open) =
@@ -470,4 +498,245 @@ test "a fact counts even if other answers would have settled its question" {
   couple.answer([("How many", "1"), ("Whom is", typed)])
   expect couple.guests() == "Ann Wu d attending, unnamed child d {shown}"
   expect couple.open() == open and couple.lapsed() == []
+}
+
+// The rest of these tests use generated lists, whose rows often overlap.
+table Host | listed: Str {
+  sam      | "Sam"
+  grandma  | "Grandma"
+  sam_lee  | "Sam Lee"
+  edna_fox | "Edna Fox"
+  held     | "The Lees"
+}
+
+table Offer | listed: Str {
+  silent    | ""
+  all       | "all"
+  ceremony  | "ceremony"
+  dinner    | "dinner only"
+}
+
+table Home | listed: Str {
+  unknown  | ""
+  elm      | "12 Elm St"
+  oak      | "3 Oak Rd"
+}
+
+table Said | listed: Str {
+  nothing  | ""
+  no       | "no"
+  maybe    | "maybe"
+}
+
+data Draft { is_second: Bool, host: Host, has_kids: Bool, offer: Offer, home: Home, said: Said }
+
+type Drafts = List<Draft> where 1 <= it.size <= 5
+
+// Rows that are the same but for their replies have their own test, so each has a different Id.
+const drafted_headings = "Guests|Events|Address|Reply|Id"
+
+fn Draft.written(self, number: Int) -> Text {
+  kids = if @has_kids { " and kids" } else { "" }
+  "{@host.listed}{kids}|{@offer.listed}|{@home.listed}|{@said.listed}|{number}"
+}
+
+fn lists_of(drafts: [Draft], write: fn(Size) -> Text) -> List<List<Text>> {
+  [false, true].map(is_second => {
+    List.filled_by(drafts.size, at => at).filter(at => drafts[at].is_second == is_second).map(write)
+  })
+}
+
+fn drafted(drafts: [Draft]) -> Couple {
+  started(lists_of(drafts, at => drafts[at].written(at)), drafted_headings)
+}
+
+// The drafts that a line of questions.csv quotes.
+fn quoted_drafts(line: [Text]) -> List<Size> {
+  line[5].lines().map(row => Size(row.cut_last(' ').1?.to_int() else panic("it ends in its Id")))
+}
+
+// The facts that a question can take.
+fn facts_for(line: [Text]) -> List<Text> {
+  match line[1] {
+    "row held back" => ["Sam", "Edna Fox"]
+    "name" => ["Sam Lee", "Edna Fox", "Dr Pat Ray"]
+    "events" => ["all", "ceremony", "dinner only"]
+    "address" => ["12 Elm St", "3 Oak Rd"]
+    "companions" if line[2].starts_with("How many") => ["2"]
+    "reply" if line[2].starts_with("Whom") => ["all", "no"]
+    else => []
+  }
+}
+
+// Each is an answer to one of the unanswered questions, if there are that many, or none.
+type Rounds = List<[u8?; 6]> where it.size <= 3
+
+// Types one round's answers, chosen from those that `choices` gives, and returns their lines.
+fn Couple.type_some(
+  edit self,
+  picks: [u8?],
+  choices: fn([Text]) -> List<Text>,
+) -> List<List<Text>> {
+  var typed = List<List<Text>>(), at = 0
+  for edit line in @grid {
+    answers = choices(line)
+    if not line[3].is_empty() or answers.is_empty() { continue }
+    if picks[at % picks.size] is some(pick) {
+      line[3] = answers[Int(pick) % answers.size]
+      typed.push(line)
+    }
+
+    at += 1
+  }
+
+  @run()
+  typed
+}
+
+// A row as the couple would have corrected it by hand.
+data Corrected {
+  name: Text,
+  kid_count: Int = 0,
+  own_events: Text,
+  kids_events: Text,
+  address: Text,
+  reply: Text,
+}
+
+fn Corrected.written(self) -> Text {
+  groups = [(copy @name, copy @own_events), (copy "2 kids", copy @kids_events)]
+  written = groups[..if @kid_count > 0 { 2 } else { 1 }].map(((who, invited)) => {
+    if invited.is_empty() { who } else { "{who}, {invited}" }
+  })
+
+  "{written.join("; ")}||{@address}|{@reply}"
+}
+
+fn Corrected.take_answer(edit self, line: [Text]) {
+  match line[1] {
+    "row held back" | "name" => @name = line[3]
+    "companions" => @kid_count = 2
+    "events" if line[2].contains("unnamed") => @kids_events = line[3]
+    "events" => @own_events = line[3]
+    "address" => @address = line[3]
+    else => @reply = line[3]
+  }
+}
+
+test "typing facts gives the same guests as correcting the lists" (drafts: Drafts, rounds: Rounds) {
+  var couple = drafted(drafts)
+  var by_hand = drafts.map(draft => Corrected {
+    name: draft.host.listed,
+    own_events: draft.offer.listed,
+    kids_events: draft.offer.listed,
+    address: draft.home.listed,
+    reply: draft.said.listed,
+  })
+
+  for picks in rounds {
+    for line in couple.type_some(picks, line => facts_for(line)) {
+      for at in quoted_drafts(line) { by_hand[at].take_answer(line) }
+    }
+
+    expected = started(lists_of(drafts, at => by_hand[at].written()))
+    expect couple.guests() == expected.guests()
+    expect couple.imported.map(line => copy line[..2])
+      == expected.imported.map(line => copy line[..2])
+  }
+}
+
+fn any_answers_for(line: [Text]) -> List<Text> {
+  if line[1].ends_with("?") { ["yes", "no"] } else { facts_for(line) + ["ok"] }
+}
+
+test "no answer lapses while the lists stay the same" (drafts: Drafts, rounds: Rounds) {
+  var couple = drafted(drafts), typed_count = 0
+  for picks in rounds {
+    typed_count += couple.type_some(picks, line => any_answers_for(line)).size
+    expect couple.lapsed() == []
+    expect couple.grid.count(line => not line[3].is_empty()) == typed_count
+
+    // Only a yes that clashes with other answers is left open.
+    expect couple.grid.all(line => line[0] == "answered" or line[3] is "" | "yes")
+  }
+
+  var again = copy couple
+  again.run()
+  expect again.grid.sorted() == couple.grid.sorted() and again.imported == couple.imported
+
+  for edit line in again.grid { line[3] = "" }
+  again.run()
+  expect again == drafted(drafts)
+}
+
+test "answers count the same under Ids without anchors" (drafts: Drafts, picks: [u8?; 6]) {
+  var couple = drafted(drafts), older = drafted(drafts)
+  for edit line in older.grid { line[6] = copy line[6].cut('/').0 }
+  _ = couple.type_some(picks, line => any_answers_for(line))
+  _ = older.type_some(picks, line => any_answers_for(line))
+  expect older == couple
+}
+
+const unusable: List<Text> = ["ask Mum", "?", "Sam or Jo", "not sure, maybe all"]
+
+test "an answer that can't be used changes nothing in the import or the labels" (
+  drafts: Drafts,
+  rounds: Rounds,
+  picks: [u8?; 6],
+) {
+  var couple = drafted(drafts)
+  for round in rounds { _ = couple.type_some(round, line => any_answers_for(line)) }
+  before = copy couple
+  typed = couple.type_some(picks, line => if line[0] == "answered" { [] } else { unusable })
+  expect couple.imported == before.imported and couple.labels == before.labels
+  expect couple.grid.count(line => line[0] == "open" and line[4].starts_with("Your answer wasn't"))
+    == typed.size
+}
+
+// How a row differs in a family's new copy of its list.
+type Edit = unchanged | said(Said) | offer(Offer) | home(Home) | host(Host) | moved
+
+fn Draft.edited(self, change: Edit) -> Draft {
+  match change {
+    :unchanged => self
+    :said(said) => Draft { ..self, said }
+    :offer(offer) => Draft { ..self, offer }
+    :home(home) => Draft { ..self, home }
+    :host(host) => Draft { ..self, host }
+    :moved => Draft { ..self, is_second: not @is_second }
+  }
+}
+
+test "a new copy of the lists keeps just the facts whose rows are unchanged" (
+  drafts: Drafts,
+  picks: [u8?; 6],
+  changes: [Edit; 5],
+  added: Draft,
+) {
+  var couple = drafted(drafts)
+  typed = couple.type_some(picks, line => facts_for(line))
+  edited = List.filled_by(drafts.size, at => drafts[at].edited(changes[at])) + [added]
+  lists = lists_of(edited, at => edited[at].written(at)).map(rows => rows.reversed())
+  couple.change(lists)
+
+  lapsed = typed.filter(line => quoted_drafts(line).any(at => {
+    said = if line[1] == "reply" { drafts[at].said } else { edited[at].said }
+    edited[at] != Draft { ..drafts[at], said }
+  }))
+
+  expect couple.lapsed() == lapsed.map(line => line[3]).sorted()
+
+  // Those that have lapsed might as well have been cleared.
+  var cleared = copy couple
+  cleared.grid.retain(line => line[0] != "no longer asked")
+  cleared.run()
+  expect cleared.imported == couple.imported and cleared.labels == couple.labels
+
+  // The others are still for the rows that they were typed for.
+  kept = couple.grid.filter(line => line[0] == "answered")
+  expect kept.map(line => (copy line[3], quoted_drafts(line).sorted())).sorted()
+    == typed
+      .filter(line => not lapsed.has(line))
+      .map(line => (copy line[3], quoted_drafts(line).sorted()))
+      .sorted()
 }

@@ -252,8 +252,10 @@ fn name_matches(roll: Roll, answered: [List<Spot>]) -> List<Match> {
     (questions.compared_spot(source, roll.position_in_row(named[at].seat)), at)
   }))
 
-  for spots in answered {
-    [first, second] = spots.filter_map(spot => named_at.get(spot)).sorted() else continue
+  // If two yeses clash, the first counts, and that mustn't depend on the order of questions.csv.
+  pairs = answered.map(spots => spots.filter_map(spot => named_at.get(spot)).sorted())
+  for pair in pairs.sorted() {
+    [first, second] = pair else continue
     (a, b) = (named[first], named[second])
     if matched.add(Pair { a: a.seat, b: b.seat }) { found.push(match_people(roll, a, b, false)) }
   }

@@ -138,6 +138,7 @@ pub fn Questions.raise(
     Spot { mark: sources[at].mark, seats: if tags.is_empty() { [] } else { [tags[at]] } }
   }))
 
+  anchor.round = @next_round(anchor)
   is_ok = @answer_key(digest) == "ok"
   is_unusable = ask.fact is none and @answer_ids.has(digest) and not is_ok
   @asked[digest] = Question {

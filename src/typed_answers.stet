@@ -2,7 +2,14 @@
 part of questions
 
 // A fact, as it bears on one of its question's rows. `tags` says which part of the row it's for.
-pub data Typed { id: Text, text: Text, tags: List<Text>, row_count: Size, is_for_namesakes: Bool }
+pub data Typed {
+  id: Text,
+  text: Text,
+  tags: List<Text>,
+  round: Int,
+  row_count: Size,
+  is_for_namesakes: Bool,
+}
 
 // What became of a fact. It's `replaced` if another fact corrects the same thing in one of its
 // rows.
@@ -28,11 +35,11 @@ fn Questions.is_current(self, spot: Spot, fact: Fact) -> Bool {
     and (fact is not :reply or source.mark.replies == spot.mark.replies)
 }
 
-// Those whose questions quote more rows come first, since they were asked after the rows had met.
+// The latest come first.
 pub fn Questions.facts_for(self, source: Source, fact: Fact) -> List<Typed> {
   ids = @fact_ids.get(source.mark.row) else return []
   found = ids.filter_map(id => @typed_for(id, source, fact))
-  found.sorted_by(typed => (-typed.row_count, copy typed.id))
+  found.sorted_by(typed => (-typed.round, copy typed.id))
 }
 
 fn Questions.typed_for(self, id: Str, source: Source, fact: Fact) -> Typed? {
@@ -47,9 +54,27 @@ fn Questions.typed_for(self, id: Str, source: Source, fact: Fact) -> Typed? {
     id,
     text: answered.answer,
     tags: own.seats,
+    round: anchor.round,
     row_count: anchor.spots.size,
     is_for_namesakes: anchor.is_about_namesakes(),
   }
+}
+
+// Returns the round for a new question, once the facts have been used.
+fn Questions.next_round(self, anchor: Anchor) -> Int {
+  fact = anchor.ask.fact else return 0
+  var round = 0
+  for spot in anchor.spots {
+    source = @rows.get(spot.mark.row) else continue
+    for typed in @facts_for(source, fact) {
+      is_used = @uses.get(typed.id) is some(use) and use.refusal is none
+      if is_used and (typed.tags.is_empty() or typed.tags.any(tag => spot.seats.has(tag))) {
+        round = max(round, typed.round + 1)
+      }
+    }
+  }
+
+  round
 }
 
 // Returns what the first usable fact says. `read` also returns a sentence on what was done.
@@ -104,21 +129,19 @@ pub fn Questions.list_facts(edit self) {
     fact = answered.fact() else continue
     anchor = answered.anchor else continue
     use = @uses.get(id) else continue
-    if digests.get((fact, anchor.subjects())) is some(digest) and @asked[digest].answer_id is none {
-      @asked[digest].take_fact(id, anchor, use)
-    } else if use.refusal is none {
+    same = digests.get((fact, anchor.subjects()))
+    if use.refusal is none {
       @asked[id] = @restored(id, anchor, :answered, use.meanwhile())
+
+      // A guest still has no events after "not invited", but that's what the couple meant.
+      if same is some(digest) and not use.is_replaced { _ = @asked.swap_remove(digest) }
+    } else if same is some(digest) and edit @asked.get(digest) is some(question) {
+      if question.answer_id is not none { continue }
+      question.answer_id = id
+      if question.anchor == anchor { question.id = id }
+      question.meanwhile = "{use.meanwhile()} {question.meanwhile}"
     }
   }
-}
-
-fn Question.take_fact(edit self, id: Str, anchor: Anchor, use: Use) {
-  @answer_id = id
-  if anchor == @anchor { @id = id }
-  @meanwhile = "{use.meanwhile()} {@meanwhile}"
-
-  // A guest still has no events after "not invited", but that's what the couple meant.
-  if use.done is not none and not use.is_replaced { @status = :answered }
 }
 
 // An answer's question, for the rows as they are now.
