@@ -35,14 +35,35 @@ fn Questions.is_current(self, spot: Spot, fact: Fact) -> Bool {
     and (fact is not :reply or source.mark.replies == spot.mark.replies)
 }
 
+// It's an answer to a question that asked for this kind of fact about these members of this row.
+// None of the rows that the question quoted has changed, and for a reply, nor have their replies.
+spec fn Questions.was_typed_for(self, typed: Typed, source: Source, fact: Fact) -> Bool {
+  answered = @answers.get(typed.id) else return false
+  anchor = answered.anchor else return false
+  is_for_row = any spot in anchor.spots {
+    spot.mark.row == source.mark.row and spot.seats == typed.tags
+  }
+
+  is_unchanged = every spot in anchor.spots {
+    @rows.get(spot.mark.row) is some(now)
+      and (fact is not :reply or now.mark.replies == spot.mark.replies)
+  }
+
+  answered.answer == typed.text and anchor.ask.fact == fact and is_for_row and is_unchanged
+}
+
 // The latest come first.
 pub fn Questions.facts_for(self, source: Source, fact: Fact) -> List<Typed> {
+  claim every typed in result { @was_typed_for(typed, source, fact) }
+
   ids = @fact_ids.get(source.mark.row) else return []
   found = ids.filter_map(id => @typed_for(id, source, fact))
   found.sorted_by(typed => (-typed.round, copy typed.id))
 }
 
 fn Questions.typed_for(self, id: Str, source: Source, fact: Fact) -> Typed? {
+  claim if result is some(typed) { @was_typed_for(typed, source, fact) }
+
   answered = try @answers.get(id)
   anchor = try answered.anchor
   if answered.fact() != fact or not anchor.spots.all(spot => @is_current(spot, fact)) {

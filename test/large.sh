@@ -34,3 +34,18 @@ diff expected stdout
 [ "$(wc -l < site/import.csv)" -eq 4001 ]
 [ "$(wc -l < site/labels.csv)" -eq 1001 ]
 [ "$(grep -c attending site/import.csv)" = 0 ]
+
+# The couple types a reply for every row, first under Ids without anchors and then under the new ones.
+{
+  echo Id,Answer
+  sed -n 's|.*\(Q[0-9a-f]*\)/whose_reply/.*|\1,"Sam and Jo yes, others no"|p' site/questions.csv
+} > answers.csv
+mv answers.csv site/questions.csv
+for _ in first second; do
+  code=0
+  "$PROGRAM" --events ceremony,dinner --out site bride.csv groom.csv > stdout || code=$?
+  [ "$code" = 1 ]
+  [ "$(tail -n 1 stdout)" = "  1000 companions" ]
+  [ "$(grep -c attending site/import.csv)" = 2000 ]
+  [ "$(grep -c declined site/import.csv)" = 2000 ]
+done
