@@ -56,7 +56,7 @@ Overlap
 - Two members of one row are never one person, but a name that's in a row twice is asked about.
 - Rows are one household if they share a person, and are assumed to be if they share an address. Only an address with a house number, or a word such as Cottage or Farm, counts, so "London" and "Springfield, IL, 62701" don't.
 - Different guests at "12 Elm St, Leeds" and "12 Elm St, Leeds LS1 4AB" get two labels, and no question.
-- Two households become one once a third row has people from both, even after a no, which is then listed as "no longer asked".
+- Two households become one once a third row has people from both, even after a no, which then changes nothing.
 - Two rows that name the same people are assumed to mean the same unnamed children or guests, and the larger number is kept. Any other place that may be counted twice in a household is asked about.
 - If one row says "no children" and another invites them, they stay invited, with a question.
 - A household with two addresses gets the longer on its label, preferring one that looks like a home. It's marked to be checked, unless the other is only a vaguer part of it, such as the town.
@@ -79,13 +79,13 @@ Answers
 - Typing one answer never makes another lapse, except that changing a held row's answer lapses the answers that quote that row.
 - An ok stays with its question when that's reworded. Once any fact, yes or no is in use, it also closes the same question about more or fewer rows, if the Meanwhile is the same.
 - A yes or no about two people holds whatever names or addresses are typed for them.
-- If other answers leave a question with nothing to ask, its ok, yes or no stays as "answered". A fact that can't be used keeps it open until that's cleared.
+- Once any fact, yes or no is in use, a question that stops arising while its rows are unchanged keeps its ok, yes or no as "answered". A fact that can't be used keeps it open until that's cleared, unless it's asked again about other rows.
 - Party and household numbers may change between runs.
 
 Typed facts
 - A fact survives sorting, new rows and changed reply cells. It lapses for good if any other cell changes in a row that its question quotes, and a typed reply does if any cell does. If a list is left out or renamed, its facts wait as "no longer asked" until it's back.
 - Rows of one list that differ only in their replies are told apart by those. So their facts lapse when those change, or when another such row is added.
-- An answer under an Id from before facts could be typed still counts, and gets a new Id. Until that run, it lapses if a reply cell changes too.
+- An answer under an Id from before facts could be typed still counts, and gets a new Id. Until that run, it only counts for rows that are exactly as they were, replies included.
 - If two facts correct the same thing, the one whose question was asked later counts.
 - A typed name gives nobody else a surname. The row's other cells can go on using the listed name.
 - One question stands for all of a guest's unnamed places that are alike, and its events are for all of them. If it stands for two guests with one name, it takes only ok.

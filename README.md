@@ -12,7 +12,8 @@ invitations, without widening or shrinking anyone's invitation. What it can't be
 - `--default` gives the events for rows that have none. Without it, those guests are asked about. So
   are those below a heading such as `Evening only`, and the guest in `Sam Lee (dinner only) + 1`.
   So are a whole list's, if a column that isn't understood has an event or `only` in its heading.
-  Renaming a heading such as `Dinner choice` lifts that, but answering ok doesn't.
+  Renaming a heading such as `Dinner choice` lifts that, but answering ok doesn't. A hyphen separates
+  words in all of these, so `Dinner-only` counts too.
 
 It prints each event's headcount, which counts everyone invited, whatever they've replied. It writes:
 
@@ -33,9 +34,33 @@ command again. Your answers are kept.
 - **yes** or **no** says whether two people, places or households are the same. Matches that the
   lists make plain are listed as `assumed`, and a no undoes one.
 - **ok** closes any other question, and accepts what its Meanwhile column says.
-- Any other answer is kept but not acted on, and its question is open.
+- **A fact** corrects the rows that its question quotes, as if the lists had said it. Each question
+  says what can be typed.
+- Any other answer is kept but not acted on. Its question is open, and its Meanwhile says why.
 
 In the example, answering yes about Bob and Robert Fox takes the dinner from 12 to 11.
+
+| Question | Fact | What it replaces |
+|-|-|-|
+| Full name | `Dr Jo Lee` | that guest's whole name |
+| How many come with them | `0` to `99` | "and kids" or "and family" |
+| No events, or different events | `dinner only`, `all`, `not invited` | what those rows give or rule out for that guest alone |
+| Whom is the reply for | `all`, `no` or `Sam and Jo yes, others no`, but not `yes` or a number | the row's reply cells, even if it brings more people |
+| Address | anything with a digit in it | those rows' addresses |
+| Row held back | `Raj and Mina Patel + 1, dinner only` | the row's guests, companions and total, and its events if you give any |
+
+**A remark that reads as a name is taken for one.** `Ask Mum` beside a full name renames the guest,
+and beside a held row it invites a guest called Ask Mum. Likewise, any remark with a digit in it is
+taken for an address. So check the Meanwhile of each answered question, which says what was done.
+Clear an answer to undo it.
+
+You can type any number of answers at once. A fact may reveal overlap or raise new questions, which
+you answer in turn. If you change a held row's answer, the answers to its questions lapse.
+
+A fact survives sorting, new rows and changed replies, so a family can send a new copy of its list
+under the same file name. It lapses, as `no longer asked`, if any other cell changes in a row that its
+question quotes. A typed reply lapses if any cell does. Type it again beside the new question if it's
+still right. Leave the Id column as it is, since it says which rows each answer is for.
 
 ## What a list can say
 
@@ -81,7 +106,7 @@ A row's two reply cells are one reply, in either order.
 
 If a row gets the question "Whom is the reply for", nobody in that row has a reply recorded, from any
 row. So `all` on one list waits while `2` on the other is asked about. Answering ok doesn't release
-them, so correct the reply.
+them, so type who is coming, or correct the list.
 
 ### A plain yes that may be for fewer
 
@@ -100,10 +125,10 @@ and then everyone is marked as attending.
 
 ## What's proved, and what's tested
 
-The proofs start from what each row and each reply cell was read to say, and from which names were
-taken for one person. They stop at the plan that the files are written from. So a row that's held
-back rules nothing out. It's asked about, but another list's events and reply for its guests are
-imported meanwhile.
+The proofs start from what each row and each reply cell was read to say, once typed facts have
+corrected them, and from which names were taken for one person. They stop at the plan that the files
+are written from. So a row that's held back rules nothing out. It's asked about, but another list's
+events and reply for its guests are imported meanwhile.
 
 Households and invitations:
 
@@ -139,6 +164,13 @@ Replies:
   if another of the household's replies is unclear, or once a note or a column has put it in doubt.
   Noticing that note or column is only tested.
 
+Typed facts:
+
+- A row is only offered a fact if the answer's Id lists that row and asks for that kind of fact, and
+  every row in the Id is still there. For a reply, those rows' replies have to be the same too. Ids
+  know rows by digests of their cells. Making those, applying a fact to the right guest in its row,
+  and keeping a lapsed fact from coming back are only tested.
+
 It's also proved that no file is saved until the lists and the answers have been read without an
 error. That the program changes nothing outside `--out` is checked as it runs, and that it refuses
 to overwrite a list there is only tested.
@@ -149,6 +181,9 @@ These are only tested:
   brackets, columns of events, unread columns, checkboxes, heading rows, `--means` and `--default`.
 - Recognizing overlap, the questions, each guest's name and writing the files: by examples, and
   against models of generated lists, which include replies on two lists that meet.
+- Typed facts: by examples, and against generated lists that are corrected by hand. Generated lists
+  also test that an answer that can't be used changes nothing in the import or the labels, that no
+  answer makes another lapse, and that a new copy of a list keeps just the facts that it should.
 - That replies change nobody's events, party or label.
 - That no answer is lost in a crash, or when a spreadsheet saves questions.csv with commas or
   semicolons, sorted, or with its columns moved.
