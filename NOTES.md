@@ -1,12 +1,7 @@
 # Notes
 
 ## Open questions about the spec
-Each says what the program does today, and then the alternative.
-1. Ann is on a list with an unread column about events, and in a row without events on another list. Should the other list's `--default` invite her? Today it doesn't, by rule 10 below. The column could stop it only for its own list's rows, as a heading row does.
-2. Should a fact come back if its row changes and then changes back? Today it doesn't, by rule 12, so it has to be typed again. It could come back, as an ok does.
-3. "The Lees, dinner only" is held back in a .txt list, and answered "Sam and Jo Lee". What are their events? Today they're asked about, even with `--default`, since the answer replaces the whole line. They could keep "dinner only".
-4. Should "These rows give different numbers of children. How many are there?" take a number? Today it takes only ok, since it isn't "How many come with them".
-5. Should a column headed "All-day" or "Last-name" be read as "All day" or "Last name"? Today it's asked about, and its hyphen only counts towards stopping `--default`.
+None.
 
 ## Rules that must always hold
 1. Nobody gains or loses an event because of how they were grouped. Everyone in a party has exactly the party's events.
@@ -44,7 +39,7 @@ Reading rows
 - `--default` doesn't apply in a list that has a column for an event, or below a title or a heading row such as "Evening only". It never adds to events that another row states for the same person, and isn't for anyone who comes after a guest with events of their own, as in "Sam (dinner only) + 1".
 - A column that's asked about stops `--default` for its list's guests if its heading has an event or "only" in it, as a title would. That holds even if they're also in a row without events on another list. An empty column isn't asked about, so it stops nothing.
 - A row that's held back is taken for a heading if its first cell has an event or "only", with no full name before it. So "The Lees, dinner only" in a .txt file is too, and its question says so.
-- In titles, heading rows and columns' headings, a hyphen also separates words, so "Dinner-only" stops `--default`. A row that says so is held back as a heading, but "Tom Ray-Party" is still a guest.
+- In titles, heading rows and columns' headings, a hyphen also separates words, so "Dinner-only" stops `--default`. A row that says so is held back as a heading, but "Tom Ray-Party" is still a guest. The hyphen counts for nothing else, so a column headed "All-day" or "Last-name" is asked about.
 - Notes, unknown columns and rows above the headings never change an invitation, except by stopping `--default`, though a note or a column can hold back a plain "yes". Unknown columns and such rows are asked about, and so is a note that may change an invitation.
 
 Overlap
@@ -57,7 +52,7 @@ Overlap
 - Rows are one household if they share a person, and are assumed to be if they share an address. Only an address with a house number, or a word such as Cottage or Farm, counts, so "London" and "Springfield, IL, 62701" don't.
 - Different guests at "12 Elm St, Leeds" and "12 Elm St, Leeds LS1 4AB" get two labels, and no question.
 - Two households become one once a third row has people from both, even after a no, which then changes nothing.
-- Two rows that name the same people are assumed to mean the same unnamed children or guests, and the larger number is kept. Any other place that may be counted twice in a household is asked about.
+- Two rows that name the same people are assumed to mean the same unnamed children or guests, and the larger number is kept, with a question that takes only ok. Any other place that may be counted twice in a household is asked about.
 - If one row says "no children" and another invites them, they stay invited, with a question.
 - A household with two addresses gets the longer on its label, preferring one that looks like a home. It's marked to be checked, unless the other is only a vaguer part of it, such as the town.
 
@@ -83,7 +78,7 @@ Answers
 - Party and household numbers may change between runs.
 
 Typed facts
-- A fact survives sorting, new rows and changed reply cells. It lapses for good if any other cell changes in a row that its question quotes, and a typed reply does if any cell does. If a list is left out or renamed, its facts wait as "no longer asked" until it's back.
+- A fact survives sorting, new rows and changed reply cells. It lapses if any other cell changes in a row that its question quotes, and a typed reply does if any cell does. It stays lapsed if the cell changes back. If a list is left out or renamed, its facts wait as "no longer asked" until it's back.
 - Rows of one list that differ only in their replies are told apart by those. So their facts lapse when those change, or when another such row is added.
 - An answer under an Id from before facts could be typed still counts, and gets a new Id. Until that run, it only counts for rows that are exactly as they were, replies included.
 - If two facts correct the same thing, the one whose question was asked later counts.
@@ -91,4 +86,4 @@ Typed facts
 - One question stands for all of a guest's unnamed places that are alike, and its events are for all of them. If it stands for two guests with one name, it takes only ok.
 - A number can't be used if its row would then be held back.
 - Rows that are given one typed address stay one household, even if it doesn't look like a home. If a row with another address joins them, the label keeps the typed one, but is marked and asked about.
-- `--default` isn't for a held row whose guests' cell had an event or "only" in it before it was replaced.
+- `--default` isn't for a held row whose guests' cell had an event or "only" in it before it was replaced. So "The Lees, dinner only", answered with just names, is asked for its events.
