@@ -1,7 +1,10 @@
 # Notes
 
 ## Open questions about the spec
-None.
+Each says what the program does today, and then the alternative. A "smaller number" is a reply above zero and below the size of a row that has one named guest.
+1. "Tom Ray + 1 and two children" replies 2. Who comes with Tom? Today it's asked about, by rule 4 below, as it is if the places have different events or another row names one. The places could be filled in the order they're written.
+2. "Tom Ray + 1" replies 1, and Kim Ray has her own row at his address. Is the 1 Tom? Today it's asked about, by rule 4, as any number from part of a household is. So it is while Tom has an open "same person?", or a held row may be his household's. A smaller number could always be for its own row.
+3. "Bob Fox + 2" replies 2, and another row says no for Bob alone. Should his companion wait too? Today only Bob is asked about and left without a reply, as with any disagreement, so one place is attending meanwhile. It could wait for him.
 
 ## Rules that must always hold
 1. Nobody gains or loses an event because of how they were grouped. Everyone in a party has exactly the party's events.
@@ -17,6 +20,7 @@ None.
 11. Nobody is marked as attending or declined if any row of theirs has a reply that couldn't be assigned.
 12. A typed fact is never applied to a guest or a row that it wasn't typed for, or after it has lapsed.
 13. An answer that can't be used changes nothing in the import or the labels.
+14. A smaller number that's taken for a row's one named guest and their places says that exactly that many are coming, and the named guest is one of them. Other rows can still put any of them in question, as with any reply.
 
 ## Other rules
 The import
@@ -40,7 +44,7 @@ Reading rows
 - A column that's asked about stops `--default` for its list's guests if its heading has an event or "only" in it, as a title would. That holds even if they're also in a row without events on another list. An empty column isn't asked about, so it stops nothing.
 - A row that's held back is taken for a heading if its first cell has an event or "only", with no full name before it. So "The Lees, dinner only" in a .txt file is too, and its question says so.
 - In titles, heading rows and columns' headings, a hyphen also separates words, so "Dinner-only" stops `--default`. A row that says so is held back as a heading, but "Tom Ray-Party" is still a guest. The hyphen counts for nothing else, so a column headed "All-day" or "Last-name" is asked about.
-- Notes, unknown columns and rows above the headings never change an invitation, except by stopping `--default`, though a note or a column can hold back a plain "yes". Unknown columns and such rows are asked about, and so is a note that may change an invitation.
+- Notes, unknown columns and rows above the headings never change an invitation, except by stopping `--default`, though a note or a column can hold back a plain "yes" or a smaller number. Unknown columns and such rows are asked about, and so is a note that may change an invitation.
 
 Overlap
 - A held row's question finds imported guests by their name in any of their rows, in any of its cells. Words match as they do in notes, and the whole surname has to be there. An ok to it doesn't lapse when those guests change.
@@ -62,11 +66,14 @@ Replies
 - "No", "all" and a "0" that isn't beside an empty reply cell are for everyone in the row. So is a plain "yes", unless the row has unnamed places, or it has several guests and either another of the household's replies is in question, or a note or an unknown column holds it back, as README.md says.
 - A plain "yes" for "Ann and kids" marks Ann as attending, and the number of children is asked.
 - A note has a guest's first name if it has the first word of it, apart from initials: "Mary" for Mary Ann Lee. Accents don't count. "Jo's" has Jo's name, but "Jo-Ann" and a nickname don't.
-- A number in an unknown column holds back a "yes" only if it's the whole cell, as "2" or "two" is. Answering ok about the note or the column doesn't release the "yes".
+- A number in an unknown column holds back a "yes" or a smaller number only if it's the whole cell, as "2" or "two" is. Answering ok about the note or the column doesn't release the reply.
 - Of two reply cells, only one with nothing in it, or only FALSE, is empty. "Pending" or "-" brings nobody, so it agrees with 0, but not with "yes", "no" or 2.
 - Two cells in words agree if they say the same of each person, as "yes" and "all" do. Two equal numbers count as that number alone.
 - Three or more reply columns are one reply too, and all their cells have to agree.
-- A number isn't recorded while the household may be larger than it looks, because of an open match, uncounted companions or a row that's held back.
+- A number isn't recorded while the household may be larger than it looks, because of an open match, uncounted companions or a row that's held back. But a 1 from a guest with places is, if the doubt is only about more places.
+- A smaller number fills the row's first places. Places are alike if the import gives them the same type and events, so a son and a daughter are.
+- A 1 declines for all the row's places, even one that has turned out to be a guest whom another row names.
+- A smaller number is asked about if its named guest has no events but a companion has some.
 
 Answers
 - An answer survives sorting a list or adding rows. A yes or no lapses if the row's guests, its address or its file's name change, and an ok if anything in the row does. A lapsed answer stays in the file as "no longer asked".
