@@ -2,8 +2,8 @@
 
 ## Open questions about the spec
 Each says what the program does today, and then the alternative. A "smaller number" is a reply above zero and below the size of a row that has one named guest.
-1. "Tom Ray + 1 and two children" replies 2. Who comes with Tom? Today it's asked about, by rule 4 below, as it is if the places have different events or another row names one. The places could be filled in the order they're written.
-2. "Tom Ray + 1" replies 1, and Kim Ray has her own row at his address. Is the 1 Tom? Today it's asked about, by rule 4, as any number from part of a household is. So it is while Tom has an open "same person?", or a held row may be his household's. A smaller number could always be for its own row.
+1. "Tom Ray + 1 and two children" replies 2. Who comes with Tom? Today it's asked about, by rule 4 below, as it is if the places have different events. The places could be filled in the order they're written.
+2. "Tom Ray + 1" replies 1, and Kim Ray has her own row at his address. Is the 1 Tom? Today it's asked about, by rule 4, as any number from part of a household is. So it is if she turns out to be his + 1, and while Tom has an open "same person?", or a held row may be his household's. A smaller number could always be for its own row.
 3. "Bob Fox + 2" replies 2, and another row says no for Bob alone. Should his companion wait too? Today only Bob is asked about and left without a reply, as with any disagreement, so one place is attending meanwhile. It could wait for him.
 
 ## Rules that must always hold
@@ -72,7 +72,6 @@ Replies
 - Three or more reply columns are one reply too, and all their cells have to agree.
 - A number isn't recorded while the household may be larger than it looks, because of an open match, uncounted companions or a row that's held back. But a 1 from a guest with places is, if the doubt is only about more places.
 - A smaller number fills the row's first places. Places are alike if the import gives them the same type and events, so a son and a daughter are.
-- A 1 declines for all the row's places, even one that has turned out to be a guest whom another row names.
 - A smaller number is asked about if its named guest has no events but a companion has some.
 
 Answers

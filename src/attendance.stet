@@ -1,6 +1,7 @@
 // Records the lists' existing replies against distinct guests, and asks about the rest.
 part attendance_lemmas
 
+import ./hosts { Household }
 import ./invitation { Guest }
 import ./overlap { Overlap }
 import ./questions { Questions }
@@ -244,7 +245,7 @@ fn votes(
   claim every at in 0..roll.seats.size { has_votes_of(at, result.0, roll, same) }
   claim every at in 0..roll.entries.size { result.1.has(at) == not stands(roll, same, at) }
 
-  sizes = household_sizes(guests)
+  guests_of = guests.group_by(guest => guest.household)
   var readings = List<List<Answer>?>(), in_question = Set<Size>()
   for at in 0..roll.entries.size {
     invariant readings.size == at and every done, answers in readings {
@@ -262,7 +263,7 @@ fn votes(
       }
     }
 
-    answers = answers_in(roll, same, at, guests, sizes)
+    answers = answers_in(roll, same, at, guests, guests_of)
     if answers is none { in_question.add(same.household_of[at]) }
     readings.push(answers)
   }
@@ -284,7 +285,7 @@ fn votes(
       found.append(votes_in(roll, same, at, clear))
     } else {
       unassigned.add(at)
-      ask_who(entry, sizes[household], same.unsure.has(household), edit questions)
+      ask_who(entry, guests_of[household].size, same.unsure.has(household), edit questions)
     }
   }
 
@@ -306,23 +307,15 @@ fn votes_in(roll: Roll, same: Overlap, at: Size, answers: [Answer]) -> List<Vote
   })
 }
 
-fn household_sizes(guests: [Guest]) -> Map<Size, Int> {
-  claim are_sizes_of(guests, result)
-
-  var sizes = Map<Size, Int>()
-  for guest in guests { sizes.increment(guest.household) }
-  sizes
-}
-
 // Returns none unless the row's reply is clear.
 fn answers_in(
   roll: Roll,
   same: Overlap,
   at: Size,
   guests: [Guest],
-  sizes: Map<Size, Int>,
+  guests_of: Map<Size, List<Guest>>,
 ) -> List<Answer>? {
-  proved require are_everyone(guests, roll, same) and are_sizes_of(guests, sizes)
+  proved require are_everyone(guests, roll, same) and are_households_of(guests, guests_of)
   proved require at < roll.entries.size
 
   claim (result is not none) == is_clear(roll, same, at)
@@ -337,8 +330,24 @@ fn answers_in(
     row_size: entry.row.members.size,
     has_unnamed: entry.row.members.any(member => member.name is none),
     may_be_fewer: entry.row.may_be_fewer,
-    household_size: if same.unsure.has(household) { none } else { Size(sizes[household]) },
+    household_size: if same.unsure.has(household) { none } else { guests_of[household].size },
+    host: clear_host(roll, same, at, guests_of[household]),
   })
+}
+
+// Returns the row's host, if its reply is a number that can be taken for them without a guess.
+fn clear_host(roll: Roll, same: Overlap, at: Size, at_home: [Guest]) -> Size? {
+  entry = roll.entries[at]
+  :count(coming) = entry.reply else return none
+  host = try entry.host
+  person = same.person_of[entry.first_seat + host]
+  household = Household {
+    guests: at_home,
+    may_lack_names: same.may_lack_names.has(same.household_of[at]),
+    is_unsure: same.unsure.has(same.household_of[at]),
+  }
+
+  if household.leaves_no_choice(person, coming) { host } else { none }
 }
 
 fn ask_who(entry: Entry, size: Int, is_unsure: Bool, edit questions: Questions) {

@@ -49,6 +49,8 @@ fn Family.written(self) -> Text {
   "{@names().join(" and ")} Lee{if @has_child { " plus a child" } else { "" }}"
 }
 
+fn Family.has_host(self) -> Bool { @adults == 1 and @has_child }
+
 fn mark_for(attends: Bool?) -> Text {
   match attends {
     some(true) => "y"
@@ -130,6 +132,7 @@ fn expected_alone(family: Family, cell: Cell) -> Text? {
   match cell {
     :number(0) => "n".repeat(family.size())
     :number(heads) if heads == family.size() => "y".repeat(heads)
+    :number(1) if family.has_host() => "yn"
     :yes if family.has_child => none
     else => cell.marks(family)
   }
@@ -198,7 +201,7 @@ fn Aside.may_mean_fewer(self, family: Family) -> Bool {
   }
 }
 
-test "the rest of a row holds back a plain yes for several people, and nothing else" (
+test "the rest of a row holds back just a plain yes for several people, or a smaller number" (
   family: Family,
   cell: Cell,
   aside: Aside,
@@ -208,7 +211,9 @@ test "the rest of a row holds back a plain yes for several people, and nothing e
     columns = columns_for(family, cells.map(one => (Heading.rsvp, one)))
     found = recorded(family, columns + [aside.column(), ("Seat", "window")])
     is_plain_yes = cells.has(:yes) and cells.all(one => one is :yes | :empty)
-    if is_plain_yes and family.size() > 1 and aside.may_mean_fewer(family) {
+    is_smaller =
+      family.has_host() and cells.has(:number(1)) and cells.all(one => one is :yes | :number(1))
+    if (is_plain_yes or is_smaller) and family.size() > 1 and aside.may_mean_fewer(family) {
       expect found.marks == "-".repeat(family.size()) and found.questions.size == 1
     } else {
       expect found == recorded(family, columns)
@@ -221,6 +226,7 @@ table Listed | cells: Str {
   couple     | "Sam and Jo Lee,,12 Elm St"
   family     | "Sam and Jo Lee plus a child,all; child ceremony only,12 Elm St"
   single     | "Max Lee,dinner only,12 Elm St"
+  host       | "Max Lee + 2,all,12 Elm St"
   namesake   | "Sam Lee,,"
   neighbor   | "Ann Wu and kids,,9 Hill Rd"
   held       | "Tom Ray (maybe),all,"
@@ -363,6 +369,26 @@ fn each_cell() -> Cell {
     :names(true, false, [false, none]),
     :names(false, false, [none, none]),
   )
+}
+
+test "the reply of a guest with a child meets every other kind" {
+  parent = Family { adults: 1, has_child: true }
+  other = each(
+    parent,
+    Family { adults: 1 },
+    Family { first: 1, adults: 1, has_child: true },
+    Family { adults: 2, has_child: true },
+  )
+
+  first = LeeRow { is_on_second_list: false, family: parent, offer: :dinner, cell: :number(1) }
+  second = LeeRow {
+    is_on_second_list: true,
+    family: other,
+    offer: each(Offer.all),
+    cell: each_cell(),
+  }
+
+  for extra in Extra.all { expect_replies_as_meant([first, second], extra) }
 }
 
 test "a couple's reply meets every other kind" {

@@ -1,9 +1,9 @@
 // The lemmas for attendance.stet's claims, and the terms that only its helpers' claims use.
 part of attendance
 
-spec fn are_sizes_of(guests: [Guest], sizes: Map<Size, Int>) -> Bool {
-  every household: Size {
-    (sizes.get(household) else 0) == guests.count(guest => guest.household == household)
+spec fn are_households_of(guests: [Guest], guests_of: Map<Size, List<Guest>>) -> Bool {
+  every household, at_home in guests_of {
+    at_home == guests.filter(guest => guest.household == household)
   }
 }
 

@@ -12,10 +12,22 @@ pub data Terms {
 }
 
 // One appearance of a person in a row. Mentions of the same person have the same `person`.
-pub data Mention { person: Size, household: Size, is_named: Bool, terms: Terms }
+pub data Mention {
+  person: Size,
+  household: Size,
+  is_named: Bool,
+  is_child: Bool = false,
+  terms: Terms,
+}
 
 // A distinct person, or a place for someone whom no row names.
-pub data Guest { person: Size, household: Size, is_named: Bool, events: List<Event> }
+pub data Guest {
+  person: Size,
+  household: Size,
+  is_named: Bool,
+  is_child: Bool = false,
+  events: List<Event>,
+}
 
 // Some row of the person's gives them the event, and none rules it out. A default only counts for
 // someone whose events no row states, or may state in a column that wasn't read.
@@ -103,6 +115,7 @@ pub fn gather(mentions: [Mention], event_count: Size) -> List<Guest> {
       person,
       household: own[0].household,
       is_named: own.any(mention => mention.is_named),
+      is_child: own.any(mention => mention.is_child),
       events: events_for(own, event_count),
     })
   }

@@ -9,9 +9,10 @@ import ./questions { Comparison, Questions }
 import ./roll { Roll }
 
 pub data Overlap {
-  person_of: List<Size>,     // For each seat.
-  household_of: List<Size>,  // For each entry.
-  unsure: Set<Size>,         // The households that may be larger than they look.
+  person_of: List<Size>,      // For each seat.
+  household_of: List<Size>,   // For each entry.
+  unsure: Set<Size>,          // The households that may be larger than they look.
+  may_lack_names: Set<Size>,  // Those of them that may have more named guests, and not just places.
 }
 
 pub spec fn Overlap.fits(self, roll: Roll) -> Bool {
@@ -87,37 +88,50 @@ pub fn find(roll: Roll, edit questions: Questions) -> Overlap {
   var persons = seats_apart(roll)
   spec at_first = persons
   alike = name_matches(roll, questions.compared_people())
-  var open = matches.settle(edit persons, alike, Set(), edit questions)
+  open_names = matches.settle(edit persons, alike, Set(), edit questions)
   households = find_households(roll, persons, edit questions)
 
   // A place may turn out to be a named guest, but it never makes two named guests into one.
   named = Set.of(persons.group_of.filter(person => roll.seats[person].name is not none))
   place_matches = match_places(roll, persons, households, edit questions)
-  open.append(matches.settle(edit persons, place_matches, named, edit questions))
+  open_places = matches.settle(edit persons, place_matches, named, edit questions)
   prove persons.follows(at_first)
 
-  unsure = unsure_households(roll, households.group_of, open)
-  Overlap { person_of: persons.group_of, household_of: households.group_of, unsure }
+  may_lack_names = households_lacking_names(roll, households.group_of, open_names)
+  unsure = may_lack_names.union(households_lacking_places(roll, households.group_of, open_places))
+  Overlap { person_of: persons.group_of, household_of: households.group_of, unsure, may_lack_names }
 }
 
-// A household may be larger than it looks, if it has an open match, companions who aren't counted,
-// or what may be a row of its own among those that were held back.
-fn unsure_households(roll: Roll, household_of: [Size], open: [Match]) -> Set<Size> {
+// A household may have more named guests if it has an open match about a name, or what may be a row
+// of its own among those that were held back.
+fn households_lacking_names(roll: Roll, household_of: [Size], open: [Match]) -> Set<Size> {
+  var found = households_in(open, roll, household_of)
+  for at, entry in roll.entries {
+    if roll.may_have_held_row(entry) { found.add(household_of[at]) }
+  }
+
+  found
+}
+
+// Its places are in doubt if it has an open match about some, or companions who aren't counted.
+fn households_lacking_places(roll: Roll, household_of: [Size], open: [Match]) -> Set<Size> {
   proved require household_of.size == roll.entries.size
 
   claim every at, entry in roll.entries {
     if entry.row.uncounted.size > 0 { result.has(household_of[at]) }
   }
 
-  unsure_seats = open.flat_map(doubtful => doubtful.pairs).flat_map(pair => [pair.a, pair.b])
-  var unsure = Set.of(unsure_seats.map(at => household_of[roll.seats[at].entry]))
+  var found = households_in(open, roll, household_of)
   for at, entry in roll.entries {
-    if not entry.row.uncounted.is_empty() or roll.may_have_held_row(entry) {
-      unsure.add(household_of[at])
-    }
+    if not entry.row.uncounted.is_empty() { found.add(household_of[at]) }
   }
 
-  unsure
+  found
+}
+
+fn households_in(open: [Match], roll: Roll, household_of: [Size]) -> Set<Size> {
+  seats = open.flat_map(doubtful => doubtful.pairs).flat_map(pair => [pair.a, pair.b])
+  Set.of(seats.map(at => household_of[roll.seats[at].entry]))
 }
 
 // Each seat's household.

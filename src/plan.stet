@@ -191,7 +191,7 @@ fn build(listed: Roll, same: Overlap, events: Events, edit questions: Questions)
     own_seats = seats_of[guest.person]
     host = same.person_of[first_named_in_row(own_seats[0], listed)]
     host_name = fullest_name(seats_of[host], listed) else panic("the host's seat has a name")
-    person = describe(own_seats, host_name.full(), listed)
+    person = describe(guest, own_seats, host_name.full(), listed)
     ask_about_guest(guest, person, events, edit questions)
     persons[guest.person] = person
   }
@@ -261,6 +261,7 @@ fn mentions_in(listed: Roll, same: Overlap) -> List<Mention> {
       person: same.person_of[at],
       household: same.household_of[seat.entry],
       is_named: seat.name is not none,
+      is_child: seat.kind is :child,
       terms: seat.terms,
     }
   })
@@ -434,13 +435,13 @@ fn fullest_name(own_seats: [Size], listed: Roll) -> Name? {
   })
 }
 
-fn describe(own_seats: [Size], host: Str, listed: Roll) -> Person {
+fn describe(guest: Guest, own_seats: [Size], host: Str, listed: Roll) -> Person {
   seats = own_seats.map(at => listed.seats[at])
   may_use_default = not seats.any(seat => seat.terms.stops_default)
   Person {
     name: fullest_name(own_seats, listed),
     spellings: seats.filter_map(seat => seat.name),
-    kind: if seats.any(seat => seat.kind is :child) { :child } else { :guest },
+    kind: if guest.is_child { :child } else { :guest },
     host,
     sources: seats.map(seat => listed.entries[seat.entry].source),
     tags: own_seats.map(at => listed.tag(at)),

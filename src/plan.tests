@@ -183,6 +183,70 @@ test "a reply for two isn't recorded if the household is, or may be, four" {
   expect outcome.plan.attends.is_empty() and outcome.open(:reply) > 0
 }
 
+test "a smaller number is for the row's one named guest and their first places" {
+  (guests, reply, marks) = each(
+    ("Tom Ray + 1", "1", "yn"),
+    ("Tom Ray + 3", "yes, for three", "yyyn"),
+    ("Tom Ray and son and daughter", "2", "yyn"),
+    ("Three children and Tom Ray", "1", "nnny"),
+    ("Three children and Tom Ray", "2", "ynny"),
+  )
+
+  outcome = planned(["{guests}|||{reply}"])
+  expect outcome.replies() == marks and outcome.open(:reply) == 0
+}
+
+test "a smaller number is asked about if the row names a second guest" {
+  outcome = planned(["{each("Tom and Sue Ray + 1", "Tom Ray and son Max + 1")}|||{each(1, 2)}"])
+  expect outcome.replies() == "---" and outcome.open(:reply) == 1
+}
+
+test "a smaller number never chooses between places that differ, but a 1 needn't" {
+  row = each(
+    "Tom Ray + 1 and two children|all",
+    "Tom Ray + baby and two boys|all; baby ceremony only",
+    "Tom Ray + 3 and kids|all",
+  )
+
+  (two, one) = (planned(["{row}||2"]), planned(["{row}||1"]))
+  expect two.replies() == "----" and two.open(:reply) == 1
+  expect one.replies() == "ynnn" and one.open(:reply) == 0
+}
+
+test "a smaller number never decides for a place that another row names" {
+  row = "Tom Ray + 3||1 Elm St|{each(1, 2)}"
+  outcome = planned([row, "Tom and Sue Ray||1 Elm St"], [("Is Sue Ray", "yes")])
+  expect outcome.replies() == "----" and outcome.open(:reply) == 1
+}
+
+test "a smaller number isn't recorded if it may be for a named guest outside its row" {
+  other = each("Kim Ray||1 Elm St", "Tom and Kim Ray", "Kim Ray (maybe)||1 Elm St")
+  outcome = planned(["Tom Ray + 2||1 Elm St|{each(1, 2)}", other])
+  expect outcome.plan.attends.is_empty() and outcome.open(:reply) == 1
+}
+
+test "a smaller number is recorded though another list gives its guest more places" {
+  (reply, marks) = each(("", "yyn-"), ("2", "yynn"))
+  outcome = planned(["Tom Ray + 2||1 Elm St|2", "Tom Ray + 3|all|1 Elm St|{reply}"])
+  expect outcome.replies() == marks and outcome.open(:reply) == 0
+}
+
+test "a smaller number isn't taken for a guest who is left out while their children are invited" {
+  outcome = planned(["Tom Ray + 2 kids|all; Tom not invited||1"])
+  expect outcome.replies() == "---" and outcome.open(:reply) == 1
+}
+
+test "only those whom another row disagrees about are held back from a smaller number" {
+  (other, marks) = each(
+    ("Tom Ray + 2||1 Elm St|1", "y-n"),
+    ("Tom Ray + 2||1 Elm St|all", "yy-"),
+    ("Tom Ray||1 Elm St|no", "-yn"),
+  )
+
+  outcome = planned(["Tom Ray + 2||1 Elm St|2", other])
+  expect outcome.replies() == marks and outcome.open(:reply) == 1
+}
+
 test "a plain yes is for the people in its own row" {
   expect planned(["Sam and Jo Lee|||yes", "Sam and Jo Lee + baby"]).replies() == "yy-"
   expect planned(["Sam Lee + 1|||yes"]).replies() == "--"

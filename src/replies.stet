@@ -52,8 +52,13 @@ pub spec fn Reply.gives(self, answers: [Answer], row_size: Int) -> Bool {
   }
 }
 
-// `household_size` is none if the lists leave it in doubt.
-pub data Senders { row_size: Size, has_unnamed: Bool, may_be_fewer: Bool, household_size: Size? }
+pub data Senders {
+  row_size: Size,
+  has_unnamed: Bool,
+  may_be_fewer: Bool,
+  household_size: Size?,  // It's none if the lists leave it in doubt.
+  host: Size? = none,     // The row's only named guest, unless it's a guess who comes with them.
+}
 
 // Whether a plain "yes" can be taken for everyone in the row.
 fn Senders.is_yes_enough(self) -> Bool {
@@ -98,6 +103,10 @@ pub fn assign(reply: Reply, senders: Senders) -> List<Answer>? {
     :everyone => for_all(senders.row_size, true)
     :count(coming) if coming == senders.row_size and senders.household_size == senders.row_size =>
       for_all(senders.row_size, true)
+    :count(coming)
+      if senders.host is some(host)
+        and 0 < coming < senders.row_size
+        and not senders.may_be_fewer => for_host(senders.row_size, host, coming)
     :by_name(answers) => answers
     :accepted | :count(_) | :unclear => none
   }
@@ -105,6 +114,12 @@ pub fn assign(reply: Reply, senders: Senders) -> List<Answer>? {
 
 fn for_all(size: Size, attends: Bool) -> List<Answer> {
   List.filled_by(size, member => Answer { member, attends })
+}
+
+// The host is coming, and the rest of the number fills the first places.
+fn for_host(size: Size, host: Size, coming: Int) -> List<Answer> {
+  end = if host < coming { coming } else { coming - 1 }
+  List.filled_by(size, member => Answer { member, attends: member == host or member < end })
 }
 
 // Reads a row's cells, one from each reply column, as one reply.

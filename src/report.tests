@@ -94,8 +94,15 @@ fn expected_lines(rows: [TrueRow]) -> List<Text> {
   everyone = Set.of(mentions.map(mention => mention.0)).keys()
   full_replies =
     rows.filter(row => row.reply == everyone.size and row.members().size == everyone.size)
+
+  // A lone adult's number is for them first, and then for their children, who are always alike.
+  has_one_adult = everyone.count(name => not name.starts_with("child")) == 1
+  clear = full_replies + rows.filter(row => {
+    has_one_adult and row.reply is some(heads) and heads < row.members().size
+  })
+
   in_doubt = rows
-    .filter(row => row.reply is not none and not full_replies.has(row))
+    .filter(row => row.reply is not none and not clear.has(row))
     .flat_map(row => row.members().map(member => member.0))
   everyone.filter_map(name => {
     offers = mentions.filter(mention => mention.0 == name).map(mention => mention.1)
@@ -104,14 +111,20 @@ fn expected_lines(rows: [TrueRow]) -> List<Text> {
         and not offers.any(offer => offer.bars.contains(event))
     })
 
-    replied_to = full_replies.flat_map(row => row.members()).filter(member => member.0 == name)
-    attends = not in_doubt.has(name)
+    replied_to = clear.flat_map(row => row.members()).filter(member => member.0 == name)
+    said = Set.of(clear.filter_map(row => {
+      at = try row.members().find_where(member => member.0 == name)
+      if at < (try row.reply) { copy "attending" } else { copy "declined" }
+    }))
+
+    is_recorded = said.size == 1
+      and not in_doubt.has(name)
       and due.all(event => replied_to.any(member => member.1.gives.contains(event)))
     shown = if name.starts_with("child") { "" } else { name[..] }
     if due.is_empty() {
       none
     } else {
-      "{shown} {due.join("")} {if attends { "attending" } else { "" }}"
+      "{shown} {due.join("")} {if is_recorded { said.keys()[0] } else { "" }}"
     }
   })
 }
@@ -120,7 +133,13 @@ fn ticks_in(line: [Text]) -> Text {
   [0, 1, 2].filter(at => line[8 + at] == "yes").map(at => ["c", "d", "p"][at]).join("")
 }
 
-test "the files say what the lists meant" (rows: TrueRows) {
+test "the files say what the lists meant" (rows: TrueRows) { expect_files_as_meant(rows) }
+
+test "the files say what the lists meant of one adult with children" (rows: TrueRows) {
+  expect_files_as_meant(rows.map(row => TrueRow { ..row, first: :sam, others: [none, none] }))
+}
+
+fn expect_files_as_meant(rows: [TrueRow]) {
   events = Events("ceremony, dinner, party")
   made = settled(rows, events)
   lines = copy csv.rows(import_file(made, events), ',')[1..]

@@ -13,7 +13,14 @@ import ./sheet { Line, Sheet, UnreadColumn }
 import ./words { Unclear, Word }
 
 // A row that could be read. Its members are the seats from `first_seat` on.
-pub data Entry { source: Source, row: Row, reply_cells: List<Text>, reply: Reply, first_seat: Size }
+pub data Entry {
+  source: Source,
+  row: Row,
+  reply_cells: List<Text>,
+  reply: Reply,
+  host: Size?,
+  first_seat: Size,
+}
 
 pub fn Entry.seats(self) -> List<Size> { List.filled_by(@row.members.size, at => @first_seat + at) }
 
@@ -193,7 +200,14 @@ fn Roll.add(
 ) {
   entry = @entries.size
   reply = replies.read_cells(reply_cells, row.members)
-  @entries.push(Entry { source, row, reply_cells, reply, first_seat: @seats.size })
+  @entries.push(Entry {
+    source,
+    row,
+    reply_cells,
+    reply,
+    host: row.host(),
+    first_seat: @seats.size,
+  })
 
   // The default could give a companion more than the guest before them has.
   var fallback = silent

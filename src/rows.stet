@@ -37,6 +37,12 @@ pub fn Row.tag(self, at: Size) -> Text {
   anchors.tag(@position(at), @members[at].listed_name()?.full())
 }
 
+// The position of the row's named guest, if it has just one.
+pub fn Row.host(self) -> Size? {
+  [host] = who.positions(@members, member => member.name is not none) else return none
+  host
+}
+
 // What the couple has typed about a row's members. `names` goes by their positions.
 pub data Corrections { counts: Map<Kind, Count> = Map(), names: Map<Size, Name> = Map() }
 
