@@ -275,6 +275,12 @@ test "a typed reply has to say who is meant" {
   expect couple.meanwhile("Whom is").starts_with("Your answer wasn't used. ")
 }
 
+test "a number can't be typed as a reply, even for one guest with places" {
+  var couple = started([["Tom Ray + 1|dinner|9 Hill Rd|yes"]])
+  couple.answer([("Whom is", "1")])
+  expect couple.guests() == "Tom Ray d, unnamed guest d" and couple.open() == ["reply"]
+}
+
 test "a typed reply survives sorting, but lapses for good when the row's reply changes" {
   var couple = started([["Sam and Jo Lee|dinner|9 Hill Rd|1"]])
   couple.answer([("Whom is", "Sam only")])

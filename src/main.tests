@@ -711,3 +711,121 @@ test "--default doesn't override a column headed “Dinner-only”" with scenari
     expect imported_names() == ["Bob Fox yy"]
   })
 }
+
+const tom_and_guest = "Tom Ray + 1,all,\"27 Quay St, Hull\""
+const bob_and_guest = "Bob Fox + 1,all,\"4 Mill Lane, Ripon\""
+
+fn run_with_replies(rows: [Text]) -> CommandResult {
+  run_on([("list.csv", ["Guests,Events,Address,Reply", rows.join("\n")])])
+}
+
+// What's printed if each household is one party. An event has its named guests and its places, and
+// `open` has the number of open questions and their topic.
+fn printed(
+  households: Int,
+  ceremony: (Int, Int),
+  dinner: (Int, Int),
+  open: (Int, Str)? = none,
+) -> CommandResult {
+  var stdout = "{households.with_noun("household", "households")} in "
+    + "{households.with_noun("party", "parties")}\n\nEvent     Named  Unnamed  Headcount\n"
+  for (event, (named, unnamed)) in [("ceremony", ceremony), ("dinner  ", dinner)] {
+    stdout += "{event}      {named}        {unnamed}          {named + unnamed}\n"
+  }
+
+  (count, topic) = open else return CommandResult { stdout: "{stdout}\nNo questions are open.\n" }
+  stdout += "\n{count.with_noun("question is", "questions are")} open in questions.csv,"
+    + " so these numbers may change:\n  {count} {topic}\n"
+  CommandResult { exit_code: 1, stdout }
+}
+
+test "a guest who brings fewer companions is recorded without a question" with scenarios {
+  with_tool(() => {
+    ran = run_with_replies([
+      "{tom_and_guest},1",
+      "Ann Wu and two children,dinner only,\"9 Hill Rd, York\",1",
+      "Bob Fox + 2,all,\"4 Mill Lane, Ripon\",2",
+    ])
+
+    expect ran == printed(3, (2, 3), (3, 5)) and imported_replies() == "yn ynn yyn"
+  })
+}
+
+test "a smaller number counts for places that columns give, and beside a yes" with scenarios {
+  with_tool(() => {
+    lines: List<Text> = [
+      "Guests,Plus one,Children,Total,Events,Address,RSVP,Number attending",
+      "Tom Ray,yes,,,all,\"27 Quay St, Hull\",yes,1",
+      "Ann Wu,,2,,all,\"9 Hill Rd, York\",,1",
+      "Bob Fox,,,3,dinner only,\"4 Mill Lane, Ripon\",yes,2",
+    ]
+
+    expect run_on([("list.csv", lines)]) == printed(3, (2, 3), (3, 5), (1, "wording"))
+    expect imported_replies() == "yn ynn yyn"
+  })
+}
+
+test "a plain yes or too large a number for a guest with places is asked about" with scenarios {
+  with_tool(() => {
+    ran = run_with_replies([
+      "{tom_and_guest},yes",
+      "{bob_and_guest},3",
+      "Nina Ford + 1,dinner only,\"3 Low Rd, Bath\",2",
+      "Kofi Mbeki + 1,all,\"19 Fen Rd, Ely\",0",
+    ])
+
+    expect ran == printed(4, (3, 3), (4, 4), (2, "reply")) and imported_replies() == "-- -- yy nn"
+  })
+}
+
+// The Id has an anchor.
+fn save_answer(id: Str, answer: Str) {
+  write_file("out/questions.csv", "Question,Answer,Id\nAn earlier question,{answer},{id}\n")
+}
+
+test "a smaller number counts for places that were typed" with scenarios {
+  with_tool(() => {
+    save_answer("Q43e85ce355106fa2/count/0/bb063d/8d128a.9e340c8da620.6b86b273.child", "2")
+    expect run_with_replies(["Ann Wu and kids,all,\"9 Hill Rd, York\",1"])
+      == printed(1, (1, 2), (1, 2))
+    expect imported_replies() == "ynn"
+  })
+}
+
+test "a smaller number that another list disagrees with is asked about" with scenarios {
+  with_tool(() => {
+    headings = "Guests,Events,Address,Reply"
+    ran = run_on([
+      ("bride.csv", [headings, "{tom_and_guest},1", "{bob_and_guest},1"]),
+      (
+        "groom.csv",
+        [headings, "Tom Ray and guest,all,\"27 Quay St, Hull\",", "{bob_and_guest},no"],
+      ),
+    ])
+
+    expect ran == printed(2, (2, 2), (2, 2), (1, "reply")) and imported_replies() == "yn -n"
+  })
+}
+
+test "a note holds back a smaller number as it does a plain yes" with scenarios {
+  with_tool(() => {
+    lines: List<Text> = [
+      "Guests,Events,Address,Reply,Notes",
+      "{tom_and_guest},1,Tom is vegetarian",
+      "{bob_and_guest},1,vegetarian",
+    ]
+
+    expect run_on([("list.csv", lines)]) == printed(2, (2, 2), (2, 2), (1, "reply"))
+    expect imported_replies() == "-- yn"
+  })
+}
+
+test "a reply that was typed for a smaller number still replaces it" with scenarios {
+  with_tool(() => {
+    save_answer("Qf45373cea41f28c9/whose_reply/0/27cde7/8d128a.96d52dca82c5.6b86b273", "all")
+    rows: List<Text> = ["{tom_and_guest},1", "Bob Fox + 1,dinner only,\"4 Mill Lane, Ripon\",1"]
+    for _ in 0..2 {
+      expect run_with_replies(rows) == printed(2, (1, 1), (2, 2)) and imported_replies() == "yy yn"
+    }
+  })
+}
