@@ -87,6 +87,7 @@ Typed facts
 - A fact survives sorting, new rows and changed reply cells. It lapses if any other cell changes in a row that its question quotes, and a typed reply does if any cell does. It stays lapsed if the cell changes back. If a list is left out or renamed, its facts wait as "no longer asked" until it's back.
 - Rows of one list that differ only in their replies are told apart by those. So their facts lapse when those change, or when another such row is added.
 - An answer under an Id from before facts could be typed still counts, and gets a new Id. Until that run, it only counts for rows that are exactly as they were, replies included.
+- An ok or an unusable answer about a smaller number that's now recorded doesn't hold it back. It's listed as "no longer asked", unless a fact, yes or no is in use.
 - If two facts correct the same thing, the one whose question was asked later counts.
 - A typed name gives nobody else a surname. The row's other cells can go on using the listed name.
 - One question stands for all of a guest's unnamed places that are alike, and its events are for all of them. If it stands for two guests with one name, it takes only ok.

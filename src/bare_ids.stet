@@ -14,7 +14,7 @@ fn Answered.is_verdict(self) -> Bool { @key() == "ok" or sameness(@key()) is not
 // The answers that such a question may have been asked under: first each yes or no that the file
 // shows to have counted, and then all of them.
 pub fn Questions.earlier_runs(self) -> List<Questions> {
-  var counted = Questions {}, all = Questions {}
+  var counted = Questions { is_replay: true }, all = Questions { is_replay: true }
   for id, answered in @answers {
     if sameness(answered.key()) is none or answered.fact() is not none { continue }
     all.keep(id, answered)

@@ -829,3 +829,25 @@ test "a reply that was typed for a smaller number still replaces it" with scenar
     }
   })
 }
+
+test "a reply that was typed for a smaller number counts under an old Id too" with scenarios {
+  with_tool(() => {
+    save_old_answers([("Qf45373cea41f28c9", "all")])
+    for _ in 0..2 {
+      expect run_with_replies(["{tom_and_guest},1"]) == printed(1, (1, 1), (1, 1))
+      expect imported_replies() == "yy" and lapsed_answers() == []
+    }
+  })
+}
+
+test "a number that was typed for a smaller number is kept, and can be corrected" with scenarios {
+  with_tool(() => {
+    save_answer("Qf45373cea41f28c9/whose_reply/0/27cde7/8d128a.96d52dca82c5.6b86b273", "2")
+    _ = run_with_replies(["{tom_and_guest},1"])
+    expect imported_replies() == "yn" and lapsed_answers() == ["2"]
+
+    write_file("out/questions.csv", output("questions.csv").replace(",2,", ",all,"))
+    _ = run_with_replies(["{tom_and_guest},1"])
+    expect imported_replies() == "yy" and lapsed_answers() == []
+  })
+}

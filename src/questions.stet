@@ -58,13 +58,14 @@ data Answered { answer: Text, anchor: Anchor?, question: Text, rows: Text }
 
 pub type Questions {
   pub readonly asked: Map<Text, Question> = Map(),  // By the digests in their Ids.
-  answers: Map<Text, Answered> = Map(),             // By Id.
-  answer_ids: Map<Text, Text> = Map(),              // By the digests in them.
-  fact_ids: Map<Text, List<Text>> = Map(),          // By the marks of their rows.
-  saved_statuses: Map<Text, Text> = Map(),          // By Id.
-  uses: Map<Text, Use> = Map(),                     // By Id.
-  rows: Map<Text, Source> = Map(),                  // This run's, by their marks.
-  lists: Set<Text> = Set(),                         // The marks of those rows' lists.
+  answers: Map<Text, Answered> = Map(),  // By Id.
+  answer_ids: Map<Text, Text> = Map(),  // By the digests in them.
+  fact_ids: Map<Text, List<Text>> = Map(),  // By the marks of their rows.
+  saved_statuses: Map<Text, Text> = Map(),  // By Id.
+  uses: Map<Text, Use> = Map(),  // By Id.
+  rows: Map<Text, Source> = Map(),  // This run's, by their marks.
+  lists: Set<Text> = Set(),  // The marks of those rows' lists.
+  pub readonly is_replay: Bool = false,  // They're asked as they were before Ids had anchors.
 }
 
 pub fn Questions.none_answered() -> Questions { Questions {} }

@@ -169,7 +169,10 @@ fn Roll.add_list(
         row = facts.correct(line, listed, source, events, edit questions)
         reply_cells = facts.reply_cells(line, row, source, edit questions)
         typed = facts.events_in(row, source, events, edit questions)
-        @add(source, row, reply_cells, silent, typed)
+
+        // A host's smaller number used to be asked about, and a replay has to find the answer.
+        host = if questions.is_replay { none } else { row.host() }
+        @add(source, row, reply_cells, host, silent, typed)
         for doubt in row.doubts {
           questions.raise(:wording, [source], doubt, "Imported as the question says.")
         }
@@ -195,19 +198,13 @@ fn Roll.add(
   source: Source,
   row: Row,
   reply_cells: [Text],
+  host: Size?,
   silent: Terms,
   typed: Map<Size, TypedEvents>,
 ) {
   entry = @entries.size
   reply = replies.read_cells(reply_cells, row.members)
-  @entries.push(Entry {
-    source,
-    row,
-    reply_cells,
-    reply,
-    host: row.host(),
-    first_seat: @seats.size,
-  })
+  @entries.push(Entry { source, row, reply_cells, reply, host, first_seat: @seats.size })
 
   // The default could give a companion more than the guest before them has.
   var fallback = silent
