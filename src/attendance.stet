@@ -45,14 +45,32 @@ pub spec fn has_whole_household(roll: Roll, same: Overlap, entry: Size) -> Bool 
   }
 }
 
+// The row's reply is a smaller number, which can only mean its host and so many of their places.
+spec fn is_for_host(roll: Roll, same: Overlap, guests: [Guest], at: Size) -> Bool {
+  opaque
+
+  entry = roll.entries.get(at) else return false
+  household = same.household_of.get(at) else return false
+  :count(coming) = entry.reply else return false
+  host = entry.host else return false
+  person = same.person_of.get(entry.first_seat + host) else return false
+  0 < coming < entry.row.members.size
+    and not entry.row.may_be_fewer
+    and not same.may_lack_names.has(household)
+    and (coming == 1 or not same.unsure.has(household))
+    and hosts.is_only_reading(guests.filter(guest => guest.household == household), person, coming)
+}
+
 // Whether a row's reply says whom it's for, before it's compared with any other reply.
-spec fn is_clear(roll: Roll, same: Overlap, at: Size) -> Bool {
+spec fn is_clear(roll: Roll, same: Overlap, guests: [Guest], at: Size) -> Bool {
   entry = roll.entries.get(at) else return false
   household = same.household_of.get(at) else return false
   size = entry.row.members.size
   match entry.reply {
-    :count(coming) =>
-      coming == size and has_whole_household(roll, same, at) and not same.unsure.has(household)
+    :count(coming) => (coming == size
+        and has_whole_household(roll, same, at)
+        and not same.unsure.has(household))
+      or is_for_host(roll, same, guests, at)
     :accepted => entry.row.members.all(member => member.name is not none)
       and (size <= 1 or not entry.row.may_be_fewer)
     :unclear => false
@@ -60,74 +78,115 @@ spec fn is_clear(roll: Roll, same: Overlap, at: Size) -> Bool {
   }
 }
 
-spec fn is_in_question(roll: Roll, same: Overlap, household: Size) -> Bool {
+spec fn is_in_question(roll: Roll, same: Overlap, guests: [Guest], household: Size) -> Bool {
   any at in 0..roll.entries.size {
-    same.household_of.get(at) == household and not is_clear(roll, same, at)
+    same.household_of.get(at) == household and not is_clear(roll, same, guests, at)
   }
 }
 
 // Whether a row's reply is taken at its word.
-spec fn stands(roll: Roll, same: Overlap, at: Size) -> Bool {
+spec fn stands(roll: Roll, same: Overlap, guests: [Guest], at: Size) -> Bool {
   entry = roll.entries.get(at) else return false
   household = same.household_of.get(at) else return false
   is_yes_for_several = entry.reply is :accepted and entry.row.members.size > 1
-  is_clear(roll, same, at) and not (is_yes_for_several and is_in_question(roll, same, household))
+  is_clear(roll, same, guests, at)
+    and not (is_yes_for_several and is_in_question(roll, same, guests, household))
 }
 
 // Whether the reply in a seat's own row stands, and says this of the seat.
-spec fn is_vote(roll: Roll, same: Overlap, at: Size, attends: Bool) -> Bool {
+spec fn is_vote(roll: Roll, same: Overlap, guests: [Guest], at: Size, attends: Bool) -> Bool {
   seat = roll.seats.get(at) else return false
   entry = roll.entries[seat.entry]
-  stands(roll, same, seat.entry) and entry.reply.says(at - entry.first_seat, attends)
+  stands(roll, same, guests, seat.entry) and entry.says(at, attends)
 }
 
-pub spec fn is_settled(roll: Roll, same: Overlap, guest: Guest, attends: Bool) -> Bool {
-  is_agreed(roll, same, guest, attends) and not has_unassigned_reply(roll, same, guest.person)
+pub spec fn is_settled(
+  roll: Roll,
+  same: Overlap,
+  guests: [Guest],
+  guest: Guest,
+  attends: Bool,
+) -> Bool {
+  is_agreed(roll, same, guests, guest, attends)
+    and not has_unassigned_reply(roll, same, guests, guest.person)
 }
 
 // One of the guest's rows says so, none says otherwise, and the replies cover all their events.
-spec fn is_agreed(roll: Roll, same: Overlap, guest: Guest, attends: Bool) -> Bool {
+spec fn is_agreed(roll: Roll, same: Overlap, guests: [Guest], guest: Guest, attends: Bool) -> Bool {
   is_said = any at in 0..roll.seats.size {
-    same.person_of.get(at) == guest.person and is_vote(roll, same, at, attends)
+    same.person_of.get(at) == guest.person and is_vote(roll, same, guests, at, attends)
   }
 
   is_denied = any at in 0..roll.seats.size {
-    same.person_of.get(at) == guest.person and is_vote(roll, same, at, not attends)
+    same.person_of.get(at) == guest.person and is_vote(roll, same, guests, at, not attends)
   }
 
   is_said and not is_denied and every event in guest.events {
     any at, seat in roll.seats {
       same.person_of.get(at) == guest.person
-        and is_vote(roll, same, at, attends)
+        and is_vote(roll, same, guests, at, attends)
         and (not seat.terms.is_stated or seat.terms.invited.has(event))
     }
   }
 }
 
 // A row of the person's own says so. If it only gives a number, that number is everyone in the
-// household, so there was nobody to choose between.
-pub spec fn is_no_guess(roll: Roll, same: Overlap, person: Size, attends: Bool) -> Bool {
+// household, or its only named guest and places that are alike, so there was nobody to choose
+// between.
+pub spec fn is_no_guess(
+  roll: Roll,
+  same: Overlap,
+  guests: [Guest],
+  person: Size,
+  attends: Bool,
+) -> Bool {
   any at, seat in roll.seats {
     entry = roll.entries[seat.entry]
     is_choice = entry.reply is :count(coming)
       and (coming != entry.row.members.size or not has_whole_household(roll, same, seat.entry))
-    same.person_of.get(at) == person
-      and entry.reply.says(at - entry.first_seat, attends)
-      and not is_choice
+      and not is_for_host(roll, same, guests, seat.entry)
+    same.person_of.get(at) == person and entry.says(at, attends) and not is_choice
   }
 }
 
-// One of the person's rows has a reply that can't be assigned to its members.
-pub spec fn has_unassigned_reply(roll: Roll, same: Overlap, person: Size) -> Bool {
+// A row of the person's own says so, and not by a number that leaves some of the row out.
+spec fn is_said_outright(roll: Roll, same: Overlap, person: Size, attends: Bool) -> Bool {
   any at, seat in roll.seats {
-    same.person_of.get(at) == person and not stands(roll, same, seat.entry)
+    entry = roll.entries[seat.entry]
+    same.person_of.get(at) == person
+      and entry.says(at, attends)
+      and not (entry.reply is :count(coming) and coming < entry.row.members.size)
+  }
+}
+
+// A smaller number never declines for a named guest, or picks one of two who live together.
+pub spec fn picks_no_name(
+  roll: Roll,
+  same: Overlap,
+  guests: [Guest],
+  guest: Guest,
+  attends: Bool,
+) -> Bool {
+  is_only_name = every other in guests {
+    if other.household == guest.household and other.is_named { other.person == guest.person }
+  }
+
+  not guest.is_named
+    or is_said_outright(roll, same, guest.person, attends)
+    or (attends and is_only_name)
+}
+
+// One of the person's rows has a reply that can't be assigned to its members.
+pub spec fn has_unassigned_reply(roll: Roll, same: Overlap, guests: [Guest], person: Size) -> Bool {
+  any at, seat in roll.seats {
+    same.person_of.get(at) == person and not stands(roll, same, guests, seat.entry)
   }
 }
 
 pub spec fn has_declined(roll: Roll, same: Overlap, person: Size) -> Bool {
   any at, seat in roll.seats {
     entry = roll.entries[seat.entry]
-    same.person_of.get(at) == person and entry.reply.says(at - entry.first_seat, false)
+    same.person_of.get(at) == person and entry.says(at, false)
   }
 }
 
@@ -142,7 +201,7 @@ pub fn record(
 
   claim every guest in guests {
     every attends: Bool {
-      (result.get(guest.person) == attends) == is_settled(roll, same, guest, attends)
+      (result.get(guest.person) == attends) == is_settled(roll, same, guests, guest, attends)
     }
   }
 
@@ -158,7 +217,8 @@ pub fn record(
         not attendance.has(guest.person)
       } else {
         every attends: Bool {
-          (attendance.get(guest.person) == attends) == is_settled(roll, same, guest, attends)
+          (attendance.get(guest.person) == attends)
+            == is_settled(roll, same, guests, guest, attends)
         }
       }
     }
@@ -169,8 +229,8 @@ pub fn record(
 
     prove guest_for.get(person) is some(guest) and guest.person == person and guests.has(guest)
     prove own == all_votes.filter(vote => vote.person == person)
-    proof own_votes(person, all_votes, roll, same)
-    if agreed_reply(guest_for[person], own, roll, same, edit questions) is some(attends)
+    proof own_votes(person, all_votes, roll, same, guests)
+    if agreed_reply(guest_for[person], own, roll, same, guests, edit questions) is some(attends)
         and not in_doubt.has(person) {
       attendance[person] = attends
     }
@@ -201,11 +261,14 @@ fn agreed_reply(
   own: [Vote],
   roll: Roll,
   same: Overlap,
+  guests: [Guest],
   edit questions: Questions,
 ) -> Bool? {
-  proved require own.size > 0 and are_votes_about(guest.person, own, roll, same)
+  proved require own.size > 0 and are_votes_about(guest.person, own, roll, same, guests)
 
-  claim every attends: Bool { (result == attends) == is_agreed(roll, same, guest, attends) }
+  claim every attends: Bool {
+    (result == attends) == is_agreed(roll, same, guests, guest, attends)
+  }
 
   seats = own.map(vote => roll.seats[vote.seat])
   sources = seats.map(seat => roll.entries[seat.entry].source)
@@ -215,6 +278,14 @@ fn agreed_reply(
     text = "The replies for {name} disagree. Which is right?"
     questions.raise(:replies_disagree, sources, text, unrecorded, tags)
     return none
+  }
+
+  prove every at in 0..roll.seats.size {
+    if same.person_of.get(at) == guest.person {
+      not is_vote(roll, same, guests, at, not own[0].attends)
+    }
+  } by {
+    prove has_votes_of(at, own, roll, same, guests)
   }
 
   is_covered = guest.events.all(event => {
@@ -241,25 +312,21 @@ fn votes(
 ) -> (List<Vote>, Set<Size>) {
   proved require are_everyone(guests, roll, same)
 
-  claim are_real(result.0, roll, same)
-  claim every at in 0..roll.seats.size { has_votes_of(at, result.0, roll, same) }
-  claim every at in 0..roll.entries.size { result.1.has(at) == not stands(roll, same, at) }
+  claim are_real(result.0, roll, same, guests)
+  claim every at in 0..roll.seats.size { has_votes_of(at, result.0, roll, same, guests) }
+  claim every at in 0..roll.entries.size { result.1.has(at) == not stands(roll, same, guests, at) }
 
   guests_of = guests.group_by(guest => guest.household)
   var readings = List<List<Answer>?>(), in_question = Set<Size>()
   for at in 0..roll.entries.size {
     invariant readings.size == at and every done, answers in readings {
-      (answers is not none) == is_clear(roll, same, done)
-        and if answers is some(clear) {
-          roll.entries[done].reply.gives(clear, roll.entries[done].row.members.size)
-        } else {
-          true
-        }
+      (answers is not none) == is_clear(roll, same, guests, done)
+        and if answers is some(clear) { roll.entries[done].gives(clear) } else { true }
     }
 
     invariant every household: Size {
       in_question.has(household) == any done in 0..at {
-        same.household_of[done] == household and not is_clear(roll, same, done)
+        same.household_of[done] == household and not is_clear(roll, same, guests, done)
       }
     }
 
@@ -271,7 +338,7 @@ fn votes(
   var found = List<Vote>(), unassigned = Set<Size>()
   for at, answers in readings {
     invariant every done, seat in roll.seats {
-      if seat.entry < at { has_votes_of(done, found, roll, same) }
+      if seat.entry < at { has_votes_of(done, found, roll, same, guests) }
     }
 
     entry = roll.entries[at]
@@ -280,9 +347,9 @@ fn votes(
     // One list's plain "yes" may be the very reply that another has as "yes, for two".
     is_suspect =
       entry.reply is :accepted and entry.row.members.size > 1 and in_question.has(household)
-    prove (answers is not none and not is_suspect) == stands(roll, same, at)
+    prove (answers is not none and not is_suspect) == stands(roll, same, guests, at)
     if answers is some(clear) and not is_suspect {
-      found.append(votes_in(roll, same, at, clear))
+      found.append(votes_in(roll, same, guests, at, clear))
     } else {
       unassigned.add(at)
       ask_who(entry, guests_of[household].size, same.unsure.has(household), edit questions)
@@ -292,13 +359,13 @@ fn votes(
   (found, unassigned)
 }
 
-fn votes_in(roll: Roll, same: Overlap, at: Size, answers: [Answer]) -> List<Vote> {
-  proved require same.fits(roll) and stands(roll, same, at)
-  proved require roll.entries[at].reply.gives(answers, roll.entries[at].row.members.size)
+fn votes_in(roll: Roll, same: Overlap, guests: [Guest], at: Size, answers: [Answer]) -> List<Vote> {
+  proved require same.fits(roll) and stands(roll, same, guests, at)
+  proved require roll.entries[at].gives(answers)
 
-  claim are_real(result, roll, same)
+  claim are_real(result, roll, same, guests)
   claim every seat_at, seat in roll.seats {
-    if seat.entry == at { has_votes_of(seat_at, result, roll, same) }
+    if seat.entry == at { has_votes_of(seat_at, result, roll, same, guests) }
   }
 
   answers.map(answer => {
@@ -318,10 +385,8 @@ fn answers_in(
   proved require are_everyone(guests, roll, same) and are_households_of(guests, guests_of)
   proved require at < roll.entries.size
 
-  claim (result is not none) == is_clear(roll, same, at)
-  claim if result is some(answers) {
-    roll.entries[at].reply.gives(answers, roll.entries[at].row.members.size)
-  }
+  claim (result is not none) == is_clear(roll, same, guests, at)
+  claim if result is some(answers) { roll.entries[at].gives(answers) }
 
   entry = roll.entries[at]
   household = same.household_of[at]

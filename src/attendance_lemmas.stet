@@ -8,28 +8,35 @@ spec fn are_households_of(guests: [Guest], guests_of: Map<Size, List<Guest>>) ->
 }
 
 // Each is the word of its seat's row.
-spec fn are_real(found: [Vote], roll: Roll, same: Overlap) -> Bool {
+spec fn are_real(found: [Vote], roll: Roll, same: Overlap, guests: [Guest]) -> Bool {
   every vote in found {
-    same.person_of.get(vote.seat) == vote.person and is_vote(roll, same, vote.seat, vote.attends)
+    same.person_of.get(vote.seat) == vote.person
+      and is_vote(roll, same, guests, vote.seat, vote.attends)
   }
 }
 
 // Whatever the seat's row says of it is among `found`.
-spec fn has_votes_of(at: Size, found: [Vote], roll: Roll, same: Overlap) -> Bool {
+spec fn has_votes_of(at: Size, found: [Vote], roll: Roll, same: Overlap, guests: [Guest]) -> Bool {
   every attends: Bool {
-    if is_vote(roll, same, at, attends) {
+    if is_vote(roll, same, guests, at, attends) {
       any vote in found { vote.seat == at and vote.attends == attends }
     }
   }
 }
 
-spec fn are_votes_about(person: Size, own: [Vote], roll: Roll, same: Overlap) -> Bool {
+spec fn are_votes_about(
+  person: Size,
+  own: [Vote],
+  roll: Roll,
+  same: Overlap,
+  guests: [Guest],
+) -> Bool {
   is_sound = every vote in own {
-    same.person_of.get(vote.seat) == person and is_vote(roll, same, vote.seat, vote.attends)
+    same.person_of.get(vote.seat) == person and is_vote(roll, same, guests, vote.seat, vote.attends)
   }
 
   is_sound and every at in 0..roll.seats.size {
-    if same.person_of.get(at) == person { has_votes_of(at, own, roll, same) }
+    if same.person_of.get(at) == person { has_votes_of(at, own, roll, same, guests) }
   }
 }
 
@@ -79,18 +86,34 @@ spec fn persons_in(roll: Roll, same: Overlap, at: Size) -> [Size] {
   same.person_of[entry.first_seat..entry.first_seat + entry.row.members.size]
 }
 
-proof fn own_votes(person: Size, all_votes: [Vote], roll: Roll, same: Overlap) {
-  require are_real(all_votes, roll, same)
-  require every at in 0..roll.seats.size { has_votes_of(at, all_votes, roll, same) }
+proof fn own_votes(person: Size, all_votes: [Vote], roll: Roll, same: Overlap, guests: [Guest]) {
+  require are_real(all_votes, roll, same, guests)
+  require every at in 0..roll.seats.size { has_votes_of(at, all_votes, roll, same, guests) }
 
-  claim are_votes_about(person, all_votes.filter(vote => vote.person == person), roll, same)
+  claim are_votes_about(person, all_votes.filter(vote => vote.person == person), roll, same, guests)
 }
 
-pub proof fn settled_is_safe(roll: Roll, same: Overlap, guest: Guest, attends: Bool) {
-  about is_settled(roll, same, guest, attends)
+pub proof fn settled_is_safe(
+  roll: Roll,
+  same: Overlap,
+  guests: [Guest],
+  guest: Guest,
+  attends: Bool,
+) {
+  about is_settled(roll, same, guests, guest, attends)
 
-  claim if is_settled(roll, same, guest, attends) { is_no_guess(roll, same, guest.person, attends) }
-  claim if same.fits(roll) and attends and is_settled(roll, same, guest, attends) {
+  claim if is_settled(roll, same, guests, guest, attends) {
+    is_no_guess(roll, same, guests, guest.person, attends)
+  }
+
+  claim if same.fits(roll) and attends and is_settled(roll, same, guests, guest, attends) {
     not has_declined(roll, same, guest.person)
+  }
+
+  claim if are_everyone(guests, roll, same)
+      and same.has_one_home_each(roll)
+      and guests.has(guest)
+      and is_settled(roll, same, guests, guest, attends) {
+    picks_no_name(roll, same, guests, guest, attends)
   }
 }

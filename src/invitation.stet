@@ -109,6 +109,10 @@ pub fn gather(mentions: [Mention], event_count: Size) -> List<Guest> {
     guest.is_named == mentions_of(mentions, guest.person).any(mention => mention.is_named)
   }
 
+  claim every guest in result {
+    guest.is_child == mentions_of(mentions, guest.person).any(mention => mention.is_child)
+  }
+
   var guests = List<Guest>()
   for person, own in mentions.group_by(mention => mention.person) {
     guests.push(Guest {

@@ -124,12 +124,14 @@ fn build(listed: Roll, same: Overlap, events: Events, edit questions: Questions)
     }
   }
 
+  spec everyone = invitation.gather(mentions_in(listed, same), events.names.size)
+
   // A guest's reply is recorded just when their rows' replies settle it, for the party's events.
   claim every party in result.parties {
     every member in party.members {
       member.events == party.events and every attends: Bool {
         (result.attends.get(member.person) == attends)
-          == attendance.is_settled(listed, same, member, attends)
+          == attendance.is_settled(listed, same, everyone, member, attends)
       }
     }
   }
@@ -138,7 +140,8 @@ fn build(listed: Roll, same: Overlap, events: Events, edit questions: Questions)
   claim every party in result.parties {
     every member in party.members {
       if result.attends.get(member.person) is some(attends) {
-        attendance.is_no_guess(listed, same, member.person, attends)
+        attendance.is_no_guess(listed, same, everyone, member.person, attends)
+          and attendance.picks_no_name(listed, same, everyone, member, attends)
           and not (attends and attendance.has_declined(listed, same, member.person))
       }
     }
@@ -147,7 +150,7 @@ fn build(listed: Roll, same: Overlap, events: Events, edit questions: Questions)
   // Nobody is marked as attending or declined while a reply in one of their rows is unassigned.
   claim every party in result.parties {
     every member in party.members {
-      if attendance.has_unassigned_reply(listed, same, member.person) {
+      if attendance.has_unassigned_reply(listed, same, everyone, member.person) {
         not result.attends.has(member.person)
       }
     }
@@ -246,6 +249,7 @@ spec fn are_mentions_in(listed: Roll, same: Overlap, mentions: [Mention]) -> Boo
     mention.person == same.person_of[at]
       and mention.household == same.household_of[listed.seats[at].entry]
       and mention.is_named == (listed.seats[at].name is not none)
+      and mention.is_child == (listed.seats[at].kind is :child)
       and mention.terms == listed.seats[at].terms
   }
 }
@@ -364,6 +368,7 @@ fn arrange(mentions: [Mention], event_count: Size) -> (List<Guest>, List<Party>)
   }
 
   // The guests are the people who are mentioned.
+  claim result.0 == invitation.gather(mentions, event_count)
   claim every mention in mentions {
     any guest in result.0 { guest.person == mention.person }
   }

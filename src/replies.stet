@@ -26,9 +26,10 @@ pub spec fn Reply.fits(self, row_size: Int) -> Bool {
 }
 
 // Whether it says that a member is coming, or isn't, supposing that it's clear whom it's for.
-pub spec fn Reply.says(self, member: Int, attends: Bool) -> Bool {
+pub spec fn Reply.says(self, member: Int, attends: Bool, host: Size?) -> Bool {
   match self {
     :declined | :zero => not attends
+    :count(coming) if host is some(first) => attends == (turn(member, first) < coming)
     :accepted | :everyone | :count(_) => attends
     :by_name(answers) => any answer in answers {
       answer.member == member and answer.attends == attends
@@ -37,15 +38,20 @@ pub spec fn Reply.says(self, member: Int, attends: Bool) -> Bool {
   }
 }
 
+// A number counts the host first, and then the places in their order.
+spec fn turn(member: Int, host: Int) -> Int {
+  if member == host { 0 } else if member < host { member + 1 } else { member }
+}
+
 // Whether `answers` is all that it says of a row's members, and nothing else.
-pub spec fn Reply.gives(self, answers: [Answer], row_size: Int) -> Bool {
+pub spec fn Reply.gives(self, answers: [Answer], row_size: Int, host: Size?) -> Bool {
   is_sound = every answer in answers {
-    answer.member < row_size and @says(answer.member, answer.attends)
+    answer.member < row_size and @says(answer.member, answer.attends, host)
   }
 
   is_sound and every member in 0..row_size {
     every attends: Bool {
-      if @says(member, attends) {
+      if @says(member, attends, host) {
         any answer in answers { answer.member == member and answer.attends == attends }
       }
     }
@@ -58,7 +64,7 @@ pub data Senders {
   may_be_fewer: Bool,
   household_size: Size?,  // It's none if the lists leave it in doubt.
   host: Size? = none,     // The row's only named guest, unless it's a guess who comes with them.
-}
+} where if host is some(at) { at < row_size } else { true }
 
 // Whether a plain "yes" can be taken for everyone in the row.
 fn Senders.is_yes_enough(self) -> Bool {
@@ -67,22 +73,41 @@ fn Senders.is_yes_enough(self) -> Bool {
 
 // Returns none if the couple has to be asked who is meant.
 pub fn assign(reply: Reply, senders: Senders) -> List<Answer>? {
-  // A number is recorded just when it's the whole household, and they're all in this row.
-  claim if reply is :count(coming) {
+  spec is_smaller = reply is :count(number) and 0 < number < senders.row_size
+
+  // A smaller number is recorded just when it has a host, and nothing in the row holds it back.
+  claim if is_smaller {
+    (result is not none) == (senders.host is not none and not senders.may_be_fewer)
+  }
+
+  // It answers for each member, and brings exactly that many, of whom the host is one.
+  claim if is_smaller and reply is :count(coming) and result is some(answers) {
+    answers.size == senders.row_size
+      and answers.count(answer => answer.attends) == coming
+      and senders.host is some(host)
+      and answers[host].attends
+      and every at, answer in answers { answer.member == at }
+  }
+
+  // Any other number is recorded just when it's the whole household, and they're all in this row.
+  claim if not is_smaller and reply is :count(coming) {
     (result is not none)
       == (senders.household_size == senders.row_size and coming == senders.row_size)
   }
 
   // So it never singles anyone out, or brings more or fewer people than it says.
-  claim if reply is :count(coming) and result is some(answers) {
+  claim if not is_smaller and reply is :count(coming) and result is some(answers) {
     senders.household_size is some(size)
       and size == coming
       and answers.size == coming
       and every at in 0..answers.size { answers[at].member == at and answers[at].attends }
   }
 
-  // Only a reply that names people can tell two members of a row apart.
-  claim if reply is not :by_name(_) and result is some(answers) and answers.size > 0 {
+  // Otherwise, only a reply that names people can tell two members of a row apart.
+  claim if not is_smaller
+      and reply is not :by_name(_)
+      and result is some(answers)
+      and answers.size > 0 {
     answers.size == senders.row_size
       and every answer in answers { answer.attends == answers[0].attends }
   }
@@ -93,7 +118,7 @@ pub fn assign(reply: Reply, senders: Senders) -> List<Answer>? {
   }
 
   claim if reply.fits(senders.row_size) and result is some(answers) {
-    reply.gives(answers, senders.row_size)
+    reply.gives(answers, senders.row_size, senders.host)
   }
 
   match reply {

@@ -28,6 +28,14 @@ pub spec fn Entry.has_seat(self, seat: Int) -> Bool {
   @first_seat <= seat < @first_seat + @row.members.size
 }
 
+pub spec fn Entry.says(self, seat: Int, attends: Bool) -> Bool {
+  @reply.says(seat - @first_seat, attends, @host)
+}
+
+pub spec fn Entry.gives(self, answers: [replies.Answer]) -> Bool {
+  @reply.gives(answers, @row.members.size, @host)
+}
+
 // One member of one row. A person who is on two lists has two seats.
 pub data Seat {
   entry: Size,
@@ -64,6 +72,11 @@ pub type Roll {
 
   // A reply only names people in its own row.
   claim every entry in @entries { entry.reply.fits(entry.row.members.size) }
+
+  // A host is their row's only named guest.
+  claim every entry in @entries {
+    if entry.host is some(host) { entry.row.names_only(host) }
+  }
 
 // Tells a seat from the others in its row, in a way that doesn't depend on the rows around it.
 pub fn Roll.position_in_row(self, seat: Size) -> Text {
@@ -202,6 +215,8 @@ fn Roll.add(
   silent: Terms,
   typed: Map<Size, TypedEvents>,
 ) {
+  proved require if host is some(only) { row.names_only(only) }
+
   entry = @entries.size
   reply = replies.read_cells(reply_cells, row.members)
   @entries.push(Entry { source, row, reply_cells, reply, host, first_seat: @seats.size })

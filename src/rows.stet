@@ -37,10 +37,17 @@ pub fn Row.tag(self, at: Size) -> Text {
   anchors.tag(@position(at), @members[at].listed_name()?.full())
 }
 
+pub spec fn Row.names_only(self, host: Size) -> Bool {
+  host < @members.size
+    and every at, member in @members { (member.name is not none) == (at == host) }
+}
+
 // The position of the row's named guest, if it has just one.
 pub fn Row.host(self) -> Size? {
-  [host] = who.positions(@members, member => member.name is not none) else return none
-  host
+  claim every host: Size { (result == host) == @names_only(host) }
+
+  first = try @members.find_where(member => member.name is not none)
+  if @members[first + 1..].all(member => member.name is none) { first } else { none }
 }
 
 // What the couple has typed about a row's members. `names` goes by their positions.
