@@ -49,3 +49,14 @@ for _ in first second; do
   [ "$(grep -c attending site/import.csv)" = 2000 ]
   [ "$(grep -c declined site/import.csv)" = 2000 ]
 done
+
+# Without Jo, each reply for two is for Sam and one child.
+sed 's/Sam and Jo/Sam/' bride.csv > groom.csv
+cp groom.csv bride.csv
+code=0
+"$PROGRAM" --events ceremony,dinner --out hosts bride.csv groom.csv > stdout || code=$?
+[ "$code" = 1 ]
+[ "$(tail -n 1 stdout)" = "  1000 companions" ]
+[ "$(grep -c ',Sam,.*attending' hosts/import.csv)" = 1000 ]
+[ "$(grep -c 'unnamed child.*attending' hosts/import.csv)" = 1000 ]
+[ "$(grep -c declined hosts/import.csv)" = 1000 ]
