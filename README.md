@@ -96,11 +96,33 @@ Lists have to be in English. NOTES.md has the finer rules.
 
 A row's two reply cells are one reply, in either order.
 
-- A plain `yes` with a number above zero counts as that number alone. So `yes` and `2` from a
-  household of four marks nobody, and you're asked whom it's for.
+- A plain `yes` with a number above zero counts as that number alone. So `yes` and `2` from four
+  named guests marks nobody, and you're asked whom it's for.
 - Any other two cells are recorded only if they agree. A number agrees with a reply that brings
   exactly that many people, so `no` agrees with `0`. Otherwise one question quotes both.
 - A cell beside an empty one is read by itself, except that a `0` there means no reply yet.
+
+### A guest who brings fewer companions
+
+Companions don't come without the guest who brings them. So if a row has exactly one named guest and
+some unnamed places, a number above zero and below the row's number of people is recorded without a
+question. The named guest is attending, the rest of the number fills that many places, and the other
+places have declined. `1` from `Tom Ray + 1` is Tom alone, and `2` from `Bob Fox + 2` is Bob and one
+guest.
+
+The places can be in the guests' cell, under Plus one, Children or Total, or from a typed number.
+If another row's reply disagrees about someone, that person is asked about, and the others are
+recorded. A reply that you've already typed still replaces the row's.
+
+You're still asked whom such a smaller number is for if:
+
+- A note or a column would hold back a plain `yes`, as below.
+- The household has another named guest, in any row. Or it may have one, because of an open "same
+  person?" or a row that's held back.
+- The number is above 1, and it would be a guess which places it fills. That's if the household's
+  places mix guests and children, have different events, or aren't all counted and matched yet. So `2`
+  from `Tom Ray + 1 and two children` is asked about, but `1` isn't.
+- The named guest has no events, but a companion has some.
 
 ### A reply that's asked about
 
@@ -154,10 +176,16 @@ Replies:
   a reply that doesn't count.
 - Nobody is marked as attending or declined if any of their rows has a reply that can't be assigned.
 - Nobody is marked as attending if the reply in any of their rows declines for them.
-- A reply that's a number above zero, with no names or `all` beside it, counts only if it's the
-  number of people in its row, nobody in the household is missing from that row, and the household's
-  size isn't in doubt. "And kids" leaves it in doubt until they're counted. That an open match or a
-  row that's held back does too is only tested.
+- A number above zero and below its row's number of people, with no names beside it, counts only if
+  the row has exactly one named guest. It's then assigned to exactly that many, of whom that guest is
+  one, and declines for the rest of the row. Other rows can still hold any of them back, as above.
+- Such a number doesn't count if the household has another named guest, or once a note or a column
+  has put it in doubt. Above 1, it doesn't unless all the household's places have the same type and
+  events, and its size isn't in doubt. That it counts whenever it should is only tested.
+- Any other number above zero, with no names or `all` beside it, counts only if it's the number of
+  people in its row, nobody in the household is missing from that row, and the household's size
+  isn't in doubt. "And kids" leaves it in doubt until they're counted. That an open match or a row
+  that's held back does too is only tested.
 - A row's reply is never assigned to more people than any of its reply cells says are coming, to
   someone whom a cell that gives names doesn't bring, or to someone outside the row.
 - A plain `yes` doesn't count in a row with unnamed places. Nor does it in a row of several people
