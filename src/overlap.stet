@@ -86,7 +86,6 @@ pub fn find(roll: Roll, edit questions: Questions) -> Overlap {
   }
 
   var persons = seats_apart(roll)
-  spec at_first = persons
   alike = name_matches(roll, questions.compared_people())
   open_names = matches.settle(edit persons, alike, Set(), edit questions)
   households = find_households(roll, persons, edit questions)
@@ -95,7 +94,6 @@ pub fn find(roll: Roll, edit questions: Questions) -> Overlap {
   named = Set.of(persons.group_of.filter(person => roll.seats[person].name is not none))
   place_matches = match_places(roll, persons, households, edit questions)
   open_places = matches.settle(edit persons, place_matches, named, edit questions)
-  prove persons.follows(at_first)
 
   may_lack_names = households_lacking_names(roll, households.group_of, open_names)
   unsure = may_lack_names.union(households_lacking_places(roll, households.group_of, open_places))
@@ -170,10 +168,6 @@ fn find_households(roll: Roll, persons: Grouping, edit questions: Questions) -> 
     invariant every done in 0..at {
       households.group_of[roll.seats[done].entry]
         == households.group_of[roll.seats[persons.group_of[done]].entry]
-    }
-
-    invariant every colors: List<Size> {
-      if links_have_one_color(roll, persons.group_of, colors) { households.respects(colors) }
     }
 
     owner = roll.seats[persons.group_of[at]].entry

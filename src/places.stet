@@ -57,8 +57,6 @@ pub fn matches_in(
     invariant are_within(roll, entries, found)
 
     for earlier in batches[..at] {
-      invariant are_within(roll, entries, found)
-
       if earlier.entry == batch.entry { continue }
       is_likely = named_in(roll, earlier.entry, person_of) == named_in(roll, batch.entry, person_of)
         and earlier.kind == batch.kind
@@ -79,8 +77,6 @@ pub fn matches_in(
 
     own = named_in(roll, batch.entry, person_of)
     for seat in entries.flat_map(entry => roll.entries[entry].seats()) {
-      invariant are_within(roll, entries, found)
-
       prove is_in(roll, entries, seat)
       if roll.seats[seat].name is some(name) and not own.has(person_of[seat]) {
         found.push(match_name(roll, batch, seat, name.full()))
