@@ -141,10 +141,22 @@ fn build(listed: Roll, same: Overlap, events: Events, edit questions: Questions)
     every member in party.members {
       if result.attends.get(member.person) is some(attends) {
         attendance.is_no_guess(listed, same, everyone, member.person, attends)
-          and attendance.picks_no_name(listed, same, everyone, member, attends)
           and not (attends and attendance.has_declined(listed, same, member.person))
       }
     }
+  }
+
+  // A number for part of a row never declines for a named guest, or picks one from among several.
+  claim every party in result.parties {
+    every member in party.members {
+      every attends: Bool {
+        if result.attends.get(member.person) == attends {
+          attendance.picks_no_name(listed, same, everyone, member, attends)
+        }
+      }
+    }
+  } by {
+    attendance.settled_is_safe(listed, same, everyone, member, attends)
   }
 
   // Nobody is marked as attending or declined while a reply in one of their rows is unassigned.
