@@ -147,61 +147,72 @@ and then everyone is marked as attending.
 
 ## What's proved, and what's tested
 
-The proofs start from what each row and each reply cell was read to say, once typed facts have
-corrected them, and from which names were taken for one person. They stop at the plan that the files
-are written from. So a row that's held back rules nothing out. It's asked about, but another list's
-events and reply for its guests are imported meanwhile.
+The proofs cover the work between reading the lists and writing the files. They take these as given,
+so a mistake in one of them can still make an invitation or a reply wrong:
+
+- Who is in each row, and the events and reply that it gives them, after any typed facts. That
+  includes which guests `--default` is for.
+- Which names, and which unnamed places, are the same person in two rows.
+- Whether a note or a column stops `--default`, or puts a reply in doubt.
+
+A row that's held back is outside the proofs, so it rules nothing out. It's asked about, but another
+list's events and reply for its guests are imported meanwhile.
 
 Households and invitations:
 
 - Everyone who is due an invitation is in one party, once. It has exactly the events that their own
   rows give and don't rule out.
-- Once a column has stopped `--default` for a guest, they get only events that a row of theirs states.
-  Noticing that column, and whose list it's in, is only tested.
+- `--default` adds nothing for a guest if any row of theirs states their events, or a column has
+  stopped it for them.
 - A guest's party is in the household that all their own rows are in. Two members of one row are
   never one person.
-- Rows are one household only if a chain of shared people or addresses links them.
+- Rows are one household only if a chain of shared people or addresses links them. That rows at one
+  address do become one household is only tested.
 - A household is divided only where its members' events differ, and no party mixes households.
 - Each event's headcount equals its distinct named guests plus its unnamed places.
 - Each invited household has exactly one label, and any address on it is from the household's own
   rows. Choosing that address, and the names on the label, are only tested.
-- No chain of matching names joins two people after a no, and no chain of matching addresses joins
-  two households. Rows that turn out to share people are one household even so. Finding the question
-  that an answer belongs to is only tested.
+- Once you've answered no, no chain of matching names joins those two people, and no chain of
+  matching addresses joins those two households. Rows that turn out to share people are one household
+  even so. Finding the question that an answer belongs to is only tested.
 
-Replies:
+Replies, where a reply "counts" if it's clear whom it's for:
 
-- A guest's reply is recorded just when a reply that counts, in one of their own rows, gives it, no
-  other that counts disagrees, those replies cover all the guest's events, and none of their rows has
-  a reply that doesn't count.
-- Nobody is marked as attending or declined if any of their rows has a reply that can't be assigned.
-- Nobody is marked as attending if the reply in any of their rows declines for them.
+- A guest is marked as attending or declined just when every reply in their own rows counts, at least
+  one says so, none says the opposite, and those that say so cover all the guest's events.
+- So nobody is marked while a reply in one of their rows doesn't count, and nobody is marked as
+  attending if one declines for them.
 - A number above zero and below its row's number of people, with no names beside it, counts only if
-  the row has exactly one named guest. It's then assigned to exactly that many, of whom that guest is
-  one, and declines for the rest of the row. Other rows can still hold any of them back, as above.
-- Such a number doesn't count if the household has another named guest, or once a note or a column
-  has put it in doubt. Above 1, it doesn't unless all the household's places have the same type and
-  events, and its size isn't in doubt. That it counts whenever it should is only tested.
+  the row has exactly one named guest. It then says yes for exactly that many, of whom that guest is
+  one, and no for the rest of the row. The import can still show fewer, if another row holds someone
+  back or a place has no events.
+- Such a number doesn't count if the household has another named guest, or if a note or a column
+  puts it in doubt. Above 1, it also needs all the household's places to have the same type and
+  events, and the household's size not to be in doubt. That it counts whenever it should is only
+  tested.
 - Any other number above zero, with no names or `all` beside it, counts only if it's the number of
   people in its row, nobody in the household is missing from that row, and the household's size
   isn't in doubt. "And kids" leaves it in doubt until they're counted. That an open match or a row
   that's held back does too is only tested.
-- A row's reply is never assigned to more people than any of its reply cells says are coming, to
-  someone whom a cell that gives names doesn't bring, or to someone outside the row.
-- A plain `yes` doesn't count in a row with unnamed places. Nor does it in a row of several people
-  if another of the household's replies is unclear, or once a note or a column has put it in doubt.
-  Noticing that note or column is only tested.
+- A row's reply never says yes for more people than any of its reply cells says are coming, for
+  someone left out by a cell that gives names, or for someone outside the row. This holds for each
+  row by itself, so two rows together can mark more people than either does. Gathering a row's reply
+  cells is only tested.
+- A plain `yes` by itself doesn't count in a row with unnamed places. Nor does it in a row of several
+  people if another of the household's replies is unclear, or if a note or a column puts it in doubt.
 
 Typed facts:
 
-- A row is only offered a fact if the answer's Id lists that row and asks for that kind of fact, and
-  every row in the Id is still there. For a reply, those rows' replies have to be the same too. Ids
-  know rows by digests of their cells. Making those, applying a fact to the right guest in its row,
-  and keeping a lapsed fact from coming back are only tested.
+- A fact is only looked up for the rows that its question quoted, as the kind of fact that it asked
+  for, and while all those rows are still there. For a typed reply, their replies have to be the
+  same too.
+- That a fact is used whenever it should be isn't proved. Recognizing a row from one run to the next,
+  applying a fact to the right guest in it, and keeping a lapsed fact from coming back are only
+  tested.
 
-It's also proved that no file is saved until the lists and the answers have been read without an
-error. That the program changes nothing outside `--out` is checked as it runs, and that it refuses
-to overwrite a list there is only tested.
+It's also proved that no file is saved until the lists and the answers have been read with no error
+reported. That the program changes nothing outside `--out` is checked as it runs. That it notices an
+unusable file, and refuses to overwrite a list in `--out`, is only tested.
 
 These are only tested:
 
