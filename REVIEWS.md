@@ -90,3 +90,112 @@ Names and households:
 - `Sam and Mary Ann` under `First name`, beside `Lee` under `Last name`, gives Mary the surname Ann.
 - Two names in a cell with only a lone CR or U+2028 as the line break between them are one guest.
 - Sam at `12 Elm St, Leeds` and Jo at `12 Elm St, Leeds LS1 4AB` get two labels.
+
+## 2027-01-07, at b4e38d1: a second review
+
+The code is the same, so the bugs above stand. I read it and ran the built program on about 100 small
+cases that the first review didn't try: exceptions in events, replies by name, columns of companions,
+rows above the headings, partial names, and changing an answer or an option between runs. The options
+and rows are as above. These found nothing wrong:
+
+- 400 random sets of three overlapping lists, each in all six orders, with no answers. The order
+  changed nobody's events or reply.
+- A questions.csv cut at every byte never caused a panic. One in Windows-1252 or UTF-16 was refused
+  and left alone. An answer survived a run that couldn't write labels.csv.
+- Names with Ø, Ł, Đ or ı, three lists with `+ 99`, and 6,000 answers at once, which took 0.6 s.
+
+### Bugs, worst first
+
+They're numbered on from the first review's. All but bug 13 exit with 0, and ask nothing.
+
+7. **An event that's said of children or a plus one is applied to the named guests.**
+   - Input: `Sam and Jo Lee`, with `all, no children except for the ceremony` under `Events`.
+   - Right: all three events, as for `all, no children`, or a held row. SPEC.md forbids shrinking or
+     widening an invitation.
+   - Seen: Sam and Jo lose the ceremony. Likewise, `all, no plus one except for the party` takes the
+     party from `Sam Lee`, `no children for the ceremony` invites the couple to the ceremony alone,
+     and `party; no kids for dinner` adds the dinner.
+8. **Guests who are coming are marked as declined.**
+   - Input: `Sam and Jo Lee plus two children`, with `Sam and Jo, kids not coming` under `Attending`.
+     Or that row with `2` under `RSVP`, and those words typed for "Whom is the reply for".
+   - Right: Sam and Jo attending, or a question, as for `Sam and Jo, others no`. SPEC.md says that a
+     reply for two of four is never assigned by guesswork.
+   - Seen: all four have declined. So have both guests for `Tom, guest not coming` from
+     `Tom Ray + 1`, and for `Sam, Jo is not coming` from `Sam and Jo Lee`, despite the "is".
+9. **Children are counted twice if the row says `+ 2` and the Children column has them too.**
+   - Input: `Sam and Jo Lee + 2`, with `2` or `Max and Ella Lee` under `Children`.
+   - Right: a held row, as NOTES.md says of one that may list the same companions twice, and as for
+     `Sam Lee + 1` with `Jo Ray` under `Plus one`.
+   - Seen: six people. Likewise, `Sam Lee and guest (+1)` and `Sam Lee and partner (plus one)` are
+     three people, though `Sam Lee and guest; +1` is held back.
+10. **An event that's given after an exception is taken away.**
+    - Input: `Sam and Jo Lee`, with `ceremony but not dinner, plus party` or
+      `ceremony but not dinner; invited to party` under `Events`.
+    - Right: the ceremony and the party, or a held row, as for `ceremony, not dinner, plus party`.
+      SPEC.md forbids shrinking an invitation.
+    - Seen: the ceremony alone.
+11. **A child's age becomes a number of children.**
+    - Input: `Sam and Jo Lee`, with `3 year old` under `Children`.
+    - Right: one child, or a held row, as for `3-year-old`. SPEC.md forbids widening an invitation.
+    - Seen: three children, of whom one is called "year old". `18 months` invites 18 children, and
+      does ask a question, but only for the full name of "months".
+12. **People whom a row names in order to leave them out are imported.**
+    - Input: `Ann Lee without children Max and Ella Lee`.
+    - Right: Ann alone, or a held row, as for `without her children Max and Ella Lee` (rule 2).
+    - Seen: "Ann Lee Max" and Ella Lee are invited to everything. `Sam Lee without wife Jo` is one
+      guest, with the surname Jo.
+13. **A row above the headings is taken for them, and then everyone gets every event.**
+    - Input: a.csv has these four lines. A title `Guests,,` and then `Updated 3 May,,` in place of
+      the first does the same, and so does `Family,Lee,`.
+
+          Guests,120,
+          Name,Events,Address
+          Sam Lee,dinner only,"12 Elm St, Leeds"
+          Tom Ray,not invited,"4 Mill Lane, York"
+
+    - Right: Sam has the dinner alone and Tom is left out, as below the title `Guest list`, or both
+      wait. See rules 2 and 10, and "rows above the headings never change an invitation" in NOTES.md.
+    - Seen: both have all three events. It asks about the columns "120" and "number 3", the row
+      "Name" and two addresses, but not about events. After an ok to each, it exits with 0.
+14. **A guest with an initial for a surname is counted twice.**
+    - Input: one list has `Sam L.`, and the other `Sam Lee` at `12 Elm St, Leeds LS1 4AB`.
+    - Right: "same person?" and his full name are asked, as they are for `Sam` or `S. Lee`. NOTES.md
+      says that initials and partial names are asked about.
+    - Seen: two guests in two households. `Sam L.` by himself isn't asked for his name either.
+15. **A couple written surname first gains a third guest.**
+    - Input: `Smith, John A. and Mary B.`, or `Lee, Sam and Mary Ann`.
+    - Right: a held row, as README.md says of `Lee, Sam`, and as for `Lee, Sam and Jo`.
+    - Seen: "Smith A.", "John A." and "Mary B.", or "Lee Ann", "Sam Ann" and "Mary Ann".
+
+### For the owner to decide
+
+As above, these follow the written rules or are gaps in them, and ask nothing unless it says so.
+
+Answers:
+- `The Lees`, with `ceremony and dinner only` under `Events`, is held back. Answering
+  `Sam and Jo Lee; Max Lee, ceremony only` gives Sam and Jo the party, since typing anyone's events
+  replaces the row's, and `--default` then applies. The same words in the list keep the limit.
+- Answer yes about two Sam Lees, type his events and address, and then change the yes to no. Both men
+  keep the typed events and share one label, so one gets no invitation at his own address. Should
+  those facts be asked about again?
+- Adding a row and renumbering a `#` column lapses the facts in every row whose number changes.
+- A column of the couple's own notes in questions.csv is dropped by the next run.
+
+Events:
+- `ceremony, dinner (adults only)` invites all of `Sam, Jo, Max and Ella Lee` to the dinner, and all
+  of `Sam and Jo Lee and family` with a Total of 4.
+- `Sam and Jo Lee, two children: ceremony only` limits the parents to the ceremony too.
+- `Ann Lee and kids` with `ceremony only` rules nothing out for her children if another list names
+  them and gives them `all`. Only their number is asked.
+- Guests below the heading row `Do not invite` get every event. It's only asked about as a name.
+- `work friend, dinner only` under `Relationship` leaves the guest with every event.
+- A column `Party` that holds each household's size invites them to the party alone.
+- If there are two events, `Sam and Jo Lee, both invited` gives both events, whatever `--default` is.
+
+Names and households:
+- `Ann Lee and two sons` and `Ann Lee and two daughters` are assumed to be the same two children.
+  `Dr John Lee` and `Mrs John Lee` are assumed to be one person.
+- `Sam Lee, no plus one` on one list isn't set against `Sam Lee and partner Jo Ray` on the other.
+- `Sam Lee. Jo Ray.` is one guest. `Drs Sam and Jo Lee` has a guest with the surname Sam.
+- 30 rows with a `+ 1` each, all at `c/o Mum, 12 Elm St, Leeds`, are assumed to be one household,
+  and open 1,305 questions. 100 such rows open 14,850.
