@@ -1,10 +1,7 @@
 # Notes
 
 ## Open questions about the spec
-Each says what the program does today, and then the alternative. A "smaller number" is a reply above zero and below the size of a row that has one named guest.
-1. "Tom Ray + 1 and two children" replies 2. Who comes with Tom? Today it's asked about, by rule 4 below, as it is if the places have different events. The places could be filled in the order they're written.
-2. "Tom Ray + 1" replies 1, and Kim Ray has her own row at his address. Is the 1 Tom? Today it's asked about, by rule 4, as any number from part of a household is. So it is if she turns out to be his + 1, and while Tom has an open "same person?", or a held row may be his household's. A smaller number could always be for its own row.
-3. "Bob Fox + 2" replies 2, and another row says no for Bob alone. Should his companion wait too? Today only Bob is asked about and left without a reply, as with any disagreement, so one place is attending meanwhile. It could wait for him.
+None.
 
 ## Rules that must always hold
 1. Nobody gains or loses an event because of how they were grouped. Everyone in a party has exactly the party's events.
@@ -20,7 +17,7 @@ Each says what the program does today, and then the alternative. A "smaller numb
 11. Nobody is marked as attending or declined if any row of theirs has a reply that couldn't be assigned.
 12. A typed fact is never applied to a guest or a row that it wasn't typed for, or after it has lapsed.
 13. An answer that can't be used changes nothing in the import or the labels.
-14. A smaller number that's taken for a row's one named guest and their places says that exactly that many are coming, and the named guest is one of them. Other rows can still put any of them in question, as with any reply.
+14. A "smaller number" is a reply above zero and below the size of a row that has one named guest. One that's taken for that guest and their places says that exactly that many are coming, and the named guest is one of them. Other rows can still put any of them in question, as with any reply.
 
 ## Other rules
 The import
@@ -73,6 +70,9 @@ Replies
 - A number isn't recorded while the household may be larger than it looks, because of an open match, uncounted companions or a row that's held back. But a 1 from a guest with places is, if the doubt is only about more places.
 - A smaller number fills the row's first places. Places are alike if the import gives them the same type and events, so a son and a daughter are.
 - A smaller number is asked about if its named guest has no events but a companion has some.
+- Places that differ are never filled in the order they're written, so 2 from "Tom Ray + 1 and two children" is asked about.
+- 1 from "Tom Ray + 1" is asked about if Kim Ray has her own row at his address, even if she turns out to be his + 1.
+- A companion's reply doesn't wait for their guest's. If "Bob Fox + 2" replies 2, and another row says no for Bob alone, one place is attending while Bob is asked about.
 
 Answers
 - An answer survives sorting a list or adding rows. A yes or no lapses if the row's guests, its address or its file's name change, and an ok if anything in the row does. A lapsed answer stays in the file as "no longer asked".
