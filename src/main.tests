@@ -851,3 +851,42 @@ test "a number that was typed for a smaller number is kept, and can be corrected
     expect imported_replies() == "yy" and lapsed_answers() == []
   })
 }
+
+test "a decline for some of a row doesn't take in those before its comma" with scenarios {
+  with_tool(() => {
+    ran = run_with_replies([
+      "Sam and Jo Lee plus two children,all,\"12 Elm St, Leeds\",\"Sam and Jo, kids not coming\"",
+      "{tom_and_guest},\"Tom, guest not coming\"",
+      "Bob and Kim Fox,all,\"4 Mill Lane, Ripon\",\"Bob, Kim is not coming\"",
+      "Priya and Dev Patel plus two children,all,\"7 Park Row, Leeds\","
+        + "\"Priya and Dev yes, kids not coming\"",
+      "Ann and Li Wu,all,\"9 Hill Rd, York\",\"Ann and Li, not coming\"",
+    ])
+
+    expect imported_replies() == "---- -- -- yynn nn"
+    expect ran.exit_code == 1 and ran.stdout == """
+      5 households in 5 parties
+
+      Event     Named  Unnamed  Headcount
+      ceremony      9        5         14
+      dinner        9        5         14
+
+      3 questions are open in questions.csv, so these numbers may change:
+        3 reply
+
+      """
+  })
+}
+
+test "a typed decline that may take in those before its comma is kept, but not used"
+    with scenarios {
+  with_tool(() => {
+    typed = "Sam and Jo, kids not coming"
+    id = "Q9688f6cff718a151/whose_reply/0/27cde7/8d128a.6a6af072b039.d4735e3a"
+    save_answer(id, "\"{typed}\"")
+    ran = run_with_replies(["Sam and Jo Lee plus two children,all,\"12 Elm St, Leeds\",2"])
+    expect imported_replies() == "----" and ran == printed(1, (2, 2), (2, 2), (1, "reply"))
+    expect output("questions.csv").contains(typed) and lapsed_answers() == []
+    expect meanwhile_of("Whom is the reply").starts_with("Your answer wasn't used. ")
+  })
+}
