@@ -87,3 +87,33 @@ test "a yes and a number mean the same in one cell as in two" {
 }
 
 expect ["0 coming", "0 attending", "0 people"].all(cell => together([cell]) == :zero)
+
+// What follows someone in a reply. A yes or a no is for those who are joined to it by "and".
+table After | text: Str        | attends: Bool? {
+  joined    | " and "          | none
+  comma     | ", "             | none
+  comma_and | ", and "         | none
+  yes       | " yes; "         | true
+  coming    | " is coming, "   | true
+  no        | " no, "          | false
+  colon     | ": declined; "   | false
+  apart     | ", not coming, " | false
+}
+
+test "a reply only declines for those whom no comma parts from its decline" {
+  people: List<Text> = each<List<Text>>(["Sam", "Jo", "kids"], ["the children", "Sam Lee", "Jo"])
+  afters = [each(After.all), each(After.all), each(After.all.filter(it => it.attends is not none))]
+  text = [0, 1, 2].map(at => people[at] + afters[at].text).join("").trim_chars(ascii_set(",; "))
+
+  var meant = Map<Text, Text>(), is_in_doubt = false
+  for at, person in people {
+    verdict = afters[at..].first_where(after => after.attends is not none) else panic("it has one")
+    if afters[at] is :comma | :comma_and and verdict.attends == false { is_in_doubt = true }
+    meant[person] = if verdict.attends == true { "y" } else { "n" }
+  }
+
+  marks = ["Sam", "Sam Lee", "Jo", "kids", "kids", "the children", "the children"].filter_map(
+    person => meant.get(person)
+  )
+  expect recorded(text) == if is_in_doubt { "ask" } else { marks.join("") }
+}
