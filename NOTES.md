@@ -18,6 +18,7 @@ None.
 12. A typed fact is never applied to a guest or a row that it wasn't typed for, or after it has lapsed.
 13. An answer that can't be used changes nothing in the import or the labels.
 14. A "smaller number" is a reply above zero and below the size of a row that has one named guest. One that's taken for that guest and their places says that exactly that many are coming, and the named guest is one of them. Other rows can still put any of them in question, as with any reply.
+15. Nobody is marked as declined by words about someone else.
 
 ## Other rules
 The import
@@ -61,6 +62,7 @@ Replies
 - A reply is recorded for all of a guest's events, or not at all. It isn't if two rows disagree, or if another row gives more events than the reply was for. A reply in a row without events is for whatever events the guest has.
 - Guests whose replies wait on a "Whom is the reply for" are still asked about if two of their other rows disagree, or a reply is for too few of their events.
 - "No", "all" and a "0" that isn't beside an empty reply cell are for everyone in the row. So is a plain "yes", unless the row has unnamed places, or it has several guests and either another of the household's replies is in question, or a note or an unknown column holds it back, as README.md says.
+- "Sam, Jo, not coming" is asked about, as "Sam, Jo no" is, since the no may be for Jo alone.
 - A plain "yes" for "Ann and kids" marks Ann as attending, and the number of children is asked.
 - A note has a guest's first name if it has the first word of it, apart from initials: "Mary" for Mary Ann Lee. Accents don't count. "Jo's" has Jo's name, but "Jo-Ann" and a nickname don't.
 - A number in an unknown column holds back a "yes" or a smaller number only if it's the whole cell, as "2" or "two" is. Answering ok about the note or the column doesn't release the reply.

@@ -92,6 +92,13 @@ first name and surname are both in it, with their events and rows.
 If a real name is mistaken for a remark, put it in square brackets: `[Julia Child]`.
 Lists have to be in English. NOTES.md has the finer rules.
 
+### A decline after a comma
+
+If a decline names people, and others come before a comma with no yes or no of their own, you're asked
+whom the reply is for. So `Sam and Jo, kids not coming` and `Sam, Jo and kids no` mark nobody, and
+can't be typed as an answer. Write `Sam and Jo yes, kids no`, or `Sam and Jo and kids no`.
+`Sam and Jo, not coming` and `Sam, Jo and kids yes` are recorded.
+
 ### Replies in two columns
 
 A row's two reply cells are one reply, in either order.

@@ -133,7 +133,8 @@ fn read_reply(text: Str, row: Row) -> (Text, Text) {
       why: "A plain yes or a number doesn't say who is meant.",
     }
     :awaited | :unclear => fail Unclear {
-      why: "It has to be “all”, “no”, or names that each fit one guest in the row, with yes or no.",
+      why: "It has to be “all”, “no”, or names that each fit one guest in the row, with yes or no."
+        + " Join the names before a no with “and”, not a comma.",
     }
   }
 }

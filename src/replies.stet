@@ -268,6 +268,9 @@ fn read_names(phrase: [Word], members: [Member]) -> List<Answer>? {
   for end in 1..=phrase.size {
     if end < phrase.size and phrase[end].key is not "," | ";" { continue }
     (subject, attends) = cut_verdict(phrase[start..end]) else continue
+
+    // In "Sam and Jo, kids not coming", those before the comma may be the ones who are coming.
+    if not attends and is_parted_by_comma(subject) { return none }
     unanswered =
       who.positions(members, _ => true).filter(at => not answers.any(answer => answer.member == at))
     chosen = if words.phrase(subject).trim_prefix("the ") is "others" | "rest"
@@ -283,6 +286,10 @@ fn read_names(phrase: [Word], members: [Member]) -> List<Answer>? {
   }
 
   if start >= phrase.size { answers } else { none }
+}
+
+fn is_parted_by_comma(phrase: [Word]) -> Bool {
+  phrase.split_where(word => word.key == ",").count(part => not part.is_empty()) > 1
 }
 
 // The longest verdict wins, so that "not coming" isn't read as "coming".
