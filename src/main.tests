@@ -182,9 +182,13 @@ test "a plain yes isn't recorded beside a smaller number that isn't understood" 
 }
 
 // Each list is a file's name and its lines.
-fn run_on(lists: [(Str, List<Text>)], options: Str = "") -> CommandResult {
+fn run_on(
+  lists: [(Str, List<Text>)],
+  options: Str = "",
+  events: Str = "ceremony,dinner",
+) -> CommandResult {
   for (name, lines) in lists { write_file(name, "{lines.join("\n")}\n") }
-  run_command("--events ceremony,dinner {options} -o out {lists.map(one => one.0).join(" ")}")
+  run_command("--events {events} {options} -o out {lists.map(one => one.0).join(" ")}")
 }
 
 // Returns the Meanwhile of the one question that has these words.
@@ -888,5 +892,37 @@ test "a typed decline that may take in those before its comma is kept, but not u
     expect imported_replies() == "----" and ran == printed(1, (2, 2), (2, 2), (1, "reply"))
     expect output("questions.csv").contains(typed) and lapsed_answers() == []
     expect meanwhile_of("Whom is the reply").starts_with("Your answer wasn't used. ")
+  })
+}
+
+test "an event that's said of children or a plus one holds its row back" with scenarios {
+  with_tool(() => {
+    lines: List<Text> = [
+      "Guests,Events,Address",
+      "Sam and Jo Lee,\"all, no children except for the ceremony\",\"12 Elm St, Leeds\"",
+      "Tom Ray,\"all, no plus one except for the party\",\"27 Quay St, Hull\"",
+      "Bob and Kim Fox,no children for the ceremony,\"4 Mill Lane, Ripon\"",
+      "Priya and Dev Patel,party; no kids for dinner,\"7 Park Row, Leeds\"",
+      "Ann Wu,\"all, no children, except for the ceremony\",\"9 Hill Rd, York\"",
+      "Kofi Mbeki,\"no children, dinner only\",\"19 Fen Rd, Ely\"",
+      "Nina Ford,\"all except party, no children\",\"3 Low Rd, Bath\"",
+      "Greta and Ivan Petrov,\"all, no children\",\"5 Kiln Way, Derby\"",
+    ]
+
+    expect run_on([("list.csv", lines)], events: "ceremony,dinner,party") == CommandResult {
+      exit_code: 1,
+      stdout: """
+        3 households in 3 parties
+
+        Event     Named  Unnamed  Headcount
+        ceremony      3        0          3
+        dinner        4        0          4
+        party         2        0          2
+
+        5 questions are open in questions.csv, so these numbers may change:
+          5 row held back
+
+        """,
+    }
   })
 }
