@@ -277,3 +277,66 @@ test "a note puts a yes in doubt just when it has a guest's first name as a whol
     expect not row("{guests}|{note.replace("@", written)}", headings).may_be_fewer
   }
 }
+
+fn each_exclusion() -> Str {
+  each(
+    "no children",
+    "No Kids",
+    "without children",
+    "adults only",
+    "no plus one",
+    "no +1",
+    "no plus-one",
+    "no partner",
+    "(no kids)",
+  )
+}
+
+// The words can be in the guests' cell or under Events.
+fn each_row_with(events: Str) -> Text {
+  each("Sam and Jo Lee|{events}", "Sam and Jo Lee, {events}|")
+}
+
+test "events that may be said of those who are left out are never the guests' own" {
+  before = each("", "all, ", "party; ", "party but ")
+  after = each(
+    " for the ceremony",
+    " dinner",
+    " - dinner only",
+    ": ceremony and dinner",
+    " invited to everything",
+    " and dinner",
+    " (dinner only)",
+    " except for the ceremony",
+    " but dinner",
+    ", except ceremony",
+    "; except ceremony",
+    ", but not dinner",
+    ", not for the ceremony",
+    ", and not dinner",
+    ", no guests, except ceremony",
+  )
+
+  expect row(each_row_with("{before}{each_exclusion()}{after}")) fails Unclear { .. }
+}
+
+test "leaving companions out changes nobody's events, if it's said apart from them" {
+  (before, after) = each(
+    ("", ", dinner only"),
+    ("", "; all except party"),
+    ("all, ", ""),
+    ("all except party, ", ""),
+    ("dinner but ", ""),
+    ("ceremony, ", ", dinner"),
+    ("all, ", ", no party"),
+  )
+
+  also = each("", ", no guests", " and no guests", ", but no guests")
+  found = row(each_row_with("{before}{each_exclusion()}{also}{after}"))
+  plain = row("Sam and Jo Lee|{before.trim_suffix(" but ").trim_suffix(", ")}{after}")
+  expect shown(found) == shown(plain) and found.terms == plain.terms
+}
+
+test "an “except” that's for those who are left out doesn't reach the next event" {
+  expect row(each_row_with("ceremony except {each_exclusion()}, dinner")) fails Unclear { .. }
+}
