@@ -19,6 +19,7 @@ None.
 13. An answer that can't be used changes nothing in the import or the labels.
 14. A "smaller number" is a reply above zero and below the size of a row that has one named guest. One that's taken for that guest and their places says that exactly that many are coming, and the named guest is one of them. Other rows can still put any of them in question, as with any reply.
 15. Nobody is marked as declined by words about someone else.
+16. Nobody gains or loses an event through words about children or a plus one.
 
 ## Other rules
 The import
@@ -31,6 +32,8 @@ Reading rows
 - After only a comma or a semicolon, "a friend", "twins" or "2 adults" may describe the guests before it, so the row is held back. So is one that may list the same companions twice. "2 children" there adds two places.
 - A number of people has at most two digits. A row with a longer one is held back, since it's likelier to be a phone number.
 - Events after a comma are for everyone since the last semicolon. Events in brackets are for the guest before them, or, if the row gives no others, for all the guests before them, with a question.
+- An exception after "no children" begins with "except", "but" or "not", and holds the row back even after a semicolon. So does an "except" just before it. "All, no children, no party" is read as two remarks.
+- A bracket or a dash doesn't stop "no children" from running on into an event, so "Sam Lee (no kids) dinner only" is held back.
 - "All day" and "evening" mean nothing until `--means` says, since they differ between weddings.
 - In events and replies, "the boys", "baby", "wife" or "friend" means only those whom the row calls so, and is asked about if it calls nobody so. "Kids" means all the row's children.
 - A guest's own events replace the row's. If they only repeat the row's, as in "Sam (dinner), dinner only", what either rules out stays ruled out.

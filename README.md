@@ -89,6 +89,14 @@ A row that could mean two things, such as `Lee, Sam` or `Tom Ray (maybe)`, is he
 asked about. Other rows may still invite its guests, so its Meanwhile names each imported guest whose
 first name and surname are both in it, with their events and rows.
 
+These rows are held back too, and a held row's answer can't use the same words:
+
+- **An event that may be the children's or a plus one's.** That's if `no children` or `no plus one`,
+  however worded, runs on into an event with no comma or semicolon between, as in
+  `party; no kids for dinner`. Or it's if an exception comes next, even after a comma, as in
+  `all, no children, except for the ceremony`. `no children, dinner only` and
+  `all except party, no children` are read.
+
 If a real name is mistaken for a remark, put it in square brackets: `[Julia Child]`.
 Lists have to be in English. NOTES.md has the finer rules.
 

@@ -66,7 +66,7 @@ pub fn read(line: Line, events: Events, corrections: Corrections = Corrections {
   }
 
   var row = Row { address: address.read(line) }
-  guest_phrase = row.take_exclusions(guests)
+  guest_phrase = row.take_exclusions(guests, events)
   groups = row.read_guests(guest_phrase, context)
   written_size = row.members.size
   row.read_companion_column(line.cell(:companion), :guest, context)
@@ -77,7 +77,7 @@ pub fn read(line: Line, events: Events, corrections: Corrections = Corrections {
     fail Unclear { why: "It names nobody. Give at least one guest's name." }
   }
 
-  event_phrase = row.take_exclusions(words.split(line.cell(:events)))
+  event_phrase = row.take_exclusions(words.split(line.cell(:events)), events)
   bracketed = copy row.members
   row.read_events(event_phrase, events)
   crossed = row.read_ticks(line.ticks, events)
@@ -101,8 +101,9 @@ fn Row.add_counted(edit self, kind: Kind, count: Count) {
   @counted_size += count
 }
 
-// Notes remarks such as "no children", and returns the phrase without them.
-fn Row.take_exclusions(edit self, phrase: [Word]) -> List<Word> {
+// Notes remarks such as "no children", and returns the phrase without them. It fails if that would
+// leave the guests with events, or an "except", that may belong to a remark.
+fn Row.take_exclusions(edit self, phrase: [Word], events: Events) -> List<Word> {
   var rest = List<Word>(), at = 0
   while at < phrase.size {
     (kind, size) = exclusion_at_start(phrase[at..]) else {
@@ -111,6 +112,7 @@ fn Row.take_exclusions(edit self, phrase: [Word]) -> List<Word> {
       continue
     }
 
+    remark = phrase[at..at + size]
     @excluded.push(kind)
     at += size
     if rest.last()?.key == "(" and phrase.get(at)?.key == ")" {
@@ -119,6 +121,14 @@ fn Row.take_exclusions(edit self, phrase: [Word]) -> List<Word> {
     }
 
     while rest.last() is some(word) and word.key is "," | "-" | "and" | "but" { _ = rest.pop() }
+    if runs_into_event(phrase[at..], events)
+        or starts_with_exception(phrase[at..])
+        or rest.last()?.key == "except" {
+      fail Unclear {
+        why: "Is {words.quote(remark)} only for some events? Give the guests' own events first,"
+          + " and end with those words.",
+      }
+    }
   }
 
   rest
@@ -131,6 +141,22 @@ fn exclusion_at_start(phrase: [Word]) -> (Kind, Size)? {
   if first.key is not "no" | "without" { return none }
   if second.key is "+" | "plus" and phrase.get(2)?.count() == 1 { return (:guest, 3) }
   ((try people.noun_for(second.key)).kind, 2)
+}
+
+// In "no children for the ceremony", the event isn't the guests' own.
+fn runs_into_event(phrase: [Word], events: Events) -> Bool {
+  clause = phrase[..phrase.find_where(word => word.key is "," | ";") else phrase.size]
+
+  // "All" has no event's name in it, but reads as events.
+  events.is_mentioned_in(clause) or clause.any(word => events.read([word]) is not none)
+}
+
+// In "no children, except for the ceremony", the exception may be the children's. But "no children,
+// but no plus one" is just two remarks.
+fn starts_with_exception(phrase: [Word]) -> Bool {
+  at = phrase.find_where(word => word.is_alphabetic() and word.key is not "and" | "plus")
+    else return false
+  phrase[at].key is "except" | "but" | "not" and exclusion_at_start(phrase[at + 1..]) is none
 }
 
 // The positions of the members who are written between two semicolons.
