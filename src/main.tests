@@ -926,3 +926,60 @@ test "an event that's said of children or a plus one holds its row back" with sc
     }
   })
 }
+
+test "a surname that's also an event holds its row back" with scenarios {
+  with_tool(() => {
+    lines: List<Text> = [
+      "Guests,Address",
+      "\"Ann Day, evening only\",\"12 Elm St, Leeds\"",
+      "\"Mary Jane Day, evening only\",\"27 Quay St, Hull\"",
+      "\"kim day, evening only\",\"4 Mill Lane, Ripon\"",
+      "\"[Oscar Day], evening only\",\"7 Park Row, Leeds\"",
+      "Sam Lee Evening Only,\"9 Hill Rd, York\"",
+      "Bob Fox day and evening,\"19 Fen Rd, Ely\"",
+      "\"Tom Ray, evening only\",\"3 Low Rd, Bath\"",
+    ]
+
+    expect run_on([("list.csv", lines)], events: "day,evening") == CommandResult {
+      exit_code: 1,
+      stdout: """
+        4 households in 4 parties
+
+        Event    Named  Unnamed  Headcount
+        day          1        0          1
+        evening      4        0          4
+
+        3 questions are open in questions.csv, so these numbers may change:
+          3 row held back
+
+        """,
+    }
+  })
+}
+
+test "a surname that's also a --means word holds its row back" with scenarios {
+  with_tool(() => {
+    lines: List<Text> = [
+      "Guests,Address",
+      "\"Ann Day, party only\",\"12 Elm St, Leeds\"",
+      "\"Sam Lee, day\",\"27 Quay St, Hull\"",
+    ]
+
+    ran = run_on([("list.csv", lines)], "--means day=ceremony,dinner", "ceremony,dinner,party")
+    expect ran == CommandResult {
+      exit_code: 1,
+      stdout: """
+        1 household in 1 party
+
+        Event     Named  Unnamed  Headcount
+        ceremony      1        0          1
+        dinner        1        0          1
+        party         0        0          0
+
+        1 question is open in questions.csv, so these numbers may change:
+          1 row held back
+
+        """,
+    }
+  })
+}
