@@ -340,3 +340,67 @@ test "leaving companions out changes nobody's events, if it's said apart from th
 test "an “except” that's for those who are left out doesn't reach the next event" {
   expect row(each_row_with("ceremony except {each_exclusion()}, dinner")) fails Unclear { .. }
 }
+
+// Reads a row for a wedding at which Day is an event, and Church is a --means word.
+fn day_row(cells: Str, headings: Str = "Guests|Events") -> Row {
+  events = Events("ceremony, day, party", ["church=ceremony"])
+  read(sheet.read("a.csv", "{headings}\n{cells}".replace("|", "\t"), events).lines[0], events)
+}
+
+fn terms_of(found: Row) -> List<Terms?> {
+  found.members.map(member => member.terms else found.terms)
+}
+
+// Each @ is a surname. Its row is held back, or has the events that it would for any other.
+fn expect_surname_changes_no_events(cells: Str, headings: Str) {
+  (surname, ordinary) = (cells.replace("@", each("Day", "Church")), cells.replace("@", "Lee"))
+  (written, plain) = each(
+    (copy surname, copy ordinary),
+    (surname.lower_ascii(), ordinary.lower_ascii()),
+    (surname.upper_ascii(), ordinary.upper_ascii()),
+  )
+
+  found = day_row(written, headings) catch _ { return }
+  expect terms_of(found) == terms_of(day_row(plain, headings))
+}
+
+fn each_ending() -> Str {
+  each("", ", party", ", party only", " and party only", " party only", "; party only", " (party)")
+}
+
+test "a surname in the guests' cell never changes anyone's events" {
+  guests = each(
+    "Ann @",
+    "Mary Jane @",
+    "Ann J. @",
+    "Ann ten @",
+    "Ann and Bob @",
+    "Aunt @",
+    "Sam Fox + son Max @",
+    "Sam Fox plus one Jo @",
+    "Sam Fox, all; Ann @",
+    "[Ann @]",
+  )
+
+  expect_surname_changes_no_events("{guests}{each_ending()}", "Guests")
+}
+
+test "a surname under Events never changes anyone's events" {
+  subject = each("Ann @", "Bob and Ann @", "party; Ann @", "Mrs @")
+  guests = each("Bob and Mrs Ann|@", "Bob Fox and [Mrs Ann @]|")
+  expect_surname_changes_no_events("{guests}|{subject}{each_ending()}", "Guests|Last name|Events")
+}
+
+test "an event after a name is read if “only” follows it, or it alone is in lower case" {
+  (guests, size) = each(("Sam Lee", 1), ("[Ann Day]", 1), ("SAM LEE", 1), ("Sam Lee + son Max", 2))
+  written = each("{guests} Day Only", "{guests} day", "{guests.lower_ascii()} day only")
+  expect terms_of(day_row("{written}|")).map(terms => terms?.invited)
+    == List.filled(size, some([1]))
+}
+
+test "an event that doesn't come straight after a name is read in any case" {
+  written =
+    each("sam lee + 1", "sam lee and guest", "sam lee (+1)", "sam lee and jo,", "sam and jo for")
+  found = day_row("{written} {each("day and party", "day, party only")}|")
+  expect terms_of(found).map(terms => terms?.invited) == [some([1, 2]), some([1, 2])]
+}
