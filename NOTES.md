@@ -19,7 +19,7 @@ None.
 13. An answer that can't be used changes nothing in the import or the labels.
 14. A "smaller number" is a reply above zero and below the size of a row that has one named guest. One that's taken for that guest and their places says that exactly that many are coming, and the named guest is one of them. Other rows can still put any of them in question, as with any reply.
 15. Nobody is marked as declined by words about someone else.
-16. Nobody gains or loses an event through words about children or a plus one.
+16. Nobody gains or loses an event through their surname, or through words about children or a plus one. But "Ann Day only" and "Ann day" give the event.
 
 ## Other rules
 The import
@@ -34,6 +34,8 @@ Reading rows
 - Events after a comma are for everyone since the last semicolon. Events in brackets are for the guest before them, or, if the row gives no others, for all the guests before them, with a question.
 - An exception after "no children" begins with "except", "but" or "not", and holds the row back even after a semicolon. So does an "except" just before it. "All, no children, no party" is read as two remarks.
 - A bracket or a dash doesn't stop "no children" from running on into an event, so "Sam Lee (no kids) dinner only" is held back.
+- Whether a name is in lower case goes by its last word, so "Ann van day" is held back.
+- Under Events, an event that completes a guest's name, as in "Ann Day, evening only", always holds the row back. "Ann Day: evening only" is read.
 - "All day" and "evening" mean nothing until `--means` says, since they differ between weddings.
 - In events and replies, "the boys", "baby", "wife" or "friend" means only those whom the row calls so, and is asked about if it calls nobody so. "Kids" means all the row's children.
 - A guest's own events replace the row's. If they only repeat the row's, as in "Sam (dinner), dinner only", what either rules out stays ruled out.
@@ -43,7 +45,7 @@ Reading rows
 - A row without events gives none, unless `--default` says. Its guests wait outside the import, with a question.
 - `--default` doesn't apply in a list that has a column for an event, or below a title or a heading row such as "Evening only". It never adds to events that another row states for the same person, and isn't for anyone who comes after a guest with events of their own, as in "Sam (dinner only) + 1".
 - A column that's asked about stops `--default` for its list's guests if its heading has an event or "only" in it, as a title would. That holds even if they're also in a row without events on another list. An empty column isn't asked about, so it stops nothing.
-- A row that's held back is taken for a heading if its first cell has an event or "only", with no full name before it. So "The Lees, dinner only" in a .txt file is too, and its question says so.
+- A row that's held back is taken for a heading if its first cell has an event or "only", with no full name before it. So "The Lees, dinner only" in a .txt file is too, as is "Ann Day" if day is an event, and its question says so.
 - In titles, heading rows and columns' headings, a hyphen also separates words, so "Dinner-only" stops `--default`. A row that says so is held back as a heading, but "Tom Ray-Party" is still a guest. The hyphen counts for nothing else, so a column headed "All-day" or "Last-name" is asked about.
 - Notes, unknown columns and rows above the headings never change an invitation, except by stopping `--default`, though a note or a column can hold back a plain "yes" or a smaller number. Unknown columns and such rows are asked about, and so is a note that may change an invitation.
 

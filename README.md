@@ -96,6 +96,10 @@ These rows are held back too, and a held row's answer can't use the same words:
   `party; no kids for dinner`. Or it's if an exception comes next, even after a comma, as in
   `all, no children, except for the ceremony`. `no children, dinner only` and
   `all except party, no children` are read.
+- **An event that may be a surname.** That's an event or a `--means` word with only a space between it
+  and a name, in a guests' cell or a .txt line, as in `Ann Day, evening only`. It's read as an event if
+  `only` comes straight after it, as in `Sam Lee Evening Only`, or if it's in lower case and the name
+  isn't, as in `Bob Fox day and evening`. For a surname, write `[Ann Day], evening only`.
 
 If a real name is mistaken for a remark, put it in square brackets: `[Julia Child]`.
 Lists have to be in English. NOTES.md has the finer rules.

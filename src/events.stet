@@ -58,6 +58,11 @@ fn Events.meaning_at_start(self, phrase: [Word]) -> Meaning? {
     .max_by(meaning => meaning.keys.size)
 }
 
+// Returns the words that name an event at the phrase's start, or are a --means word there.
+pub fn Events.name_at_start(self, phrase: [Word]) -> [Word]? {
+  phrase[..(try @meaning_at_start(phrase)).keys.size]
+}
+
 // Returns the events if the phrase is exactly a name for them, as a column's heading may be.
 pub fn Events.named(self, phrase: [Word]) -> List<Event>? {
   meaning = try @meaning_at_start(phrase)

@@ -100,6 +100,14 @@ fn unbracket_companions(phrase: [Word]) -> List<Word> {
   rest
 }
 
+fn last_item(phrase: [Word]) -> Item? { split_items(unbracket_companions(phrase)).last() }
+
+// Whether its last word is part of a name, and not a bracket, a number or a word such as "guest".
+pub fn ends_with_name(phrase: [Word]) -> Bool {
+  item = last_item(phrase) else return false
+  phrase.last()?.key != ")" and read_companions(item)?.first_name.is_empty() != true
+}
+
 // "Sam Lee, friend" may say who Sam is, and "Sam and Jo, 2 adults" how many they are, whereas "Sam
 // Lee, wife and baby" can only be a list.
 fn may_be_description(item: Item, later: [Item]) -> Bool {

@@ -238,11 +238,27 @@ fn cut_events(group: [Word], events: Events) -> (List<Word>, Terms?) {
     } else if word.key is not "and" | "&" | "+" | "plus"
         and (word.is_lower_case() or group[group.size - 1].key == "only")
         and events.read(group[at..]) is not none {
+      check_not_surname(group[..at], group[at..], events)
       return (group[..at] + words.split("(") + group[at..] + words.split(")"), none)
     }
   }
 
   (group, none)
+}
+
+// "Day" may be Ann's surname in "Ann Day, evening only", but not in "Ann Day only" or "Ann day".
+fn check_not_surname(guests: [Word], rest: [Word], events: Events) {
+  event = events.name_at_start(rest) else return
+  is_set_apart = rest.get(event.size)?.key == "only"
+    or (rest[0].is_lower_case() and guests.last()?.is_lower_case() == false)
+  if not is_set_apart and people.ends_with_name(guests) { fail surname_or_event(event) }
+}
+
+fn surname_or_event(event: [Word]) -> Unclear {
+  Unclear {
+    why: "Is {words.quote(event)} a surname or an event? Put a comma before an event, or square"
+      + " brackets around a whole name.",
+  }
 }
 
 // Sets the row's events. A row may give them twice, if it agrees with itself.
@@ -287,6 +303,12 @@ fn Row.read_events(edit self, phrase: [Word], events: Events) {
     if subject.is_empty() {
       @state(terms)
       continue
+    }
+
+    // In "Ann Day, evening only", the first event may be the rest of a member's name.
+    if events.name_at_start(clause[subject.size..]) is some(event)
+        and who.select(subject + event, @members) is not none {
+      fail surname_or_event(event)
     }
 
     for at in who.select(subject, @members) else fail unclear {
