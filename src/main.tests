@@ -983,3 +983,20 @@ test "a surname that's also a --means word holds its row back" with scenarios {
     }
   })
 }
+
+test "a row that may count its companions twice is held back" with scenarios {
+  with_tool(() => {
+    lines: List<Text> = [
+      "Guests,Children,Events,Address",
+      "Sam and Jo Lee + 2,2,all,\"12 Elm St, Leeds\"",
+      "Bob and Kim Fox + 2,Max and Ella Fox,all,\"27 Quay St, Hull\"",
+      "Ann Wu plus one,1,all,\"4 Mill Lane, Ripon\"",
+      "Tom Ray and guest (+1),,all,\"7 Park Row, Leeds\"",
+      "Kofi Mbeki + 1,2,all,\"9 Hill Rd, York\"",
+      "Nina Ford and guest,1,dinner only,\"19 Fen Rd, Ely\"",
+      "Priya Patel (+1),0,all,\"3 Low Rd, Bath\"",
+    ]
+
+    expect run_on([("list.csv", lines)]) == printed(3, (2, 4), (3, 6), (4, "row held back"))
+  })
+}
