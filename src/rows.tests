@@ -404,3 +404,64 @@ test "an event that doesn't come straight after a name is read in any case" {
   found = day_row("{written} {each("day and party", "day, party only")}|")
   expect terms_of(found).map(terms => terms?.invited) == [some([1, 2]), some([1, 2])]
 }
+
+// `size` is how many companions it adds, and `bare` is how many of those could be anyone.
+table Extra | text: Str               | size: Int | bare: Int {
+  nobody    | ""                      | 0         | 0
+  guest     | " and guest"            | 1         | 0
+  wife      | " + wife"               | 1         | 0
+  adults    | " + 2 adults"           | 2         | 0
+  one       | " + 1"                  | 1         | 1
+  in_words  | " plus one"             | 1         | 1
+  hyphen    | " and plus-one"         | 1         | 1
+  bracket   | " (+2)"                 | 2         | 2
+  three     | " with three"           | 3         | 3
+  events    | " + 2 (dinner)"         | 2         | 2
+  mixed     | " and guest + 1"        | 2         | 1
+  twice     | " + 1, all; Al Fox + 1" | 3         | 2
+}
+
+test "a bare number is added to the Children column just when it's too small to be them" {
+  extra = each(Extra.all)
+  (cell, typed, children) = each<(Str, Count?, Int)>(
+    ("", none, 0),
+    ("no", none, 0),
+    ("1", none, 1),
+    ("Max", none, 1),
+    ("two", none, 2),
+    ("Max and Ella Lee", none, 2),
+    ("twins", none, 2),
+    ("3 kids", none, 3),
+    ("4", none, 4),
+    ("yes", none, 0),
+    ("yes", 0, 0),
+    ("yes", 1, 1),
+    ("yes", 2, 2),
+    ("yes", 4, 4),
+  )
+
+  list = sheet.read("a.csv", "Name\tChildren\nSam Lee{extra.text}\t{cell}", wedding())
+  var corrections = Corrections {}
+  if typed is some(count) { corrections.counts[:child] = count }
+  size = some(read(list.lines[0], wedding(), corrections).members.size) catch _ { none }
+  expect size == if 0 < children <= extra.bare { none } else { 1 + extra.size + children }
+}
+
+test "a number in brackets only adds to guests who are named" {
+  (number, size) = each(("(+1)", 1), ("(plus one)", 1), ("( + 2 )", 2), ("(+1) dinner only", 1))
+  (named, named_size) = each(
+    ("Sam Lee", 1),
+    ("Sam Lee and son Max", 2),
+    ("Sam Lee and guest (Jo Ray)", 2),
+    ("Sam Lee + baby + Jo Ray", 3),
+  )
+
+  expect row("{named} {number}|").members.size == named_size + size
+
+  unnamed = each("guest", "partner", "2", "two children", "kids", "guest (dinner)", "twins (Max)")
+  expect row("Sam Lee + {unnamed} {number}|") fails Unclear { .. }
+  expect row("Sam Lee + {unnamed} (Two)|") fails Unclear { .. }
+  expect row("Sam Lee|{unnamed} {number}", "Name|Plus one") fails Unclear { .. }
+}
+
+expect row("Sam Lee and guest (+1 child)|").members.size == 3
