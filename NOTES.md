@@ -1,7 +1,9 @@
 # Notes
 
 ## Open questions about the spec
-None.
+Each says what the program does today, and then the alternative.
+1. Is a number under Plus one a "bare number"? Today it isn't, since its heading says who is meant, so 1 there and 1 under Children are two more people. Such a row could be held back.
+2. "Sam and Jo Lee + 2, 2 children" and "Sam Lee (+1) and guest" each add up within one cell. Should they be held back by rule 17 below? Today they're six people and three.
 
 ## Rules that must always hold
 1. Nobody gains or loses an event because of how they were grouped. Everyone in a party has exactly the party's events.
@@ -20,6 +22,7 @@ None.
 14. A "smaller number" is a reply above zero and below the size of a row that has one named guest. One that's taken for that guest and their places says that exactly that many are coming, and the named guest is one of them. Other rows can still put any of them in question, as with any reply.
 15. Nobody is marked as declined by words about someone else.
 16. Nobody gains or loses an event through their surname, or through words about children or a plus one. But "Ann Day only" and "Ann day" give the event.
+17. A row that may list the same companions twice is held back.
 
 ## Other rules
 The import
@@ -29,7 +32,9 @@ Reading rows
 - A first name takes the surname of the next name that's joined to it by "and" or a comma, but not across "plus" or "with". In "Mr and Mrs John Lee", John is the husband.
 - A guest with only part of a name is imported as written, and asked about. A row that names nobody, such as "The Lees", is held back.
 - "And family" or "and kids" keeps no places until a number is given. A Children column counts "and kids", but only a Total counts "and family". If they have events of their own, the row is held back until the number is written beside them. A Total beyond those listed adds unnamed places.
-- After only a comma or a semicolon, "a friend", "twins" or "2 adults" may describe the guests before it, so the row is held back. So is one that may list the same companions twice. "2 children" there adds two places.
+- After only a comma or a semicolon, "a friend", "twins" or "2 adults" may describe the guests before it, so the row is held back. "2 children" there adds two places.
+- A row's bare numbers are added up before they're set against its Children column. "Plus-one" is one of them, and so is "+ 1 (Jo Ray)".
+- A yes under Children doesn't hold back "Sam Lee + 2", but 1 or 2 can't then be typed as their number.
 - A number of people has at most two digits. A row with a longer one is held back, since it's likelier to be a phone number.
 - Events after a comma are for everyone since the last semicolon. Events in brackets are for the guest before them, or, if the row gives no others, for all the guests before them, with a question.
 - An exception after "no children" begins with "except", "but" or "not", and holds the row back even after a semicolon. So does an "except" just before it. "All, no children, no party" is read as two remarks.
@@ -99,5 +104,6 @@ Typed facts
 - A typed name gives nobody else a surname. The row's other cells can go on using the listed name.
 - One question stands for all of a guest's unnamed places that are alike, and its events are for all of them. If it stands for two guests with one name, it takes only ok.
 - A number can't be used if its row would then be held back.
+- "Sam and Jo Lee + 2" can be typed for a row that's held back for its Children column, and is four people, since it replaces that column too.
 - Rows that are given one typed address stay one household, even if it doesn't look like a home. If a row with another address joins them, the label keeps the typed one, but is marked and asked about.
 - `--default` isn't for a held row whose guests' cell had an event or "only" in it before it was replaced. So "The Lees, dinner only", answered with just names, is asked for its events.

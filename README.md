@@ -100,6 +100,10 @@ These rows are held back too, and a held row's answer can't use the same words:
   and a name, in a guests' cell or a .txt line, as in `Ann Day, evening only`. It's read as an event if
   `only` comes straight after it, as in `Sam Lee Evening Only`, or if it's in lower case and the name
   isn't, as in `Bob Fox day and evening`. For a surname, write `[Ann Day], evening only`.
+- **Companions who may be counted twice.** That's a bare number in the guests' cell, such as `+ 2` or
+  `plus one`, if the Children column has at least one child but no more than that number. So
+  `Sam Lee + 1` with two children is four people. It's also a bare number in brackets after an unnamed
+  companion, as in `Sam Lee and guest (+1)`.
 
 If a real name is mistaken for a remark, put it in square brackets: `[Julia Child]`.
 Lists have to be in English. NOTES.md has the finer rules.

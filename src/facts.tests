@@ -373,6 +373,7 @@ test "a row stays held back unless it can be read with its answer" {
     ("The Lees|all", "no"),
     ("The Lees|all", "Sam Lee, all, no children except for the ceremony"),
     ("The Lees|all", "Ann Ceremony, dinner only"),
+    ("The Lees|all", "Sam Lee and guest (+1)"),
     ("Sam Lee|no children for the ceremony", "Sam Lee"),
     ("Sam Lee|TBC", "Sam Lee"),
     ("Sam Lee|all|1 Elm St|yes|extra", "Sam Lee, all"),

@@ -35,6 +35,7 @@ pub fn Member.is_companion(self, kind: Kind) -> Bool {
 pub data People {
   members: List<Member> = [],
   uncounted: List<Kind> = [],  // Companions who have no number, as in "and kids".
+  bare_count: Int = 0,         // How many may be adults or children, as in "+ 2".
 }
 
 pub data Context {
@@ -59,6 +60,7 @@ table joiner_for(key: Str) -> Joiner? {
 // If it `may_describe` guests who come before the phrase, its first words are checked too.
 pub fn read(phrase: [Word], context: Context, may_describe: Bool = false) -> People {
   items = split_items(unbracket_companions(phrase))
+  check_bracketed_numbers(phrase, context)
   for at in 0..items.size {
     if (at > 0 or may_describe) and may_be_description(items[at], items[at + 1..]) {
       quoted = words.quote(items[at].phrase)
@@ -100,12 +102,44 @@ fn unbracket_companions(phrase: [Word]) -> List<Word> {
   rest
 }
 
-fn last_item(phrase: [Word]) -> Item? { split_items(unbracket_companions(phrase)).last() }
+// Returns none if the phrase breaks off, as "Sam and" does, since it's only the start of a cell.
+fn last_item(phrase: [Word]) -> Item? {
+  items = split_items(unbracket_companions(phrase)) catch _ { return none }
+  items.last()
+}
 
 // Whether its last word is part of a name, and not a bracket, a number or a word such as "guest".
 pub fn ends_with_name(phrase: [Word]) -> Bool {
   item = last_item(phrase) else return false
   phrase.last()?.key != ")" and read_companions(item)?.first_name.is_empty() != true
+}
+
+fn ends_with_unnamed(phrase: [Word], context: Context) -> Bool {
+  item = last_item(phrase) else return false
+  companions = read_companions(item) else return false
+  var last = People {}
+  last.add_companions(companions, [item], context)
+  not last.uncounted.is_empty() or last.members.any(member => member.name is none)
+}
+
+// In "Sam and guest (+1)", the number may be the guest again.
+fn check_bracketed_numbers(phrase: [Word], context: Context) {
+  for at, word in phrase {
+    if word.key != "(" { continue }
+    number = bare_number_at_start(phrase[at + 1..]) else continue
+    if ends_with_unnamed(phrase[..at], context) {
+      fail Unclear {
+        why: "Does {words.quote(number)} add to the companions before it, or count them again?",
+      }
+    }
+  }
+}
+
+// Finds "+ 1" or "two", but not "+ 1 child".
+fn bare_number_at_start(phrase: [Word]) -> [Word]? {
+  at = if joiner_for((try phrase.first()).key) == :plus { 1 } else { 0 }
+  has_noun = phrase.get(at + 1) is some(next) and noun_for(next.key) is not none
+  if phrase.get(at)?.count() is none or has_noun { none } else { phrase[..at + 1] }
 }
 
 // "Sam Lee, friend" may say who Sam is, and "Sam and Jo, 2 adults" how many they are, whereas "Sam
@@ -204,8 +238,13 @@ pub fn noun_for(key: Str) -> Noun? {
   }
 }
 
-// `first_name` is the words that follow the noun, as in "son Max".
-data Companions { kind: Kind, role: Role?, count: Count?, first_name: List<Word> }
+data Companions {
+  kind: Kind,
+  role: Role?,
+  count: Count?,
+  is_bare: Bool,           // No word says what they are, as in "+ 2".
+  first_name: List<Word>,  // The words that follow the noun, as in "son Max".
+}
 
 fn read_companions(item: Item) -> Companions? {
   var rest = item.phrase[..]
@@ -213,16 +252,23 @@ fn read_companions(item: Item) -> Companions? {
   count = (try rest.first()).count()
   if count is not none { rest = rest[1..] }
 
-  var noun = Noun { kind: :guest }
+  var noun = Noun { kind: :guest }, is_bare = true
   if rest.first() is some(word) and noun_for(word.key) is some(found) {
     noun = found
+    is_bare = word.key == "plus-one"
     rest = rest[1..]
   } else if count is none or item.joiner is not :plus {
     return none
   }
 
   if rest.size > 1 and rest[0].key is ":" | "-" { rest = rest[1..] }
-  Companions { kind: noun.kind, role: noun.role, count: count else noun.size, first_name: rest }
+  Companions {
+    kind: noun.kind,
+    role: noun.role,
+    count: count else noun.size,
+    is_bare,
+    first_name: rest,
+  }
 }
 
 fn People.add_companions(edit self, companions: Companions, run: [Item], context: Context) {
@@ -248,6 +294,7 @@ fn People.add_companions(edit self, companions: Companions, run: [Item], context
       fail Unclear { why: "There are more names than people in {words.quote(head.phrase)}." }
     }
 
+    if companions.is_bare { @bare_count += count }
     for _ in named.size..count {
       @members.push(Member { name: none, kind: companions.kind, role: companions.role, terms })
     }

@@ -27,14 +27,15 @@ table yes_or_no(key: Str) -> Bool? {
 
 fn is_blank(key: Str) -> Bool { key is "" | "-" | "n / a" }
 
-// The cell of a "Plus one" or "Children" column may say yes or no, how many, or who.
-fn Row.read_companion_column(edit self, cell: Str, kind: Kind, context: Context) {
+// The cell of a "Plus one" or "Children" column may say yes or no, how many, or who. It returns
+// those whom the cell has, even if the row had them already.
+fn Row.read_companion_column(edit self, cell: Str, kind: Kind, context: Context) -> People {
   phrase = words.split(cell)
   key = words.phrase(phrase)
-  if is_blank(key) { return }
+  if is_blank(key) { return People {} }
   if yes_or_no(key) == false {
     @excluded.push(kind)
-    return
+    return People {}
   }
 
   found = if yes_or_no(key) == true {
@@ -54,7 +55,7 @@ fn Row.read_companion_column(edit self, cell: Str, kind: Kind, context: Context)
     found.members.map(member => if kind is :child { Member { ..member, kind } } else { member })
   already = @members.filter(member => member.is_companion(kind))
   if without_roles(already) == without_roles(members) and not members.is_empty() {
-    return  // The row says the same thing twice.
+    return found  // The row says the same thing twice.
   }
 
   // Beyond one guest, or one couple, the names may already include those whom the column counts.
@@ -70,6 +71,20 @@ fn Row.read_companion_column(edit self, cell: Str, kind: Kind, context: Context)
   // A Children column has all of "and kids", but a partner needn't be all of "and family".
   if kind is :child { @uncounted.retain(other => other != kind) }
   @uncounted.extend(found.uncounted)
+  found
+}
+
+// The "+ 2" in "Sam and Jo + 2" may be the children in the column, unless there are more than two.
+// A number that's typed for the column's "yes" counts as if the column had it.
+fn Row.check_children_are_extra(self, column: People, corrections: Corrections) {
+  var children = column.members.size
+  for kind, count in corrections.counts {
+    if column.uncounted.has(kind) { children += count }
+  }
+
+  if 0 < children <= @bare_count {
+    fail Unclear { why: "Does its “+ {@bare_count}” include the children in their own column?" }
+  }
 }
 
 fn without_roles(members: [Member]) -> List<Member> {

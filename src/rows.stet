@@ -8,7 +8,7 @@ import ./events { Events }
 import ./invitation { Terms }
 import ./likeness
 import ./names { Name }
-import ./people { Context, Kind, Member }
+import ./people { Context, Kind, Member, People }
 import ./sheet { Line, Tick }
 import ./who
 import ./words { Count, Unclear, Word }
@@ -18,6 +18,7 @@ pub data Row {
   terms: Terms? = none,        // For the members who have none of their own.
   uncounted: List<Kind> = [],  // As in "and kids".
   excluded: List<Kind> = [],   // As in "no kids".
+  bare_count: Int = 0,         // How many of the guests' cell are just a number, as in "+ 2".
   address: Address? = none,
   doubts: List<Text> = [],     // Readings that are likely, but that the couple should check.
   may_be_fewer: Bool = false,  // A note or an unread cell may say that not everyone is coming.
@@ -69,8 +70,9 @@ pub fn read(line: Line, events: Events, corrections: Corrections = Corrections {
   guest_phrase = row.take_exclusions(guests, events)
   groups = row.read_guests(guest_phrase, context)
   written_size = row.members.size
-  row.read_companion_column(line.cell(:companion), :guest, context)
-  row.read_companion_column(line.cell(:children), :child, context)
+  _ = row.read_companion_column(line.cell(:companion), :guest, context)
+  children = row.read_companion_column(line.cell(:children), :child, context)
+  row.check_children_are_extra(children, corrections)
   row.read_total(line.cell(:total), written_size)
   for kind, count in corrections.counts { row.add_counted(kind, count) }
   if row.members.all(member => member.name is none) {
@@ -184,6 +186,7 @@ fn Row.read_guests(edit self, phrase: [Word], context: Context) -> List<Group> {
     }
 
     @uncounted.extend(found.uncounted)
+    @bare_count += found.bare_count
     @members.extend(found.members)
     if terms is none {
       open_groups.push(Group { start, end: @members.size })
@@ -201,7 +204,7 @@ fn Row.read_guests(edit self, phrase: [Word], context: Context) -> List<Group> {
 }
 
 // Whether a group names nobody, and has a kind of companion that an earlier group has too.
-fn Row.may_have_listed(self, group: people.People) -> Bool {
+fn Row.may_have_listed(self, group: People) -> Bool {
   kinds = group.members.map(member => member.kind) + group.uncounted
   group.members.all(member => member.name is none)
     and kinds.any(kind => @members.any(member => member.is_companion(kind)))

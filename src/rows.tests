@@ -465,3 +465,4 @@ test "a number in brackets only adds to guests who are named" {
 }
 
 expect row("Sam Lee and guest (+1 child)|").members.size == 3
+expect row("Sam Lee and (+1)|").members.size == 2
