@@ -1000,3 +1000,64 @@ test "a row that may count its companions twice is held back" with scenarios {
     expect run_on([("list.csv", lines)]) == printed(3, (2, 4), (3, 6), (4, "row held back"))
   })
 }
+
+test "a title isn't taken for the headings below it" with scenarios {
+  with_tool(() => {
+    headings = "Name,Events,Address"
+    lists: List<(Str, List<Text>)> = [
+      (
+        "bride.csv",
+        [
+          "Guests,120,",
+          headings,
+          "Sam Lee,dinner only,\"12 Elm St, Leeds\"",
+          "Tom Ray,not invited,\"27 Quay St, Hull\"",
+        ],
+      ),
+      (
+        "groom.csv",
+        ["Guests,,", "Updated 3 May,,", headings, "Bob Fox,ceremony only,\"4 Mill Lane, Ripon\""],
+      ),
+    ]
+
+    expect run_on(lists, "--default all", "ceremony,dinner,party") == CommandResult {
+      exit_code: 1,
+      stdout: """
+        2 households in 2 parties
+
+        Event     Named  Unnamed  Headcount
+        ceremony      1        0          1
+        dinner        1        0          1
+        party         0        0          0
+
+        4 questions are open in questions.csv, so these numbers may change:
+          3 list
+          1 events
+
+        """,
+    }
+
+    expect imported_names() == ["Sam Lee ny", "Bob Fox yn"]
+  })
+}
+
+test "a row that says “Family” or “Guest” isn't taken for the headings" with scenarios {
+  with_tool(() => {
+    lines: List<Text> = ["Name,Group,Seating", "Sam Lee,Family,Dinner", "Ann Wu,Guest,Dinner"]
+    expect run_on([("list.csv", lines)], "--default all") == CommandResult {
+      exit_code: 1,
+      stdout: """
+        2 households in 2 parties
+
+        Event     Named  Unnamed  Headcount
+        ceremony      2        0          2
+        dinner        2        0          2
+
+        4 questions are open in questions.csv, so these numbers may change:
+          2 list
+          2 address
+
+        """,
+    }
+  })
+}
