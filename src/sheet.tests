@@ -110,3 +110,34 @@ test "a row's placed cells change when a tick moves, but not with its reply or t
   expect sheet("RSVP,Church,Dinner,Present,Guests,Notes\nno,x,,vase,Sam,").lines[0].placed_cells
     == before
 }
+
+// What may come between a title and the headings.
+const subtitles: List<Text> = ["Updated 3 May", "Guest|Dinner", "Family|Lee|", "Names|"]
+
+test "no title of up to five rows changes how the table below it is read" {
+  title = each("Guests", "Guests|120|", "Family|Lee", "|Who|is|coming?")
+  above = [copy title] + subtitles[..each(0..=4)]
+  (name, separator) = each(("a.csv", ","), ("a.csv", ";"), ("a.txt", "\t"))
+  body = "{each("Name", "Guests")}|Events|Address\nSam Lee|dinner|\"12 Elm St, Leeds\"\n"
+  text = "{above.join(each("\n", "\n||\n"))}\n{body}"
+  found = sheet(text.replace("|", separator), name)
+  expect guests_and_events(found) == ["Sam Lee|dinner"] and found.unread_columns.is_empty()
+  expect found.preamble.size == above.size
+}
+
+test "headings only give way to fuller ones that are near, and that no guest's row would be" {
+  (headings, are_full) = each(("Name,Group,Seating", false), ("Name,Group,Notes", true))
+  (cells, look_like_headings) = each(
+    ("Al Fox,Family,Dinner", false),
+    ("Al Fox,guest,Notes", false),
+    ("Names,Al Fox,Kim Fox", false),
+    ("Al Fox,Dinner,Notes", false),
+    ("Family,Names,Dinner", true),
+    ("Guest,Household,Email", true),
+  )
+
+  gap = each(0..=6)
+  found = sheet("{headings}\n{"Sam Lee,,\n".repeat(gap)}{cells}\nAnn Wu,,\n")
+  gives_way = look_like_headings and not are_full and gap < 5
+  expect found.preamble.size == if gives_way { 1 + gap } else { 0 }
+}
