@@ -52,6 +52,7 @@ Reading rows
 - A column that's asked about stops `--default` for its list's guests if its heading has an event or "only" in it, as a title would. That holds even if they're also in a row without events on another list. An empty column isn't asked about, so it stops nothing.
 - A row that's held back is taken for a heading if its first cell has an event or "only", with no full name before it. So "The Lees, dinner only" in a .txt file is too, as is "Ann Day" if day is an event, and its question says so.
 - In titles, heading rows and columns' headings, a hyphen also separates words, so "Dinner-only" stops `--default`. A row that says so is held back as a heading, but "Tom Ray-Party" is still a guest. The hyphen counts for nothing else, so a column headed "All-day" or "Last-name" is asked about.
+- In telling a title from the headings, a heading that's ignored, such as "Email", counts as understood.
 - Notes, unknown columns and rows above the headings never change an invitation, except by stopping `--default`, though a note or a column can hold back a plain "yes" or a smaller number. Unknown columns and such rows are asked about, and so is a note that may change an invitation.
 
 Overlap

@@ -78,6 +78,11 @@ Save each spreadsheet as CSV in UTF-8, with a row of headings. Only the guests' 
 | Plus one, Children | `yes`, `no`, a number or names |
 | Last name, Total, Notes, Address, City, State, Postcode, Country | what you'd expect |
 
+Rows above the headings aren't read, and you're asked whether each is just a title. A title such as
+`Guests,120` can look like headings. So if only one heading is understood, the next five filled rows
+are looked at. The first with a guests' heading and another that's understood is the real headings.
+`Family` and `Guest` don't count there, since ordinary cells say those.
+
 A column headed `#` is ignored, as row numbers, unless a number is in it twice. Then it's asked about
 like any column that isn't understood. So numbers of guests under `#` go unnoticed if they all differ,
 as they may in a short list. Head that column `Total` to have it counted.

@@ -137,14 +137,31 @@ fn are_list_headings(cells: [Text], events: Events) -> Bool {
   purposes_of(cells, events).has(:known(:guests))
 }
 
-// A title such as "Guests" looks like a heading, but has fuller headings just below it.
+// Ordinary cells say "Family" and "Guest", so those don't count here.
+fn are_full_headings(cells: [Text], events: Events) -> Bool {
+  headings = cells.filter(cell => heading_key(cell) is not "family" | "guest")
+  are_list_headings(headings, events) and understood_count(headings, events) > 1
+}
+
+fn understood_count(headings: [Text], events: Events) -> Int {
+  purposes_of(headings, events).count(purpose => purpose is not :unknown)
+}
+
+// How many filled rows below a title its headings may be.
+const max_title_distance = 5
+
+// A title such as "Guests" or "Guests, 120" looks like a heading, but has fuller headings below it.
 fn find_headings(rows: [Record], events: Events) -> Size? {
   first = try rows.find_where(row => are_list_headings(row.cells, events))
   is_title = rows[first].filled_count() == 1
     and rows.get(first + 1) is some(next)
     and next.filled_count() > 1
     and are_list_headings(next.cells, events)
-  if is_title { first + 1 } else { first }
+  top = if is_title { first + 1 } else { first }
+  if understood_count(rows[top].cells, events) > 1 { return top }
+  below = rows[top + 1..].first_items(max_title_distance)
+  fuller = below.find_where(row => are_full_headings(row.cells, events)) else return top
+  top + 1 + fuller
 }
 
 fn Record.filled_count(self) -> Int { @cells.count(cell => not cell.is_empty()) }

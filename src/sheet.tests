@@ -115,14 +115,16 @@ test "a row's placed cells change when a tick moves, but not with its reply or t
 const subtitles: List<Text> = ["Updated 3 May", "Guest|Dinner", "Family|Lee|", "Names|"]
 
 test "no title of up to five rows changes how the table below it is read" {
-  title = each("Guests", "Guests|120|", "Family|Lee", "|Who|is|coming?")
+  title = each("Guests", "Guests|120|", "Family|Lee", "|Who|is|there?")
   above = [copy title] + subtitles[..each(0..=4)]
   (name, separator) = each(("a.csv", ","), ("a.csv", ";"), ("a.txt", "\t"))
-  body = "{each("Name", "Guests")}|Events|Address\nSam Lee|dinner|\"12 Elm St, Leeds\"\n"
+  quote = if separator == "," { "\"" } else { each("\"", "") }
+  row = "Sam Lee|dinner|{quote}12 Elm St, Leeds{quote}\n"
+  body = "{each("Name", "Guests")}|Events|Address\n{row}{row}"
   text = "{above.join(each("\n", "\n||\n"))}\n{body}"
   found = sheet(text.replace("|", separator), name)
-  expect guests_and_events(found) == ["Sam Lee|dinner"] and found.unread_columns.is_empty()
-  expect found.preamble.size == above.size
+  expect guests_and_events(found) == ["Sam Lee|dinner", "Sam Lee|dinner"]
+  expect found.preamble.size == above.size and found.unread_columns.is_empty()
 }
 
 test "headings only give way to fuller ones that are near, and that no guest's row would be" {
