@@ -143,3 +143,11 @@ test "headings only give way to fuller ones that are near, and that no guest's r
   gives_way = look_like_headings and not are_full and gap < 5
   expect found.preamble.size == if gives_way { 1 + gap } else { 0 }
 }
+
+test "a title doesn't hide the separator of the table below it" {
+  separator = each(";", "\t")
+  title = each("Guests\n", "Guests, 120\n", "Guests\nUpdated 3 May\n")
+  row = "Sam and Jo|dinner|\"Flat 2, 3 Oak Rd,\nYork, YO1 7HH\"\n"
+  found = sheet("{title}Name|Events|Address\n{row}{row}".replace("|", separator))
+  expect guests_and_events(found) == ["Sam and Jo|dinner", "Sam and Jo|dinner"]
+}
