@@ -123,14 +123,17 @@ pub fn records(text: Str, separator: csv.Separator) -> List<Record> {
 // A spreadsheet only quotes a cell for its own separator, so cells of several lines with commas or
 // semicolons in them can mislead the guess. It's overruled if it doesn't find the headings.
 pub fn separator_for(text: Str, are_headings: fn([Text]) -> Bool) -> csv.Separator {
-  guess = csv.guess_separator(text)
-  candidates: List<csv.Separator> = [guess, ',', ';', '\t']
+  find_separator(text, are_headings) else csv.guess_separator(text)
+}
+
+fn find_separator(text: Str, are_headings: fn([Text]) -> Bool) -> csv.Separator? {
+  candidates: List<csv.Separator> = [csv.guess_separator(text), ',', ';', '\t']
   for separator in candidates {
     rows = records(text, separator) catch _ { continue }
     if rows.any(row => are_headings(row.cells)) { return separator }
   }
 
-  guess
+  none
 }
 
 fn are_list_headings(cells: [Text], events: Events) -> Bool {
@@ -167,7 +170,9 @@ fn find_headings(rows: [Record], events: Events) -> Size? {
 fn Record.filled_count(self) -> Int { @cells.count(cell => not cell.is_empty()) }
 
 fn read_table(name: Str, text: Str, events: Events) -> Sheet {
-  separator = separator_for(text, cells => are_list_headings(cells, events))
+  // A title such as "Guests" passes for a heading with any separator, so fuller ones come first.
+  separator = find_separator(text, cells => are_full_headings(cells, events))
+    else separator_for(text, cells => are_list_headings(cells, events))
   rows = records(text, separator)
   top = find_headings(rows, events) else fail Unclear {
     why: "It needs a row of headings, such as “Guests, Events, Address, Reply”."
