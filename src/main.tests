@@ -1061,3 +1061,11 @@ test "a row that says “Family” or “Guest” isn't taken for the headings" 
     }
   })
 }
+
+test "an ok to a row that “no children” had already held back still counts" with scenarios {
+  with_tool(() => {
+    save_answer("Q7f78d3ef1e067f9e/held_row/0/61c40f/988c93.dfdd974c685f.e3b0c442", "ok")
+    lines: List<Text> = ["Guests,Events", "Sam Lee,\"all, no children at the ceremony\""]
+    expect run_on([("k.csv", lines)]).exit_code == 0 and lapsed_answers() == []
+  })
+}

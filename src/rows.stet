@@ -67,25 +67,30 @@ pub fn read(line: Line, events: Events, corrections: Corrections = Corrections {
   }
 
   var row = Row { address: address.read(line) }
-  guest_phrase = row.take_exclusions(guests, events)
+  guest_phrase = row.take_exclusions(guests)
   groups = row.read_guests(guest_phrase, context)
   written_size = row.members.size
   _ = row.read_companion_column(line.cell(:companion), :guest, context)
   children = row.read_companion_column(line.cell(:children), :child, context)
-  row.check_children_are_extra(children, corrections)
   row.read_total(line.cell(:total), written_size)
   for kind, count in corrections.counts { row.add_counted(kind, count) }
   if row.members.all(member => member.name is none) {
     fail Unclear { why: "It names nobody. Give at least one guest's name." }
   }
 
-  event_phrase = row.take_exclusions(words.split(line.cell(:events)), events)
+  written_events = words.split(line.cell(:events))
+  event_phrase = row.take_exclusions(written_events)
   bracketed = copy row.members
   row.read_events(event_phrase, events)
   crossed = row.read_ticks(line.ticks, events)
   for group in groups { row.settle_brackets(group, bracketed, events) }
   row.share_rulings(crossed)
   row.check_consistent()
+
+  // A held row's ok lapses if its reason changes, so a new check belongs after the older ones.
+  check_exclusions(guests, events)
+  check_exclusions(written_events, events)
+  row.check_children_are_extra(children, corrections)
   for at, name in corrections.names {
     edit member = row.members[at]
     member.replaced_name = replace(edit member.name, name)
@@ -103,9 +108,8 @@ fn Row.add_counted(edit self, kind: Kind, count: Count) {
   @counted_size += count
 }
 
-// Notes remarks such as "no children", and returns the phrase without them. It fails if that would
-// leave the guests with events, or an "except", that may belong to a remark.
-fn Row.take_exclusions(edit self, phrase: [Word], events: Events) -> List<Word> {
+// Notes remarks such as "no children", and returns the phrase without them.
+fn Row.take_exclusions(edit self, phrase: [Word]) -> List<Word> {
   var rest = List<Word>(), at = 0
   while at < phrase.size {
     (kind, size) = exclusion_at_start(phrase[at..]) else {
@@ -114,7 +118,6 @@ fn Row.take_exclusions(edit self, phrase: [Word], events: Events) -> List<Word> 
       continue
     }
 
-    remark = phrase[at..at + size]
     @excluded.push(kind)
     at += size
     if rest.last()?.key == "(" and phrase.get(at)?.key == ")" {
@@ -123,14 +126,6 @@ fn Row.take_exclusions(edit self, phrase: [Word], events: Events) -> List<Word> 
     }
 
     while rest.last() is some(word) and word.key is "," | "-" | "and" | "but" { _ = rest.pop() }
-    if runs_into_event(phrase[at..], events)
-        or starts_with_exception(phrase[at..])
-        or rest.last()?.key == "except" {
-      fail Unclear {
-        why: "Is {words.quote(remark)} only for some events? Give the guests' own events first,"
-          + " and end with those words.",
-      }
-    }
   }
 
   rest
@@ -143,6 +138,21 @@ fn exclusion_at_start(phrase: [Word]) -> (Kind, Size)? {
   if first.key is not "no" | "without" { return none }
   if second.key is "+" | "plus" and phrase.get(2)?.count() == 1 { return (:guest, 3) }
   ((try people.noun_for(second.key)).kind, 2)
+}
+
+// Fails if taking a remark out would leave the guests with its events, or with its "except".
+fn check_exclusions(phrase: [Word], events: Events) {
+  for at in 0..phrase.size {
+    (_, size) = exclusion_at_start(phrase[at..]) else continue
+    after = phrase[at + size..]
+    follows_except = phrase[..at].last_where(word => word.is_alphabetic())?.key == "except"
+    if follows_except or runs_into_event(after, events) or starts_with_exception(after) {
+      fail Unclear {
+        why: "Is {words.quote(phrase[at..at + size])} only for some events?"
+          + " Give the guests' own events first, and end with those words.",
+      }
+    }
+  }
 }
 
 // In "no children for the ceremony", the event isn't the guests' own.
