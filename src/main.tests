@@ -1069,3 +1069,14 @@ test "an ok to a row that “no children” had already held back still counts" 
     expect run_on([("k.csv", lines)]).exit_code == 0 and lapsed_answers() == []
   })
 }
+
+test "a surname that held back a .txt line can be typed in square brackets" with scenarios {
+  with_tool(() => {
+    save_answer(
+      "Q5e3acec5c9553734/held_row/0/66a5e5/18b7cb.5d18699bc4a5.e3b0c442",
+      "\"[Ann Day], evening only\"",
+    )
+    _ = run_on([("a.txt", ["Ann Day, evening only"])], events: "day,evening")
+    expect imported_names() == ["Ann Day ny"] and lapsed_answers() == []
+  })
+}
