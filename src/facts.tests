@@ -7,7 +7,7 @@ import ./sheet
 // Each list is its rows, with bars between their cells.
 type Couple {
   lists: List<List<Text>>,
-  headings: Text = "Guests|Events|Address|Reply",
+  headings: Text = "Guests|Events|Address|Reply",  // A .txt list may have none.
   usual: Text? = none,
   file: Text = ".csv",          // What follows a list's number in its path.
   grid: List<List<Text>> = [],  // The lines of questions.csv, below its headings.
@@ -383,6 +383,29 @@ test "a row stays held back unless it can be read with its answer" {
   couple.answer([("", typed)])
   expect couple.guests() == "" and couple.open() == ["row held back"]
   expect couple.meanwhile("").starts_with("Your answer wasn't used. ")
+}
+
+test "every answer about a line of a .txt list counts as it does in a table" {
+  (line, fragment, typed) = each(
+    ("The Lees", "“The Lees”", "Sam Lee + 1, all"),
+    ("Ann Ceremony, dinner only", "a surname or an event", "[Ann Ceremony], dinner only"),
+    ("Ann Ceremony, dinner only", "a surname or an event", "Ann Ceremony, dinner only"),
+    ("The Lees", "“The Lees”", "ok"),
+    ("Sam, all", "full name", "Sam Lee"),
+    ("Sam Lee and kids, all", "How many", "2"),
+    ("Sam Lee", "has no events", "dinner only"),
+    ("Sam Lee, all", "address for", "12 Elm St"),
+  )
+
+  [table_list, plain_list] = [("Guests", ".csv"), ("", ".txt")].map(((headings, file)) => {
+    var couple = Couple { lists: [[line]], headings, file }
+    couple.run()
+    couple.answer([(fragment, typed)])
+    couple.run()
+    (couple.guests(), couple.labels, couple.open(), couple.lapsed())
+  }) else panic("there are two")
+
+  expect plain_list == table_list
 }
 
 test "a released row's questions can be answered, until its own answer changes" {
