@@ -21,9 +21,11 @@ fn Answered.fact(self) -> Fact? {
 
 // Facts only count for rows that have been noted.
 pub fn Questions.note_row(edit self, source: Source) {
-  @rows[source.mark.row] = source
   compared = compared_spot(source, "").mark
   @rows[compared.row] = Source { ..source, mark: compared }
+
+  // This comes second, since a held line of a .txt list has the same key for both.
+  @rows[source.mark.row] = source
   @lists.add(source.mark.list)
 }
 
