@@ -4,6 +4,7 @@
 Each says what the program does today, and then the alternative.
 1. Is a number under Plus one a "bare number"? Today it isn't, since its heading says who is meant, so 1 there and 1 under Children are two more people. Such a row could be held back.
 2. "Sam and Jo Lee + 2, 2 children" and "Sam Lee (+1) and guest" each add up within one cell. Should they be held back by rule 17 below? Today they're six people and three.
+3. Whose are the events in "Sam and Jo Lee, two children: ceremony only", or in "party; no kids, for dinner"? Today they're the parents' too, as events after a comma or a colon are. Such rows could be held back by rule 16.
 
 ## Rules that must always hold
 1. Nobody gains or loses an event because of how they were grouped. Everyone in a party has exactly the party's events.
@@ -105,6 +106,5 @@ Typed facts
 - A typed name gives nobody else a surname. The row's other cells can go on using the listed name.
 - One question stands for all of a guest's unnamed places that are alike, and its events are for all of them. If it stands for two guests with one name, it takes only ok.
 - A number can't be used if its row would then be held back.
-- "Sam and Jo Lee + 2" can be typed for a row that's held back for its Children column, and is four people, since it replaces that column too.
 - Rows that are given one typed address stay one household, even if it doesn't look like a home. If a row with another address joins them, the label keeps the typed one, but is marked and asked about.
 - `--default` isn't for a held row whose guests' cell had an event or "only" in it before it was replaced. So "The Lees, dinner only", answered with just names, is asked for its events.

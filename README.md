@@ -108,9 +108,15 @@ These rows are held back too, and a held row's answer can't use the same words:
 - **Companions who may be counted twice.** That's a bare number in the guests' cell, such as `+ 2` or
   `plus one`, if the Children column has at least one child but no more than that number. So
   `Sam Lee + 1` with two children is four people. It's also a bare number in brackets after an unnamed
-  companion, as in `Sam Lee and guest (+1)`.
+  companion, as in `Sam Lee and guest (+1)`. An answer replaces the Children column too, so typing
+  `Sam and Jo Lee + 2` gives four people.
 
 If a real name is mistaken for a remark, put it in square brackets: `[Julia Child]`.
+
+**Some words can't be told from real names, and nothing is asked.** `Sam Lee, Best Man` is two guests,
+and `Mary Ann and Tom Jones` gives Mary the surname Ann. So look over the names in import.csv. Put a
+role under Notes, and write `Mary Ann Jones and Tom Jones` in full.
+
 Lists have to be in English. NOTES.md has the finer rules.
 
 ### A decline after a comma
@@ -246,6 +252,8 @@ These are only tested:
 
 - Reading the lists: by examples, on jumbled rows, and against a model of generated lists that use
   brackets, columns of events, unread columns, checkboxes, heading rows, `--means` and `--default`.
+  Titles, commas in replies, "no children", surnames that are events and bare numbers are tried in
+  combinations of their wordings.
 - Recognizing overlap, the questions, each guest's name and writing the files: by examples, and
   against models of generated lists, which include replies on two lists that meet.
 - Typed facts: by examples, and against generated lists that are corrected by hand. Generated lists

@@ -1,5 +1,7 @@
 # Reviews
 
+Bugs 1, 2, 7, 8, 9 and 13 below have since been fixed.
+
 ## 2027-01-07, at 74b815c
 
 I read the code and ran the built program on about 90 small cases: smaller numbers alone and across
