@@ -147,8 +147,10 @@ fn expected_together(family: Family, first: Cell, second: Cell) -> Text? {
     if one is :yes and other is :number(heads) and heads > 0 {
       return expected_alone(family, other)
     }
+  }
 
-    if one is :number(heads) and other.marks(family) is some(marks) and other is not :empty {
+  for (one, other) in [(first, second), (second, first)] {
+    if one is :number(heads) and other.marks(family) is some(marks) {
       return if marks.count("y") == heads { marks } else { none }
     }
   }
@@ -168,6 +170,14 @@ test "two reply cells are one reply" (family: Family, cells: [(Heading, Cell); 2
       expect text.is_empty() or found.questions[0].contains("“{text}”")
     }
   }
+}
+
+test "a smaller number counts on either side of a yes" {
+  family = Family { adults: 1, has_child: true }
+  (first, second) = each((Cell.number(1), Cell.yes), (:yes, :number(1)))
+  found = recorded(family, columns_for(family, [(:hash_coming, first), (:rsvp, second)]))
+  expect found == Recorded { marks: "yn", questions: [] }
+  expect expected_together(family, first, second) == "yn"
 }
 
 // Something else in the row. "Table" is a column that's understood, and "Meals" isn't.
