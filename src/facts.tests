@@ -134,6 +134,20 @@ test "one name isn't given to two guests who share a question" {
   expect couple.guests() == "Sam cd, Sam cd" and couple.status("full name") == "open"
 }
 
+test "events aren't given to two namesakes who are each one of the other's places" {
+  var couple = started([["Grandma + 1|all|12 Elm St", "Grandma + 1|dinner|12 Elm St"]])
+  couple.answer([("same person", "no")])
+  for edit line in couple.grid {
+    if line[2].starts_with("Is Grandma") { line[3] = "yes" }
+  }
+
+  couple.run()
+  before = couple.guests()
+  couple.answer([("give Grandma different", "ceremony")])
+  expect couple.guests() == before and couple.status("give Grandma different") == "open"
+  expect couple.meanwhile("give Grandma different").contains("Two guests here have that name")
+}
+
 test "a typed address is on the label as it is, even if it doesn't look like a home" {
   var couple = started([["Sam Lee|all|{each("", "Leeds")}"]])
   typed = each("12 Elm St, Leeds", "Dunroamin\nLS21 1AA")
@@ -591,6 +605,8 @@ fn quoted_drafts(line: [Text]) -> List<Size> {
 // The facts that a question can take.
 fn facts_for(line: [Text]) -> List<Text> {
   match line[1] {
+    // It stands for two guests with one name.
+    "events" if line[2].ends_with("[Change the list, or answer ok.]") => []
     "row held back" => ["Sam", "Edna Fox"]
     "name" => ["Sam Lee", "Edna Fox", "Dr Pat Ray"]
     "events" => ["all", "ceremony", "dinner only"]
