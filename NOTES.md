@@ -1,11 +1,5 @@
 # Notes
 
-## Open questions about the spec
-Each says what the program does today, and then the alternative.
-1. Is a number under Plus one a "bare number"? Today it isn't, since its heading says who is meant, so 1 there and 1 under Children are two more people. Such a row could be held back.
-2. "Sam and Jo Lee + 2, 2 children" and "Sam Lee (+1) and guest" each add up within one cell. Should they be held back by rule 17 below? Today they're six people and three.
-3. Whose are the events in "Sam and Jo Lee, two children: ceremony only", or in "party; no kids, for dinner"? Today they're the parents' too, as events after a comma or a colon are. Such rows could be held back by rule 16.
-
 ## Rules that must always hold
 1. Nobody gains or loses an event because of how they were grouped. Everyone in a party has exactly the party's events.
 2. Nobody is invited to an event that no row gives them, or that a row of theirs rules out. Here and below, a row is as the couple's typed facts have corrected it.
@@ -22,8 +16,8 @@ Each says what the program does today, and then the alternative.
 13. An answer that can't be used changes nothing in the import or the labels.
 14. A "smaller number" is a reply above zero and below the size of a row that has one named guest. One that's taken for that guest and their places says that exactly that many are coming, and the named guest is one of them. Other rows can still put any of them in question, as with any reply.
 15. Nobody is marked as declined by words about someone else.
-16. Nobody gains or loses an event through their surname, or through words about children or a plus one. But "Ann Day only" and "Ann day" give the event.
-17. A row that may list the same companions twice is held back.
+16. Nobody gains or loses an event through their surname, or through "no children" or "no plus one" that runs on into an event or has an exception beside it. Such a row is held back. This doesn't cover "Ann Day only" and "Ann day", which give the event. Nor does it cover events after a comma or a colon, which are the parents' too in "party; no kids, for dinner" and "Sam and Jo Lee, two children: ceremony only".
+17. A row is held back if the bare numbers in its guests' cell, such as "+ 2", may be the children in its Children column, or if a bare number in brackets follows an unnamed companion. This doesn't cover a number under Plus one, so 1 there and 1 under Children are two more people. Nor does it cover other numbers within one cell, so "Sam and Jo Lee + 2, 2 children" is six people, and "Sam Lee (+1) and guest" is three.
 
 ## Other rules
 The import
@@ -63,7 +57,7 @@ Overlap
 - Nicknames, initials, slips of one letter, partial names and a changed surname are only asked about.
 - If two lists give one person different events, they get each event that a row invites them to, unless another row rules it out (as "dinner only" does), and the couple is asked.
 - Two members of one row are never one person, but a name that's in a row twice is asked about.
-- Rows are one household if they share a person, and are assumed to be if they share an address. Only an address with a house number, or a word such as Cottage or Farm, counts, so "London" and "Springfield, IL, 62701" don't.
+- Rows are one household if they share a person, and are assumed to be if they share an address. Only an address that looks like a home counts. It needs three words, with a house number or a word such as Cottage or Farm, so "London" and "Springfield, IL, 62701" don't count. Without a number in its first part, it needs three parts and a digit too, so "Rose Cottage, Ely" is asked about.
 - Different guests at "12 Elm St, Leeds" and "12 Elm St, Leeds LS1 4AB" get two labels, and no question.
 - Two households become one once a third row has people from both, even after a no, which then changes nothing.
 - Two rows that name the same people are assumed to mean the same unnamed children or guests, and the larger number is kept, with a question that takes only ok. Any other place that may be counted twice in a household is asked about.

@@ -27,3 +27,8 @@ test "a town is a home just when a house comes before it, wherever the commas ar
   house = each("12 Elm St", "1500 Broadway", "Hauptstraße 5a", "PO Box 12345", "Elm Farm, Hill Rd")
   expect key_for("{house}, {town}") is not none
 }
+
+test "without a house number, a home needs three parts and a digit" {
+  expect key_for(each("Rose Cottage, Ely", "Rose Cottage, CB7 4AB", "Rose Cottage, Fen Rd, Ely"))
+    is none
+}

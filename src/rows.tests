@@ -466,3 +466,15 @@ test "a number in brackets only adds to guests who are named" {
 
 expect row("Sam Lee and guest (+1 child)|").members.size == 3
 expect row("Sam Lee and (+1)|").members.size == 2
+
+test "a number under Plus one isn't bare, and other numbers in one cell add up" {
+  expect row("Sam Lee|1|1", "Name|Plus one|Children").members.size == 3
+  expect row("Sam and Jo Lee + 2, 2 children|").members.size == 6
+  expect row("Sam Lee (+1) and guest|").members.size == 3
+}
+
+test "events after a comma or a colon are the parents' too" {
+  expect shown(row("Sam and Jo|party; no kids, for dinner")) == "Sam dp, Jo dp"
+  expect shown(row("Sam and Jo, two children: ceremony only|"))
+    == "Sam c, Jo c, (child) c, (child) c"
+}
