@@ -478,3 +478,19 @@ test "events after a comma or a colon are the parents' too" {
   expect shown(row("Sam and Jo, two children: ceremony only|"))
     == "Sam c, Jo c, (child) c, (child) c"
 }
+
+// An ok to a held row lapses if its reason changes, so this pins the order of the checks.
+test "a row with several faults is held back for the first" {
+  (cells, reason) = each(
+    ("The Lees, no kids for dinner|TBC|1", "“The Lees” doesn't read as a name."),
+    ("Sam Lee + 1|all, no pets for dinner|1", "Which events does “no pets for dinner” mean"),
+    ("Sam Lee + 1|no kids for dinner|1", "It both invites children and rules them out."),
+    ("Sam Lee, no kids for dinner|no guests for dinner|", "Is “no kids” only for some events?"),
+    ("Sam Lee + 1 (Jo Ray)|no guests for dinner|1", "Is “no guests” only for some events?"),
+    ("Sam Lee|dinner no adults only, but not party|", "Is “adults only” only for some events?"),
+    ("Sam Lee + 1|all|1", "Does its “+ 1” include the children"),
+  )
+
+  why = shown(row(cells, "Guests|Events|Children")) catch e { e.why }
+  expect why.starts_with(reason)
+}

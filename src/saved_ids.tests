@@ -1,0 +1,55 @@
+// These tests pin real Ids, as earlier versions saved them in couples' files. If one fails, those
+// couples would lose their answers, so mend the code and leave the Id as it is.
+import ./anchors { Ask }
+import ./events { Events }
+import ./plan
+import ./questions { Questions }
+import ./sheet
+
+test "every kind of question has the Id that it has always had" {
+  first = """
+    Guests,Events,Address,Reply,Gift
+    The Lees,all,,,vase
+    Grandma and kids,all,1 Elm St,,
+    Bob Fox,,,,
+    Tom Ray + baby,all; baby dinner,2 Elm St,1 or 2,
+    Ann Wu (dinner),,3 Elm St,yes,
+    Al and Li Orr (dinner),,4 Elm St,yes,
+    """
+
+  second = """
+    Guests,Events,Address,Reply
+    Tom Ray + 2 kids,all; kids dinner,2 Elm St,
+    Ann Wu,all,3 Elm St,
+    Al Orr,dinner,4 Elm St,no
+    Kim Day,all,1 Elm St,
+    Eve Moss,all,,
+    """
+
+  events = Events("ceremony, dinner")
+  sheets = [sheet.read("a.csv", first, events), sheet.read("b.csv", second, events)]
+  var questions = Questions.none_answered()
+  _ = plan.make(sheets, events, edit questions)
+  asked = questions.asked.values().sorted_by(question => Int(question.anchor.ask))
+  expect Ask.all.all(ask => asked.any(question => question.anchor.ask == ask))
+  expect asked.map(question => question.id) == [
+    "Q6958605a1feb98bb/held_row/0/4f77f7/32f29f.81475d75328e.e3b0c442",
+    "Qeb5437c9bb5789f7/name/0/7bff67/32f29f.2d7e1c271031.e3b0c442.0_51eb49",
+    "Qa91a2b5020dc4aa8/count/0/bb063d/32f29f.2d7e1c271031.e3b0c442.child",
+    "Q6555e35fd56cf147/no_events/0/71db0f/32f29f.51d98477bf49.e3b0c442.0_fa2508",
+    "Q9f952717efa651ab/different_events/0/9f839f/010326.18cab63965de.e3b0c442.0_c3d4b4/32f29f.d08e3306ad4d.8a798890.0_c3d4b4",
+    "Qb7ff950215c55913/whose_reply/0/27cde7/32f29f.6200ee152016.5e6f6cd4",
+    "Q8de439a8e71cf31e/address/0/768e0a/010326.e7e1a86bc567.e3b0c442",
+    "Q2d2fb015d25115ad/replies_disagree/0/8cf737/32f29f.2b099160c033.8a798890.0_66cf46/010326.8d740a3f0ccb.9390298f.0_66cf46",
+    "Q8a3dfffd610a7f31/narrow_reply/0/8cf737/32f29f.d08e3306ad4d.8a798890.0_c3d4b4",
+    "Qfec6176e8bfa75dd/nameless_party/0/e2a6ad/32f29f.6200ee152016.5e6f6cd4.1/010326.a26fe2e8d35b.e3b0c442.1",
+    "Q3eeb47594730bc43/same_person/0//.6e93a2a42662..0/.7713e39db395..0",
+    "Qd254bdb120430887/same_person/0//.5436124a5581..0/.6456d5e8fe02..0",
+    "Q4fbdffd260d8c6ac/same_person/0//.a4fc186c5256..0/.fca378539e81..0",
+    "Q65b0079d69cd718b/same_places/0//.6e93a2a42662..1/.7713e39db395..1",
+    "Q640c30324ea4d60e/same_household/0//.1d6da9ee4cf3./.713ed836d509.",
+    "Qb85156f0cdda035f/list/0/1b868c/..",
+    "Qcfde3b9d542b2ca6/wording/0/a75845/32f29f.2b099160c033.8a798890",
+    "Qda5fd5c4c6ce2bcb/companions_clash/0/072a1a/32f29f.6200ee152016.5e6f6cd4/010326.a26fe2e8d35b.e3b0c442",
+  ]
+}
