@@ -36,8 +36,26 @@ pub fn Ask.has_fixed_wording(self) -> Bool {
 // Digests of a row's list, of all that tells it from the other rows, and of its reply cells.
 pub data Mark { list: Text = "", row: Text = "", replies: Text = "" }
 
-// `seats` has the tags of the row's members who are meant. It's empty if the whole row is.
-pub data Spot { mark: Mark, seats: List<Text> }
+// Says which part of a row is meant: a member, by their position, or a kind of companion.
+pub data Tag { key: Text, name_digest: Text? = none }
+
+// A named member's tag has their name in it, in case other options make the same cells read as
+// other people.
+pub fn member_tag(position: Str, name: Text?) -> Tag {
+  Tag { key: position, name_digest: name.map(listed => digest(listed, 3)) }
+}
+
+fn Tag.written(self) -> Text {
+  if @name_digest is some(name) { "{@key}_{name}" } else { @key }
+}
+
+fn read_tag(text: Str) -> Tag {
+  (key, name_digest) = text.cut('_')
+  Tag { key, name_digest }
+}
+
+// A row, and the parts of it that are meant. `tags` is empty if the whole row is.
+pub data Spot { mark: Mark, tags: List<Tag> }
 
 // `gist` is a digest of what an "ok" accepts. `round` is above that of any fact that had already
 // corrected the same thing when the question was asked, so that the later fact counts.
@@ -48,7 +66,9 @@ pub fn digest(text: Str, byte_count: Size) -> Text { codec.hex(sha256.sha256(tex
 // Makes it about these spots too. Their order doesn't count, so neither does that of the rows.
 pub fn Anchor.include(edit self, spots: [Spot]) {
   merged = (@spots + spots).group_by(spot => copy spot.mark.row).map((_, same) => {
-    Spot { mark: same[0].mark, seats: Set.of(same.flat_map(spot => spot.seats)).keys().sorted() }
+    var tags = same.flat_map(spot => spot.tags)
+    if tags.size > 1 { tags = Set.of(tags).keys().sorted_by(tag => tag.written()) }
+    Spot { mark: same[0].mark, tags }
   })
 
   @spots = merged.sorted_by(spot => copy spot.mark.row)
@@ -60,30 +80,24 @@ pub fn Anchor.is_alike(self, other: Anchor) -> Bool { @ask == other.ask and @gis
 // Two questions are about the same guests, or the same whole rows, if these are equal.
 pub fn Anchor.subjects(self) -> List<Text> {
   @spots.flat_map(spot => {
-    if spot.seats.is_empty() {
+    if spot.tags.is_empty() {
       [spot.mark.row]
     } else {
-      spot.seats.map(seat => "{spot.mark.row}.{seat}")
+      spot.tags.map(tag => "{spot.mark.row}.{tag.written()}")
     }
   })
 }
 
 // Whether it stands for two named guests, because they're in one row and have one name.
 pub fn Anchor.is_about_namesakes(self) -> Bool {
-  @spots.any(spot => spot.seats.size > 1)
-    and @spots.any(spot => spot.seats.any(seat => seat.contains("_")))
-}
-
-// Tells a member from the others in their row. It has any name in it, in case other options make
-// the same cells read as other people.
-pub fn tag(position: Str, name: Text?) -> Text {
-  if name is some(listed) { "{position}_{digest(listed, 3)}" } else { position }
+  @spots.any(spot => spot.tags.size > 1)
+    and @spots.any(spot => spot.tags.any(tag => tag.name_digest is not none))
 }
 
 pub fn Anchor.written(self) -> Text {
   spots = @spots.map(spot => {
     marks: List<Text> = [spot.mark.list, spot.mark.row, spot.mark.replies]
-    (marks + spot.seats).join(".")
+    (marks + spot.tags.map(tag => tag.written())).join(".")
   })
 
   "{@ask.name}/{@round}/{@gist}/{spots.join("/")}"
@@ -96,7 +110,8 @@ pub fn read(text: Str) -> Anchor? {
   for part in parts[3..] {
     pieces = part.split('.').map(piece => copy piece)
     [list, row, replies, ..] = pieces else return none
-    spots.push(Spot { mark: Mark { list, row, replies }, seats: pieces[3..] })
+    tags = pieces[3..].map(piece => read_tag(piece))
+    spots.push(Spot { mark: Mark { list, row, replies }, tags })
   }
 
   Anchor { ask: try Ask.from_name(ask), gist, spots, round: Int(try u32.of(try round.to_int())) }

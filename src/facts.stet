@@ -66,7 +66,7 @@ pub fn correct(
 
   typed_counts = questions.facts_for(source, :count)
   for kind in Kind.all.filter(kind => listed.uncounted.has(kind)) {
-    own = typed_counts.filter(typed => typed.tags.has(kind.name))
+    own = typed_counts.filter(typed => typed.tags.has(kind.tag()))
     found =
       questions.use_first(own, typed => read_count(typed.text, kind, line, events, corrections))
     if found is some(count) { corrections.counts[kind] = count }

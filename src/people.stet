@@ -1,4 +1,5 @@
 // Reads a phrase such as "Sam and Jo plus two children" as named guests and unnamed places.
+import ./anchors { Tag }
 import ./events { Events }
 import ./invitation { Terms }
 import ./names { Name }
@@ -8,6 +9,9 @@ pub table Kind | one: Str | many: Str {
   guest        | "guest"  | "guests"
   child        | "child"  | "children"
 }
+
+// Stands for all of a row's companions of this kind, in a question about how many there are.
+pub fn Kind.tag(self) -> Tag { Tag { key: @name } }
 
 // What a row may call a companion, beyond their kind.
 pub type Role = son | daughter | baby | twin | partner | friend | other

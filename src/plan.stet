@@ -1,4 +1,5 @@
 // Turns the lists into parties and mailing labels, and asks about what they leave open.
+import ./anchors { Tag }
 import ./attendance
 import ./events { Events }
 import ./held { Imported }
@@ -19,7 +20,7 @@ pub data Person {
   kind: Kind,
   host: Text,  // The first guest whom their row names.
   sources: List<Source>,
-  tags: List<Text>,           // Which member they are in each of those rows.
+  tags: List<Tag>,            // Which member they are in each of those rows.
   offers: List<List<Event>>,  // The events that each row gives, for the rows that give any.
 }
 
@@ -505,7 +506,7 @@ fn ask_about_guest(guest: Guest, person: Person, events: Events, edit questions:
 fn ask_about_uncounted(entry: Entry, edit questions: Questions) {
   for kind in entry.row.uncounted {
     text = "How many {kind.many} come with those who are named?"
-    questions.raise(:count, [entry.source], text, "No places are kept for them.", [kind.name])
+    questions.raise(:count, [entry.source], text, "No places are kept for them.", [kind.tag()])
   }
 }
 

@@ -2,7 +2,7 @@
 part bare_ids, displaced_answers, typed_answers
 
 import csv
-import ./anchors { Anchor, Ask, Fact, Mark, Spot }
+import ./anchors { Anchor, Ask, Fact, Mark, Spot, Tag }
 import ./sheet { Record }
 import ./words { Unclear }
 
@@ -126,7 +126,7 @@ pub fn Questions.raise(
   sources: [Source],
   text: Str,
   meanwhile: Str,
-  tags: [Text] = [],
+  tags: [Tag] = [],
 ) {
   topic = topic_of(ask)
   digest = digest_of(topic, sources.map(source => "{source.identity}\n{source.text}\n{text}"))
@@ -136,7 +136,7 @@ pub fn Questions.raise(
   var anchor = Anchor { ask, gist, spots: [] }
   if @asked.get(digest) is some(same) { anchor.include(same.anchor.spots) }
   anchor.include(List.filled_by(sources.size, at => {
-    Spot { mark: sources[at].mark, seats: if tags.is_empty() { [] } else { [tags[at]] } }
+    Spot { mark: sources[at].mark, tags: if tags.is_empty() { [] } else { [tags[at]] } }
   }))
 
   anchor.round = @next_round(anchor)
@@ -186,7 +186,7 @@ fn Comparison.digest(self) -> Text {
 // A yes or no outlasts more changes to a row than its mark does, so this goes by its identity.
 pub fn compared_spot(source: Source, subject: Str) -> Spot {
   mark = Mark { row: anchors.digest(source.identity, 6) }
-  Spot { mark, seats: if subject.is_empty() { [] } else { [subject] } }
+  Spot { mark, tags: if subject.is_empty() { [] } else { [Tag { key: subject }] } }
 }
 
 fn Comparison.anchor(self) -> Anchor {

@@ -1,6 +1,6 @@
 // Puts the rows of all the lists together, and sets aside those that can't be read.
 import ./address { Address }
-import ./anchors { Mark }
+import ./anchors { Mark, Tag }
 import ./events { Events }
 import ./facts { TypedEvents }
 import ./invitation { Event, Terms }
@@ -84,7 +84,7 @@ pub fn Roll.position_in_row(self, seat: Size) -> Text {
   entry.row.position(seat - entry.first_seat)
 }
 
-pub fn Roll.tag(self, seat: Size) -> Text {
+pub fn Roll.tag(self, seat: Size) -> Tag {
   entry = @entries[@seats[seat].entry]
   entry.row.tag(seat - entry.first_seat)
 }

@@ -3,7 +3,7 @@
 part row_columns
 
 import ./address { Address }
-import ./anchors
+import ./anchors { Tag }
 import ./events { Events }
 import ./invitation { Terms }
 import ./likeness
@@ -34,8 +34,8 @@ pub fn Row.position(self, at: Size) -> Text {
 }
 
 // Tells a member from the others in the row, whatever has been typed for any of them.
-pub fn Row.tag(self, at: Size) -> Text {
-  anchors.tag(@position(at), @members[at].listed_name()?.full())
+pub fn Row.tag(self, at: Size) -> Tag {
+  anchors.member_tag(@position(at), @members[at].listed_name()?.full())
 }
 
 pub spec fn Row.names_only(self, host: Size) -> Bool {

@@ -5,7 +5,7 @@ part of questions
 pub data Typed {
   id: Text,
   text: Text,
-  tags: List<Text>,
+  tags: List<Tag>,
   round: Int,
   row_count: Size,
   is_for_namesakes: Bool,
@@ -43,7 +43,7 @@ spec fn Questions.was_typed_for(self, typed: Typed, source: Source, fact: Fact) 
   answered = @answers.get(typed.id) else return false
   anchor = answered.anchor else return false
   is_for_row = any spot in anchor.spots {
-    spot.mark.row == source.mark.row and spot.seats == typed.tags
+    spot.mark.row == source.mark.row and spot.tags == typed.tags
   }
 
   is_unchanged = every spot in anchor.spots {
@@ -76,7 +76,7 @@ fn Questions.typed_for(self, id: Str, source: Source, fact: Fact) -> Typed? {
   Typed {
     id,
     text: answered.answer,
-    tags: own.seats,
+    tags: own.tags,
     round: anchor.round,
     row_count: anchor.spots.size,
     is_for_namesakes: anchor.is_about_namesakes(),
@@ -91,7 +91,7 @@ fn Questions.next_round(self, anchor: Anchor) -> Int {
     source = @rows.get(spot.mark.row) else continue
     for typed in @facts_for(source, fact) {
       is_used = @uses.get(typed.id) is some(use) and use.refusal is none
-      if is_used and (typed.tags.is_empty() or typed.tags.any(tag => spot.seats.has(tag))) {
+      if is_used and (typed.tags.is_empty() or typed.tags.any(tag => spot.tags.has(tag))) {
         round = max(round, typed.round + 1)
       }
     }
