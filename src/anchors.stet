@@ -6,7 +6,8 @@ import sha256
 // What the couple can type to correct a row. `guests` is for a row that's held back.
 pub type Fact = guests | name | count | events | reply | address
 
-// What a question asks, and the fact that answers it. These names are saved in Ids.
+// What a question asks, and the fact that answers it. These names are saved in Ids, so renaming one
+// would make the couple's saved answers lapse.
 pub table Ask      | fact: Fact? {
   held_row         | :guests
   name             | :name

@@ -4,19 +4,17 @@ part of questions
 pub fn Questions.has_bare_ids(self) -> Bool {
   @answers.any((id, answered) => {
     // These need no anchor to count again if their question comes back.
-    is_idle = @saved_statuses.get(id) == "no longer asked" and answered.is_verdict()
+    is_idle = @saved_statuses.get(id) == "no longer asked" and answered.verdict is not :other
     not id.contains("/") and not is_idle
   })
 }
-
-fn Answered.is_verdict(self) -> Bool { @key() == "ok" or sameness(@key()) is not none }
 
 // The answers that such a question may have been asked under: first each yes or no that the file
 // shows to have counted, and then all of them.
 pub fn Questions.earlier_runs(self) -> List<Questions> {
   var counted = Questions { is_replay: true }, all = Questions { is_replay: true }
   for id, answered in @answers {
-    if sameness(answered.key()) is none or answered.fact() is not none { continue }
+    if answered.verdict is not :yes | :no or answered.fact() is not none { continue }
     all.keep(id, answered)
     if @saved_statuses.get(id) == "answered" { counted.keep(id, answered) }
   }

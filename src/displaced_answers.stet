@@ -39,11 +39,9 @@ fn Questions.has_same_rows(self, answered: Answered) -> Bool {
   })
 }
 
-fn Questions.is_ok(self, id: Str) -> Bool { @answers[id].key() == "ok" }
-
 // An ok stays with a question about the same guests that has the same Meanwhile.
 fn Questions.follow_rewording(edit self, id: Str, anchor: Anchor, related: [Text]) -> Bool {
-  if not @is_ok(id) or anchor.ask.compares() { return false }
+  if @answers[id].verdict is not :ok or anchor.ask.compares() { return false }
   digest = related.first_where(digest => {
     question = @asked[digest]
     question.answer_id is none
@@ -67,13 +65,14 @@ fn Questions.list_answer(edit self, id: Str, anchor: Anchor, related: [Text]) {
     return
   }
 
-  is_understood = @is_ok(id)
+  verdict = @answers[id].verdict
+  is_understood = verdict is :ok
     or @answers[id].fact() is not none
-    or (anchor.ask.compares() and @answers[id].is_verdict())
+    or (anchor.ask.compares() and verdict is :yes | :no)
   if not is_understood { return }
 
   var meanwhile = "The question no longer arises, so this answer changes nothing."
-  if @is_ok(id) and not anchor.ask.compares() and not anchor.ask.has_fixed_wording() {
+  if verdict is :ok and not anchor.ask.compares() and not anchor.ask.has_fixed_wording() {
     for digest in related {
       edit question = @asked[digest]
       if not question.anchor.is_alike(anchor) or question.answer_id is not none { continue }
@@ -90,10 +89,6 @@ fn Questions.list_answer(edit self, id: Str, anchor: Anchor, related: [Text]) {
 pub fn Questions.compared_people(self) -> List<List<Spot>> {
   @answers.filter_map((_, answered) => {
     anchor = try answered.anchor
-    if anchor.ask is :same_person and sameness(answered.key()) is not none {
-      anchor.spots
-    } else {
-      none
-    }
+    if anchor.ask is :same_person and answered.verdict is :yes | :no { anchor.spots } else { none }
   })
 }

@@ -5,6 +5,7 @@ import ./invitation { Terms }
 import ./names { Name }
 import ./words { Count, Unclear, Word }
 
+// A kind's name and `one` go into the Ids of questions, so changing them would lose saved answers.
 pub table Kind | one: Str | many: Str {
   guest        | "guest"  | "guests"
   child        | "child"  | "children"

@@ -6,19 +6,20 @@ import ./anchors { Anchor, Ask, Fact, Mark, Spot, Tag }
 import ./sheet { Record }
 import ./words { Unclear }
 
-// Questions are listed in this order.
-pub table Topic  | label: Str {
-  held_row       | "row held back"
-  list           | "list"
-  same_person    | "same person?"
-  same_places    | "same places?"
-  same_household | "same household?"
-  events         | "events"
-  reading        | "wording"
-  companions     | "companions"
-  reply          | "reply"
-  name           | "name"
-  address        | "address"
+// Questions are listed in this order, under their `label`. `saved_as` is digested into every Id, so
+// changing it would make the couple's saved answers lapse.
+pub table Topic  | label: Str        | saved_as: Str {
+  held_row       | "row held back"   | "held_row"
+  list           | "list"            | "list"
+  same_person    | "same person?"    | "same_person"
+  same_places    | "same places?"    | "same_places"
+  same_household | "same household?" | "same_household"
+  events         | "events"          | "events"
+  wording        | "wording"         | "reading"
+  companions     | "companions"      | "companions"
+  reply          | "reply"           | "reply"
+  name           | "name"            | "name"
+  address        | "address"         | "address"
 }
 
 table topic_of(ask: Ask) -> Topic {
@@ -28,7 +29,7 @@ table topic_of(ask: Ask) -> Topic {
   :same_places                    => :same_places
   :same_household                 => :same_household
   :no_events or :different_events => :events
-  :wording                        => :reading
+  :wording                        => :wording
   :count or :nameless_party or :companions_clash => :companions
   :whose_reply or :replies_disagree or :narrow_reply => :reply
   :name                           => :name
@@ -53,8 +54,18 @@ pub data Question {
   answer_id: Text?,  // The Id that its answer was saved under.
 }
 
+// What an answer says, whichever question it's beside. `other` may be a fact, or just a remark.
+type Verdict = ok | yes | no | other
+
+table verdict_for(key: Str) -> Verdict {
+  "ok"                       => :ok
+  "yes" or "y" or "same"     => :yes
+  "no" or "n" or "different" => :no
+  else                       => :other
+}
+
 // A line of the last run's file that has something in its Answer column.
-data Answered { answer: Text, anchor: Anchor?, question: Text, rows: Text }
+data Answered { answer: Text, verdict: Verdict, anchor: Anchor?, question: Text, rows: Text }
 
 pub type Questions {
   pub readonly asked: Map<Text, Question> = Map(),  // By the digests in their Ids.
@@ -90,6 +101,7 @@ pub fn Questions.with_answers(file: [u8]) -> Questions {
     questions.saved_statuses[id] = cell(record, headings, "Status")
     questions.keep(id, Answered {
       answer,
+      verdict: verdict_for(words.key_of(answer)),
       anchor: anchors.read(id.cut('/').1 else ""),
       question: cell(record, headings, "Question"),
       rows: cell(record, headings, "Rows"),
@@ -140,8 +152,9 @@ pub fn Questions.raise(
   }))
 
   anchor.round = @next_round(anchor)
-  is_ok = @answer_key(digest) == "ok"
-  is_unusable = ask.fact is none and @answer_ids.has(digest) and not is_ok
+  verdict = @verdict_on(digest)
+  is_ok = verdict == :ok
+  is_unusable = ask.fact is none and verdict is some(:yes | :no | :other)
   @asked[digest] = Question {
     id: id_of(digest, anchor),
     anchor,
@@ -196,23 +209,20 @@ fn Comparison.anchor(self) -> Anchor {
 }
 
 pub fn Questions.answer_to(self, comparison: Comparison) -> Bool? {
-  sameness(@answer_key(comparison.digest()))
-}
-
-table sameness(key: Str) -> Bool? {
-  "yes" or "y" or "same"     => true
-  "no" or "n" or "different" => false
-  else                       => none
+  match try @verdict_on(comparison.digest()) {
+    :yes => true
+    :no => false
+    :ok | :other => none
+  }
 }
 
 // An assumption that has any answer but "ok" is open, since the answer may be meant to undo it.
 pub fn Questions.compare(edit self, comparison: Comparison, status: Status, meanwhile: Str) {
   digest = comparison.digest()
   anchor = comparison.anchor()
-  is_disputed = status is :assumed and @answer_ids.has(digest) and @answer_key(digest) != "ok"
-  is_unusable = @answer_ids.has(digest)
-    and sameness(@answer_key(digest)) is none
-    and (is_disputed or status is :open)
+  verdict = @verdict_on(digest)
+  is_disputed = status is :assumed and verdict is some(:yes | :no | :other)
+  is_unusable = verdict is some(:ok | :other) and (is_disputed or status is :open)
   @asked[digest] = Question {
     id: id_of(digest, anchor),
     anchor,
@@ -229,16 +239,14 @@ pub fn Questions.compare(edit self, comparison: Comparison, status: Status, mean
   }
 }
 
-fn Questions.answer_key(self, digest: Str) -> Text {
-  id = @answer_ids.get(digest) else return ""
-  @answers[id].key()
+// Returns none if the question has no answer, or has a fact.
+fn Questions.verdict_on(self, digest: Str) -> Verdict? {
+  @answers[try @answer_ids.get(digest)].verdict
 }
-
-fn Answered.key(self) -> Text { words.key_of(@answer) }
 
 // The order of the parts doesn't count, so neither does the order of the lists.
 fn digest_of(topic: Topic, parts: [Text]) -> Text {
-  "Q{anchors.digest("{topic.name}\n{parts.sorted().join("\n")}", 8)}"
+  "Q{anchors.digest("{topic.saved_as}\n{parts.sorted().join("\n")}", 8)}"
 }
 
 fn id_of(digest: Str, anchor: Anchor) -> Text { "{digest}/{anchor.written()}" }

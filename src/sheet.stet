@@ -5,6 +5,7 @@ import ./events { Events }
 import ./invitation { Event }
 import ./words { Unclear, Word }
 
+// These names go into the Ids of questions, so renaming one would lose saved answers.
 pub table Column | headings: Str {
   guests         | "name|names|guest name|guest names|full name|first name|first names|first|who"
   surname        | "surname|last name|last|family name"

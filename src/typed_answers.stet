@@ -16,7 +16,7 @@ pub data Typed {
 data Use { done: Text? = none, refusal: Text? = none, is_replaced: Bool = false }
 
 fn Answered.fact(self) -> Fact? {
-  if @key() == "ok" { none } else { (try @anchor).ask.fact }
+  if @verdict is :ok { none } else { (try @anchor).ask.fact }
 }
 
 // Facts only count for rows that have been noted.
