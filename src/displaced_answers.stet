@@ -32,9 +32,9 @@ pub fn Questions.list_displaced(edit self) {
 fn Questions.has_same_rows(self, answered: Answered) -> Bool {
   answered.anchor is some(anchor) and anchor.spots.all(spot => {
     if answered.fact() is some(fact) {
-      @is_current(spot, fact)
+      @rows.keeps_fact(fact, spot)
     } else {
-      @rows.get(spot.mark.row)?.mark == spot.mark
+      @rows.keeps_verdict(anchor.ask, spot)
     }
   })
 }

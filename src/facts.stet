@@ -1,11 +1,11 @@
 // Reads the facts that the couple has typed as answers, and corrects a row by them.
 import ./address { Address }
-import ./anchors { Mark }
 import ./events { Events }
 import ./invitation { Terms }
+import ./known_rows { Source }
 import ./names { Name }
 import ./people { Context, Kind }
-import ./questions { Questions, Source, Typed }
+import ./questions { Questions, Typed }
 import ./replies
 import ./rows { Corrections, Row }
 import ./sheet { Column, Line }
@@ -23,16 +23,6 @@ pub fn with_guests(line: Line, text: Str, events: Events) -> Line {
   }
 
   corrected
-}
-
-// With other guests typed for it, a held row is another row, so none of its answers carry over.
-pub fn source_with_guests(source: Source, text: Str) -> Source {
-  identity = "{source.mark.row}\n{text}"
-  Source {
-    ..source,
-    identity,
-    mark: Mark { ..source.mark, row: anchors.digest("guests\n{identity}", 6) },
-  }
 }
 
 pub fn describe_guests(row: Row) -> Text {

@@ -257,7 +257,7 @@ fn name_matches(roll: Roll, answered: [List<Spot>]) -> List<Match> {
   var matched = Set.of(found.map(one => one.pairs[0]))
   named_at = Map.of_pairs(List.filled_by(named.size, at => {
     source = roll.entries[named[at].entry].source
-    (questions.compared_spot(source, roll.position_in_row(named[at].seat)), at)
+    (source.compared_spot(roll.position_in_row(named[at].seat)), at)
   }))
 
   // If two yeses clash, the first counts, and that mustn't depend on the order of questions.csv.

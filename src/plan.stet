@@ -4,12 +4,13 @@ import ./attendance
 import ./events { Events }
 import ./held { Imported }
 import ./invitation { Event, Guest, Mention, is_due, mentions_of }
+import ./known_rows { Source }
 import ./labels { Label }
 import ./names { Name }
 import ./overlap { Overlap }
 import ./parties { Party, heads, invited_count, times_listed }
 import ./people { Kind }
-import ./questions { Questions, Source }
+import ./questions { Questions }
 import ./roll { Entry, Roll }
 import ./sheet { Sheet }
 

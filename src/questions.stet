@@ -2,7 +2,8 @@
 part bare_ids, displaced_answers, typed_answers
 
 import csv
-import ./anchors { Anchor, Ask, Fact, Mark, Spot, Tag }
+import ./anchors { Anchor, Ask, Fact, Spot, Tag }
+import ./known_rows { KnownRows, Source }
 import ./sheet { Record }
 import ./words { Unclear }
 
@@ -38,10 +39,6 @@ table topic_of(ask: Ask) -> Topic {
 
 pub type Status = open | assumed | answered
 
-// The row that a question is about. `identity` has no row number in it, so that an answer stays
-// with its row when a list is sorted or added to.
-pub data Source { place: Text, text: Text, identity: Text, mark: Mark = Mark {} }
-
 // An Id is a digest of the question's wording and rows, and then its anchor.
 pub data Question {
   id: Text,
@@ -69,13 +66,12 @@ data Answered { answer: Text, verdict: Verdict, anchor: Anchor?, question: Text,
 
 pub type Questions {
   pub readonly asked: Map<Text, Question> = Map(),  // By the digests in their Ids.
-  answers: Map<Text, Answered> = Map(),  // By Id.
-  answer_ids: Map<Text, Text> = Map(),  // By the digests in them.
-  fact_ids: Map<Text, List<Text>> = Map(),  // By the marks of their rows.
-  saved_statuses: Map<Text, Text> = Map(),  // By Id.
-  uses: Map<Text, Use> = Map(),  // By Id.
-  rows: Map<Text, Source> = Map(),  // This run's, by their marks.
-  lists: Set<Text> = Set(),  // The marks of those rows' lists.
+  answers: Map<Text, Answered> = Map(),             // By Id.
+  answer_ids: Map<Text, Text> = Map(),              // By the digests in them.
+  fact_ids: Map<Text, List<Text>> = Map(),          // By the marks of their rows.
+  saved_statuses: Map<Text, Text> = Map(),          // By Id.
+  uses: Map<Text, Use> = Map(),                     // By Id.
+  rows: KnownRows = KnownRows(),
   pub readonly is_replay: Bool = false,  // They're asked as they were before Ids had anchors.
 }
 
@@ -196,15 +192,9 @@ fn Comparison.digest(self) -> Text {
   )
 }
 
-// A yes or no outlasts more changes to a row than its mark does, so this goes by its identity.
-pub fn compared_spot(source: Source, subject: Str) -> Spot {
-  mark = Mark { row: anchors.digest(source.identity, 6) }
-  Spot { mark, tags: if subject.is_empty() { [] } else { [Tag { key: subject }] } }
-}
-
 fn Comparison.anchor(self) -> Anchor {
   var anchor = Anchor { ask: @ask, gist: "", spots: [] }
-  anchor.include(List.filled_by(@sources.size, at => compared_spot(@sources[at], @subjects[at])))
+  anchor.include(List.filled_by(@sources.size, at => @sources[at].compared_spot(@subjects[at])))
   anchor
 }
 

@@ -1,12 +1,13 @@
 // Puts the rows of all the lists together, and sets aside those that can't be read.
 import ./address { Address }
-import ./anchors { Mark, Tag }
+import ./anchors { Tag }
 import ./events { Events }
 import ./facts { TypedEvents }
 import ./invitation { Event, Terms }
+import ./known_rows { Sighting, Source }
 import ./names { Name }
 import ./people { Member }
-import ./questions { Questions, Source }
+import ./questions { Questions }
 import ./replies { Reply }
 import ./rows { Row }
 import ./sheet { Line, Sheet, UnreadColumn }
@@ -106,18 +107,22 @@ type Outcome = read(Row) | held(why: Text)
 // It `had_limit` if typed guests have replaced a cell such as "The Lees, dinner only".
 data Reading { list: Text, line: Line, outcome: Outcome, had_limit: Bool = false }
 
+fn Reading.sighting(self) -> Sighting {
+  Sighting { list: @list, line: @line, row: if @outcome is :read(row) { row } else { none } }
+}
+
 pub fn collect(sheets: [Sheet], events: Events, edit questions: Questions) -> Roll {
-  files = told_apart(sheets.map(list => copy file_name(list.name)), sheets.map(list => list.name))
-  for at, list in sheets {
-    ask_about_unread_parts(list, files[at], events, edit questions)
+  identity_of_list = known_rows.list_identities(sheets)
+  for list in sheets {
+    ask_about_unread_parts(list, identity_of_list[list.name], events, edit questions)
   }
 
   var readings = sheets.flat_map(list => {
     list.lines.map(line => Reading { list: list.name, line, outcome: outcome_of(line, events) })
   })
 
-  file_of = Map.of_pairs(List.filled_by(sheets.size, at => (copy sheets[at].name, copy files[at])))
-  var sources = sources_for(readings, file_of)
+  var sources =
+    known_rows.sources_for(readings.map(reading => reading.sighting()), identity_of_list)
 
   // A fact may be about several rows, so they're all noted before any is corrected.
   for at, edit reading in readings {
@@ -141,9 +146,7 @@ fn release(edit reading: Reading, edit source: Source, events: Events, edit ques
   typed_guests = questions.facts_for(source, :guests)
 
   // Even if it can't be used with this run's options, the answers that depend on it haven't lapsed.
-  for typed in typed_guests {
-    questions.note_row(facts.source_with_guests(source, typed.text))
-  }
+  for typed in typed_guests { questions.note_row(source.with_guests(typed.text)) }
 
   (line, row, text) = questions.use_first(typed_guests, typed => {
     corrected = facts.with_guests(reading.line, typed.text, events)
@@ -155,7 +158,7 @@ fn release(edit reading: Reading, edit source: Source, events: Events, edit ques
 
   had_limit = mentions_limit(reading.line.cell(:guests), events)
   reading = Reading { list: reading.list, line, outcome: :read(row), had_limit }
-  source = facts.source_with_guests(source, text)
+  source = source.with_guests(text)
 }
 
 fn Roll.add_list(
@@ -308,67 +311,6 @@ fn is_only_events(text: Str, events: Events) -> Bool {
     or (not rest.is_empty()
       and rest.all(word => word.key is "only" | "day" or events.is_mentioned_in([word])))
 }
-
-// Adds each look's detail to it, where that differs from the detail of another that's alike.
-fn told_apart(looks: [Text], details: [Text]) -> List<Text> {
-  var details_of = Map<Text, Set<Text>>()
-  for at, look in looks { details_of.get_or_insert(look, Set()).add(details[at]) }
-  List.filled_by(looks.size, at => {
-    if details_of[looks[at]].size > 1 { "{looks[at]}\n{details[at]}" } else { looks[at] }
-  })
-}
-
-// Looks that are the same go by their order, and only while their number stays the same.
-fn numbered(looks: [Text]) -> List<Text> {
-  var totals = Map<Text, Int>(), seen = Map<Text, Int>(), found = List<Text>()
-  for look in looks { totals.increment(look) }
-  for look in looks {
-    seen.increment(look)
-    found.push("{look}\n{seen[look]} of {totals[look]}")
-  }
-
-  found
-}
-
-// Rows that look alike are told apart by their list and their other cells.
-fn sources_for(readings: [Reading], file_of: Map<Text, Text>) -> List<Source> {
-  var looks = readings.map(reading => look_of(reading))
-  looks = told_apart(looks, readings.map(reading => reading.list))
-  looks = told_apart(looks, readings.map(reading => reading.line.text_without_replies))
-  looks = told_apart(looks, readings.map(reading => reading.line.text))
-
-  identities = numbered(looks)
-  marks = marks_for(readings, file_of)
-  List.filled_by(readings.size, at => Source {
-    place: "{readings[at].list} row {readings[at].line.number}",
-    text: readings[at].line.text,
-    identity: identities[at],
-    mark: marks[at],
-  })
-}
-
-// A row's replies only count towards its mark if nothing else tells it from another row.
-fn marks_for(readings: [Reading], file_of: Map<Text, Text>) -> List<Mark> {
-  var looks =
-    readings.map(reading => "{file_name(reading.list)}\n{reading.line.placed_cells.join("\n")}")
-  looks = told_apart(looks, readings.map(reading => reading.list))
-  replied = readings.map(reading => copy reading.line.replies.join("\n").trim_end())
-  keys = numbered(told_apart(looks, replied))
-  List.filled_by(readings.size, at => Mark {
-    list: anchors.digest(file_of[readings[at].list], 3),
-    row: anchors.digest(keys[at], 6),
-    replies: anchors.digest(replied[at], 4),
-  })
-}
-
-// A row is still about the same people after its events or its reply have been filled in.
-fn look_of(reading: Reading) -> Text {
-  :read(row) = reading.outcome else return "{file_name(reading.list)}\n{reading.line.text}"
-  members = row.members.map(member => member.name?.full() else member.kind.one)
-  "{file_name(reading.list)}\n{members.join(", ")}\n{row.address?.text else ""}"
-}
-
-fn file_name(path: Str) -> Str { path.cut_last('/').1 else path }
 
 fn ask_about_unread_parts(list: Sheet, identity: Str, events: Events, edit questions: Questions) {
   for line in list.preamble {

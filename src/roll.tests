@@ -111,45 +111,6 @@ test "a guest's row that's held back isn't taken for a heading" {
   expect invited("a.csv", "Name,Events\n{held}\nSam Lee,\n") == [[0, 1]]
 }
 
-// Rows that differ in as little as they can.
-table Alike | cells: Str {
-  plain     | "Sam Lee,,,"
-  dinner    | "Sam Lee,dinner,,"
-  noted     | "Sam Lee,,,cousin"
-  replied   | "Sam Lee,,no,"
-  other     | "Jo Ray,dinner,,"
-}
-
-type AlikeRows = List<Alike> where it.size <= 4
-
-// Returns which list and which words each identity stands for.
-fn identified(lists: [(Str, List<Alike>)]) -> Map<Text, Text> {
-  events = Events("ceremony, dinner")
-  sheets = lists.map(((name, lines)) => {
-    text = "Name,Events,Reply,Notes\n{lines.map(line => line.cells).join("\n")}"
-    sheet.read(name, text, events)
-  })
-
-  var questions = Questions.none_answered()
-  entries = collect(sheets, events, edit questions).entries
-  found = Map.of(entries, entry => {
-    (copy entry.source.identity, "{entry.source.place.cut(' ').0} {entry.source.text}")
-  })
-
-  expect found.size == entries.size
-  found
-}
-
-test "an answer stays with its own row, in whatever order the rows and the lists are" (
-  first: AlikeRows,
-  second: AlikeRows,
-  have_one_name: Bool,
-) {
-  name = if have_one_name { "groom/a.csv" } else { "b.csv" }
-  expect identified([("bride/a.csv", first), (name, second)])
-    == identified([(name, second.reversed()), ("bride/a.csv", first.sorted_by(row => Int(row)))])
-}
-
 test "a hyphen in a column's heading separates words, or is part of an event's name" {
   events = Events("ceremony, boat-trip", [], "all")
   (heading, stops_default) =

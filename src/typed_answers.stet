@@ -20,22 +20,7 @@ fn Answered.fact(self) -> Fact? {
 }
 
 // Facts only count for rows that have been noted.
-pub fn Questions.note_row(edit self, source: Source) {
-  compared = compared_spot(source, "").mark
-  @rows[compared.row] = Source { ..source, mark: compared }
-
-  // This comes second, since a held line of a .txt list has the same key for both.
-  @rows[source.mark.row] = source
-  @lists.add(source.mark.list)
-}
-
-// A typed reply stands in for the reply cells, so it's the only fact that doesn't outlast them.
-fn Questions.is_current(self, spot: Spot, fact: Fact) -> Bool {
-  @rows.get(spot.mark.row) is some(source)
-    // A list's mark changes when another with its file name is added or left out.
-    and (source.mark.list == spot.mark.list or not @lists.has(spot.mark.list))
-    and (fact is not :reply or source.mark.replies == spot.mark.replies)
-}
+pub fn Questions.note_row(edit self, source: Source) { @rows.note(source) }
 
 // It's an answer to a question that asked for this kind of fact about these members of this row.
 // None of the rows that the question quoted has changed, and for a reply, nor have their replies.
@@ -47,7 +32,7 @@ spec fn Questions.was_typed_for(self, typed: Typed, source: Source, fact: Fact) 
   }
 
   is_unchanged = every spot in anchor.spots {
-    @rows.get(spot.mark.row) is some(now)
+    @rows.by_mark.get(spot.mark.row) is some(now)
       and (fact is not :reply or now.mark.replies == spot.mark.replies)
   }
 
@@ -68,7 +53,7 @@ fn Questions.typed_for(self, id: Str, source: Source, fact: Fact) -> Typed? {
 
   answered = try @answers.get(id)
   anchor = try answered.anchor
-  if answered.fact() != fact or not anchor.spots.all(spot => @is_current(spot, fact)) {
+  if answered.fact() != fact or not anchor.spots.all(spot => @rows.keeps_fact(fact, spot)) {
     return none
   }
 
@@ -88,7 +73,7 @@ fn Questions.next_round(self, anchor: Anchor) -> Int {
   fact = anchor.ask.fact else return 0
   var round = 0
   for spot in anchor.spots {
-    source = @rows.get(spot.mark.row) else continue
+    source = @rows.find(anchor.ask, spot) else continue
     for typed in @facts_for(source, fact) {
       is_used = @uses.get(typed.id) is some(use) and use.refusal is none
       if is_used and (typed.tags.is_empty() or typed.tags.any(tag => spot.tags.has(tag))) {
@@ -169,8 +154,14 @@ pub fn Questions.list_facts(edit self) {
 
 // An answer's question, for the rows as they are now.
 fn Questions.restored(self, id: Str, anchor: Anchor, status: Status, meanwhile: Str) -> Question {
-  sources = anchor.spots.map(spot => @rows[spot.mark.row])
-  spots = anchor.spots.map(spot => Spot { ..spot, mark: @rows[spot.mark.row].mark })
+  sources = anchor.spots.map(spot => {
+    copy (@rows.find(anchor.ask, spot) else panic("the answer hasn't lapsed"))
+  })
+
+  spots = List.filled_by(sources.size, at => {
+    Spot { ..anchor.spots[at], mark: sources[at].mark_for(anchor.ask) }
+  })
+
   current = Anchor { ..anchor, spots }
   Question {
     id: id_of(id.cut('/').0, current),
@@ -188,7 +179,7 @@ fn Questions.restored(self, id: Str, anchor: Anchor, status: Status, meanwhile: 
 fn Questions.has_lapsed(self, answered: Answered) -> Bool {
   fact = answered.fact() else return false
   answered.anchor is some(anchor)
-    and anchor.spots.any(spot => @lists.has(spot.mark.list) and not @is_current(spot, fact))
+    and anchor.spots.any(spot => @rows.has_list_of(spot) and not @rows.keeps_fact(fact, spot))
 }
 
 // An Id that no question has, so the fact stays lapsed even if its row changes back.
