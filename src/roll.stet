@@ -10,8 +10,9 @@ import ./people { Member }
 import ./questions { Questions }
 import ./replies { Reply }
 import ./rows { Row }
+import ./sections
 import ./sheet { Line, Sheet, UnreadColumn }
-import ./words { Unclear, Word }
+import ./words { Unclear }
 
 // A row that could be read. Its members are the seats from `first_seat` on.
 pub data Entry {
@@ -156,7 +157,7 @@ fn release(edit reading: Reading, edit source: Source, events: Events, edit ques
     }
   }) else return
 
-  had_limit = mentions_limit(reading.line.cell(:guests), events)
+  had_limit = sections.hints_at_limit(reading.line.cell(:guests), events)
   reading = Reading { list: reading.list, line, outcome: :read(row), had_limit }
   source = source.with_guests(text)
 }
@@ -169,7 +170,7 @@ fn Roll.add_list(
   events: Events,
   edit questions: Questions,
 ) {
-  var is_below_heading = list.preamble.any(line => mentions_limit(line.text, events))
+  var is_below_heading = list.preamble.any(line => sections.hints_at_limit(line.text, events))
   stops_default = list.unread_columns.any(column => is_about_events(column, events))
   for at, reading in readings {
     (line, source) = (reading.line, sources[at])
@@ -194,7 +195,7 @@ fn Roll.add_list(
         }
       }
       :held(why) => {
-        may_be_heading = is_section_heading(line, events)
+        may_be_heading = sections.is_heading_row(line, events)
         if may_be_heading { is_below_heading = true }
         @held.push(Held {
           source,
@@ -242,74 +243,15 @@ fn Roll.add(
 
 fn outcome_of(line: Line, events: Events) -> Outcome {
   row = rows.read(line, events) catch e { return :held(e.why) }
-  if hyphenated_limit(line.cell(:guests), events) is some(word)
-      and is_section_heading(line, events) {
+  if sections.heading_taken_for_name(line, events) is some(word) {
     return :held(names.not_a_name([word]).why)
   }
 
   :read(row)
 }
 
-// Finds a word such as "Dinner-only", which would pass for a name. After a first name, one without
-// "only" is likelier to be a double surname.
-fn hyphenated_limit(cell: Str, events: Events) -> Word? {
-  for at, word in words.split(cell) {
-    if not word.text.contains("-") or may_limit([word], events) { continue }
-    if word.key.split('-').has("only") or (at == 0 and mentions_limit(word.text, events)) {
-      return word
-    }
-  }
-
-  none
-}
-
-// A reply can't hide a heading or make one, but a heading may be typed in a reply column.
-fn is_section_heading(line: Line, events: Events) -> Bool {
-  if not line.text_without_replies.is_empty() {
-    return spellings(line.text_without_replies).any(text => is_only_events(text, events))
-      or spellings(line.first_cell).any(text => is_heading(text, events))
-  }
-
-  line.replies.any(cell => {
-    replies.read(cell, []) is :unclear and spellings(cell).any(text => is_only_events(text, events))
-  })
-}
-
-// A heading's hyphen may separate words, as in "Dinner-only", or be part of an event's name.
-fn spellings(heading: Str) -> List<Text> { [heading, heading.replace("-", " ")] }
-
-fn mentions_limit(heading: Str, events: Events) -> Bool {
-  spellings(heading).any(text => may_limit(words.split(text), events))
-}
-
-fn may_limit(phrase: [Word], events: Events) -> Bool {
-  events.is_mentioned_in(phrase) or phrase.any(word => word.key == "only")
-}
-
 fn is_about_events(column: UnreadColumn, events: Events) -> Bool {
-  mentions_limit(column.heading, events)
-}
-
-// It may limit the events, as "Uni friends - evening" does, and no full name comes before that.
-fn is_heading(text: Str, events: Events) -> Bool {
-  phrase = words.split(text)
-  for at in 1..phrase.size {
-    if phrase[at - 1..at + 1].all(word => names.could_be_in_name(word, true)) {
-      return may_limit(phrase[..at + 1], events)
-    }
-  }
-
-  may_limit(phrase, events)
-}
-
-fn is_only_events(text: Str, events: Events) -> Bool {
-  rest = words.split(text).filter(word => {
-    word.key is not "guests" | "list" | ":" | "-" | "--" | "---" | "*" | "#" | "|" | "(" | ")"
-  })
-
-  events.read(rest) is not none
-    or (not rest.is_empty()
-      and rest.all(word => word.key is "only" | "day" or events.is_mentioned_in([word])))
+  sections.hints_at_limit(column.heading, events)
 }
 
 fn ask_about_unread_parts(list: Sheet, identity: Str, events: Events, edit questions: Questions) {
