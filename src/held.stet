@@ -1,5 +1,6 @@
 // Asks about the rows that were held back. Other rows may have invited their guests even so, and
 // the couple has to know that before they answer ok.
+import ./events { Events }
 import ./names { Name }
 import ./questions { Questions }
 import ./roll { Held }
@@ -8,7 +9,7 @@ import ./words
 // A named guest in the import. `spellings` is their name as each of their rows has it.
 pub data Imported { name: Text, spellings: List<Name>, events: Text, places: Text }
 
-pub fn ask(rows: [Held], imported: [Imported], edit questions: Questions) {
+pub fn ask(rows: [Held], imported: [Imported], events: Events, edit questions: Questions) {
   if rows.is_empty() { return }
   keys_of = imported.map(guest => guest.spellings.filter_map(name => name_keys(name)))
   for row in rows {
@@ -23,7 +24,7 @@ pub fn ask(rows: [Held], imported: [Imported], edit questions: Questions) {
     }
 
     var meanwhile = "Nothing in this row is imported."
-    if row.stops_default {
+    if row.may_be_heading and not events.usual.is_empty() {
       meanwhile += " It may be a heading, so --default isn't used below it."
     }
 

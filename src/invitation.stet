@@ -7,8 +7,8 @@ pub type Event = Size
 pub data Terms {
   invited: List<Event> = [],
   ruled_out: List<Event> = [],  // "Dinner only" rules out the others, but a plain "dinner" doesn't.
-  is_stated: Bool = true,       // False if the row is silent, and `invited` is just the default.
-  stops_default: Bool = false,  // A column that wasn't read may give the person's events.
+  is_stated: Bool = true,  // False if the row is silent, and `invited` is just the default.
+  has_unread_events: Bool = false,  // A column that wasn't read may give the person's events.
 }
 
 // One appearance of a person in a row. Mentions of the same person have the same `person`.
@@ -33,7 +33,7 @@ pub data Guest {
 // someone whose events no row states, or may state in a column that wasn't read.
 pub spec fn is_due(mentions: [Mention], event: Event) -> Bool {
   is_default_off = any mention in mentions {
-    mention.terms.is_stated or mention.terms.stops_default
+    mention.terms.is_stated or mention.terms.has_unread_events
   }
 
   is_given = any mention in mentions {
@@ -55,7 +55,7 @@ fn events_for(mentions: [Mention], event_count: Size) -> List<Event> {
   claim result == due_events(mentions, event_count)
 
   may_use_default =
-    not mentions.any(mention => mention.terms.is_stated or mention.terms.stops_default)
+    not mentions.any(mention => mention.terms.is_stated or mention.terms.has_unread_events)
   var events = List<Event>()
   for event in 0..event_count {
     invariant events == due_events(mentions, event)

@@ -48,7 +48,7 @@ fn make_once(sheets: [Sheet], events: Events, edit questions: Questions) -> Plan
   listed = roll.collect(sheets, events, edit questions)
   same = overlap.find(listed, edit questions)
   made = build(listed, same, events, edit questions)
-  held.ask(listed.held, made.named_guests(events), edit questions)
+  held.ask(listed.held, made.named_guests(events), events, edit questions)
   questions.list_facts()
   questions.list_displaced()
   made
@@ -237,7 +237,7 @@ spec fn is_allowed(listed: Roll, same: Overlap, person: Size, event: Event) -> B
 
 spec fn overrides_no_column(listed: Roll, same: Overlap, person: Size, event: Event) -> Bool {
   has_unread_column = any at, seat in listed.seats {
-    same.person_of.get(at) == person and seat.terms.stops_default
+    same.person_of.get(at) == person and seat.terms.has_unread_events
   }
 
   not has_unread_column or any at, seat in listed.seats {
@@ -456,7 +456,7 @@ fn fullest_name(own_seats: [Size], listed: Roll) -> Name? {
 
 fn describe(guest: Guest, own_seats: [Size], host: Str, listed: Roll) -> Person {
   seats = own_seats.map(at => listed.seats[at])
-  may_use_default = not seats.any(seat => seat.terms.stops_default)
+  may_use_default = not seats.any(seat => seat.terms.has_unread_events)
   Person {
     name: fullest_name(own_seats, listed),
     spellings: seats.filter_map(seat => seat.name),

@@ -1,6 +1,7 @@
 // Puts the rows of all the lists together, and sets aside those that can't be read.
 import ./address { Address }
 import ./anchors { Tag }
+import ./defaults { Defaults }
 import ./events { Events }
 import ./facts { TypedEvents }
 import ./invitation { Event, Terms }
@@ -11,7 +12,8 @@ import ./questions { Questions }
 import ./replies { Reply }
 import ./rows { Row }
 import ./sections
-import ./sheet { Line, Sheet, UnreadColumn }
+import ./sheet { Line, Sheet }
+import ./unread
 import ./words { Unclear }
 
 // A row that could be read. Its members are the seats from `first_seat` on.
@@ -52,9 +54,9 @@ pub data Seat {
 pub data Held {
   source: Source,
   why: Text,
-  home: Text?,          // Its address's key.
-  keys: Set<Text>,      // Its words' keys.
-  stops_default: Bool,  // It may be a heading for the rows below it.
+  home: Text?,           // Its address's key.
+  keys: Set<Text>,       // Its words' keys.
+  may_be_heading: Bool,  // It may limit the events of the rows below it.
 }
 
 pub type Roll {
@@ -115,7 +117,7 @@ fn Reading.sighting(self) -> Sighting {
 pub fn collect(sheets: [Sheet], events: Events, edit questions: Questions) -> Roll {
   identity_of_list = known_rows.list_identities(sheets)
   for list in sheets {
-    ask_about_unread_parts(list, identity_of_list[list.name], events, edit questions)
+    unread.ask(list, identity_of_list[list.name], events, edit questions)
   }
 
   var readings = sheets.flat_map(list => {
@@ -170,53 +172,46 @@ fn Roll.add_list(
   events: Events,
   edit questions: Questions,
 ) {
-  var is_below_heading = list.preamble.any(line => sections.hints_at_limit(line.text, events))
-  stops_default = list.unread_columns.any(column => is_about_events(column, events))
+  var defaults = Defaults(list, events)
   for at, reading in readings {
     (line, source) = (reading.line, sources[at])
     match reading.outcome {
       :read(listed) => {
-        // The default would widen a row with no ticks, or one below a heading such as "Dinner
-        // only".
-        may_use_default =
-          not (stops_default or is_below_heading or reading.had_limit) and line.ticks.is_empty()
-        var silent = Terms { is_stated: false, stops_default }
-        if may_use_default { silent.invited = copy events.usual }
-
         row = facts.correct(line, listed, source, events, edit questions)
         reply_cells = facts.reply_cells(line, row, source, edit questions)
         typed = facts.events_in(row, source, events, edit questions)
 
         // A host's smaller number used to be asked about, and a replay has to find the answer.
         host = if questions.is_replay { none } else { row.host() }
-        @add(source, row, reply_cells, host, silent, typed)
+        listed_terms = defaults.terms_in(line, row, reading.had_limit)
+        @add(source, row, reply_cells, host, listed_terms, typed)
         for doubt in row.doubts {
           questions.raise(:wording, [source], doubt, "Imported as the question says.")
         }
       }
       :held(why) => {
         may_be_heading = sections.is_heading_row(line, events)
-        if may_be_heading { is_below_heading = true }
+        if may_be_heading { defaults.pass_heading() }
         @held.push(Held {
           source,
           why,
           home: address.read(line)?.key,
           keys: Set.of(words.keys(words.split(line.text))),
-          stops_default: not events.usual.is_empty() and may_be_heading,
+          may_be_heading,
         })
       }
     }
   }
 }
 
-// `silent` is for the members to whom the row gives no events.
+// `listed_terms` has each member's events, before any that were `typed`.
 fn Roll.add(
   edit self,
   source: Source,
   row: Row,
   reply_cells: [Text],
   host: Size?,
-  silent: Terms,
+  listed_terms: [Terms],
   typed: Map<Size, TypedEvents>,
 ) {
   proved require if host is some(only) { row.names_only(only) }
@@ -224,12 +219,8 @@ fn Roll.add(
   entry = @entries.size
   reply = replies.read_cells(reply_cells, row.members)
   @entries.push(Entry { source, row, reply_cells, reply, host, first_seat: @seats.size })
-
-  // The default could give a companion more than the guest before them has.
-  var fallback = silent
   for at, member in row.members {
-    if member.terms is not none { fallback.invited = [] }
-    listed = member.terms else row.terms else fallback
+    listed = listed_terms[at]
     @seats.push(Seat {
       entry,
       name: member.name,
@@ -248,32 +239,4 @@ fn outcome_of(line: Line, events: Events) -> Outcome {
   }
 
   :read(row)
-}
-
-fn is_about_events(column: UnreadColumn, events: Events) -> Bool {
-  sections.hints_at_limit(column.heading, events)
-}
-
-fn ask_about_unread_parts(list: Sheet, identity: Str, events: Events, edit questions: Questions) {
-  for line in list.preamble {
-    source = Source { place: "{list.name} row {line.number}", text: line.text, identity }
-    questions.raise(
-      :list,
-      [source],
-      "This row is above the headings. Is it just a title?",
-      "It isn't read.",
-    )
-  }
-
-  for column in list.unread_columns {
-    source = Source { place: list.name, text: "column {column.label()}", identity }
-    text = "The column {column.label()} isn't understood. Does it say who is invited, or to what?"
-    var meanwhile = "It isn't read."
-    if is_about_events(column, events) {
-      meanwhile += " It may be about events, so it stops --default for this list's guests."
-        + " Renaming a heading such as “Dinner choice” lifts this, but answering ok doesn't."
-    }
-
-    questions.raise(:list, [source], text, meanwhile)
-  }
 }

@@ -4,7 +4,7 @@ fn collected(name: Str, text: Str) -> (Roll, Questions) {
   events = Events("ceremony, dinner", [], "all")
   var questions = Questions.none_answered()
   roll = collect([sheet.read(name, text, events)], events, edit questions)
-  held.ask(roll.held, [], edit questions)
+  held.ask(roll.held, [], events, edit questions)
   (roll, questions)
 }
 
