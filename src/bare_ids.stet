@@ -12,7 +12,7 @@ pub fn Questions.has_bare_ids(self) -> Bool {
 // The answers that such a question may have been asked under: first each yes or no that the file
 // shows to have counted, and then all of them.
 pub fn Questions.earlier_runs(self) -> List<Questions> {
-  var counted = Questions { is_replay: true }, all = Questions { is_replay: true }
+  var counted = Questions {}, all = Questions {}
   for id, answered in @answers {
     if answered.verdict is not :yes | :no or answered.fact() is not none { continue }
     all.keep(id, answered)

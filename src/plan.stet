@@ -33,19 +33,24 @@ pub data Plan {
 }
 
 pub fn make(sheets: [Sheet], events: Events, edit questions: Questions) -> Plan {
-  // An Id without an anchor only shows its rows when the question is asked just as it was then.
+  anchor_bare_ids(sheets, events, edit questions)
+  make_from(roll.collect(sheets, events, edit questions), events, edit questions)
+}
+
+// An Id without an anchor only shows its rows when the question is asked just as it was then. So
+// this replays the runs that may have asked it, when a host's smaller number was still asked about.
+fn anchor_bare_ids(sheets: [Sheet], events: Events, edit questions: Questions) {
   for earlier in questions.earlier_runs() {
     if not questions.has_bare_ids() { break }
     var replayed = copy earlier
-    _ = make_once(sheets, events, edit replayed)
+    var listed = roll.collect(sheets, events, edit replayed)
+    listed.forget_hosts()
+    _ = make_from(listed, events, edit replayed)
     questions.adopt_ids(replayed)
   }
-
-  make_once(sheets, events, edit questions)
 }
 
-fn make_once(sheets: [Sheet], events: Events, edit questions: Questions) -> Plan {
-  listed = roll.collect(sheets, events, edit questions)
+fn make_from(listed: Roll, events: Events, edit questions: Questions) -> Plan {
   same = overlap.find(listed, edit questions)
   made = build(listed, same, events, edit questions)
   held.ask(listed.held, made.named_guests(events), events, edit questions)

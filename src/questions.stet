@@ -72,7 +72,6 @@ pub type Questions {
   saved_statuses: Map<Text, Text> = Map(),          // By Id.
   uses: Map<Text, Use> = Map(),                     // By Id.
   rows: KnownRows = KnownRows(),
-  pub readonly is_replay: Bool = false,  // They're asked as they were before Ids had anchors.
 }
 
 pub fn Questions.none_answered() -> Questions { Questions {} }

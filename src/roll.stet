@@ -93,6 +93,11 @@ pub fn Roll.tag(self, seat: Size) -> Tag {
   entry.row.tag(seat - entry.first_seat)
 }
 
+// Leaves every smaller number to be asked about.
+pub fn Roll.forget_hosts(edit self) {
+  for edit entry in @entries { entry.host = none }
+}
+
 // Whether a row that was held back has this entry's address, or the name of one of its members.
 pub fn Roll.may_have_held_row(self, entry: Entry) -> Bool {
   home = entry.row.address?.key
@@ -180,27 +185,27 @@ fn Roll.add_list(
         row = facts.correct(line, listed, source, events, edit questions)
         reply_cells = facts.reply_cells(line, row, source, edit questions)
         typed = facts.events_in(row, source, events, edit questions)
-
-        // A host's smaller number used to be asked about, and a replay has to find the answer.
-        host = if questions.is_replay { none } else { row.host() }
-        listed_terms = defaults.terms_in(line, row, reading.had_limit)
-        @add(source, row, reply_cells, host, listed_terms, typed)
+        @add(source, row, reply_cells, defaults.terms_in(line, row, reading.had_limit), typed)
         for doubt in row.doubts {
           questions.raise(:wording, [source], doubt, "Imported as the question says.")
         }
       }
       :held(why) => {
-        may_be_heading = sections.is_heading_row(line, events)
-        if may_be_heading { defaults.pass_heading() }
-        @held.push(Held {
-          source,
-          why,
-          home: address.read(line)?.key,
-          keys: Set.of(words.keys(words.split(line.text))),
-          may_be_heading,
-        })
+        held = hold_back(line, source, why, events)
+        if held.may_be_heading { defaults.pass_heading() }
+        @held.push(held)
       }
     }
+  }
+}
+
+fn hold_back(line: Line, source: Source, why: Str, events: Events) -> Held {
+  Held {
+    source,
+    why,
+    home: address.read(line)?.key,
+    keys: Set.of(words.keys(words.split(line.text))),
+    may_be_heading: sections.is_heading_row(line, events),
   }
 }
 
@@ -210,14 +215,12 @@ fn Roll.add(
   source: Source,
   row: Row,
   reply_cells: [Text],
-  host: Size?,
   listed_terms: [Terms],
   typed: Map<Size, TypedEvents>,
 ) {
-  proved require if host is some(only) { row.names_only(only) }
-
   entry = @entries.size
   reply = replies.read_cells(reply_cells, row.members)
+  host = row.host()
   @entries.push(Entry { source, row, reply_cells, reply, host, first_seat: @seats.size })
   for at, member in row.members {
     listed = listed_terms[at]
