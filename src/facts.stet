@@ -136,7 +136,7 @@ fn read_count(
   events: Events,
   others: Corrections,
 ) -> (Count, Text) {
-  count = (if words.split(text) is [word] { word.count() } else { none })
+  count = words.sole_count(words.split(text))
     else fail Unclear { why: "“{text}” isn't a number from 0 to 99." }
   var corrections = copy others
   corrections.counts[kind] = count

@@ -143,8 +143,8 @@ fn check_bracketed_numbers(phrase: [Word], context: Context) {
 // Finds "+ 1" or "two", but not "+ 1 child".
 fn bare_number_at_start(phrase: [Word]) -> [Word]? {
   at = if joiner_for((try phrase.first()).key) == :plus { 1 } else { 0 }
-  has_noun = phrase.get(at + 1) is some(next) and noun_for(next.key) is not none
-  if phrase.get(at)?.count() is none or has_noun { none } else { phrase[..at + 1] }
+  quantity = quantity_at_start(phrase[at..])
+  if quantity.is_bare_number() { phrase[..at + quantity.size] } else { none }
 }
 
 // "Sam Lee, friend" may say who Sam is, and "Sam and Jo, 2 adults" how many they are, whereas "Sam
@@ -243,6 +243,19 @@ pub fn noun_for(key: Str) -> Noun? {
   }
 }
 
+// A number, a noun, both or neither, as in "two children". `size` is how many words that takes.
+data Quantity { count: Count? = none, noun: Noun? = none, size: Size = 0 }
+
+fn quantity_at_start(phrase: [Word]) -> Quantity {
+  var quantity = Quantity { count: phrase.first()?.count() }
+  if quantity.count is not none { quantity.size += 1 }
+  if phrase.get(quantity.size) is some(word) { quantity.noun = noun_for(word.key) }
+  if quantity.noun is not none { quantity.size += 1 }
+  quantity
+}
+
+fn Quantity.is_bare_number(self) -> Bool { @count is not none and @noun is none }
+
 data Companions {
   kind: Kind,
   role: Role?,
@@ -254,23 +267,19 @@ data Companions {
 fn read_companions(item: Item) -> Companions? {
   var rest = item.phrase[..]
   if rest[0].key is "a" | "an" | "the" | "his" | "her" | "their" { rest = rest[1..] }
-  count = (try rest.first()).count()
-  if count is not none { rest = rest[1..] }
-
-  var noun = Noun { kind: :guest }, is_bare = true
-  if rest.first() is some(word) and noun_for(word.key) is some(found) {
-    noun = found
-    is_bare = word.key == "plus-one"
-    rest = rest[1..]
-  } else if count is none or item.joiner is not :plus {
+  quantity = quantity_at_start(rest)
+  if quantity.noun is none and not (quantity.is_bare_number() and item.joiner is :plus) {
     return none
   }
 
+  noun = quantity.noun else Noun { kind: :guest }
+  is_bare = quantity.is_bare_number() or rest[quantity.size - 1].key == "plus-one"
+  rest = rest[quantity.size..]
   if rest.size > 1 and rest[0].key is ":" | "-" { rest = rest[1..] }
   Companions {
     kind: noun.kind,
     role: noun.role,
-    count: count else noun.size,
+    count: quantity.count else noun.size,
     is_bare,
     first_name: rest,
   }

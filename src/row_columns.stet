@@ -96,7 +96,7 @@ fn without_roles(members: [Member]) -> List<Member> {
 fn Row.read_total(edit self, cell: Str, written_size: Size) {
   phrase = words.split(cell)
   if is_blank(words.phrase(phrase)) { return }
-  total = (if phrase is [word] { word.count() } else { none })
+  total = words.sole_count(phrase)
     else fail Unclear { why: "Its total, “{cell}”, isn't a number of people." }
   needs_places = @uncounted.any(kind => kind is :child or @members.size == written_size)
   if total < @members.size or (total == @members.size and needs_places) {
@@ -123,7 +123,7 @@ fn Row.read_ticks(edit self, ticks: [Tick], events: Events) -> List<Size> {
     phrase = words.split(tick.text)
     key = words.phrase(phrase)
     if is_blank(key) { continue }
-    is_everyone = phrase is [word] and word.count() == @members.size
+    is_everyone = words.sole_count(phrase) == @members.size
     is_ticked = (if is_everyone { true } else { yes_or_no(key) })
       else fail Unclear { why: "Whom does “{tick.text}” invite to {events.describe(tick.events)}?" }
     if is_ticked { ticked.extend(tick.events) } else { refusals.push(tick.events) }
@@ -172,7 +172,7 @@ fn Row.check_notes(edit self, cell: Str, events: Events) {
 // A number under a heading such as "Meals ordered" may be how many are coming.
 fn Row.check_unread(edit self, cells: [Text]) {
   for cell in cells {
-    if words.split(cell) is [word] and word.count() is some(number) and number < @members.size {
+    if words.sole_count(words.split(cell)) is some(number) and number < @members.size {
       @may_be_fewer = true
     }
   }

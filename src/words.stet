@@ -98,6 +98,11 @@ pub fn Word.count(self) -> Count? {
   Count.of(try @text.trim_suffix(".").parse_digits(10))
 }
 
+// Returns the number if it's all that the phrase says.
+pub fn sole_count(phrase: [Word]) -> Count? {
+  if phrase is [word] { word.count() } else { none }
+}
+
 // Returns "a", "a and b" or "a, b and c".
 pub fn listed(items: [Text]) -> Text {
   last = items.last() else return ""
