@@ -5,6 +5,7 @@ part row_columns
 import ./address { Address }
 import ./anchors { Tag }
 import ./events { Events }
+import ./exclusions
 import ./invitation { Terms }
 import ./likeness
 import ./names { Name }
@@ -66,9 +67,9 @@ pub fn read(line: Line, events: Events, corrections: Corrections = Corrections {
     surname: read_surname(line.cell(:surname), events),
   }
 
-  var row = Row { address: address.read(line) }
-  guest_phrase = row.take_exclusions(guests)
-  groups = row.read_guests(guest_phrase, context)
+  guest_words = exclusions.sift(guests, events)
+  var row = Row { excluded: guest_words.excluded, address: address.read(line) }
+  groups = row.read_guests(guest_words.rest, context)
   written_size = row.members.size
   _ = row.read_companion_column(line.cell(:companion), :guest, context)
   children = row.read_companion_column(line.cell(:children), :child, context)
@@ -78,18 +79,18 @@ pub fn read(line: Line, events: Events, corrections: Corrections = Corrections {
     fail Unclear { why: "It names nobody. Give at least one guest's name." }
   }
 
-  written_events = words.split(line.cell(:events))
-  event_phrase = row.take_exclusions(written_events)
+  event_words = exclusions.sift(words.split(line.cell(:events)), events)
+  row.excluded.extend(event_words.excluded)
   bracketed = copy row.members
-  row.read_events(event_phrase, events)
+  row.read_events(event_words.rest, events)
   crossed = row.read_ticks(line.ticks, events)
   for group in groups { row.settle_brackets(group, bracketed, events) }
   row.share_rulings(crossed)
   row.check_consistent()
 
   // A held row's ok lapses if its reason changes, so a new check belongs after the older ones.
-  check_exclusions(guests, events)
-  check_exclusions(written_events, events)
+  guest_words.check()
+  event_words.check()
   row.check_children_are_extra(children, corrections)
   for at, name in corrections.names {
     edit member = row.members[at]
@@ -106,69 +107,6 @@ fn Row.add_counted(edit self, kind: Kind, count: Count) {
   @uncounted.retain(other => other != kind)
   for _ in 0..count { @members.push(Member { name: none, kind }) }
   @counted_size += count
-}
-
-// Notes remarks such as "no children", and returns the phrase without them.
-fn Row.take_exclusions(edit self, phrase: [Word]) -> List<Word> {
-  var rest = List<Word>(), at = 0
-  while at < phrase.size {
-    (kind, size) = exclusion_at_start(phrase[at..]) else {
-      rest.push(phrase[at])
-      at += 1
-      continue
-    }
-
-    @excluded.push(kind)
-    at += size
-    if rest.last()?.key == "(" and phrase.get(at)?.key == ")" {
-      _ = rest.pop()
-      at += 1
-    }
-
-    while rest.last() is some(word) and word.key is "," | "-" | "and" | "but" { _ = rest.pop() }
-  }
-
-  rest
-}
-
-// Returns who is excluded, and how many words say so.
-fn exclusion_at_start(phrase: [Word]) -> (Kind, Size)? {
-  [first, second, ..] = phrase else return none
-  if first.key == "adults" and second.key == "only" { return (:child, 2) }
-  if first.key is not "no" | "without" { return none }
-  if second.key is "+" | "plus" and phrase.get(2)?.count() == 1 { return (:guest, 3) }
-  ((try people.noun_for(second.key)).kind, 2)
-}
-
-// Fails if taking a remark out would leave the guests with its events, or with its "except".
-fn check_exclusions(phrase: [Word], events: Events) {
-  for at in 0..phrase.size {
-    (_, size) = exclusion_at_start(phrase[at..]) else continue
-    after = phrase[at + size..]
-    follows_except = phrase[..at].last_where(word => word.is_alphabetic())?.key == "except"
-    if follows_except or runs_into_event(after, events) or starts_with_exception(after) {
-      fail Unclear {
-        why: "Is {words.quote(phrase[at..at + size])} only for some events?"
-          + " Give the guests' own events first, and end with those words.",
-      }
-    }
-  }
-}
-
-// In "no children for the ceremony", the event isn't the guests' own.
-fn runs_into_event(phrase: [Word], events: Events) -> Bool {
-  clause = phrase[..phrase.find_where(word => word.key is "," | ";") else phrase.size]
-
-  // "All" has no event's name in it, but reads as events.
-  events.is_mentioned_in(clause) or clause.any(word => events.read([word]) is not none)
-}
-
-// In "no children, except for the ceremony", the exception may be the children's. But "no children,
-// but no plus one" is just two remarks.
-fn starts_with_exception(phrase: [Word]) -> Bool {
-  at = phrase.find_where(word => word.is_alphabetic() and word.key is not "and" | "plus")
-    else return false
-  phrase[at].key is "except" | "but" | "not" and exclusion_at_start(phrase[at + 1..]) is none
 }
 
 // The positions of the members who are written between two semicolons.
