@@ -43,6 +43,12 @@ pub data People {
   bare_count: Int = 0,         // How many may be adults or children, as in "+ 2".
 }
 
+pub fn People.include(edit self, others: People) {
+  @members.extend(others.members)
+  @uncounted.extend(others.uncounted)
+  @bare_count += others.bare_count
+}
+
 pub data Context {
   events: read Events,
   has_capitals: Bool,

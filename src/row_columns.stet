@@ -27,18 +27,17 @@ table yes_or_no(key: Str) -> Bool? {
 
 fn is_blank(key: Str) -> Bool { key is "" | "-" | "n / a" }
 
-// The cell of a "Plus one" or "Children" column may say yes or no, how many, or who. It returns
-// those whom the cell has, even if the row had them already.
-fn Row.read_companion_column(edit self, cell: Str, kind: Kind, context: Context) -> People {
-  phrase = words.split(cell)
-  key = words.phrase(phrase)
-  if is_blank(key) { return People {} }
-  if yes_or_no(key) == false {
-    @excluded.push(kind)
-    return People {}
-  }
+// A cell of a "Plus one" or "Children" column. It may say yes or no, how many, or who.
+// It has no `people` if it's blank or says no.
+data CompanionCell { text: Str, kind: Kind, says_no: Bool = false, people: People? = none }
 
-  found = if yes_or_no(key) == true {
+fn read_companion_cell(text: Str, kind: Kind, context: Context) -> CompanionCell {
+  phrase = words.split(text)
+  key = words.phrase(phrase)
+  if is_blank(key) { return CompanionCell { text, kind } }
+  if yes_or_no(key) == false { return CompanionCell { text, kind, says_no: true } }
+
+  var found = if yes_or_no(key) == true {
     people.read(words.split(if kind is :child { "children" } else { "guest" }), context)
   } else {
     // A partner needn't have the row's surname, but children are taken to.
@@ -51,11 +50,21 @@ fn Row.read_companion_column(edit self, cell: Str, kind: Kind, context: Context)
     people.read(words.split("+") + phrase, own)
   }
 
-  members =
-    found.members.map(member => if kind is :child { Member { ..member, kind } } else { member })
+  if kind is :child {
+    for edit member in found.members { member.kind = :child }
+  }
+
+  CompanionCell { text, kind, people: found }
+}
+
+fn Row.add_companions(edit self, cell: CompanionCell) {
+  kind = cell.kind
+  if cell.says_no { @excluded.push(kind) }
+  found = cell.people else return
+  members = found.members
   already = @members.filter(member => member.is_companion(kind))
   if without_roles(already) == without_roles(members) and not members.is_empty() {
-    return found  // The row says the same thing twice.
+    return  // The row says the same thing twice.
   }
 
   // Beyond one guest, or one couple, the names may already include those whom the column counts.
@@ -63,7 +72,9 @@ fn Row.read_companion_column(edit self, cell: Str, kind: Kind, context: Context)
   may_repeat = members.any(member => member.name is none)
     and named > if kind is :child { 2 } else { 1 }
   if not already.is_empty() or may_repeat {
-    fail Unclear { why: "Does “{cell}” add {kind.many}, or count some who are listed already?" }
+    fail Unclear {
+      why: "Does “{cell.text}” add {kind.many}, or count some who are listed already?",
+    }
   }
 
   @members.extend(members)
@@ -71,19 +82,21 @@ fn Row.read_companion_column(edit self, cell: Str, kind: Kind, context: Context)
   // A Children column has all of "and kids", but a partner needn't be all of "and family".
   if kind is :child { @uncounted.retain(other => other != kind) }
   @uncounted.extend(found.uncounted)
-  found
 }
 
 // The "+ 2" in "Sam and Jo + 2" may be the children in the column, unless there are more than two.
 // A number that's typed for the column's "yes" counts as if the column had it.
-fn Row.check_children_are_extra(self, column: People, corrections: Corrections) {
+fn check_children_are_extra(guests: People, cell: CompanionCell, corrections: Corrections) {
+  column = cell.people else return
   var children = column.members.size
   for kind, count in corrections.counts {
     if column.uncounted.has(kind) { children += count }
   }
 
-  if 0 < children <= @bare_count {
-    fail Unclear { why: "Does its “+ {@bare_count}” include the children in their own column?" }
+  if 0 < children <= guests.bare_count {
+    fail Unclear {
+      why: "Does its “+ {guests.bare_count}” include the children in their own column?",
+    }
   }
 }
 
@@ -138,42 +151,9 @@ fn Row.read_ticks(edit self, ticks: [Tick], events: Events) -> List<Size> {
 
   crossed = refusals.flat_map(refused => refused.filter(event => not ticked.has(event)))
   if not ticked.is_empty() or not crossed.is_empty() {
-    @state(Terms { invited: events.all().filter(event => ticked.has(event)), ruled_out: crossed })
+    invited = events.all().filter(event => ticked.has(event))
+    state(edit @terms, Terms { invited, ruled_out: crossed })
   }
 
   crossed
-}
-
-// A note never changes an invitation, so the couple hears of one that may be meant to.
-fn Row.check_notes(edit self, cell: Str, events: Events) {
-  phrase = words.split(cell)
-  may_matter = events.is_mentioned_in(phrase) or phrase.any(word => {
-    word.count() is not none
-      or (people.noun_for(word.key) is not none and word.key is not "friend" | "friends" | "family")
-      or word.key is "?" | "+" | "only" | "no" | "not" | "maybe" | "if" | "can't" | "cannot"
-        | "won't" | "don't" | "invite" | "invited" | "bring" | "bringing" | "coming" | "declined"
-        | "rsvp"
-  })
-
-  if may_matter {
-    @doubts.push("The note “{cell}” wasn't acted on. Does it change the invitation?")
-    @may_be_fewer = true
-  }
-
-  // "Jo is away" leaves the invitation as it is, so only the reply is asked about.
-  keys = words.whole_keys(cell)
-  if @members.any(
-    member => member.has_name(name => name.first_name_key() is some(key) and keys.has(key))
-  ) {
-    @may_be_fewer = true
-  }
-}
-
-// A number under a heading such as "Meals ordered" may be how many are coming.
-fn Row.check_unread(edit self, cells: [Text]) {
-  for cell in cells {
-    if words.sole_count(words.split(cell)) is some(number) and number < @members.size {
-      @may_be_fewer = true
-    }
-  }
 }

@@ -1,6 +1,6 @@
 // Reads a whole row: who is in it, and what it invites each of them to. A row that can't be read
 // without guessing fails as a whole.
-part row_columns
+part row_guests, row_columns, row_flags
 
 import ./address { Address }
 import ./anchors { Tag }
@@ -19,7 +19,6 @@ pub data Row {
   terms: Terms? = none,        // For the members who have none of their own.
   uncounted: List<Kind> = [],  // As in "and kids".
   excluded: List<Kind> = [],   // As in "no kids".
-  bare_count: Int = 0,         // How many of the guests' cell are just a number, as in "+ 2".
   address: Address? = none,
   doubts: List<Text> = [],     // Readings that are likely, but that the couple should check.
   may_be_fewer: Bool = false,  // A note or an unread cell may say that not everyone is coming.
@@ -55,107 +54,70 @@ pub fn Row.host(self) -> Size? {
 // What the couple has typed about a row's members. `names` goes by their positions.
 pub data Corrections { counts: Map<Kind, Count> = Map(), names: Map<Size, Name> = Map() }
 
+// A row is held back for its first fault, and an ok to that lapses if the reason changes. So these
+// steps have to stay in their order, and a new check belongs after the others.
 pub fn read(line: Line, events: Events, corrections: Corrections = Corrections {}) -> Row {
   if line.overflows {
     fail Unclear { why: "It has more cells than there are headings. Is a comma out of place?" }
   }
 
-  guests = words.split(line.cell(:guests))
+  written = words.split(line.cell(:guests))
   context = Context {
     events,
-    has_capitals: guests.any(word => word.has_capital()),
+    has_capitals: written.any(word => word.has_capital()),
     surname: read_surname(line.cell(:surname), events),
   }
 
-  guest_words = exclusions.sift(guests, events)
-  var row = Row { excluded: guest_words.excluded, address: address.read(line) }
-  groups = row.read_guests(guest_words.rest, context)
-  written_size = row.members.size
-  _ = row.read_companion_column(line.cell(:companion), :guest, context)
-  children = row.read_companion_column(line.cell(:children), :child, context)
+  // Who is in it.
+  guest_words = exclusions.sift(written, events)
+  guests = read_guest_cell(guest_words.rest, context)
+  written_size = guests.people.members.size
+  var row = Row {
+    members: guests.people.members,
+    terms: guests.terms,
+    uncounted: guests.people.uncounted,
+    excluded: guest_words.excluded,
+    address: address.read(line),
+  }
+
+  row.add_companions(read_companion_cell(line.cell(:companion), :guest, context))
+  children = read_companion_cell(line.cell(:children), :child, context)
+  row.add_companions(children)
   row.read_total(line.cell(:total), written_size)
   for kind, count in corrections.counts { row.add_counted(kind, count) }
-  if row.members.all(member => member.name is none) {
-    fail Unclear { why: "It names nobody. Give at least one guest's name." }
-  }
+  row.check_names_someone()
 
+  // What each is invited to.
   event_words = exclusions.sift(words.split(line.cell(:events)), events)
   row.excluded.extend(event_words.excluded)
-  bracketed = copy row.members
   row.read_events(event_words.rest, events)
   crossed = row.read_ticks(line.ticks, events)
-  for group in groups { row.settle_brackets(group, bracketed, events) }
+  for group in guests.open_groups { row.settle_brackets(group, guests.people.members, events) }
   row.share_rulings(crossed)
-  row.check_consistent()
 
-  // A held row's ok lapses if its reason changes, so a new check belongs after the older ones.
+  // These change nothing, but may hold the row back.
+  row.check_consistent()
   guest_words.check()
   event_words.check()
-  row.check_children_are_extra(children, corrections)
-  for at, name in corrections.names {
-    edit member = row.members[at]
-    member.replaced_name = replace(edit member.name, name)
-  }
+  check_children_are_extra(guests.people, children, corrections)
 
-  row.check_repeats(written_size)
-  row.check_notes(line.cell(:notes), events)
-  row.check_unread(line.unread)
+  // These never hold it back.
+  for at, name in corrections.names { row.rename(at, name) }
+  row.flag_repeats(written_size)
+  row.flag_notes(line.cell(:notes), events)
+  row.flag_unread_numbers(line.unread)
   row
+}
+
+fn Row.rename(edit self, at: Size, name: Name) {
+  edit member = @members[at]
+  member.replaced_name = replace(edit member.name, name)
 }
 
 fn Row.add_counted(edit self, kind: Kind, count: Count) {
   @uncounted.retain(other => other != kind)
   for _ in 0..count { @members.push(Member { name: none, kind }) }
   @counted_size += count
-}
-
-// The positions of the members who are written between two semicolons.
-data Group { start: Size, end: Size }
-
-// Semicolons separate groups, each of which may end with its own events. It returns the other
-// groups, in which a bracket may be meant for more than one guest.
-fn Row.read_guests(edit self, phrase: [Word], context: Context) -> List<Group> {
-  var open_groups = List<Group>()
-  groups = phrase.split_where(word => word.key == ";").filter(group => not group.is_empty())
-  for group in groups {
-    if context.events.read(group) is some(terms) {
-      @state(terms)
-      continue
-    }
-
-    (guests, terms) = cut_events(group, context.events)
-    start = @members.size
-    has_own_events = terms is not none or guests.any(word => word.key == "(")
-    found = people.read(guests, context, may_describe: start > 0 and not has_own_events)
-    if @may_have_listed(found) {
-      fail Unclear {
-        why: "Does {words.quote(guests)} add to the guests before it, or mean some of them again?",
-      }
-    }
-
-    @uncounted.extend(found.uncounted)
-    @bare_count += found.bare_count
-    @members.extend(found.members)
-    if terms is none {
-      open_groups.push(Group { start, end: @members.size })
-    } else if groups.size == 1 and terms is some(for_all) {
-      @state(for_all)
-    } else if not found.uncounted.is_empty() {
-      // If a column counted them, they'd have the row's events in place of the group's.
-      fail Unclear { why: "{words.quote(guests)} doesn't say how many people it means." }
-    } else {
-      for edit member in @members[start..] { member.terms = own_or_shared(member.terms, terms) }
-    }
-  }
-
-  open_groups
-}
-
-// Whether a group names nobody, and has a kind of companion that an earlier group has too.
-fn Row.may_have_listed(self, group: People) -> Bool {
-  kinds = group.members.map(member => member.kind) + group.uncounted
-  group.members.all(member => member.name is none)
-    and kinds.any(kind => @members.any(member => member.is_companion(kind)))
 }
 
 // In "Sam and Jo (dinner only)", the bracket is for Jo alone if the row gives Sam other events, and
@@ -179,32 +141,6 @@ fn Row.settle_brackets(edit self, group: Group, written: [Member], events: Event
   }
 }
 
-// Events after a comma, a dash or a colon are for the whole group. With nothing before them, as in
-// "Sam plus one dinner only", they may be for the last guest alone, so they're put in brackets.
-fn cut_events(group: [Word], events: Events) -> (List<Word>, Terms?) {
-  for at in 1..group.size {
-    word = group[at]
-    if word.key is "," | "-" | ":" {
-      if events.read(group[at + 1..]) is some(terms) { return (group[..at], terms) }
-    } else if word.key is not "and" | "&" | "+" | "plus"
-        and (word.is_lower_case() or group[group.size - 1].key == "only")
-        and events.read(group[at..]) is not none {
-      check_not_surname(group[..at], group[at..], events)
-      return (group[..at] + words.split("(") + group[at..] + words.split(")"), none)
-    }
-  }
-
-  (group, none)
-}
-
-// "Day" may be Ann's surname in "Ann Day, evening only", but not in "Ann Day only" or "Ann day".
-fn check_not_surname(guests: [Word], rest: [Word], events: Events) {
-  event = events.name_at_start(rest) else return
-  is_set_apart = rest.get(event.size)?.key == "only"
-    or (rest[0].is_lower_case() and guests.last()?.is_lower_case() == false)
-  if not is_set_apart and people.ends_with_name(guests) { fail surname_or_event(event) }
-}
-
 fn surname_or_event(event: [Word]) -> Unclear {
   Unclear {
     why: "Is {words.quote(event)} a surname or an event? Put a comma before an event, or square"
@@ -212,11 +148,11 @@ fn surname_or_event(event: [Word]) -> Unclear {
   }
 }
 
-// Sets the row's events. A row may give them twice, if it agrees with itself.
-fn Row.state(edit self, terms: Terms) {
-  earlier = @terms else Terms { invited: terms.invited }
+// Sets a row's events. It may give them twice, if it agrees with itself.
+fn state(edit stated: Terms?, terms: Terms) {
+  earlier = stated else Terms { invited: terms.invited }
   if earlier.invited != terms.invited { fail contradiction() }
-  @terms = Terms { invited: terms.invited, ruled_out: earlier.ruled_out + terms.ruled_out }
+  stated = Terms { invited: terms.invited, ruled_out: earlier.ruled_out + terms.ruled_out }
 }
 
 // A guest's own events replace those that they'd share with others. If they only repeat them, as in
@@ -252,7 +188,7 @@ fn Row.read_events(edit self, phrase: [Word], events: Events) {
 
     (subject, terms) = cut_subject(clause, events) else fail unclear
     if subject.is_empty() {
-      @state(terms)
+      state(edit @terms, terms)
       continue
     }
 
@@ -305,22 +241,9 @@ fn cut_subject(clause: [Word], events: Events) -> (List<Word>, Terms)? {
   none
 }
 
-// Two members of a row are never merged, so the couple hears of two that may be one person. Those
-// from `written_size` on are from other columns, where a nickname may be a repeat too.
-fn Row.check_repeats(edit self, written_size: Size) {
-  for second in 0..@members.size {
-    b = @members[second].name else continue
-    for first in 0..second {
-      a = @members[first].name else continue
-      is_suspect = first < written_size <= second or words.key_of(a.given) == words.key_of(b.given)
-      if is_suspect and likeness.may_be_repeat(a, b) {
-        // Typing a name doesn't reword this, so it keeps its answer.
-        listed = [@members[first].replaced_name else a, @members[second].replaced_name else b]
-        @doubts.push_unique(
-          "“{listed[0].full()}” and “{listed[1].full()}” were taken for two people. Is that right?"
-        )
-      }
-    }
+fn Row.check_names_someone(self) {
+  if @members.all(member => member.name is none) {
+    fail Unclear { why: "It names nobody. Give at least one guest's name." }
   }
 }
 
