@@ -4,7 +4,7 @@ part bare_ids, displaced_answers, typed_answers
 import csv
 import ./anchors { Anchor, Ask, Fact, Spot, Tag }
 import ./known_rows { KnownRows, Source }
-import ./sheet { Record }
+import ./records { Record }
 import ./words { Unclear }
 
 // Questions are listed in this order, under their `label`. `saved_as` is digested into every Id, so
@@ -77,15 +77,15 @@ pub type Questions {
 pub fn Questions.none_answered() -> Questions { Questions {} }
 
 pub fn Questions.with_answers(file: [u8]) -> Questions {
-  text = sheet.decode(file)
-  records = sheet.records(text, sheet.separator_for(text, cells => are_headings(cells)))
-  headings = records.first()?.cells else []
+  text = records.decode(file)
+  lines = records.read(text, cells => if are_headings(cells) { :sure } else { :no }).rows
+  headings = lines.first()?.cells else []
   if not are_headings(headings) {
     fail Unclear { why: "It needs its “Id” and “Answer” columns. Restore them, or move it away." }
   }
 
   var questions = Questions {}
-  for record in records[1..] {
+  for record in lines[1..] {
     id = cell(record, headings, "Id")
     answer = cell(record, headings, "Answer")
     if answer.is_empty() { continue }

@@ -1,5 +1,6 @@
 import ./events { Events }
 import ./plan
+import ./sheet
 
 fn ask(edit questions: Questions, place: Str = "a.csv row 2", text: Str = "Sam") {
   questions.raise(:name, [Source { place, text, identity: "Sam" }], "Surname?", "Imported.")

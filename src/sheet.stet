@@ -1,8 +1,8 @@
 // Turns a family's file into lines of cells, and works out what its columns are for.
-import csv
 import unicode
 import ./events { Events }
 import ./invitation { Event }
+import ./records { Fit, Record, Table }
 import ./words { Unclear, Word }
 
 // These names go into the Ids of questions, so renaming one would lose saved answers.
@@ -68,7 +68,7 @@ pub data Sheet {
 // A .txt file with no tabs between words has a row on each line. Anything else is a table with
 // headings.
 pub fn read(name: Str, bytes: [u8], events: Events) -> Sheet {
-  text = decode(bytes)
+  text = records.decode(bytes)
   written = text.replace("\r\n", "\n").replace("\r", "\n")
   has_cells = written.lines().any(line => unicode.trim(line).contains("\t"))
   if not name.lower_ascii().ends_with(".txt") or has_cells { return read_table(name, text, events) }
@@ -97,44 +97,10 @@ pub fn plain_line(number: Size, text: Str) -> Line {
   line
 }
 
-pub fn decode(bytes: [u8]) -> Str {
-  if bytes.utf8() is some(text) and not bytes.has(0) { return text.trim_prefix("\u{feff}") }
-  fail Unclear { why: "It isn't UTF-8 text. Save it from the spreadsheet as “CSV UTF-8”." }
-}
-
-pub data Record { number: Size, cells: List<Text> }
-
-// Returns the rows that aren't blank, with their cells trimmed.
-pub fn records(text: Str, separator: csv.Separator) -> List<Record> {
-  leniency = csv.Leniency { quotes: :allow_bare, trim_around_quotes: true, allow_lone_cr: true }
-  repaired = csv.repair(text, separator, leniency)
-  var reader = csv.reader(repaired, separator), found = List<Record>()
-  while reader.next() catch e {
-    fail Unclear { why: "On line {e.line}, {e.kind.message()}." }
-  } {
-    cells = reader.row.map(cell => copy unicode.trim(cell))
-    if cells.any(cell => not cell.is_empty()) {
-      found.push(Record { number: reader.row_number, cells })
-    }
-  }
-
-  found
-}
-
-// A spreadsheet only quotes a cell for its own separator, so cells of several lines with commas or
-// semicolons in them can mislead the guess. It's overruled if it doesn't find the headings.
-pub fn separator_for(text: Str, are_headings: fn([Text]) -> Bool) -> csv.Separator {
-  find_separator(text, are_headings) else csv.guess_separator(text)
-}
-
-fn find_separator(text: Str, are_headings: fn([Text]) -> Bool) -> csv.Separator? {
-  candidates: List<csv.Separator> = [csv.guess_separator(text), ',', ';', '\t']
-  for separator in candidates {
-    rows = records(text, separator) catch _ { continue }
-    if rows.any(row => are_headings(row.cells)) { return separator }
-  }
-
-  none
+// A title such as "Guests" passes for a heading with any separator, so only fuller ones are sure.
+fn fit_of(cells: [Text], events: Events) -> Fit {
+  if not are_list_headings(cells, events) { return :no }
+  if are_full_headings(cells, events) { :sure } else { :possible }
 }
 
 fn are_list_headings(cells: [Text], events: Events) -> Bool {
@@ -168,13 +134,8 @@ fn find_headings(rows: [Record], events: Events) -> Size? {
   top + 1 + fuller
 }
 
-fn Record.filled_count(self) -> Int { @cells.count(cell => not cell.is_empty()) }
-
 fn read_table(name: Str, text: Str, events: Events) -> Sheet {
-  // A title such as "Guests" passes for a heading with any separator, so fuller ones come first.
-  separator = find_separator(text, cells => are_full_headings(cells, events))
-    else separator_for(text, cells => are_list_headings(cells, events))
-  rows = records(text, separator)
+  Table { separator, rows } = records.read(text, cells => fit_of(cells, events))
   top = find_headings(rows, events) else fail Unclear {
     why: "It needs a row of headings, such as “Guests, Events, Address, Reply”."
       + " A list without headings has to be a .txt file, with no tabs between its words.",
