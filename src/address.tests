@@ -1,4 +1,6 @@
-fn key_for(text: Str, column: sheet.Column = :street) -> Text? {
+import ./columns
+
+fn key_for(text: Str, column: columns.Column = :street) -> Text? {
   var line = Line { number: 1, text, text_without_replies: text }
   line.cells[column] = text
   (try read(line)).key

@@ -1,5 +1,6 @@
 // Reads the facts that the couple has typed as answers, and corrects a row by them.
 import ./address { Address }
+import ./columns { Column }
 import ./events { Events }
 import ./invitation { Terms }
 import ./known_rows { Source }
@@ -8,7 +9,7 @@ import ./people { Context, Kind }
 import ./questions { Questions, Typed }
 import ./replies
 import ./rows { Corrections, Row }
-import ./sheet { Column, Line }
+import ./sheet { Line }
 import ./words { Count, Unclear }
 
 // Returns a held row's line with the typed guests in place of its own.

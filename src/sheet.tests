@@ -54,7 +54,7 @@ fn guests_and_events(found: Sheet) -> List<Text> {
 }
 
 test "no title changes how the table below it is read" {
-  title = each(weak_guest_headings + ["Names", "Who", "Our side"])
+  title = each(columns.weak_guest_headings + ["Names", "Who", "Our side"])
   (name, separator) = each(("a.csv", ","), ("a.csv", ";"), ("a.txt", "\t"))
   text = "{title}{each("", ",")}\n{each("Name", "Guests")},Events\nSam Lee,dinner\n"
   found = sheet(text.replace(",", separator), name)
