@@ -1,6 +1,7 @@
 // These tests compare what's recorded for generated rows with what their cells were written to
 // mean.
 import ./events { Events }
+import ./helpers { mark_for, marks_in, settle_children }
 import ./labels
 import ./parties
 import ./plan
@@ -50,14 +51,6 @@ fn Family.written(self) -> Text {
 }
 
 fn Family.has_host(self) -> Bool { @adults == 1 and @has_child }
-
-fn mark_for(attends: Bool?) -> Text {
-  match attends {
-    some(true) => "y"
-    some(false) => "n"
-    none => "-"
-  }
-}
 
 // What a cell that's in words says of each member, as y, n or -.
 fn Cell.marks(self, family: Family) -> Text? {
@@ -110,7 +103,7 @@ fn recorded(family: Family, columns: [(Text, Text)]) -> Recorded {
   var asked = Questions.none_answered()
   made = plan.make([sheet.read("a.csv", text, events)], events, edit asked)
   Recorded {
-    marks: made.people.keys().map(person => mark_for(made.attends.get(person))).join(""),
+    marks: marks_in(made),
     questions: asked.asked.values().filter(one => one.topic is :reply).map(one => one.text),
   }
 }
@@ -299,26 +292,17 @@ fn recorded_for_lees(rows: [LeeRow], extra: Extra) -> (Map<Text, Text>, Int) {
     sheet.read("{is_second}.csv", "Guests,Events,Address,RSVP\n{lines.join("")}{last}", events)
   })
 
-  var answers = "Id,Answer\n"
-  loop {
-    var asked = Questions.with_answers(answers)
-    made = plan.make(sheets, events, edit asked)
-    open = asked.asked.values().filter(one => one.status is :open)
-    about_child = open.filter(one => one.topic is :same_places)
-    for one in about_child {
-      answers += "{one.id},{if one.text.starts_with("Is ") { "no" } else { "yes" }}\n"
-    }
+  (made, asked) = settle_children(sheets, events)
+  marks = made.people.map((number, person) => {
+    (copy (person.name?.given else "child"), mark_for(made.attends.get(number)))
+  })
 
-    if not about_child.is_empty() { continue }
-    marks = made.people.map((number, person) => {
-      (copy (person.name?.given else "child"), mark_for(made.attends.get(number)))
-    })
-
-    return (
-      Map.of_pairs(marks.filter(pair => pair.1 != "-")),
-      open.count(one => one.topic is :reply and one.rows.contains("Lee")),
-    )
-  }
+  (
+    Map.of_pairs(marks.filter(pair => pair.1 != "-")),
+    asked.asked.count(
+      (_, one) => one.status is :open and one.topic is :reply and one.rows.contains("Lee")
+    ),
+  )
 }
 
 // The Replies section of NOTES.md, for one household. It also says whether anything is asked.

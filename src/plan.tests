@@ -1,3 +1,4 @@
+import ./helpers
 import ./questions { Topic }
 
 data Outcome { plan: Plan, questions: Questions }
@@ -152,16 +153,7 @@ test "companions who are uncounted, ruled out elsewhere or in a party alone are 
   expect planned(["Sam Lee + baby|all; baby ceremony only"]).open(:companions) == 1
 }
 
-// Shows each guest's recorded reply as y, n or -.
-fn Outcome.replies(self) -> Text {
-  @plan.people.keys()
-    .map(person => match @plan.attends.get(person) {
-      some(true) => "y"
-      some(false) => "n"
-      none => "-"
-    })
-    .join("")
-}
+fn Outcome.replies(self) -> Text { helpers.marks_in(@plan) }
 
 test "a reply for two is recorded for a household of two" {
   outcome = planned(["Sam and Jo Lee|||2", "Sam and Jo Lee"])

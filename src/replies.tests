@@ -1,3 +1,4 @@
+import ./helpers { mark_for }
 import ./names { Name }
 
 // Shows what's recorded for Sam, Jo and two children, as y, n or -.
@@ -12,11 +13,7 @@ fn recorded(text: Str) -> Text {
   senders = Senders { row_size: 4, has_unnamed: true, may_be_fewer: false, household_size: 4 }
   answers = assign(read(text, members), senders) else return "ask"
   [0, 1, 2, 3]
-    .map(at => match answers.first_where(answer => answer.member == at)?.attends {
-      some(true) => "y"
-      some(false) => "n"
-      none => "-"
-    })
+    .map(at => mark_for(answers.first_where(answer => answer.member == at)?.attends))
     .join("")
 }
 

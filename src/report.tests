@@ -1,4 +1,5 @@
 // These tests compare the finished files with what generated lists were written to mean.
+import ./helpers
 import ./sheet
 
 type Family = lee | ray
@@ -67,25 +68,14 @@ fn TrueRow.written(self) -> Text {
   "{guests},{offers},1 {@family.name} Road,{@reply.map(heads => "{heads}") else ""}\n"
 }
 
-// Runs the lists again and again, for a couple who answer truthfully about their unnamed children.
+// The plan once the couple has answered truthfully about their unnamed children.
 fn settled(rows: [TrueRow], events: Events) -> Plan {
   sheets = [false, true].map(is_second => {
     lines = rows.filter(row => row.is_on_second_list == is_second).map(row => row.written())
     sheet.read("{is_second}.csv", "Guests,Events,Address,Reply\n{lines.join("")}", events)
   })
 
-  var answers = "Id,Answer\n"
-  loop {
-    var questions = Questions.with_answers(answers)
-    made = plan.make(sheets, events, edit questions)
-    open = questions.asked.values()
-      .filter(asked => asked.status is :open and asked.topic is :same_places)
-    if open.is_empty() { return made }
-    for asked in open {
-      expect not answers.contains(asked.id)
-      answers += "{asked.id},{if asked.text.starts_with("Is ") { "no" } else { "yes" }}\n"
-    }
-  }
+  helpers.settle_children(sheets, events).0
 }
 
 // Returns "name, events, reply" for each member of a family who is invited to anything.
