@@ -1,5 +1,5 @@
 // These tests type answers into questions.csv, as the couple would, and run the lists again.
-import csv
+import ./helpers { ImportLine, QuestionLine }
 import ./plan
 import ./report
 import ./sheet
@@ -9,9 +9,9 @@ type Couple {
   lists: List<List<Text>>,
   headings: Text = "Guests|Events|Address|Reply",  // A .txt list may have none.
   usual: Text? = none,
-  file: Text = ".csv",          // What follows a list's number in its path.
-  grid: List<List<Text>> = [],  // The lines of questions.csv, below its headings.
-  imported: List<List<Text>> = [],
+  file: Text = ".csv",  // What follows a list's number in its path.
+  asked: List<QuestionLine> = [],
+  imported: List<ImportLine> = [],
   labels: List<Text> = [],
 }
 
@@ -27,30 +27,21 @@ fn Couple.run(edit self) {
     sheet.read("{at}{@file}", "{@headings}\n{@lists[at].join("\n")}".replace("|", "\t"), events)
   })
 
-  var out = csv.Writer.for_people(',')
-  out.write_row(["Status", "About", "Question", "Answer", "Meanwhile", "Rows", "Id"])
-  for line in @grid { out.write_row(line) }
-  var asked = Questions.with_answers(out.take_text())
+  var asked = Questions.with_answers(helpers.questions_file(@asked))
   made = plan.make(sheets, events, edit asked)
-  @grid = csv.rows(asked.file(), ',')[1..]
-  @imported = csv.rows(report.import_file(made, events), ',')[1..]
-  @labels = csv.rows(report.labels_file(made), ',')[1..].map(line => line[1..].join("|"))
+  @asked = helpers.question_lines(asked.file())
+  @imported = helpers.import_lines(report.import_file(made, events))
+  @labels = helpers.label_lines(report.labels_file(made))
+    .map(label => "{label.addressee}|{label.address}|{label.check}")
 }
 
-// Finds the one question that has these words, and is still asked.
-fn Couple.find(self, fragment: Str) -> Size {
-  [at] = List.filled_by(@grid.size, at => at).filter(at => {
-    @grid[at][0] != "no longer asked" and @grid[at][2].contains(fragment)
-  }) else panic("one question should have “{fragment}”: {@grid}")
-
-  at
-}
+fn Couple.find(self, fragment: Str) -> Size { helpers.find_question(@asked, fragment) }
 
 // Types the answers together, and runs the command.
 fn Couple.answer(edit self, answers: [(Str, Str)]) {
   for (fragment, answer) in answers {
     at = @find(fragment)
-    @grid[at][3] = answer
+    @asked[at].answer = answer
   }
 
   @run()
@@ -61,25 +52,19 @@ fn Couple.change(edit self, lists: [List<Text>]) {
   @run()
 }
 
-fn Couple.status(self, fragment: Str) -> Text { @grid[@find(fragment)][0] }
+fn Couple.status(self, fragment: Str) -> Text { @asked[@find(fragment)].status }
 
-fn Couple.meanwhile(self, fragment: Str) -> Text { @grid[@find(fragment)][4] }
+fn Couple.meanwhile(self, fragment: Str) -> Text { @asked[@find(fragment)].meanwhile }
 
-fn Couple.open(self) -> List<Text> { @grid.filter(line => line[0] == "open").map(line => line[1]) }
-
-fn Couple.lapsed(self) -> List<Text> {
-  @grid.filter(line => line[0] == "no longer asked").map(line => line[3]).sorted()
+fn Couple.open(self) -> List<Text> {
+  @asked.filter(line => line.status == "open").map(line => line.about)
 }
+
+fn Couple.lapsed(self) -> List<Text> { helpers.lapsed_answers(@asked) }
 
 // Shows each guest's name, the initials of their events, and any reply.
 fn Couple.guests(self) -> Text {
-  @imported
-    .map(line => {
-      name = if line[7].is_empty() { line[2..6].join(" ") } else { line[6] }
-      ticks = "{if line[8] == "yes" { "c" } else { "" }}{if line[9] == "yes" { "d" } else { "" }}"
-      "{name} {ticks} {line[10]}".words().map(word => copy word).join(" ")
-    })
-    .join(", ")
+  @imported.map(line => copy "{line.who()} {line.initials()} {line.reply}".trim()).join(", ")
 }
 
 test "a typed name replaces one guest's whole name, until it's cleared" {
@@ -90,7 +75,7 @@ test "a typed name replaces one guest's whole name, until it's cleared" {
   expect couple.meanwhile("“Uncle Jo”") == "Their name is now “Dr Joe Lee”."
 
   couple.answer([("“Uncle Jo”", "")])
-  expect couple.grid == started(couple.lists).grid and couple.guests() == "Sam cd, Uncle Jo cd"
+  expect couple.asked == started(couple.lists).asked and couple.guests() == "Sam cd, Uncle Jo cd"
 }
 
 test "the row's other cells can use a guest's listed name or their typed one" {
@@ -124,7 +109,7 @@ test "an answer that isn't one full name is kept, with the reason" {
   )
   couple.answer([("“Grandma”", typed)])
   expect couple.guests() == "Grandma cd" and couple.open() == ["name"]
-  expect couple.grid[0][3] == typed
+  expect couple.asked[0].answer == typed
   expect couple.meanwhile("“Grandma”").starts_with("Your answer wasn't used. ")
 }
 
@@ -137,8 +122,8 @@ test "one name isn't given to two guests who share a question" {
 test "events aren't given to two namesakes who are each one of the other's places" {
   var couple = started([["Grandma + 1|all|12 Elm St", "Grandma + 1|dinner|12 Elm St"]])
   couple.answer([("same person", "no")])
-  for edit line in couple.grid {
-    if line[2].starts_with("Is Grandma") { line[3] = "yes" }
+  for edit line in couple.asked {
+    if line.text.starts_with("Is Grandma") { line.answer = "yes" }
   }
 
   couple.run()
@@ -458,7 +443,7 @@ test "an ok stays with a question that other answers reword, and when they're cl
     ("full name", "Jim Moss"),
     ("How many", "2"),
   ])
-  expect couple.open() == [] and couple.lapsed() == [] and couple.grid.size == 4
+  expect couple.open() == [] and couple.lapsed() == [] and couple.asked.size == 4
   expect couple.status("address for Jim Moss and 2 children") == "answered"
 
   couple.answer([("full name", ""), ("How many", "")])
@@ -521,17 +506,17 @@ test "a yes that a typed name led to counts after another name is typed" {
 
 test "which of two clashing yeses counts doesn't depend on the order of the file" {
   var couple = started([["Sam|all", "Sam|dinner", "Sam|ceremony"]])
-  for edit line in couple.grid {
-    is_about_last = line[5].contains("row 4")
-    if line[1] == "same person?" {
-      line[3] = if is_about_last { "yes" } else { "no" }
+  for edit line in couple.asked {
+    is_about_last = line.rows.contains("row 4")
+    if line.about == "same person?" {
+      line.answer = if is_about_last { "yes" } else { "no" }
     }
 
-    if line[1] == "name" and is_about_last { line[3] = "Edna Fox" }
+    if line.about == "name" and is_about_last { line.answer = "Edna Fox" }
   }
 
   var reversed = copy couple
-  reversed.grid.reverse()
+  reversed.asked.reverse()
   couple.run()
   reversed.run()
   expect couple.guests() == "Edna Fox cd, Sam d" and reversed.guests() == couple.guests()
@@ -598,21 +583,21 @@ fn drafted(drafts: [Draft]) -> Couple {
 }
 
 // The drafts that a line of questions.csv quotes.
-fn quoted_drafts(line: [Text]) -> List<Size> {
-  line[5].lines().map(row => Size(row.cut_last(' ').1?.to_int() else panic("it ends in its Id")))
+fn quoted_drafts(line: QuestionLine) -> List<Size> {
+  line.rows.lines().map(row => Size(row.cut_last(' ').1?.to_int() else panic("it ends in its Id")))
 }
 
 // The facts that a question can take.
-fn facts_for(line: [Text]) -> List<Text> {
-  match line[1] {
+fn facts_for(line: QuestionLine) -> List<Text> {
+  match line.about {
     // It stands for two guests with one name.
-    "events" if line[2].ends_with("[Change the list, or answer ok.]") => []
+    "events" if line.text.ends_with("[Change the list, or answer ok.]") => []
     "row held back" => ["Sam", "Edna Fox"]
     "name" => ["Sam Lee", "Edna Fox", "Dr Pat Ray"]
     "events" => ["all", "ceremony", "dinner only"]
     "address" => ["12 Elm St", "3 Oak Rd"]
-    "companions" if line[2].starts_with("How many") => ["2"]
-    "reply" if line[2].starts_with("Whom") => ["all", "no"]
+    "companions" if line.text.starts_with("How many") => ["2"]
+    "reply" if line.text.starts_with("Whom") => ["all", "no"]
     else => []
   }
 }
@@ -624,14 +609,14 @@ type Rounds = List<[u8?; 6]> where it.size <= 3
 fn Couple.type_some(
   edit self,
   picks: [u8?],
-  choices: fn([Text]) -> List<Text>,
-) -> List<List<Text>> {
-  var typed = List<List<Text>>(), at = 0
-  for edit line in @grid {
+  choices: fn(QuestionLine) -> List<Text>,
+) -> List<QuestionLine> {
+  var typed = List<QuestionLine>(), at = 0
+  for edit line in @asked {
     answers = choices(line)
-    if not line[3].is_empty() or answers.is_empty() { continue }
+    if not line.answer.is_empty() or answers.is_empty() { continue }
     if picks[at % picks.size] is some(pick) {
-      line[3] = answers[Int(pick) % answers.size]
+      line.answer = answers[Int(pick) % answers.size]
       typed.push(line)
     }
 
@@ -661,14 +646,14 @@ fn Corrected.written(self) -> Text {
   "{written.join("; ")}||{@address}|{@reply}"
 }
 
-fn Corrected.take_answer(edit self, line: [Text]) {
-  match line[1] {
-    "row held back" | "name" => @name = line[3]
+fn Corrected.take_answer(edit self, line: QuestionLine) {
+  match line.about {
+    "row held back" | "name" => @name = line.answer
     "companions" => @kid_count = 2
-    "events" if line[2].contains("unnamed") => @kids_events = line[3]
-    "events" => @own_events = line[3]
-    "address" => @address = line[3]
-    else => @reply = line[3]
+    "events" if line.text.contains("unnamed") => @kids_events = line.answer
+    "events" => @own_events = line.answer
+    "address" => @address = line.answer
+    else => @reply = line.answer
   }
 }
 
@@ -689,38 +674,40 @@ test "typing facts gives the same guests as correcting the lists" (drafts: Draft
 
     expected = started(lists_of(drafts, at => by_hand[at].written()))
     expect couple.guests() == expected.guests()
-    expect couple.imported.map(line => copy line[..2])
-      == expected.imported.map(line => copy line[..2])
+    expect couple.imported.map(line => (copy line.party, copy line.household))
+      == expected.imported.map(line => (copy line.party, copy line.household))
   }
 }
 
-fn any_answers_for(line: [Text]) -> List<Text> {
-  if line[1].ends_with("?") { ["yes", "no"] } else { facts_for(line) + ["ok"] }
+fn any_answers_for(line: QuestionLine) -> List<Text> {
+  if line.about.ends_with("?") { ["yes", "no"] } else { facts_for(line) + ["ok"] }
 }
+
+fn in_order(lines: [QuestionLine]) -> List<QuestionLine> { lines.sorted_by(line => "{line}") }
 
 test "no answer lapses while the lists stay the same" (drafts: Drafts, rounds: Rounds) {
   var couple = drafted(drafts), typed_count = 0
   for picks in rounds {
     typed_count += couple.type_some(picks, line => any_answers_for(line)).size
     expect couple.lapsed() == []
-    expect couple.grid.count(line => not line[3].is_empty()) == typed_count
+    expect couple.asked.count(line => not line.answer.is_empty()) == typed_count
 
     // Only a yes that clashes with other answers is left open.
-    expect couple.grid.all(line => line[0] == "answered" or line[3] is "" | "yes")
+    expect couple.asked.all(line => line.status == "answered" or line.answer is "" | "yes")
   }
 
   var again = copy couple
   again.run()
-  expect again.grid.sorted() == couple.grid.sorted() and again.imported == couple.imported
+  expect in_order(again.asked) == in_order(couple.asked) and again.imported == couple.imported
 
-  for edit line in again.grid { line[3] = "" }
+  for edit line in again.asked { line.answer = "" }
   again.run()
   expect again == drafted(drafts)
 }
 
 test "answers count the same under Ids without anchors" (drafts: Drafts, picks: [u8?; 6]) {
   var couple = drafted(drafts), older = drafted(drafts)
-  for edit line in older.grid { line[6] = copy line[6].cut('/').0 }
+  for edit line in older.asked { line.id = copy line.id.cut('/').0 }
   _ = couple.type_some(picks, line => any_answers_for(line))
   _ = older.type_some(picks, line => any_answers_for(line))
   expect older == couple
@@ -736,10 +723,11 @@ test "an answer that can't be used changes nothing in the import or the labels" 
   var couple = drafted(drafts)
   for round in rounds { _ = couple.type_some(round, line => any_answers_for(line)) }
   before = copy couple
-  typed = couple.type_some(picks, line => if line[0] == "answered" { [] } else { unusable })
+  typed = couple.type_some(picks, line => if line.status == "answered" { [] } else { unusable })
   expect couple.imported == before.imported and couple.labels == before.labels
-  expect couple.grid.count(line => line[0] == "open" and line[4].starts_with("Your answer wasn't"))
-    == typed.size
+  expect couple.asked.count(
+    line => line.status == "open" and line.meanwhile.starts_with("Your answer wasn't")
+  ) == typed.size
 }
 
 // How a row differs in a family's new copy of its list.
@@ -769,23 +757,23 @@ test "a new copy of the lists keeps just the facts whose rows are unchanged" (
   couple.change(lists)
 
   lapsed = typed.filter(line => quoted_drafts(line).any(at => {
-    said = if line[1] == "reply" { drafts[at].said } else { edited[at].said }
+    said = if line.about == "reply" { drafts[at].said } else { edited[at].said }
     edited[at] != Draft { ..drafts[at], said }
   }))
 
-  expect couple.lapsed() == lapsed.map(line => line[3]).sorted()
+  expect couple.lapsed() == lapsed.map(line => line.answer).sorted()
 
   // Those that have lapsed might as well have been cleared.
   var cleared = copy couple
-  cleared.grid.retain(line => line[0] != "no longer asked")
+  cleared.asked.retain(line => not line.has_lapsed())
   cleared.run()
   expect cleared.imported == couple.imported and cleared.labels == couple.labels
 
   // The others are still for the rows that they were typed for.
-  kept = couple.grid.filter(line => line[0] == "answered")
-  expect kept.map(line => (copy line[3], quoted_drafts(line).sorted())).sorted()
+  kept = couple.asked.filter(line => line.status == "answered")
+  expect kept.map(line => (copy line.answer, quoted_drafts(line).sorted())).sorted()
     == typed
       .filter(line => not lapsed.has(line))
-      .map(line => (copy line[3], quoted_drafts(line).sorted()))
+      .map(line => (copy line.answer, quoted_drafts(line).sorted()))
       .sorted()
 }

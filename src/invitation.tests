@@ -1,5 +1,5 @@
-import csv
 import ./events { Events }
+import ./helpers
 import ./plan
 import ./questions { Questions }
 import ./report
@@ -195,10 +195,9 @@ fn imported(lists: [Text], usual: Str? = none) -> Map<Text, Text> {
   sheets = List.filled_by(lists.size, at => sheet.read("{at}.csv", lists[at], events))
   var asked = Questions.none_answered(), found = Map<Text, Text>()
   file = report.import_file(plan.make(sheets, events, edit asked), events)
-  for line in csv.rows(file, ',')[1..] {
-    expect not found.has(line[3])
-    found[line[3]] =
-      [0, 1, 2].filter(at => line[8 + at] == "yes").map(at => "cdp"[at..at + 1]).join("")
+  for line in helpers.import_lines(file) {
+    expect not found.has(line.first_name)
+    found[line.first_name] = line.initials()
   }
 
   found

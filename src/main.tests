@@ -1,8 +1,8 @@
 // These tests run the real main on a simulated machine.
-import csv
 import server/scenarios {
   CommandResult, check_all_or_nothing, check_concurrent, read_file, run_command, write_file,
 }
+import ./helpers
 
 const list = """
   Guests,Events,Address,Reply
@@ -113,9 +113,9 @@ test "a kill, a power loss or a failing disk never loses the answers" with scena
 
 // Shows each household's imported replies as y, n or -.
 fn imported_replies() -> Text {
-  csv.rows(output("import.csv"), ',')[1..]
-    .group_by(line => line[1])
-    .map((_, lines) => { lines.map(line => mark_for(line[10])).join("") })
+  helpers.import_lines(output("import.csv"))
+    .group_by(line => line.household)
+    .map((_, lines) => lines.map(line => line.mark()).join(""))
     .join(" ")
 }
 
@@ -126,13 +126,6 @@ fn replies_to(headings: Str, rows: [Text]) -> (Text, Text) {
   open = ran.stdout.cut_text("may change:\n").1 else ""
   expect ran.exit_code == if open.is_empty() { 0 } else { 1 }
   (imported_replies(), open.lines().map(line => line.trim()).join(", "))
-}
-
-table mark_for(reply: Str) -> Str {
-  "attending" => "y"
-  "declined"  => "n"
-  ""          => "-"
-  else        => "?"
 }
 
 const lees = "\"Sam, Jo, Max and Ella Lee\",dinner only,12 Elm St"
@@ -193,13 +186,12 @@ fn run_on(
 
 // Returns the Meanwhile of the one question that has these words.
 fn meanwhile_of(fragment: Str) -> Text {
-  [line] = csv.rows(output("questions.csv"), ',').filter(cells => cells[2].contains(fragment))
-    else panic("one question should have: {fragment}")
-  line[4]
+  lines = helpers.question_lines(output("questions.csv"))
+  lines[helpers.find_question(lines, fragment)].meanwhile
 }
 
 fn answer_ok_to_all() {
-  answers = csv.rows(output("questions.csv"), ',')[1..].map(cells => "{cells[6]},ok\n")
+  answers = helpers.question_lines(output("questions.csv")).map(line => "{line.id},ok\n")
   write_file("out/questions.csv", "Id,Answer\n{answers.join("")}")
 }
 
@@ -384,17 +376,15 @@ fn save_old_answers(answers: [(Str, Str)]) {
   write_file("out/questions.csv", "Id,Answer\n{lines.join("")}")
 }
 
-// Shows each named guest in the import, with a y or an n for each event.
+// Shows each named guest in the import, with the initials of their events.
 fn imported_names() -> List<Text> {
-  csv.rows(output("import.csv"), ',')[1..]
-    .filter(line => line[7].is_empty())
-    .map(line => "{line[2]} {line[3]} {line[4]}".trim() + " {line[8][..1]}{line[9][..1]}")
+  helpers.import_lines(output("import.csv"))
+    .filter(line => line.is_named())
+    .map(line => "{line.who()} {line.initials()}")
 }
 
 fn lapsed_answers() -> List<Text> {
-  csv.rows(output("questions.csv"), ',')
-    .filter(line => line[0] == "no longer asked")
-    .map(line => line[3])
+  helpers.lapsed_answers(helpers.question_lines(output("questions.csv")))
 }
 
 test "names, numbers, replies and an address can be typed together" with scenarios {
@@ -433,7 +423,7 @@ test "names, numbers, replies and an address can be typed together" with scenari
           """,
       }
 
-    expect imported_names() == ["Sam Lee ny", "Dr Jo Lee ny", "Ann Wu yy", "Bob Fox yy"]
+    expect imported_names() == ["Sam Lee d", "Dr Jo Lee d", "Ann Wu cd", "Bob Fox cd"]
     expect imported_replies() == "yynn yyy -"
     expect output("labels.csv").contains("2 children,\"12 Elm St, Leeds\",\n")
   })
@@ -471,7 +461,7 @@ test "a typed name or address can reveal overlap" with scenarios {
           """,
       }
 
-    expect imported_names() == ["Edna Fox yy", "Tom Ray ny", "Kim Ray yy"]
+    expect imported_names() == ["Edna Fox cd", "Tom Ray d", "Kim Ray cd"]
     expect output("labels.csv").contains("Tom and Kim Ray")
   })
 }
@@ -513,7 +503,7 @@ test "typed events are for one guest" with scenarios {
           """,
       }
 
-    expect imported_names() == ["Sam Lee yy", "Jo Lee ny", "Bob Fox yn"]
+    expect imported_names() == ["Sam Lee cd", "Jo Lee d", "Bob Fox c"]
   })
 }
 
@@ -682,7 +672,7 @@ test "facts count together with a yes, a no and an ok" with scenarios {
           """,
       }
 
-    expect imported_names() == ["Sam Lee yy", "Sam Lee ny", "Robert Fox ny", "Jim Moss yy"]
+    expect imported_names() == ["Sam Lee cd", "Sam Lee d", "Robert Fox d", "Jim Moss cd"]
     expect meanwhile_of("give Robert Fox") == "Invited to dinner." and lapsed_answers() == []
   })
 }
@@ -712,7 +702,7 @@ test "--default doesn't override a column headed “Dinner-only”" with scenari
           """,
       }
 
-    expect imported_names() == ["Bob Fox yy"]
+    expect imported_names() == ["Bob Fox cd"]
   })
 }
 
@@ -1037,7 +1027,7 @@ test "a title isn't taken for the headings below it" with scenarios {
         """,
     }
 
-    expect imported_names() == ["Sam Lee ny", "Bob Fox yn"]
+    expect imported_names() == ["Sam Lee d", "Bob Fox c"]
   })
 }
 
@@ -1077,6 +1067,6 @@ test "a surname that held back a .txt line can be typed in square brackets" with
       "\"[Ann Day], evening only\"",
     )
     _ = run_on([("a.txt", ["Ann Day, evening only"])], events: "day,evening")
-    expect imported_names() == ["Ann Day ny"] and lapsed_answers() == []
+    expect imported_names() == ["Ann Day e"] and lapsed_answers() == []
   })
 }

@@ -1,4 +1,5 @@
 import ./events { Events }
+import ./helpers { column_of }
 import ./plan
 import ./sheet
 
@@ -30,6 +31,11 @@ test "an answer lapses when its row changes, but stays in the file" {
   ask(edit questions, text: "Sam | dinner")
   expect questions.open_count() == 1
   expect Questions.with_answers(questions.file()).answers == questions.answers
+}
+
+test "the file's columns are in the order that the couple reads them in" {
+  expect Questions.none_answered().file()
+    == "\u{feff}Status,About,Question,Answer,Meanwhile,Rows,Id\r\n"
 }
 
 test "a file whose answers would be lost is refused" {
@@ -66,7 +72,8 @@ data Saving {
 // A cell is only quoted if it has to be.
 fn Saving.save(self, grid: [List<Text>]) -> Text {
   separator = if @has_semicolons { ";" } else { "," }
-  body = if @is_sorted { grid[1..].sorted_by(row => copy row[2]) } else { copy grid[1..] }
+  question = column_of(grid[0], "Question")
+  body = if @is_sorted { grid[1..].sorted_by(row => copy row[question]) } else { copy grid[1..] }
   lines = (grid[..1] + body).map(row => {
     first = Int(@first_column) % row.size
     (row[first..] + row[..first])
@@ -103,11 +110,12 @@ test "answers are read back however a spreadsheet saves them" (
   saving: Saving,
 ) {
   var grid = csv.rows(file_after_run(rows, Questions.none_answered()), ',')
+  (answer_at, id_at) = (column_of(grid[0], "Answer"), column_of(grid[0], "Id"))
   var typed = Map<Text, Text>()
   for at in 1..grid.size {
     answer = typings[at % 4].map(scrap => scraps[Int(scrap) % scraps.size]).join("")
-    grid[at][3] = answer
-    if not answer.is_blank() { typed[grid[at][6]] = answer.trim() }
+    grid[at][answer_at] = answer
+    if not answer.is_blank() { typed[grid[at][id_at]] = answer.trim() }
   }
 
   expect Questions.with_answers(saving.save(grid)).typed() == typed
@@ -138,7 +146,8 @@ fn after_old_file(file: Str) -> List<Text> {
 
   var questions = Questions.with_answers(file)
   _ = plan.make(sheets, events, edit questions)
-  csv.rows(questions.file(), ',')[1..].map(line => "{line[0]}: {line[3]} {line[6].contains("/")}")
+  helpers.question_lines(questions.file())
+    .map(line => "{line.status}: {line.answer} {line.id.contains("/")}")
 }
 
 test "an answer under an Id without an anchor still counts, and is given one" {

@@ -1,6 +1,7 @@
 // These tests compare the finished files with what generated lists were written to mean.
 import ./helpers
 import ./sheet
+import ./words
 
 type Family = lee | ray
 type Adult = sam | jo | pat
@@ -119,10 +120,6 @@ fn expected_lines(rows: [TrueRow]) -> List<Text> {
   })
 }
 
-fn ticks_in(line: [Text]) -> Text {
-  [0, 1, 2].filter(at => line[8 + at] == "yes").map(at => ["c", "d", "p"][at]).join("")
-}
-
 test "the files say what the lists meant" (rows: TrueRows) { expect_files_as_meant(rows) }
 
 test "the files say what the lists meant of one adult with children" (rows: TrueRows) {
@@ -132,8 +129,8 @@ test "the files say what the lists meant of one adult with children" (rows: True
 fn expect_files_as_meant(rows: [TrueRow]) {
   events = Events("ceremony, dinner, party")
   made = settled(rows, events)
-  lines = copy csv.rows(import_file(made, events), ',')[1..]
-  labels = copy csv.rows(labels_file(made), ',')[1..]
+  lines = helpers.import_lines(import_file(made, events))
+  labels = helpers.label_lines(labels_file(made))
 
   var everyone = List<Text>(), household_count = 0
   for family in Family.all {
@@ -141,16 +138,18 @@ fn expect_files_as_meant(rows: [TrueRow]) {
     everyone.extend(expected)
     if expected.is_empty() { continue }
     household_count += 1
-    [label] = labels.filter(label => label[2] == "1 {family.name} Road") else panic("one label")
-    found =
-      lines.filter(line => line[1] == label[0]).map(line => "{line[3]} {ticks_in(line)} {line[11]}")
+    [label] =
+      labels.filter(label => label.address == "1 {family.name} Road") else panic("one label")
+    found = lines
+      .filter(line => line.household == label.household)
+      .map(line => "{line.first_name} {line.initials()} {line.reply}")
     expect found.sorted() == expected.sorted()
   }
 
   expect labels.size == household_count and lines.size == everyone.size
   for a in lines {
     for b in lines {
-      expect (a[0] == b[0]) == (a[1] == b[1] and ticks_in(a) == ticks_in(b))
+      expect (a.party == b.party) == (a.household == b.household and a.events == b.events)
     }
   }
 
@@ -184,11 +183,11 @@ test "no row vanishes, whatever is in it" (jumble: Jumble, starts_with_name: Boo
   events = Events("ceremony, dinner", [], "all")
   list = sheet.read("a.tsv", text, events)
   var questions = Questions.none_answered()
-  imported = csv.rows(import_file(plan.make([list], events, edit questions), events), ',')
+  imported = helpers.import_lines(import_file(plan.make([list], events, edit questions), events))
   for at, line in text.lines() {
     if at == 0 or line.is_blank() { continue }
     place = "a.tsv row {at + 1}"
-    expect imported.any(cells => cells[cells.size - 1].contains(place))
+    expect imported.any(guest => guest.listed_in.contains(place))
       or questions.asked.any(
         (_, asked) => asked.topic is :held_row | :events and asked.rows.contains(place)
       )
@@ -267,16 +266,16 @@ test "a held row's question says what the import has for each guest whom it may 
     ((name, lines)) => sheet.read(name, "Guests,Events,Address,Reply\n{lines}", events)
   )
   var questions = Questions.none_answered()
-  lines = copy csv.rows(import_file(plan.make(sheets, events, edit questions), events), ',')[1..]
+  lines = helpers.import_lines(import_file(plan.make(sheets, events, edit questions), events))
   [question] = questions.asked.values().filter(asked => asked.rows.contains("held.csv"))
     else panic("the row has one question")
 
-  named = lines.filter(line => held.words.has(line[3]) and held.words.has(line[4]))
+  named = lines.filter(line => held.words.has(line.first_name) and held.words.has(line.last_name))
   expect question.meanwhile.count("is imported from") == named.size
   for line in named {
-    invited = events.describe(events.all().filter(event => line[8 + event] == "yes"))
+    invited = words.listed(line.events)
     expect question.meanwhile.contains(
-      "{line[3]} {line[4]} is imported from {line[12]}, and invited to {invited}."
+      "{line.who()} is imported from {line.listed_in}, and invited to {invited}."
     )
   }
 }
