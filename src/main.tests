@@ -2,7 +2,7 @@
 import server/scenarios {
   CommandResult, check_all_or_nothing, check_concurrent, read_file, run_command, write_file,
 }
-import ./helpers
+import ./helpers { QuestionLine }
 
 const list = """
   Guests,Events,Address,Reply
@@ -12,15 +12,104 @@ const list = """
 
 const command = "--events ceremony,dinner -o out a.csv"
 
-fn with_tool(scene: fn()) {
+pub fn with_tool(scene: fn()) {
   scenarios.run(main, autostart: false, files: [("a.csv", list), ("b.txt", "Max, all")], scene)
 }
 
-fn output(name: Str) -> Text {
+// Each is a file's name and its lines.
+pub type Files = List<(Text, List<Text>)>
+
+pub fn one_list(rows: [Text], reply_headings: Str = "Reply") -> Files {
+  [("list.csv", ["Guests,Events,Address,{reply_headings}"] + rows)]
+}
+
+pub fn run_on(lists: Files, options: Str = "", events: Str = "ceremony,dinner") -> CommandResult {
+  for (name, lines) in lists { write_file(name, "{lines.join("\n")}\n") }
+  run_command("--events {events} {options} -o out {lists.map(one => one.0).join(" ")}")
+}
+
+// Each is a question's Id and its answer.
+pub fn save_answers(answers: [(Text, Text)]) {
+  lines = answers.map(((id, answer)) => "An earlier question,\"{answer}\",{id}\n")
+  write_file("out/questions.csv", "Question,Answer,Id\n{lines.join("")}")
+}
+
+pub fn answer_ok_to_all() { save_answers(asked().map(line => (copy line.id, copy "ok"))) }
+
+// What a run prints. `heads` has each event's named guests and unnamed places, and `open` the
+// number of open questions on each topic. There are as many parties as households, unless it says.
+pub fn printed(
+  households: Int,
+  heads: [(Int, Int)],
+  open: [(Int, Str)] = [],
+  parties: Int? = none,
+  events: Str = "ceremony,dinner",
+) -> CommandResult {
+  names = events.split(',').list()
+  width = names.map(name => name.size).max() else 0
+  var stdout = "{households.with_noun("household", "households")} in "
+    + "{(parties else households).with_noun("party", "parties")}\n\n"
+    + "{"Event".pad_end(width)}  Named  Unnamed  Headcount\n"
+  for at, (named, unnamed) in heads {
+    stdout += names[at].pad_end(width)
+      + "{named}".pad_start(7)
+      + "{unnamed}".pad_start(9)
+      + "{named + unnamed}".pad_start(11)
+      + "\n"
+  }
+
+  if open.is_empty() {
+    return CommandResult { stdout: "{stdout}\nNo questions are open.\n" }
+  }
+
+  stdout += "\n{open.sum(topic => topic.0).with_noun("question is", "questions are")} open in"
+    + " questions.csv, so these numbers may change:\n"
+  for (count, topic) in open { stdout += "  {count} {topic}\n" }
+  CommandResult { exit_code: 1, stdout }
+}
+
+fn refusal(message: Str) -> CommandResult {
+  CommandResult { exit_code: 2, stderr: "invitations: {message}\n" }
+}
+
+pub fn output(name: Str) -> Text {
   text = read_file("out/{name}") else panic("it was written")
   text.trim_prefix("\u{feff}").replace("\r\n", "\n").trim_end()
 }
 
+// Shows each named guest in the import, with the initials of their events.
+pub fn imported_names() -> List<Text> {
+  helpers.import_lines(output("import.csv"))
+    .filter(line => line.is_named())
+    .map(line => "{line.who()} {line.initials()}")
+}
+
+// Shows each household's imported replies as y, n or -.
+pub fn imported_replies() -> Text {
+  helpers.import_lines(output("import.csv"))
+    .group_by(line => line.household)
+    .map((_, lines) => lines.map(line => line.mark()).join(""))
+    .join(" ")
+}
+
+pub fn asked() -> List<QuestionLine> { helpers.question_lines(output("questions.csv")) }
+
+// Returns the Meanwhile of the one question that has these words.
+pub fn meanwhile_of(fragment: Str) -> Text {
+  lines = asked()
+  lines[helpers.find_question(lines, fragment)].meanwhile
+}
+
+pub fn lapsed_answers() -> List<Text> { helpers.lapsed_answers(asked()) }
+
+pub const lees = "\"Sam, Jo, Max and Ella Lee\",dinner only,12 Elm St"
+pub const foxes = "Bob and Kim Fox,dinner only,4 Mill Lane"
+pub const ann = "Ann Wu,dinner only,9 Hill Rd"
+pub const patels = "Priya and Dev Patel plus two children,dinner only,27 Quay St"
+pub const tom_and_guest = "Tom Ray + 1,all,\"27 Quay St, Hull\""
+pub const bob_and_guest = "Bob Fox + 1,all,\"4 Mill Lane, Ripon\""
+
+// This test spells out the table, which the others leave to `printed`.
 test "a list becomes an import, labels and headcounts" with scenarios {
   with_tool(() => {
     expect run_command(command) == CommandResult {
@@ -65,10 +154,6 @@ test "open questions give exit code 1, until they're answered" with scenarios {
   })
 }
 
-fn refusal(message: Str) -> CommandResult {
-  CommandResult { exit_code: 2, stderr: "invitations: {message}\n" }
-}
-
 test "nothing is written if an input can't be used" with scenarios {
   with_tool(() => {
     write_file("labels.csv", list)
@@ -111,113 +196,66 @@ test "a kill, a power loss or a failing disk never loses the answers" with scena
   })
 }
 
-// Shows each household's imported replies as y, n or -.
-fn imported_replies() -> Text {
-  helpers.import_lines(output("import.csv"))
-    .group_by(line => line.household)
-    .map((_, lines) => lines.map(line => line.mark()).join(""))
-    .join(" ")
-}
-
-// Runs one list. Returns its imported replies, and the open questions.
-fn replies_to(headings: Str, rows: [Text]) -> (Text, Text) {
-  write_file("list.csv", "Guests,Events,Address,{headings}\n{rows.join("\n")}\n")
-  ran = run_command("--events ceremony,dinner -o out list.csv")
-  open = ran.stdout.cut_text("may change:\n").1 else ""
-  expect ran.exit_code == if open.is_empty() { 0 } else { 1 }
-  (imported_replies(), open.lines().map(line => line.trim()).join(", "))
-}
-
-const lees = "\"Sam, Jo, Max and Ella Lee\",dinner only,12 Elm St"
-const foxes = "Bob and Kim Fox,dinner only,4 Mill Lane"
-const ann = "Ann Wu,dinner only,9 Hill Rd"
-const patels = "Priya and Dev Patel plus two children,dinner only,27 Quay St"
-
 test "a yes beside a number is a reply for that many" with scenarios {
   with_tool(() => {
     heading = "{each("Number ", "No. ", "# ", "")}{each("attending", "coming")}"
-    expect replies_to("RSVP,{heading}", ["{lees},yes,2"]) == ("----", "1 reply")
+    alone = run_on(one_list(["{lees},yes,2"], "RSVP,{heading}"))
+    expect alone == printed(1, [(0, 0), (4, 0)], [(1, "reply")]) and imported_replies() == "----"
     expect output("questions.csv").contains("Whom is the reply “yes” and “2” for")
-    expect replies_to("{heading},RSVP", ["{lees},2,yes", "{foxes},2,yes"]) == ("---- yy", "1 reply")
+
+    both = run_on(one_list(["{lees},2,yes", "{foxes},2,yes"], "{heading},RSVP"))
+    expect both == printed(2, [(0, 0), (6, 0)], [(1, "reply")]) and imported_replies() == "---- yy"
   })
 }
 
 test "two reply cells are recorded only if they agree" with scenarios {
   with_tool(() => {
-    expect replies_to("RSVP,# coming", [
-      "{lees},yes,4",
-      "{foxes},no,0",
-      "{ann},,0",
-      "{patels},yes,4",
-    ]) == ("yyyy nn - yyyy", "")
-    expect replies_to("RSVP,No. attending", ["{lees},all,3", "{foxes},no,2", "{ann},yes,0"])
-      == ("---- -- -", "3 reply")
-    expect replies_to("RSVP,Number coming", [
+    agreeing: List<Text> = ["{lees},yes,4", "{foxes},no,0", "{ann},,0", "{patels},yes,4"]
+    expect run_on(one_list(agreeing, "RSVP,# coming")) == printed(4, [(0, 0), (9, 2)])
+    expect imported_replies() == "yyyy nn - yyyy"
+
+    clashing: List<Text> = ["{lees},all,3", "{foxes},no,2", "{ann},yes,0"]
+    expect run_on(one_list(clashing, "RSVP,No. attending"))
+      == printed(3, [(0, 0), (7, 0)], [(3, "reply")])
+    expect imported_replies() == "---- -- -"
+
+    by_name: List<Text> = [
       "{lees},\"Sam and Jo yes, others no\",2",
       "{foxes},Bob only,2",
       "{patels},,4",
-    ]) == ("yynn -- yyyy", "1 reply")
+    ]
+    expect run_on(one_list(by_name, "RSVP,Number coming"))
+      == printed(3, [(0, 0), (8, 2)], [(1, "reply")])
+    expect imported_replies() == "yynn -- yyyy"
   })
 }
 
 test "a plain yes isn't recorded beside a note that's asked about" with scenarios {
   with_tool(() => {
-    expect replies_to("RSVP,Notes", ["{lees},yes,only 2 coming", "{foxes},yes,vegetarian"])
-      == ("---- yy", "1 wording, 1 reply")
+    ran = run_on(one_list(["{lees},yes,only 2 coming", "{foxes},yes,vegetarian"], "RSVP,Notes"))
+    expect ran == printed(2, [(0, 0), (6, 0)], [(1, "wording"), (1, "reply")])
+    expect imported_replies() == "---- yy"
   })
 }
 
 test "a plain yes isn't recorded beside a smaller number that isn't understood" with scenarios {
   with_tool(() => {
-    expect replies_to("RSVP,Meals ordered", ["{lees},yes,2", "{foxes},yes,2", "{patels},all,3"])
-      == ("---- yy yyyy", "1 list, 1 reply")
+    rows: List<Text> = ["{lees},yes,2", "{foxes},yes,2", "{patels},all,3"]
+    expect run_on(one_list(rows, "RSVP,Meals ordered"))
+      == printed(3, [(0, 0), (8, 2)], [(1, "list"), (1, "reply")])
+    expect imported_replies() == "---- yy yyyy"
   })
-}
-
-// Each list is a file's name and its lines.
-fn run_on(
-  lists: [(Str, List<Text>)],
-  options: Str = "",
-  events: Str = "ceremony,dinner",
-) -> CommandResult {
-  for (name, lines) in lists { write_file(name, "{lines.join("\n")}\n") }
-  run_command("--events {events} {options} -o out {lists.map(one => one.0).join(" ")}")
-}
-
-// Returns the Meanwhile of the one question that has these words.
-fn meanwhile_of(fragment: Str) -> Text {
-  lines = helpers.question_lines(output("questions.csv"))
-  lines[helpers.find_question(lines, fragment)].meanwhile
-}
-
-fn answer_ok_to_all() {
-  answers = helpers.question_lines(output("questions.csv")).map(line => "{line.id},ok\n")
-  write_file("out/questions.csv", "Id,Answer\n{answers.join("")}")
 }
 
 test "--default doesn't override a column headed “Evening only”" with scenarios {
   with_tool(() => {
-    lists: List<(Str, List<Text>)> = [
+    lists: Files = [
       ("bride.csv", ["Guests,Evening only,Address", "Ann Wu,x,9 Hill Rd", "Tom Ray,,27 Quay St"]),
       ("groom.csv", ["Guests,Gift,Address", "Bob and Kim Fox,toaster,4 Mill Lane"]),
     ]
 
-    expect run_on(lists, "--default all") == CommandResult {
-      exit_code: 1,
-      stdout: """
-        1 household in 1 party
-
-        Event     Named  Unnamed  Headcount
-        ceremony      2        0          2
-        dinner        2        0          2
-
-        4 questions are open in questions.csv, so these numbers may change:
-          2 list
-          2 events
-
-        """,
-    }
-
+    expect run_on(lists, "--default all")
+      == printed(1, [(2, 0), (2, 0)], [(2, "list"), (2, "events")])
     expect meanwhile_of("“Gift”") == "It isn't read."
     expect meanwhile_of("“Evening only”").contains("stops --default")
     expect meanwhile_of("“Evening only”").contains("Renaming a heading such as “Dinner choice”")
@@ -237,45 +275,36 @@ test "an unticked checkbox under an event doesn't hold its row back" with scenar
     ]
 
     meanings = "--means 'all day=ceremony, dinner' --means evening=dinner"
-    expect run_on([("list.csv", lines)], meanings) == CommandResult {
-      stdout: """
-        2 households in 2 parties
-
-        Event     Named  Unnamed  Headcount
-        ceremony      1        0          1
-        dinner        2        0          2
-
-        No questions are open.
-
-        """,
-    }
-
+    expect run_on([("list.csv", lines)], meanings) == printed(2, [(1, 0), (2, 0)])
     expect imported_replies() == "- y"
   })
 }
 
 test "an unticked checkbox doesn't decline" with scenarios {
   with_tool(() => {
-    tom = "Tom Ray,dinner only,27 Quay St"
-    expect replies_to("RSVP,Number attending", ["{ann},FALSE,0", "{foxes},false,2", "{tom},TRUE,1"])
-      == ("- yy y", "")
+    rows: List<Text> = ["{ann},FALSE,0", "{foxes},false,2", "Tom Ray,dinner only,27 Quay St,TRUE,1"]
+    expect run_on(one_list(rows, "RSVP,Number attending")) == printed(3, [(0, 0), (4, 0)])
+    expect imported_replies() == "- yy y"
   })
 }
 
 test "a plain yes isn't recorded beside a note that names a guest" with scenarios {
   with_tool(() => {
-    expect replies_to("RSVP,Notes", [
+    rows: List<Text> = [
       "{lees},yes,just Sam and Jo",
       "{foxes},yes,kim is away",
       "{ann},yes,Ann is vegetarian",
       "Priya and Dev Patel,dinner only,27 Quay St,yes,driving from Devon",
-    ]) == ("---- -- y yy", "2 reply")
+    ]
+
+    expect run_on(one_list(rows, "RSVP,Notes")) == printed(4, [(0, 0), (9, 0)], [(2, "reply")])
+    expect imported_replies() == "---- -- y yy"
   })
 }
 
 test "one list's “all” isn't recorded while another's “2” is asked about" with scenarios {
   with_tool(() => {
-    lists: List<(Str, List<Text>)> = [
+    lists: Files = [
       ("bride.csv", ["Guests,Events,Address,RSVP", "{lees},all", "{foxes},all", "{ann},yes"]),
       (
         "groom.csv",
@@ -283,7 +312,7 @@ test "one list's “all” isn't recorded while another's “2” is asked about
       ),
     ]
 
-    expect run_on(lists).stdout.ends_with("may change:\n  2 reply\n")
+    expect run_on(lists) == printed(3, [(0, 0), (7, 0)], [(2, "reply")])
     expect imported_replies() == "---- -- y"
     expect meanwhile_of("reply “2”").contains("anyone in this row, even from another row")
 
@@ -299,7 +328,7 @@ test "a reply that's asked about only holds back the guests in its row" with sce
       ("groom.csv", ["Guests,Events,Address,RSVP", "Sam and Jo Lee,dinner only,12 Elm St,1"]),
     ])
 
-    expect ran.stdout.ends_with("may change:\n  1 reply\n") and imported_replies() == "--nn"
+    expect ran == printed(1, [(0, 0), (4, 0)], [(1, "reply")]) and imported_replies() == "--nn"
   })
 }
 
@@ -324,15 +353,14 @@ test "a “#” column that has a number twice is asked about" with scenarios {
       ),
     ])
 
-    expect ran.exit_code == 1 and ran.stdout.ends_with("may change:\n  1 list\n")
-    expect ran.stdout.contains("dinner        5        0          5")
+    expect ran == printed(4, [(0, 0), (5, 0)], [(1, "list")])
     expect output("questions.csv").contains("bride.csv: column “#”")
   })
 }
 
 test "a held row's question names its guests whom another list has invited" with scenarios {
   with_tool(() => {
-    lists: List<(Str, List<Text>)> = [
+    lists: Files = [
       ("bride.csv", ["Guests,Events,Address", "Sam and Jo Lee (tbc),dinner only,12 Elm St"]),
       (
         "groom.csv",
@@ -344,21 +372,7 @@ test "a held row's question names its guests whom another list has invited" with
       ),
     ]
 
-    expect run_on(lists) == CommandResult {
-      exit_code: 1,
-      stdout: """
-        2 households in 2 parties
-
-        Event     Named  Unnamed  Headcount
-        ceremony      2        0          2
-        dinner        3        0          3
-
-        1 question is open in questions.csv, so these numbers may change:
-          1 row held back
-
-        """,
-    }
-
+    expect run_on(lists) == printed(2, [(2, 0), (3, 0)], [(1, "row held back")])
     expect meanwhile_of("“tbc”")
       == "Nothing in this row is imported."
         + " But Sam Lee is imported from groom.csv row 2, and invited to ceremony and dinner."
@@ -370,26 +384,9 @@ test "a held row's question names its guests whom another list has invited" with
   })
 }
 
-// Each is an Id from before Ids had anchors, and its answer.
-fn save_old_answers(answers: [(Str, Str)]) {
-  lines = answers.map(((id, answer)) => "{id},\"{answer}\"\n")
-  write_file("out/questions.csv", "Id,Answer\n{lines.join("")}")
-}
-
-// Shows each named guest in the import, with the initials of their events.
-fn imported_names() -> List<Text> {
-  helpers.import_lines(output("import.csv"))
-    .filter(line => line.is_named())
-    .map(line => "{line.who()} {line.initials()}")
-}
-
-fn lapsed_answers() -> List<Text> {
-  helpers.lapsed_answers(helpers.question_lines(output("questions.csv")))
-}
-
 test "names, numbers, replies and an address can be typed together" with scenarios {
   with_tool(() => {
-    save_old_answers([
+    save_answers([
       ("Q29c80d889667b187", "Sam Lee"),
       ("Qe2728863174692cb", "Dr Jo Lee"),
       ("Q449699d656419dc9", "12 Elm St, Leeds"),
@@ -409,20 +406,7 @@ test "names, numbers, replies and an address can be typed together" with scenari
           "Bob Fox and family,all,\"4 Mill Lane, Ripon\",",
         ],
       ),
-    ])
-      == CommandResult {
-        stdout: """
-          3 households in 3 parties
-
-          Event     Named  Unnamed  Headcount
-          ceremony      2        2          4
-          dinner        4        4          8
-
-          No questions are open.
-
-          """,
-      }
-
+    ]) == printed(3, [(2, 2), (4, 4)])
     expect imported_names() == ["Sam Lee d", "Dr Jo Lee d", "Ann Wu cd", "Bob Fox cd"]
     expect imported_replies() == "yynn yyy -"
     expect output("labels.csv").contains("2 children,\"12 Elm St, Leeds\",\n")
@@ -431,7 +415,7 @@ test "names, numbers, replies and an address can be typed together" with scenari
 
 test "a typed name or address can reveal overlap" with scenarios {
   with_tool(() => {
-    save_old_answers([
+    save_answers([
       ("Qbbb88f0d192f169c", "Edna Fox"),
       ("Qc96a974d137b7982", "4 Mill Lane, Ripon"),
       ("Q6fba5330fcc4f723", "27 Quay St, Hull"),
@@ -447,20 +431,7 @@ test "a typed name or address can reveal overlap" with scenarios {
           "Kim Ray,all,\"27 Quay St, Hull\",",
         ],
       ),
-    ])
-      == CommandResult {
-        stdout: """
-          2 households in 3 parties
-
-          Event     Named  Unnamed  Headcount
-          ceremony      2        0          2
-          dinner        3        0          3
-
-          No questions are open.
-
-          """,
-      }
-
+    ]) == printed(2, [(2, 0), (3, 0)], parties: 3)
     expect imported_names() == ["Edna Fox cd", "Tom Ray d", "Kim Ray cd"]
     expect output("labels.csv").contains("Tom and Kim Ray")
   })
@@ -468,7 +439,7 @@ test "a typed name or address can reveal overlap" with scenarios {
 
 test "typed events are for one guest" with scenarios {
   with_tool(() => {
-    save_old_answers([
+    save_answers([
       ("Qca636e5e48cdb1fd", "all"),
       ("Q91bb1cce8f361404", "dinner only"),
       ("Q8dbed337ce66a9e7", "ceremony"),
@@ -487,29 +458,14 @@ test "typed events are for one guest" with scenarios {
         "groom.csv",
         ["Guests,Events,Address,Reply", "Sam and Jo Lee,dinner only,\"12 Elm St, Leeds\","],
       ),
-    ])
-      == CommandResult {
-        exit_code: 1,
-        stdout: """
-          2 households in 3 parties
-
-          Event     Named  Unnamed  Headcount
-          ceremony      2        0          2
-          dinner        2        0          2
-
-          1 question is open in questions.csv, so these numbers may change:
-            1 events
-
-          """,
-      }
-
+    ]) == printed(2, [(2, 0), (2, 0)], [(1, "events")], parties: 3)
     expect imported_names() == ["Sam Lee cd", "Jo Lee d", "Bob Fox c"]
   })
 }
 
 test "held rows can be answered, and stay so in a new copy of the list" with scenarios {
   with_tool(() => {
-    save_old_answers([
+    save_answers([
       ("Q0e6df7a539597fad", "Raj and Mina Patel + 1"),
       ("Qf5d3e73d2ba2f8ce", "Kofi Mbeki, dinner only"),
       ("Q98883e757fd1472e", "Wendy Hoffman"),
@@ -527,22 +483,7 @@ test "held rows can be answered, and stay so in a new copy of the list" with sce
           "Ann Wu and kids,dinner only,\"9 Hill Rd, York\",",
         ],
       ),
-    ])
-      == CommandResult {
-        exit_code: 1,
-        stdout: """
-          4 households in 4 parties
-
-          Event     Named  Unnamed  Headcount
-          ceremony      3        1          4
-          dinner        5        4          9
-
-          1 question is open in questions.csv, so these numbers may change:
-            1 address
-
-          """,
-      }
-
+    ]) == printed(4, [(3, 1), (5, 4)], [(1, "address")])
     expect imported_replies() == "--- y n ----"
 
     expect run_on([
@@ -557,23 +498,7 @@ test "held rows can be answered, and stay so in a new copy of the list" with sce
           "The Patels,all,\"7 Park Row, Leeds\",all",
         ],
       ),
-    ])
-      == CommandResult {
-        exit_code: 1,
-        stdout: """
-          4 households in 4 parties
-
-          Event     Named  Unnamed  Headcount
-          ceremony      4        1          5
-          dinner        5        4          9
-
-          2 questions are open in questions.csv, so these numbers may change:
-            1 row held back
-            1 address
-
-          """,
-      }
-
+    ]) == printed(4, [(4, 1), (5, 4)], [(1, "row held back"), (1, "address")])
     expect imported_replies() == "nnnn - y yyy"
     expect lapsed_answers() == ["Kofi Mbeki, dinner only"]
   })
@@ -581,7 +506,7 @@ test "held rows can be answered, and stay so in a new copy of the list" with sce
 
 test "answers that can't be used leave their questions open" with scenarios {
   with_tool(() => {
-    save_old_answers([
+    save_answers([
       ("Qff4569ec7dc57b8b", "Edna and Jim Moss"),
       ("Q3e3a54b5b6dbd49d", "ask Mum"),
       ("Q1f6fb52ba1a0353c", "a few"),
@@ -603,25 +528,18 @@ test "answers that can't be used leave their questions open" with scenarios {
         ],
       ),
     ])
-      == CommandResult {
-        exit_code: 1,
-        stdout: """
-          3 households in 3 parties
-
-          Event     Named  Unnamed  Headcount
-          ceremony      2        0          2
-          dinner        4        0          4
-
-          6 questions are open in questions.csv, so these numbers may change:
-            1 row held back
-            1 events
-            1 companions
-            1 reply
-            1 name
-            1 address
-
-          """,
-      }
+      == printed(
+        3,
+        [(2, 0), (4, 0)],
+        [
+          (1, "row held back"),
+          (1, "events"),
+          (1, "companions"),
+          (1, "reply"),
+          (1, "name"),
+          (1, "address"),
+        ],
+      )
 
     expect output("questions.csv").count("Your answer wasn't used.") == 6
   })
@@ -629,7 +547,7 @@ test "answers that can't be used leave their questions open" with scenarios {
 
 test "facts count together with a yes, a no and an ok" with scenarios {
   with_tool(() => {
-    save_old_answers([
+    save_answers([
       ("Qba15d9ce2b45e2e0", "no"),
       ("Q7ac4ffd8540efa57", "Sam Lee"),
       ("Q18d64418106a4787", "yes"),
@@ -656,22 +574,7 @@ test "facts count together with a yes, a no and an ok" with scenarios {
           "Robert Fox,dinner only,\"4 Mill Lane, Ripon\",",
         ],
       ),
-    ])
-      == CommandResult {
-        exit_code: 1,
-        stdout: """
-          3 households in 4 parties
-
-          Event     Named  Unnamed  Headcount
-          ceremony      2        0          2
-          dinner        4        0          4
-
-          1 question is open in questions.csv, so these numbers may change:
-            1 events
-
-          """,
-      }
-
+    ]) == printed(3, [(2, 0), (4, 0)], [(1, "events")], parties: 4)
     expect imported_names() == ["Sam Lee cd", "Sam Lee d", "Robert Fox d", "Jim Moss cd"]
     expect meanwhile_of("give Robert Fox") == "Invited to dinner." and lapsed_answers() == []
   })
@@ -685,63 +588,20 @@ test "--default doesn't override a column headed “Dinner-only”" with scenari
         ("groom.csv", ["Guests,Address", "Bob Fox,\"4 Mill Lane, Ripon\""]),
       ],
       "--default all",
-    )
-      == CommandResult {
-        exit_code: 1,
-        stdout: """
-          1 household in 1 party
-
-          Event     Named  Unnamed  Headcount
-          ceremony      1        0          1
-          dinner        1        0          1
-
-          2 questions are open in questions.csv, so these numbers may change:
-            1 list
-            1 events
-
-          """,
-      }
-
+    ) == printed(1, [(1, 0), (1, 0)], [(1, "list"), (1, "events")])
     expect imported_names() == ["Bob Fox cd"]
   })
 }
 
-const tom_and_guest = "Tom Ray + 1,all,\"27 Quay St, Hull\""
-const bob_and_guest = "Bob Fox + 1,all,\"4 Mill Lane, Ripon\""
-
-fn run_with_replies(rows: [Text]) -> CommandResult {
-  run_on([("list.csv", ["Guests,Events,Address,Reply", rows.join("\n")])])
-}
-
-// What's printed if each household is one party. An event has its named guests and its places, and
-// `open` has the number of open questions and their topic.
-fn printed(
-  households: Int,
-  ceremony: (Int, Int),
-  dinner: (Int, Int),
-  open: (Int, Str)? = none,
-) -> CommandResult {
-  var stdout = "{households.with_noun("household", "households")} in "
-    + "{households.with_noun("party", "parties")}\n\nEvent     Named  Unnamed  Headcount\n"
-  for (event, (named, unnamed)) in [("ceremony", ceremony), ("dinner  ", dinner)] {
-    stdout += "{event}      {named}        {unnamed}          {named + unnamed}\n"
-  }
-
-  (count, topic) = open else return CommandResult { stdout: "{stdout}\nNo questions are open.\n" }
-  stdout += "\n{count.with_noun("question is", "questions are")} open in questions.csv,"
-    + " so these numbers may change:\n  {count} {topic}\n"
-  CommandResult { exit_code: 1, stdout }
-}
-
 test "a guest who brings fewer companions is recorded without a question" with scenarios {
   with_tool(() => {
-    ran = run_with_replies([
+    ran = run_on(one_list([
       "{tom_and_guest},1",
       "Ann Wu and two children,dinner only,\"9 Hill Rd, York\",1",
       "Bob Fox + 2,all,\"4 Mill Lane, Ripon\",2",
-    ])
+    ]))
 
-    expect ran == printed(3, (2, 3), (3, 5)) and imported_replies() == "yn ynn yyn"
+    expect ran == printed(3, [(2, 3), (3, 5)]) and imported_replies() == "yn ynn yyn"
   })
 }
 
@@ -754,34 +614,30 @@ test "a smaller number counts for places that columns give, and beside a yes" wi
       "Bob Fox,,,3,dinner only,\"4 Mill Lane, Ripon\",yes,2",
     ]
 
-    expect run_on([("list.csv", lines)]) == printed(3, (2, 3), (3, 5), (1, "wording"))
+    expect run_on([("list.csv", lines)]) == printed(3, [(2, 3), (3, 5)], [(1, "wording")])
     expect imported_replies() == "yn ynn yyn"
   })
 }
 
 test "a plain yes or too large a number for a guest with places is asked about" with scenarios {
   with_tool(() => {
-    ran = run_with_replies([
+    ran = run_on(one_list([
       "{tom_and_guest},yes",
       "{bob_and_guest},3",
       "Nina Ford + 1,dinner only,\"3 Low Rd, Bath\",2",
       "Kofi Mbeki + 1,all,\"19 Fen Rd, Ely\",0",
-    ])
+    ]))
 
-    expect ran == printed(4, (3, 3), (4, 4), (2, "reply")) and imported_replies() == "-- -- yy nn"
+    expect ran == printed(4, [(3, 3), (4, 4)], [(2, "reply")])
+      and imported_replies() == "-- -- yy nn"
   })
-}
-
-// The Id has an anchor.
-fn save_answer(id: Str, answer: Str) {
-  write_file("out/questions.csv", "Question,Answer,Id\nAn earlier question,{answer},{id}\n")
 }
 
 test "a smaller number counts for places that were typed" with scenarios {
   with_tool(() => {
-    save_answer("Q43e85ce355106fa2/count/0/bb063d/8d128a.9e340c8da620.6b86b273.child", "2")
-    expect run_with_replies(["Ann Wu and kids,all,\"9 Hill Rd, York\",1"])
-      == printed(1, (1, 2), (1, 2))
+    save_answers([("Q43e85ce355106fa2/count/0/bb063d/8d128a.9e340c8da620.6b86b273.child", "2")])
+    expect run_on(one_list(["Ann Wu and kids,all,\"9 Hill Rd, York\",1"]))
+      == printed(1, [(1, 2), (1, 2)])
     expect imported_replies() == "ynn"
   })
 }
@@ -797,7 +653,7 @@ test "a smaller number that another list disagrees with is asked about" with sce
       ),
     ])
 
-    expect ran == printed(2, (2, 2), (2, 2), (1, "reply")) and imported_replies() == "yn -n"
+    expect ran == printed(2, [(2, 2), (2, 2)], [(1, "reply")]) and imported_replies() == "yn -n"
   })
 }
 
@@ -809,26 +665,27 @@ test "a note holds back a smaller number as it does a plain yes" with scenarios 
       "{bob_and_guest},1,vegetarian",
     ]
 
-    expect run_on([("list.csv", lines)]) == printed(2, (2, 2), (2, 2), (1, "reply"))
+    expect run_on([("list.csv", lines)]) == printed(2, [(2, 2), (2, 2)], [(1, "reply")])
     expect imported_replies() == "-- yn"
   })
 }
 
 test "a reply that was typed for a smaller number still replaces it" with scenarios {
   with_tool(() => {
-    save_answer("Qf45373cea41f28c9/whose_reply/0/27cde7/8d128a.96d52dca82c5.6b86b273", "all")
+    save_answers([("Qf45373cea41f28c9/whose_reply/0/27cde7/8d128a.96d52dca82c5.6b86b273", "all")])
     rows: List<Text> = ["{tom_and_guest},1", "Bob Fox + 1,dinner only,\"4 Mill Lane, Ripon\",1"]
     for _ in 0..2 {
-      expect run_with_replies(rows) == printed(2, (1, 1), (2, 2)) and imported_replies() == "yy yn"
+      expect run_on(one_list(rows)) == printed(2, [(1, 1), (2, 2)])
+        and imported_replies() == "yy yn"
     }
   })
 }
 
 test "a reply that was typed for a smaller number counts under an old Id too" with scenarios {
   with_tool(() => {
-    save_old_answers([("Qf45373cea41f28c9", "all")])
+    save_answers([("Qf45373cea41f28c9", "all")])
     for _ in 0..2 {
-      expect run_with_replies(["{tom_and_guest},1"]) == printed(1, (1, 1), (1, 1))
+      expect run_on(one_list(["{tom_and_guest},1"])) == printed(1, [(1, 1), (1, 1)])
       expect imported_replies() == "yy" and lapsed_answers() == []
     }
   })
@@ -836,39 +693,29 @@ test "a reply that was typed for a smaller number counts under an old Id too" wi
 
 test "a number that was typed for a smaller number is kept, and can be corrected" with scenarios {
   with_tool(() => {
-    save_answer("Qf45373cea41f28c9/whose_reply/0/27cde7/8d128a.96d52dca82c5.6b86b273", "2")
-    _ = run_with_replies(["{tom_and_guest},1"])
+    save_answers([("Qf45373cea41f28c9/whose_reply/0/27cde7/8d128a.96d52dca82c5.6b86b273", "2")])
+    _ = run_on(one_list(["{tom_and_guest},1"]))
     expect imported_replies() == "yn" and lapsed_answers() == ["2"]
 
     write_file("out/questions.csv", output("questions.csv").replace(",2,", ",all,"))
-    _ = run_with_replies(["{tom_and_guest},1"])
+    _ = run_on(one_list(["{tom_and_guest},1"]))
     expect imported_replies() == "yy" and lapsed_answers() == []
   })
 }
 
 test "a decline for some of a row doesn't take in those before its comma" with scenarios {
   with_tool(() => {
-    ran = run_with_replies([
+    ran = run_on(one_list([
       "Sam and Jo Lee plus two children,all,\"12 Elm St, Leeds\",\"Sam and Jo, kids not coming\"",
       "{tom_and_guest},\"Tom, guest not coming\"",
       "Bob and Kim Fox,all,\"4 Mill Lane, Ripon\",\"Bob, Kim is not coming\"",
       "Priya and Dev Patel plus two children,all,\"7 Park Row, Leeds\","
         + "\"Priya and Dev yes, kids not coming\"",
       "Ann and Li Wu,all,\"9 Hill Rd, York\",\"Ann and Li, not coming\"",
-    ])
+    ]))
 
     expect imported_replies() == "---- -- -- yynn nn"
-    expect ran.exit_code == 1 and ran.stdout == """
-      5 households in 5 parties
-
-      Event     Named  Unnamed  Headcount
-      ceremony      9        5         14
-      dinner        9        5         14
-
-      3 questions are open in questions.csv, so these numbers may change:
-        3 reply
-
-      """
+    expect ran == printed(5, [(9, 5), (9, 5)], [(3, "reply")])
   })
 }
 
@@ -877,9 +724,9 @@ test "a typed decline that may take in those before its comma is kept, but not u
   with_tool(() => {
     typed = "Sam and Jo, kids not coming"
     id = "Q9688f6cff718a151/whose_reply/0/27cde7/8d128a.6a6af072b039.d4735e3a"
-    save_answer(id, "\"{typed}\"")
-    ran = run_with_replies(["Sam and Jo Lee plus two children,all,\"12 Elm St, Leeds\",2"])
-    expect imported_replies() == "----" and ran == printed(1, (2, 2), (2, 2), (1, "reply"))
+    save_answers([(id, typed)])
+    ran = run_on(one_list(["Sam and Jo Lee plus two children,all,\"12 Elm St, Leeds\",2"]))
+    expect imported_replies() == "----" and ran == printed(1, [(2, 2), (2, 2)], [(1, "reply")])
     expect output("questions.csv").contains(typed) and lapsed_answers() == []
     expect meanwhile_of("Whom is the reply").starts_with("Your answer wasn't used. ")
   })
@@ -899,21 +746,12 @@ test "an event that's said of children or a plus one holds its row back" with sc
       "Greta and Ivan Petrov,\"all, no children\",\"5 Kiln Way, Derby\"",
     ]
 
-    expect run_on([("list.csv", lines)], events: "ceremony,dinner,party") == CommandResult {
-      exit_code: 1,
-      stdout: """
-        3 households in 3 parties
-
-        Event     Named  Unnamed  Headcount
-        ceremony      3        0          3
-        dinner        4        0          4
-        party         2        0          2
-
-        5 questions are open in questions.csv, so these numbers may change:
-          5 row held back
-
-        """,
-    }
+    expect run_on([("list.csv", lines)], events: "ceremony,dinner,party") == printed(
+      3,
+      [(3, 0), (4, 0), (2, 0)],
+      [(5, "row held back")],
+      events: "ceremony,dinner,party",
+    )
   })
 }
 
@@ -930,20 +768,8 @@ test "a surname that's also an event holds its row back" with scenarios {
       "\"Tom Ray, evening only\",\"3 Low Rd, Bath\"",
     ]
 
-    expect run_on([("list.csv", lines)], events: "day,evening") == CommandResult {
-      exit_code: 1,
-      stdout: """
-        4 households in 4 parties
-
-        Event    Named  Unnamed  Headcount
-        day          1        0          1
-        evening      4        0          4
-
-        3 questions are open in questions.csv, so these numbers may change:
-          3 row held back
-
-        """,
-    }
+    expect run_on([("list.csv", lines)], events: "day,evening")
+      == printed(4, [(1, 0), (4, 0)], [(3, "row held back")], events: "day,evening")
   })
 }
 
@@ -956,21 +782,12 @@ test "a surname that's also a --means word holds its row back" with scenarios {
     ]
 
     ran = run_on([("list.csv", lines)], "--means day=ceremony,dinner", "ceremony,dinner,party")
-    expect ran == CommandResult {
-      exit_code: 1,
-      stdout: """
-        1 household in 1 party
-
-        Event     Named  Unnamed  Headcount
-        ceremony      1        0          1
-        dinner        1        0          1
-        party         0        0          0
-
-        1 question is open in questions.csv, so these numbers may change:
-          1 row held back
-
-        """,
-    }
+    expect ran == printed(
+      1,
+      [(1, 0), (1, 0), (0, 0)],
+      [(1, "row held back")],
+      events: "ceremony,dinner,party",
+    )
   })
 }
 
@@ -987,14 +804,14 @@ test "a row that may count its companions twice is held back" with scenarios {
       "Priya Patel (+1),0,all,\"3 Low Rd, Bath\"",
     ]
 
-    expect run_on([("list.csv", lines)]) == printed(3, (2, 4), (3, 6), (4, "row held back"))
+    expect run_on([("list.csv", lines)]) == printed(3, [(2, 4), (3, 6)], [(4, "row held back")])
   })
 }
 
 test "a title isn't taken for the headings below it" with scenarios {
   with_tool(() => {
     headings = "Name,Events,Address"
-    lists: List<(Str, List<Text>)> = [
+    lists: Files = [
       (
         "bride.csv",
         [
@@ -1010,22 +827,12 @@ test "a title isn't taken for the headings below it" with scenarios {
       ),
     ]
 
-    expect run_on(lists, "--default all", "ceremony,dinner,party") == CommandResult {
-      exit_code: 1,
-      stdout: """
-        2 households in 2 parties
-
-        Event     Named  Unnamed  Headcount
-        ceremony      1        0          1
-        dinner        1        0          1
-        party         0        0          0
-
-        4 questions are open in questions.csv, so these numbers may change:
-          3 list
-          1 events
-
-        """,
-    }
+    expect run_on(lists, "--default all", "ceremony,dinner,party") == printed(
+      2,
+      [(1, 0), (1, 0), (0, 0)],
+      [(3, "list"), (1, "events")],
+      events: "ceremony,dinner,party",
+    )
 
     expect imported_names() == ["Sam Lee d", "Bob Fox c"]
   })
@@ -1034,27 +841,14 @@ test "a title isn't taken for the headings below it" with scenarios {
 test "a row that says “Family” or “Guest” isn't taken for the headings" with scenarios {
   with_tool(() => {
     lines: List<Text> = ["Name,Group,Seating", "Sam Lee,Family,Dinner", "Ann Wu,Guest,Dinner"]
-    expect run_on([("list.csv", lines)], "--default all") == CommandResult {
-      exit_code: 1,
-      stdout: """
-        2 households in 2 parties
-
-        Event     Named  Unnamed  Headcount
-        ceremony      2        0          2
-        dinner        2        0          2
-
-        4 questions are open in questions.csv, so these numbers may change:
-          2 list
-          2 address
-
-        """,
-    }
+    expect run_on([("list.csv", lines)], "--default all")
+      == printed(2, [(2, 0), (2, 0)], [(2, "list"), (2, "address")])
   })
 }
 
 test "an ok to a row that “no children” had already held back still counts" with scenarios {
   with_tool(() => {
-    save_answer("Q7f78d3ef1e067f9e/held_row/0/61c40f/988c93.dfdd974c685f.e3b0c442", "ok")
+    save_answers([("Q7f78d3ef1e067f9e/held_row/0/61c40f/988c93.dfdd974c685f.e3b0c442", "ok")])
     lines: List<Text> = ["Guests,Events", "Sam Lee,\"all, no children at the ceremony\""]
     expect run_on([("k.csv", lines)]).exit_code == 0 and lapsed_answers() == []
   })
@@ -1062,10 +856,12 @@ test "an ok to a row that “no children” had already held back still counts" 
 
 test "a surname that held back a .txt line can be typed in square brackets" with scenarios {
   with_tool(() => {
-    save_answer(
-      "Q5e3acec5c9553734/held_row/0/66a5e5/18b7cb.5d18699bc4a5.e3b0c442",
-      "\"[Ann Day], evening only\"",
-    )
+    save_answers([
+      (
+        "Q5e3acec5c9553734/held_row/0/66a5e5/18b7cb.5d18699bc4a5.e3b0c442",
+        "[Ann Day], evening only",
+      ),
+    ])
     _ = run_on([("a.txt", ["Ann Day, evening only"])], events: "day,evening")
     expect imported_names() == ["Ann Day e"] and lapsed_answers() == []
   })
