@@ -1,7 +1,11 @@
 // These tests pin real Ids, as earlier versions saved them in couples' files. If one fails, those
 // couples would lose their answers, so mend the code and leave the Id as it is.
+import server/scenarios { write_file }
 import ./anchors { Ask }
 import ./events { Events }
+import ./main {
+  imported_replies, lapsed_answers, one_list, output, printed, run_on, save_answers, with_tool,
+}
 import ./plan
 import ./questions { Questions }
 import ./sheet
@@ -52,4 +56,49 @@ test "every kind of question has the Id that it has always had" {
     "Qcfde3b9d542b2ca6/wording/0/a75845/32f29f.2b099160c033.8a798890",
     "Qda5fd5c4c6ce2bcb/companions_clash/0/072a1a/32f29f.6200ee152016.5e6f6cd4/010326.a26fe2e8d35b.e3b0c442",
   ]
+}
+
+// A smaller number used to be asked about, so only a saved Id can answer for one.
+const tom_and_guest = "Tom Ray + 1,all,\"27 Quay St, Hull\""
+
+test "a reply that was typed for a smaller number still replaces it" with scenarios {
+  with_tool(() => {
+    save_answers([("Qf45373cea41f28c9/whose_reply/0/27cde7/8d128a.96d52dca82c5.6b86b273", "all")])
+    rows: List<Text> = ["{tom_and_guest},1", "Bob Fox + 1,dinner only,\"4 Mill Lane, Ripon\",1"]
+    for _ in 0..2 {
+      expect run_on(one_list(rows)) == printed(2, [(1, 1), (2, 2)])
+        and imported_replies() == "yy yn"
+    }
+  })
+}
+
+test "a reply that was typed for a smaller number counts under an Id without an anchor"
+    with scenarios {
+  with_tool(() => {
+    save_answers([("Qf45373cea41f28c9", "all")])
+    for _ in 0..2 {
+      expect run_on(one_list(["{tom_and_guest},1"])) == printed(1, [(1, 1), (1, 1)])
+      expect imported_replies() == "yy" and lapsed_answers() == []
+    }
+  })
+}
+
+test "a number that was typed for a smaller number is kept, and can be corrected" with scenarios {
+  with_tool(() => {
+    save_answers([("Qf45373cea41f28c9/whose_reply/0/27cde7/8d128a.96d52dca82c5.6b86b273", "2")])
+    _ = run_on(one_list(["{tom_and_guest},1"]))
+    expect imported_replies() == "yn" and lapsed_answers() == ["2"]
+
+    write_file("out/questions.csv", output("questions.csv").replace(",2,", ",all,"))
+    _ = run_on(one_list(["{tom_and_guest},1"]))
+    expect imported_replies() == "yy" and lapsed_answers() == []
+  })
+}
+
+test "an ok to a row that “no children” had already held back still counts" with scenarios {
+  with_tool(() => {
+    save_answers([("Q7f78d3ef1e067f9e/held_row/0/61c40f/988c93.dfdd974c685f.e3b0c442", "ok")])
+    lines: List<Text> = ["Guests,Events", "Sam Lee,\"all, no children at the ceremony\""]
+    expect run_on([("k.csv", lines)]).exit_code == 0 and lapsed_answers() == []
+  })
 }
