@@ -1,11 +1,14 @@
 // These tests pin real Ids, as earlier versions saved them in couples' files. If one fails, those
 // couples would lose their answers, so mend the code and leave the Id as it is.
+//
+// There are two kinds. The oldest are a bare digest, and later ones have an anchor after a slash.
 import server/scenarios { write_file }
 import ./anchors { Ask }
 import ./events { Events }
 import ./main {
   imported_replies, lapsed_answers, one_list, output, printed, run_on, save_answers, with_tool,
 }
+import ./main_answers { Session }
 import ./plan
 import ./questions { Questions }
 import ./sheet
@@ -56,6 +59,79 @@ test "every kind of question has the Id that it has always had" {
     "Qcfde3b9d542b2ca6/wording/0/a75845/32f29f.2b099160c033.8a798890",
     "Qda5fd5c4c6ce2bcb/companions_clash/0/072a1a/32f29f.6200ee152016.5e6f6cd4/010326.a26fe2e8d35b.e3b0c442",
   ]
+}
+
+// What a run leaves. A question that's been reworded since keeps its saved words and their digest,
+// so those are left out.
+fn left_by(ran: scenarios.CommandResult) -> (scenarios.CommandResult, List<Text>) {
+  lines = main.asked().map(line => {
+    "{line.status}|{line.answer}|{line.meanwhile}|{line.id.cut('/').1 else ""}"
+  })
+
+  (ran, [main.output("import.csv"), main.output("labels.csv")] + lines)
+}
+
+// `ids` has one for each of the session's answers, in order.
+fn expect_same_under(ids: [Text], session: Session) {
+  with_tool(() => {
+    expect ids.size == session.answers.size
+    typed_today = left_by(session.play())
+    save_answers(List.filled_by(ids.size, at => (copy ids[at], copy session.answers[at].1)))
+    expect left_by(session.run()) == typed_today
+  })
+}
+
+test "answers that were saved under bare Ids count as if they were typed today" with scenarios {
+  (session, ids) = each<(Session, List<Text>)>(
+    (
+      main_answers.several_facts,
+      [
+        "Q29c80d889667b187", "Qe2728863174692cb", "Q449699d656419dc9", "Q9323ec2c1b7406b7",
+        "Q7287853650a29511", "Q69ecc8331b11780c", "Q55414dd72ca78bc4",
+      ],
+    ),
+    (main_answers.hidden_overlap, ["Qbbb88f0d192f169c", "Qc96a974d137b7982", "Q6fba5330fcc4f723"]),
+    (main_answers.own_events, ["Qca636e5e48cdb1fd", "Q91bb1cce8f361404", "Q8dbed337ce66a9e7"]),
+    (
+      main_answers.held_rows,
+      ["Q0e6df7a539597fad", "Qf5d3e73d2ba2f8ce", "Q98883e757fd1472e", "Q6439fdf663fe81dc"],
+    ),
+    (
+      main_answers.facts_and_verdicts,
+      [
+        "Qba15d9ce2b45e2e0", "Q7ac4ffd8540efa57", "Q18d64418106a4787", "Q86a78f8505ce851e",
+        "Q2496abb7b74e79f1", "Q180da7d6aa3e6633",
+      ],
+    ),
+    (
+      main_answers.unusable,
+      [
+        "Qff4569ec7dc57b8b", "Q3e3a54b5b6dbd49d", "Q1f6fb52ba1a0353c", "Qc029c0063064ea30",
+        "Qe508642baca0365e", "Q0e6df7a539597fad",
+      ],
+    ),
+  )
+
+  expect_same_under(ids, session)
+}
+
+test "answers that were saved under anchored Ids count as if they were typed today" with scenarios {
+  (session, id) = each<(Session, Text)>(
+    (
+      main_answers.counted_children,
+      "Q43e85ce355106fa2/count/0/bb063d/8d128a.9e340c8da620.6b86b273.child",
+    ),
+    (
+      main_answers.bracketed_surname,
+      "Q5e3acec5c9553734/held_row/0/66a5e5/18b7cb.5d18699bc4a5.e3b0c442",
+    ),
+    (
+      main_answers.doubtful_decline,
+      "Q9688f6cff718a151/whose_reply/0/27cde7/8d128a.6a6af072b039.d4735e3a",
+    ),
+  )
+
+  expect_same_under([id], session)
 }
 
 // A smaller number used to be asked about, so only a saved Id can answer for one.
