@@ -163,6 +163,17 @@ test "nothing is written if an input can't be used" with scenarios {
   })
 }
 
+test "nothing is written if a .csv list has no headings" with scenarios {
+  with_tool(() => {
+    expect run_on([("list.csv", ["Sam Lee,dinner only", "Ann Wu,all"])]) == refusal(
+      "list.csv: It needs a row of headings, such as “Guests, Events, Address, Reply”."
+        + " A list without headings has to be a .txt file, with no tabs between its words."
+    )
+
+    expect output_names.all(name => read_file("out/{name}") is none)
+  })
+}
+
 test "a list is never overwritten, whichever output it's named after" with scenarios {
   with_tool(() => {
     name = each("import.csv", "labels.csv", "questions.csv")

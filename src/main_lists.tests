@@ -220,3 +220,48 @@ test "a row that may count its companions twice is held back" with scenarios {
     expect run_on([("list.csv", lines)]) == printed(3, [(2, 4), (3, 6)], [(4, "row held back")])
   })
 }
+
+// Other shapes of list
+
+test "a .txt list's default stops at a heading row" with scenarios {
+  with_tool(() => {
+    lines: List<Text> = [
+      "Ann Wu",
+      "Sam and Jo Lee plus two children, dinner only",
+      "Evening only",
+      "Tom Ray",
+      "Bob Fox, ceremony",
+    ]
+
+    expect run_on([("list.txt", lines)], "--default all")
+      == printed(3, [(2, 0), (3, 2)], [(1, "row held back"), (1, "events"), (3, "address")])
+    expect imported_names() == ["Ann Wu cd", "Sam Lee d", "Jo Lee d", "Bob Fox c"]
+  })
+}
+
+test "a list may have a title, semicolons, and a column for each part" with scenarios {
+  with_tool(() => {
+    lines: List<Text> = [
+      "Guests",
+      "First name;Last name;Partner;Ceremony;Dinner;Address;City;Postcode",
+      "Sam;Lee;Jo Ray;x;x;12 Elm St;Leeds;LS1 4AB",
+      "Kim;Fox;;no;x;4 Mill Lane;Ripon;HG4 1AA",
+    ]
+
+    expect run_on([("list.csv", lines)]) == printed(2, [(2, 0), (3, 0)], [(1, "list")])
+    expect imported_names() == ["Sam Lee cd", "Jo Ray cd", "Kim Fox d"]
+  })
+}
+
+test "children who have their own events are a party of their own" with scenarios {
+  with_tool(() => {
+    lines: List<Text> = [
+      "Guests,Events,Address",
+      "Sam and Jo Lee plus two children,all; children ceremony only,\"12 Elm St, Leeds\"",
+      "Ann Wu and son Max Wu,all; Max ceremony only,\"9 Hill Rd, York\"",
+    ]
+
+    expect run_on([("list.csv", lines)])
+      == printed(2, [(4, 2), (3, 0)], [(1, "companions")], parties: 4)
+  })
+}

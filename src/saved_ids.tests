@@ -5,8 +5,10 @@
 import server/scenarios { write_file }
 import ./anchors { Ask }
 import ./events { Events }
+import ./helpers
 import ./main {
-  imported_replies, lapsed_answers, one_list, output, printed, run_on, save_answers, with_tool,
+  Files, asked, imported_names, imported_replies, lapsed_answers, one_list, output, printed, run_on,
+  save_answers, with_tool,
 }
 import ./main_answers { Session }
 import ./plan
@@ -37,9 +39,9 @@ test "every kind of question has the Id that it has always had" {
   sheets = [sheet.read("a.csv", first, events), sheet.read("b.csv", second, events)]
   var questions = Questions.none_answered()
   _ = plan.make(sheets, events, edit questions)
-  asked = questions.asked.values().sorted_by(question => Int(question.anchor.ask))
-  expect Ask.all.all(ask => asked.any(question => question.anchor.ask == ask))
-  expect asked.map(question => question.id) == [
+  raised = questions.asked.values().sorted_by(question => Int(question.anchor.ask))
+  expect Ask.all.all(ask => raised.any(question => question.anchor.ask == ask))
+  expect raised.map(question => question.id) == [
     "Q6958605a1feb98bb/held_row/0/4f77f7/32f29f.81475d75328e.e3b0c442",
     "Qeb5437c9bb5789f7/name/0/7bff67/32f29f.2d7e1c271031.e3b0c442.0_51eb49",
     "Qa91a2b5020dc4aa8/count/0/bb063d/32f29f.2d7e1c271031.e3b0c442.child",
@@ -64,11 +66,11 @@ test "every kind of question has the Id that it has always had" {
 // What a run leaves. A question that's been reworded since keeps its saved words and their digest,
 // so those are left out.
 fn left_by(ran: scenarios.CommandResult) -> (scenarios.CommandResult, List<Text>) {
-  lines = main.asked().map(line => {
+  lines = asked().map(line => {
     "{line.status}|{line.answer}|{line.meanwhile}|{line.id.cut('/').1 else ""}"
   })
 
-  (ran, [main.output("import.csv"), main.output("labels.csv")] + lines)
+  (ran, [output("import.csv"), output("labels.csv")] + lines)
 }
 
 // `ids` has one for each of the session's answers, in order.
@@ -132,6 +134,67 @@ test "answers that were saved under anchored Ids count as if they were typed tod
   )
 
   expect_same_under([id], session)
+}
+
+test "a saved yes or no counts, and outlasts a new copy of a list" with scenarios {
+  with_tool(() => {
+    headings = "Guests,Events,Address,Reply"
+    bride: List<Text> = [
+      headings,
+      "Bob Fox,all,\"4 Mill Lane, Ripon\",",
+      "Tom Ray + 1,all,\"27 Quay St, Hull\",",
+      "Nina Ford,all,\"3 Low Rd, Bath\",",
+    ]
+
+    groom: List<Text> = [
+      headings,
+      "Robert Fox,all,\"4 Mill Lane, Ripon\",",
+      "Tom and Kim Ray,all,\"27 Quay St, Hull\",",
+      "Priya Patel,all,\"3 Low Rd, Bath\",",
+    ]
+
+    lists: Files = [("bride.csv", bride), ("groom.csv", groom)]
+    expect run_on(lists) == printed(3, [(6, 1), (6, 1)], [(1, "same person?"), (1, "same places?")])
+
+    // Bob is Robert, Kim is Tom's guest, and Nina and Priya aren't one household.
+    save_answers([
+      ("Q18d64418106a4787/same_person/0//.46b4fc08dec7..0/.5fc28dd2086c..0", "yes"),
+      ("Q8a05d1da33c0c68a/same_places/0//.afe1b81d5d51..1/.dfaa6ca5db43..1", "yes"),
+      ("Q150e9c52dfd178f0/same_household/0//.7ed455bbd89f./.b182aaeeea20.", "no"),
+    ])
+
+    expect run_on(lists) == printed(4, [(5, 0), (5, 0)])
+    expect imported_names()
+      == ["Robert Fox cd", "Tom Ray cd", "Kim Ray cd", "Nina Ford cd", "Priya Patel cd"]
+    expect helpers.label_lines(output("labels.csv")).map(label => label.addressee)
+      == ["Robert Fox", "Tom and Kim Ray", "Nina Ford", "Priya Patel"]
+
+    new_copy: List<Text> = [
+      headings,
+      "Nina Ford,dinner only,\"3 Low Rd, Bath\",",
+      "Tom Ray + 1,all,\"27 Quay St, Hull\",all",
+      "Ann Wu,all,\"9 Hill Rd, York\",",
+      "Bob Fox,all,\"4 Mill Lane, Ripon\",no",
+    ]
+
+    expect run_on([("groom.csv", groom), ("bride.csv", new_copy)]) == printed(5, [(5, 0), (6, 0)])
+    expect imported_names()
+      == ["Robert Fox cd", "Tom Ray cd", "Kim Ray cd", "Priya Patel cd", "Nina Ford d", "Ann Wu cd"]
+    expect imported_replies() == "n yy - - -" and lapsed_answers() == []
+  })
+}
+
+test "saved guests, an ok and an address count for a .txt list" with scenarios {
+  with_tool(() => {
+    save_answers([
+      ("Q6fb90cc5a928eda2/held_row/0/893775/2deb5d.2154f883e8d8.e3b0c442", "Tom Ray + 1, all"),
+      ("Qe66a8c1e7daaebf0/wording/0/a75845/2deb5d.ecd656543a65.e3b0c442", "ok"),
+      ("Q3e0e12b47a5d6bc2/address/0/768e0a/2deb5d.ecd656543a65.e3b0c442", "12 Elm St, Leeds"),
+    ])
+
+    expect run_on([("list.txt", ["Tom Ray (maybe)", "Sam and Jo Lee (dinner only)"])])
+      == printed(2, [(1, 1), (3, 1)], [(1, "address")])
+  })
 }
 
 // A smaller number used to be asked about, so only a saved Id can answer for one.
