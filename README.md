@@ -1,72 +1,196 @@
 # invitations
 
-Turns a couple's informal guest lists into a wedding site's households, named guests and event
-invitations, without widening or shrinking anyone's invitation. What it can't be sure of, it asks.
+This command is for a couple who have informal guest lists from both families, and need to put them
+on a wedding site. It turns the lists into households, named guests and event invitations, without
+widening or shrinking anyone's invitation. When it can't be sure what a list means, it asks.
+
+## An example
+
+The bride's family has sent example/bride.csv:
+
+    Guests,Events,Address
+    Sam and Jo Lee plus two children,dinner only,"12 Elm St, Leeds"
+    Bob Fox,all,"4 Mill Lane, Ripon"
+
+The groom's family has sent example/groom.csv:
+
+    Guests,Events,Address
+    Robert Fox,all,"4 Mill Lane, Ripon"
+    Ann and Max Wu,all; Max ceremony only,"9 Hill Rd, York"
+
+Build the command, and run it from the top of this project:
 
     stet build
-    tmp/main --events "ceremony, dinner, party" --means "evening=dinner, party" --default all \
-      --out tmp/site example/bride.csv example/groom.csv
+    tmp/main --events ceremony,dinner --out out example/bride.csv example/groom.csv
+
+It prints how many people are invited to each event:
+
+    3 households in 4 parties
+
+    Event     Named  Unnamed  Headcount
+    ceremony      4        0          4
+    dinner        5        2          7
+
+    1 question is open in questions.csv, so these numbers may change:
+      1 same person?
+
+Open out/questions.csv in a spreadsheet. Its first question is:
+
+    Are “Bob Fox” and “Robert Fox” in these rows the same person? [Answer yes or no.]
+
+Type `yes` beside it in the Answer column, save the file, and run the same command again. Now he is
+counted once:
+
+    3 households in 4 parties
+
+    Event     Named  Unnamed  Headcount
+    ceremony      3        0          3
+    dinner        4        2          6
+
+    No questions are open.
+
+A **household** is the people who share a mailing label. A **party** is the members of a household
+who have the same events, so Ann and Max Wu are one household but two parties. A **place** is kept
+for each companion who has no name, such as the Lees' two children.
+
+## Running it
+
+Save each spreadsheet as CSV in UTF-8, and give the command as many lists as you have. Lists have to
+be in English.
 
 - `--events` names the wedding's events.
-- `--means` explains a word that a list uses for one event or several. Give it once for each word.
-- `--default` gives the events for rows that have none. Without it, those guests are asked about. So
-  are those below a heading such as `Evening only`, and the guest in `Sam Lee (dinner only) + 1`.
-  So are a whole list's, if a column that isn't understood has an event or `only` in its heading.
-  Renaming a heading such as `Dinner choice` lifts that, but answering ok doesn't. A hyphen separates
-  words in all of these, so `Dinner-only` counts too.
+- `--out` names the folder to write to.
+- `--means` explains a word that a list uses for one event or several, as in
+  `--means "evening=dinner, party"`. Give it once for each word.
+- `--default` gives the events for rows that have none, as in `--default all`. Without it, those
+  guests are left out of the import and asked about.
 
-It prints each event's headcount, which counts everyone invited, whatever they've replied. It writes:
+The headcounts count everyone who is invited, whatever they've replied. Three files are written:
 
-| File | Has a line for |
-|-|-|
-| import.csv | each named guest and unnamed place, with their party, household, events and reply |
-| labels.csv | each household, even one that's divided into several parties |
-| questions.csv | each question, with the rows that it's about and what was done meanwhile |
+- import.csv has a line for each named guest and each place, with their party, household, events and
+  reply. It's a general sheet, for no particular site.
+- labels.csv has a line for each household, even one that's divided into several parties.
+- questions.csv has a line for each question, with the rows that it's about. Its Meanwhile column
+  says what was done while there's no answer, or what your answer did.
 
 The exit code is 0 if no questions are open, and 1 if the files were written but some are. It's 2 if
 an option or a file can't be used, and 3 if the output couldn't be written.
 
+Each file is replaced whole, but a crash can leave some from the run before, so run it again after
+one. Two lists of 2,000 households take a second or two, and time grows with the square of that.
+
 ## Answering the questions
 
 Correct the lists, or type in the Answer column of questions.csv and save it. Then run the same
-command again. Your answers are kept.
+command again. Your answers are kept. Leave the Id column as it is, since it says which rows each
+answer is for.
 
 - **yes** or **no** says whether two people, places or households are the same. Matches that the
   lists make plain are listed as `assumed`, and a no undoes one.
 - **ok** closes any other question, and accepts what its Meanwhile column says.
-- **A fact** corrects the rows that its question quotes, as if the lists had said it. Each question
-  says what can be typed.
+- **A fact**, such as a name or an address, corrects the rows that its question quotes, as if the
+  lists had said it. Each question says what can be typed.
 - Any other answer is kept but not acted on. Its question is open, and its Meanwhile says why.
 
-In the example, answering yes about Bob and Robert Fox takes the dinner from 12 to 11.
+A row that could mean two things, such as `Lee, Sam` or `Tom Ray (maybe)`, is **held back**. Nothing
+in it is imported until you correct it, or type its guests beside its question.
 
-| Question | Fact | What it replaces |
-|-|-|-|
-| Full name | `Dr Jo Lee` | that guest's whole name |
-| How many come with them | `0` to `99` | "and kids" or "and family" |
-| No events, or different events | `dinner only`, `all`, `not invited` | what those rows give or rule out for that guest alone |
-| Whom is the reply for | `all`, `no` or `Sam and Jo yes, others no`, but not `yes` or a number | the row's reply cells, even if it brings more people |
-| Address | anything with a digit in it | those rows' addresses |
-| Row held back | `Raj and Mina Patel + 1, dinner only` | the row's guests, companions and total, and its events if you give any |
+## What's proved, and what's tested
 
-**A remark that reads as a name is taken for one.** `Ask Mum` beside a full name renames the guest,
-and beside a held row it invites a guest called Ask Mum. Likewise, any remark with a digit in it is
-taken for an address. So check the Meanwhile of each answered question, which says what was done.
-Clear an answer to undo it.
+The proofs cover the work between reading the lists and writing the files. They take three things as
+given, so a mistake in one of them can still make an invitation or a reply wrong:
 
-You can type any number of answers at once. A fact may reveal overlap or raise new questions, which
-you answer in turn. If you change a held row's answer, the answers to its questions lapse.
+- They trust who is in each row, and the events and reply that it gives them, after any typed facts.
+  That includes which guests `--default` is for.
+- They trust which names, and which unnamed places, are the same person in two rows.
+- They trust whether a note or a column stops `--default`, or puts a reply in doubt.
 
-A fact survives sorting, new rows and changed replies, so a family can send a new copy of its list
-under the same file name. It lapses, as `no longer asked`, if any other cell changes in a row that its
-question quotes. A typed reply lapses if any cell does. Type it again beside the new question if it's
-still right. Leave the Id column as it is, since it says which rows each answer is for.
+A row that's held back is outside the proofs, so it rules nothing out. It's asked about, but another
+list's events and reply for its guests are imported meanwhile.
+
+These things are proved about households and invitations:
+
+- Everyone who is due an invitation is in one party, once. It has exactly the events that their own
+  rows give and don't rule out.
+- `--default` adds nothing for a guest if any row of theirs states their events, or a column has
+  stopped it for them.
+- A guest's party is in the household that all their own rows are in. Two members of one row are
+  never one person.
+- Rows are one household only if a chain of shared people or addresses links them. That rows at one
+  address do become one household is only tested.
+- A household is divided only where its members' events differ, and no party mixes households.
+- Each event's headcount equals its distinct named guests plus its unnamed places.
+- Each invited household has exactly one label, and any address on it is from the household's own
+  rows. Choosing that address, and the names on the label, are only tested.
+- Once you've answered no, no chain of matching names joins those two people, and no chain of
+  matching addresses joins those two households. Rows that turn out to share people are one household
+  even so. Finding the question that an answer belongs to is only tested.
+
+These things are proved about replies. Here a reply "counts" if it's clear whom it's for.
+
+- A guest is marked as attending or declined just when every reply in their own rows counts, at least
+  one says so, none says the opposite, and those that say so cover all the guest's events.
+- So nobody is marked while a reply in one of their rows doesn't count, and nobody is marked as
+  attending if one declines for them.
+- A number above zero and below its row's number of people, with no names beside it, counts only if
+  the row has exactly one named guest. It then says yes for exactly that many, of whom that guest is
+  one, and no for the rest of the row. The import can still show fewer, if another row holds someone
+  back or a place has no events.
+- Such a number doesn't count if the household has another named guest, or if a note or a column
+  puts it in doubt. Above 1, it also needs all the household's places to have the same type and
+  events, and the household's size not to be in doubt. That it counts whenever it should is only
+  tested.
+- Any other number above zero, with no names or `all` beside it, counts only if it's the number of
+  people in its row, nobody in the household is missing from that row, and the household's size
+  isn't in doubt. "And kids" leaves it in doubt until they're counted. That an open match or a row
+  that's held back does too is only tested.
+- A row's reply never says yes for more people than any of its reply cells says are coming, for
+  someone left out by a cell that gives names, or for someone outside the row. This holds for each
+  row by itself, so two rows together can mark more people than either does. Gathering a row's reply
+  cells is only tested.
+- A plain `yes` by itself doesn't count in a row with unnamed places. Nor does it in a row of several
+  people if another of the household's replies is unclear, or if a note or a column puts it in doubt.
+
+One thing is proved about typed facts:
+
+- A fact is only looked up for the rows that its question quoted, as the kind of fact that it asked
+  for, and while all those rows are still there. For a typed reply, their replies have to be the
+  same too.
+- That a fact is used whenever it should be isn't proved. Recognizing a row from one run to the next,
+  applying a fact to the right guest in it, and keeping a lapsed fact from coming back are only
+  tested.
+
+It's also proved that no file is saved until the lists and the answers have been read with no error
+reported. That the program changes nothing outside `--out` is checked as it runs. That it notices an
+unusable file, and refuses to overwrite a list in `--out`, is only tested.
+
+The rest is only tested:
+
+- Reading the lists is tested by examples, on jumbled rows, and against a model of generated lists
+  that use brackets, columns of events, unread columns, checkboxes, heading rows, `--means` and
+  `--default`. Titles, commas in replies, "no children", surnames that are events and bare numbers
+  are tried in combinations of their wordings.
+- Recognizing overlap, the questions, each guest's name and writing the files are tested by examples,
+  and against models of generated lists, which include replies on two lists that meet.
+- Typed facts are tested by examples, and against generated lists that are corrected by hand.
+  Generated lists also test that an answer that can't be used changes nothing in the import or the
+  labels, that no answer makes another lapse, and that a new copy of a list keeps just the facts that
+  it should.
+- Tests check that replies change nobody's events, party or label.
+- Tests check that no answer is lost in a crash, or when a spreadsheet saves questions.csv with commas
+  or semicolons, sorted, or with its columns moved.
+- Tests check that answers which earlier versions saved still count.
+
+To check all of this, run `stet prove --thorough` and `stet test --thorough --scripts`.
 
 ## What a list can say
 
-Save each spreadsheet as CSV in UTF-8, with a row of headings. Only the guests' column is needed. A
-.txt file needs no headings, and has a row on each line, such as
-`Sam and Jo plus two children, dinner only`.
+The rest of this page gives the finer rules, and NOTES.md has those that it leaves out.
+
+A spreadsheet needs a row of headings, but only the guests' column has to be there. A .txt file needs
+no headings, and has a row on each line, such as `Sam and Jo plus two children, dinner only`.
+
+These headings are understood, along with some others like them.
 
 | Heading | Cells |
 |-|-|
@@ -77,6 +201,8 @@ Save each spreadsheet as CSV in UTF-8, with a row of headings. Only the guests' 
 | Number attending, No. attending, # attending, or the same with coming | a reply too, usually a number |
 | Plus one, Children | `yes`, `no`, a number or names |
 | Last name, Total, Notes, Address, City, State, Postcode, Country | what you'd expect |
+
+### Titles and columns
 
 Rows above the headings aren't read, and you're asked whether each is just a title. A title such as
 `Guests,120` can look like headings. So if only one heading is understood, the next five filled rows
@@ -90,11 +216,25 @@ as they may in a short list. Head that column `Total` to have it counted.
 A spreadsheet saves an unticked checkbox as `FALSE`. So a cell with only that in it, in capitals or
 not, is empty under a reply heading, an event's name or a `--means` word. Type `no` to mean no.
 
-A row that could mean two things, such as `Lee, Sam` or `Tom Ray (maybe)`, is held back whole and
-asked about. Other rows may still invite its guests, so its Meanwhile names each imported guest whose
+### Whom `--default` isn't for
+
+In these cases the default might widen an invitation, so the guests are asked about instead.
+
+- It isn't for a list that has a column for an event, or for rows below a title or a heading row such
+  as `Evening only`.
+- It isn't for anyone who comes after a guest with events of their own, as the companion in
+  `Sam Lee (dinner only) + 1` does.
+- It isn't for any of a list's guests if a column that isn't understood has an event or `only` in its
+  heading. Renaming a heading such as `Dinner choice` lifts that, but answering ok doesn't.
+
+A hyphen separates words in titles and headings, so `Dinner-only` stops the default too.
+
+### Rows that are held back
+
+Other rows may still invite a held row's guests. So its Meanwhile names each imported guest whose
 first name and surname are both in it, with their events and rows.
 
-These rows are held back too, and a held row's answer can't use the same words:
+These rows are among those held back, and a held row's answer can't use the same words:
 
 - **An event that may be the children's or a plus one's.** That's if `no children` or `no plus one`,
   however worded, runs on into an event with no comma or semicolon between, as in
@@ -117,7 +257,7 @@ If a real name is mistaken for a remark, put it in square brackets: `[Julia Chil
 and `Mary Ann and Tom Jones` gives Mary the surname Ann. So look over the names in import.csv. Put a
 role under Notes, and write `Mary Ann Jones and Tom Jones` in full.
 
-Lists have to be in English. NOTES.md has the finer rules.
+## Replies
 
 ### A decline after a comma
 
@@ -179,89 +319,28 @@ Write `all` to record everyone.
 This can't catch every wording. A note without a name, such as `she is away`, can still go unnoticed,
 and then everyone is marked as attending.
 
-## What's proved, and what's tested
+## Typed facts
 
-The proofs cover the work between reading the lists and writing the files. They take these as given,
-so a mistake in one of them can still make an invitation or a reply wrong:
+These are the facts that you can type as an answer.
 
-- Who is in each row, and the events and reply that it gives them, after any typed facts. That
-  includes which guests `--default` is for.
-- Which names, and which unnamed places, are the same person in two rows.
-- Whether a note or a column stops `--default`, or puts a reply in doubt.
+| Question | Fact | What it replaces |
+|-|-|-|
+| Full name | `Dr Jo Lee` | that guest's whole name |
+| How many come with them | `0` to `99` | "and kids" or "and family" |
+| No events, or different events | `dinner only`, `all`, `not invited` | what those rows give or rule out for that guest alone |
+| Whom is the reply for | `all`, `no` or `Sam and Jo yes, others no`, but not `yes` or a number | the row's reply cells, even if it brings more people |
+| Address | anything with a digit in it | those rows' addresses |
+| Row held back | `Raj and Mina Patel + 1, dinner only` | the row's guests, companions and total, and its events if you give any |
 
-A row that's held back is outside the proofs, so it rules nothing out. It's asked about, but another
-list's events and reply for its guests are imported meanwhile.
+**A remark that reads as a name is taken for one.** `Ask Mum` beside a full name renames the guest,
+and beside a held row it invites a guest called Ask Mum. Likewise, any remark with a digit in it is
+taken for an address. So check the Meanwhile of each answered question, which says what was done.
+Clear an answer to undo it.
 
-Households and invitations:
+You can type any number of answers at once. A fact may reveal overlap or raise new questions, which
+you answer in turn. If you change a held row's answer, the answers to its questions lapse.
 
-- Everyone who is due an invitation is in one party, once. It has exactly the events that their own
-  rows give and don't rule out.
-- `--default` adds nothing for a guest if any row of theirs states their events, or a column has
-  stopped it for them.
-- A guest's party is in the household that all their own rows are in. Two members of one row are
-  never one person.
-- Rows are one household only if a chain of shared people or addresses links them. That rows at one
-  address do become one household is only tested.
-- A household is divided only where its members' events differ, and no party mixes households.
-- Each event's headcount equals its distinct named guests plus its unnamed places.
-- Each invited household has exactly one label, and any address on it is from the household's own
-  rows. Choosing that address, and the names on the label, are only tested.
-- Once you've answered no, no chain of matching names joins those two people, and no chain of
-  matching addresses joins those two households. Rows that turn out to share people are one household
-  even so. Finding the question that an answer belongs to is only tested.
-
-Replies, where a reply "counts" if it's clear whom it's for:
-
-- A guest is marked as attending or declined just when every reply in their own rows counts, at least
-  one says so, none says the opposite, and those that say so cover all the guest's events.
-- So nobody is marked while a reply in one of their rows doesn't count, and nobody is marked as
-  attending if one declines for them.
-- A number above zero and below its row's number of people, with no names beside it, counts only if
-  the row has exactly one named guest. It then says yes for exactly that many, of whom that guest is
-  one, and no for the rest of the row. The import can still show fewer, if another row holds someone
-  back or a place has no events.
-- Such a number doesn't count if the household has another named guest, or if a note or a column
-  puts it in doubt. Above 1, it also needs all the household's places to have the same type and
-  events, and the household's size not to be in doubt. That it counts whenever it should is only
-  tested.
-- Any other number above zero, with no names or `all` beside it, counts only if it's the number of
-  people in its row, nobody in the household is missing from that row, and the household's size
-  isn't in doubt. "And kids" leaves it in doubt until they're counted. That an open match or a row
-  that's held back does too is only tested.
-- A row's reply never says yes for more people than any of its reply cells says are coming, for
-  someone left out by a cell that gives names, or for someone outside the row. This holds for each
-  row by itself, so two rows together can mark more people than either does. Gathering a row's reply
-  cells is only tested.
-- A plain `yes` by itself doesn't count in a row with unnamed places. Nor does it in a row of several
-  people if another of the household's replies is unclear, or if a note or a column puts it in doubt.
-
-Typed facts:
-
-- A fact is only looked up for the rows that its question quoted, as the kind of fact that it asked
-  for, and while all those rows are still there. For a typed reply, their replies have to be the
-  same too.
-- That a fact is used whenever it should be isn't proved. Recognizing a row from one run to the next,
-  applying a fact to the right guest in it, and keeping a lapsed fact from coming back are only
-  tested.
-
-It's also proved that no file is saved until the lists and the answers have been read with no error
-reported. That the program changes nothing outside `--out` is checked as it runs. That it notices an
-unusable file, and refuses to overwrite a list in `--out`, is only tested.
-
-These are only tested:
-
-- Reading the lists: by examples, on jumbled rows, and against a model of generated lists that use
-  brackets, columns of events, unread columns, checkboxes, heading rows, `--means` and `--default`.
-  Titles, commas in replies, "no children", surnames that are events and bare numbers are tried in
-  combinations of their wordings.
-- Recognizing overlap, the questions, each guest's name and writing the files: by examples, and
-  against models of generated lists, which include replies on two lists that meet.
-- Typed facts: by examples, and against generated lists that are corrected by hand. Generated lists
-  also test that an answer that can't be used changes nothing in the import or the labels, that no
-  answer makes another lapse, and that a new copy of a list keeps just the facts that it should.
-- That replies change nobody's events, party or label.
-- That no answer is lost in a crash, or when a spreadsheet saves questions.csv with commas or
-  semicolons, sorted, or with its columns moved.
-
-Each file is replaced whole, but a crash can leave some from the run before, so run it again. Two
-lists of 2,000 households take a second or two, and time grows with the square of that.
+A fact survives sorting, new rows and changed replies, so a family can send a new copy of its list
+under the same file name. It lapses, as `no longer asked`, if any other cell changes in a row that its
+question quotes. A typed reply lapses if any cell does. Type it again beside the new question if it's
+still right.

@@ -1,4 +1,5 @@
-// Decides whom --default is for. It's withheld wherever it might widen an invitation.
+// Decides whom --default is for. It's withheld where a list hints that it would widen an
+// invitation.
 import ./events { Events }
 import ./invitation { Event, Terms }
 import ./rows { Row }

@@ -137,6 +137,32 @@ test "a list becomes an import, labels and headcounts" with scenarios {
   })
 }
 
+const readme: Str = embed "../README.md"
+const example_bride: Str = embed "../example/bride.csv"
+const example_groom: Str = embed "../example/groom.csv"
+
+// Whether README.md has this text as an indented block.
+fn is_shown(text: Str) -> Bool {
+  lines = text.lines().map(line => if line.is_empty() { copy "" } else { "    {line}" })
+  readme.contains("\n{lines.join("\n")}\n\n")
+}
+
+test "the example in README.md runs as shown" with scenarios {
+  scenarios.run(main, autostart: false, () => {
+    write_file("example/bride.csv", example_bride)
+    write_file("example/groom.csv", example_groom)
+    arguments = "--events ceremony,dinner --out out example/bride.csv example/groom.csv"
+    expect is_shown(example_bride) and is_shown(example_groom) and is_shown("tmp/main {arguments}")
+
+    first = run_command(arguments)
+    expect first.exit_code == 1 and is_shown(first.stdout) and is_shown(asked()[0].text)
+
+    save_answers([(asked()[0].id, "yes")])
+    second = run_command(arguments)
+    expect second.exit_code == 0 and is_shown(second.stdout)
+  })
+}
+
 test "open questions give exit code 1, until they're answered" with scenarios {
   with_tool(() => {
     first = run_command("{command} b.txt")
