@@ -2,7 +2,8 @@
 
 This command is for a couple who have informal guest lists from both families, and need to put them
 on a wedding site. It turns the lists into households, named guests and event invitations, without
-widening or shrinking anyone's invitation. When it can't be sure what a list means, it asks.
+widening or shrinking anyone's invitation. When it can't be sure what a list means, it asks, apart
+from the [known limits](#known-limits).
 
 ## An example
 
@@ -83,7 +84,7 @@ one. Two lists of 2,000 households take a second or two, and time grows with the
 
 Correct the lists, or type in the Answer column of questions.csv and save it. Then run the same
 command again. Your answers are kept. Leave the Id column as it is, since it says which rows each
-answer is for.
+answer is for. Any column that you add is dropped by the next run.
 
 - **yes** or **no** says whether two people, places or households are the same. Matches that the
   lists make plain are listed as `assumed`, and a no undoes one.
@@ -183,6 +184,51 @@ The rest is only tested:
 
 To check all of this, run `stet prove --thorough` and `stet test --thorough --scripts`.
 
+## Known limits
+
+These are misread, and no question warns you. So look over import.csv before you use it. The examples
+have the events ceremony, dinner and party, and `--default all`.
+
+| If a list says | Then | So write |
+|-|-|-|
+| **Guests** | | |
+| `Ann Lee, J.R. Smith`, or `Md` or `Sr.` after the comma | The two become one guest. | `Ann Lee and J.R. Smith` |
+| `Smith, John A. and Mary B.` | Smith becomes a third guest. | `John A. Smith and Mary B. Smith` |
+| `Sam Lee and Two Grandchildren` | One guest is called Two Grandchildren. | `Sam Lee and two children` |
+| `3 year old` under Children | Three children are invited. | `1` |
+| `Ann Lee without children Max and Ella Lee` | Ella is invited, and Ann is renamed. | `Ann Lee, no children` |
+| `Sam and Jo Lee + 2, 2 children` or `Sam Lee (+1) and guest` | The companions are counted twice. | `Sam and Jo Lee and 2 children` or `Sam Lee + 1` |
+| `Sam Lee, Best Man` | Best Man is a second guest. | `Sam Lee`, with the role under Notes |
+| `Sam Lee. Jo Ray.` | The two become one guest. | `Sam Lee and Jo Ray` |
+| `Mary Ann and Tom Jones` or `Drs Sam and Jo Lee` | Ann or Sam becomes a surname. | `Mary Ann Jones and Tom Jones` or `Dr Sam Lee and Dr Jo Lee` |
+| **Events** | | |
+| `Sam Lee Dinner-only` | That's his name, and he gets every event. | `Sam Lee, dinner only` |
+| `ceremony but not dinner, plus party` | The party is lost. | `ceremony and party only` |
+| `party; no kids, for dinner` | The guests get the dinner too. | `party only, no kids` |
+| `Sam and Jo Lee, two children: ceremony only` | The parents get only the ceremony too. | `Sam and Jo Lee, all; two children, ceremony only` |
+| `ceremony, dinner (adults only)` for `Sam, Jo and Max Lee` | Max gets the dinner, though he's a child. | `ceremony, dinner; Max ceremony only` |
+| `Sam and Jo Lee, both invited`, if there are just two events | They get both events. | `Sam and Jo Lee` |
+| `Dinner-only` or `uninvited` under Notes, or any events under Relationship | The guest gets every event. | `dinner only` or `not invited` under Events |
+| The heading row `Rugby Club - party only` or `Do not invite` | Those below it get every event. | `party only` or `not invited` in each row |
+| Each household's size under `Party` | They get only the party. | `Total` as the heading |
+| **Replies** | | |
+| `Ann and son yes` on two lists, for `son and daughter` and `daughter and son` | Both children are attending. | The children's names |
+| `1` from `Two adults and baby Ella Ray` | Only the baby is attending. | The adults' names |
+| `yes`, with the note `she is away` or `cancelled` | Everyone is attending. | `Sam only` or `no` as the reply |
+| A number under `#`, where no number repeats | It's ignored, so a `yes` is for everyone. | `Number attending` or `Total` as the heading |
+| `0` in the only reply column, for no reply yet | The guests have declined. | An empty cell |
+| **Two lists** | | |
+| `Sam L.` and `Sam Lee` at addresses that are written differently, or `Pastor Tom Ray` and `Tom Ray` | He's counted twice. | The same full name and address on both |
+| `12 Elm St, Leeds` for Sam, and `12 Elm St, Leeds LS1 4AB` for Jo | They get two labels. | The same address on both |
+| `Dr John Lee` and `Mrs John Lee`, a father and son with one name, or `two sons` and `two daughters` | They're assumed to be the same people. | `no` beside the `assumed` question |
+| `Ann Lee and kids, ceremony only`, while the other list names them and says `all` | The children get every event. | The children's names on both |
+| `Sam Lee, no plus one` and `Sam Lee and partner Jo Ray` | Jo is invited. | The same on both |
+| **Answers** | | |
+| `Ask Mum` beside a name or a held row, or a remark with a digit beside an address | It's taken for a guest or an address. | Nothing, until you know |
+| `ignore` beside a held heading row | Those below it get every event. | `ok` |
+| `Sam and Jo Lee; Max Lee, ceremony only` beside a held row that has events | Sam and Jo get the default instead. | Events for every guest |
+| `no` in place of your earlier `yes` about two people | Both keep the events and address that you typed. | Nothing beside those questions, and then answer again |
+
 ## What a list can say
 
 The rest of this page gives the finer rules, and NOTES.md has those that it leaves out.
@@ -210,8 +256,7 @@ are looked at. The first with a guests' heading and another that's understood is
 `Family` and `Guest` don't count there, since ordinary cells say those.
 
 A column headed `#` is ignored, as row numbers, unless a number is in it twice. Then it's asked about
-like any column that isn't understood. So numbers of guests under `#` go unnoticed if they all differ,
-as they may in a short list. Head that column `Total` to have it counted.
+like any column that isn't understood.
 
 A spreadsheet saves an unticked checkbox as `FALSE`. So a cell with only that in it, in capitals or
 not, is empty under a reply heading, an event's name or a `--means` word. Type `no` to mean no.
@@ -252,10 +297,6 @@ These rows are among those held back, and a held row's answer can't use the same
   `Sam and Jo Lee + 2` gives four people.
 
 If a real name is mistaken for a remark, put it in square brackets: `[Julia Child]`.
-
-**Some words can't be told from real names, and nothing is asked.** `Sam Lee, Best Man` is two guests,
-and `Mary Ann and Tom Jones` gives Mary the surname Ann. So look over the names in import.csv. Put a
-role under Notes, and write `Mary Ann Jones and Tom Jones` in full.
 
 ## Replies
 
@@ -316,9 +357,6 @@ A plain `yes` for a row of several people isn't recorded, and you're asked whom 
 
 Write `all` to record everyone.
 
-This can't catch every wording. A note without a name, such as `she is away`, can still go unnoticed,
-and then everyone is marked as attending.
-
 ## Typed facts
 
 These are the facts that you can type as an answer.
@@ -332,10 +370,7 @@ These are the facts that you can type as an answer.
 | Address | anything with a digit in it | those rows' addresses |
 | Row held back | `Raj and Mina Patel + 1, dinner only` | the row's guests, companions and total, and its events if you give any |
 
-**A remark that reads as a name is taken for one.** `Ask Mum` beside a full name renames the guest,
-and beside a held row it invites a guest called Ask Mum. Likewise, any remark with a digit in it is
-taken for an address. So check the Meanwhile of each answered question, which says what was done.
-Clear an answer to undo it.
+Check the Meanwhile of each answered question, which says what was done. Clear an answer to undo it.
 
 You can type any number of answers at once. A fact may reveal overlap or raise new questions, which
 you answer in turn. If you change a held row's answer, the answers to its questions lapse.
@@ -343,4 +378,4 @@ you answer in turn. If you change a held row's answer, the answers to its questi
 A fact survives sorting, new rows and changed replies, so a family can send a new copy of its list
 under the same file name. It lapses, as `no longer asked`, if any other cell changes in a row that its
 question quotes. A typed reply lapses if any cell does. Type it again beside the new question if it's
-still right.
+still right. A `#` column counts as a cell too, so renumbering it makes facts lapse.
