@@ -305,7 +305,8 @@ fn recorded_for_lees(rows: [LeeRow], extra: Extra) -> (Map<Text, Text>, Int) {
   )
 }
 
-// The Replies section of NOTES.md, for one household. It also says whether anything is asked.
+// What README.md and NOTES.md say of replies, for one household. It also says whether anything is
+// asked.
 fn expected_for_lees(rows: [LeeRow], extra: Extra) -> (Map<Text, Text>, Bool) {
   everyone = Set.of(rows.flat_map(row => row.members())).keys()
   clear = rows.filter(row => {
